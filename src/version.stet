@@ -1,0 +1,74 @@
+// Version numbers, and the choice of the next one.
+
+// How serious a change is, from least to most.
+pub type Bump = patch | minor | major
+
+pub fn Bump.is_above(self, other: Bump) -> Bool { Int(self) > Int(other) }
+
+pub fn Bump.max(self, other: Bump) -> Bump {
+  if other.is_above(self) { other } else { self }
+}
+
+pub type Number = Int where 0 <= it
+
+// A pre-release, such as 2.0.0-rc.1, comes before the version with the same three numbers.
+pub data Version { major: Number, minor: Number, patch: Number, is_prerelease: Bool = false }
+
+pub Version is Shown {
+  fn text(self) -> Text { "{@major}.{@minor}.{@patch}" }
+}
+
+pub fn Version.is_before(self, other: Version) -> Bool {
+  if @major != other.major { return @major < other.major }
+  if @minor != other.minor { return @minor < other.minor }
+  if @patch != other.patch { return @patch < other.patch }
+  @is_prerelease and not other.is_prerelease
+}
+
+fn Version.bumped(self, bump: Bump) -> Version {
+  match bump {
+    :major => Version { major: @major + 1, minor: 0, patch: 0 }
+    :minor => Version { major: @major, minor: @minor + 1, patch: 0 }
+    :patch => Version { major: @major, minor: @minor, patch: @patch + 1 }
+  }
+}
+
+// The lowest version that may follow this one. A pre-release is followed by the version that it
+// led up to, if that's a large enough step.
+fn Version.successor(self, bump: Bump) -> Version {
+  is_large_enough = match bump {
+    :major => @minor == 0 and @patch == 0 and @major > 0
+    :minor => @patch == 0
+    :patch => true
+  }
+
+  if @is_prerelease and is_large_enough {
+    Version { ..self, is_prerelease: false }
+  } else {
+    @bumped(bump)
+  }
+}
+
+// Chooses the version that follows all the released ones, in whatever order they're listed.
+pub fn next(released: [Version], bump: Bump) -> Version {
+  claim not result.is_prerelease
+  claim every earlier in released { earlier.is_before(result) }
+  claim if bump is :major {
+    result.major > 0
+      and result.minor == 0
+      and result.patch == 0
+      and every earlier in released { earlier.is_prerelease or earlier.major < result.major }
+  }
+
+  // No number is skipped.
+  claim result == Version { major: 0, minor: 0, patch: 0 }.bumped(bump)
+    or any earlier in released { result == earlier.successor(bump) }
+
+  var chosen = Version { major: 0, minor: 0, patch: 0 }.bumped(bump)
+  for earlier in released {
+    candidate = earlier.successor(bump)
+    if chosen.is_before(candidate) { chosen = candidate }
+  }
+
+  chosen
+}

@@ -1,0 +1,32 @@
+fn stable(major: Number, minor: Number, patch: Number) -> Version {
+  Version { major, minor, patch }
+}
+
+fn candidate(major: Number, minor: Number, patch: Number) -> Version {
+  Version { major, minor, patch, is_prerelease: true }
+}
+
+test "a bump raises one number and resets those after it" {
+  expect "{next([stable(1, 9, 3)], :patch)}" == "1.9.4"
+  expect "{next([stable(1, 9, 3)], :minor)}" == "1.10.0"
+  expect "{next([stable(1, 9, 3)], :major)}" == "2.0.0"
+  expect "{next([stable(0, 4, 2)], :major)}" == "1.0.0"
+}
+
+test "the first release counts from 0.0.0" {
+  expect "{next([], :patch)}" == "0.0.1"
+  expect "{next([], :minor)}" == "0.1.0"
+  expect "{next([], :major)}" == "1.0.0"
+}
+
+test "a backport at the top doesn't lower the next version" {
+  expect "{next([stable(1, 9, 5), stable(2, 0, 0), stable(1, 9, 4)], :patch)}" == "2.0.1"
+}
+
+test "a pre-release is finished, unless the changes call for more" {
+  expect "{next([candidate(2, 0, 0), stable(1, 4, 0)], each(Bump.all))}" == "2.0.0"
+  expect "{next([candidate(1, 5, 0), stable(1, 4, 0)], :patch)}" == "1.5.0"
+  expect "{next([candidate(1, 5, 0), stable(1, 4, 0)], :major)}" == "2.0.0"
+  expect "{next([candidate(1, 4, 1), stable(1, 4, 0)], :minor)}" == "1.5.0"
+  expect "{next([stable(2, 0, 0), candidate(2, 0, 0)], :major)}" == "3.0.0"
+}
