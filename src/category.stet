@@ -1,0 +1,80 @@
+// The kinds of change, and the words that people use for them.
+import ./version { Bump }
+
+// A new section lists them in this order.
+pub table Category | title: Str         | bump: Bump {
+  breaking         | "Breaking Changes" | :major
+  added            | "Added"            | :minor
+  changed          | "Changed"          | :minor
+  deprecated       | "Deprecated"       | :minor
+  removed          | "Removed"          | :major
+  fixed            | "Fixed"            | :patch
+  security         | "Security"         | :patch
+  performance      | "Performance"      | :patch
+  documentation    | "Documentation"    | :patch
+  reverted         | "Reverted"         | :patch
+  other            | "Other"            | :patch
+}
+
+const synonyms: List<(Category, Text)> = [
+  (:breaking, "breaking,breaking change,breaking changes,incompatible changes"),
+  (:added, "add,added,additions,feat,feature,features,new,new feature,new features"),
+  (:changed, "change,changed,changes,enhancement,enhancements,improved,improvement,improvements"),
+  (:deprecated, "deprecate,deprecated,deprecation,deprecations"),
+  (:removed, "removal,removals,remove,removed"),
+  (:fixed, "bug fix,bug fixes,bugfix,bugfixes,bugs fixed,fix,fixed,fixes"),
+  (:security, "security,security fix,security fixes"),
+  (:performance, "perf,performance,performance improvements"),
+  (:documentation, "doc,docs,documentation"),
+  (:reverted, "revert,reverted,reverts"),
+  (:other, "chore,chores,misc,miscellaneous,other,other changes"),
+]
+
+// The text's words in lower case, without the punctuation and emoji around them.
+pub fn plain_words(text: Str) -> List<Text> {
+  var found = List<Text>(), word = ""
+  for byte in text.lower_ascii().bytes {
+    if byte is 'a'..='z' | '0'..='9' {
+      word.push(byte)
+    } else if not word.is_empty() {
+      found.push(replace(edit word, ""))
+    }
+  }
+
+  if not word.is_empty() { found.push(word) }
+  found
+}
+
+// The category that a label or a heading names, such as "fix" or "🐛 Bug Fixes".
+pub fn named(name: Str) -> Category? {
+  // An emoji may be spelled out, as in :bug:.
+  plain = plain_words(name).filter(word => not name.contains(":{word}:")).join(" ")
+  synonyms.first_where(((_, names)) => names.split(',').has(plain))?.0
+}
+
+// Whether the text announces a breaking change, as "BREAKING", "**Breaking:**", "(breaking)" and
+// "a breaking change" do. "Line breaking" and "non-breaking" don't.
+pub fn says_breaking(text: Str) -> Bool {
+  lower = text.lower_ascii().replace("\n", " ")
+  var end = 0
+  while lower[end..].bytes.find_bytes("breaking") is some(offset) {
+    start = end + offset
+    end = start + "breaking".size
+    (before, after) = (lower[..start], lower[end..])
+    if ["non-", "non ", "non", "not ", "not a ", "no "].any(word => ends_with_word(before, word)) {
+      continue
+    }
+
+    is_set_apart = before.trim_end().bytes.last() is none | '(' | '[' | '*' | '_' | '.'
+        | 0x80..=0xff
+      and after.get(0) is none | ':' | ')' | ']' | '*' | '_' | '!'
+    is_phrase = after.starts_with(" change") or after.starts_with("-change")
+    if text[start..end] == "BREAKING" or is_set_apart or is_phrase { return true }
+  }
+
+  false
+}
+
+fn ends_with_word(text: Str, word: Str) -> Bool {
+  text.ends_with(word) and text.get(text.size - word.size - 1) is not 'a'..='z'
+}
