@@ -1,0 +1,176 @@
+// One change, read from what its author wrote in a note or in the changelog.
+import unicode
+import ./category { Category }
+import ./tickets { Ticket }
+import ./version { Bump }
+
+// What a revert undoes: the entry with this wording if there is one, and otherwise all the entries
+// about these tickets.
+pub data Target { wording: Text?, tickets: List<Ticket> }
+
+// What a change's surroundings say about it: the heading above it, or the name of its file.
+pub data Context {
+  origin: Text,
+  category: Category? = none,
+  heading: Text? = none,  // a heading of the author's own, which the entry stays under
+  ticket: Ticket? = none,
+}
+
+pub data Change {
+  origin: Text,
+  category: Category,
+  heading: Text? = none,
+  bump: Bump,                // A breaking change is one whose bump is major.
+  text: Text,                // the first paragraph, with its line breaks
+  details: List<Text> = [],  // the lines after that, such as a nested list
+  tickets: List<Ticket> = [],
+  reverts: Target? = none,
+}
+
+// The start of "fix(parser)!: text", or of "**Fixed:** text".
+pub data Label { category: Category, is_breaking: Bool, rest: Text }
+
+pub fn label_of(text: Str) -> Label? {
+  (head, some(tail)) = text.cut(':') else return none
+  is_bold_open = head.starts_with("**") and not head.ends_with("**")
+  rest = if is_bold_open { try tail.strip_prefix("**") } else { tail }
+  if rest.get(0) is not none | ' ' | '\n' { return none }
+
+  marked = head.trim_chars("*")
+  (name, scope) = marked.trim_suffix("!").cut('(')
+  if not name.bytes.all(byte => byte.is_letter() or byte == ' ') { return none }
+  subject = if scope is some(inside) { "{try inside.strip_suffix(")")}: " } else { "" }
+  Label {
+    category: try category.named(name),
+    is_breaking: marked.ends_with("!"),
+    rest: "{subject}{rest.trim_start()}",
+  }
+}
+
+// For an entry with no label and no heading.
+fn guess_category(text: Str) -> Category {
+  first_word = text.words().first() else return :changed
+  match category.named(first_word) {
+    some(:added) => :added
+    some(:deprecated) => :deprecated
+    some(:removed) => :removed
+    some(:fixed) => :fixed
+    else => :changed
+  }
+}
+
+// If the text is a revert, returns what follows its verb. "Revert button is red" under Fixed isn't.
+pub fn after_revert_verb(text: Str, stated: Category?) -> Str? {
+  verb_size = text.bytes.find_where(byte => not byte.is_letter()) else return none
+  if text[verb_size] is not ' ' | ':' | '\n' { return none }
+  rest = text[verb_size..].trim_prefix(":").trim_start()
+  is_explicit = text[verb_size] == ':' or opens_with_target(rest)
+  match text[..verb_size].lower_ascii() {
+    "reverted" => rest
+    "revert" | "reverts" if is_explicit or stated is not some(:added | :fixed) => rest
+    else => none
+  }
+}
+
+fn opens_with_target(text: Str) -> Bool {
+  split_quote(text) is not none or not tickets.leading(text).is_empty()
+}
+
+// Splits `"Add a "dark" theme" (#20)` into the quotation and what follows it.
+fn split_quote(text: Str) -> (Text, Text)? {
+  straight = text.replace("“", "\"").replace("”", "\"")
+  if not straight.starts_with("\"") { return none }
+  var depth = 0
+  for at, byte in straight.bytes {
+    if byte != '"' { continue }
+    depth += if straight.get(at - 1) is none | ' ' | '\n' | '(' { 1 } else { -1 }
+    if depth == 0 { return (straight[1..at], straight[at + 1..]) }
+  }
+
+  none
+}
+
+// Returns what a revert undoes, and the tickets of the revert itself.
+fn read_revert(text: Str, from_name: List<Ticket>) -> (Target, List<Ticket>) {
+  if split_quote(text) is some((quoted, after)) {
+    // In git's `Revert "Add themes (#12)" (#20)`, the second ticket is the revert's own.
+    inner = tickets.subjects(quoted)
+    outer = from_name + tickets.subjects(after)
+    if after_revert_verb(quoted, none) is some(undone) {
+      // The tickets in a quoted revert are mostly what that one undid, and are no target of this.
+      return (Target { wording: quoted, tickets: read_revert(undone, []).1 }, outer)
+    }
+
+    if inner.is_empty() { return (Target { wording: quoted, tickets: outer }, []) }
+    return (Target { wording: quoted, tickets: inner }, outer.filter(each => not inner.has(each)))
+  }
+
+  about = tickets.subjects(text)
+  named = [tickets.leading(text), about, from_name].first_where(list => not list.is_empty())
+    else return (Target { wording: text, tickets: [] }, [])
+  own = (from_name + about).filter(ticket => not named.has(ticket))
+  (Target { wording: none, tickets: named }, own)
+}
+
+// Whether this line starts something other than more of the first paragraph.
+fn starts_details(line: Str) -> Bool {
+  text = line.trim_start()
+  text.is_empty()
+    or ["- ", "* ", "+ ", "1. ", "```", "~~~", ">", "|"].any(mark => text.starts_with(mark))
+}
+
+// Reads an entry's lines, which come without their bullet and indentation.
+pub fn read(lines: [Text], context: Context) -> Change {
+  require not lines.is_empty()
+
+  paragraph_size = 1 + (lines[1..].find_where(line => starts_details(line)) else lines.size - 1)
+  written = lines[..paragraph_size].join("\n")
+  var text = copy written, stated = context.category, bump = Bump.patch
+  if label_of(written) is some(label) {
+    bump = label.category.bump
+    if label.category is :reverted {
+      text = as_revert(label.rest)
+    } else if stated is none or stated == label.category or label.is_breaking {
+      (text, stated) = (label.rest, label.category)
+    }
+
+    if label.is_breaking { stated = :breaking }
+  }
+
+  from_name: List<Ticket> = if context.ticket is some(ticket) { [ticket] } else { [] }
+  var about = from_name + tickets.subjects(text).filter(ticket => not from_name.has(ticket))
+  var reverts: Target? = none
+  undone = after_revert_verb(text, stated)
+  if undone is not none or stated is some(:reverted) {
+    (target, own) = read_revert(undone else text, from_name)
+    (reverts, about) = (target, own)
+  }
+
+  chosen = stated else if reverts is none { guess_category(text) } else { :reverted }
+  bump = if category.says_breaking(lines.join("\n")) { :major } else { bump.max(chosen.bump) }
+  if context.ticket is some(ticket) and not tickets.mentions(text).any(m => m.ticket == ticket) {
+    text.add(" ({ticket})")
+  }
+
+  Change {
+    origin: context.origin,
+    category: chosen,
+    heading: if stated == context.category { context.heading } else { none },
+    bump,
+    text,
+    details: lines[paragraph_size..],
+    tickets: about,
+    reverts,
+  }
+}
+
+// Words what follows a "revert:" label so that it reads as a revert under any heading.
+fn as_revert(text: Str) -> Text {
+  if opens_with_target(text) { "Revert {text}" } else { "Revert: {text}" }
+}
+
+// What's left of a text when case, spacing, a final period and a final "(#12)" are ignored.
+pub fn wording(text: Str) -> Text {
+  sentence = tickets.split_reference(text).0.words().list().join(" ")
+  unicode.lower(sentence).replace("“", "\"").replace("”", "\"")
+}
