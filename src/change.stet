@@ -169,8 +169,9 @@ fn as_revert(text: Str) -> Text {
   if opens_with_target(text) { "Revert {text}" } else { "Revert: {text}" }
 }
 
-// What's left of a text when case, spacing, a final period and a final "(#12)" are ignored.
+// What's left of a text without its label, case, spacing, final period and final "(#12)".
 pub fn wording(text: Str) -> Text {
-  sentence = tickets.split_reference(text).0.words().list().join(" ")
+  unlabeled = label_of(text)?.rest else copy text
+  sentence = tickets.split_reference(unlabeled).0.words().list().join(" ")
   unicode.lower(sentence).replace("“", "\"").replace("”", "\"")
 }

@@ -58,4 +58,4 @@ test "a feature that's called revert isn't one" {
   expect target_of("Revertible edits (#12)") == "no revert"
 }
 
-expect wording("Add  dark\nThemes (#12).") == "add dark themes"
+expect wording("feat: Add  dark\nThemes (#12).") == "add dark themes"

@@ -8,7 +8,7 @@ pub type Role =
   | cancellation  // a revert of pending changes only, which users needn't hear of
   | rollback      // a revert of something that users have, or may have
 
-pub data Pending { role: Role, bump: Bump, reverted_by: List<Size> }
+pub data Pending { role: Role, bump: Bump, reverted_by: List<Size> = [] }
 
 pub type Fate =
   | included

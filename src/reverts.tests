@@ -1,0 +1,59 @@
+fn changes_of(texts: [Str]) -> List<Change> {
+  texts.map(text => change.read([copy text], change.Context { origin: "note" }))
+}
+
+fn matched(pending: [Str], shipped: [Str] = []) -> Matches {
+  match_up(changes_of(pending), History.new(changes_of(shipped), shipped.join("\n")))
+}
+
+// Whether each change is reverted, and what the last one turned out to be.
+fn outcome(pending: [Str], shipped: [Str] = []) -> Text {
+  found = matched(pending, shipped).pending
+  marks = found.map(each => if each.reverted_by.is_empty() { "." } else { "x" }).join("")
+  last = found[found.size - 1]
+  if last.role is :rollback { "{marks} rollback {last.bump.name}" } else { "{marks} canceled" }
+}
+
+test "a ticket names every pending entry about it, and a quotation just one" {
+  expect outcome(["Add A (#1)", "Fix A (#1)", "Fix B (#11)", "Revert #1"]) == "xx.. canceled"
+  expect outcome(["Add A (#1)", "Fix A (#1)", `Revert "fix a."`]) == ".x. canceled"
+  expect outcome(["Fix A (#1)", "Fix A (#2)", `Revert "Fix A (#2)"`]) == ".x. canceled"
+}
+
+test "a quotation that fits nothing falls back on its ticket" {
+  expect outcome(["Add A (#1)", `Revert "Implement A (#1)"`]) == "x. canceled"
+}
+
+test "a quotation that fits two tickets is refused" {
+  expect matched(["Fix A (#1)", "Fix A (#2)", `Revert "Fix A"`]) fails Mistake { .. }
+}
+
+test "two reverts of one ticket don't undo each other" {
+  expect outcome(["Add A (#1)", "Revert #1", "Reverted A (#1)"]) == "x.. canceled"
+}
+
+test "a revert is reverted by its own ticket, or by its words" {
+  expect outcome(["Add A (#1)", "Revert #1 (#2)", "Revert #2"]) == "xx. canceled"
+  expect outcome(["Add A (#1)", `Revert "Add A (#1)"`, `Revert "Revert "Add A (#1)""`])
+    == "xx. canceled"
+}
+
+test "reverting what has shipped is as serious as what it undoes" {
+  expect outcome(["Revert #1"], ["Fix A (#1)"]) == ". rollback patch"
+  expect outcome(["Revert #1"], ["Speed A up (#1)"]) == ". rollback minor"
+  expect outcome(["Revert #1"], ["Fix A (#1)", "Add A (#1)"]) == ". rollback major"
+  expect outcome(["Revert #1"], ["Fix A, BREAKING (#1)"]) == ". rollback major"
+  expect outcome([`Revert "Fix B"`], ["Fix A; Fix B (#1)"]) == ". rollback patch"
+}
+
+test "a ticket that's both shipped and pending is canceled and rolled back" {
+  expect outcome(["Fix A (#1)", "Revert #1"], ["Add A (#1)"]) == "x. rollback major"
+  expect outcome(["Fix A (AB-1)", "Revert AB-1"], ["Fix B (#2), see AB-1"]) == "x. rollback minor"
+  expect outcome(["Fix A (#1)", `Revert "Fix A (#1)"`], ["Add A (#1)"]) == "x. canceled"
+}
+
+test "a revert of something unknown is kept, with a warning" {
+  expect outcome(["Add A (#1)", "Revert #1 and #2"]) == "x. rollback minor"
+  expect matched([`Revert "Add A"`]).warnings
+    == [`note: nothing matches "Add A", so its revert gets its own entry`]
+}
