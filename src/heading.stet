@@ -1,0 +1,124 @@
+// A heading of the changelog, and what it says.
+import ./category { Category }
+import ./dates
+import ./version { Version }
+
+// The level of a heading that has no # or underline, such as "Added:" or "**1.2.0**".
+pub const bare_level = 7
+
+// `line[start..end]` is the version, without any v before it.
+pub data Numbered { start: Size, end: Size, version: Version }
+
+pub type Meaning = unreleased | release | category(Category) | unknown
+
+pub data Heading {
+  line: Text,      // without the address of its link
+  address: Text?,  // as in "## [1.2.0](address)"
+  underline: u8?,
+  level: Int,
+  number: Numbered?,
+  date: dates.Found?,
+}
+
+// A version in a heading is too large to count on from.
+pub data TooLarge {}
+
+pub fn Heading.new(written: Str, level: Int, underline: u8? = none) -> Heading {
+  var line = copy written, address: Text? = none
+  if written.cut_text("](") is (before, some(rest)) and rest.cut(')') is (inside, some(after)) {
+    (line, address) = ("{before}]{after}", inside)
+  }
+
+  date = dates.find(line)
+  Heading { number: find_version(line, date), line, address, underline, level, date }
+}
+
+const version_bytes = ascii_set("0123456789.")
+const label_punctuation = ascii_set(".-")
+const label_bytes = ascii_set_where(c => c is 'a'..='z' | 'A'..='Z' | '0'..='9' | '.' | '-' | '+')
+
+// Finds the first version, such as 1.2, 1.2.3 or 1.2.3-rc.1, that's no part of the date.
+pub fn find_version(line: Str, date: dates.Found? = none) -> Numbered? {
+  for start, byte in line.bytes {
+    if not byte.is_digit() or line.get(start - 1) is '0'..='9' | '.' { continue }
+    if date is some(found) and found.start <= start < found.end { continue }
+    digits = line[start..line.bytes.skip(start, version_bytes)].trim_end_chars(".")
+    parts = digits.split('.').list()
+    if parts.size < 2 or parts.has("") { continue }
+    numbers = parts.map(part => parse_number(part))
+    limit = if date is some(found) and found.start > start { found.start } else { line.size }
+    core_end = start + digits.size
+    label = line[
+      core_end..line.bytes[..max(limit, core_end)].skip(core_end, label_bytes)
+    ].trim_end_chars(label_punctuation)
+    is_prerelease = not label.is_empty() and not label.starts_with("+")
+    version = Version {
+      major: numbers[0],
+      minor: numbers[1],
+      patch: numbers.get(2) else 0,
+      is_prerelease,
+    }
+
+    return Numbered { start, end: core_end + label.size, version }
+  }
+
+  none
+}
+
+fn parse_number(digits: Str) -> version.Number {
+  number = digits.to_int() else fail TooLarge {}
+  if number == Int.max_value() { fail TooLarge {} }
+  number
+}
+
+const decoration = ascii_set("#*_: \t")
+
+// The heading's words, without the marks around them.
+pub fn Heading.title(self) -> Str { @line.trim_chars(decoration) }
+
+// The marks before the title and after it, such as "**" and ":**".
+pub fn Heading.marks(self) -> (Str, Str) {
+  start = @line.bytes.skip(0, decoration)
+  (@line[..start], @line[start + @title().size..])
+}
+
+const unreleased_titles: List<Text> = [
+  "in development", "next", "next release", "next version", "not yet released", "pending",
+  "pending changes", "unreleased", "unreleased changes", "upcoming", "upcoming changes",
+  "upcoming release", "vnext",
+]
+
+fn Heading.is_unreleased(self) -> Bool {
+  words = category.plain_words(@line)
+  if unreleased_titles.has(words.join(" ")) { return true }
+  @level < bare_level
+    and @date is none
+    and (words.has("unreleased") or (@number is not none and words.has("tbd")))
+}
+
+fn other_words(text: Str) -> List<Text> {
+  category.plain_words(text).filter(word => word is not "v" | "version" | "release" | "yanked")
+}
+
+// "## Foo 1.2.0" is a release. "### Upgrade to Node 18.0.0" and "# Foo 2.0 changelog" aren't.
+fn Heading.is_release(self) -> Bool {
+  number = @number else return @date is not none and @level <= 2
+  (before, after) = (other_words(@line[..number.start]), other_words(@line[number.end..]))
+  if @date is some(date) {
+    if @level < bare_level { return true }
+
+    // A line of prose can have a version and a date too, but it has more words.
+    rest = "{@line[..date.start]} {@line[date.end..]}".replace(@line[number.start..number.end], "")
+    return other_words(rest).all(word => word is "released" | "on")
+  }
+
+  if before.is_empty() and after.is_empty() { return not @line.ends_with(".") }
+  is_named_version = before.size == 1 and @line[number.start..number.end].count(".") >= 2
+  @level <= 2 and (before.is_empty() or is_named_version) and not (before + after).has("changelog")
+}
+
+pub fn Heading.meaning(self) -> Meaning {
+  if @is_unreleased() { return :unreleased }
+  if @is_release() { return :release }
+  if category.named(@line) is some(named) { :category(named) } else { :unknown }
+}

@@ -1,0 +1,55 @@
+fn heading_of(line: Str) -> Heading {
+  hashes = line.bytes.skip(0, "#")
+  Heading(line, if hashes == 0 { bare_level } else { hashes })
+}
+
+test "a release is known in many styles" {
+  heading = heading_of(
+    each(
+      "## [1.2.0] - 2024-03-15",
+      "### [1.2.0](https://example.com/compare/v1.1.0...v1.2.0) (2024-03-15)",
+      "# v1.2",
+      "## Version 1.2.0 \"Otter\"",
+      "## 15.03.2024: 1.2.0",
+      "## mylib@1.2.0+build.5",
+      "## 1.2.0-2024-03-15",
+      "#### 1.2.0 [YANKED]",
+      "**1.2.0** (March 15, 2024)",
+      "Version 1.2.0, released on 15 March 2024",
+    )
+  )
+  expect heading.meaning() == :release
+  expect heading.number?.version == Version { major: 1, minor: 2, patch: 0 }
+}
+
+test "a pre-release is told apart" {
+  expect heading_of(each("## 2.0.0-rc.1", "## 2.0.0b1")).number?.version.is_prerelease == true
+}
+
+test "not every heading with a number is a release" {
+  expect heading_of(
+    each(
+      "### Upgrade to Node 18.0.0",
+      "### 2.0 migration",
+      "# Foo 2.0.0 changelog",
+      "1.2.0 was withdrawn on 2024-03-15",
+    )
+  ).meaning() == :unknown
+}
+
+test "the unreleased section goes by several names" {
+  expect heading_of(each("## [Unreleased]", "## Next", "## 1.3.0 (TBD)", "UNRELEASED:")).meaning()
+    == :unreleased
+}
+
+test "a title is split from its marks" {
+  heading = heading_of("### **🐛 Bug Fixes:**")
+  expect heading.meaning() == :category(:fixed)
+  expect heading.title() == "🐛 Bug Fixes" and heading.marks() == ("### **", ":**")
+}
+
+test "a version that can't be counted on from is refused" {
+  expect heading_of(
+    each("## 9223372036854775807.0.0", "## 1.99999999999999999999.0")
+  ) fails TooLarge {}
+}
