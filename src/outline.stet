@@ -1,0 +1,165 @@
+// Divides Markdown into the blocks that matter in a changelog. Every line that isn't blank is in
+// exactly one of them.
+import ./category
+import ./heading { Heading, bare_level }
+
+pub type Kind =
+  | heading(Heading)
+  | bullet(prefix: Text)  // what comes before its text, such as "  * "
+  | paragraph
+  | code
+  | comment  // or an HTML anchor, which readers don't see either
+  | link     // a definition, such as "[1.2.0]: address"
+  | rule
+
+// It covers `lines[start..end]`.
+pub data Block { kind: Kind, start: Size, end: Size }
+
+const blanks = ascii_set(" \t")
+const digits = ascii_set("0123456789")
+
+// A tab counts as four columns.
+pub fn indent_of(line: Str) -> Int {
+  line.bytes[..line.bytes.skip(0, blanks)].sum(byte => if byte == '\t' { 4 } else { 1 })
+}
+
+fn is_rule(line: Str) -> Bool {
+  marks = line.replace(" ", "")
+  marks.size >= 3 and marks[0] is '-' | '*' | '_' and marks.bytes.all(byte => byte == marks[0])
+}
+
+fn bullet_prefix(line: Str) -> Str? {
+  start = line.bytes.skip(0, blanks)
+  number_end = line.bytes.skip(start, digits)
+  end = match line.get(start) {
+    '-' | '*' | '+' => start + 1
+    '0'..='9' if line.get(number_end) is '.' | ')' => number_end + 1
+    _ if line[start..].starts_with("•") => start + "•".size
+    else => return none
+  }
+
+  if line.get(end) is not none | ' ' | '\t' { return none }
+  line[..line.bytes.skip(end, blanks)]
+}
+
+// A line with no marks has to say clearly that it's a heading.
+fn is_bare_heading(bare: Heading) -> Bool {
+  if bare.meaning() is :release { return true }
+  is_bold = bare.line.starts_with("**") and bare.line.trim_suffix(":").ends_with("**")
+  if bare.meaning() is :unknown {
+    return is_bold and not bare.title().has(':') and category.plain_words(bare.line).size <= 3
+  }
+
+  // The last word of a wrapped sentence isn't one.
+  is_bold or bare.line.ends_with(":") or not (bare.line[0] is 'a'..='z' or bare.line.ends_with("."))
+}
+
+// Returns the heading that starts on this line, and how many lines it has.
+fn heading_at(lines: [Str], at: Size) -> (Heading, Int)? {
+  line = lines[at]
+  text = line.trim_start()
+  hashes = text.bytes.skip(0, "#")
+  if 1 <= hashes <= 6 and text.get(hashes) is ' ' | '\t' {
+    // An indented heading is part of a bullet, unless it's plainly a release.
+    found = Heading(text, hashes)
+    is_dated_release = found.date is not none and found.number is not none
+    return if indent_of(line) <= if is_dated_release { 3 } else { 1 } { (found, 1) } else { none }
+  }
+
+  if indent_of(line) > 0 or text.starts_with("```") or text.starts_with("~~~") { return none }
+  below = lines.get(at + 1) else ""
+  if below.size >= 3 and below[0] is '=' | '-' and below.bytes.all(byte => byte == below[0]) {
+    return (Heading(line, if below[0] == '=' { 1 } else { 2 }, below[0]), 2)
+  }
+
+  // A number that's too large for a version only makes this a line of prose.
+  bare = Heading(line, bare_level) catch heading.TooLarge(_) { return none }
+  if is_bare_heading(bare) { (bare, 1) } else { none }
+}
+
+fn end_after(lines: [Str], from: Size, closes: fn(Str) -> Bool) -> Size? {
+  from + (try lines[from..].find_where(line => closes(line))) + 1
+}
+
+// Returns the block that starts on this line, but with only the first line of a bullet, and none
+// for a line of prose. A comment or a fence that's never closed is prose.
+fn opening_at(lines: [Str], at: Size) -> Block? {
+  line = lines[at]
+  text = line.trim_start()
+  if is_rule(line) { return Block { kind: :rule, start: at, end: at + 1 } }
+  if bullet_prefix(line) is some(prefix) {
+    return Block { kind: :bullet(prefix), start: at, end: at + 1 }
+  }
+
+  if text.starts_with("<!--") {
+    end = try end_after(lines, at, each => each.contains("-->"))
+    return Block { kind: :comment, start: at, end }
+  }
+
+  if text.starts_with("```") or text.starts_with("~~~") {
+    mark = text[..1]
+    fence = text[..text.bytes.find_where(byte => byte != text[0]) else text.size]
+    if text[fence.size..].contains(mark) { return none }
+    end = try end_after(lines, at + 1, each => each.trim_start().starts_with(fence))
+    return Block { kind: :code, start: at, end }
+  }
+
+  if text.starts_with("<a ") and text.ends_with("></a>") {
+    return Block { kind: :comment, start: at, end: at + 1 }
+  }
+
+  if definition_of(text) is not none { return Block { kind: :link, start: at, end: at + 1 } }
+  (found, size) = try heading_at(lines, at)
+  Block { kind: :heading(found), start: at, end: at + size }
+}
+
+// Returns the label and the address of "[label]: address".
+pub fn definition_of(line: Str) -> (Str, Str)? {
+  (label, some(rest)) = (try line.strip_prefix("[")).cut_text("]:") else return none
+  address = rest.trim()
+  if label.has(']') or (address.has(' ') and not address.ends_with("\"")) { return none }
+  (label, address)
+}
+
+// A bullet goes on over what's indented below it, and like a paragraph, over prose that follows
+// with no blank line between. `indent` is none for a paragraph.
+fn end_of_text(lines: [Str], start: Size, indent: Int?) -> Size {
+  var end = start + 1
+  for at in start + 1..lines.size {
+    line = lines[at]
+    if line.is_empty() { continue }
+    is_inside = if indent is some(own) and indent_of(line) >= own + 2 {
+      heading_at(lines, at) is none
+    } else {
+      at == end and opening_at(lines, at) is none
+    }
+
+    if not is_inside { break }
+    end = at + 1
+  }
+
+  end
+}
+
+// `lines` have no spaces at their ends.
+pub fn blocks_of(lines: [Str]) -> List<Block> {
+  var blocks = List<Block>(), at = 0
+  while at < lines.size {
+    if lines[at].is_empty() {
+      at += 1
+      continue
+    }
+
+    var block = opening_at(lines, at)
+      else Block { kind: :paragraph, start: at, end: end_of_text(lines, at, none) }
+    if block.kind is :bullet(_) { block.end = end_of_text(lines, at, indent_of(lines[at])) }
+    at = block.end
+    blocks.push(block)
+  }
+
+  blocks
+}
+
+pub fn Block.meaning(self) -> heading.Meaning? {
+  if @kind is :heading(found) { found.meaning() } else { none }
+}
