@@ -1,0 +1,192 @@
+// Finds the parts of a changelog, whose newest release comes first.
+import arrays
+import ./heading { Heading }
+import ./mistake { Mistake }
+import ./outline { Block }
+import ./version { Version }
+
+// The file is these five texts, one after the other. Any of them may be empty.
+pub data Parts {
+  preamble: Text,
+  unreleased: Text,
+  between: Text,  // some other section, such as a roadmap, above the releases
+  released: Text,
+  links: Text,  // the link definitions at the foot of the file
+}
+
+pub fn Parts.joined(self) -> Text { @preamble + @unreleased + @between + @released + @links }
+
+pub data Changelog {
+  name: Text,
+  parts: Parts,
+  lines: List<Text>,  // without their endings and trailing spaces
+  newline: Text,
+  unreleased: List<Block>,
+  released: List<Block>,
+  stray_bullet: Block?,  // one above the releases that may have been meant as an entry
+}
+
+pub fn Changelog.origin(self, block: Block) -> Text { "{@name}:{block.start + 1}" }
+
+// The headings of the released sections that have a version.
+pub fn Changelog.releases(self) -> List<Heading> {
+  @released
+    .filter_map(block => if block.kind is :heading(found) { found } else { none })
+    .filter(found => found.number is not none and found.meaning() is :release | :unreleased)
+}
+
+pub fn Changelog.versions(self) -> List<Version> {
+  @releases().filter_map(release => release.number?.version)
+}
+
+// Where the parts after the preamble start, as positions among the blocks.
+data Bounds { unreleased: Size, between: Size, released: Size, links: Size }
+
+// With no Unreleased heading, entries may have been typed under category headings alone. The
+// file's title isn't one of those, even if it's "Changes".
+fn find_unreleased(blocks: [Block]) -> Size? {
+  if blocks.find_where(block => block.meaning() is some(:unreleased)) is some(at) { return at }
+  for at, block in blocks {
+    :heading(found) = block.kind else continue
+    has_entries = blocks.get(at + 1)?.kind is some(:bullet(_))
+    if found.meaning() is :category(_) and found.level > 1 and has_entries { return at }
+  }
+
+  none
+}
+
+fn ends_section(block: Block, opening: Block) -> Bool {
+  (:heading(found), :heading(first)) = (block.kind, opening.kind) else return false
+  first.meaning() is :unreleased
+    and first.level < heading.bare_level
+    and found.level <= first.level
+    and found.meaning() is :unknown
+}
+
+fn bounds_of(blocks: [Block], lines: [Str]) -> Bounds {
+  links = (blocks.find_last_where(block => block.kind is not :link | :comment) else -1) + 1
+  first_link =
+    links + (blocks[links..].find_where(block => block.kind is :link) else blocks.size - links)
+  first_release = blocks.find_where(block => block.meaning() is some(:release))
+  var released = first_release else first_link
+
+  // An anchor just above a release's heading belongs to that release.
+  if first_release is not none
+      and blocks.get(released - 1) is some(above)
+      and lines[above.start].starts_with("<a ") {
+    released -= 1
+  }
+
+  unreleased = find_unreleased(blocks[..released])
+    else return Bounds { unreleased: released, between: released, released, links: first_link }
+  between = unreleased
+    + (blocks[unreleased..released].find_where(block => ends_section(block, blocks[unreleased]))
+      else released - unreleased)
+
+  // The first release goes right below the unreleased section, and above whatever else there is.
+  Bounds {
+    unreleased,
+    between,
+    released: if first_release is none { between } else { released },
+    links: first_link,
+  }
+}
+
+// Among the releases, "## 0.9.0 (unreleased)" is history, and "### Pending" is part of a section.
+fn Changelog.second_unreleased(self) -> Block? {
+  if @unreleased.filter(block => block.meaning() is some(:unreleased)).get(1) is some(block) {
+    return block
+  }
+
+  :heading(newest) =
+    (try @released.first_where(block => block.kind is :heading(_))).kind else return none
+  @released.first_where(
+    block => block.kind is :heading(found)
+      and found.meaning() is :unreleased
+      and found.number is none
+      and found.level <= newest.level
+  )
+}
+
+// If a fence was left open, it's closed by one in a released section.
+fn Changelog.hides_release(self, block: Block) -> Bool {
+  if block.kind is not :code { return false }
+  inside = outline.blocks_of(@lines[block.start + 1..block.end].map(line => line[..]))
+  inside.any(each => each.meaning() is some(:release))
+}
+
+// Refuses a file in which the pending entries can't be told from the released ones.
+fn Changelog.check(self) {
+  if @second_unreleased() is some(block) {
+    fail Mistake {
+      origin: @origin(block),
+      message: "there can be only one unreleased section, and it has to be above the releases",
+    }
+  }
+
+  if @unreleased.first_where(block => @hides_release(block)) is some(code) {
+    fail Mistake {
+      origin: @origin(code),
+      message: "this code block runs over a release's heading, so close it or indent it",
+    }
+  }
+
+  dated = @released.first_where(block => block.meaning() is some(:release)) else return
+  if @releases().is_empty() {
+    fail Mistake { origin: @origin(dated), message: "no release has a version to count on from" }
+  }
+}
+
+fn split(text: Str, starts: [Int; 4]) -> Parts {
+  require 0 <= starts[0] <= starts[1] <= starts[2] <= starts[3] <= text.size
+  claim result.preamble + result.unreleased + result.between + result.released + result.links
+    == text
+
+  Parts {
+    preamble: text[..starts[0]],
+    unreleased: text[starts[0]..starts[1]],
+    between: text[starts[1]..starts[2]],
+    released: text[starts[2]..starts[3]],
+    links: text[starts[3]..],
+  }
+}
+
+fn read_parts(name: Str, text: Str) -> Changelog {
+  claim if succeeds { result.parts.joined() == text }
+
+  body = text.trim_prefix("\u{feff}")
+  var lines = List<Str>(), offsets: List<Size> = [text.size - body.size]
+  for line in body.split_inclusive('\n') {
+    offsets.push(offsets[lines.size] + line.size)
+    lines.push(line.trim_end())
+  }
+
+  blocks = outline.blocks_of(lines)
+  bounds = bounds_of(blocks, lines)
+  starts = arrays.map(
+    [bounds.unreleased, bounds.between, bounds.released, bounds.links],
+    at => if blocks.get(at) is some(block) { offsets[block.start] } else { text.size },
+  )
+  outside = if bounds.unreleased == bounds.between { 0 } else { bounds.between }
+  found = Changelog {
+    name,
+    parts: split(text, starts),
+    lines: lines.map(line => copy line),
+    newline: if body.cut('\n').0.ends_with("\r") { "\r\n" } else { "\n" },
+    unreleased: blocks[bounds.unreleased..bounds.between],
+    released: blocks[bounds.released..bounds.links],
+    stray_bullet: blocks[outside..bounds.released].first_where(block => block.kind is :bullet(_)),
+  }
+
+  found.check()
+  found
+}
+
+// `name` is the file's path, for messages.
+pub fn read(name: Str, text: Str) -> Changelog {
+  claim if succeeds { result.parts.joined() == text }
+
+  read_parts(name, text) catch heading.TooLarge(_) {
+    fail Mistake { origin: name, message: "a heading has a version number that's too large" }
+  }
+}
