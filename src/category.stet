@@ -1,4 +1,5 @@
 // The kinds of change, and the words that people use for them.
+import unicode
 import ./version { Bump }
 
 // A new section lists them in this order.
@@ -33,9 +34,9 @@ const synonyms: List<(Category, Text)> = [
 // The text's words in lower case, without the punctuation and emoji around them.
 pub fn plain_words(text: Str) -> List<Text> {
   var found = List<Text>(), word = ""
-  for byte in text.lower_ascii().bytes {
-    if byte is 'a'..='z' | '0'..='9' {
-      word.push(byte)
+  for char in text.lower_ascii().chars {
+    if unicode.is_letter(char) or char.is_digit() {
+      word.push_char(char)
     } else if not word.is_empty() {
       found.push(replace(edit word, ""))
     }

@@ -6,7 +6,7 @@ test "each category is known by its title and by its name" {
 
 test "a heading's case and decoration don't matter" {
   expect named(each("FIXED", "🐛 Bug Fixes", ":bug: Bug fixes", "**Fixes:**")) == Category.fixed
-  expect named(each("Fixed width", "Compiler", "")) is none
+  expect named(each("Fixed width", "Compiler", "Новые features", "")) is none
 }
 
 test "a breaking change is noticed however it's marked" {

@@ -1,0 +1,145 @@
+// Reads the entries that are typed into a changelog, whether they're released or not.
+import ./category { Category }
+import ./change { Change, Context }
+import ./changelog { Changelog }
+import ./heading { Heading }
+import ./outline { Block }
+
+pub data Entries {
+  changes: List<Change> = [],
+  kept: List<Block> = [],  // what's no part of an entry, and stays where it is
+  warnings: List<Text> = [],
+}
+
+// A heading that the blocks being read are under.
+data Open { at: Size, heading: Heading }
+
+// The most serious category that any word of a heading names, as in "Removed APIs".
+fn category_in(title: Str) -> Category? {
+  if category.named(title) is some(named) { return named }
+  words = category.plain_words(title)
+  if not words.has("non") and (words.has("breaking") or words.has("incompatible")) {
+    return :breaking
+  }
+
+  words
+    .filter(word => word != "breaking")
+    .filter_map(word => category.named(word))
+    .max_by(each => Int(each.bump))
+}
+
+// Headings of the author's own are kept, and nested ones become one, as in "Added: Compiler".
+fn context_under(open: [Open], origin: Str) -> Context {
+  if open.is_empty() { return Context { origin } }
+  titles = open.map(each => each.heading.title())
+  categories = titles.filter_map(title => category_in(title))
+  is_breaking = categories.has(:breaking)
+  is_standard =
+    titles.all(title => category.named(title) is not none) and (titles.size == 1 or not is_breaking)
+  Context {
+    origin,
+    category: if is_breaking { :breaking } else { categories.last() else :other },
+    heading: if is_standard { none } else { titles.join(": ") },
+  }
+}
+
+fn unindented(line: Str, columns: Int) -> Str {
+  var start = 0
+  while line.get(start) is ' ' | '\t' and outline.indent_of(line[..start]) < columns { start += 1 }
+  line[start..]
+}
+
+// The lines of a bullet or a paragraph, without the bullet and its indentation.
+fn text_lines(log: Changelog, block: Block) -> List<Text> {
+  first = log.lines[block.start]
+  prefix = if block.kind is :bullet(marker) {
+    marker[..]
+  } else {
+    first[..first.size - first.trim_start().size]
+  }
+
+  columns = prefix.char_count() + 3 * prefix.count("\t")
+  var lines: List<Text> = [first[prefix.size..]]
+  for line in log.lines[block.start + 1..block.end] { lines.push(unindented(line, columns)) }
+  lines[lines.find_where(line => not line.is_empty()) else 0..]
+}
+
+const emphasis = ascii_set(" *_.()")
+
+// "- None" under Removed mustn't force a major version.
+fn is_placeholder(lines: [Text]) -> Bool {
+  lines.size == 1
+    and lines[0].trim_chars(emphasis).lower_ascii() is "" | "n/a" | "no changes" | "none"
+      | "none yet" | "nothing" | "nothing yet" | "tbd"
+}
+
+// Prose under no category is usually an instruction to contributors, unless it says otherwise.
+fn is_prose_entry(lines: [Text], context: Context) -> Bool {
+  context.category is not none
+    or change.label_of(lines[0]) is not none
+    or change.after_revert_verb(lines[0], none) is not none
+    or category.says_breaking(lines.join("\n"))
+}
+
+fn read_entry(lines: [Text], context: Context) -> Change {
+  found = change.read(lines, context)
+
+  // A bullet that's only a label, above a nested list, has to keep its label.
+  if found.text.is_blank() { Change { ..found, text: lines[0] } } else { found }
+}
+
+pub fn read(log: Changelog, blocks: [Block]) -> Entries {
+  var found = Entries {}, open = List<Open>(), taken = Set<Size>(), last_entry: Size? = none
+  for at, block in blocks {
+    origin = log.origin(block)
+    match block.kind {
+      :heading(next) if next.meaning() is :release | :unreleased => {
+        open.clear()
+        taken.add(at)
+      }
+      :heading(next) => {
+        open.retain(outer => outer.heading.level < next.level)
+        open.push(Open { at, heading: next })
+        if next.meaning() is :category(_) { taken.add(at) }
+      }
+      :code if last_entry == at - 1 => {
+        edit previous = found.changes[found.changes.size - 1]
+        previous.details.push("")
+        previous.details.extend(log.lines[block.start..block.end])
+        taken.add(at)
+        last_entry = at
+      }
+      :bullet(_) | :paragraph => {
+        lines = text_lines(log, block)
+        context = context_under(open, origin)
+        is_comment = lines.size == 1 and lines[0].starts_with("<!--") and lines[0].ends_with("-->")
+        if is_comment or (block.kind is :paragraph and not is_prose_entry(lines, context)) {
+          continue
+        }
+
+        taken.add(at)
+        if is_placeholder(lines) { continue }
+
+        entry = read_entry(lines, context)
+        if entry.category is :other and entry.bump is :patch and entry.heading is some(title) {
+          found.warnings.push("{origin}: \"{title}\" isn't a category, so this counts as a patch")
+        }
+
+        found.changes.push(entry)
+        for outer in open { taken.add(outer.at) }
+        last_entry = at
+      }
+      :code | :comment | :link | :rule => {}
+    }
+  }
+
+  for at, block in blocks {
+    if taken.has(at) { continue }
+    found.kept.push(block)
+    if block.kind is :paragraph | :code | :heading(_) {
+      found.warnings.push("{log.origin(block)}: this isn't an entry, so it stays unreleased")
+    }
+  }
+
+  found
+}
