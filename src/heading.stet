@@ -122,3 +122,9 @@ pub fn Heading.meaning(self) -> Meaning {
   if @is_release() { return :release }
   if category.named(@line) is some(named) { :category(named) } else { :unknown }
 }
+
+// The version as it's written.
+pub fn Heading.version_text(self) -> Str? {
+  number = try @number
+  @line[number.start..number.end]
+}

@@ -1,0 +1,68 @@
+// The links from release headings to their tags or comparisons.
+import ./heading { Heading }
+import ./outline
+import ./version { Version }
+
+// Makes the address for a new release from the address of the last one, whose version is `last`.
+pub fn following(address: Str, last: Str, next: Version) -> Text? {
+  if address.cut_text("...") is (before, some(last_tag)) and last_tag.contains(last) {
+    (site, some(_)) = before.cut_last_text("/compare/") else return none
+    return "{site}/compare/{last_tag}...{last_tag.replace(last, "{next}")}"
+  }
+
+  (before, some(after)) = address.cut_last_text(last) else return none
+  "{before}{next}{after}"
+}
+
+// The "1.2.0" of "## [1.2.0] - 2024-03-15".
+fn label_in(line: Str) -> Str? {
+  (label, some(_)) = (try line.cut('[').1).cut(']') else return none
+  label
+}
+
+fn find_definition(lines: [Text], label: Str) -> (Size, Text)? {
+  for at, line in lines {
+    if outline.definition_of(line) is some((name, address)) and name.equals_no_case_ascii(label) {
+      return (at, address)
+    }
+  }
+
+  none
+}
+
+// Returns the addresses that follow ".../compare/v1.2.0...HEAD": the release's, and Unreleased's.
+fn split_comparison(address: Str, next: Version) -> (Text, Text)? {
+  (before, some(branch)) = address.cut_text("...") else return none
+  (site, some(last_tag)) = before.cut_last_text("/compare/") else return none
+  number = try (heading.find_version(last_tag) catch heading.TooLarge(_) { none })
+  tag = "{last_tag[..number.start]}{next}"
+  ("{before}...{tag}", "{site}/compare/{tag}...{branch}")
+}
+
+pub data Release { heading: Text, version: Version, last: Heading? }
+
+// Adds the new heading's definition to those at the foot of the file, and moves Unreleased's on to
+// the new tag. No other definition is touched.
+pub fn updated(definitions: Str, release: Release, newline: Str) -> Text {
+  var lines = definitions.split_inclusive('\n').map(line => copy line)
+  if new_definition(edit lines, release, newline) is some((at, address))
+      and label_in(release.heading) is some(label)
+      and find_definition(lines, label) is none {
+    lines.insert(at, "[{label}]: {address}{newline}")
+  }
+
+  lines.join("")
+}
+
+// Returns where the new definition goes, and its address.
+fn new_definition(edit lines: List<Text>, release: Release, newline: Str) -> (Size, Text)? {
+  if find_definition(lines, "unreleased") is some((at, address))
+      and split_comparison(address, release.version) is some((own, moved)) {
+    lines[at] = "{lines[at].cut(':').0}: {moved}{newline}"
+    return (at + 1, own)
+  }
+
+  last = try release.last
+  (at, address) = try find_definition(lines, try label_in(last.line))
+  (at, try following(address, try last.version_text(), release.version))
+}

@@ -1,0 +1,31 @@
+const next = Version { major: 1, minor: 3, patch: 0 }
+
+fn after_release(definitions: Str, line: Str = "## [1.3.0] - 2027-01-06") -> Text {
+  updated(
+    definitions,
+    Release { heading: line, version: next, last: Heading("## [1.2.0]", 2) },
+    "\n",
+  )
+}
+
+test "an address moves on to the next tag" {
+  expect following("x/compare/v1.1.0...v1.2.0", "1.2.0", next) == "x/compare/v1.2.0...v1.3.0"
+  expect following("x/tag/v1.2.0", "1.2.0", next) == "x/tag/v1.3.0"
+  expect following("x/commit/abc", "1.2.0", next) is none
+}
+
+test "Unreleased's comparison is split at the new tag" {
+  expect after_release("[unreleased]: x/compare/v1.2.0...HEAD\n[1.2.0]: y")
+    == "[unreleased]: x/compare/v1.3.0...HEAD\n[1.3.0]: x/compare/v1.2.0...v1.3.0\n[1.2.0]: y"
+}
+
+test "without one, the last release's link is followed" {
+  expect after_release("[#1]: y\n[1.2.0]: x/tag/1.2.0\n")
+    == "[#1]: y\n[1.3.0]: x/tag/1.3.0\n[1.2.0]: x/tag/1.2.0\n"
+}
+
+test "nothing is added for a heading that has no link, or has one already" {
+  expect after_release("[1.2.0]: x/1.2.0\n", "## 1.3.0") == "[1.2.0]: x/1.2.0\n"
+  expect after_release("[1.3.0]: y\n[1.2.0]: x/1.2.0\n") == "[1.3.0]: y\n[1.2.0]: x/1.2.0\n"
+  expect after_release("") == ""
+}
