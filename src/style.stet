@@ -78,10 +78,14 @@ fn model_release(log: Changelog) -> Heading {
   if log.unreleased.first()?.kind is some(:heading(found)) and found.meaning() is :unreleased {
     (before, after) = found.marks()
     number = if found.title().starts_with("[") { "[0.0.0]" } else { "0.0.0" }
-    return Heading("{before}{number} - 2000-01-01{after}", found.level, found.underline)
+    return made_up("{before}{number} - 2000-01-01{after}", found.level, found.underline)
   }
 
-  Heading("## 0.0.0 - 2000-01-01", 2)
+  made_up("## 0.0.0 - 2000-01-01", 2, none)
+}
+
+fn made_up(line: Str, level: Int, underline: u8?) -> Heading {
+  Heading(line, level, underline) catch heading.TooLarge(_) { panic("0.0.0 isn't too large") }
 }
 
 pub fn of(log: Changelog) -> Style {

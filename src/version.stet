@@ -49,16 +49,18 @@ fn Version.successor(self, bump: Bump) -> Version {
   }
 }
 
+pub spec fn is_new_major(chosen: Version, released: [Version]) -> Bool {
+  chosen.major > 0
+    and chosen.minor == 0
+    and chosen.patch == 0
+    and every earlier in released { earlier.is_prerelease or earlier.major < chosen.major }
+}
+
 // Chooses the version that follows all the released ones, in whatever order they're listed.
 pub fn next(released: [Version], bump: Bump) -> Version {
   claim not result.is_prerelease
   claim every earlier in released { earlier.is_before(result) }
-  claim if bump is :major {
-    result.major > 0
-      and result.minor == 0
-      and result.patch == 0
-      and every earlier in released { earlier.is_prerelease or earlier.major < result.major }
-  }
+  claim if bump is :major { is_new_major(result, released) }
 
   // No number is skipped.
   claim result == Version { major: 0, minor: 0, patch: 0 }.bumped(bump)

@@ -1,0 +1,200 @@
+// Works out a release from a changelog and the pending notes. It uses no ports.
+import time { Date }
+import ./change { Change }
+import ./changelog { Changelog, Parts }
+import ./entries
+import ./links
+import ./mistake { Mistake }
+import ./notes { Note }
+import ./outline { Block }
+import ./plan { Plan }
+import ./reverts { History }
+import ./section
+import ./style { Style }
+import ./version { Version }
+
+pub data Release {
+  version: Version,
+  section: Text,
+  parts: Parts,  // the whole new changelog
+}
+
+pub data Cut {
+  changes: List<Change>,  // the typed entries, and then the notes
+  plan: Plan,
+  release: Release?,  // none if nothing survives
+  warnings: List<Text>,
+}
+
+// Whether the change at this position was reverted, by a revert that took effect.
+spec fn is_reverted(decided: Plan, at: Int) -> Bool { decided.fates[at] is :reverted(_) }
+
+spec fn has_own_entry(decided: Plan, at: Int) -> Bool {
+  any entry in decided.entries { entry.size == 1 and entry[0] == at }
+}
+
+fn decide(changes: [Change], history: History, edit warnings: List<Text>) -> Plan {
+  claim if succeeds { result.fates.size == changes.size }
+  claim if succeeds {
+    every at, fate in result.fates {
+      plan.times_listed(result.entries, at) == if fate is :included { 1 } else { 0 }
+    }
+  }
+
+  claim if succeeds {
+    every at, each in changes {
+      if result.fates[at] is :included and each.bump is :major { result.bump is some(:major) }
+    }
+  }
+
+  // A revert of a shipped ticket gets a bullet to itself, unless it's reverted in its turn.
+  claim if succeeds {
+    every at, each in changes {
+      if reverts.reverts_shipped_ticket(each, history) and not is_reverted(result, at) {
+        has_own_entry(result, at)
+      }
+    }
+  }
+
+  matches = reverts.match_up(changes, history)
+  warnings.extend(matches.warnings)
+  plan.make(matches.pending) catch plan.Circular(circle) {
+    fail Mistake {
+      origin: changes[circle.at].origin,
+      message: "the reverts of this change undo each other in a circle",
+    }
+  }
+}
+
+fn text_of(lines: [Text], newline: Str) -> Text { lines.map(line => "{line}{newline}").join("") }
+
+// What's left of the unreleased section: its heading, and whatever wasn't an entry.
+fn emptied(log: Changelog, kept: [Block]) -> Text {
+  var lines = List<Text>()
+  if log.unreleased.first() is some(block)
+      and block.kind is :heading(found)
+      and found.meaning() is :unreleased {
+    // A version that was penciled in, as in "1.3.0 (Unreleased)", is out of date now.
+    lines = if found.number is none {
+      log.lines[block.start..block.end]
+    } else {
+      style.underlined("{found.marks().0}Unreleased{found.marks().1}", found.underline)
+    }
+
+    lines.push("")
+  }
+
+  for at, block in kept {
+    lines.extend(log.lines[block.start..block.end])
+    if kept.get(at + 1)?.start != block.end { lines.push("") }
+  }
+
+  text_of(lines, log.newline)
+}
+
+// What has to follow this text for a heading to start after a blank line.
+fn padding_after(text: Str, newline: Str) -> Text {
+  if text.trim_prefix("\u{feff}").is_empty() { return "" }
+  newline.repeat(max(2 - text[text.trim_end().size..].count("\n"), 0))
+}
+
+// The lines between the new section and what follows it.
+fn divider(parts: Parts, look: Style) -> List<Text> {
+  if parts.released.is_empty() {
+    return List.filled(if parts.links.is_empty() { 0 } else { 1 }, "")
+  }
+
+  if look.rule is some(rule) { ["", rule, ""] } else { List.filled(look.spacing.above_release, "") }
+}
+
+fn write(
+  log: Changelog,
+  kept: [Block],
+  next: Version,
+  date: Date,
+  bullets: [List<Change>],
+) -> Release {
+  claim result.version == next
+  claim result.parts.preamble == log.parts.preamble
+  claim result.parts.released.ends_with(log.parts.released)
+
+  look = style.of(log)
+  lines = section.lines(next, date, bullets, look)
+  written = text_of(lines, log.newline)
+  unreleased = emptied(log, kept)
+  above = log.parts.preamble + unreleased + log.parts.between
+  linked = links.Release { heading: lines[0], version: next, last: log.releases().first() }
+  parts = Parts {
+    preamble: log.parts.preamble,
+    unreleased,
+    between: log.parts.between + padding_after(above, log.newline),
+    released: written + text_of(divider(log.parts, look), log.newline) + log.parts.released,
+    links: links.updated(log.parts.links, linked, log.newline),
+  }
+
+  Release { version: next, section: written, parts }
+}
+
+// A note is free text, and could pass for a release's heading or hide one. The next run has to find
+// just one more release, and nothing pending.
+fn check_reads_back(log: Changelog, release: Release) {
+  again = changelog.read(log.name, release.parts.joined())
+  if again.versions() != [release.version] + log.versions()
+      or not entries.read(again, again.unreleased).changes.is_empty() {
+    fail Mistake {
+      origin: log.name,
+      message: "the new section wouldn't read back as one release, so look for a heading or an open comment in the entries",
+    }
+  }
+}
+
+pub fn cut(log: Changelog, pending_notes: [Note], date: Date) -> Cut {
+  // What was released stays as it is, byte for byte, and so does the top of the file.
+  claim if succeeds and result.release is some(made) {
+    made.parts.released.ends_with(log.parts.released) and made.parts.preamble == log.parts.preamble
+  }
+
+  // Each change is listed once, or else canceled and not listed.
+  claim if succeeds {
+    result.changes.size >= pending_notes.size
+      and result.plan.fates.size == result.changes.size
+      and every at, fate in result.plan.fates {
+        plan.times_listed(result.plan.entries, at) == if fate is :included { 1 } else { 0 }
+      }
+  }
+
+  // A surviving breaking change forces a major version that no stable release has had.
+  claim if succeeds {
+    every at, each in result.changes {
+      if result.plan.fates[at] is :included and each.bump is :major {
+        result.release is some(made) and version.is_new_major(made.version, log.versions())
+      }
+    }
+  }
+
+  claim if succeeds and result.release is some(made) {
+    every earlier in log.versions() { earlier.is_before(made.version) }
+  }
+
+  typed = entries.read(log, log.unreleased)
+  var changes = copy typed.changes, warnings = copy typed.warnings
+  for at, note in pending_notes {
+    invariant changes.size >= at
+
+    changes.push(notes.read(note))
+  }
+
+  if log.stray_bullet is some(block) {
+    warnings.push(
+      "{log.origin(block)}: this list isn't in an unreleased section, so it's left alone"
+    )
+  }
+
+  history = History(entries.read(log, log.released).changes, log.parts.released)
+  decided = decide(changes, history, edit warnings)
+  bump = decided.bump else return Cut { changes, plan: decided, release: none, warnings }
+  bullets = decided.entries.map(members => members.map(at => changes[at]))
+  made = write(log, typed.kept, version.next(log.versions(), bump), date, bullets)
+  check_reads_back(log, made)
+  Cut { changes, plan: decided, release: made, warnings }
+}

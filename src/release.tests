@@ -1,0 +1,81 @@
+const today = Date { year: 2027, month: 1, day: 6 }
+
+fn cut_with(text: Str, texts: [Str]) -> Cut {
+  pending = texts.map(each => Note { name: "note", origin: "note", text: each })
+  cut(changelog.read("log", text), pending, today)
+}
+
+fn after(text: Str, texts: [Str] = []) -> Text {
+  done = cut_with(text, texts) catch Mistake(e) { return "{e.origin}: {e.message}" }
+  done.release?.parts.joined() else "nothing to release"
+}
+
+test "typed entries and notes become one section, and the rest of the file stays" {
+  before = """
+    # Changelog
+
+    ## [Unreleased]
+    <!-- Add yours here. -->
+    ### Fixed
+    - Their contrast (#12)
+    ### Removed
+    - The old flag (#13)
+
+    ## [1.2.0] - 2024-03-15
+    ### Fixed
+    * A crash (#7)
+
+    [Unreleased]: x/compare/v1.2.0...HEAD
+    """
+  expect after(before, ["added: Themes (#12)", "revert: #13", "Revert #7, which was slow"]) == """
+    # Changelog
+
+    ## [Unreleased]
+
+    <!-- Add yours here. -->
+
+    ## [1.3.0] - 2027-01-06
+    ### Added
+    * Themes; Their contrast (#12)
+    ### Reverted
+    * Revert #7, which was slow
+
+    ## [1.2.0] - 2024-03-15
+    ### Fixed
+    * A crash (#7)
+
+    [Unreleased]: x/compare/v1.3.0...HEAD
+    [1.3.0]: x/compare/v1.2.0...v1.3.0
+
+    """
+}
+
+test "the first release can go in an empty file, or below a title" {
+  section_text = "## 0.0.1 - 2027-01-06\n\n### Fixed\n\n- A\n"
+  expect after("", ["fix: A"]) == section_text
+  expect after(each("# Log", "# Log\n", "# Log\n\n"), ["fix: A"]) == "# Log\n\n{section_text}"
+}
+
+test "line endings, a byte-order mark and rules between releases are followed" {
+  released = "1.1.0\r\n=====\r\n+ B \n\r\n---\r\n1.0.0\r\n====="
+  expect after("\u{feff}{released}", ["fix: A"])
+    == "\u{feff}1.1.1 - 2027-01-06\r\n{"=".repeat(18)}\r\nFixed\r\n-----\r\n+ A\r\n\r\n---\r\n\r\n{released}"
+}
+
+test "a version that was penciled in gives way to the one that's needed" {
+  expect after("## 1.0.1 (Unreleased)\n- BREAKING A\n## 1.0.0\n")
+    .starts_with("## Unreleased\n\n## 2.0.0 - ")
+}
+
+test "nothing is released if nothing survives" {
+  expect after("## Unreleased\n## 1.0.0\n") == "nothing to release"
+  expect after("## Unreleased\n- A (#1)\n## 1.0.0\n", ["Revert #1"]) == "nothing to release"
+}
+
+test "a note can't pass for a release" {
+  expect after("## 1.0.0\n", ["fix: A\n\n## 9.0.0 - 2027-01-01"]).contains("wouldn't read back")
+}
+
+test "reverts that undo each other are refused" {
+  expect after("", ["Revert #1 (#2)", "Revert #2 (#1)"]).ends_with("in a circle")
+}
