@@ -1,0 +1,28 @@
+// Tells the maintainer what became of each pending change.
+import printf
+import ./change { Change }
+import ./plan { Fate }
+import ./release { Cut }
+
+fn line_for(each: Change, fate: Fate, changes: [Change]) -> Text {
+  text = each.text.replace("\n", " ")
+  printf.replace_control_chars(match fate {
+    :included => "included {each.origin}: {text}"
+    :reverted(by) => "canceled {each.origin}: {text} [reverted by {changes[by].origin}]"
+    :spent => "canceled {each.origin}: {text} [what it reverts wasn't released]"
+  })
+}
+
+// A line for each change, and then one with the version.
+pub fn text(done: Cut) -> Text {
+  var written = ""
+  for at, each in done.changes {
+    written.add("{line_for(each, done.plan.fates[at], done.changes)}\n")
+  }
+
+  if (done.release, done.plan.bump) is (some(made), some(bump)) {
+    written.add("version {made.version} ({bump.name})\n")
+  }
+
+  written
+}
