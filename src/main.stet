@@ -1,5 +1,6 @@
-// The command: it reads the options and the files, and prints what the release holds.
+// The command: it reads the options and the files, reports what the release holds, and saves it.
 import cli
+import file_changes
 import io
 import system
 import time { Date }
@@ -10,16 +11,30 @@ import ./mistake { Mistake }
 import ./notes { Note }
 import ./release { Cut }
 import ./report
+import ./saving { Places }
+
+// Only the saving module changes files.
+claim never uses files except [
+  files.read,
+  io.lock,
+  saving.save,
+  saving.finish,
+  saving.remove_journal,
+]
 
 // Folds the pending notes and the unreleased entries into a new section of the changelog.
 data Options {
   changelog: cli.File?,  // the changelog (default: CHANGELOG.md)
   notes: cli.File?,      // the folder of pending notes (default: changelog.d)
   date: Date?,           // the date of the release (default: today)
+  dry_run: Bool,         // show the new section, and change nothing
 }
 
 Options is cli.Cli {
-  changelog as "--changelog FILE", notes as "--notes FOLDER", date as "--date YYYY-MM-DD"
+  changelog as "--changelog FILE",
+  notes as "--notes FOLDER",
+  date as "--date YYYY-MM-DD",
+  dry_run as "-n --dry-run"
 }
 
 const exit_mistake: u8 = 1
@@ -40,23 +55,70 @@ fn work_out(path: Path, contents: [u8], pending: [Note], date: Date) -> Cut {
   done
 }
 
-fn run(options: Options) -> u8 {
-  path: Path = options.changelog?.path() else "CHANGELOG.md"
-  notes_path: Path = options.notes?.path() else "changelog.d"
-  date = options.date else today()
+fn warn_of_edits(names: [Text]) {
+  for name in names {
+    say("warning: the note {name} was edited meanwhile, so it's still pending")
+  }
+}
 
-  // git keeps no empty folder, so the usual one may be missing. One that was named may not.
-  has_notes = options.notes is not none or io.exists(notes_path)
-  pending = if has_notes { folder.read_notes(notes_path) } else { [] }
-  done = work_out(path, io.read(path), pending, date)
-  io.write_stdout(report.text(done))
+fn cut_release(places: Places, has_notes: Bool, date: Date, is_dry_run: Bool) -> u8 {
+  claim if is_dry_run {
+    saving.save never called and saving.finish never called and saving.remove_journal never called
+  }
+
+  // A canceled change leaves no other trace, so nothing is saved unless the report got out.
+  claim before saving.save(_, _, _, _, _) { io.write_stdout returned _ }
+
+  seen = file_changes.snapshot(places.changelog)
+  contents = seen.bytes else fail io.error(places.changelog, :missing)
+  if saving.find_unfinished(places, contents) is some(journal) {
+    say("this release was interrupted, and only its notes are left to remove")
+    io.write_stdout(journal.report)
+    if not is_dry_run { warn_of_edits(saving.finish(places, seen, journal)) }
+    return 0
+  }
+
+  // A journal may be left from a run that saved nothing. Even one that's gone may come back after a
+  // power cut, if its removal wasn't synced.
+  if has_notes and not is_dry_run { saving.remove_journal(places) }
+
+  pending = if has_notes { folder.read_notes(places.notes) } else { [] }
+  done = work_out(places.changelog, contents, pending, date)
+  summary = report.text(done)
+  io.write_stdout(summary)
   made = done.release else {
     say("there's nothing to release")
     return exit_nothing_to_release
   }
 
-  io.write_stdout("\n{made.section}")
+  if is_dry_run {
+    io.write_stdout(report.preview(made))
+  } else {
+    warn_of_edits(saving.save(places, seen, made, pending, summary))
+  }
+
   0
+}
+
+fn run(options: Options) -> u8 {
+  places = Places {
+    changelog: options.changelog?.path() else "CHANGELOG.md",
+    notes: options.notes?.path() else "changelog.d",
+  }
+
+  date = options.date else today()
+
+  // git keeps no empty folder, so the usual one may be missing. One that was named may not.
+  if options.notes is none and not io.exists(places.notes) {
+    return cut_release(places, has_notes: false, date: date, is_dry_run: options.dry_run)
+  }
+
+  _lock = io.lock("{places.notes}/", shared: options.dry_run)
+  if io.is_within(places.changelog, places.notes) {
+    return cli.report(cli.invalid("cut-release", "the changelog can't be in the notes' folder"))
+  }
+
+  cut_release(places, has_notes: true, date: date, is_dry_run: options.dry_run)
 }
 
 fn main() -> u8 {

@@ -1,8 +1,13 @@
 // These tests run the real main on a simulated machine.
-import server/scenarios { CommandResult, run_command, write_file }
+import sim
+import server/scenarios {
+  CommandResult, check_concurrent, power_loss, read_file, run_command, start_command, write_file,
+}
 
 const old_log = "# Log\n\n## Unreleased\n\n- Fix A (#9)\n\n## 1.2.0 - 2024-03-15\n\n- Add Z (#1)\n"
 const new_section = "## 1.3.0 - 2027-01-06\n\n### Added\n\n- B; Fix A (#9)\n"
+const new_log = "# Log\n\n## Unreleased\n\n{new_section}\n## 1.2.0 - 2024-03-15\n\n- Add Z (#1)\n"
+const release_command = "--date 2027-01-06"
 
 const full_report = """
   included CHANGELOG.md:5: Fix A (#9)
@@ -32,10 +37,134 @@ fn refusal(exit_code: Int, message: Str) -> CommandResult {
   CommandResult { exit_code, stderr: "cut-release: {message}\n" }
 }
 
-test "every change is reported, and then the section is shown" with scenarios {
+fn notes_left() -> Int {
+  ["9.added.md", "10.md", "undo.md"].count(name => read_file("changelog.d/{name}") is not none)
+}
+
+fn has_journal() -> Bool { read_file("changelog.d/.cut-release.json") is not none }
+
+fn is_untouched() -> Bool {
+  read_file("CHANGELOG.md") == old_log and notes_left() == 3 and not has_journal()
+}
+
+fn is_released() -> Bool {
+  read_file("CHANGELOG.md") == new_log and notes_left() == 0 and not has_journal()
+}
+
+test "a release reports every change, saves the changelog and removes the notes" with scenarios {
   with_project(() => {
-    expect run_command("--date 2027-01-06")
+    expect run_command(release_command) == CommandResult { stdout: full_report }
+    expect is_released() and read_file("changelog.d/README.md") is not none
+    expect run_command(release_command) == refusal(3, "there's nothing to release")
+    expect is_released()
+  })
+}
+
+test "a dry run shows the section, and changes nothing" with scenarios {
+  with_project(() => {
+    expect run_command("{release_command} --dry-run")
       == CommandResult { stdout: "{full_report}\n{new_section}" }
+    expect is_untouched()
+  })
+}
+
+test "nothing is saved if the report can't be printed" with scenarios {
+  with_project(() => {
+    process = start_command(release_command)
+    process.close_output()
+    expect process.wait_for_exit(1m) == 2
+    expect is_untouched()
+  })
+}
+
+test "whatever fails, running it again leaves each note included once" with scenarios {
+  with_project(() => {
+    simulate(() => {
+      for _ in 0..2 {
+        exit_code = run_command(release_command).exit_code
+        if exit_code == 0 { break }
+      }
+    })
+
+    // A power cut after the failure can't lose a note that the changelog doesn't have.
+    if each(false, true) {
+      power_loss()
+      scenarios.main_host().start()
+    }
+
+    expect read_file("CHANGELOG.md") == new_log
+      or (read_file("CHANGELOG.md") == old_log and notes_left() == 3)
+    expected_code = if is_released() { 3 } else { 0 }
+    expect run_command(release_command).exit_code == expected_code
+    expect is_released()
+  })
+}
+
+test "two runs at once act as if one ran after the other" with scenarios {
+  with_project(
+    () => check_concurrent(
+      each(release_command, "-n {release_command}"),
+      each(release_command, "-n {release_command}"),
+    )
+  )
+}
+
+test "an edit to the changelog during a release doesn't cost a note" with scenarios {
+  with_project(() => {
+    operation = each(1..=80)
+    (result, edit_made) = sim.pause_at_file_operation(
+      operation,
+      1m,
+      () => run_command(release_command),
+      _ => write_file("CHANGELOG.md", "{read_file("CHANGELOG.md") else ""}- Edit\n"),
+    )
+
+    if operation == 80 { expect edit_made is none }
+    if result.exit_code == 0 {
+      expect notes_left() == 0 and (read_file("CHANGELOG.md") else "").starts_with(new_log)
+    } else {
+      expect read_file("CHANGELOG.md") == "{old_log}- Edit\n"
+        and notes_left() == 3
+        and not has_journal()
+    }
+  })
+}
+
+// Kills a release when it has saved the changelog, and hasn't yet removed any note.
+fn interrupt_release() {
+  for operation in 1..=80 {
+    _ = sim.pause_at_file_operation(
+      operation,
+      1m,
+      () => run_command(release_command),
+      _ => scenarios.kill(),
+    )
+    if read_file("CHANGELOG.md") == new_log { break }
+  }
+
+  expect notes_left() == 3 and has_journal()
+}
+
+test "notes that are written after an interruption wait for the next release" with scenarios {
+  with_project(() => {
+    interrupt_release()
+    write_file("changelog.d/10.md", "fixed: D")
+    write_file("changelog.d/11.md", "fixed: E")
+    expect run_command("--dry-run").stdout == full_report and notes_left() == 3
+    finished = run_command("")
+    expect finished.stdout == full_report and finished.stderr.contains("10.md was edited meanwhile")
+    expect run_command("").stdout
+      == "included changelog.d/10.md: D\nincluded changelog.d/11.md: E\nversion 1.3.1 (patch)\n"
+  })
+}
+
+test "if an interrupted release's section has been edited, the maintainer decides" with scenarios {
+  with_project(() => {
+    interrupt_release()
+    write_file("CHANGELOG.md", new_log.replace("1.3.0", "2.0.0"))
+    result = run_command("")
+    expect result.exit_code == 1 and result.stderr.contains("has been edited since")
+    expect notes_left() == 3
   })
 }
 
@@ -45,14 +174,17 @@ test "a note that can't be read stops the release" with scenarios {
     expect run_command("") == refusal(1, "changelog.d/sub: a note has to be a plain file")
     write_file("changelog.d/a.md", [0xff])
     expect run_command("") == refusal(1, "changelog.d/a.md: the note isn't UTF-8 text")
+    expect is_untouched()
   })
 }
 
 test "a file or a folder that was named has to be there" with scenarios {
   with_project(() => {
     expect run_command("--changelog x") == refusal(2, "x: no such file or folder")
-    expect run_command("--notes x") == refusal(2, "x: no such file or folder")
+    expect run_command("--notes x") == refusal(2, "x/: no such file or folder")
     expect run_command("--date 2027-02-30").exit_code == 2
+    expect run_command("--changelog changelog.d/README.md").stderr.contains("can't be in the notes")
+    expect is_untouched()
   })
 }
 
@@ -63,5 +195,6 @@ test "with nothing left to release, it reports what was canceled" with scenarios
     expect result.stdout.lines().count(line => line.starts_with("canceled CHANGELOG.md:")) == 2
     expect not result.stdout.has(0x1b)
     expect result.exit_code == 3 and result.stderr == "cut-release: there's nothing to release\n"
+    expect read_file("CHANGELOG.md") == log
   })
 }

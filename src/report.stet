@@ -2,7 +2,7 @@
 import printf
 import ./change { Change }
 import ./plan { Fate }
-import ./release { Cut }
+import ./release { Cut, Release }
 
 fn line_for(each: Change, fate: Fate, changes: [Change]) -> Text {
   text = each.text.replace("\n", " ")
@@ -25,4 +25,10 @@ pub fn text(done: Cut) -> Text {
   }
 
   written
+}
+
+// The new section, made safe to show on a terminal.
+pub fn preview(made: Release) -> Text {
+  lines = made.section.lines().map(line => printf.replace_control_chars(line.replace("\t", "    ")))
+  "\n{lines.join("\n")}\n"
 }
