@@ -108,15 +108,14 @@ fn Changelog.second_unreleased(self) -> Block? {
   )
 }
 
-// If a fence was left open, it's closed by one in a released section.
+// If a fence or a comment was left open, it's closed by one in a released section.
 fn Changelog.hides_release(self, block: Block) -> Bool {
-  if block.kind is not :code { return false }
-  inside = outline.blocks_of(@lines[block.start + 1..block.end].map(line => line[..]))
-  inside.any(each => each.meaning() is some(:release))
+  if block.kind is not :code | :comment { return false }
+  outline.has_release_heading(@lines[block.start + 1..block.end].map(line => line[..]))
 }
 
 // Refuses a file in which the pending entries can't be told from the released ones.
-fn Changelog.check(self) {
+fn Changelog.check(self, below_preamble: [Block]) {
   if @second_unreleased() is some(block) {
     fail Mistake {
       origin: @origin(block),
@@ -124,10 +123,12 @@ fn Changelog.check(self) {
     }
   }
 
-  if @unreleased.first_where(block => @hides_release(block)) is some(code) {
+  first_release = below_preamble.find_where(block => block.meaning() is some(:release))
+  above_releases = below_preamble[..first_release else below_preamble.size]
+  if above_releases.first_where(block => @hides_release(block)) is some(block) {
     fail Mistake {
-      origin: @origin(code),
-      message: "this code block runs over a release's heading, so close it or indent it",
+      origin: @origin(block),
+      message: "this code or comment runs over a release's heading, so close it sooner",
     }
   }
 
@@ -178,7 +179,7 @@ fn read_parts(name: Str, text: Str) -> Changelog {
     stray_bullet: blocks[outside..bounds.released].first_where(block => block.kind is :bullet(_)),
   }
 
-  found.check()
+  found.check(blocks[bounds.unreleased..])
   found
 }
 

@@ -29,7 +29,10 @@ test "the versions come from the release headings alone" {
 test "a file whose pending entries can't be told apart is refused" {
   expect divided("## 1.0.0\n## Unreleased\n").starts_with("log:2: there can be only one")
   expect divided("## Unreleased\n\n## Unreleased\n").starts_with("log:3: there can be only one")
-  expect divided("## Unreleased\n```\n## 1.0.0\n```\n").starts_with("log:2: this code block")
+  expect divided("## Unreleased\n```\n## 1.0.0\n```\n").starts_with("log:2: this code")
+  expect divided("## Unreleased\n{each("<!--", "<!--\n<!--")}\n## 1.0.0\n-->\n")
+    .starts_with("log:2: this code or comment")
+  expect divided("## Unreleased\n## Plans\n<!--\n## 1.0.0\n-->\n").starts_with("log:3: this code")
   expect divided("## 2024-03-15\n") == "log:1: no release has a version to count on from"
   expect divided("## 1.99999999999999999999\n").ends_with("too large")
 }

@@ -163,3 +163,13 @@ pub fn blocks_of(lines: [Str]) -> List<Block> {
 pub fn Block.meaning(self) -> heading.Meaning? {
   if @kind is :heading(found) { found.meaning() } else { none }
 }
+
+// Whether any line looks like a release's heading, even in code or a comment.
+pub fn has_release_heading(lines: [Str]) -> Bool {
+  for at, line in lines {
+    if line.is_empty() { continue }
+    if opening_at(lines, at) is some(block) and block.meaning() is some(:release) { return true }
+  }
+
+  false
+}
