@@ -90,12 +90,13 @@ fn split_quote(text: Str) -> (Text, Text)? {
   none
 }
 
-// Returns what a revert undoes, and the tickets of the revert itself.
+// Returns what a revert undoes, and the tickets of the revert itself. A ticket in passing, as in
+// "Reverted themes, which broke #7", is neither.
 fn read_revert(text: Str, from_name: List<Ticket>) -> (Target, List<Ticket>) {
   if split_quote(text) is some((quoted, after)) {
     // In git's `Revert "Add themes (#12)" (#20)`, the second ticket is the revert's own.
     inner = tickets.subjects(quoted)
-    outer = from_name + tickets.subjects(after)
+    outer = from_name + tickets.in_parentheses(after)
     if after_revert_verb(quoted, none) is some(undone) {
       // The tickets in a quoted revert are mostly what that one undid, and are no target of this.
       return (Target { wording: quoted, tickets: read_revert(undone, []).1 }, outer)
@@ -105,7 +106,7 @@ fn read_revert(text: Str, from_name: List<Ticket>) -> (Target, List<Ticket>) {
     return (Target { wording: quoted, tickets: inner }, outer.filter(each => not inner.has(each)))
   }
 
-  about = tickets.subjects(text)
+  about = tickets.in_parentheses(text)
   named = [tickets.leading(text), about, from_name].first_where(list => not list.is_empty())
     else return (Target { wording: text, tickets: [] }, [])
   own = (from_name + about).filter(ticket => not named.has(ticket))
@@ -138,7 +139,13 @@ pub fn read(lines: [Text], context: Context) -> Change {
   }
 
   from_name: List<Ticket> = if context.ticket is some(ticket) { [ticket] } else { [] }
-  var about = from_name + tickets.subjects(text).filter(ticket => not from_name.has(ticket))
+  from_text = if from_name.is_empty() {
+    tickets.subjects(text)
+  } else {
+    tickets.in_parentheses(text)
+  }
+
+  var about = from_name + from_text.filter(ticket => not from_name.has(ticket))
   var reverts: Target? = none
   undone = after_revert_verb(text, stated)
   if undone is not none or stated is some(:reverted) {

@@ -47,6 +47,13 @@ test "a revert names tickets or a wording, and may have a ticket of its own" {
   expect target_of(`Revert "Add a "dark" theme", as it was "slow"`) == `Add a "dark" theme |  | `
 }
 
+test "a revert doesn't aim at a ticket that it mentions in passing" {
+  expect target_of("Reverted themes, which broke #7") == "themes, which broke #7 |  | "
+  expect target_of("Revert APP-1, which broke #7") == "- | APP-1 | "
+  expect target_of("Revert PR #12, which broke #7") == "- | #12 | "
+  expect target_of(`Revert "Themes", which broke #7`) == "Themes |  | "
+}
+
 test "a revert of a revert doesn't aim at the first change" {
   expect target_of(`Revert "Revert "Add themes (#12)" (#20)" (#21)`)
     == `Revert "Add themes (#12)" (#20) | #20 | #21`

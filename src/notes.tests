@@ -10,7 +10,8 @@ test "a note's category comes from its label or its name" {
 }
 
 test "a ticket in the name is added to the text" {
-  expect summary("12.bugfix.2.md", "A crash from #7") == "fixed [#12 #7] A crash from #7 (#12)"
+  expect summary("12.bugfix.2.md", "A crash from #7") == "fixed [#12] A crash from #7 (#12)"
+  expect summary("12.fixed.md", "A crash (#40)") == "fixed [#12 #40] A crash (#40) (#12)"
   expect summary("APP-12.added", "Themes (APP-12)") == "added [APP-12] Themes (APP-12)"
   expect summary("20270106.md", "added: Themes") == "added [] Themes"
 }

@@ -75,22 +75,34 @@ fn list_from(text: Str, found: [Mention]) -> List<Ticket> {
   listed
 }
 
-// The tickets that the text opens with, as in "#12 and #13, which were slow".
+// The tickets that the text opens with, as in "#12 and #13, which were slow" or "PR #12".
 pub fn leading(text: Str) -> List<Ticket> {
   found = mentions(text)
   first = found.first() else return []
-  if text[..first.start] is "" | "[" | "(" | "([" { list_from(text, found) } else { [] }
+  is_leading =
+    text[..first.start].lower_ascii() is "" | "[" | "(" | "([" | "issue " | "pr " | "ticket "
+  if is_leading { list_from(text, found) } else { [] }
+}
+
+fn mentions_in_prose(text: Str) -> List<Mention> {
+  mentions(text).filter(mention => not mention.is_in_code)
+}
+
+// The tickets in the last parentheses that open with one.
+pub fn in_parentheses(text: Str) -> List<Ticket> {
+  found = mentions_in_prose(text)
+  at = found.find_last_where(mention => opens_group(text[..mention.start])) else return []
+  list_from(text, found[at..])
 }
 
 // The tickets that an entry is about, leaving out those that it only refers to. They're the ones in
 // its last parentheses, or else those that it opens with, or else its first #12. A name like GPT-4
 // in the middle of a sentence isn't taken for a ticket.
 pub fn subjects(text: Str) -> List<Ticket> {
-  found = mentions(text).filter(mention => not mention.is_in_code)
-  if found.find_last_where(mention => opens_group(text[..mention.start])) is some(at) {
-    return list_from(text, found[at..])
-  }
+  grouped = in_parentheses(text)
+  if not grouped.is_empty() { return grouped }
 
+  found = mentions_in_prose(text)
   first = found.first() else return []
   if text[..first.start] == "[" or (first.start == 0 and text.get(first.end) is none | ':') {
     return list_from(text, found)
