@@ -1,0 +1,35 @@
+#!/bin/sh
+# Releases 10,000 notes on top of 5,000 releases that have 100,000 entries.
+set -eu
+
+awk 'BEGIN {
+  for (release = 5000; release > 0; release--) {
+    printf "## 1.%d.0 - 2024-03-15\n\n### Fixed\n\n", release
+    for (entry = 0; entry < 20; entry++) printf "- Mend an old thing (#%d)\n", release * 20 + entry
+    print ""
+  }
+}' > released
+{ printf '# Log\n\n## Unreleased\n\n'; cat released; } > CHANGELOG.md
+
+# Of every five notes, two are joined, two cancel out and one reverts something shipped.
+mkdir changelog.d
+awk 'function note(name, text) { file = "changelog.d/" name; print text > file; close(file) }
+BEGIN {
+  for (n = 1; n <= 2000; n++) {
+    note("NEW-" n ".added.md", "Add a thing")
+    note("NEW-" n ".fixed.md", "Mend it")
+    note("BAD-" n ".removed.md", "Drop a thing")
+    note("undo-bad-" n ".md", "revert: BAD-" n)
+    note("undo-old-" n ".md", "revert: #" n * 20)
+  }
+}'
+
+"$PROGRAM" > report
+test "$(tail -n 1 report)" = 'version 1.5001.0 (minor)'
+test "$(grep -c '^included ' report)" = 6000
+test "$(grep -c '^canceled ' report)" = 4000
+test "$(grep -c '^- Add a thing; Mend it (NEW-' CHANGELOG.md)" = 2000
+test "$(grep -c '^- Revert #' CHANGELOG.md)" = 2000
+test "$(grep -c 'BAD-' CHANGELOG.md)" = 0
+test -z "$(ls -A changelog.d)"
+tail -c "$(wc -c < released)" CHANGELOG.md | cmp - released
