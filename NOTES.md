@@ -11,6 +11,9 @@
   since an entry would announce a revert that users never get.
 - **What if a reverted ticket has both shipped and pending entries?** The pending ones are canceled,
   and the revert gets its own entry too.
+- **How does a change land again after its revert?** Notes have no order that survives a checkout,
+  so a revert of a ticket cancels all its pending entries, even later ones. Revert the revert, or
+  delete its note.
 
 ## Rules that must always hold
 
@@ -22,4 +25,52 @@
 5. Nothing is canceled unless it was reverted, or is the revert that did it. Nothing that stays
    reverted is announced, or raises the version.
 6. The new version is higher than every version in my changelog.
-7. A dry run or a refused release changes no file.
+7. A dry run or a refused release leaves my changelog and notes as they were.
+
+## Other rules
+
+Notes:
+
+- Hidden files, a README and backups (`~`, `.bak`, `.orig`, `.rej`) aren't notes, and stay.
+- A subfolder, a link, or a note that's empty, has no category or holds two changes stops the release.
+- The usual folder may be missing. One that's named may not, and the changelog can't be inside it.
+- A note that's edited during a release, or after an interrupted one, stays pending.
+- A run that finishes an interrupted release does only that. If the changelog has been edited and
+  doesn't have that release's section word for word, it refuses, and says what to do.
+
+Typed entries:
+
+- With no heading or label, a first word such as Add, Fix, Deprecate or Remove gives the category.
+  Otherwise it's Changed.
+- An entry stays under its heading unless its label has a `!`. The more serious of the two counts.
+- A heading of the author's own is kept. If no word of it names a category, its entries are patches,
+  with a warning. Nested headings are combined, as in "Added: CLI".
+- Comments, link definitions and prose under no category stay under Unreleased. Empty category
+  headings and placeholders such as "- None" are dropped.
+- The words "breaking change" mark an entry as breaking, unless "no", "non", "not" or "not a" is
+  just before them.
+
+Tickets and reverts:
+
+- An entry is about the ticket in its note's name and those in its last parentheses. With neither,
+  it's about the ticket that it opens with, or else its first `#12`. It's joined by the first of them,
+  and a revert of any of them cancels it.
+- A joined entry goes under the heading of its most serious part. Repeated wording is said once.
+- A revert names the tickets right after its verb, or else those in its parentheses or its note's
+  name, or else the entry with its words. A further ticket in parentheses is the revert's own.
+- "Revert button …" under Added or Fixed isn't a revert.
+- A quotation that fits no entry falls back on its ticket. One that fits pending entries about
+  different tickets is refused, and so are reverts that undo each other in a circle.
+- Any mention of a ticket in a released section counts as shipped. A revert whose seriousness can't
+  be told is minor.
+
+The changelog:
+
+- The newest release comes first. An Unreleased section below a release is refused, as is a second
+  one, or code or a comment in it that hides a release's heading.
+- The version counts on from the highest in the file, or from 0.0.0. A pre-release such as 2.0.0-rc.1
+  is followed by 2.0.0, unless the changes call for more. A version in the Unreleased heading is dropped.
+- The new heading always has a date, which is today's in the local time zone unless it's given. If the
+  old dates don't show whether the day or the month comes first, it's written as 2027-01-06.
+- The link definitions at the foot of the file belong to no section. The new version's is added, and
+  Unreleased's is moved on to the new tag.
