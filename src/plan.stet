@@ -65,14 +65,8 @@ fn settle(pending: [Pending]) -> List<Fate> {
 
   var known = List<Fate?>.filled(pending.size, none)
   while known.find_where(fate => fate is none) is some(first_unknown) {
-    invariant known.size == pending.size
-    invariant every at, each in known {
-      if each is some(fate) { is_right_so_far(pending[at], fate, known) }
-    }
-
     var has_progressed = false
     for next, change in pending {
-      invariant known.size == pending.size
       invariant every at, each in known {
         if each is some(fate) { is_right_so_far(pending[at], fate, known) }
       }

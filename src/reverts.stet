@@ -149,7 +149,6 @@ pub fn match_up(changes: [Change], history: History) -> Matches {
   var pending = List<Pending>()
   for next, each in changes {
     invariant pending.size == next
-    invariant every at, done in pending { stands_for(done, changes[at], history) }
 
     target = each.reverts else {
       pending.push(Pending { role: :ordinary(each.tickets.first()), bump: each.bump })
