@@ -3,7 +3,11 @@
 // How serious a change is, from least to most.
 pub type Bump = patch | minor | major
 
-pub fn Bump.is_above(self, other: Bump) -> Bool { Int(self) > Int(other) }
+pub fn Bump.is_above(self, other: Bump) -> Bool {
+  claim result == ((self, other) is (:major, :minor | :patch) | (:minor, :patch))
+
+  Int(self) > Int(other)
+}
 
 pub fn Bump.max(self, other: Bump) -> Bump {
   if other.is_above(self) { other } else { self }
@@ -19,6 +23,10 @@ pub Version is Shown {
 }
 
 pub fn Version.is_before(self, other: Version) -> Bool {
+  claim result
+    == ((@major, @minor, @patch, not @is_prerelease)
+      < (other.major, other.minor, other.patch, not other.is_prerelease))
+
   if @major != other.major { return @major < other.major }
   if @minor != other.minor { return @minor < other.minor }
   if @patch != other.patch { return @patch < other.patch }
