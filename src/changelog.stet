@@ -1,5 +1,4 @@
 // Finds the parts of a changelog, whose newest release comes first.
-import arrays
 import ./heading { Heading }
 import ./mistake { Mistake }
 import ./outline { Block }
@@ -138,7 +137,8 @@ fn Changelog.check(self, below_preamble: [Block]) {
   }
 }
 
-fn split(text: Str, starts: [Int; 4]) -> Parts {
+fn split(text: Str, starts: [Int]) -> Parts {
+  require starts.size == 4
   require 0 <= starts[0] <= starts[1] <= starts[2] <= starts[3] <= text.size
   claim result.preamble + result.unreleased + result.between + result.released + result.links
     == text
@@ -164,9 +164,8 @@ fn read_parts(name: Str, text: Str) -> Changelog {
 
   blocks = outline.blocks_of(lines)
   bounds = bounds_of(blocks, lines)
-  starts = arrays.map(
-    [bounds.unreleased, bounds.between, bounds.released, bounds.links],
-    at => if blocks.get(at) is some(block) { offsets[block.start] } else { text.size },
+  starts = [bounds.unreleased, bounds.between, bounds.released, bounds.links].map(
+    at => if blocks.get(at) is some(block) { offsets[block.start] } else { text.size }
   )
   outside = if bounds.unreleased == bounds.between { 0 } else { bounds.between }
   found = Changelog {
