@@ -148,19 +148,51 @@ fn check_reads_back(log: Changelog, release: Release) {
   }
 }
 
+// The typed entries, and then a change for each note.
+fn gather(typed: [Change], pending_notes: [Note]) -> List<Change> {
+  claim if succeeds {
+    result.size == typed.size + pending_notes.size
+      and (every at, entry in typed { result[at] == entry })
+      and every at, note in pending_notes {
+        (notes.read(note) == result[typed.size + at]) catch _ { false }
+      }
+  }
+
+  var changes = copy typed
+  for next, note in pending_notes {
+    invariant changes.size == typed.size + next
+    invariant every at, entry in typed { changes[at] == entry }
+    invariant every at in 0..next {
+      (notes.read(pending_notes[at]) == changes[typed.size + at]) catch _ { false }
+    }
+
+    changes.push(notes.read(note))
+  }
+
+  changes
+}
+
 pub fn cut(log: Changelog, pending_notes: [Note], date: Date) -> Cut {
   // What was released stays as it is, byte for byte, and so does the top of the file.
   claim if succeeds and result.release is some(made) {
     made.parts.released.ends_with(log.parts.released) and made.parts.preamble == log.parts.preamble
   }
 
+  // The changes are the typed entries and then the notes, each once, and nothing else.
+  claim if succeeds {
+    entered = entries.read(log, log.unreleased).changes
+    result.changes.size == entered.size + pending_notes.size
+      and (every at, entry in entered { result.changes[at] == entry })
+      and every at, note in pending_notes {
+        (notes.read(note) == result.changes[entered.size + at]) catch _ { false }
+      }
+  }
+
   // Each change is listed once, or else canceled and not listed.
   claim if succeeds {
-    result.changes.size >= pending_notes.size
-      and result.plan.fates.size == result.changes.size
-      and every at, fate in result.plan.fates {
-        plan.times_listed(result.plan.entries, at) == if fate is :included { 1 } else { 0 }
-      }
+    result.plan.fates.size == result.changes.size and every at, fate in result.plan.fates {
+      plan.times_listed(result.plan.entries, at) == if fate is :included { 1 } else { 0 }
+    }
   }
 
   // A surviving breaking change forces a major version that no stable release has had.
@@ -177,13 +209,8 @@ pub fn cut(log: Changelog, pending_notes: [Note], date: Date) -> Cut {
   }
 
   typed = entries.read(log, log.unreleased)
-  var changes = copy typed.changes, warnings = copy typed.warnings
-  for at, note in pending_notes {
-    invariant changes.size >= at
-
-    changes.push(notes.read(note))
-  }
-
+  changes = gather(typed.changes, pending_notes)
+  var warnings = copy typed.warnings
   if log.stray_bullet is some(block) {
     warnings.push(
       "{log.origin(block)}: this list isn't in an unreleased section, so it's left alone"
