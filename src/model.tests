@@ -2,139 +2,149 @@
 // code.
 import time { Date }
 import ./changelog
+import ./drawn { Entry, Item, Kind }
+import ./looks { Group, Look }
 import ./mistake
 import ./notes { Note }
 import ./release
 import ./report
 
-// `level` is 0 for a patch, 1 for a minor version and 2 for a major one.
-table Kind | label: Str | heading: Str | level: Int {
-  fix      | "fix"      | "Fixed"      | 0
-  feature  | "feat"     | "Added"      | 1
-  breaking | "fix!"     | "Breaking"   | 2
-}
+// A released bullet. `level` is that of reverting it.
+data Shipped { about: List<Text>, level: Int }
 
-// `level` is that of reverting it, if it has shipped or can't be found.
-table Ticket  | text: Str | has_shipped: Bool | level: Int {
-  old_fix     | "#1"      | true              | 0
-  old_feature | "#2"      | true              | 2
-  fresh       | "#3"      | false             | 1
-  keyed       | "AB-3"    | false             | 1
-}
+// What has been released.
+data Past { text: Text, version: (Int, Int, Int), bullets: List<Shipped> }
 
-type Content = ordinary(Kind, Ticket?) | revert(Ticket) | revert_earlier(back: u8)
-data Item { content: Content, is_typed: Bool }
-
-table Look | unreleased: Str        | release: Str                     | category: Str | bullet: Str {
-  keep     | "## [Unreleased]"      | "## [VERSION] - 2024-03-15"      | "### NAME"    | "- "
-  setext   | "Unreleased\n========" | "vVERSION (15 March 2024)\n====" | "NAME\n----"  | "  * "
-  plain    | "Unreleased"           | "Version VERSION, 2024/03/15"    | "NAME:"       | "+   "
-  bold     | "# Next"               | "# VERSION"                      | "**NAME**"    | "1. "
-}
-
-fn positions(count: Size) -> List<Int> { List.filled_by(count, at => at) }
-
-// Each item has a word of its own, so that it can be counted in the result.
-fn word(at: Int) -> Text { "item{at}x" }
-
-// A revert has a ticket of its own, by which a later one can name it.
-fn own_ticket(at: Int) -> Text { "#{100 + at}" }
-
-fn earlier_revert(items: [Item], at: Int, back: u8) -> Int? {
-  candidates = positions(at).filter(each => items[each].content is not :ordinary(_, _))
-  if candidates.is_empty() { none } else { candidates[Int(back) % candidates.size] }
-}
-
-fn sentence(items: [Item], at: Int) -> Text {
-  match items[at].content {
-    :ordinary(_, some(ticket)) => "{word(at)} ({ticket.text})"
-    :ordinary(_, none) => word(at)
-    :revert(ticket) => "Revert {ticket.text}, {word(at)} ({own_ticket(at)})"
-    :revert_earlier(back) => {
-      target = earlier_revert(items, at, back).map(each => own_ticket(each)) else "#99"
-      "Revert {target}, {word(at)} ({own_ticket(at)})"
-    }
+fn old_past(look: Look) -> Past {
+  Past {
+    text: look.old_releases(),
+    version: (1, 4, 2),
+    bullets: [Shipped { about: ["#1"], level: 0 }, Shipped { about: ["#2"], level: 2 }],
   }
 }
 
-fn names(items: [Item], revert: Int, at: Int) -> Bool {
-  match items[revert].content {
-    :ordinary(_, _) => false
-    :revert(ticket) => items[at].content is :ordinary(_, some(about)) and about == ticket
-    :revert_earlier(back) => earlier_revert(items, revert, back) == at
-  }
+// `pending` has the typed entries first.
+data Model { past: Past, pending: List<Entry> }
+
+fn Model.names(self, revert: Entry, entry: Entry) -> Bool {
+  revert.reverts.any(ticket => entry.about.has(ticket))
 }
 
-fn is_reverted(items: [Item], at: Int) -> Bool {
-  positions(items.size).any(revert => names(items, revert, at) and not is_reverted(items, revert))
+// Whether the revert names the entry, and isn't reverted itself.
+fn Model.undoes(self, revert: Entry, entry: Entry) -> Bool {
+  @names(revert, entry) and not @is_reverted(revert)
 }
 
-// Returns none if the item is canceled.
-fn surviving_level(items: [Item], at: Int) -> Int? {
-  if is_reverted(items, at) { return none }
-  names_pending = positions(items.size).any(other => names(items, at, other))
-  match items[at].content {
-    :ordinary(kind, _) => kind.level
-    :revert(ticket) => if ticket.has_shipped or not names_pending { ticket.level } else { none }
-    :revert_earlier(_) => if names_pending { none } else { 1 }
-  }
-}
+fn Model.is_reverted(self, entry: Entry) -> Bool { @pending.any(revert => @undoes(revert, entry)) }
 
-fn released_in(look: Look) -> Text {
-  [("1.4.2", "Fixed", "Old (#1)"), ("1.4.0", "Added", "Older (#2)")]
-    .map(
-      ((
-        version,
-        name,
-        text,
-      )) => "{look.release.replace("VERSION", version)}\n\n{look.category.replace("NAME", name)}\n{look.bullet}{text}\n"
+// Returns none if the revert only undoes pending entries.
+fn Model.rollback_level(self, revert: Entry) -> Int? {
+  revert.reverts
+    .filter(
+      ticket => @past.text.contains(ticket) or not @pending.any(each => each.about.has(ticket))
     )
-    .join("\n")
+    .map(
+      ticket => @past.bullets.filter(old => old.about.has(ticket)).map(old => old.level).max()
+        else 1
+    )
+    .max()
 }
 
-test "a release matches the model" (items: List<Item>, look: Look, has_cr: Bool) {
-  var typed = "", pending = List<Note>()
-  for at, item in items {
-    (label, heading) = match item.content {
-      :ordinary(kind, _) => ("{kind.label}: ", kind.heading)
-      :revert(_) | :revert_earlier(_) => ("", "Reverted")
-    }
+// Returns none if the entry is canceled.
+fn Model.level(self, entry: Entry) -> Int? {
+  if @is_reverted(entry) { return none }
+  if entry.kind is some(kind) { kind.level } else { @rollback_level(entry) }
+}
 
-    if item.is_typed {
-      typed.add("{look.category.replace("NAME", heading)}\n{look.bullet}{sentence(items, at)}\n\n")
+// The survivors that make up each bullet, with the most serious of them first.
+fn Model.bullets(self) -> List<List<Entry>> {
+  var bullets = List<List<Entry>>()
+  for entry in @pending.filter(each => @level(each) is not none) {
+    if bullets.find_where(members => are_joined(members[0], entry)) is some(at) {
+      bullets[at].push(entry)
     } else {
-      pending.push(Note { name: "{at}.md", origin: "{at}.md", text: label + sentence(items, at) })
+      bullets.push([entry])
     }
   }
 
-  newline = if has_cr { "\r\n" } else { "\n" }
-  released = released_in(look).replace("\n", newline)
-  before = "# Log\n\n{look.unreleased}\n\n{typed}".replace("\n", newline) + released
-  done = release.cut(changelog.read("log", before), pending, Date { year: 2027, month: 1, day: 6 })
-  after = done.release?.parts.joined() else released
-  expect after.ends_with(released)
+  bullets.map(members => members.sorted_by(each => -(each.kind?.level else 0)))
+}
 
-  levels = positions(items.size).map(at => surviving_level(items, at))
-  expected_version =
-    levels.filter_map(level => level).max().map(top => ["1.4.3", "1.5.0", "2.0.0"][top])
-  expect done.release.map(made => "{made.version}") == expected_version.map(text => copy text)
+fn are_joined(first: Entry, second: Entry) -> Bool {
+  first.kind is not none
+    and second.kind is not none
+    and not first.about.is_empty()
+    and first.about.first() == second.about.first()
+}
 
+fn bullet_text(members: [Entry]) -> Text {
+  members.map(each => copy each.sentence).join("; ") + drawn.in_parentheses(members[0].about)
+}
+
+fn Model.groups(self) -> List<Group> {
+  bullets = @bullets()
+  kinds: List<Kind?> = Kind.all.map(kind => some(kind)) + [none]
+  kinds
+    .map(kind => Group {
+      title: kind?.title else "Reverted",
+      bullets: bullets
+        .filter(members => members[0].kind == kind)
+        .map(members => bullet_text(members)),
+    })
+    .filter(group => not group.bullets.is_empty())
+}
+
+// `origins` says where each pending entry was written. The report may name any revert that undid
+// one.
+fn Model.is_right_line(self, line: Str, at: Size, origins: [Text]) -> Bool {
+  entry = @pending[at]
+  subject = "{origins[at]}: {entry.text()}"
+  if @level(entry) is not none { return line == "included {subject}" }
+  if not @is_reverted(entry) {
+    return line == "canceled {subject} [what it reverts wasn't released]"
+  }
+
+  any by, revert in @pending {
+    line == "canceled {subject} [reverted by {origins[by]}]" and @undoes(revert, entry)
+  }
+}
+
+// Releases the entries, and expects the model's report and changelog, byte for byte.
+fn check_release(look: Look, past: Past, entries: [Entry]) {
+  model = Model { past, pending: entries.sorted_by(each => not each.item.is_typed) }
+  var top = look.top(), pending = List<Note>(), origins = List<Text>()
+  for at, entry in model.pending {
+    if entry.item.is_typed {
+      top.add(look.heading(entry.kind?.heading else "Reverted"))
+      origins.push("log:{top.count("\n") + 1}")
+      top.add("{look.bullet(entry.text(), 1)}\n")
+    } else {
+      (name, text) = entry.note(at)
+      origins.push(name)
+      pending.push(Note { name, origin: name, text })
+    }
+  }
+
+  log = changelog.read("log", look.with_endings(top + past.text))
+  done = release.cut(log, pending, Date { year: 2027, month: 1, day: 6 })
   reported = report.text(done).lines().map(line => copy line)
-  for at, item in items {
-    verdict = if levels[at] is none { "canceled" } else { "included" }
-    expect reported.filter(line => line.contains(word(at))).map(line => line.cut(' ').0)
-      == [verdict]
-    expect after.count(word(at)) == if levels[at] is none { 0 } else { 1 }
-
-    // A survivor shares its bullet with just the others about its ticket.
-    bullet = after.lines().first_where(line => line.contains(word(at))) else continue
-    for other in 0..items.size {
-      is_same_ticket = (item.content, items[other].content)
-          is (:ordinary(_, some(first)), :ordinary(_, some(second)))
-        and first == second
-      expect bullet.contains(word(other)) == (other == at or is_same_ticket)
-    }
+  for at in 0..entries.size { expect model.is_right_line(reported[at], at, origins) }
+  level = model.pending.filter_map(entry => model.level(entry)).max() else {
+    expect done.release is none and reported.size == entries.size
+    return
   }
+
+  (major, minor, patch) = past.version
+  next = [(major, minor, patch + 1), (major, minor + 1, 0), (major + 1, 0, 0)][level]
+  version = "{next.0}.{next.1}.{next.2}"
+  expect reported[entries.size..] == ["version {version} ({["patch", "minor", "major"][level]})"]
+
+  text = "{look.section(look.marks.dated, version, model.groups())}\n{past.text}"
+  expect done.release?.parts.joined() == look.with_endings(look.top() + text)
+}
+
+test "a release matches the model" (items: List<Item>, look: Look) {
+  check_release(look, old_past(look), drawn.entries_of(items))
 }
 
 // Pieces of Markdown, with bars between them.
