@@ -6,7 +6,10 @@
 pub table Kind | label: Str | heading: Str | title: Str  | level: Int {
   breaking     | "fix!"     | "Breaking"   | "Breaking"  | 2
   feature      | "feat"     | "Added"      | "Added"     | 1
+  change       | "changed"  | "Changed"    | "Changed"   | 1
+  removal      | "removed"  | "Removed"    | "Removed"   | 2
   fix          | "fix"      | "Fixed"      | "Bug fixes" | 0
+  security     | "security" | "Security"   | "Security"  | 0
 }
 
 pub table Ticket | text: Str {
@@ -16,15 +19,38 @@ pub table Ticket | text: Str {
   keyed          | "AB-3"
 }
 
-pub type Content = ordinary(Kind, Ticket?) | revert(Ticket) | revert_earlier(back: u8)
-pub data Item { content: Content, is_typed: Bool }
+// What an entry has around its own WORD, and the lines below its first paragraph.
+pub table Shape | sentence: Str                   | details: Str                      | is_breaking: Bool {
+  plain         | "WORD"                          | ""                                | false
+  wrapped       | "WORD\ngoes on"                 | ""                                | false
+  nested        | "WORD"                          | "\n- WORD has a list\n  - inside" | false
+  clauses       | "WORD; more of WORD"            | ""                                | false
+  harmless      | "WORD is not a breaking change" | ""                                | false
+  loud          | "**BREAKING** WORD"             | ""                                | true
+  aside         | "WORD (breaking)"               | ""                                | true
+  footer        | "WORD"                          | "\n\nBREAKING CHANGE: mind WORD"  | true
+}
+
+// It's typed into the changelog, or else it's a note with a label or with a telling name.
+pub type Place = typed | labeled | kind_in_name | ticket_in_name
+
+pub type Content =
+  | ordinary(Kind, Ticket?, Ticket?)
+  | revert(Ticket, Ticket?)  // Revert #1 and #2
+  | reverted(Ticket)         // Reverted something (#1)
+  | revert_earlier(back: u8)
+
+pub data Item { content: Content, shape: Shape, place: Place }
 
 // An item, with all that it says spelled out.
 pub data Entry {
-  item: Item,
+  place: Place,
   kind: Kind? = none,  // none for a revert
   sentence: Text,
-  about: List<Text>,  // the tickets that it's about
+  reference: List<Text> = [],  // the tickets after its sentence
+  details: Text,
+  is_marked: Bool,  // as breaking
+  about: List<Text> = [],
   reverts: List<Text> = [],
 }
 
@@ -35,21 +61,43 @@ pub fn entries_of(items: [Item]) -> List<Entry> {
 }
 
 fn entry_after(earlier: [Entry], item: Item) -> Entry {
+  // Each entry has a word of its own, so that it can't be taken for another.
   word = "item{earlier.size}x"
-
-  // A revert has a ticket of its own, by which a later one can name it.
-  own: List<Text> = ["#{500 + earlier.size}"]
-  target = match item.content {
-    :ordinary(kind, ticket) => {
-      about: List<Text> = if ticket is some(one) { [one.text] } else { [] }
-      return Entry { item, kind, sentence: word, about }
-    }
-    :revert(ticket) => copy ticket.text
-    :revert_earlier(back) =>
-      pick(earlier.filter(each => each.kind is none), back)?.about[0] else "#99"
+  base = Entry {
+    place: item.place,
+    sentence: item.shape.sentence.replace("WORD", word),
+    details: item.shape.details.replace("WORD", word),
+    is_marked: item.shape.is_breaking,
   }
 
-  Entry { item, sentence: "Revert {target}, {word}", about: own, reverts: [target] }
+  own = "#{500 + earlier.size}"
+  match item.content {
+    :ordinary(kind, first, second) => {
+      about = texts_of([first, second])
+      Entry { ..base, kind, about, reference: about }
+    }
+    :revert(first, second) => revert_of(texts_of([first, second]), base, own)
+    :reverted(ticket) => Entry {
+      ..base,
+      sentence: "Reverted {base.sentence}",
+      reference: [ticket.text],
+      reverts: [ticket.text],
+    }
+    :revert_earlier(back) => {
+      named = earlier.filter(each => each.kind is none and not each.about.is_empty())
+      revert_of(pick(named, back)?.about else ["#99"], base, own)
+    }
+  }
+}
+
+// This revert has a ticket of its own, by which a later one can name it.
+fn revert_of(reverts: List<Text>, base: Entry, own: Str) -> Entry {
+  sentence = "Revert {reverts.join(" and ")}, {base.sentence}"
+  Entry { ..base, sentence, reference: [own], about: [own], reverts }
+}
+
+fn texts_of(tickets: [Ticket?]) -> List<Text> {
+  Set.of(tickets.filter_map(ticket => ticket.map(each => copy each.text))).keys()
 }
 
 fn pick(entries: [Entry], choice: u8) -> Entry? {
@@ -60,10 +108,26 @@ pub fn in_parentheses(tickets: [Text]) -> Text {
   if tickets.is_empty() { "" } else { " ({tickets.join(", ")})" }
 }
 
-// Its first paragraph, as it should be released.
-pub fn Entry.text(self) -> Text { @sentence + in_parentheses(@about) }
+// How its first paragraph should be released: its start, and the tickets in its last parentheses.
+// The ticket in a note's name comes last.
+pub fn Entry.released(self) -> (Text, List<Text>) {
+  if @place is not :ticket_in_name or @reference.is_empty() { return (@sentence, @reference) }
+  (@sentence + in_parentheses(@reference[1..]), [@reference[0]])
+}
+
+pub fn Entry.text(self) -> Text { @released().0 + in_parentheses(@released().1) }
+
+pub fn Entry.heading(self) -> Str { @kind?.heading else "Reverted" }
 
 // The name and the contents of its note, which is the one with this number.
 pub fn Entry.note(self, number: Int) -> (Text, Text) {
-  ("{number}.md", if @kind is some(kind) { "{kind.label}: {@text()}" } else { @text() })
+  ending = "{@heading().lower_ascii()}.{number}.md"
+  if @place is :labeled {
+    label = if @kind is some(kind) { "{kind.label}: " } else { "" }
+    ("{number}.md", label + @text() + @details)
+  } else if @place is :ticket_in_name and @reference.first() is some(ticket) {
+    ("{ticket.trim_prefix("#")}.{ending}", @released().0 + @details)
+  } else {
+    ("note.{ending}", @text() + @details)
+  }
 }

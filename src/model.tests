@@ -53,7 +53,8 @@ fn Model.rollback_level(self, revert: Entry) -> Int? {
 // Returns none if the entry is canceled.
 fn Model.level(self, entry: Entry) -> Int? {
   if @is_reverted(entry) { return none }
-  if entry.kind is some(kind) { kind.level } else { @rollback_level(entry) }
+  level = entry.kind?.level else try @rollback_level(entry)
+  if entry.is_marked { 2 } else { level }
 }
 
 // The survivors that make up each bullet, with the most serious of them first.
@@ -67,7 +68,15 @@ fn Model.bullets(self) -> List<List<Entry>> {
     }
   }
 
-  bullets.map(members => members.sorted_by(each => -(each.kind?.level else 0)))
+  bullets.map(
+    members => members.sorted_by(
+      each => (
+        -(@level(each) else 0),
+        each.kind is not some(:security),
+        each.kind.map(kind => Int(kind)) else 0,
+      )
+    )
+  )
 }
 
 fn are_joined(first: Entry, second: Entry) -> Bool {
@@ -77,8 +86,15 @@ fn are_joined(first: Entry, second: Entry) -> Bool {
     and first.about.first() == second.about.first()
 }
 
+// The last parentheses move to the end. They're said once, and "(#1)" gives way to "(#1, #2)".
 fn bullet_text(members: [Entry]) -> Text {
-  members.map(each => copy each.sentence).join("; ") + drawn.in_parentheses(members[0].about)
+  references = Set.of(members.map(each => each.released().1)).keys()
+  needed = references.filter(
+    own => own.size != 1 or not references.any(other => other.size > 1 and other.has(own[0]))
+  )
+  members.map(each => each.released().0).join("; ")
+    + needed.map(tickets => drawn.in_parentheses(tickets)).join("")
+    + members.map(each => copy each.details).join("")
 }
 
 fn Model.groups(self) -> List<Group> {
@@ -98,7 +114,7 @@ fn Model.groups(self) -> List<Group> {
 // one.
 fn Model.is_right_line(self, line: Str, at: Size, origins: [Text]) -> Bool {
   entry = @pending[at]
-  subject = "{origins[at]}: {entry.text()}"
+  subject = "{origins[at]}: {entry.text().replace("\n", " ")}"
   if @level(entry) is not none { return line == "included {subject}" }
   if not @is_reverted(entry) {
     return line == "canceled {subject} [what it reverts wasn't released]"
@@ -111,13 +127,13 @@ fn Model.is_right_line(self, line: Str, at: Size, origins: [Text]) -> Bool {
 
 // Releases the entries, and expects the model's report and changelog, byte for byte.
 fn check_release(look: Look, past: Past, entries: [Entry]) {
-  model = Model { past, pending: entries.sorted_by(each => not each.item.is_typed) }
+  model = Model { past, pending: entries.sorted_by(each => each.place is not :typed) }
   var top = look.top(), pending = List<Note>(), origins = List<Text>()
   for at, entry in model.pending {
-    if entry.item.is_typed {
-      top.add(look.heading(entry.kind?.heading else "Reverted"))
+    if entry.place is :typed {
+      top.add(look.heading(entry.heading()))
       origins.push("log:{top.count("\n") + 1}")
-      top.add("{look.bullet(entry.text(), 1)}\n")
+      top.add("{look.bullet(entry.text() + entry.details, 1)}\n")
     } else {
       (name, text) = entry.note(at)
       origins.push(name)
