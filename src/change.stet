@@ -99,7 +99,8 @@ fn read_revert(text: Str, from_name: List<Ticket>) -> (Target, List<Ticket>) {
     outer = from_name + tickets.in_parentheses(after)
     if after_revert_verb(quoted, none) is some(undone) {
       // The tickets in a quoted revert are mostly what that one undid, and are no target of this.
-      return (Target { wording: quoted, tickets: read_revert(undone, []).1 }, outer)
+      named = read_revert(undone, []).1
+      return (Target { wording: quoted, tickets: named }, outer.filter(each => not named.has(each)))
     }
 
     if inner.is_empty() { return (Target { wording: quoted, tickets: outer }, []) }
@@ -176,9 +177,14 @@ fn as_revert(text: Str) -> Text {
   if opens_with_target(text) { "Revert {text}" } else { "Revert: {text}" }
 }
 
-// What's left of a text without its label, case, spacing, final period and final "(#12)".
+// What's left of a text without its label, case, spacing, final period and final "(#12)". A revert
+// keeps its verb, or it would read just like what it undoes.
 pub fn wording(text: Str) -> Text {
-  unlabeled = label_of(text)?.rest else copy text
+  unlabeled = match label_of(text) {
+    some(label) => if label.category is :reverted { as_revert(label.rest) } else { label.rest }
+    none => copy text
+  }
+
   sentence = tickets.split_reference(unlabeled).0.words().list().join(" ")
   unicode.lower(sentence).replace("“", "\"").replace("”", "\"")
 }

@@ -72,6 +72,13 @@ test "nothing is released if nothing survives" {
   expect after("## Unreleased\n- A (#1)\n## 1.0.0\n", ["Revert #1"]) == "nothing to release"
 }
 
+test "an entry that's repeated under Reverted is taken back" {
+  reverted = "## Unreleased\n### Reverted\n- Add A\n"
+  expect after("{reverted}### Added\n- Add A\n## 1.0.0\n") == "nothing to release"
+  expect after("{reverted}## 1.0.0\n### Added\n- Add A\n")
+    == "## Unreleased\n\n## 2.0.0 - 2027-01-06\n### Reverted\n- Add A\n\n## 1.0.0\n### Added\n- Add A\n"
+}
+
 test "a note can't pass for a release" {
   expect after("## 1.0.0\n", ["fix: A\n\n## 9.0.0 - 2027-01-01"]).contains("wouldn't read back")
 }

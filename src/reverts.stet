@@ -25,14 +25,21 @@ fn reference_of(text: Str) -> List<Ticket> { tickets.subjects(tickets.split_refe
 // The positions of some changes, by what a revert could call them.
 type Index { by_ticket: Map<Ticket, List<Size>>, by_wording: Map<Text, List<Quotable>> }
 
-fn Index.new(changes: [Change], may_be_joined: Bool) -> Index {
+// Under a Reverted heading, "Add themes" is just the words of the entry that it undoes.
+fn only_repeats_target(each: Change) -> Bool {
+  each.reverts?.wording is some(quotation)
+    and change.wording(quotation) == change.wording(each.text)
+}
+
+fn Index.new(changes: [Change], are_shipped: Bool) -> Index {
   var index = Index { by_ticket: Map(), by_wording: Map() }
   for at, each in changes {
     for ticket in each.tickets { index.by_ticket.get_or_insert(ticket, []).push(at) }
+    if not are_shipped and only_repeats_target(each) { continue }
     quotable = Quotable { at, reference: reference_of(each.text) }
     whole = change.wording(each.text)
     index.by_wording.get_or_insert(whole, []).push(quotable)
-    if may_be_joined and whole.contains("; ") {
+    if are_shipped and whole.contains("; ") {
       for part in whole.split_text("; ") { index.by_wording.get_or_insert(part, []).push(quotable) }
     }
   }
@@ -62,7 +69,7 @@ pub type History {
 
 pub fn History.new(shipped: [Change], released_text: Str) -> History {
   History {
-    index: Index.new(shipped, may_be_joined: true),
+    index: Index.new(shipped, are_shipped: true),
     bumps_to_undo: shipped.map(each => bump_to_undo(each)),
     mentioned: Set.of(tickets.mentions(released_text).map(mention => mention.ticket)),
   }
@@ -144,7 +151,7 @@ pub fn match_up(changes: [Change], history: History) -> Matches {
       and every at, each in changes { stands_for(result.pending[at], each, history) }
   }
 
-  index = Index.new(changes, may_be_joined: false)
+  index = Index.new(changes, are_shipped: false)
   var reverted_by = List.filled(changes.size, List<Size>()), warnings = List<Text>()
   var pending = List<Pending>()
   for next, each in changes {

@@ -38,6 +38,17 @@ test "a revert is reverted by its own ticket, or by its words" {
     == "xx. canceled"
 }
 
+test "a revert in plain words doesn't name itself, or another that says the same" {
+  expect outcome(["Add A", "revert: Add A"]) == "x. canceled"
+  expect outcome(["Add A", "revert: Add A", `Revert "Add A"`]) == "x.. canceled"
+  expect outcome(["Add A", "revert: Add A", `Revert "revert: Add A"`]) == "xx. canceled"
+  expect outcome(["revert: Add A"], ["Add A"]) == ". rollback major"
+}
+
+test "a revert isn't about the ticket that it falls back on" {
+  expect outcome(["Revert #1 (#2)", `Revert "Revert #1, all of it (#2)" (#2)`]) == "x. canceled"
+}
+
 test "reverting what has shipped is as serious as what it undoes" {
   expect outcome(["Revert #1"], ["Fix A (#1)"]) == ". rollback patch"
   expect outcome(["Revert #1"], ["Speed A up (#1)"]) == ". rollback minor"
