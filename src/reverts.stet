@@ -2,6 +2,7 @@
 import ./change { Change, Target }
 import ./mistake { Mistake }
 import ./plan { Pending }
+import ./quotation { Words }
 import ./tickets { Ticket }
 import ./version { Bump }
 
@@ -17,47 +18,43 @@ fn bump_to_undo(shipped: Change) -> Bump {
   }
 }
 
-// An entry as a quotation finds it. `reference` has the tickets in its final parentheses.
-data Quotable { at: Size, reference: List<Ticket> }
+// The positions of the lists that have each key.
+fn positions_by_key(lists: [List<Text>]) -> Map<Text, List<Size>> {
+  var positions = Map<Text, List<Size>>()
+  for at, keys in lists {
+    for key in keys { positions.get_or_insert(key, []).push(at) }
+  }
 
-fn reference_of(text: Str) -> List<Ticket> { tickets.subjects(tickets.split_reference(text).1) }
+  positions
+}
 
 // The positions of some changes, by what a revert could call them.
-type Index { by_ticket: Map<Ticket, List<Size>>, by_wording: Map<Text, List<Quotable>> }
+type Index {
+  words: List<Words>,
+  by_ticket: Map<Ticket, List<Size>>,
+  by_clause: Map<Text, List<Size>>,
+}
+
+fn Index.new(changes: [Change]) -> Index {
+  words = changes.map(each => quotation.words_of(each.text))
+  Index {
+    by_ticket: positions_by_key(changes.map(each => each.tickets)),
+    by_clause: positions_by_key(words.map(each => each.clauses)),
+    words,
+  }
+}
 
 // Under a Reverted heading, "Add themes" is just the words of the entry that it undoes.
 fn only_repeats_target(each: Change) -> Bool {
-  each.reverts?.wording is some(quotation)
-    and change.wording(quotation) == change.wording(each.text)
+  each.reverts?.wording is some(quoted)
+    and quotation.words_of(quoted).clauses == quotation.words_of(each.text).clauses
 }
 
-fn Index.new(changes: [Change], are_shipped: Bool) -> Index {
-  var index = Index { by_ticket: Map(), by_wording: Map() }
-  for at, each in changes {
-    for ticket in each.tickets { index.by_ticket.get_or_insert(ticket, []).push(at) }
-    if not are_shipped and only_repeats_target(each) { continue }
-    quotable = Quotable { at, reference: reference_of(each.text) }
-    whole = change.wording(each.text)
-    index.by_wording.get_or_insert(whole, []).push(quotable)
-    if are_shipped and whole.contains("; ") {
-      for part in whole.split_text("; ") { index.by_wording.get_or_insert(part, []).push(quotable) }
-    }
-  }
-
-  index
-}
-
-// "Fix a typo (#1)" finds that entry and a plain "Fix a typo", but not "Fix a typo (#2)".
-fn Index.quoted(self, quotation: Str) -> List<Size> {
-  wanted = reference_of(quotation)
-  candidates = @by_wording.get(change.wording(quotation)) else return []
-  candidates
-    .filter(
-      each => wanted.is_empty()
-        or each.reference.is_empty()
-        or each.reference.any(t => wanted.has(t))
-    )
-    .map(each => each.at)
+// The pending changes that a quotation is of.
+fn Index.quoted(self, quoted: Str, changes: [Change]) -> List<Size> {
+  wanted = quotation.words_of(quoted)
+  candidates = @by_clause.get(wanted.clauses[0]) else return []
+  candidates.filter(at => wanted.is_of(@words[at]) and not only_repeats_target(changes[at]))
 }
 
 // What the released sections hold.
@@ -69,10 +66,17 @@ pub type History {
 
 pub fn History.new(shipped: [Change], released_text: Str) -> History {
   History {
-    index: Index.new(shipped, are_shipped: true),
+    index: Index.new(shipped),
     bumps_to_undo: shipped.map(each => bump_to_undo(each)),
     mentioned: Set.of(tickets.mentions(released_text).map(mention => mention.ticket)),
   }
+}
+
+// The shipped entries that a quotation is of, in whole or in part.
+fn History.quoted(self, quoted: Str) -> List<Size> {
+  wanted = quotation.words_of(quoted)
+  candidates = @index.by_clause.get(wanted.clauses[0]) else return []
+  candidates.filter(at => wanted.is_of_part(@index.words[at]))
 }
 
 fn History.bump_to_undo(self, positions: [Size]) -> Bump {
@@ -105,13 +109,13 @@ fn find_tickets(named: [Ticket], pending: Index, history: History) -> Findings {
   found
 }
 
-fn find(target: Target, pending: Index, history: History) -> Findings {
+fn find(target: Target, changes: [Change], pending: Index, history: History) -> Findings {
   claim if target.wording is none and target.tickets.any(ticket => history.mentioned.has(ticket)) {
     result.rollback is not none
   }
 
-  quotation = target.wording else return find_tickets(target.tickets, pending, history)
-  (in_pending, in_history) = (pending.quoted(quotation), history.index.quoted(quotation))
+  quoted = target.wording else return find_tickets(target.tickets, pending, history)
+  (in_pending, in_history) = (pending.quoted(quoted, changes), history.quoted(quoted))
   if not in_history.is_empty() {
     Findings { pending: in_pending, rollback: history.bump_to_undo(in_history) }
   } else if not in_pending.is_empty() {
@@ -119,14 +123,14 @@ fn find(target: Target, pending: Index, history: History) -> Findings {
   } else if not target.tickets.is_empty() {
     find_tickets(target.tickets, pending, history)
   } else {
-    Findings { rollback: unknown_bump, unmatched: ["\"{quotation}\""] }
+    Findings { rollback: unknown_bump, unmatched: ["\"{quoted}\""] }
   }
 }
 
 // A quotation is of one change, so it mustn't cancel others that happen to be worded the same.
 fn is_ambiguous(target: Target, changes: [Change], index: Index) -> Bool {
-  quotation = target.wording else return false
-  Set.of(index.quoted(quotation).filter_map(at => changes[at].tickets.first())).size > 1
+  quoted = target.wording else return false
+  Set.of(index.quoted(quoted, changes).filter_map(at => changes[at].tickets.first())).size > 1
 }
 
 pub data Matches { pending: List<Pending>, warnings: List<Text> }
@@ -151,7 +155,7 @@ pub fn match_up(changes: [Change], history: History) -> Matches {
       and every at, each in changes { stands_for(result.pending[at], each, history) }
   }
 
-  index = Index.new(changes, are_shipped: false)
+  index = Index.new(changes)
   var reverted_by = List.filled(changes.size, List<Size>()), warnings = List<Text>()
   var pending = List<Pending>()
   for next, each in changes {
@@ -169,7 +173,7 @@ pub fn match_up(changes: [Change], history: History) -> Matches {
       }
     }
 
-    found = find(target, index, history)
+    found = find(target, changes, index, history)
     for at in found.pending { reverted_by[at].push(next) }
     pending.push(match found.rollback {
       some(bump) => Pending { role: :rollback, bump: each.bump.max(bump) }

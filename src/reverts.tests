@@ -20,6 +20,16 @@ test "a ticket names every pending entry about it, and a quotation just one" {
   expect outcome(["Fix A (#1)", "Fix A (#2)", `Revert "Fix A (#2)"`]) == ".x. canceled"
 }
 
+test "a quotation finds an entry that has several parentheses, and no other about its ticket" {
+  expect outcome([
+    "Add A (#4) (#1)",
+    "Fix B (#1)",
+    each(`Revert "Add A"`, `Revert "Add A (#1)"`, `Revert "Add A (#4)"`),
+  ]) == "x.. canceled"
+  expect outcome(["Fix C (#3)", `Revert "B (#1, #3)"`], ["Add A; B (#1, #2) (#1, #3)"])
+    == ".. rollback major"
+}
+
 test "a quotation that fits nothing falls back on its ticket" {
   expect outcome(["Add A (#1)", `Revert "Implement A (#1)"`]) == "x. canceled"
 }

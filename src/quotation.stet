@@ -1,0 +1,45 @@
+// Tells whether a revert's quotation is of an entry.
+import ./change
+import ./tickets { Ticket }
+
+// A text as it's compared: the wording between its semicolons, and the tickets in the parentheses
+// that end those clauses. A joined entry has its parts' clauses, and all their tickets.
+pub data Words { clauses: List<Text>, tickets: List<Ticket> } where not clauses.is_empty()
+
+// There may be several, as in "Themes (#40) (#12)", since a note's name adds one and so does a
+// join.
+fn without_references(text: Str, edit found: List<Ticket>) -> Str {
+  var rest = text
+  loop {
+    (sentence, reference) = tickets.split_reference(rest)
+    if reference.is_empty() { return sentence }
+    found.append(tickets.subjects(reference))
+    rest = sentence
+  }
+}
+
+pub fn words_of(text: Str) -> Words {
+  var clauses = List<Text>(), found = List<Ticket>()
+  for clause in without_references(text, edit found).replace(";\n", "; ").split_text("; ") {
+    clauses.push(change.wording(without_references(clause.trim_start(), edit found)))
+  }
+
+  Words { clauses, tickets: found }
+}
+
+// Either may leave tickets out, so "Fix a typo (#1)" is of a plain "Fix a typo" too. It isn't of
+// "Fix a typo (#2)".
+pub fn Words.is_of(self, entry: Words) -> Bool {
+  @clauses == entry.clauses
+    and (@tickets.all(each => entry.tickets.has(each))
+      or entry.tickets.all(each => @tickets.has(each)))
+}
+
+// A released entry may have been joined, and it doesn't show which part had which tickets.
+pub fn Words.is_of_part(self, entry: Words) -> Bool {
+  may_be_about_same =
+    @tickets.is_empty() or entry.tickets.is_empty() or @tickets.any(each => entry.tickets.has(each))
+  may_be_about_same and any start in 0..=entry.clauses.size - @clauses.size {
+    entry.clauses[start..start + @clauses.size] == @clauses
+  }
+}
