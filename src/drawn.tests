@@ -20,15 +20,15 @@ pub table Ticket | text: Str {
 }
 
 // What an entry has around its own WORD, and the lines below its first paragraph.
-pub table Shape | sentence: Str                   | details: Str                      | is_breaking: Bool {
-  plain         | "WORD"                          | ""                                | false
-  wrapped       | "WORD\ngoes on"                 | ""                                | false
-  nested        | "WORD"                          | "\n- WORD has a list\n  - inside" | false
-  clauses       | "WORD; more of WORD"            | ""                                | false
-  harmless      | "WORD is not a breaking change" | ""                                | false
-  loud          | "**BREAKING** WORD"             | ""                                | true
-  aside         | "WORD (breaking)"               | ""                                | true
-  footer        | "WORD"                          | "\n\nBREAKING CHANGE: mind WORD"  | true
+pub table Shape | sentence: Str                   | details: Str {
+  plain         | "WORD"                          | ""
+  wrapped       | "WORD\ngoes on"                 | ""
+  nested        | "WORD"                          | "\n- WORD has a list\n  - inside"
+  clauses       | "WORD; more of WORD"            | ""
+  harmless      | "WORD is not a breaking change" | ""
+  loud          | "**BREAKING** WORD"             | ""
+  aside         | "WORD (breaking)"               | ""
+  footer        | "WORD"                          | "\n\nBREAKING CHANGE: mind WORD"
 }
 
 // It's typed into the changelog, or else it's a note with a label or with a telling name.
@@ -39,6 +39,9 @@ pub type Content =
   | revert(Ticket, Ticket?)  // Revert #1 and #2
   | reverted(Ticket)         // Reverted something (#1)
   | revert_earlier(back: u8)
+  | quote(back: u8, cited: u8)  // Revert "an earlier entry", with or without one of its tickets
+  | repeat(back: u8)  // an earlier entry's words, as a revert's label or heading introduces them
+  | misquote(Ticket)  // Revert "words that no entry has (#1)"
 
 pub data Item { content: Content, shape: Shape, place: Place }
 
@@ -49,9 +52,9 @@ pub data Entry {
   sentence: Text,
   reference: List<Text> = [],  // the tickets after its sentence
   details: Text,
-  is_marked: Bool,  // as breaking
   about: List<Text> = [],
-  reverts: List<Text> = [],
+  quotes: Text? = none,      // the sentence that it reverts
+  reverts: List<Text> = [],  // the tickets that it reverts, unless it quotes something that's found
 }
 
 pub fn entries_of(items: [Item]) -> List<Entry> {
@@ -67,7 +70,6 @@ fn entry_after(earlier: [Entry], item: Item) -> Entry {
     place: item.place,
     sentence: item.shape.sentence.replace("WORD", word),
     details: item.shape.details.replace("WORD", word),
-    is_marked: item.shape.is_breaking,
   }
 
   own = "#{500 + earlier.size}"
@@ -87,6 +89,17 @@ fn entry_after(earlier: [Entry], item: Item) -> Entry {
       named = earlier.filter(each => each.kind is none and not each.about.is_empty())
       revert_of(pick(named, back)?.about else ["#99"], base, own)
     }
+    :quote(back, cited) => {
+      quoted = pick(earlier, back) else return quotation_of("Unheard of", [], base, own)
+      at = Int(cited) % (quoted.about.size + 1)
+      quotation_of(quoted.sentence, quoted.about[max(at - 1, 0)..at], base, own)
+    }
+    :repeat(back) => {
+      words = pick(earlier.filter(each => each.kind is not none), back)?.sentence else "Unheard of"
+      sentence = if item.place is :labeled { "Revert: {words}" } else { copy words }
+      Entry { ..base, sentence, quotes: words }
+    }
+    :misquote(ticket) => quotation_of("Unheard of", [ticket.text], base, own)
   }
 }
 
@@ -94,6 +107,14 @@ fn entry_after(earlier: [Entry], item: Item) -> Entry {
 fn revert_of(reverts: List<Text>, base: Entry, own: Str) -> Entry {
   sentence = "Revert {reverts.join(" and ")}, {base.sentence}"
   Entry { ..base, sentence, reference: [own], about: [own], reverts }
+}
+
+// A ticket after the quotation would be taken for that of what's quoted, unless that's a revert or
+// has a ticket already.
+fn quotation_of(words: Str, cited: [Text], base: Entry, own: Str) -> Entry {
+  about: List<Text> = if cited.is_empty() and not words.starts_with("Revert") { [] } else { [own] }
+  sentence = "Revert \"{words}{in_parentheses(cited)}\", {base.sentence}"
+  Entry { ..base, sentence, reference: about, about, quotes: words, reverts: cited }
 }
 
 fn texts_of(tickets: [Ticket?]) -> List<Text> {
@@ -116,6 +137,11 @@ pub fn Entry.released(self) -> (Text, List<Text>) {
 }
 
 pub fn Entry.text(self) -> Text { @released().0 + in_parentheses(@released().1) }
+
+// A revert can get its breaking mark from the words that it quotes.
+pub fn Entry.is_marked(self) -> Bool {
+  ["BREAKING", "(breaking)"].any(mark => (@sentence + @details).contains(mark))
+}
 
 pub fn Entry.heading(self) -> Str { @kind?.heading else "Reverted" }
 

@@ -26,7 +26,13 @@ fn old_past(look: Look) -> Past {
 // `pending` has the typed entries first.
 data Model { past: Past, pending: List<Entry> }
 
+// Two reverts that say the same don't undo each other.
+fn is_quoted(revert: Entry, entry: Entry) -> Bool {
+  revert.quotes == entry.sentence and entry.quotes != revert.quotes
+}
+
 fn Model.names(self, revert: Entry, entry: Entry) -> Bool {
+  if @pending.any(each => is_quoted(revert, each)) { return is_quoted(revert, entry) }
   revert.reverts.any(ticket => entry.about.has(ticket))
 }
 
@@ -39,6 +45,8 @@ fn Model.is_reverted(self, entry: Entry) -> Bool { @pending.any(revert => @undoe
 
 // Returns none if the revert only undoes pending entries.
 fn Model.rollback_level(self, revert: Entry) -> Int? {
+  if @pending.any(each => is_quoted(revert, each)) { return none }
+  if revert.reverts.is_empty() { return 1 }
   revert.reverts
     .filter(
       ticket => @past.text.contains(ticket) or not @pending.any(each => each.about.has(ticket))
@@ -54,7 +62,7 @@ fn Model.rollback_level(self, revert: Entry) -> Int? {
 fn Model.level(self, entry: Entry) -> Int? {
   if @is_reverted(entry) { return none }
   level = entry.kind?.level else try @rollback_level(entry)
-  if entry.is_marked { 2 } else { level }
+  if entry.is_marked() { 2 } else { level }
 }
 
 // The survivors that make up each bullet, with the most serious of them first.
