@@ -2,7 +2,7 @@
 // code.
 import time { Date }
 import ./changelog
-import ./drawn { Entry, Item, Kind }
+import ./drawn { Entry, Item, Kind, Place, Shape, Ticket }
 import ./looks { Group, Look }
 import ./mistake
 import ./notes { Note }
@@ -10,7 +10,7 @@ import ./release
 import ./report
 
 // A released bullet. `level` is that of reverting it.
-data Shipped { about: List<Text>, level: Int }
+data Shipped { sentences: List<Text>, about: List<Text>, level: Int }
 
 // What has been released.
 data Past { text: Text, version: (Int, Int, Int), bullets: List<Shipped> }
@@ -19,7 +19,10 @@ fn old_past(look: Look) -> Past {
   Past {
     text: look.old_releases(),
     version: (1, 4, 2),
-    bullets: [Shipped { about: ["#1"], level: 0 }, Shipped { about: ["#2"], level: 2 }],
+    bullets: [
+      Shipped { sentences: ["Old"], about: ["#1"], level: 0 },
+      Shipped { sentences: ["Older"], about: ["#2"], level: 2 },
+    ],
   }
 }
 
@@ -31,9 +34,17 @@ fn is_quoted(revert: Entry, entry: Entry) -> Bool {
   revert.quotes == entry.sentence and entry.quotes != revert.quotes
 }
 
+fn Model.shipped_quoted(self, revert: Entry) -> List<Shipped> {
+  @past.bullets.filter(old => old.sentences.any(sentence => revert.quotes == sentence))
+}
+
 fn Model.names(self, revert: Entry, entry: Entry) -> Bool {
-  if @pending.any(each => is_quoted(revert, each)) { return is_quoted(revert, entry) }
-  revert.reverts.any(ticket => entry.about.has(ticket))
+  is_found = @pending.any(each => is_quoted(revert, each)) or not @shipped_quoted(revert).is_empty()
+  if is_found {
+    is_quoted(revert, entry)
+  } else {
+    revert.reverts.any(ticket => entry.about.has(ticket))
+  }
 }
 
 // Whether the revert names the entry, and isn't reverted itself.
@@ -45,6 +56,7 @@ fn Model.is_reverted(self, entry: Entry) -> Bool { @pending.any(revert => @undoe
 
 // Returns none if the revert only undoes pending entries.
 fn Model.rollback_level(self, revert: Entry) -> Int? {
+  if @shipped_quoted(revert).map(old => old.level).max() is some(level) { return level }
   if @pending.any(each => is_quoted(revert, each)) { return none }
   if revert.reverts.is_empty() { return 1 }
   revert.reverts
@@ -105,6 +117,22 @@ fn bullet_text(members: [Entry]) -> Text {
     + members.map(each => copy each.details).join("")
 }
 
+// A bullet is as serious to revert as its worst part. Taking back a feature is a removal, and
+// taking back a revert changes behavior.
+fn shipped(members: [Entry]) -> Shipped {
+  levels = members.map(each => if each.is_marked() or each.kind is some(:feature) {
+    2
+  } else {
+    each.kind?.level else 1
+  })
+
+  Shipped {
+    sentences: members.map(each => copy each.sentence),
+    about: members.flat_map(each => each.about),
+    level: levels.max() else panic("a bullet has a member"),
+  }
+}
+
 fn Model.groups(self) -> List<Group> {
   bullets = @bullets()
   kinds: List<Kind?> = Kind.all.map(kind => some(kind)) + [none]
@@ -134,7 +162,7 @@ fn Model.is_right_line(self, line: Str, at: Size, origins: [Text]) -> Bool {
 }
 
 // Releases the entries, and expects the model's report and changelog, byte for byte.
-fn check_release(look: Look, past: Past, entries: [Entry]) {
+fn check_release(look: Look, past: Past, entries: [Entry]) -> Past {
   model = Model { past, pending: entries.sorted_by(each => each.place is not :typed) }
   var top = look.top(), pending = List<Note>(), origins = List<Text>()
   for at, entry in model.pending {
@@ -155,7 +183,7 @@ fn check_release(look: Look, past: Past, entries: [Entry]) {
   for at in 0..entries.size { expect model.is_right_line(reported[at], at, origins) }
   level = model.pending.filter_map(entry => model.level(entry)).max() else {
     expect done.release is none and reported.size == entries.size
-    return
+    return past
   }
 
   (major, minor, patch) = past.version
@@ -165,10 +193,43 @@ fn check_release(look: Look, past: Past, entries: [Entry]) {
 
   text = "{look.section(look.marks.dated, version, model.groups())}\n{past.text}"
   expect done.release?.parts.joined() == look.with_endings(look.top() + text)
+  Past {
+    text,
+    version: next,
+    bullets: past.bullets + model.bullets().map(members => shipped(members)),
+  }
 }
 
 test "a release matches the model" (items: List<Item>, look: Look) {
-  check_release(look, old_past(look), drawn.entries_of(items))
+  _ = check_release(look, old_past(look), drawn.entries_of(items))
+}
+
+test "the next release can revert what this one wrote" (
+  first: List<Item>,
+  second: List<Item>,
+  look: Look,
+) {
+  entries = drawn.entries_of(first + second)
+  past = check_release(look, old_past(look), entries[..first.size])
+  _ = check_release(look, past, entries[first.size..])
+}
+
+// Drawn lists seldom join entries and then revert one of them, so here every run does.
+test "any part of a joined entry can be reverted in the next release" (
+  parts: [(Kind, Ticket?, Shape, Place); 3],
+  revert: Item,
+  look: Look,
+) {
+  joined = parts.map(((kind, second, shape, place)) => Item {
+    content: :ordinary(kind, :fresh, second),
+    shape,
+    place,
+  })
+
+  bystander = Item { content: :ordinary(:fix, :fresh, none), shape: :plain, place: :labeled }
+  entries = drawn.entries_of(joined + [revert, bystander])
+  past = check_release(look, old_past(look), entries[..3])
+  _ = check_release(look, past, entries[3..])
 }
 
 // Pieces of Markdown, with bars between them.

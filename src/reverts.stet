@@ -35,14 +35,16 @@ type Index {
   by_clause: Map<Text, List<Size>>,
 }
 
-fn Index.new(changes: [Change]) -> Index {
-  words = changes.map(each => quotation.words_of(each.text))
+// `about` has each change's tickets.
+fn Index.new(take words: List<Words>, about: [List<Ticket>]) -> Index {
   Index {
-    by_ticket: positions_by_key(changes.map(each => each.tickets)),
+    by_ticket: positions_by_key(about),
     by_clause: positions_by_key(words.map(each => each.clauses)),
     words,
   }
 }
+
+fn words_of(changes: [Change]) -> List<Words> { changes.map(each => quotation.words_of(each.text)) }
 
 // Under a Reverted heading, "Add themes" is just the words of the entry that it undoes.
 fn only_repeats_target(each: Change) -> Bool {
@@ -65,8 +67,18 @@ pub type History {
 }
 
 pub fn History.new(shipped: [Change], released_text: Str) -> History {
+  words = words_of(shipped)
+
+  // A join or a note's name leaves tickets in earlier parentheses too. A revert's may be its
+  // targets.
+  about = List.filled_by(shipped.size, at => if shipped[at].reverts is none {
+    shipped[at].tickets + words[at].tickets
+  } else {
+    shipped[at].tickets
+  })
+
   History {
-    index: Index.new(shipped),
+    index: Index.new(words, about),
     bumps_to_undo: shipped.map(each => bump_to_undo(each)),
     mentioned: Set.of(tickets.mentions(released_text).map(mention => mention.ticket)),
   }
@@ -155,7 +167,7 @@ pub fn match_up(changes: [Change], history: History) -> Matches {
       and every at, each in changes { stands_for(result.pending[at], each, history) }
   }
 
-  index = Index.new(changes)
+  index = Index.new(words_of(changes), changes.map(each => each.tickets))
   var reverted_by = List.filled(changes.size, List<Size>()), warnings = List<Text>()
   var pending = List<Pending>()
   for next, each in changes {

@@ -67,6 +67,11 @@ test "reverting what has shipped is as serious as what it undoes" {
   expect outcome([`Revert "Fix B"`], ["Fix A; Fix B (#1)"]) == ". rollback patch"
 }
 
+test "a shipped entry is about the tickets in all of its closing parentheses" {
+  entry = each("Add A (#2) (#1)", "Add A; B (#1, #2) (#1, #3)", "Add A (#2); B (#1)")
+  expect outcome(["Revert #2"], [entry]) == ". rollback major"
+}
+
 test "a ticket that's both shipped and pending is canceled and rolled back" {
   expect outcome(["Fix A (#1)", "Revert #1"], ["Add A (#1)"]) == "x. rollback major"
   expect outcome(["Fix A (AB-1)", "Revert AB-1"], ["Fix B (#2), see AB-1"]) == "x. rollback minor"
