@@ -64,6 +64,22 @@ pub spec fn is_new_major(chosen: Version, released: [Version]) -> Bool {
     and every earlier in released { earlier.is_prerelease or earlier.major < chosen.major }
 }
 
+// Whether a version is above 0.0.0 and all the released ones, and has the zeros of such a step.
+pub spec fn may_follow(candidate: Version, released: [Version], bump: Bump) -> Bool {
+  not candidate.is_prerelease
+    and candidate.major + candidate.minor + candidate.patch > 0
+    and (bump is :patch or candidate.patch == 0)
+    and (bump is not :major or candidate.minor == 0)
+    and every earlier in released { earlier.is_before(candidate) }
+}
+
+// The next version is the lowest that may follow, so a fix never gets a minor one.
+pub spec fn is_next(chosen: Version, released: [Version], bump: Bump) -> Bool {
+  may_follow(chosen, released, bump) and every other: Version {
+    if may_follow(other, released, bump) { not other.is_before(chosen) }
+  }
+}
+
 // Chooses the version that follows all the released ones, in whatever order they're listed.
 pub fn next(released: [Version], bump: Bump) -> Version {
   claim not result.is_prerelease
@@ -71,6 +87,7 @@ pub fn next(released: [Version], bump: Bump) -> Version {
   claim if bump is :major { is_new_major(result, released) }
 
   // No number is skipped.
+  claim is_next(result, released, bump)
   claim result == Version { major: 0, minor: 0, patch: 0 }.bumped(bump)
     or any earlier in released { result == earlier.successor(bump) }
 
