@@ -18,8 +18,19 @@ fn bump_to_undo(shipped: Change) -> Bump {
   }
 }
 
-// The positions of the lists that have each key.
+// Whether `positions` has, for each key, just the positions of the lists that have it.
+spec fn indexes(positions: Map<Text, List<Size>>, lists: [List<Text>]) -> Bool {
+  (every key, found in positions {
+    every at in found { at < lists.size and lists[at].has(key) }
+  })
+    and every at, keys in lists {
+      every key in keys { positions.get(key) is some(found) and found.has(at) }
+    }
+}
+
 fn positions_by_key(lists: [List<Text>]) -> Map<Text, List<Size>> {
+  claim indexes(result, lists)
+
   var positions = Map<Text, List<Size>>()
   for at, keys in lists {
     for key in keys { positions.get_or_insert(key, []).push(at) }
@@ -46,14 +57,28 @@ fn Index.new(take words: List<Words>, about: [List<Ticket>]) -> Index {
 
 fn words_of(changes: [Change]) -> List<Words> { changes.map(each => quotation.words_of(each.text)) }
 
+spec fn Index.is_of(self, changes: [Change]) -> Bool {
+  @words.size == changes.size
+    and (every at, each in changes { @words[at] == quotation.words_of(each.text) })
+    and indexes(@by_ticket, changes.map(each => each.tickets))
+    and indexes(@by_clause, @words.map(each => each.clauses))
+}
+
 // Under a Reverted heading, "Add themes" is just the words of the entry that it undoes.
 fn only_repeats_target(each: Change) -> Bool {
   each.reverts?.wording is some(quoted)
     and quotation.words_of(quoted).clauses == quotation.words_of(each.text).clauses
 }
 
+spec fn quotes(quoted: Str, each: Change) -> Bool {
+  quotation.words_of(quoted).is_of(quotation.words_of(each.text)) and not only_repeats_target(each)
+}
+
 // The pending changes that a quotation is of.
 fn Index.quoted(self, quoted: Str, changes: [Change]) -> List<Size> {
+  proved require @is_of(changes)
+  claim every at, each in changes { result.has(at) == quotes(quoted, each) }
+
   wanted = quotation.words_of(quoted)
   candidates = @by_clause.get(wanted.clauses[0]) else return []
   candidates.filter(at => wanted.is_of(@words[at]) and not only_repeats_target(changes[at]))
@@ -102,7 +127,26 @@ data Findings {
   unmatched: List<Text> = [],
 }
 
+// Whether a revert of this target names the pending change. It goes by its quotation if that fits
+// any entry, and otherwise by its tickets.
+spec fn names(target: Target, each: Change, changes: [Change], history: History) -> Bool {
+  opaque
+  if target.wording is some(quoted)
+      and (not history.quoted(quoted).is_empty()
+        or any other in changes { quotes(quoted, other) }) {
+    quotes(quoted, each)
+  } else {
+    any ticket in target.tickets { each.tickets.has(ticket) }
+  }
+}
+
 fn find_tickets(named: [Ticket], pending: Index, history: History) -> Findings {
+  claim every at: Size {
+    result.pending.has(at) == any ticket in named {
+      pending.by_ticket.get(ticket) is some(found) and found.has(at)
+    }
+  }
+
   claim if named.any(ticket => history.mentioned.has(ticket)) { result.rollback is not none }
 
   var found = Findings {}
@@ -122,6 +166,11 @@ fn find_tickets(named: [Ticket], pending: Index, history: History) -> Findings {
 }
 
 fn find(target: Target, changes: [Change], pending: Index, history: History) -> Findings {
+  proved require pending.is_of(changes)
+  claim every at, each in changes {
+    result.pending.has(at) == names(target, each, changes, history)
+  }
+
   claim if target.wording is none and target.tickets.any(ticket => history.mentioned.has(ticket)) {
     result.rollback is not none
   }
@@ -141,8 +190,21 @@ fn find(target: Target, changes: [Change], pending: Index, history: History) -> 
 
 // A quotation is of one change, so it mustn't cancel others that happen to be worded the same.
 fn is_ambiguous(target: Target, changes: [Change], index: Index) -> Bool {
+  proved require index.is_of(changes)
+
   quoted = target.wording else return false
   Set.of(index.quoted(quoted, changes).filter_map(at => changes[at].tickets.first())).size > 1
+}
+
+fn add_to_each(edit lists: List<List<Size>>, positions: [Size], added: Size) {
+  claim lists.size == old lists.size
+  claim every at, list in lists {
+    every item: Size {
+      list.has(item) == ((old lists)[at].has(item) or (item == added and positions.has(at)))
+    }
+  }
+
+  for at in positions { lists[at].push(added) }
 }
 
 pub data Matches { pending: List<Pending>, warnings: List<Text> }
@@ -152,6 +214,11 @@ pub spec fn reverts_shipped_ticket(each: Change, history: History) -> Bool {
   each.reverts is some(target)
     and target.wording is none
     and target.tickets.any(ticket => history.mentioned.has(ticket))
+}
+
+// Whether the first change is a revert that names the second.
+pub spec fn undoes(revert: Change, each: Change, changes: [Change], history: History) -> Bool {
+  revert.reverts is some(target) and names(target, each, changes, history)
 }
 
 // What's known of a change that goes to the planner.
@@ -167,11 +234,24 @@ pub fn match_up(changes: [Change], history: History) -> Matches {
       and every at, each in changes { stands_for(result.pending[at], each, history) }
   }
 
+  claim if succeeds {
+    every at, each in changes {
+      every by, revert in changes {
+        result.pending[at].reverted_by.has(by) == undoes(revert, each, changes, history)
+      }
+    }
+  }
+
   index = Index.new(words_of(changes), changes.map(each => each.tickets))
   var reverted_by = List.filled(changes.size, List<Size>()), warnings = List<Text>()
   var pending = List<Pending>()
   for next, each in changes {
-    invariant pending.size == next
+    invariant pending.size == next and reverted_by.size == changes.size
+    invariant every at, named in changes {
+      every by, revert in changes {
+        reverted_by[at].has(by) == (by < next and undoes(revert, named, changes, history))
+      }
+    }
 
     target = each.reverts else {
       pending.push(Pending { role: :ordinary(each.tickets.first()), bump: each.bump })
@@ -186,7 +266,7 @@ pub fn match_up(changes: [Change], history: History) -> Matches {
     }
 
     found = find(target, changes, index, history)
-    for at in found.pending { reverted_by[at].push(next) }
+    add_to_each(edit reverted_by, found.pending, next)
     pending.push(match found.rollback {
       some(bump) => Pending { role: :rollback, bump: each.bump.max(bump) }
       none => Pending { role: :cancellation, bump: each.bump }
