@@ -7,6 +7,7 @@ import ./version { Bump }
 // What a revert undoes: the entry with this wording if there is one, and otherwise all the entries
 // about these tickets.
 pub data Target { wording: Text?, tickets: List<Ticket> }
+  where wording is not none or not tickets.is_empty()
 
 // What a change's surroundings say about it: the heading above it, or the name of its file.
 pub data Context {

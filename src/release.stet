@@ -8,9 +8,11 @@ import ./mistake { Mistake }
 import ./notes { Note }
 import ./outline { Block }
 import ./plan { Plan }
+import ./quotation
 import ./reverts { History }
 import ./section
 import ./style { Style }
+import ./tickets { Ticket }
 import ./version { Version }
 
 pub data Release {
@@ -29,6 +31,23 @@ pub data Cut {
 // Whether the change at this position was reverted, by a revert that took effect.
 spec fn is_reverted(decided: Plan, at: Int) -> Bool { decided.fates[at] is :reverted(_) }
 
+// A change is canceled just when a revert that stands names it, or when it's a revert of pending
+// changes only. The revert that the report blames is such a one.
+spec fn has_right_fate(decided: Plan, at: Size, changes: [Change], history: History) -> Bool {
+  opaque
+  fate = decided.fates[at]
+  if fate is :reverted(by) {
+    by < changes.size
+      and reverts.undoes(changes[by], changes[at], changes, history)
+      and not is_reverted(decided, by)
+  } else {
+    (fate is :spent) == reverts.only_cancels(changes[at], changes, history)
+      and every by, revert in changes {
+        if reverts.undoes(revert, changes[at], changes, history) { is_reverted(decided, by) }
+      }
+  }
+}
+
 spec fn has_own_entry(decided: Plan, at: Int) -> Bool {
   any entry in decided.entries { entry.size == 1 and entry[0] == at }
 }
@@ -42,15 +61,18 @@ fn decide(changes: [Change], history: History, edit warnings: List<Text>) -> Pla
   }
 
   claim if succeeds {
+    every at in 0..changes.size { has_right_fate(result, at, changes, history) }
+  }
+
+  claim if succeeds {
     every at, each in changes {
       if result.fates[at] is :included and each.bump is :major { result.bump is some(:major) }
     }
   }
 
-  // A revert of a shipped ticket gets a bullet to itself, unless it's reverted in its turn.
   claim if succeeds {
     every at, each in changes {
-      if reverts.reverts_shipped_ticket(each, history) and not is_reverted(result, at) {
+      if reverts.reverts_shipped(each, changes, history) and not is_reverted(result, at) {
         has_own_entry(result, at)
       }
     }
@@ -172,6 +194,16 @@ fn gather(typed: [Change], pending_notes: [Note]) -> List<Change> {
   changes
 }
 
+fn history_of(log: Changelog) -> History {
+  claim result.shipped == entries.read(log, log.released).changes
+  claim every ticket: Ticket {
+    result.mentioned.has(ticket)
+      == tickets.mentions(log.parts.released).any(mention => mention.ticket == ticket)
+  }
+
+  History(entries.read(log, log.released).changes, log.parts.released)
+}
+
 pub fn cut(log: Changelog, pending_notes: [Note], date: Date) -> Cut {
   // What was released stays as it is, byte for byte, and so does the top of the file.
   claim if succeeds and result.release is some(made) {
@@ -192,6 +224,35 @@ pub fn cut(log: Changelog, pending_notes: [Note], date: Date) -> Cut {
   claim if succeeds {
     result.plan.fates.size == result.changes.size and every at, fate in result.plan.fates {
       plan.times_listed(result.plan.entries, at) == if fate is :included { 1 } else { 0 }
+    }
+  }
+
+  // A change is canceled just when it's reverted.
+  spec past = history_of(log)
+  claim if succeeds {
+    every at in 0..result.changes.size { has_right_fate(result.plan, at, result.changes, past) }
+  }
+
+  // A fix or a feature never vanishes unless a revert has one of its tickets or quotes it.
+  claim if succeeds {
+    every at, each in result.changes {
+      if each.reverts is none and result.plan.fates[at] is not :included {
+        any other in result.changes {
+          other.reverts is some(target)
+            and (target.tickets.any(ticket => each.tickets.has(ticket))
+              or (target.wording is some(quoted)
+                and quotation.words_of(quoted).clauses == quotation.words_of(each.text).clauses))
+        }
+      }
+    }
+  }
+
+  // A revert of something shipped gets a bullet to itself, unless it's reverted in its turn.
+  claim if succeeds {
+    every at, each in result.changes {
+      if reverts.reverts_shipped(each, result.changes, past) and not is_reverted(result.plan, at) {
+        result.release is not none and has_own_entry(result.plan, at)
+      }
     }
   }
 
@@ -217,8 +278,10 @@ pub fn cut(log: Changelog, pending_notes: [Note], date: Date) -> Cut {
     )
   }
 
-  history = History(entries.read(log, log.released).changes, log.parts.released)
+  history = history_of(log)
   decided = decide(changes, history, edit warnings)
+  prove every at in 0..changes.size { has_right_fate(decided, at, changes, history) }
+  prove every at in 0..changes.size { has_right_fate(decided, at, changes, past) }
   bump = decided.bump else return Cut { changes, plan: decided, release: none, warnings }
   bullets = decided.entries.map(members => members.map(at => changes[at]))
   made = write(log, typed.kept, version.next(log.versions(), bump), date, bullets)

@@ -57,11 +57,23 @@ fn Index.new(take words: List<Words>, about: [List<Ticket>]) -> Index {
 
 fn words_of(changes: [Change]) -> List<Words> { changes.map(each => quotation.words_of(each.text)) }
 
-spec fn Index.is_of(self, changes: [Change]) -> Bool {
+spec fn Index.has_words_of(self, changes: [Change]) -> Bool {
   @words.size == changes.size
     and (every at, each in changes { @words[at] == quotation.words_of(each.text) })
-    and indexes(@by_ticket, changes.map(each => each.tickets))
     and indexes(@by_clause, @words.map(each => each.clauses))
+}
+
+spec fn Index.is_of(self, changes: [Change]) -> Bool {
+  @has_words_of(changes) and indexes(@by_ticket, changes.map(each => each.tickets))
+}
+
+// The pending changes that are about a ticket.
+fn Index.about(self, ticket: Ticket, changes: [Change]) -> List<Size> {
+  proved require @is_of(changes)
+  claim every at in result { at < changes.size }
+  claim every at, each in changes { result.has(at) == each.tickets.has(ticket) }
+
+  @by_ticket.get(ticket) else []
 }
 
 // Under a Reverted heading, "Add themes" is just the words of the entry that it undoes.
@@ -77,6 +89,7 @@ spec fn quotes(quoted: Str, each: Change) -> Bool {
 // The pending changes that a quotation is of.
 fn Index.quoted(self, quoted: Str, changes: [Change]) -> List<Size> {
   proved require @is_of(changes)
+  claim every at in result { at < changes.size }
   claim every at, each in changes { result.has(at) == quotes(quoted, each) }
 
   wanted = quotation.words_of(quoted)
@@ -86,12 +99,18 @@ fn Index.quoted(self, quoted: Str, changes: [Change]) -> List<Size> {
 
 // What the released sections hold.
 pub type History {
+  pub readonly shipped: List<Change>,
   index: Index,
-  bumps_to_undo: List<Bump>,
   pub readonly mentioned: Set<Ticket>,  // anywhere, even in passing or outside an entry
 }
+  claim @index.has_words_of(@shipped)
 
-pub fn History.new(shipped: [Change], released_text: Str) -> History {
+pub fn History.new(take shipped: List<Change>, released_text: Str) -> History {
+  claim result.shipped == old shipped
+  claim every ticket: Ticket {
+    result.mentioned.has(ticket) == tickets.mentions(released_text).any(m => m.ticket == ticket)
+  }
+
   words = words_of(shipped)
 
   // A join or a note's name leaves tickets in earlier parentheses too. A revert's may be its
@@ -104,20 +123,27 @@ pub fn History.new(shipped: [Change], released_text: Str) -> History {
 
   History {
     index: Index.new(words, about),
-    bumps_to_undo: shipped.map(each => bump_to_undo(each)),
+    shipped,
     mentioned: Set.of(tickets.mentions(released_text).map(mention => mention.ticket)),
   }
 }
 
+spec fn quotes_shipped(quoted: Str, entry: Change) -> Bool {
+  quotation.words_of(quoted).is_of_part(quotation.words_of(entry.text))
+}
+
 // The shipped entries that a quotation is of, in whole or in part.
 fn History.quoted(self, quoted: Str) -> List<Size> {
+  claim every at in result { at < @shipped.size }
+  claim every at, entry in @shipped { result.has(at) == quotes_shipped(quoted, entry) }
+
   wanted = quotation.words_of(quoted)
   candidates = @index.by_clause.get(wanted.clauses[0]) else return []
   candidates.filter(at => wanted.is_of_part(@index.words[at]))
 }
 
 fn History.bump_to_undo(self, positions: [Size]) -> Bump {
-  positions.map(at => @bumps_to_undo[at]).max_by(bump => Int(bump)) else unknown_bump
+  positions.map(at => bump_to_undo(@shipped[at])).max_by(bump => Int(bump)) else unknown_bump
 }
 
 // What one revert turned out to name.
@@ -127,31 +153,62 @@ data Findings {
   unmatched: List<Text> = [],
 }
 
+spec fn was_shipped(quoted: Str, history: History) -> Bool {
+  any entry in history.shipped { quotes_shipped(quoted, entry) }
+}
+
+spec fn is_pending(quoted: Str, changes: [Change]) -> Bool {
+  any each in changes { quotes(quoted, each) }
+}
+
 // Whether a revert of this target names the pending change. It goes by its quotation if that fits
 // any entry, and otherwise by its tickets.
 spec fn names(target: Target, each: Change, changes: [Change], history: History) -> Bool {
   opaque
   if target.wording is some(quoted)
-      and (not history.quoted(quoted).is_empty()
-        or any other in changes { quotes(quoted, other) }) {
+      and (was_shipped(quoted, history) or is_pending(quoted, changes)) {
     quotes(quoted, each)
   } else {
     any ticket in target.tickets { each.tickets.has(ticket) }
   }
 }
 
-fn find_tickets(named: [Ticket], pending: Index, history: History) -> Findings {
-  claim every at: Size {
-    result.pending.has(at) == any ticket in named {
-      pending.by_ticket.get(ticket) is some(found) and found.has(at)
-    }
+// Whether the ticket is known from the pending changes alone.
+spec fn is_only_pending(ticket: Ticket, changes: [Change], history: History) -> Bool {
+  not history.mentioned.has(ticket) and any each in changes { each.tickets.has(ticket) }
+}
+
+// Whether all that a revert of this target names is pending, and none of it was ever shipped.
+spec fn names_only_pending(target: Target, changes: [Change], history: History) -> Bool {
+  opaque
+  if target.wording is some(quoted) {
+    if was_shipped(quoted, history) { return false }
+    if is_pending(quoted, changes) { return true }
   }
 
-  claim if named.any(ticket => history.mentioned.has(ticket)) { result.rollback is not none }
+  not target.tickets.is_empty()
+    and every ticket in target.tickets { is_only_pending(ticket, changes, history) }
+}
+
+fn find_tickets(named: [Ticket], changes: [Change], pending: Index, history: History) -> Findings {
+  proved require pending.is_of(changes)
+  claim every at, each in changes {
+    result.pending.has(at) == any ticket in named { each.tickets.has(ticket) }
+  }
+
+  claim (result.rollback is none)
+    == every ticket in named { is_only_pending(ticket, changes, history) }
 
   var found = Findings {}
-  for ticket in named {
-    positions = pending.by_ticket.get(ticket) else []
+  for next, ticket in named {
+    invariant every at, each in changes {
+      found.pending.has(at) == any done in named[..next] { each.tickets.has(done) }
+    }
+
+    invariant (found.rollback is none)
+      == every done in named[..next] { is_only_pending(done, changes, history) }
+
+    positions = pending.about(ticket, changes)
     found.pending.extend(positions)
     is_shipped = history.mentioned.has(ticket)
     if not is_shipped and not positions.is_empty() { continue }
@@ -171,18 +228,16 @@ fn find(target: Target, changes: [Change], pending: Index, history: History) -> 
     result.pending.has(at) == names(target, each, changes, history)
   }
 
-  claim if target.wording is none and target.tickets.any(ticket => history.mentioned.has(ticket)) {
-    result.rollback is not none
-  }
+  claim (result.rollback is none) == names_only_pending(target, changes, history)
 
-  quoted = target.wording else return find_tickets(target.tickets, pending, history)
+  quoted = target.wording else return find_tickets(target.tickets, changes, pending, history)
   (in_pending, in_history) = (pending.quoted(quoted, changes), history.quoted(quoted))
   if not in_history.is_empty() {
     Findings { pending: in_pending, rollback: history.bump_to_undo(in_history) }
   } else if not in_pending.is_empty() {
     Findings { pending: in_pending }
   } else if not target.tickets.is_empty() {
-    find_tickets(target.tickets, pending, history)
+    find_tickets(target.tickets, changes, pending, history)
   } else {
     Findings { rollback: unknown_bump, unmatched: ["\"{quoted}\""] }
   }
@@ -209,11 +264,16 @@ fn add_to_each(edit lists: List<List<Size>>, positions: [Size], added: Size) {
 
 pub data Matches { pending: List<Pending>, warnings: List<Text> }
 
-// Whether the change reverts a ticket that a released section mentions.
-pub spec fn reverts_shipped_ticket(each: Change, history: History) -> Bool {
-  each.reverts is some(target)
-    and target.wording is none
-    and target.tickets.any(ticket => history.mentioned.has(ticket))
+// Whether the change reverts a shipped entry by its words, or a ticket that a released section
+// mentions. A quotation of a pending change is only about that one, whatever its ticket.
+pub spec fn reverts_shipped(each: Change, changes: [Change], history: History) -> Bool {
+  target = each.reverts else return false
+  if target.wording is some(quoted) {
+    if was_shipped(quoted, history) { return true }
+    if is_pending(quoted, changes) { return false }
+  }
+
+  any ticket in target.tickets { history.mentioned.has(ticket) }
 }
 
 // Whether the first change is a revert that names the second.
@@ -221,17 +281,27 @@ pub spec fn undoes(revert: Change, each: Change, changes: [Change], history: His
   revert.reverts is some(target) and names(target, each, changes, history)
 }
 
+// Whether the change is a revert of pending changes only, which users needn't hear of.
+pub spec fn only_cancels(each: Change, changes: [Change], history: History) -> Bool {
+  each.reverts is some(target) and names_only_pending(target, changes, history)
+}
+
 // What's known of a change that goes to the planner.
-pub spec fn stands_for(pending: Pending, each: Change, history: History) -> Bool {
+pub spec fn stands_for(
+  pending: Pending,
+  each: Change,
+  changes: [Change],
+  history: History,
+) -> Bool {
   not each.bump.is_above(pending.bump)
     and (pending.role is :ordinary(_)) == (each.reverts is none)
-    and (pending.role is :rollback or not reverts_shipped_ticket(each, history))
+    and (pending.role is :cancellation) == only_cancels(each, changes, history)
 }
 
 pub fn match_up(changes: [Change], history: History) -> Matches {
   claim if succeeds {
     result.pending.size == changes.size
-      and every at, each in changes { stands_for(result.pending[at], each, history) }
+      and every at, each in changes { stands_for(result.pending[at], each, changes, history) }
   }
 
   claim if succeeds {
@@ -247,6 +317,7 @@ pub fn match_up(changes: [Change], history: History) -> Matches {
   var pending = List<Pending>()
   for next, each in changes {
     invariant pending.size == next and reverted_by.size == changes.size
+    invariant every at, done in pending { stands_for(done, changes[at], changes, history) }
     invariant every at, named in changes {
       every by, revert in changes {
         reverted_by[at].has(by) == (by < next and undoes(revert, named, changes, history))
