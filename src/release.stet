@@ -13,7 +13,7 @@ import ./reverts { History }
 import ./section
 import ./style { Style }
 import ./tickets { Ticket }
-import ./version { Version }
+import ./version { Bump, Version }
 
 pub data Release {
   version: Version,
@@ -23,6 +23,7 @@ pub data Release {
 
 pub data Cut {
   changes: List<Change>,  // the typed entries, and then the notes
+  history: ProofOnly<History>,
   plan: Plan,
   release: Release?,  // none if nothing survives
   warnings: List<Text>,
@@ -48,6 +49,16 @@ spec fn has_right_fate(decided: Plan, at: Size, changes: [Change], history: Hist
   }
 }
 
+// The bump is that of the most serious survivor, and there's none if nothing survives.
+spec fn has_right_bump(decided: Plan, changes: [Change], history: History) -> Bool {
+  opaque
+  every step: Bump {
+    version.reaches(decided.bump, step) == any at, each in changes {
+      decided.fates[at] is :included and reverts.calls_for(each, step, changes, history)
+    }
+  }
+}
+
 spec fn has_own_entry(decided: Plan, at: Int) -> Bool {
   any entry in decided.entries { entry.size == 1 and entry[0] == at }
 }
@@ -64,6 +75,7 @@ fn decide(changes: [Change], history: History, edit warnings: List<Text>) -> Pla
     every at in 0..changes.size { has_right_fate(result, at, changes, history) }
   }
 
+  claim if succeeds { has_right_bump(result, changes, history) }
   claim if succeeds {
     every at, each in changes {
       if result.fates[at] is :included and each.bump is :major { result.bump is some(:major) }
@@ -194,16 +206,6 @@ fn gather(typed: [Change], pending_notes: [Note]) -> List<Change> {
   changes
 }
 
-fn history_of(log: Changelog) -> History {
-  claim result.shipped == entries.read(log, log.released).changes
-  claim every ticket: Ticket {
-    result.mentioned.has(ticket)
-      == tickets.mentions(log.parts.released).any(mention => mention.ticket == ticket)
-  }
-
-  History(entries.read(log, log.released).changes, log.parts.released)
-}
-
 pub fn cut(log: Changelog, pending_notes: [Note], date: Date) -> Cut {
   // What was released stays as it is, byte for byte, and so does the top of the file.
   claim if succeeds and result.release is some(made) {
@@ -227,10 +229,19 @@ pub fn cut(log: Changelog, pending_notes: [Note], date: Date) -> Cut {
     }
   }
 
-  // A change is canceled just when it's reverted.
-  spec past = history_of(log)
+  // Reverts are judged by the released part's entries, and by every ticket that it mentions.
   claim if succeeds {
-    every at in 0..result.changes.size { has_right_fate(result.plan, at, result.changes, past) }
+    result.history.shipped == entries.read(log, log.released).changes and every ticket: Ticket {
+      result.history.mentioned.has(ticket)
+        == tickets.mentions(log.parts.released).any(mention => mention.ticket == ticket)
+    }
+  }
+
+  // A change is canceled just when it's reverted.
+  claim if succeeds {
+    every at in 0..result.changes.size {
+      has_right_fate(result.plan, at, result.changes, result.history)
+    }
   }
 
   // A fix or a feature never vanishes unless a revert has one of its tickets or quotes it.
@@ -250,9 +261,27 @@ pub fn cut(log: Changelog, pending_notes: [Note], date: Date) -> Cut {
   // A revert of something shipped gets a bullet to itself, unless it's reverted in its turn.
   claim if succeeds {
     every at, each in result.changes {
-      if reverts.reverts_shipped(each, result.changes, past) and not is_reverted(result.plan, at) {
+      if reverts.reverts_shipped(each, result.changes, result.history)
+          and not is_reverted(result.plan, at) {
         result.release is not none and has_own_entry(result.plan, at)
       }
+    }
+  }
+
+  // The version takes one step, which is that of the most serious survivor.
+  claim if succeeds { has_right_bump(result.plan, result.changes, result.history) }
+  claim if succeeds {
+    match result.plan.bump {
+      some(step) =>
+        result.release is some(made) and version.is_next(made.version, log.versions(), step)
+      none => result.release is none
+    }
+  }
+
+  // Fixes alone never call for more than a patch, whatever was canceled beside them.
+  claim if succeeds and version.reaches(result.plan.bump, :minor) {
+    any at, each in result.changes {
+      result.plan.fates[at] is :included and (each.bump is not :patch or each.reverts is not none)
     }
   }
 
@@ -278,13 +307,24 @@ pub fn cut(log: Changelog, pending_notes: [Note], date: Date) -> Cut {
     )
   }
 
-  history = history_of(log)
+  history = History(entries.read(log, log.released).changes, log.parts.released)
   decided = decide(changes, history, edit warnings)
-  prove every at in 0..changes.size { has_right_fate(decided, at, changes, history) }
-  prove every at in 0..changes.size { has_right_fate(decided, at, changes, past) }
-  bump = decided.bump else return Cut { changes, plan: decided, release: none, warnings }
+  prove if version.reaches(decided.bump, :minor) {
+    any at, each in changes {
+      decided.fates[at] is :included and reverts.calls_for(each, :minor, changes, history)
+    }
+  }
+
+  bump = decided.bump else return Cut {
+    changes,
+    history: proof_only(history),
+    plan: decided,
+    release: none,
+    warnings,
+  }
+
   bullets = decided.entries.map(members => members.map(at => changes[at]))
   made = write(log, typed.kept, version.next(log.versions(), bump), date, bullets)
   check_reads_back(log, made)
-  Cut { changes, plan: decided, release: made, warnings }
+  Cut { changes, history: proof_only(history), plan: decided, release: made, warnings }
 }

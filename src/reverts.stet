@@ -4,13 +4,17 @@ import ./mistake { Mistake }
 import ./plan { Pending }
 import ./quotation { Words }
 import ./tickets { Ticket }
-import ./version { Bump }
+import ./version { Bump, reaches }
 
 // With nothing to say how serious a revert is, it counts as a change in behavior.
 const unknown_bump = Bump.minor
 
 // A revert is as serious as what it undoes, except that taking a feature away is a removal.
 fn bump_to_undo(shipped: Change) -> Bump {
+  claim (result is :major) == (shipped.bump is :major or shipped.category is :added)
+  claim (result is :patch)
+    == (shipped.bump is :patch and shipped.category is not :added | :reverted)
+
   match shipped.category {
     :added => :major
     :reverted => shipped.bump.max(unknown_bump)
@@ -97,6 +101,12 @@ fn Index.quoted(self, quoted: Str, changes: [Change]) -> List<Size> {
   candidates.filter(at => wanted.is_of(@words[at]) and not only_repeats_target(changes[at]))
 }
 
+// A join or a note's name leaves tickets in earlier parentheses too. A revert's may be its targets.
+spec fn was_about(entry: Change, ticket: Ticket) -> Bool {
+  entry.tickets.has(ticket)
+    or (entry.reverts is none and quotation.words_of(entry.text).tickets.has(ticket))
+}
+
 // What the released sections hold.
 pub type History {
   pub readonly shipped: List<Change>,
@@ -104,6 +114,16 @@ pub type History {
   pub readonly mentioned: Set<Ticket>,  // anywhere, even in passing or outside an entry
 }
   claim @index.has_words_of(@shipped)
+  claim every ticket, found in @index.by_ticket {
+    every at in found { at < @shipped.size and was_about(@shipped[at], ticket) }
+  }
+  claim every at, entry in @shipped {
+    every ticket: Ticket {
+      if was_about(entry, ticket) {
+        @index.by_ticket.get(ticket) is some(found) and found.has(at)
+      }
+    }
+  }
 
 pub fn History.new(take shipped: List<Change>, released_text: Str) -> History {
   claim result.shipped == old shipped
@@ -112,9 +132,6 @@ pub fn History.new(take shipped: List<Change>, released_text: Str) -> History {
   }
 
   words = words_of(shipped)
-
-  // A join or a note's name leaves tickets in earlier parentheses too. A revert's may be its
-  // targets.
   about = List.filled_by(shipped.size, at => if shipped[at].reverts is none {
     shipped[at].tickets + words[at].tickets
   } else {
@@ -142,7 +159,23 @@ fn History.quoted(self, quoted: Str) -> List<Size> {
   candidates.filter(at => wanted.is_of_part(@index.words[at]))
 }
 
+// The shipped entries that are about a ticket.
+fn History.about(self, ticket: Ticket) -> List<Size> {
+  claim every at in result { at < @shipped.size }
+  claim every at, entry in @shipped { result.has(at) == was_about(entry, ticket) }
+
+  @index.by_ticket.get(ticket) else []
+}
+
 fn History.bump_to_undo(self, positions: [Size]) -> Bump {
+  proved require every at in positions { at < @shipped.size }
+  claim if positions.is_empty() {
+    result == unknown_bump
+  } else {
+    (any at in positions { result == bump_to_undo(@shipped[at]) })
+      and every at in positions { reaches(result, bump_to_undo(@shipped[at])) }
+  }
+
   positions.map(at => bump_to_undo(@shipped[at])).max_by(bump => Int(bump)) else unknown_bump
 }
 
@@ -190,6 +223,37 @@ spec fn names_only_pending(target: Target, changes: [Change], history: History) 
     and every ticket in target.tickets { is_only_pending(ticket, changes, history) }
 }
 
+// Whether taking back what was shipped about this ticket calls for at least this step.
+spec fn ticket_calls_for(ticket: Ticket, step: Bump, history: History) -> Bool {
+  opaque
+  if any entry in history.shipped { was_about(entry, ticket) } {
+    any entry in history.shipped {
+      was_about(entry, ticket) and reaches(bump_to_undo(entry), step)
+    }
+  } else {
+    reaches(unknown_bump, step)
+  }
+}
+
+// The same for all that a revert of this target names. What's only pending calls for nothing.
+spec fn target_calls_for(target: Target, step: Bump, changes: [Change], history: History) -> Bool {
+  opaque
+  if target.wording is some(quoted) {
+    if was_shipped(quoted, history) {
+      return any entry in history.shipped {
+        quotes_shipped(quoted, entry) and reaches(bump_to_undo(entry), step)
+      }
+    }
+
+    if is_pending(quoted, changes) { return false }
+    if target.tickets.is_empty() { return reaches(unknown_bump, step) }
+  }
+
+  any ticket in target.tickets {
+    not is_only_pending(ticket, changes, history) and ticket_calls_for(ticket, step, history)
+  }
+}
+
 fn find_tickets(named: [Ticket], changes: [Change], pending: Index, history: History) -> Findings {
   proved require pending.is_of(changes)
   claim every at, each in changes {
@@ -198,6 +262,12 @@ fn find_tickets(named: [Ticket], changes: [Change], pending: Index, history: His
 
   claim (result.rollback is none)
     == every ticket in named { is_only_pending(ticket, changes, history) }
+
+  claim every step: Bump {
+    reaches(result.rollback, step) == any ticket in named {
+      not is_only_pending(ticket, changes, history) and ticket_calls_for(ticket, step, history)
+    }
+  }
 
   var found = Findings {}
   for next, ticket in named {
@@ -208,6 +278,12 @@ fn find_tickets(named: [Ticket], changes: [Change], pending: Index, history: His
     invariant (found.rollback is none)
       == every done in named[..next] { is_only_pending(done, changes, history) }
 
+    invariant every step: Bump {
+      reaches(found.rollback, step) == any done in named[..next] {
+        not is_only_pending(done, changes, history) and ticket_calls_for(done, step, history)
+      }
+    }
+
     positions = pending.about(ticket, changes)
     found.pending.extend(positions)
     is_shipped = history.mentioned.has(ticket)
@@ -215,7 +291,11 @@ fn find_tickets(named: [Ticket], changes: [Change], pending: Index, history: His
 
     // What can't be found may have shipped under other words, so that revert is kept too.
     if not is_shipped { found.unmatched.push(ticket) }
-    bump = history.bump_to_undo(history.index.by_ticket.get(ticket) else [])
+    bump = history.bump_to_undo(history.about(ticket))
+    prove every step: Bump {
+      reaches(bump, step) == ticket_calls_for(ticket, step, history)
+    }
+
     found.rollback = bump.max(found.rollback else :patch)
   }
 
@@ -229,6 +309,9 @@ fn find(target: Target, changes: [Change], pending: Index, history: History) -> 
   }
 
   claim (result.rollback is none) == names_only_pending(target, changes, history)
+  claim every step: Bump {
+    reaches(result.rollback, step) == target_calls_for(target, step, changes, history)
+  }
 
   quoted = target.wording else return find_tickets(target.tickets, changes, pending, history)
   (in_pending, in_history) = (pending.quoted(quoted, changes), history.quoted(quoted))
@@ -244,10 +327,10 @@ fn find(target: Target, changes: [Change], pending: Index, history: History) -> 
 }
 
 // A quotation is of one change, so it mustn't cancel others that happen to be worded the same.
-fn is_ambiguous(target: Target, changes: [Change], index: Index) -> Bool {
+fn is_ambiguous(each: Change, changes: [Change], index: Index) -> Bool {
   proved require index.is_of(changes)
 
-  quoted = target.wording else return false
+  quoted = each.reverts?.wording else return false
   Set.of(index.quoted(quoted, changes).filter_map(at => changes[at].tickets.first())).size > 1
 }
 
@@ -286,22 +369,57 @@ pub spec fn only_cancels(each: Change, changes: [Change], history: History) -> B
   each.reverts is some(target) and names_only_pending(target, changes, history)
 }
 
-// What's known of a change that goes to the planner.
-pub spec fn stands_for(
-  pending: Pending,
-  each: Change,
-  changes: [Change],
-  history: History,
-) -> Bool {
-  not each.bump.is_above(pending.bump)
-    and (pending.role is :ordinary(_)) == (each.reverts is none)
-    and (pending.role is :cancellation) == only_cancels(each, changes, history)
+// Whether the change calls for at least this step, by its own category or by what it takes back.
+pub spec fn calls_for(each: Change, step: Bump, changes: [Change], history: History) -> Bool {
+  opaque
+  reaches(each.bump, step)
+    or (each.reverts is some(target) and target_calls_for(target, step, changes, history))
+}
+
+fn findings_of(each: Change, changes: [Change], index: Index, history: History) -> Findings {
+  proved require index.is_of(changes)
+  claim every at, other in changes {
+    result.pending.has(at) == undoes(each, other, changes, history)
+  }
+
+  claim (each.reverts is not none and result.rollback is none)
+    == only_cancels(each, changes, history)
+  claim if each.reverts is none { result.rollback is none }
+  claim every step: Bump {
+    (reaches(each.bump, step) or reaches(result.rollback, step))
+      == calls_for(each, step, changes, history)
+  }
+
+  target = each.reverts else return Findings {}
+  find(target, changes, index, history)
+}
+
+fn pending_of(each: Change, rollback: Bump?, take reverted_by: List<Size>) -> Pending {
+  if each.reverts is none {
+    return Pending { role: :ordinary(each.tickets.first()), bump: each.bump, reverted_by }
+  }
+
+  match rollback {
+    some(bump) => Pending { role: :rollback, bump: each.bump.max(bump), reverted_by }
+    none => Pending { role: :cancellation, bump: each.bump, reverted_by }
+  }
 }
 
 pub fn match_up(changes: [Change], history: History) -> Matches {
+  claim if succeeds { result.pending.size == changes.size }
   claim if succeeds {
-    result.pending.size == changes.size
-      and every at, each in changes { stands_for(result.pending[at], each, changes, history) }
+    every at, each in changes {
+      (result.pending[at].role is :ordinary(_)) == (each.reverts is none)
+        and (result.pending[at].role is :cancellation) == only_cancels(each, changes, history)
+    }
+  }
+
+  claim if succeeds {
+    every at, each in changes {
+      every step: Bump {
+        reaches(result.pending[at].bump, step) == calls_for(each, step, changes, history)
+      }
+    }
   }
 
   claim if succeeds {
@@ -313,46 +431,36 @@ pub fn match_up(changes: [Change], history: History) -> Matches {
   }
 
   index = Index.new(words_of(changes), changes.map(each => each.tickets))
+  if changes.first_where(each => is_ambiguous(each, changes, index)) is some(revert) {
+    fail Mistake {
+      origin: revert.origin,
+      message: "the revert's words fit entries about different tickets, so name the ticket",
+    }
+  }
+
+  findings = changes.map(each => findings_of(each, changes, index, history))
   var reverted_by = List.filled(changes.size, List<Size>()), warnings = List<Text>()
-  var pending = List<Pending>()
-  for next, each in changes {
-    invariant pending.size == next and reverted_by.size == changes.size
-    invariant every at, done in pending { stands_for(done, changes[at], changes, history) }
+  for next, found in findings {
+    invariant reverted_by.size == changes.size
     invariant every at, named in changes {
       every by, revert in changes {
         reverted_by[at].has(by) == (by < next and undoes(revert, named, changes, history))
       }
     }
 
-    target = each.reverts else {
-      pending.push(Pending { role: :ordinary(each.tickets.first()), bump: each.bump })
-      continue
-    }
-
-    if is_ambiguous(target, changes, index) {
-      fail Mistake {
-        origin: each.origin,
-        message: "the revert's words fit entries about different tickets, so name the ticket",
-      }
-    }
-
-    found = find(target, changes, index, history)
     add_to_each(edit reverted_by, found.pending, next)
-    pending.push(match found.rollback {
-      some(bump) => Pending { role: :rollback, bump: each.bump.max(bump) }
-      none => Pending { role: :cancellation, bump: each.bump }
-    })
-
     for name in found.unmatched {
-      warnings.push("{each.origin}: nothing matches {name}, so its revert gets its own entry")
+      warnings.push(
+        "{changes[next].origin}: nothing matches {name}, so its revert gets its own entry"
+      )
     }
   }
 
   Matches {
-    pending: List.filled_by(changes.size, at => Pending {
-      ..pending[at],
-      reverted_by: reverted_by[at],
-    }),
+    pending: List.filled_by(
+      changes.size,
+      at => pending_of(changes[at], findings[at].rollback, reverted_by[at]),
+    ),
     warnings,
   }
 }

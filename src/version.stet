@@ -13,6 +13,11 @@ pub fn Bump.max(self, other: Bump) -> Bump {
   if other.is_above(self) { other } else { self }
 }
 
+// Whether there's a bump, and it's at least this step.
+pub spec fn reaches(bump: Bump?, step: Bump) -> Bool {
+  bump is some(found) and not step.is_above(found)
+}
+
 pub type Number = Int where 0 <= it
 
 // A pre-release, such as 2.0.0-rc.1, comes before the version with the same three numbers.
