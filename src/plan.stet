@@ -97,6 +97,17 @@ pub spec fn belong_together(pending: [Pending], entry: [Size]) -> Bool {
         and every member in entry { pending[member].role == pending[entry[0]].role }))
 }
 
+// Whether no ticket has two bullets.
+pub spec fn is_fully_joined(pending: [Pending], entries: [List<Size>]) -> Bool {
+  every at, entry in entries {
+    every later in at + 1..entries.size {
+      if pending[entry[0]].role is :ordinary(some(_)) {
+        pending[entries[later][0]].role != pending[entry[0]].role
+      }
+    }
+  }
+}
+
 fn join(pending: [Pending], fates: [Fate]) -> List<List<Size>> {
   require fates.size == pending.size
   claim every at, fate in fates {
@@ -104,6 +115,7 @@ fn join(pending: [Pending], fates: [Fate]) -> List<List<Size>> {
   }
 
   claim every entry in result { belong_together(pending, entry) }
+  claim is_fully_joined(pending, result)
 
   var entries = List<List<Size>>(), entry_of = Map<Ticket, Size>()
   for next, change in pending {
@@ -114,6 +126,10 @@ fn join(pending: [Pending], fates: [Fate]) -> List<List<Size>> {
     invariant every entry in entries { belong_together(pending, entry) }
     invariant every ticket, at in entry_of {
       at < entries.size and pending[entries[at][0]].role == :ordinary(ticket)
+    }
+
+    invariant every at, entry in entries {
+      if pending[entry[0]].role is :ordinary(some(ticket)) { entry_of.get(ticket) == at }
     }
 
     if fates[next] is not :included { continue }
@@ -169,6 +185,8 @@ pub fn make(pending: [Pending]) -> Plan {
   claim if succeeds {
     every entry in result.entries { belong_together(pending, entry) }
   }
+
+  claim if succeeds { is_fully_joined(pending, result.entries) }
 
   // What nobody reverted is never lost, and that goes for a rollback too.
   claim if succeeds {

@@ -59,6 +59,30 @@ spec fn has_right_bump(decided: Plan, changes: [Change], history: History) -> Bo
   }
 }
 
+// A change that isn't a revert is filed under the first of its tickets.
+spec fn are_filed_together(first: Change, second: Change) -> Bool {
+  first.reverts is none
+    and second.reverts is none
+    and not first.tickets.is_empty()
+    and first.tickets.first() == second.tickets.first()
+}
+
+// The changes in a bullet are filed under one ticket, and no other bullet is about that one.
+spec fn is_joined_by_ticket(bullets: [List<Size>], changes: [Change]) -> Bool {
+  opaque
+  (every bullet in bullets {
+    bullet.size > 0 and every member in bullet {
+      member < changes.size
+        and (bullet.size == 1 or are_filed_together(changes[bullet[0]], changes[member]))
+    }
+  })
+    and every at, bullet in bullets {
+      every later in at + 1..bullets.size {
+        not are_filed_together(changes[bullet[0]], changes[bullets[later][0]])
+      }
+    }
+}
+
 spec fn has_own_entry(decided: Plan, at: Int) -> Bool {
   any entry in decided.entries { entry.size == 1 and entry[0] == at }
 }
@@ -75,6 +99,7 @@ fn decide(changes: [Change], history: History, edit warnings: List<Text>) -> Pla
     every at in 0..changes.size { has_right_fate(result, at, changes, history) }
   }
 
+  claim if succeeds { is_joined_by_ticket(result.entries, changes) }
   claim if succeeds { has_right_bump(result, changes, history) }
   claim if succeeds {
     every at, each in changes {
@@ -228,6 +253,8 @@ pub fn cut(log: Changelog, pending_notes: [Note], date: Date) -> Cut {
       plan.times_listed(result.plan.entries, at) == if fate is :included { 1 } else { 0 }
     }
   }
+
+  claim if succeeds { is_joined_by_ticket(result.plan.entries, result.changes) }
 
   // Reverts are judged by the released part's entries, and by every ticket that it mentions.
   claim if succeeds {

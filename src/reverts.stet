@@ -410,6 +410,7 @@ pub fn match_up(changes: [Change], history: History) -> Matches {
   claim if succeeds {
     every at, each in changes {
       (result.pending[at].role is :ordinary(_)) == (each.reverts is none)
+        and (each.reverts is not none or result.pending[at].role == :ordinary(each.tickets.first()))
         and (result.pending[at].role is :cancellation) == only_cancels(each, changes, history)
     }
   }
