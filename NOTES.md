@@ -70,6 +70,8 @@ The changelog:
   one, or code or a comment in it that hides a release's heading.
 - The version counts on from the highest in the file, or from 0.0.0. A pre-release such as 2.0.0-rc.1
   is followed by 2.0.0, unless the changes call for more. A version in the Unreleased heading is dropped.
+- In a heading, 1.2.2024 is a version if a `v` is before it or the heading has another date. By itself
+  it's a date.
 - The new heading always has a date, which is today's in the local time zone unless it's given. If the
   old dates don't show whether the day or the month comes first, it's written as 2027-01-06.
 - The link definitions at the foot of the file belong to no section. The new version's is added, and

@@ -107,10 +107,12 @@ fn word_spans(text: Str) -> List<(Size, Size)> {
   spans
 }
 
-pub fn find(text: Str) -> Found? {
+// Finds the first date that starts at `from` or later.
+pub fn find(text: Str, from: Size = 0) -> Found? {
   spans = word_spans(text)
   for at in 2..spans.size {
     (first, second, third) = (spans[at - 2], spans[at - 1], spans[at])
+    if first.0 < from { continue }
 
     // The 3 of "1.2.3 May 2024" isn't a day.
     if text.get(first.0 - 1) == '.' { continue }

@@ -29,8 +29,25 @@ pub fn Heading.new(written: Str, level: Int, underline: u8? = none) -> Heading {
     (line, address) = ("{before}]{after}", inside)
   }
 
-  date = dates.find(line)
+  date = find_date(line)
   Heading { number: find_version(line, date), line, address, underline, level, date }
+}
+
+// 1.2.2024 could be a date, but it's the version if it's the only one before another date. A padded
+// 15.03.2024 is still the date, if what follows could be the version.
+fn find_date(line: Str) -> dates.Found? {
+  first = try dates.find(line)
+  second = dates.find(line, from: first.end) else return first
+  if not is_dotted(line, first) or find_version(line[..second.start], first) is not none {
+    return first
+  }
+
+  is_padded = line[first.start..first.end].split('.').any(part => part.starts_with("0"))
+  if is_padded and is_dotted(line, second) { first } else { second }
+}
+
+fn is_dotted(line: Str, date: dates.Found) -> Bool {
+  line.bytes.skip(date.start, version_bytes) >= date.end
 }
 
 const version_bytes = ascii_set("0123456789.")

@@ -22,6 +22,18 @@ test "a release is known in many styles" {
   expect heading.number?.version == Version { major: 1, minor: 2, patch: 0 }
 }
 
+test "a version that looks like a date is told from the heading's date" {
+  (line, number) = each(
+    ("## [1.2.2024] - 2024-03-15", "1.2.2024"),
+    ("## 1.2.1000 (15.3.2024)", "1.2.1000"),
+    ("## 2024.03.15 - March 15, 2024", "2024.03.15"),
+    ("## 15.03.2024: 1.2.1000", "1.2.1000"),
+    ("## 2024-03-15: 1.2.1000", "1.2.1000"),
+    ("## 15.3.2024: 1.2.0, yanked on 2024-04-01", "1.2.0"),
+  )
+  expect heading_of(line).version_text() == number
+}
+
 test "a pre-release is told apart" {
   expect heading_of(each("## 2.0.0-rc.1", "## 2.0.0b1")).number?.version.is_prerelease == true
 }

@@ -67,6 +67,12 @@ test "a version that was penciled in gives way to the one that's needed" {
     .starts_with("## Unreleased\n\n## 2.0.0 - ")
 }
 
+test "a version with a number of four digits is counted on from" {
+  (last, next) = each(("1.2.999", "1.2.1000"), ("1.2.2024", "1.2.2025"), ("2024.3.1", "2024.3.2"))
+  expect after("## {last} - 2024-03-15\n## 1.1.0 - 2023-03-15\n", ["fix: A"])
+    .starts_with("## {next} - 2027-01-06\n")
+}
+
 test "nothing is released if nothing survives" {
   expect after("## Unreleased\n## 1.0.0\n") == "nothing to release"
   expect after("## Unreleased\n- A (#1)\n## 1.0.0\n", ["Revert #1"]) == "nothing to release"
