@@ -75,4 +75,4 @@ The changelog:
 - The new heading always has a date, which is today's in the local time zone unless it's given. If the
   old dates don't show whether the day or the month comes first, it's written as 2027-01-06.
 - The link definitions at the foot of the file belong to no section. The new version's is added, and
-  Unreleased's is moved on to the new tag.
+  Unreleased's is moved on to the new tag. One that's commented out is left alone.

@@ -20,9 +20,14 @@ fn label_in(line: Str) -> Str? {
   label
 }
 
+// One that's commented out doesn't count.
 fn find_definition(lines: [Text], label: Str) -> (Size, Text)? {
+  var is_in_comment = false
   for at, line in lines {
-    if outline.definition_of(line) is some((name, address)) and name.equals_no_case_ascii(label) {
+    if is_in_comment or line.trim_start().starts_with("<!--") {
+      is_in_comment = not line.contains("-->")
+    } else if outline.definition_of(line) is some((name, address))
+        and name.equals_no_case_ascii(label) {
       return (at, address)
     }
   }

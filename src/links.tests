@@ -24,6 +24,12 @@ test "without one, the last release's link is followed" {
     == "[#1]: y\n[1.3.0]: x/tag/1.3.0\n[1.2.0]: x/tag/1.2.0\n"
 }
 
+test "a definition that's commented out is left alone" {
+  comment = "<!--\n[Unreleased]: y/compare/v0.1.0...HEAD\n[1.3.0]: y\n-->\n"
+  expect after_release("{comment}[1.2.0]: x/1.2.0\n")
+    == "{comment}[1.3.0]: x/1.3.0\n[1.2.0]: x/1.2.0\n"
+}
+
 test "nothing is added for a heading that has no link, or has one already" {
   expect after_release("[1.2.0]: x/1.2.0\n", "## 1.3.0") == "[1.2.0]: x/1.2.0\n"
   expect after_release("[1.3.0]: y\n[1.2.0]: x/1.2.0\n") == "[1.3.0]: y\n[1.2.0]: x/1.2.0\n"
