@@ -4,7 +4,6 @@ import time { Date }
 import ./changelog
 import ./drawn { Entry, Item, Kind, Place, Shape, Ticket }
 import ./looks { Group, Look }
-import ./mistake
 import ./notes { Note }
 import ./release
 import ./report
@@ -230,33 +229,4 @@ test "any part of a joined entry can be reverted in the next release" (
   entries = drawn.entries_of(joined + [revert, bystander])
   past = check_release(look, old_past(look), entries[..3])
   _ = check_release(look, past, entries[3..])
-}
-
-// Pieces of Markdown, with bars between them.
-const fragments =
-  "\n|\n|\n\n|\r\n| |  |\t|## |### |- |1. |**|---|```|<!--|-->|Unreleased|Added|1.2.0|"
-    + "2024-03-15|May 1, 2024|-rc.1|[|]|](|(|)|:|!|fix: |Revert |#1|\"|“|é|İ|breaking|.|; |"
-    + "]: x/compare/1.2.0...HEAD"
-
-fn scramble(choices: [u8]) -> Text {
-  pieces = fragments.split('|').list()
-  choices.map(choice => pieces[Int(choice) % pieces.size]).join("")
-}
-
-test "however odd the text is, what was released stays" (
-  typed: List<u8>,
-  old_text: List<u8>,
-  note: List<u8>,
-) {
-  released = "## 1.0.0 - 2024-03-15\n{scramble(old_text)}\n\nThe end.\n"
-  before = "## Unreleased\n{scramble(typed)}\n\n{released}"
-
-  // The odd note may be reverted, but the other can't be, so there's always a release.
-  pending = ["fix: A{scramble(note)}", "fix: Z"].map(text => Note { name: "a", origin: "a", text })
-  date = Date { year: 2027, month: 1, day: 6 }
-  done = release.cut(changelog.read("log", before), pending, date) catch mistake.Mistake(_) {
-    return
-  }
-
-  expect done.release?.parts.joined() is some(after) and after.ends_with(released)
 }

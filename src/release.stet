@@ -196,10 +196,15 @@ fn write(
 
 // A note is free text, and could pass for a release's heading or hide one. The next run has to find
 // just one more release, and nothing pending.
+fn reads_back(log: Changelog, release: Release) -> Bool {
+  // This mistake would name a line of a file that the maintainer never sees.
+  again = changelog.read(log.name, release.parts.joined()) catch Mistake(_) { return false }
+  again.versions() == [release.version] + log.versions()
+    and entries.read(again, again.unreleased).changes.is_empty()
+}
+
 fn check_reads_back(log: Changelog, release: Release) {
-  again = changelog.read(log.name, release.parts.joined())
-  if again.versions() != [release.version] + log.versions()
-      or not entries.read(again, again.unreleased).changes.is_empty() {
+  if not reads_back(log, release) {
     fail Mistake {
       origin: log.name,
       message: "the new section wouldn't read back as one release, so look for a heading or an open comment in the entries",

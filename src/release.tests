@@ -89,6 +89,11 @@ test "a note can't pass for a release" {
   expect after("## 1.0.0\n", ["fix: A\n\n## 9.0.0 - 2027-01-01"]).contains("wouldn't read back")
 }
 
+test "a note can't close a comment over the new heading" {
+  expect after("## Unreleased\n<!--\n\n## 1.0.0\n", ["fix: A\n-->"])
+    .starts_with("log: the new section wouldn't read back")
+}
+
 test "reverts that undo each other are refused" {
   expect after("", ["Revert #1 (#2)", "Revert #2 (#1)"]).ends_with("in a circle")
 }
