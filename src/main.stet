@@ -48,6 +48,11 @@ fn say(message: Str) {
 fn today() -> Date { zone.local(system.time_zone()).to_local(Clock.now()).date }
 
 fn work_out(path: Path, contents: [u8], pending: [Note], date: Date) -> Cut {
+  claim if succeeds and result.release is some(made) {
+    contents.utf8() is some(text)
+      and made.parts.released.ends_with(changelog.read(path.display(), text).parts.released)
+  }
+
   text = contents.utf8()
     else fail Mistake { origin: path.display(), message: "the changelog isn't UTF-8 text" }
   done = release.cut(changelog.read(path.display(), text), pending, date)
@@ -68,6 +73,13 @@ fn cut_release(places: Places, has_notes: Bool, date: Date, is_dry_run: Bool) ->
 
   // A canceled change leaves no other trace, so nothing is saved unless the report got out.
   claim before saving.save(_, _, _, _, _) { io.write_stdout returned _ }
+
+  // What's saved is the release that was cut from this file, and from the notes that are removed.
+  claim before saving.save(_, snapshot, made, used, _) {
+    any work_out(_, read, pending, _) returned done {
+      snapshot.bytes is some(bytes) and bytes == read and pending == used and done.release == made
+    }
+  }
 
   seen = file_changes.snapshot(places.changelog)
   contents = seen.bytes else fail io.error(places.changelog, :missing)
@@ -101,6 +113,15 @@ fn cut_release(places: Places, has_notes: Bool, date: Date, is_dry_run: Bool) ->
 }
 
 fn run(options: Options) -> u8 {
+  claim if options.dry_run {
+    saving.save never called and saving.finish never called and saving.remove_journal never called
+  }
+
+  // A refused release leaves the changelog and the notes as they were.
+  claim if fails Mistake { .. } or (succeeds and result != 0) {
+    saving.save never called and saving.finish never called
+  }
+
   places = Places {
     changelog: options.changelog?.path() else "CHANGELOG.md",
     notes: options.notes?.path() else "changelog.d",

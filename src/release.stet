@@ -175,6 +175,7 @@ fn write(
 ) -> Release {
   claim result.version == next
   claim result.parts.preamble == log.parts.preamble
+  claim result.parts.released.starts_with(result.section)
   claim result.parts.released.ends_with(log.parts.released)
 
   look = style.of(log)

@@ -74,6 +74,13 @@ pub fn save(
 ) -> List<Text> {
   // No note is removed until the changelog that includes it has been saved.
   claim before remove_notes(_, _) { Snapshot.replace_if_unchanged returned _ }
+  claim never uses io.remove except [
+    remove_notes,
+    remove_journal,
+    Snapshot.replace_if_unchanged,
+    io.save,
+  ]
+  claim before Snapshot.replace_if_unchanged(_, _, bytes, _) { bytes == made.parts.joined().bytes }
 
   journal = Journal {
     report,
@@ -95,6 +102,10 @@ pub fn save(
 // Finishes an interrupted release. Returns the names of the notes that were edited meanwhile.
 pub fn finish(places: Places, seen: Snapshot, journal: Journal) -> List<Text> {
   claim before remove_notes(_, _) { Snapshot.replace_if_unchanged returned _ }
+  claim never uses io.remove except [remove_notes, Snapshot.replace_if_unchanged]
+  claim before Snapshot.replace_if_unchanged(_, _, bytes, _) {
+    seen.bytes is some(read) and bytes == read
+  }
 
   // The run may have stopped before its changelog reached the disk, so that's saved again.
   seen.replace_if_unchanged(places.changelog, seen.bytes else panic("the changelog was read"))
