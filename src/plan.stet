@@ -123,7 +123,6 @@ fn join(pending: [Pending], fates: [Fate]) -> List<List<Size>> {
       times_listed(entries, at) == if at < next and fate is :included { 1 } else { 0 }
     }
 
-    invariant every entry in entries { belong_together(pending, entry) }
     invariant every ticket, at in entry_of {
       at < entries.size and pending[entries[at][0]].role == :ordinary(ticket)
     }

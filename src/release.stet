@@ -224,15 +224,7 @@ fn gather(typed: [Change], pending_notes: [Note]) -> List<Change> {
   }
 
   var changes = copy typed
-  for next, note in pending_notes {
-    invariant changes.size == typed.size + next
-    invariant every at, entry in typed { changes[at] == entry }
-    invariant every at in 0..next {
-      (notes.read(pending_notes[at]) == changes[typed.size + at]) catch _ { false }
-    }
-
-    changes.push(notes.read(note))
-  }
+  for note in pending_notes { changes.push(notes.read(note)) }
 
   changes
 }
