@@ -14,6 +14,8 @@
 - **How does a change land again after its revert?** Notes have no order that survives a checkout,
   so a revert of a ticket cancels all its pending entries, even later ones. Revert the revert, or
   delete its note.
+- **Is a heading such as "## 1.2.2024" a version or a date?** With no `v` before it and no other date
+  beside it, it's taken for a date, so the next version doesn't count on from it.
 
 ## Rules that must always hold
 
@@ -58,6 +60,9 @@ Tickets and reverts:
 - A joined entry goes under the heading of its most serious part. Repeated wording is said once.
 - A revert names the tickets right after its verb, or else those in its parentheses or its note's
   name, or else the entry with its words. A further ticket in parentheses is the revert's own.
+- A quotation may leave out an entry's tickets or give more, but not give others. It can name any part
+  of a released entry that was joined. A revert never names itself, or another that says the same.
+- A released entry is about the tickets in all of its closing parentheses, as in "Themes (#40) (#12)".
 - "Revert button …" under Added or Fixed isn't a revert.
 - A quotation that fits no entry falls back on its ticket. One that fits pending entries about
   different tickets is refused, and so are reverts that undo each other in a circle.
@@ -70,8 +75,7 @@ The changelog:
   one, or code or a comment in it that hides a release's heading.
 - The version counts on from the highest in the file, or from 0.0.0. A pre-release such as 2.0.0-rc.1
   is followed by 2.0.0, unless the changes call for more. A version in the Unreleased heading is dropped.
-- In a heading, 1.2.2024 is a version if a `v` is before it or the heading has another date. By itself
-  it's a date.
+- In a heading that has another date and no other version, 1.2.2024 or 2024.3.15 is the version.
 - The new heading always has a date, which is today's in the local time zone unless it's given. If the
   old dates don't show whether the day or the month comes first, it's written as 2027-01-06.
 - The link definitions at the foot of the file belong to no section. The new version's is added, and

@@ -80,24 +80,44 @@ NOTES.md has the finer rules.
 
 ## How sure it is
 
-Proved:
+Proved of every release that's cut, with where each proof stops:
 
 - The part of the file that was found to be released is carried over byte for byte. Finding where it
-  starts and ends is only tested.
-- A surviving change that was read as breaking forces a new major version, and any new version is
-  above all that were found in the file. Reading the marks and the headings is only tested.
-- Each change that was read is put in exactly one bullet, or else canceled and put in none. A bullet
-  never joins changes that were filed under different tickets. Writing the bullets and the report is only tested.
-- A change is canceled just when a revert that still stands names it, or when it's a revert of
-  pending changes only. The bump is that of the most serious survivor. Matching a revert with what it
-  names is only tested.
-- A revert by ticket gets a bullet to itself if that ticket was found in a released section, unless
-  it's reverted in its turn. Finding tickets, and reverts by quotation, are only tested.
-- A dry run never saves or removes anything, and no note is removed before the changelog is saved.
+  starts and ends, and updating the link definitions below it, are only tested.
+- Each note and each typed entry that was found becomes one change, and there are no others. Listing
+  the notes, finding the entries, and reading a change's category, marks, tickets and revert are only
+  tested.
+- Each change is put in exactly one bullet, or else canceled and put in none. Changes share a bullet
+  just when they have the same first ticket and aren't reverts. Writing the bullets and the report is
+  only tested.
+- A change is canceled just when a revert that still stands names it, by a ticket or by its words, or
+  when it's a revert of pending changes only. Whether a quotation's words fit an entry is only tested.
+- A revert gets a bullet to itself if it names a ticket that a released section mentions, or quotes a
+  released entry, unless it's reverted in its turn. One that quotes a pending entry goes by those
+  words, and not by its ticket. Finding the released entries and tickets is only tested.
+- There's a release just when something survives. Its step is that of the most serious survivor,
+  counting what a revert takes back, and its version is the lowest of that step above all that were
+  found in the file. So a surviving change that was read as breaking forces a new major version.
+  Reading the headings' versions is only tested.
+
+Proved of the command:
+
+- The changelog that's saved is the release that was cut from the file and the notes that were read.
+  No note is removed before it's saved. Which notes are removed is only tested.
+- A dry run never saves or removes anything. A release that's refused for a mistake, or because
+  nothing survives, saves nothing and removes no note.
 
 Checked on every run, before saving: the new file reads back with exactly one more release, and no
 pending entries.
 
-Only tested: following the file's style, and that each note is included once despite a kill, a power
-cut, a failing disk or a second run at the same time. Whole releases are compared with a plain model.
+Only tested:
+
+- That good input is accepted, and the new section follows the file's style. Drawn releases in four
+  styles are compared with a plain model, byte for byte, and so is a second release that reverts what
+  the first one wrote.
+- That scrambled Markdown is refused only if it has something that could cause that refusal, and that
+  the oldest release stays as it is while the links below it move on.
+- That each note is included once despite a kill, a power cut, a failing disk or a second run at the
+  same time.
+
 10,000 notes on a changelog of 100,000 entries take under a second.
