@@ -97,3 +97,15 @@ test "a note can't close a comment over the new heading" {
 test "reverts that undo each other are refused" {
   expect after("", ["Revert #1 (#2)", "Revert #2 (#1)"]).ends_with("in a circle")
 }
+
+test "a release that's dated by its month isn't taken for pending entries" {
+  released = "### 1.2.0 (March 2024)\n- Add A\n"
+  expect after("## Unreleased\n\n{released}", ["fix: B"])
+    == "## Unreleased\n\n### 1.2.1 - 2027-01-06\n#### Fixed\n- B\n\n{released}"
+}
+
+test "a heading that may be a release's stops the release" {
+  line = each("### 1.2.0 Otter", "## My Lib 1.2.0", "<h2>1.2.0</h2>")
+  expect after("## Unreleased\n{line}\n- Add A\n", ["fix: B"])
+    .starts_with("log:2: this may be a release")
+}
