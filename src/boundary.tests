@@ -1,0 +1,41 @@
+// The edge between what's pending and what's released, however the headings there are worded.
+import time { Date }
+import ./changelog
+import ./mistake { Mistake }
+import ./notes { Note }
+import ./release { Cut }
+
+fn cut_with_fix(text: Str) -> Cut {
+  fix = Note { name: "note", origin: "note", text: "fix: New" }
+  release.cut(changelog.read("log", text), [fix], Date { year: 2027, month: 1, day: 6 })
+}
+
+// Either the section stays and is counted on from, or the maintainer is asked about its heading.
+fn check_is_released(top: Str, released: Str) {
+  done = cut_with_fix(top + released) catch Mistake(mistake) {
+    expect mistake.origin == "log:{top.count("\n") + 1}"
+    expect mistake.message.starts_with("this may be a release")
+    return
+  }
+
+  made = done.release else panic("the fix survives")
+  expect done.changes.size == 1 and "{made.version}" == "2.0.1"
+  expect made.parts.joined().ends_with(released)
+}
+
+test "a release is never rewritten or passed over, whatever its heading says" {
+  marks = each("# TITLE", "## TITLE", "### TITLE", "TITLE\n-----", "**TITLE**", "TITLE")
+  name = each("", "v", "Lib ", "My Lib ", "What's new in ")
+  remark = each("", " - 2024-03-15", " (March 2024)", " Otter", " \"Sea Otter\"")
+  heading = marks.replace("TITLE", "{name}NUMBER{remark}")
+  newest = heading.replace("NUMBER", each("2.0.0", "2.0"))
+  older = each("", "{heading.replace("NUMBER", "1.0.0")}\n\n- Remove B\n")
+  body = each("- Add A", "#### Added\n- Add A")
+  check_is_released(each("", "# Log\n\n## Unreleased\n\n"), "{newest}\n\n{body}\n\n{older}")
+}
+
+test "a version that's only mentioned doesn't stop a release" {
+  line = each("### Node 18.0.0", "### Upgrading to 2.0", "Needs Node 18.0", "### 1.0.0 users")
+  done = cut_with_fix("# Lib 1.0 notes\n## Unreleased\n{line}\n- Fix A\n## 1.0.0\n")
+  expect done.changes.size == 2 and "{done.release?.version else panic("no release")}" == "1.0.1"
+}
