@@ -113,8 +113,32 @@ fn Changelog.hides_release(self, block: Block) -> Bool {
   outline.has_release_heading(@lines[block.start + 1..block.end].map(line => line[..]))
 }
 
+// A block's heading, or else a paragraph's first line as if it were one.
+fn Changelog.as_heading(self, block: Block) -> Heading? {
+  match block.kind {
+    :heading(found) => found
+    :paragraph => Heading(@lines[block.start], heading.bare_level) catch heading.TooLarge(_) {
+      none
+    }
+    :bullet(_) | :code | :comment | :link | :rule => none
+  }
+}
+
+// A release that was missed would be folded into the new one, or get a higher version than it.
+fn Changelog.doubtful_release(self, blocks: [Block]) -> Block? {
+  known = @releases()
+  start = blocks.find_where(block => block.meaning() is some(:unreleased)) else 0
+  for block in blocks[start..] {
+    found = @as_heading(block) else continue
+    if known.first() == found { break }
+    if found.may_be_release(known) { return block }
+  }
+
+  none
+}
+
 // Refuses a file in which the pending entries can't be told from the released ones.
-fn Changelog.check(self, below_preamble: [Block]) {
+fn Changelog.check(self, blocks: [Block], preamble_size: Size) {
   if @second_unreleased() is some(block) {
     fail Mistake {
       origin: @origin(block),
@@ -122,12 +146,20 @@ fn Changelog.check(self, below_preamble: [Block]) {
     }
   }
 
+  below_preamble = blocks[preamble_size..]
   first_release = below_preamble.find_where(block => block.meaning() is some(:release))
   above_releases = below_preamble[..first_release else below_preamble.size]
   if above_releases.first_where(block => @hides_release(block)) is some(block) {
     fail Mistake {
       origin: @origin(block),
       message: "this code or comment runs over a release's heading, so close it sooner",
+    }
+  }
+
+  if @doubtful_release(blocks) is some(block) {
+    fail Mistake {
+      origin: @origin(block),
+      message: "this may be a release, so write it like \"## 1.2.0 - 2024-03-15\" if it is, or else reword it",
     }
   }
 
@@ -178,7 +210,7 @@ fn read_parts(name: Str, text: Str) -> Changelog {
     stray_bullet: blocks[outside..bounds.released].first_where(block => block.kind is :bullet(_)),
   }
 
-  found.check(blocks[bounds.unreleased..])
+  found.check(blocks, bounds.unreleased)
   found
 }
 

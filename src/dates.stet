@@ -52,6 +52,11 @@ fn as_month_name(word: Str) -> Field? {
   if is_short { :month_name(true) } else { none }
 }
 
+// Whether the words are just a month and its year, as in "March 2024".
+pub fn is_month(words: [Text]) -> Bool {
+  words.size == 2 and as_month_name(words[0]) is not none and is_year(words[1])
+}
+
 fn as_day(word: Str) -> Field? {
   if is_up_to(word, 31) {
     return :day(if word.starts_with("0") { 2 } else { 1 })

@@ -117,19 +117,31 @@ fn other_words(text: Str) -> List<Text> {
   category.plain_words(text).filter(word => word is not "v" | "version" | "release" | "yanked")
 }
 
+// What the heading says besides its version and its date.
+fn Heading.own_words(self) -> List<Text> {
+  undated = match @date {
+    some(date) => "{@line[..date.start]} {@line[date.end..]}"
+    none => copy @line
+  }
+
+  other_words(if @version_text() is some(number) { undated.replace(number, " ") } else { undated })
+}
+
 // "## Foo 1.2.0" is a release. "### Upgrade to Node 18.0.0" and "# Foo 2.0 changelog" aren't.
 fn Heading.is_release(self) -> Bool {
   number = @number else return @date is not none and @level <= 2
   (before, after) = (other_words(@line[..number.start]), other_words(@line[number.end..]))
-  if @date is some(date) {
+  if @date is not none {
     if @level < bare_level { return true }
 
     // A line of prose can have a version and a date too, but it has more words.
-    rest = "{@line[..date.start]} {@line[date.end..]}".replace(@line[number.start..number.end], "")
-    return other_words(rest).all(word => word is "released" | "on")
+    return @own_words().all(word => word is "released" | "on")
   }
 
-  if before.is_empty() and after.is_empty() { return not @line.ends_with(".") }
+  if before.is_empty() and (after.is_empty() or dates.is_month(after)) {
+    return not @line.ends_with(".")
+  }
+
   is_named_version = before.size == 1 and @line[number.start..number.end].count(".") >= 2
   @level <= 2 and (before.is_empty() or is_named_version) and not (before + after).has("changelog")
 }
@@ -138,6 +150,27 @@ pub fn Heading.meaning(self) -> Meaning {
   if @is_unreleased() { return :unreleased }
   if @is_release() { return :release }
   if category.named(@line) is some(named) { :category(named) } else { :unknown }
+}
+
+// The words before the version, such as a product's name.
+fn Heading.name(self) -> List<Text> { other_words(@line[..@number?.start else 0]) }
+
+// A line with more words of its own than this is a sentence.
+const max_title_words = 6
+
+// Whether this could be the heading of a newer release than these, though it doesn't read as one.
+// Beside "## 1.2.0", "### 1.3.0 Otter" and "## My Lib 1.3.0" could, and "### Node 18.0.0" couldn't.
+pub fn Heading.may_be_release(self, known: [Heading]) -> Bool {
+  number = @number else return false
+  words = @own_words()
+  if @meaning() is not :unknown or words.has("changelog") { return false }
+  if @level == bare_level and (words.size > max_title_words or @line.ends_with(".")) {
+    return false
+  }
+
+  newest = known.first() else return true
+  is_alike = @name() == newest.name() or (@level == newest.level and @level < bare_level)
+  is_alike and not known.any(release => release.number?.version == number.version)
 }
 
 // The version as it's written.
