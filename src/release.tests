@@ -109,3 +109,8 @@ test "a heading that may be a release's stops the release" {
   expect after("## Unreleased\n{line}\n- Add A\n", ["fix: B"])
     .starts_with("log:2: this may be a release")
 }
+
+test "the version doesn't go back past a newest release whose number can't be read" {
+  line = each("## 1.2.2024", "## v2 - 2024-03-15")
+  expect after("{line}\n- A\n## 1.1.0\n", ["fix: B"]).starts_with("log:1: this may be a release")
+}
