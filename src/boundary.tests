@@ -11,7 +11,7 @@ fn cut_with_fix(text: Str) -> Cut {
 }
 
 // Either the section stays and is counted on from, or the maintainer is asked about its heading.
-fn check_is_released(top: Str, released: Str) {
+fn check_is_released(top: Str, released: Str, next: Str = "2.0.1") {
   done = cut_with_fix(top + released) catch Mistake(mistake) {
     expect mistake.origin == "log:{top.count("\n") + 1}"
     expect mistake.message.starts_with("this may be a release")
@@ -19,7 +19,7 @@ fn check_is_released(top: Str, released: Str) {
   }
 
   made = done.release else panic("the fix survives")
-  expect done.changes.size == 1 and "{made.version}" == "2.0.1"
+  expect done.changes.size == 1 and "{made.version}" == next
   expect made.parts.joined().ends_with(released)
 }
 
@@ -32,6 +32,22 @@ test "a release is never rewritten or passed over, whatever its heading says" {
   older = each("", "{heading.replace("NUMBER", "1.0.0")}\n\n- Remove B\n")
   body = each("- Add A", "#### Added\n- Add A")
   check_is_released(each("", "# Log\n\n## Unreleased\n\n"), "{newest}\n\n{body}\n\n{older}")
+}
+
+test "the newest release is counted on from, whatever numbers it has" (
+  major: u8,
+  minor: u8,
+  patch: u16,
+) {
+  (first, second, third) = (Int(major) % 30 + 1, Int(minor) % 12 + 1, Int(patch))
+  (number, next) = each(
+    ("{first}", "{first}.0.1"),
+    ("{first}.{second}.{third}", "{first}.{second}.{third + 1}"),
+    ("{first}.{second}.2024", "{first}.{second}.2025"),
+    ("2024.{second}.{first}", "2024.{second}.{first + 1}"),
+  )
+  title = each("N", "vN", "[N]", "Version N").replace("N", number) + each("", " - 2024-03-15")
+  check_is_released("## Unreleased\n", "## {title}\n- A\n## 0.9.0\n", next)
 }
 
 test "a version that's only mentioned doesn't stop a release" {
