@@ -14,8 +14,6 @@
 - **How does a change land again after its revert?** Notes have no order that survives a checkout,
   so a revert of a ticket cancels all its pending entries, even later ones. Revert the revert, or
   delete its note.
-- **Is a heading such as "## 1.2.2024" a version or a date?** With no `v` before it and no other date
-  beside it, it's taken for a date, so the next version doesn't count on from it.
 
 ## Rules that must always hold
 
@@ -79,6 +77,7 @@ The changelog:
 - The version counts on from the highest in the file, or from 0.0.0. A pre-release such as 2.0.0-rc.1
   is followed by 2.0.0, unless the changes call for more. A version in the Unreleased heading is dropped.
 - In a heading that has another date and no other version, 1.2.2024 or 2024.3.15 is the version.
+  By itself, that's refused in the newest release's heading, and so is a lone number such as v2.
 - The new heading always has a date, which is today's in the local time zone unless it's given. If the
   old dates don't show whether the day or the month comes first, it's written as 2027-01-06.
 - The link definitions at the foot of the file belong to no section. The new version's is added, and

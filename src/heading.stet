@@ -155,13 +155,22 @@ pub fn Heading.meaning(self) -> Meaning {
 // The words before the version, such as a product's name.
 fn Heading.name(self) -> List<Text> { other_words(@line[..@number?.start else 0]) }
 
+// Whether all that it says is a number such as v2 or 1.2.2024, which isn't read as a version.
+fn Heading.is_only_a_number(self) -> Bool {
+  match @own_words() {
+    [] => @date is some(date) and is_dotted(@line, date)
+    [word] => word.trim_prefix("v").parse_digits(10) is some(number) and number < 1000
+    else => false
+  }
+}
+
 // A line with more words of its own than this is a sentence.
 const max_title_words = 6
 
 // Whether this could be the heading of a newer release than these, though it doesn't read as one.
 // Beside "## 1.2.0", "### 1.3.0 Otter" and "## My Lib 1.3.0" could, and "### Node 18.0.0" couldn't.
 pub fn Heading.may_be_release(self, known: [Heading]) -> Bool {
-  number = @number else return false
+  number = @number else return @level < bare_level and @is_only_a_number()
   words = @own_words()
   if @meaning() is not :unknown or words.has("changelog") { return false }
   if @level == bare_level and (words.size > max_title_words or @line.ends_with(".")) {

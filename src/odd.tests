@@ -38,7 +38,7 @@ type Culprit = named_line | later_lines_of_note | anything_pending | released_te
 table Refusal    | words: Str                    | culprit: Culprit     | causes: Str {
   second_section | "only one unreleased section" | :named_line          | "Unreleased"
   hidden_release | "runs over a release's"       | :named_line          | "```|<!--"
-  maybe_release  | "this may be a release"       | :named_line          | "1.2.0|1.0.0"
+  maybe_release  | "this may be a release"       | :named_line          | "1|2024"
   no_version     | "no release has a version"    | :named_line          | "2024"
   second_change  | "more than one change"        | :later_lines_of_note | ":"
   unclear_quote  | "the revert's words fit"      | :anything_pending    | "Revert "
