@@ -114,3 +114,14 @@ test "the version doesn't go back past a newest release whose number can't be re
   line = each("## 1.2.2024", "## v2 - 2024-03-15")
   expect after("{line}\n- A\n## 1.1.0\n", ["fix: B"]).starts_with("log:1: this may be a release")
 }
+
+test "pending entries aren't taken for released ones" {
+  top = each(
+    "## [Unreleased] - 2026-12-01",
+    "## 1.3.0 (in development)",
+    "## Unreleased\n### Deprecated in 1.3.0, gone on 2027-06-01",
+  )
+  done = cut_with("{top}\n### Removed\n- A\n## 1.2.0\n", ["fix: B"])
+  expect done.changes.size == 2
+    and done.release?.version == Version { major: 2, minor: 0, patch: 0 }
+}
