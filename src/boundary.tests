@@ -10,6 +10,8 @@ fn cut_with_fix(text: Str) -> Cut {
   release.cut(changelog.read("log", text), [fix], Date { year: 2027, month: 1, day: 6 })
 }
 
+fn version_of(done: Cut) -> Text { "{done.release?.version else panic("the fix survives")}" }
+
 // Either the section stays and is counted on from, or the maintainer is asked about its heading.
 fn check_is_released(top: Str, released: Str, next: Str = "2.0.1") {
   done = cut_with_fix(top + released) catch Mistake(mistake) {
@@ -18,9 +20,8 @@ fn check_is_released(top: Str, released: Str, next: Str = "2.0.1") {
     return
   }
 
-  made = done.release else panic("the fix survives")
-  expect done.changes.size == 1 and "{made.version}" == next
-  expect made.parts.joined().ends_with(released)
+  expect done.changes.size == 1 and version_of(done) == next
+  expect done.release is some(made) and made.parts.joined().ends_with(released)
 }
 
 test "a release is never rewritten or passed over, whatever its heading says" {
@@ -53,5 +54,26 @@ test "the newest release is counted on from, whatever numbers it has" (
 test "a version that's only mentioned doesn't stop a release" {
   line = each("### Node 18.0.0", "### Upgrading to 2.0", "Needs Node 18.0", "### 1.0.0 users")
   done = cut_with_fix("# Lib 1.0 notes\n## Unreleased\n{line}\n- Fix A\n## 1.0.0\n")
-  expect done.changes.size == 2 and "{done.release?.version else panic("no release")}" == "1.0.1"
+  expect done.changes.size == 2 and version_of(done) == "1.0.1"
+}
+
+test "a breaking entry is released, however its section says that it's pending" {
+  pending =
+    each("Unreleased", "UNRELEASED", "in development", "upcoming", "not yet released", "TBA")
+  blank_date = each("YYYY-MM-DD", "2027-XX-XX", "2027-01-??", "TBD")
+  title = each(
+    "[Unreleased]{each("", " - 2026-12-01", " (as of May 1, 2026)", " - {blank_date}")}",
+    "v1.3.0 ({pending})",
+    "[1.3.0] - {each(copy pending, copy blank_date)}",
+  )
+  done = cut_with_fix("{each("#", "##", "###")} {title}\n#### Removed\n- A\n## 1.2.0\n")
+  expect done.changes.size == 2 and version_of(done) == "2.0.0"
+}
+
+test "a sentence with a version and a date is no release, above the releases or among them" {
+  line = "### {each("Deprecated in", "Node", "Support for")} 18.0.0"
+    + "{each(", gone on", " ends", " is dropped by")} {each("2027-06-01", "June 1, 2027")}\n"
+  (above, among) = each((line[..], ""), ("", line[..]))
+  done = cut_with_fix("## Unreleased\n{above}### Removed\n- A\n## 1.2.0\n{among}- B\n")
+  expect done.changes.size == 2 and version_of(done) == "2.0.0"
 }
