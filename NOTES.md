@@ -71,6 +71,8 @@ The changelog:
 
 - The newest release comes first. An Unreleased section below a release is refused, as is a second
   one, or code or a comment in it that hides a release's heading.
+- A heading is unreleased if it says so, even with a date, or if it has a version with a remark such as
+  "in development" or a blank date such as 2027-XX-XX.
 - A line above the releases that has a new version, but doesn't read as a release's heading, is refused
   if it starts like the newest release's or is at its level, or if no release was found. Above
   "## 1.2.0", "### 1.3.0 Otter" is and "### Node 18.0.0" isn't. A date and `#` marks make it a release.

@@ -108,9 +108,16 @@ const unreleased_titles: List<Text> = [
 fn Heading.is_unreleased(self) -> Bool {
   words = category.plain_words(@line)
   if unreleased_titles.has(words.join(" ")) { return true }
-  @level < bare_level
-    and @date is none
-    and (words.has("unreleased") or (@number is not none and words.has("tbd")))
+  if @level == bare_level { return false }
+  number = @number else return words.has("unreleased")
+  if @date is not none { return @own_words().join(" ") == "unreleased" }
+
+  // The version was penciled in, and a remark or a blank stands where its date will go.
+  remark = @line[number.end..]
+  words.has("unreleased")
+    or words.any(word => word is "tba" | "tbd" | "xx" | "yyyy")
+    or remark.contains("??")
+    or unreleased_titles.has(category.plain_words(remark).join(" "))
 }
 
 fn other_words(text: Str) -> List<Text> {
@@ -127,12 +134,20 @@ fn Heading.own_words(self) -> List<Text> {
   other_words(if @version_text() is some(number) { undated.replace(number, " ") } else { undated })
 }
 
+// The ", gone on " of "Deprecated in 1.3.0, gone on 2027-06-01" is prose, and a code name isn't.
+fn is_prose(text: Str) -> Bool {
+  text.words().any(word => word[0] is 'a'..='z' and word is not "release" | "released" | "on")
+}
+
 // "## Foo 1.2.0" is a release. "### Upgrade to Node 18.0.0" and "# Foo 2.0 changelog" aren't.
 fn Heading.is_release(self) -> Bool {
   number = @number else return @date is not none and @level <= 2
   (before, after) = (other_words(@line[..number.start]), other_words(@line[number.end..]))
-  if @date is not none {
-    if @level < bare_level { return true }
+  if @date is some(date) {
+    if @level < bare_level {
+      between = @line[number.end..max(date.start, number.end)]
+      return @level <= 2 or before.is_empty() or not is_prose(between)
+    }
 
     // A line of prose can have a version and a date too, but it has more words.
     return @own_words().all(word => word is "released" | "on")
