@@ -125,3 +125,8 @@ test "pending entries aren't taken for released ones" {
   expect done.changes.size == 2
     and done.release?.version == Version { major: 2, minor: 0, patch: 0 }
 }
+
+test "a changelog whose lines end in CR alone isn't wiped out" {
+  expect after("## Unreleased\r- A\r## 1.0.0\r- B\r", ["fix: C"])
+    == "log:1: a line ends in CR alone, so save the file with LF or CR LF endings"
+}
