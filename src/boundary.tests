@@ -77,3 +77,16 @@ test "a sentence with a version and a date is no release, above the releases or 
   done = cut_with_fix("## Unreleased\n{above}### Removed\n- A\n## 1.2.0\n{among}- B\n")
   expect done.changes.size == 2 and version_of(done) == "2.0.0"
 }
+
+test "a release stays, however the lines end" (choices: [u8; 6]) {
+  endings = choices.map(choice => ["\n", "\r\n", "\r"][Int(choice) % 3])
+  lines = ["# Log", "## Unreleased", "- Fix A", "## 2.0.0", "### Added", "- B"]
+  written = List.filled_by(6, at => lines[at] + endings[at])
+  done = cut_with_fix(written.join("")) catch Mistake(mistake) {
+    expect mistake.message.contains("CR alone") and endings.has("\r")
+    return
+  }
+
+  expect done.changes.size == 2 and version_of(done) == "2.0.1"
+  expect done.release is some(made) and made.parts.joined().ends_with(written[3..].join(""))
+}
