@@ -71,6 +71,7 @@ The changelog:
 
 - The newest release comes first. An Unreleased section below a release is refused, as is a second
   one, or code or a comment in it that hides a release's heading.
+- Lines end in LF or CR LF. A CR alone above the newest release is refused.
 - A heading is unreleased if it says so, even with a date, or if it has a version with a remark such as
   "in development" or a blank date such as 2027-XX-XX.
 - A line above the releases that has a new version, but doesn't read as a release's heading, is refused

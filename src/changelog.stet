@@ -139,6 +139,15 @@ fn Changelog.doubtful_release(self, blocks: [Block]) -> Block? {
 
 // Refuses a file in which the pending entries can't be told from the released ones.
 fn Changelog.check(self, blocks: [Block], preamble_size: Size) {
+  // Such a line can hide a release's heading. Below the first one, it does no harm.
+  top_size = blocks.first_where(block => block.meaning() is some(:release))?.end else @lines.size
+  if @lines[..top_size].find_where(line => line.has('\r')) is some(at) {
+    fail Mistake {
+      origin: "{@name}:{at + 1}",
+      message: "a line ends in CR alone, so save the file with LF or CR LF endings",
+    }
+  }
+
   if @second_unreleased() is some(block) {
     fail Mistake {
       origin: @origin(block),
