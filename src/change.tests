@@ -66,3 +66,14 @@ test "a feature that's called revert isn't one" {
 }
 
 expect wording("feat: Add  dark\nThemes (#12).") == "add dark themes"
+
+test "a breaking mark counts on a later line, or after a type that isn't a category" {
+  text = each(
+    "Reject tabs\n\nBreaking: names change",
+    "Reject tabs\n- Breaking: names change",
+    "Read yes and no\nBREAKING CHANGE: they were text",
+    "refactor!: reject tabs",
+    "Reject tabs (#3, breaking)",
+  )
+  expect typed(text, :fixed).bump == :major
+}
