@@ -1,0 +1,60 @@
+// However and wherever a change is marked as breaking, it gets a major version.
+import time { Date }
+import ./changelog
+import ./notes { Note }
+import ./release
+import ./version { Bump }
+
+fn bump_of(typed: Str, pending: [Note] = []) -> Bump? {
+  log = changelog.read("log", "## Unreleased\n{typed}\n## 1.0.0\n")
+  release.cut(log, pending, Date { year: 2027, month: 1, day: 6 }).plan.bump
+}
+
+// The text is a fix, which is either typed or in a note.
+fn bump_of_fix(text: Str) -> Bump? {
+  if each(false, true) { return bump_of("### Fixed\n- {text.replace("\n", "\n  ")}") }
+  bump_of("", [Note { name: "a.fixed.md", origin: "note", text }])
+}
+
+test "a mark that opens a line counts, whatever is above it" {
+  above = each("", "Mend A", "Mend A (#1)", "Mend A.", "Read yes and no", "Mend `a`")
+  gap = if above.is_empty() { "" } else { each("\n", "\n\n", "\n- ", "\n  * ", "\n\n> ") }
+  mark = each(
+    "BREAKING",
+    "BREAKING CHANGE:",
+    "Breaking change:",
+    "Breaking:",
+    "Breaking -",
+    "**Breaking:**",
+    "[Breaking]",
+    "⚠️ Breaking:",
+    ":warning: Breaking:",
+    "refactor!:",
+    "build(deps)!:",
+  )
+  expect bump_of_fix("{above}{gap}{mark} drop B") == :major
+}
+
+test "a mark within a line counts too" {
+  before = each("CLI:", "[cli]", "**CLI**", "Mend A (#1)", "Mend A.", "Mend A -")
+  mark =
+    each("BREAKING", "Breaking:", "breaking:", "(breaking)", "(#2, breaking)", "(breaking, #2)")
+  expect bump_of_fix("{before} {mark} drop B") == :major
+}
+
+test "other uses of the word don't count, however the line is wrapped" {
+  text = each(
+    "Mend line breaking",
+    "Mend line breaking: it was slow",
+    "Mend line-breaking - it was slow",
+    "Mend wrapping, breaking, and padding",
+    "Keep spaces non-breaking: they were lost",
+    "Keep spaces non‑breaking: they were lost",
+    "This is not a breaking change",
+  )
+  words = text.split(' ').list()
+  at = each(1..words.size)
+  wrapped = words[..at].join(" ") + each(" ", "\n") + words[at..].join(" ")
+
+  expect bump_of("### Fixed\n- {wrapped.replace("\n", "\n  ")}") == :patch
+}
