@@ -48,7 +48,7 @@ Typed entries:
 - Comments, link definitions and prose under no category stay under Unreleased. Empty category
   headings and placeholders such as "- None" are dropped.
 - The words "breaking change" mark an entry as breaking, unless "no", "non", "not" or "not a" is
-  just before them.
+  just before them. So does a line that opens like `refactor!:`, whatever its type.
 
 Tickets and reverts:
 

@@ -53,24 +53,54 @@ pub fn named(name: Str) -> Category? {
   synonyms.first_where(((_, names)) => names.split(',').has(plain))?.0
 }
 
-// Whether the text announces a breaking change, as "BREAKING", "**Breaking:**", "(breaking)" and
-// "a breaking change" do. "Line breaking" and "non-breaking" don't.
+// Whether the text announces a breaking change, as "BREAKING", "**Breaking:**", "(breaking)",
+// "a breaking change" and "refactor!:" do. "Line breaking" and "non-breaking" don't.
 pub fn says_breaking(text: Str) -> Bool {
   lower = text.lower_ascii().replace("\n", " ")
   var end = 0
   while lower[end..].bytes.find_bytes("breaking") is some(offset) {
     start = end + offset
     end = start + "breaking".size
-    (before, after) = (lower[..start], lower[end..])
-    if ["non-", "non ", "non", "not ", "not a ", "no "].any(word => ends_with_word(before, word)) {
-      continue
-    }
 
-    is_set_apart = before.trim_end().bytes.last() is none | '(' | '[' | '*' | '_' | '.'
-        | 0x80..=0xff
-      and after.get(0) is none | ':' | ')' | ']' | '*' | '_' | '!'
+    // A capital at the start of a line doesn't go on from the line above.
+    starts_afresh = text[start] == 'B' and text[..start].trim_end_chars(" ").ends_with("\n")
+    (before, after) = (if starts_afresh { "" } else { lower[..start] }, lower[end..])
+    if negations.any(word => ends_with_word(before, word)) { continue }
     is_phrase = after.starts_with(" change") or after.starts_with("-change")
-    if text[start..end] == "BREAKING" or is_set_apart or is_phrase { return true }
+    if text[start..end] == "BREAKING" or is_set_apart(before, after) or is_phrase { return true }
+  }
+
+  has_marked_type(text)
+}
+
+const negations: List<Text> = ["non-", "non‐", "non‑", "non ", "non", "not ", "not a ", "no "]
+
+// Whether a word between these texts is a label or an aside, and no part of a sentence.
+fn is_set_apart(before: Str, after: Str) -> Bool {
+  is_label = after.get(0) is ':' | '!' or after.starts_with(" - ")
+  is_closed = is_label or after.get(0) is none | ')' | ']' | '*' | '_'
+  match before.trim_end().bytes.last() {
+    '(' => is_closed or after.starts_with(",")
+    none | '[' | '*' | '_' | '.' | 0x80..=0xff => is_closed
+    ':' | ']' | ')' | '>' | '-' | '+' => is_label and before.ends_with(" ")
+    ',' => after.starts_with(")")
+    else => false
+  }
+}
+
+const list_marks = ascii_set(" -*+>")
+
+// Whether a line outside code opens like "build(deps)!:", even if its type isn't a category.
+fn has_marked_type(text: Str) -> Bool {
+  var is_in_code = false
+  for line in text.lines() {
+    opening = line.trim_start_chars(list_marks)
+    if opening.starts_with("```") { is_in_code = not is_in_code }
+    (head, some(_)) = opening.cut_text("!: ") else continue
+    name = head.cut('(').0
+    if not is_in_code and not name.is_empty() and name.bytes.all(byte => byte is 'a'..='z') {
+      return true
+    }
   }
 
   false

@@ -35,3 +35,5 @@ test "other uses of the word aren't marks" {
     )
   )
 }
+
+expect not says_breaking(each("Yahoo!: mend the login", "Mend A\n```\nname!: string\n```"))
