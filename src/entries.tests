@@ -43,3 +43,7 @@ test "prose and comments stay, unless the prose is plainly an entry" {
   expect found.kept.map(block => block.start + 1) == [2, 3, 7, 8]
   expect found.changes.map(each => each.text) == ["A"] and found.warnings.size == 2
 }
+
+test "a removal isn't lost under a lesser heading" {
+  expect listed("### Removed\n#### Docs\n- A") == ["Removed: Docs major: A"]
+}

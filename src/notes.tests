@@ -40,3 +40,8 @@ test "only some files are notes" {
   expect not is_note_name(each(".gitkeep", "README.md", "a.md~", "a.md.orig"))
   expect is_note_name(each("a.md", "12", "readme.docs.md"))
 }
+
+test "a breaking mark in a note's name counts" {
+  name = each("5.fixed.breaking.md", "5.fixed!.md")
+  expect read(Note { name, origin: name, text: "A" }).bump == :major
+}
