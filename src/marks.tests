@@ -1,6 +1,7 @@
 // However and wherever a change is marked as breaking, it gets a major version.
 import time { Date }
 import ./changelog
+import ./drawn { Kind }
 import ./notes { Note }
 import ./release
 import ./version { Bump }
@@ -57,4 +58,15 @@ test "other uses of the word don't count, however the line is wrapped" {
   wrapped = words[..at].join(" ") + each(" ", "\n") + words[at..].join(" ")
 
   expect bump_of("### Fixed\n- {wrapped.replace("\n", "\n  ")}") == :patch
+}
+
+test "of two categories around a change, the more serious counts" {
+  (outer, inner) = (each(Kind.all), each(Kind.all))
+  expected = Bump.all[max(outer.level, inner.level)]
+  name = "5.{outer.label}.{inner.label}.md"
+  expect bump_of("", [Note { name, origin: name, text: "A" }]) == expected
+
+  // "Changed" above other categories only stands for all of them.
+  expect bump_of("### {outer.heading}\n#### {inner.heading}\n- A")
+    == if outer is :change { Bump.all[inner.level] } else { expected }
 }
