@@ -45,6 +45,8 @@ Typed entries:
 - An entry stays under its heading unless its label has a `!`. The more serious of the two counts.
 - A heading of the author's own is kept. If no word of it names a category, its entries are patches,
   with a warning. Nested headings are combined, as in "Added: CLI".
+- Of several categories in headings or in a note's name, Reverted counts, or else the most serious.
+  "Changed" above another category doesn't count.
 - Comments, link definitions and prose under no category stay under Unreleased. Empty category
   headings and placeholders such as "- None" are dropped.
 - The words "breaking change" mark an entry as breaking, unless "no", "non", "not" or "not a" is

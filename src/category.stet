@@ -53,6 +53,19 @@ pub fn named(name: Str) -> Category? {
   synonyms.first_where(((_, names)) => names.split(',').has(plain))?.0
 }
 
+// The one that counts, of several that a heading or a name gives. A revert stays a revert, since
+// it's as serious as what it undoes.
+pub fn leading(given: [Category]) -> Category? {
+  claim (result is none) == given.is_empty()
+  claim if result is some(chosen) and chosen is not :reverted {
+    every each in given { not each.bump.is_above(chosen.bump) }
+  }
+
+  if given.has(:reverted) and given[0] is not :breaking { return :reverted }
+  if given.has(:breaking) { return :breaking }
+  given.max_by(each => Int(each.bump))
+}
+
 // Whether the text announces a breaking change, as "BREAKING", "**Breaking:**", "(breaking)",
 // "a breaking change" and "refactor!:" do. "Line breaking" and "non-breaking" don't.
 pub fn says_breaking(text: Str) -> Bool {

@@ -33,14 +33,14 @@ fn context_under(open: [Open], origin: Str) -> Context {
   if open.is_empty() { return Context { origin } }
   titles = open.map(each => each.heading.title())
   categories = titles.filter_map(title => category_in(title))
-  is_breaking = categories.has(:breaking)
-  is_standard =
-    titles.all(title => category.named(title) is not none) and (titles.size == 1 or not is_breaking)
-  Context {
-    origin,
-    category: if is_breaking { :breaking } else { categories.last() else :other },
-    heading: if is_standard { none } else { titles.join(": ") },
-  }
+
+  // "Changes" above other categories only stands for all of them.
+  is_wrapped = categories.size > 1 and categories[0] is :changed
+  chosen = category.leading(categories[if is_wrapped { 1 } else { 0 }..]) else :other
+  is_standard = titles.all(title => category.named(title) is not none)
+    and categories.last() == chosen
+    and (titles.size == 1 or chosen is not :breaking)
+  Context { origin, category: chosen, heading: if is_standard { none } else { titles.join(": ") } }
 }
 
 fn unindented(line: Str, columns: Int) -> Str {

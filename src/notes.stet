@@ -1,5 +1,5 @@
 // The files in the folder of pending notes. Each holds one change.
-import ./category
+import ./category { Category }
 import ./change { Change, Context }
 import ./mistake { Mistake }
 import ./tickets
@@ -14,11 +14,16 @@ pub fn is_note_name(name: Str) -> Bool {
     and not ["~", ".bak", ".orig", ".rej"].any(ending => name.ends_with(ending))
 }
 
+fn category_of(part: Str) -> Category? {
+  named = try category.named(part)
+  if part.ends_with("!") and named is not :reverted { :breaking } else { named }
+}
+
 // A name such as 12.fixed.md gives a ticket and a category, and themes.added.md just a category. A
 // number by itself isn't taken for a ticket, since it may be a date or a counter.
 fn context_of(note: Note) -> Context {
   parts = note.name.split('.').list()
-  kind = parts[1..].filter_map(part => category.named(part)).first()
+  kind = category.leading(parts[1..].filter_map(part => category_of(part)))
     else return Context { origin: note.origin }
   ticket = [copy parts[0], "#{parts[0]}"].first_where(text => tickets.is_ticket(text))
   Context { origin: note.origin, category: kind, ticket }
