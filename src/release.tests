@@ -130,3 +130,14 @@ test "a changelog whose lines end in CR alone isn't wiped out" {
   expect after("## Unreleased\r- A\r## 1.0.0\r- B\r", ["fix: C"])
     == "log:1: a line ends in CR alone, so save the file with LF or CR LF endings"
 }
+
+test "a revert with a scope or emphasis cancels its target" {
+  revert = each(
+    "- revert(ui): #5",
+    "- fix(ui): revert #5",
+    "- **Reverted** #5",
+    "### Reverted\n- feat!: Sync (#5)",
+    "### Reverted features\n- Sync (#5)",
+  )
+  expect after("## Unreleased\n- feat!: Sync (#5)\n{revert}\n## 1.0.0\n") == "nothing to release"
+}
