@@ -63,7 +63,8 @@ Tickets and reverts:
 - A quotation may leave out an entry's tickets or give more, but not give others. It can name any part
   of a released entry that was joined. A revert never names itself, or another that says the same.
 - A released entry is about the tickets in all of its closing parentheses, as in "Themes (#40) (#12)".
-- "Revert button …" under Added or Fixed isn't a revert.
+- "Revert button …" under Added or Fixed isn't a revert. After a scope such as "ui:", or in emphasis,
+  the verb makes a revert only if a ticket or a quotation follows it.
 - A quotation that fits no entry falls back on its ticket. One that fits pending entries about
   different tickets is refused, and so are reverts that undo each other in a circle.
 - Any mention of a ticket in a released section counts as shipped. A revert whose seriousness can't

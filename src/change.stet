@@ -62,6 +62,10 @@ fn guess_category(text: Str) -> Category {
 
 // If the text is a revert, returns what follows its verb. "Revert button is red" under Fixed isn't.
 pub fn after_revert_verb(text: Str, stated: Category?) -> Str? {
+  after_dressed_verb(text) else after_plain_verb(text, stated)
+}
+
+fn after_plain_verb(text: Str, stated: Category?) -> Str? {
   verb_size = text.bytes.find_where(byte => not byte.is_letter()) else return none
   if text[verb_size] is not ' ' | ':' | '\n' { return none }
   rest = text[verb_size..].trim_prefix(":").trim_start()
@@ -71,6 +75,42 @@ pub fn after_revert_verb(text: Str, stated: Category?) -> Str? {
     "revert" | "reverts" if is_explicit or stated is not some(:added | :fixed) => rest
     else => none
   }
+}
+
+const spaces = ascii_set(" \n")
+const around_verb = ascii_set("*_[]:!")
+
+// Returns the first word, and what follows it.
+fn split_word(text: Str) -> (Str, Str) {
+  end = text.bytes.find_in(spaces) else text.size
+  (text[..end], text[end..].trim_start())
+}
+
+// "ui:", "[ui]" or an emoji. "TODO:" is about what hasn't happened yet.
+fn is_scope(word: Str) -> Bool {
+  if word.trim_chars(around_verb).lower_ascii() is "" | "todo" | "fixme" | "note" { return false }
+  word.trim_chars("*").ends_with(":")
+    or (word.starts_with("[") and word.ends_with("]"))
+    or (word[0] >= 0x80 and category.plain_words(word).is_empty())
+}
+
+// With a scope or emphasis, as in "fix(ui): revert #5" or "**Reverted** #5", it takes a ticket or a
+// quotation right after the verb to make a revert.
+fn after_dressed_verb(text: Str) -> Str? {
+  var rest = text, has_verb = false
+  while not (has_verb and opens_with_target(rest)) {
+    (word, after) = split_word(rest)
+    if word.trim_chars(around_verb).cut('(').0.lower_ascii() is "revert" | "reverts" | "reverted" {
+      if has_verb { return none }
+      has_verb = true
+    } else if not is_scope(word) {
+      return none
+    }
+
+    rest = after
+  }
+
+  rest
 }
 
 fn opens_with_target(text: Str) -> Bool {
@@ -130,14 +170,16 @@ pub fn read(lines: [Text], context: Context) -> Change {
   written = lines[..paragraph_size].join("\n")
   var text = copy written, stated = context.category, bump = Bump.patch
   if label_of(written) is some(label) {
-    bump = label.category.bump
+    // Under a Reverted heading, the label is that of the entry that's taken back.
+    is_marked = label.is_breaking and stated is not some(:reverted)
+    bump = if label.is_breaking { :major } else { label.category.bump }
     if label.category is :reverted {
       text = as_revert(label.rest)
-    } else if stated is none or stated == label.category or label.is_breaking {
+    } else if stated is none or stated == label.category or is_marked {
       (text, stated) = (label.rest, label.category)
     }
 
-    if label.is_breaking { stated = :breaking }
+    if is_marked { stated = :breaking }
   }
 
   from_name: List<Ticket> = if context.ticket is some(ticket) { [ticket] } else { [] }

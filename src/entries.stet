@@ -18,6 +18,7 @@ data Open { at: Size, heading: Heading }
 fn category_in(title: Str) -> Category? {
   if category.named(title) is some(named) { return named }
   words = category.plain_words(title)
+  if words.first() == "reverted" { return :reverted }
   if not words.has("non") and (words.has("breaking") or words.has("incompatible")) {
     return :breaking
   }

@@ -34,6 +34,11 @@ test "an entry that's copied under a heading for reverts is taken back, whatever
 }
 
 test "an entry about reverting isn't a revert" {
-  text = each("ui: Revert button is red", "**Revert** button is red", "Don't revert #5 twice")
+  text = each(
+    "TODO: revert #5",
+    "ui: Revert button is red",
+    "**Revert** button is red",
+    "Don't revert #5 twice",
+  )
   expect outcome(cut_with("### Fixed\n- {text} (#5)")) == ".... major"
 }
