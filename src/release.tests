@@ -141,3 +141,10 @@ test "a revert with a scope or emphasis cancels its target" {
   )
   expect after("## Unreleased\n- feat!: Sync (#5)\n{revert}\n## 1.0.0\n") == "nothing to release"
 }
+
+test "a revert with several tickets or quotations doesn't take back the wrong ones" {
+  log = "## Unreleased\n- Add sync (#5)\n- Fix login (#7)\n## 1.0.0\n- Add themes (#1)\n"
+  expect after(log, ["Revert sync (#5) (#9)"]).contains("## 1.0.1 ")
+  revert = each("Reverted sync (#5), which broke login (#7)", `Revert "Add sync" and "Add themes"`)
+  expect after(log, [revert]).starts_with("note: it isn't clear what this reverts")
+}
