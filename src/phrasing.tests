@@ -1,6 +1,7 @@
 // However a revert is worded, it takes back what it names and nothing else, or it's refused.
 import time { Date }
 import ./changelog
+import ./mistake { Mistake }
 import ./release { Cut }
 
 const pending = "- feat!: Sync (#5)\n- Add fonts (#6)\n- Fix login (#7)\n"
@@ -41,4 +42,46 @@ test "an entry about reverting isn't a revert" {
     "Don't revert #5 twice",
   )
   expect outcome(cut_with("### Fixed\n- {text} (#5)")) == ".... major"
+}
+
+// The ways to name a change that has these words and this ticket.
+fn naming(words: Str, ticket: Str) -> Text {
+  each(
+    copy ticket,
+    "{ticket} (too slow)",
+    "[{ticket}](x/pull)",
+    "{words} ({ticket})",
+    "\"{words}\"",
+    "\"{words} ({ticket})\"",
+  )
+}
+
+fn check_is_right_or_refused(revert: Str, expected: Str) {
+  done = cut_with("- Revert {revert}") catch Mistake(mistake) {
+    expect mistake.origin == "log:5" and mistake.message.starts_with("it isn't clear what")
+    return
+  }
+
+  expect outcome(done) == expected
+}
+
+test "the second thing that a revert names is never overlooked" {
+  first = naming("Sync", "#5") + each(" and ", ", and ", " & ", " / ", " as well as ")
+  check_is_right_or_refused(first + naming("Add fonts", "#6"), "xx.x patch")
+  check_is_right_or_refused(first + naming("Themes", "#1"), "x... major")
+}
+
+test "a ticket in a revert's reason is never taken back" {
+  reason = each(", which broke ", " since it broke ", ". It broke ") + naming("Fix login", "#7")
+  check_is_right_or_refused(naming("Sync", "#5") + reason, "x..x minor")
+}
+
+test "a revert of one thing is accepted, with a ticket of its own or a plain reason" {
+  rest = each("", " (#9)", ", which broke #7", " and keep the old code")
+  expect outcome(cut_with("- Revert {naming("Sync", "#5")}{rest}")) == "x..x minor"
+}
+
+test "an entry can be reverted by the ticket in any of its closing parentheses" {
+  expect outcome(cut_with("- Fix A (#2) (#3)\n- Revert {each("#2", "#3", "A (#2) (#3)")}"))
+    == "...xx major"
 }
