@@ -54,12 +54,15 @@ Typed entries:
 
 Tickets and reverts:
 
-- An entry is about the ticket in its note's name and those in its last parentheses. With neither,
+- An entry is about the ticket in its note's name and those in its last parentheses, along with
+  any just before them, as in "Themes (#40) (#12)". With neither,
   it's about the ticket that it opens with, or else its first `#12`. It's joined by the first of them,
   and a revert of any of them cancels it.
 - A joined entry goes under the heading of its most serious part. Repeated wording is said once.
-- A revert names the tickets right after its verb, or else those in its parentheses or its note's
+- A revert names the tickets right after its verb, or else those in its first parentheses or its note's
   name, or else the entry with its words. A further ticket in parentheses is the revert's own.
+- A revert is refused if it goes on to another ticket or quotation, as in `Revert "A" and "B"`, unless
+  they're a plain list of tickets after its verb. So is "Revert A (#5), which broke B (#7)".
 - A quotation may leave out an entry's tickets or give more, but not give others. It can name any part
   of a released entry that was joined. A revert never names itself, or another that says the same.
 - A released entry is about the tickets in all of its closing parentheses, as in "Themes (#40) (#12)".

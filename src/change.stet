@@ -26,6 +26,7 @@ pub data Change {
   details: List<Text> = [],  // the lines after that, such as a nested list
   tickets: List<Ticket> = [],
   reverts: Target? = none,
+  is_unclear: Bool = false,  // It's a revert that may name more than its target, or something else.
 }
 
 // The start of "fix(parser)!: text", or of "**Fixed:** text".
@@ -148,11 +149,50 @@ fn read_revert(text: Str, from_name: List<Ticket>) -> (Target, List<Ticket>) {
     return (Target { wording: quoted, tickets: inner }, outer.filter(each => not inner.has(each)))
   }
 
-  about = tickets.in_parentheses(text)
-  named = [tickets.leading(text), about, from_name].first_where(list => not list.is_empty())
+  named = [named_in(text), from_name].first_where(list => not list.is_empty())
     else return (Target { wording: text, tickets: [] }, [])
-  own = (from_name + about).filter(ticket => not named.has(ticket))
+  own = (from_name + tickets.in_parentheses(text)).filter(ticket => not named.has(ticket))
   (Target { wording: none, tickets: named }, own)
+}
+
+// The tickets right after a revert's verb, or else those in its first parentheses.
+fn named_in(text: Str) -> List<Ticket> {
+  opening = tickets.leading(text)
+  if opening.is_empty() { tickets.groups(text).first()?.tickets else [] } else { opening }
+}
+
+// `text` follows a revert's verb. In "sync (#5), which broke login (#7)" either could be the
+// target, and `"Sync" and "Themes"` has more targets than were read.
+fn is_unclear(text: Str) -> Bool {
+  if split_quote(text) is some((_, after)) { return goes_on_to_target(after) }
+  last = named_in(text).last() else return false
+  if tickets.leading(text).is_empty() and tickets.groups(text)[1..].any(each => not each.adjoins) {
+    return true
+  }
+
+  mention = tickets.mentions(text).first_where(each => each.ticket == last)
+    else panic("the text names that ticket")
+  goes_on_to_target(text[mention.end..])
+}
+
+const closing = ascii_set(" \n])")
+
+// Whether what follows a target, and any asides, adds a ticket or a quotation to it.
+fn goes_on_to_target(text: Str) -> Bool {
+  var rest = text.trim_start_chars(closing)
+  while rest.starts_with("(") and rest.cut(')').1 is some(after) {
+    rest = after.trim_start_chars(closing)
+  }
+
+  next = rest.trim_prefix(",").trim_start()
+  if rest.starts_with(",") and opens_with_target(next) { return true }
+  added = ["and", "as well as", "plus"]
+      .filter_map(word => next.strip_prefix(word))
+      .first_where(after => after.get(0) is ' ' | '\n')
+    else next.strip_prefix("&")
+    else next.strip_prefix("/")
+    else return false
+  not tickets.mentions(added).is_empty() or added.has('"') or added.contains("“")
 }
 
 // Whether this line starts something other than more of the first paragraph.
@@ -190,11 +230,11 @@ pub fn read(lines: [Text], context: Context) -> Change {
   }
 
   var about = from_name + from_text.filter(ticket => not from_name.has(ticket))
-  var reverts: Target? = none
+  var reverts: Target? = none, is_unclear_revert = false
   undone = after_revert_verb(text, stated)
   if undone is not none or stated is some(:reverted) {
     (target, own) = read_revert(undone else text, from_name)
-    (reverts, about) = (target, own)
+    (reverts, about, is_unclear_revert) = (target, own, is_unclear(undone else text))
   }
 
   chosen = stated else if reverts is none { guess_category(text) } else { :reverted }
@@ -212,6 +252,7 @@ pub fn read(lines: [Text], context: Context) -> Change {
     details: lines[paragraph_size..],
     tickets: about,
     reverts,
+    is_unclear: is_unclear_revert,
   }
 }
 

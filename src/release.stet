@@ -2,6 +2,7 @@
 import time { Date }
 import ./change { Change }
 import ./changelog { Changelog, Parts }
+import ./doubts
 import ./entries
 import ./links
 import ./mistake { Mistake }
@@ -333,6 +334,7 @@ pub fn cut(log: Changelog, pending_notes: [Note], date: Date) -> Cut {
   }
 
   history = History(entries.read(log, log.released).changes, log.parts.released)
+  doubts.check(changes)
   decided = decide(changes, history, edit warnings)
   prove if version.reaches(decided.bump, :minor) {
     any at, each in changes {

@@ -88,11 +88,32 @@ fn mentions_in_prose(text: Str) -> List<Mention> {
   mentions(text).filter(mention => not mention.is_in_code)
 }
 
-// The tickets in the last parentheses that open with one.
-pub fn in_parentheses(text: Str) -> List<Ticket> {
+// Parentheses that open with a ticket. Those of "(#12)" in "Themes (#40) (#12)" adjoin the first.
+pub data Group { tickets: List<Ticket>, adjoins: Bool }
+
+pub fn groups(text: Str) -> List<Group> {
   found = mentions_in_prose(text)
-  at = found.find_last_where(mention => opens_group(text[..mention.start])) else return []
-  list_from(text, found[at..])
+  var groups = List<Group>()
+  for at, mention in found {
+    if not opens_group(text[..mention.start]) { continue }
+    adjoins = groups.last() is some(previous)
+      and previous.tickets.has(found[at - 1].ticket)
+      and text[found[at - 1].end..mention.start].words().count() <= 2
+    groups.push(Group { tickets: list_from(text, found[at..]), adjoins })
+  }
+
+  groups
+}
+
+// The tickets in the last parentheses that open with one, and then in any just before them.
+pub fn in_parentheses(text: Str) -> List<Ticket> {
+  var listed = List<Ticket>()
+  for group in reverse groups(text) {
+    for ticket in group.tickets { listed.push_unique(ticket) }
+    if not group.adjoins { break }
+  }
+
+  listed
 }
 
 // The tickets that an entry is about, leaving out those that it only refers to. They're the ones in

@@ -2,6 +2,8 @@ fn about(text: Str) -> Text { subjects(text).join(" ") }
 
 test "an entry is about the tickets in its last parentheses" {
   expect about("Fix a regression from #7 (#12)") == "#12"
+  expect about("Add themes (#40) (#12)") == "#12 #40"
+  expect about("Fix themes (#40) as in #7 (#12)") == "#12"
   expect about("Add themes (APP-12, #13).") == "APP-12 #13"
   expect about("Add themes ([#12](https://example.com/12), [#13](https://example.com/13))")
     == "#12 #13"
