@@ -148,3 +148,13 @@ test "a revert with several tickets or quotations doesn't take back the wrong on
   revert = each("Reverted sync (#5), which broke login (#7)", `Revert "Add sync" and "Add themes"`)
   expect after(log, [revert]).starts_with("note: it isn't clear what this reverts")
 }
+
+test "a removal or a revert isn't overlooked in a nested list" {
+  expect after("## Unreleased\n### Fixed\n- CLI\n  - Removed: a flag\n## 1.0.0\n").contains("2.0.0")
+  typed = each(
+    "- Fix the CLI\n  - Revert #1",
+    "- Added:\n  - A (#5)\n  - B (#6)\n- Revert #5",
+    "- Add A (#5)\n  - BREAKING: drop B (#6)\n- Revert #5",
+  )
+  expect after("## Unreleased\n{typed}\n## 1.0.0\n- Add Z (#1)\n").starts_with("log:2: the line")
+}
