@@ -70,3 +70,9 @@ test "of two categories around a change, the more serious counts" {
   expect bump_of("### {outer.heading}\n#### {inner.heading}\n- A")
     == if outer is :change { Bump.all[inner.level] } else { expected }
 }
+
+test "a label in a nested list counts" {
+  kind = each(Kind.all)
+  expect bump_of_fix("Mend A\n{each("- ", "- B\n  * ", "\n1. ")}{kind.label}: C")
+    == Bump.all[kind.level]
+}

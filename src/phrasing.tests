@@ -85,3 +85,37 @@ test "an entry can be reverted by the ticket in any of its closing parentheses" 
   expect outcome(cut_with("- Fix A (#2) (#3)\n- Revert {each("#2", "#3", "A (#2) (#3)")}"))
     == "...xx major"
 }
+
+// Whether users are told of the change with this word, or none if the release is refused.
+fn is_announced(word: Str, typed: Str) -> Bool? {
+  done = cut_with(typed) catch Mistake(mistake) {
+    expect mistake.message.starts_with("the line") and mistake.origin == "log:5"
+    return none
+  }
+
+  done.release is some(made) and made.section.contains(word)
+}
+
+test "a nested change is announced just when it isn't reverted, or else the release is refused" {
+  parent = each("Added:", "CLI", "Add export (#20)")
+  list = "- {parent}\n{each("  - ", "  1. ", "  - More\n    * ")}Zebra (#21)\n"
+  expect is_announced("Zebra", list) == true
+  expect is_announced("Zebra", "{list}- Revert #6") == true
+  expect is_announced("Zebra", "{list}- Revert #21") != true
+  expect is_announced("Zebra", "{list}- Revert {each("#20", "\"{parent}\"")}") != false
+  expect is_announced("Zebra", "- Add export (#21)\n  - Zebra (#21)\n- Revert #21") == false
+}
+
+test "a revert on a later line of an entry is never overlooked" {
+  entry = each("Fix export (#20)", "Revert #6")
+  line =
+    each("- Revert #5", "- Reverted sync (#5)", "* revert: #5", "Reverts #5", `- Revert "Sync"`)
+  expect is_announced("Sync (#5)", "- {entry}\n{each("", "\n")}  {line}") != true
+  expect is_announced("Sync (#5)", "- Revert{each(":", " #6")}\n  - {each("#5", "Old (#5)")}")
+    != true
+}
+
+test "a revert may say again what it reverts" {
+  revert = each("Revert #5", `Revert "Sync"`)
+  expect outcome(cut_with("- {revert}\n\n  Reverts #5\n  - It broke #7")) == "x..x minor"
+}
