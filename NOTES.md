@@ -49,6 +49,9 @@ Typed entries:
   "Changed" above another category doesn't count.
 - Comments, link definitions and prose under no category stay under Unreleased. Empty category
   headings and placeholders such as "- None" are dropped.
+- A nested list is part of its entry, and its labels count toward the version. The release is refused
+  if a later line of an entry is a revert, or if a revert would treat an entry and an item with another
+  ticket differently.
 - The words "breaking change" mark an entry as breaking, unless "no", "non", "not" or "not a" is
   just before them. So does a line that opens like `refactor!:`, whatever its type.
 

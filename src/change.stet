@@ -1,6 +1,7 @@
 // One change, read from what its author wrote in a note or in the changelog.
 import unicode
 import ./category { Category }
+import ./outline
 import ./tickets { Ticket }
 import ./version { Bump }
 
@@ -31,6 +32,10 @@ pub data Change {
 
 // The start of "fix(parser)!: text", or of "**Fixed:** text".
 pub data Label { category: Category, is_breaking: Bool, rest: Text }
+
+fn Label.bump(self) -> Bump {
+  if @is_breaking { :major } else { @category.bump }
+}
 
 pub fn label_of(text: Str) -> Label? {
   (head, some(tail)) = text.cut(':') else return none
@@ -202,6 +207,25 @@ fn starts_details(line: Str) -> Bool {
     or ["- ", "* ", "+ ", "1. ", "```", "~~~", ">", "|"].any(mark => text.starts_with(mark))
 }
 
+// A line of an entry, without its indentation, or its bullet if it's an item of a nested list.
+pub data Line { text: Text, is_item: Bool }
+
+// Leaves out code and blank lines.
+pub fn prose_lines(lines: [Text]) -> List<Line> {
+  var found = List<Line>(), is_in_code = false
+  for line in lines {
+    prefix = outline.bullet_prefix(line)
+    text = line[prefix?.size else 0..].trim_start()
+    if text.starts_with("```") or text.starts_with("~~~") {
+      is_in_code = not is_in_code
+    } else if not is_in_code and not text.is_empty() {
+      found.push(Line { text, is_item: prefix is not none })
+    }
+  }
+
+  found
+}
+
 // Reads an entry's lines, which come without their bullet and indentation.
 pub fn read(lines: [Text], context: Context) -> Change {
   require not lines.is_empty()
@@ -212,7 +236,7 @@ pub fn read(lines: [Text], context: Context) -> Change {
   if label_of(written) is some(label) {
     // Under a Reverted heading, the label is that of the entry that's taken back.
     is_marked = label.is_breaking and stated is not some(:reverted)
-    bump = if label.is_breaking { :major } else { label.category.bump }
+    bump = label.bump()
     if label.category is :reverted {
       text = as_revert(label.rest)
     } else if stated is none or stated == label.category or is_marked {
@@ -239,6 +263,10 @@ pub fn read(lines: [Text], context: Context) -> Change {
 
   chosen = stated else if reverts is none { guess_category(text) } else { :reverted }
   bump = if category.says_breaking(lines.join("\n")) { :major } else { bump.max(chosen.bump) }
+  for line in prose_lines(lines[1..]) {
+    if line.is_item and label_of(line.text) is some(label) { bump = bump.max(label.bump()) }
+  }
+
   if context.ticket is some(ticket) and not tickets.mentions(text).any(m => m.ticket == ticket) {
     text.add(" ({ticket})")
   }

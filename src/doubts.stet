@@ -1,13 +1,58 @@
 // Refuses a release in which a revert might take back too much or too little. A canceled change
 // leaves no trace in the changelog, so a wrong guess would go unnoticed.
-import ./change { Change }
+import ./change { Change, Context, Line }
 import ./mistake { Mistake }
+import ./plan { Fate }
+import ./tickets { Ticket }
 
-pub fn check(changes: [Change]) {
-  if changes.first_where(each => each.is_unclear) is some(revert) {
-    fail Mistake {
-      origin: revert.origin,
-      message: "it isn't clear what this reverts, so list just those tickets right after its verb, or write a revert for each",
+// Whether this later line of an entry is a revert, and doesn't just say again what the entry
+// reverts.
+fn is_further_revert(line: Line, entry: Change) -> Bool {
+  if not line.is_item and line.text[0] is 'a'..='z' { return false }
+  inner = change.read([copy line.text], Context { origin: entry.origin, category: :fixed })
+  target = inner.reverts else return false
+  if target.tickets.is_empty() { return line.text.has('"') or line.text.contains("“") }
+  own = entry.reverts else return true
+
+  // GitHub writes "Reverts #5" below a quotation.
+  explains_quotation = own.wording is not none and target.wording is none and not line.is_item
+  not explains_quotation and not target.tickets.all(ticket => own.tickets.has(ticket))
+}
+
+// A nested item shares its entry's fate. Returns whether its own tickets call for another.
+fn needs_own_fate(line: Line, entry: Change, fate: Fate, reverted: Set<Ticket>) -> Bool {
+  about = tickets.leading(line.text) + tickets.in_parentheses(line.text)
+  known = entry.tickets + (entry.reverts?.tickets else [])
+  if not line.is_item or about.all(ticket => known.has(ticket)) { return false }
+  entry.reverts is not none or about.any(ticket => reverted.has(ticket)) == (fate is :included)
+}
+
+pub fn check(changes: [Change], fates: [Fate]) {
+  require fates.size == changes.size
+
+  var reverted = Set<Ticket>()
+  for at, each in changes {
+    if fates[at] is not :reverted(_) and each.reverts is some(target) {
+      reverted.extend(target.tickets)
+    }
+  }
+
+  for at, each in changes {
+    if each.is_unclear {
+      fail Mistake {
+        origin: each.origin,
+        message: "it isn't clear what this reverts, so list just those tickets right after its verb, or write a revert for each",
+      }
+    }
+
+    lines = each.text.lines().map(line => copy line) + each.details
+    for line in change.prose_lines(lines[min(1, lines.size)..]) {
+      if is_further_revert(line, each) or needs_own_fate(line, each, fates[at], reverted) {
+        fail Mistake {
+          origin: each.origin,
+          message: "the line \"{line.text}\" has to be an entry of its own, or a revert would go wrong",
+        }
+      }
     }
   }
 }

@@ -28,7 +28,7 @@ fn is_rule(line: Str) -> Bool {
   marks.size >= 3 and marks[0] is '-' | '*' | '_' and marks.bytes.all(byte => byte == marks[0])
 }
 
-fn bullet_prefix(line: Str) -> Str? {
+pub fn bullet_prefix(line: Str) -> Str? {
   start = line.bytes.skip(0, blanks)
   number_end = line.bytes.skip(start, digits)
   end = match line.get(start) {

@@ -334,8 +334,8 @@ pub fn cut(log: Changelog, pending_notes: [Note], date: Date) -> Cut {
   }
 
   history = History(entries.read(log, log.released).changes, log.parts.released)
-  doubts.check(changes)
   decided = decide(changes, history, edit warnings)
+  doubts.check(changes, decided.fates)
   prove if version.reaches(decided.bump, :minor) {
     any at, each in changes {
       decided.fates[at] is :included and reverts.calls_for(each, :minor, changes, history)
