@@ -158,3 +158,9 @@ test "a removal or a revert isn't overlooked in a nested list" {
   )
   expect after("## Unreleased\n{typed}\n## 1.0.0\n- Add Z (#1)\n").starts_with("log:2: the line")
 }
+
+test "a revert of a shipped ticket doesn't cancel a pending entry that's only worded the same" {
+  log = "## Unreleased\n- Update the docs\n## 1.0.0\n- Update the docs (#2)\n"
+  expect after(log, [`Revert "Update the docs (#2)"`]).starts_with("note: the revert's words fit")
+  expect after(log, ["Revert #2"]).contains("- Update the docs\n\n### Reverted\n- Revert #2\n")
+}
