@@ -284,6 +284,17 @@ pub fn cut(log: Changelog, pending_notes: [Note], date: Date) -> Cut {
     }
   }
 
+  // A revert that cites a shipped ticket never cancels a change that's about none of its tickets.
+  claim if succeeds {
+    every at, each in result.changes {
+      if result.plan.fates[at] is :reverted(by)
+          and result.changes[by].reverts is some(target)
+          and target.tickets.any(ticket => result.history.mentioned.has(ticket)) {
+        target.tickets.any(ticket => each.tickets.has(ticket))
+      }
+    }
+  }
+
   // A revert of something shipped gets a bullet to itself, unless it's reverted in its turn.
   claim if succeeds {
     every at, each in result.changes {
