@@ -72,7 +72,8 @@ Tickets and reverts:
 - "Revert button …" under Added or Fixed isn't a revert. After a scope such as "ui:", or in emphasis,
   the verb makes a revert only if a ticket or a quotation follows it.
 - A quotation that fits no entry falls back on its ticket. One that fits pending entries about
-  different tickets is refused, and so are reverts that undo each other in a circle.
+  different tickets is refused, and so is one that cites a shipped ticket but fits a pending entry
+  without it. So are reverts that undo each other in a circle.
 - Any mention of a ticket in a released section counts as shipped. A revert whose seriousness can't
   be told is minor.
 

@@ -27,7 +27,7 @@ fn needs_own_fate(line: Line, entry: Change, fate: Fate, reverted: Set<Ticket>) 
   entry.reverts is not none or about.any(ticket => reverted.has(ticket)) == (fate is :included)
 }
 
-pub fn check(changes: [Change], fates: [Fate]) {
+pub fn check_wording(changes: [Change], fates: [Fate]) {
   require fates.size == changes.size
 
   var reverted = Set<Ticket>()
@@ -52,6 +52,31 @@ pub fn check(changes: [Change], fates: [Fate]) {
           origin: each.origin,
           message: "the line \"{line.text}\" has to be an entry of its own, or a revert would go wrong",
         }
+      }
+    }
+  }
+}
+
+// Whether the revert cites a shipped ticket, and the entry is about none of those that it cites.
+fn is_bystander(entry: Change, revert: Change, shipped: Set<Ticket>) -> Bool {
+  revert.reverts is some(target)
+    and target.tickets.any(ticket => shipped.has(ticket))
+    and not target.tickets.any(ticket => entry.tickets.has(ticket))
+}
+
+// A pending "Update the docs" may have nothing to do with a quoted "Update the docs (#2)".
+pub fn check_bystanders(changes: [Change], fates: [Fate], shipped: Set<Ticket>) {
+  claim if succeeds {
+    every at, each in changes {
+      if fates[at] is :reverted(by) { not is_bystander(each, changes[by], shipped) }
+    }
+  }
+
+  for at, each in changes {
+    if fates[at] is :reverted(by) and is_bystander(each, changes[by], shipped) {
+      fail Mistake {
+        origin: changes[by].origin,
+        message: "the revert's words fit {each.origin}, but its ticket has shipped, so give just one of them",
       }
     }
   }

@@ -346,7 +346,8 @@ pub fn cut(log: Changelog, pending_notes: [Note], date: Date) -> Cut {
 
   history = History(entries.read(log, log.released).changes, log.parts.released)
   decided = decide(changes, history, edit warnings)
-  doubts.check(changes, decided.fates)
+  doubts.check_wording(changes, decided.fates)
+  doubts.check_bystanders(changes, decided.fates, history.mentioned)
   prove if version.reaches(decided.bump, :minor) {
     any at, each in changes {
       decided.fates[at] is :included and reverts.calls_for(each, :minor, changes, history)
