@@ -51,3 +51,5 @@ test "any text can be searched" (choices: List<u8>) {
   for ticket in subjects(text) { expect is_ticket(ticket) and text.contains(ticket) }
   expect text.starts_with(split_reference(text).0)
 }
+
+expect about("Fix a crash that came with #7 (closes #5)") == "#5"
