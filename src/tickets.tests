@@ -53,3 +53,10 @@ test "any text can be searched" (choices: List<u8>) {
 }
 
 expect about("Fix a crash that came with #7 (closes #5)") == "#5"
+
+test "a ticket in passing never beats the one in parentheses" {
+  sentence = each("Fix A", "Fix A from #7", "Undo #7 for A", "Fix A [AB-7]")
+  word = each("", "closes ", "Fixes ", "resolves ", "fixes: ", "issue ", "PR ")
+  ticket = each("#5", "AB-5")
+  expect about("{sentence} ({word}{each(copy ticket, "[{ticket}](url)")}){each("", ".")}") == ticket
+}
