@@ -59,7 +59,7 @@ Tickets and reverts:
 
 - An entry is about the ticket in its note's name and those in its last parentheses, along with
   any just before them, as in "Themes (#40) (#12)". With neither,
-  it's about the ticket that it opens with, or else its first `#12`. It's joined by the first of them,
+  it's about the ticket in a "(closes #12)", or the one that it opens with, or else its first `#12`. It's joined by the first of them,
   and a revert of any of them cancels it.
 - A joined entry goes under the heading of its most serious part. Repeated wording is said once.
 - A revert names the tickets right after its verb, or else those in its first parentheses or its note's

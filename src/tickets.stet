@@ -124,6 +124,10 @@ pub fn subjects(text: Str) -> List<Ticket> {
   if not grouped.is_empty() { return grouped }
 
   found = mentions_in_prose(text)
+  if found.find_last_where(mention => opens_worded_group(text[..mention.start])) is some(at) {
+    return list_from(text, found[at..])
+  }
+
   first = found.first() else return []
   if text[..first.start] == "[" or (first.start == 0 and text.get(first.end) is none | ':') {
     return list_from(text, found)
@@ -135,6 +139,13 @@ pub fn subjects(text: Str) -> List<Ticket> {
 }
 
 fn opens_group(before: Str) -> Bool { before.ends_with("(") or before.ends_with("([") }
+
+// As in "(closes #12)". A revert doesn't name a ticket this way, since it may be what it mends.
+fn opens_worded_group(before: Str) -> Bool {
+  word = before.cut_last('(').1 else return false
+  word.trim_end_chars(ascii_set(" \n:[")).lower_ascii() is "closes" | "fixes" | "resolves" | "issue"
+    | "pr"
+}
 
 fn is_bracketed(text: Str, mention: Mention) -> Bool {
   text.get(mention.start - 1) == '[' and text.get(mention.end) == ']'
