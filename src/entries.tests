@@ -47,3 +47,5 @@ test "prose and comments stay, unless the prose is plainly an entry" {
 test "a removal isn't lost under a lesser heading" {
   expect listed("### Removed\n#### Docs\n- A") == ["Removed: Docs major: A"]
 }
+
+expect listed("### Breaking Changes\n\nNo breaking changes.").is_empty()
