@@ -49,3 +49,11 @@ test "a removal isn't lost under a lesser heading" {
 }
 
 expect listed("### Breaking Changes\n\nNo breaking changes.").is_empty()
+
+test "saying that a category is empty is no entry, and other uses of the word are" {
+  title = each("Breaking Changes", "Removals", "New features", "Deprecations", "Bug fixes")
+  bullet = each("", "- ")
+  sentence = "No {title.lower_ascii()}{each("", " yet", " in this release")}{each("", ".")}"
+  expect listed("### {title}\n\n{bullet}{each(copy sentence, "_{sentence}_")}").is_empty()
+  expect listed("### {title}\n\n{bullet}No {each("more tabs", "{title} are logged")}").size == 1
+}
