@@ -48,7 +48,7 @@ Typed entries:
 - Of several categories in headings or in a note's name, Reverted counts, or else the most serious.
   "Changed" above another category doesn't count.
 - Comments, link definitions and prose under no category stay under Unreleased. Empty category
-  headings and placeholders such as "- None" are dropped.
+  headings and placeholders such as "- None" or "No breaking changes" are dropped.
 - A nested list is part of its entry, and its labels count toward the version. The release is refused
   if a later line of an entry is a revert, or if a revert would treat an entry and an item with another
   ticket differently.

@@ -69,9 +69,11 @@ const emphasis = ascii_set(" *_.()")
 
 // "- None" under Removed mustn't force a major version.
 fn is_placeholder(lines: [Text]) -> Bool {
-  lines.size == 1
-    and lines[0].trim_chars(emphasis).lower_ascii() is "" | "n/a" | "no changes" | "none"
-      | "none yet" | "nothing" | "nothing yet" | "tbd"
+  [line] = lines else return false
+  text = line.trim_chars(emphasis).lower_ascii()
+  words = text.trim_suffix(" yet").trim_suffix(" in this release")
+  words is "" | "n/a" | "none" | "nothing" | "tbd"
+    or (words.strip_prefix("no ") is some(name) and category.named(name) is not none)
 }
 
 // Prose under no category is usually an instruction to contributors, unless it says otherwise.
