@@ -176,6 +176,7 @@ fn write(
 ) -> Release {
   claim result.version == next
   claim result.parts.preamble == log.parts.preamble
+  claim result.parts.between.starts_with(log.parts.between)
   claim result.parts.released.starts_with(result.section)
   claim result.parts.released.ends_with(log.parts.released)
 
@@ -234,6 +235,11 @@ pub fn cut(log: Changelog, pending_notes: [Note], date: Date) -> Cut {
   // What was released stays as it is, byte for byte, and so does the top of the file.
   claim if succeeds and result.release is some(made) {
     made.parts.released.ends_with(log.parts.released) and made.parts.preamble == log.parts.preamble
+  }
+
+  // So does any other section above the releases, such as a roadmap.
+  claim if succeeds and result.release is some(made) {
+    made.parts.between.starts_with(log.parts.between)
   }
 
   // The changes are the typed entries and then the notes, each once, and nothing else.
