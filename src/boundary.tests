@@ -35,6 +35,10 @@ test "a release is never rewritten or passed over, whatever its heading says" {
   check_is_released(each("", "# Log\n\n## Unreleased\n\n"), "{newest}\n\n{body}\n\n{older}")
 }
 
+test "only the file's title is let off for the word changelog" {
+  check_is_released("# Changelog of Lib 2.0\n", "{each("##", "###")} Changelog for 2.0.0\n- A\n")
+}
+
 test "the newest release is counted on from, whatever numbers it has" (
   major: u8,
   minor: u8,

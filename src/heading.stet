@@ -187,7 +187,8 @@ const max_title_words = 6
 pub fn Heading.may_be_release(self, known: [Heading]) -> Bool {
   number = @number else return @level < bare_level and @is_only_a_number()
   words = @own_words()
-  if @meaning() is not :unknown or words.has("changelog") { return false }
+  is_file_title = @level == 1 and words.has("changelog")
+  if @meaning() is not :unknown or is_file_title { return false }
   if @level == bare_level and (words.size > max_title_words or @line.ends_with(".")) {
     return false
   }
