@@ -14,6 +14,19 @@
 - **How does a change land again after its revert?** Notes have no order that survives a checkout,
   so a revert of a ticket cancels all its pending entries, even later ones. Revert the revert, or
   delete its note.
+- **Is "fix: revert sync (#5)" a revert?** It reads just like "fix: Revert button is red (#5)", so it's
+  an ordinary fix, and sync is still announced. The other way round, "fix: Reverted files keep their
+  mode (#5)" is a revert, and cancels #5. Both could be refused instead.
+- **Can a revert be partial, or breaking by itself?** "Revert part of sync (#5)" cancels all of #5. A
+  revert of pending changes only is dropped, even if it has a BREAKING mark of its own.
+- **Is "## 1.3.0-dev" pending or released?** It's taken for a published pre-release, so the entries
+  under it stay where they are and don't count toward the version.
+- **Is a version alone on a line a release's heading?** It is unless it's indented, even right below
+  "- Update libfoo to". The next version then counts on from it, and the entries below it stay.
+- **Should a nested list be split into entries?** Under "- Added:", it's kept as one entry, so its items
+  aren't joined by ticket, and reverting one by its ticket is refused.
+- **Should a comment inside an entry be ignored?** It's kept, so a template's
+  `<!-- Say BREAKING if it is -->` forces a major version.
 
 ## Rules that must always hold
 
@@ -57,10 +70,10 @@ Typed entries:
 
 Tickets and reverts:
 
-- An entry is about the ticket in its note's name and those in its last parentheses, along with
-  any just before them, as in "Themes (#40) (#12)". With neither,
-  it's about the ticket in a "(closes #12)", or the one that it opens with, or else its first `#12`. It's joined by the first of them,
-  and a revert of any of them cancels it.
+- An entry is about the ticket in its note's name, those in its last parentheses, and any just before
+  them, as in "Themes (#40) (#12)". With none of these, it's about the ticket in a "(closes #12)", or
+  the one that it opens with, or else its first `#12`. It's joined by the first of them, and a revert of
+  any of them cancels it.
 - A joined entry goes under the heading of its most serious part. Repeated wording is said once.
 - A revert names the tickets right after its verb, or else those in its first parentheses or its note's
   name, or else the entry with its words. A further ticket in parentheses is the revert's own.
@@ -68,7 +81,7 @@ Tickets and reverts:
   they're a plain list of tickets after its verb. So is "Revert A (#5), which broke B (#7)".
 - A quotation may leave out an entry's tickets or give more, but not give others. It can name any part
   of a released entry that was joined. A revert never names itself, or another that says the same.
-- A released entry is about the tickets in all of its closing parentheses, as in "Themes (#40) (#12)".
+- A released entry that was joined is about the tickets of all its parts.
 - "Revert button …" under Added or Fixed isn't a revert. After a scope such as "ui:", or in emphasis,
   the verb makes a revert only if a ticket or a quotation follows it.
 - A quotation that fits no entry falls back on its ticket. One that fits pending entries about

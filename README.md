@@ -76,14 +76,16 @@ A ticket looks like `(#41)` or `(APP-41)`.
 
 A revert of something shipped gets its own entry. It's as serious as what it undoes, except that
 taking back a shipped feature is a removal. A revert that matches nothing is kept too, with a warning.
+One that could be read in two ways stops the release, and so does a heading that may be a release's.
 NOTES.md has the finer rules.
 
 ## How sure it is
 
 Proved of every release that's cut, with where each proof stops:
 
-- The part of the file that was found to be released is carried over byte for byte. Finding where it
-  starts and ends, and updating the link definitions below it, are only tested.
+- The part of the file that was found to be released is carried over byte for byte, and so are the
+  title and any other section above it, apart from Unreleased. Finding those parts, and updating the
+  link definitions below them, are only tested.
 - Each note and each typed entry that was found becomes one change, and there are no others. Listing
   the notes, finding the entries, and reading a change's category, marks, tickets and revert are only
   tested.
@@ -91,10 +93,11 @@ Proved of every release that's cut, with where each proof stops:
   just when they have the same first ticket and aren't reverts. Writing the bullets and the report is
   only tested.
 - A change is canceled just when a revert that still stands names it, by a ticket or by its words, or
-  when it's a revert of pending changes only. Whether a quotation's words fit an entry is only tested.
+  when it's a revert of pending changes only. A revert that cites a shipped ticket never cancels a
+  change that's about none of its tickets. Whether a quotation's words fit an entry is only tested.
 - A revert gets a bullet to itself if it names a ticket that a released section mentions, or quotes a
-  released entry, unless it's reverted in its turn. One that quotes a pending entry goes by those
-  words, and not by its ticket. Finding the released entries and tickets is only tested.
+  released entry, unless it's reverted in its turn. One that quotes only a pending entry just cancels
+  it, even if other work on its ticket has shipped. Finding the released entries and tickets is only tested.
 - There's a release just when something survives. Its step is that of the most serious survivor,
   counting what a revert takes back, and its version is the lowest of that step above all that were
   found in the file. So a surviving change that was read as breaking forces a new major version.
@@ -115,6 +118,8 @@ Only tested:
 - That good input is accepted, and the new section follows the file's style. Drawn releases in four
   styles are compared with a plain model, byte for byte, and so is a second release that reverts what
   the first one wrote.
+- That a heading, a breaking mark or a revert is read rightly or refused, in thousands of wordings.
+  Other wordings can still be misread, so look over a dry run's report.
 - That scrambled Markdown is refused only if it has something that could cause that refusal, and that
   the oldest release stays as it is while the links below it move on.
 - That each note is included once despite a kill, a power cut, a failing disk or a second run at the
