@@ -125,4 +125,4 @@ Only tested:
 - That each note is included once despite a kill, a power cut, a failing disk or a second run at the
   same time.
 
-10,000 notes on a changelog of 100,000 entries take under a second.
+10,000 notes on a changelog of 100,000 entries take about a second.
