@@ -198,3 +198,48 @@ test "with nothing left to release, it reports what was canceled" with scenarios
     expect read_file("CHANGELOG.md") == log
   })
 }
+
+const shipped_log =
+  "## 1.4.0 - 2026-11-02\n\n### Added\n\n- Dark theme (#21)\n\n### Fixed\n\n- Retry uploads (#30)\n"
+
+const pending_sync = "## Unreleased\n\n### Added\n\n- Live sync (#5)\n\n"
+
+// A dry run on these notes, and a changelog that has `top` above its one release.
+fn dry_run(top: Str, named_notes: [(Str, Str)] = []) -> CommandResult {
+  var result = CommandResult {}
+  scenarios.run(main, autostart: false, files: [("CHANGELOG.md", top + shipped_log)], () => {
+    for (name, text) in named_notes { write_file("changelog.d/{name}", text) }
+    result = run_command("--date 2027-01-07 --dry-run")
+  })
+
+  result
+}
+
+const unclear_revert = `it isn't clear whether this is a revert, so start it with "revert:" if it is, or else with another word`
+
+test "a fix that may be a revert doesn't leave the feature announced" with scenarios {
+  expect dry_run(pending_sync, [("sync.md", "fix: revert sync (#5)\n")])
+    == refusal(1, "changelog.d/sync.md: {unclear_revert}")
+}
+
+test "a fix that may be about reverting doesn't cancel the feature" with scenarios {
+  fixes = "### Fixed\n\n- Reverted files keep their mode (#5)\n- Quote commas (#6)\n\n"
+  expect dry_run(pending_sync + fixes) == refusal(1, "CHANGELOG.md:9: {unclear_revert}")
+}
+
+test "a clear revert cancels, and an unclear one that matches nothing is a fix" with scenarios {
+  top = "{pending_sync}### Changed\n\n- Reverted live sync (#5)\n\n"
+  expect dry_run(top, [("button.md", "fix: Revert button is red (#9)\n")]).stdout == """
+    canceled CHANGELOG.md:5: Live sync (#5) [reverted by CHANGELOG.md:9]
+    canceled CHANGELOG.md:9: Reverted live sync (#5) [what it reverts wasn't released]
+    included changelog.d/button.md: Revert button is red (#9)
+    version 1.4.1 (patch)
+
+    ## 1.4.1 - 2027-01-07
+
+    ### Fixed
+
+    - Revert button is red (#9)
+
+    """
+}
