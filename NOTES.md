@@ -14,9 +14,6 @@
 - **How does a change land again after its revert?** Notes have no order that survives a checkout,
   so a revert of a ticket cancels all its pending entries, even later ones. Revert the revert, or
   delete its note.
-- **Is "fix: revert sync (#5)" a revert?** It reads just like "fix: Revert button is red (#5)", so it's
-  an ordinary fix, and sync is still announced. The other way round, "fix: Reverted files keep their
-  mode (#5)" is a revert, and cancels #5. Both could be refused instead.
 - **Can a revert be partial, or breaking by itself?** "Revert part of sync (#5)" cancels all of #5. A
   revert of pending changes only is dropped, even if it has a BREAKING mark of its own.
 - **Is "## 1.3.0-dev" pending or released?** It's taken for a published pre-release, so the entries
@@ -39,6 +36,7 @@
    reverted is announced, or raises the version.
 6. The new version is higher than every version in my changelog.
 7. A dry run or a refused release leaves my changelog and notes as they were.
+8. Nothing is canceled, or announced though reverted, on the word of an unclear revert.
 
 ## Other rules
 
@@ -82,8 +80,9 @@ Tickets and reverts:
 - A quotation may leave out an entry's tickets or give more, but not give others. It can name any part
   of a released entry that was joined. A revert never names itself, or another that says the same.
 - A released entry that was joined is about the tickets of all its parts.
-- "Revert button …" under Added or Fixed isn't a revert. After a scope such as "ui:", or in emphasis,
-  the verb makes a revert only if a ticket or a quotation follows it.
+- An unclear revert that matches nothing is an ordinary entry if its verb is in emphasis, follows a
+  scope, or is "Revert" or "Reverts" under Added or Fixed. Otherwise it's a revert, with a warning.
+  "Reverting" can make an entry unclear, but never makes it a revert.
 - A quotation that fits no entry falls back on its ticket. One that fits pending entries about
   different tickets is refused, and so is one that cites a shipped ticket but fits a pending entry
   without it. So are reverts that undo each other in a circle.

@@ -77,6 +77,17 @@ A ticket looks like `(#41)` or `(APP-41)`.
 A revert of something shipped gets its own entry. It's as serious as what it undoes, except that
 taking back a shipped feature is a removal. A revert that matches nothing is kept too, with a warning.
 One that could be read in two ways stops the release, and so does a heading that may be a release's.
+
+"fix: revert sync (#5)" reads just like "fix: Revert button is red (#5)". Such an entry is *unclear*:
+no label, name or heading calls it a revert, it opens with a form of "revert" and then plain words, and
+it's under Added or Fixed, has a scope such as `ui:`, or goes on with "to". It's refused if, as a revert,
+it would match another entry, pending or shipped. Start it with `revert:`, or with another word. The limits:
+
+- Anywhere else, as under Changed, "Reverted files keep their mode (#5)" is a revert, and cancels #5.
+- An unclear entry that matches nothing is included. So "fix: revert sync", with no ticket, leaves
+  "Live sync" announced.
+- Only the first word counts, after any scope of one word. "Undo sync" and "We reverted sync" aren't reverts.
+
 NOTES.md has the finer rules.
 
 ## How sure it is

@@ -28,7 +28,8 @@ pub data Change {
   tickets: List<Ticket> = [],
   reverts: Target? = none,
   is_unclear: Bool = false,  // It's a revert that may name more than its target, or something else.
-}
+  may_revert: Target? = none,  // what it undoes if it's a revert, when its words leave that open
+} where may_revert is none or reverts is none or reverts == may_revert
 
 // The start of "fix(parser)!: text", or of "**Fixed:** text".
 pub data Label { category: Category, is_breaking: Bool, rest: Text }
@@ -100,13 +101,16 @@ fn is_scope(word: Str) -> Bool {
     or (word[0] >= 0x80 and category.plain_words(word).is_empty())
 }
 
+// The word without any emphasis or scope, in lower case.
+fn undressed(word: Str) -> Text { word.trim_chars(around_verb).cut('(').0.lower_ascii() }
+
 // With a scope or emphasis, as in "fix(ui): revert #5" or "**Reverted** #5", it takes a ticket or a
 // quotation right after the verb to make a revert.
 fn after_dressed_verb(text: Str) -> Str? {
   var rest = text, has_verb = false
   while not (has_verb and opens_with_target(rest)) {
     (word, after) = split_word(rest)
-    if word.trim_chars(around_verb).cut('(').0.lower_ascii() is "revert" | "reverts" | "reverted" {
+    if undressed(word) is "revert" | "reverts" | "reverted" {
       if has_verb { return none }
       has_verb = true
     } else if not is_scope(word) {
@@ -117,6 +121,24 @@ fn after_dressed_verb(text: Str) -> Str? {
   }
 
   rest
+}
+
+// "fix: revert sync" reads just like "fix: Revert button is red", and "Revert to polling" like
+// "Revert to defaults on error". If the text is such a one, returns what follows its verb.
+fn after_unclear_verb(text: Str, is_added_or_fixed: Bool) -> Str? {
+  var rest = text, has_scope = false
+  while undressed(split_word(rest).0) is not "revert" | "reverts" | "reverted" | "reverting" {
+    (word, after) = split_word(rest)
+    if not is_scope(word) { return none }
+    (rest, has_scope) = (after, true)
+  }
+
+  (verb, words) = split_word(rest)
+  is_labeled = verb.has(':') and after_plain_verb(text, none) is not none
+  has_target = opens_with_target(words) or after_dressed_verb(text) is not none
+  if is_labeled or has_target or words.is_empty() { return none }
+  is_open = is_added_or_fixed or has_scope or split_word(words).0.lower_ascii() == "to"
+  if is_open { words } else { none }
 }
 
 fn opens_with_target(text: Str) -> Bool {
@@ -261,6 +283,13 @@ pub fn read(lines: [Text], context: Context) -> Change {
     (reverts, about, is_unclear_revert) = (target, own, is_unclear(undone else text))
   }
 
+  var may_revert: Target? = none
+  given = [context.category, label_of(written)?.category]
+  if not given.has(:reverted)
+      and after_unclear_verb(text, given.has(:added) or given.has(:fixed)) is some(words) {
+    may_revert = reverts else read_revert(words, from_name).0
+  }
+
   chosen = stated else if reverts is none { guess_category(text) } else { :reverted }
   bump = if category.says_breaking(lines.join("\n")) { :major } else { bump.max(chosen.bump) }
   for line in prose_lines(lines[1..]) {
@@ -281,6 +310,7 @@ pub fn read(lines: [Text], context: Context) -> Change {
     tickets: about,
     reverts,
     is_unclear: is_unclear_revert,
+    may_revert,
   }
 }
 

@@ -43,6 +43,7 @@ table Refusal    | words: Str                    | culprit: Culprit     | causes
   second_change  | "more than one change"        | :later_lines_of_note | ":"
   unclear_quote  | "the revert's words fit"      | :anything_pending    | "Revert "
   unclear_revert | "isn't clear what this"       | :anything_pending    | "Revert "
+  maybe_revert   | "isn't clear whether this"    | :anything_pending    | "Revert "
   nested_revert  | "an entry of its own"         | :anything_pending    | "Revert "
   circle         | "in a circle"                 | :anything_pending    | "Revert "
   odd_entry      | "wouldn't read back"          | :anything_pending    | "1.2.0|2024|```|<!--"
@@ -159,6 +160,7 @@ test "each kind of refusal is lifted by taking out its cause" {
     ("", "", "\nfix: B"),
     ("- A (#1)\n- A (#11)\n- Revert \"A\"", "", ""),
     ("- Revert A (#1) B (#11)", "", ""),
+    ("- A (#1)\n- fix: Revert A (#1)", "", ""),
     ("- A\n  - Revert #1", "", ""),
     ("- Revert #1 (#11)\n- Revert #11 (#1)", "", ""),
     ("", "", "\n## 1.2.0 2024-03-15"),

@@ -36,12 +36,12 @@ test "an entry that's copied under a heading for reverts is taken back, whatever
 
 test "an entry about reverting isn't a revert" {
   text = each(
-    "TODO: revert #5",
-    "ui: Revert button is red",
-    "**Revert** button is red",
-    "Don't revert #5 twice",
+    "TODO: revert #5 (#5)",
+    "ui: Revert button is red (#9)",
+    "**Revert** button is red (#9)",
+    "Don't revert #5 twice (#5)",
   )
-  expect outcome(cut_with("### Fixed\n- {text} (#5)")) == ".... major"
+  expect outcome(cut_with("### Fixed\n- {text}")) == ".... major"
 }
 
 // The ways to name a change that has these words and this ticket.

@@ -334,6 +334,26 @@ fn is_ambiguous(each: Change, changes: [Change], index: Index) -> Bool {
   Set.of(index.quoted(quoted, changes).filter_map(at => changes[at].tickets.first())).size > 1
 }
 
+// Whether a revert of this target names a shipped entry, or a pending change other than this one.
+pub spec fn names_another(target: Target, own: Size, changes: [Change], history: History) -> Bool {
+  (any at, each in changes { at != own and names(target, each, changes, history) })
+    or (target.wording is some(quoted) and was_shipped(quoted, history))
+    or any ticket in target.tickets { history.mentioned.has(ticket) }
+}
+
+// Whether a change may be a revert, and another entry would be affected if it were.
+fn may_undo_another(own: Size, changes: [Change], index: Index, history: History) -> Bool {
+  proved require index.is_of(changes) and own < changes.size
+  claim result
+    == (changes[own].may_revert is some(target) and names_another(target, own, changes, history))
+
+  target = changes[own].may_revert else return false
+  named = find(target, changes, index, history).pending
+  (named.any(at => at != own))
+    or (target.wording is some(quoted) and not history.quoted(quoted).is_empty())
+    or target.tickets.any(ticket => history.mentioned.has(ticket))
+}
+
 fn add_to_each(edit lists: List<List<Size>>, positions: [Size], added: Size) {
   claim lists.size == old lists.size
   claim every at, list in lists {
@@ -432,6 +452,15 @@ pub fn match_up(changes: [Change], history: History) -> Matches {
   }
 
   index = Index.new(words_of(changes), changes.map(each => each.tickets))
+  for at, each in changes {
+    if may_undo_another(at, changes, index, history) {
+      fail Mistake {
+        origin: each.origin,
+        message: "it isn't clear whether this is a revert, so start it with \"revert:\" if it is, or else with another word",
+      }
+    }
+  }
+
   if changes.first_where(each => is_ambiguous(each, changes, index)) is some(revert) {
     fail Mistake {
       origin: revert.origin,
