@@ -243,3 +243,11 @@ test "a clear revert cancels, and an unclear one that matches nothing is a fix" 
 
     """
 }
+
+test "a revert of part of a change doesn't cancel all of it" with scenarios {
+  named = [("sync.md", "Revert part of sync (#5)\n"), ("commas.md", "fix: Quote commas (#6)\n")]
+  expect dry_run(pending_sync, named) == refusal(
+    1,
+    "changelog.d/sync.md: a partial revert would cancel all of CHANGELOG.md:5, so reword that entry to say what's left and drop this one, or else quote just the entry that's reverted",
+  )
+}
