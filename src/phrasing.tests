@@ -119,3 +119,35 @@ test "a revert may say again what it reverts" {
   revert = each("Revert #5", `Revert "Sync"`)
   expect outcome(cut_with("- {revert}\n\n  Reverts #5\n  - It broke #7")) == "x..x minor"
 }
+
+// The ways to say that only some of a change is taken back.
+fn in_part() -> Str {
+  each("part of", "in part", "partly", "Partially", "**PARTLY**")
+}
+
+test "a revert that says it's partial never cancels anything" {
+  verb = each("Revert", "revert:", "Reverted")
+  text = each(
+    "{verb} {in_part()} sync (#5)",
+    "{verb} {naming("Sync", "#5")} ({in_part()})",
+    "{verb} #1 and #5, {in_part()}",
+    "{verb} the 5\" panel {in_part()} (#5)",
+  )
+  expect cut_with("- {text}\n{each("", "- Revert #5")}") fails Mistake { origin: "log:5", .. }
+}
+
+test "a partial revert that cancels nothing is accepted" {
+  expect outcome(cut_with("- Revert {in_part()} themes (#1)")) == ".... major"
+  expect outcome(cut_with("- Revert {in_part()} sync (#5) (#9)\n- Revert #9")) == "...xx major"
+}
+
+test "those words don't make a revert partial in a quotation, on a later line or in other words" {
+  rest = each(
+    "\"Sync {in_part()} a \"big\" file (#5)\"",
+    "“Sync {in_part()}\n  a file” (#5)",
+    "#5, which left files \"{in_part()}\" synced",
+    "#5\n{each("", "\n")}  It was {in_part()} broken",
+    "#5, {each("in particular", "a counterpart of #7", "within parts", "impartially")}",
+  )
+  expect outcome(cut_with("- Revert {rest}")) == "x..x minor"
+}
