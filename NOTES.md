@@ -14,8 +14,8 @@
 - **How does a change land again after its revert?** Notes have no order that survives a checkout,
   so a revert of a ticket cancels all its pending entries, even later ones. Revert the revert, or
   delete its note.
-- **Can a revert be partial, or breaking by itself?** "Revert part of sync (#5)" cancels all of #5. A
-  revert of pending changes only is dropped, even if it has a BREAKING mark of its own.
+- **Can a revert be breaking by itself?** A revert of pending changes only is dropped, even if it has
+  a BREAKING mark of its own.
 - **Is "## 1.3.0-dev" pending or released?** It's taken for a published pre-release, so the entries
   under it stay where they are and don't count toward the version.
 - **Is a version alone on a line a release's heading?** It is unless it's indented, even right below
@@ -77,6 +77,8 @@ Tickets and reverts:
   name, or else the entry with its words. A further ticket in parentheses is the revert's own.
 - A revert is refused if it goes on to another ticket or quotation, as in `Revert "A" and "B"`, unless
   they're a plain list of tickets after its verb. So is "Revert A (#5), which broke B (#7)".
+- A partial revert is accepted if it cancels nothing: all that it names has shipped, or it's reverted
+  in its turn.
 - A quotation may leave out an entry's tickets or give more, but not give others. It can name any part
   of a released entry that was joined. A revert never names itself, or another that says the same.
 - A released entry that was joined is about the tickets of all its parts.

@@ -88,6 +88,10 @@ it would match another entry, pending or shipped. Start it with `revert:`, or wi
   "Live sync" announced.
 - Only the first word counts, after any scope of one word. "Undo sync" and "We reverted sync" aren't reverts.
 
+A revert cancels an entry whole. So one that would cancel something is refused if its first line says
+"part of", "in part", "partly" or "partially" outside double quotes. Other wordings, such as "Revert half
+of sync (#5)", and those words on a later line, still cancel all of it.
+
 NOTES.md has the finer rules.
 
 ## How sure it is

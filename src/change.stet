@@ -28,6 +28,7 @@ pub data Change {
   tickets: List<Ticket> = [],
   reverts: Target? = none,
   is_unclear: Bool = false,  // It's a revert that may name more than its target, or something else.
+  is_partial: Bool = false,  // It's a revert that says it takes back only some of its target.
   may_revert: Target? = none,  // what it undoes if it's a revert, when its words leave that open
 } where may_revert is none or reverts is none or reverts == may_revert
 
@@ -145,14 +146,19 @@ fn opens_with_target(text: Str) -> Bool {
   split_quote(text) is not none or not tickets.leading(text).is_empty()
 }
 
+fn with_straight_quotes(text: Str) -> Text { text.replace("“", "\"").replace("”", "\"") }
+
+// Whether the quotation mark at this position is an opening one.
+fn opens_quote(text: Str, at: Size) -> Bool { text.get(at - 1) is none | ' ' | '\n' | '(' }
+
 // Splits `"Add a "dark" theme" (#20)` into the quotation and what follows it.
 fn split_quote(text: Str) -> (Text, Text)? {
-  straight = text.replace("“", "\"").replace("”", "\"")
+  straight = with_straight_quotes(text)
   if not straight.starts_with("\"") { return none }
   var depth = 0
   for at, byte in straight.bytes {
     if byte != '"' { continue }
-    depth += if straight.get(at - 1) is none | ' ' | '\n' | '(' { 1 } else { -1 }
+    depth += if opens_quote(straight, at) { 1 } else { -1 }
     if depth == 0 { return (straight[1..at], straight[at + 1..]) }
   }
 
@@ -222,6 +228,36 @@ fn goes_on_to_target(text: Str) -> Bool {
   not tickets.mentions(added).is_empty() or added.has('"') or added.contains("“")
 }
 
+// Leaves only the marks and line breaks of each quotation. One that's never closed stays.
+fn without_quotations(text: Str) -> Text {
+  straight = with_straight_quotes(text)
+  var outside = "", copied = 0, start = 0, depth = 0
+  for at, byte in straight.bytes {
+    if byte != '"' { continue }
+    if depth == 0 { start = at + 1 }
+    if opens_quote(straight, at) {
+      depth += 1
+    } else if depth > 0 {
+      depth -= 1
+      if depth > 0 { continue }
+      outside.add(straight[copied..start] + "\n".repeat(straight[start..at].count("\n")))
+      copied = at
+    }
+  }
+
+  outside + straight[copied..]
+}
+
+const partial_phrases: List<Text> = ["part of", "in part", "partly", "partially"]
+
+fn says_partial(text: Str) -> Bool {
+  line = without_quotations(text).cut('\n').0.words().list().join(" ").lower_ascii()
+  partial_phrases.any(phrase => any at in 0..line.size {
+    line.bytes[at..].starts_with(phrase)
+      and [line.get(at - 1), line.get(at + phrase.size)].all(byte => byte is not 'a'..='z')
+  })
+}
+
 // Whether this line starts something other than more of the first paragraph.
 fn starts_details(line: Str) -> Bool {
   text = line.trim_start()
@@ -283,6 +319,7 @@ pub fn read(lines: [Text], context: Context) -> Change {
     (reverts, about, is_unclear_revert) = (target, own, is_unclear(undone else text))
   }
 
+  is_partial = reverts is not none and says_partial(text)
   var may_revert: Target? = none
   given = [context.category, label_of(written)?.category]
   if not given.has(:reverted)
@@ -310,6 +347,7 @@ pub fn read(lines: [Text], context: Context) -> Change {
     tickets: about,
     reverts,
     is_unclear: is_unclear_revert,
+    is_partial,
     may_revert,
   }
 }
@@ -328,5 +366,5 @@ pub fn wording(text: Str) -> Text {
   }
 
   sentence = tickets.split_reference(unlabeled).0.words().list().join(" ")
-  unicode.lower(sentence).replace("“", "\"").replace("”", "\"")
+  with_straight_quotes(unicode.lower(sentence))
 }

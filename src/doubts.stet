@@ -2,7 +2,7 @@
 // leaves no trace in the changelog, so a wrong guess would go unnoticed.
 import ./change { Change, Context, Line }
 import ./mistake { Mistake }
-import ./plan { Fate }
+import ./plan { Fate, Pending }
 import ./tickets { Ticket }
 
 // Whether this later line of an entry is a revert, and doesn't just say again what the entry
@@ -77,6 +77,20 @@ pub fn check_bystanders(changes: [Change], fates: [Fate], shipped: Set<Ticket>) 
       fail Mistake {
         origin: changes[by].origin,
         message: "the revert's words fit {each.origin}, but its ticket has shipped, so give just one of them",
+      }
+    }
+  }
+}
+
+// A change is canceled whole, so what a partial revert leaves of it would ship unannounced.
+pub fn check_partial(changes: [Change], pending: [Pending], fates: [Fate]) {
+  for at, each in pending {
+    for by in each.reverted_by {
+      if changes[by].is_partial and fates[by] is not :reverted(_) {
+        fail Mistake {
+          origin: changes[by].origin,
+          message: "a partial revert would cancel all of {changes[at].origin}, so reword that entry to say what's left and drop this one, or else quote just the entry that's reverted",
+        }
       }
     }
   }

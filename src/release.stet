@@ -118,12 +118,15 @@ fn decide(changes: [Change], history: History, edit warnings: List<Text>) -> Pla
 
   matches = reverts.match_up(changes, history)
   warnings.extend(matches.warnings)
-  plan.make(matches.pending) catch plan.Circular(circle) {
+  decided = plan.make(matches.pending) catch plan.Circular(circle) {
     fail Mistake {
       origin: changes[circle.at].origin,
       message: "the reverts of this change undo each other in a circle",
     }
   }
+
+  doubts.check_partial(changes, matches.pending, decided.fates)
+  decided
 }
 
 fn text_of(lines: [Text], newline: Str) -> Text { lines.map(line => "{line}{newline}").join("") }
