@@ -251,3 +251,23 @@ test "a revert of part of a change doesn't cancel all of it" with scenarios {
     "changelog.d/sync.md: a partial revert would cancel all of CHANGELOG.md:5, so reword that entry to say what's left and drop this one, or else quote just the entry that's reverted",
   )
 }
+
+test "the entries under a development version are released" with scenarios {
+  top = "## 1.5.0-dev\n\n### Removed\n\n- Old API (#5)\n\n"
+  expect dry_run(top, [("commas.md", "fix: Quote commas (#6)\n")]).stdout == """
+    included CHANGELOG.md:5: Old API (#5)
+    included changelog.d/commas.md: Quote commas (#6)
+    version 2.0.0 (major)
+
+    ## 2.0.0 - 2027-01-07
+
+    ### Removed
+
+    - Old API (#5)
+
+    ### Fixed
+
+    - Quote commas (#6)
+
+    """
+}
