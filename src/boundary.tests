@@ -94,3 +94,41 @@ test "a release stays, however the lines end" (choices: [u8; 6]) {
   expect done.changes.size == 2 and version_of(done) == "2.0.1"
   expect done.release is some(made) and made.parts.joined().ends_with(written[3..].join(""))
 }
+
+fn development_version() -> Text { "1.5.0{each("-dev", "-wip", "-SNAPSHOT", ".dev0")}" }
+
+test "an undated development version at the top is the unreleased section" {
+  marks = each("# TITLE", "## TITLE", "### TITLE", "TITLE\n----------")
+  title = each("N", "vN", "[N]", "Lib N", "My Lib N", "N (Otter)")
+  top = each("", "# Log\n\n") + marks + "\n\n#### Removed\n- A\n\n"
+  released = marks.replace("TITLE", "1.4.0 - 2024-03-15") + "\n- B\n"
+  done = cut_with_fix(top.replace("TITLE", title.replace("N", development_version())) + released)
+  expect done.changes.size == 2 and version_of(done) == "2.0.0"
+  expect done.release == cut_with_fix(top.replace("TITLE", "Unreleased") + released).release
+}
+
+test "a development version may be bare, or the only heading" {
+  heading = each("N", "**N**", "## N").replace("N", development_version())
+  done = cut_with_fix("{heading}\n- Remove A\n")
+  expect done.changes.size == 2 and version_of(done) == "1.0.0"
+}
+
+test "a pre-release that may have been published stays as it is" {
+  date = each(" - 2024-03-15", " (March 2024)", " (15 mars 2024)", " - 3/15/24", " [YANKED]")
+  above =
+    each("## Unreleased\n", "## 1.6.0-dev\n", "### Fixed\n- Z\n", "## 1.4.1\n", "## 2024-03-15\n")
+  (top, title) = each(
+    (copy above, development_version()),
+    ("", development_version() + date),
+    ("", "1.5.0{each("-rc.1", "-dev.3", ".dev1", "-devel", "-dev+5")}"),
+  )
+  released = "## {title}\n- Remove A\n## 1.4.0\n"
+  done = cut_with_fix(top + released)
+  expect version_of(done) == "1.5.0"
+  expect done.release is some(made) and made.parts.joined().ends_with(released)
+}
+
+test "a development version isn't pending below what may be a release" {
+  line = each("### 2.0.0 Otter", "## My Lib 2.0.0")
+  check_is_released("", "{line}\n- A\n## {development_version()}\n- B\n## 1.4.0\n")
+}
