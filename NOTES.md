@@ -16,8 +16,6 @@
   delete its note.
 - **Can a revert be breaking by itself?** A revert of pending changes only is dropped, even if it has
   a BREAKING mark of its own.
-- **Is "## 1.3.0-dev" pending or released?** It's taken for a published pre-release, so the entries
-  under it stay where they are and don't count toward the version.
 - **Is a version alone on a line a release's heading?** It is unless it's indented, even right below
   "- Update libfoo to". The next version then counts on from it, and the entries below it stay.
 - **Should a nested list be split into entries?** Under "- Added:", it's kept as one entry, so its items
@@ -98,6 +96,9 @@ The changelog:
 - Lines end in LF or CR LF. A CR alone above the newest release is refused.
 - A heading is unreleased if it says so, even with a date, or if it has a version with a remark such as
   "in development" or a blank date such as 2027-XX-XX.
+- A development version counts as dated if its heading has a year, three numbers besides the version,
+  or the word "yanked". One in the file's title, as in "# Changelog of 1.5.0-dev", is passed over.
+  Entries under a category heading above it are an Unreleased section, and make it a release.
 - A line above the releases that has a new version, but doesn't read as a release's heading, is refused
   if it starts like the newest release's or is at its level, or if no release was found. Above
   "## 1.2.0", "### 1.3.0 Otter" is and "### Node 18.0.0" isn't. A date and `#` marks make it a release.

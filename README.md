@@ -94,6 +94,15 @@ of sync (#5)", and those words on a later line, still cancel all of it.
 
 NOTES.md has the finer rules.
 
+## The changelog
+
+An undated heading above every release, whose version ends in `-dev`, `-wip`, `-SNAPSHOT` or `.dev0`, is
+the Unreleased section. Its version is dropped, and the heading becomes "Unreleased". The limits:
+
+- Only those four endings count, in just that letter case. `-rc.1`, `-dev.3` and `-snapshot` are releases.
+- With a date, or below an Unreleased section or a release, it's a release, and its entries stay.
+- So if you published a 1.5.0-dev, give its heading a date, or its entries will be released again.
+
 ## How sure it is
 
 Proved of every release that's cut, with where each proof stops:

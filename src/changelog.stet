@@ -28,8 +28,10 @@ pub data Changelog {
 pub fn Changelog.origin(self, block: Block) -> Text { "{@name}:{block.start + 1}" }
 
 // The headings of the released sections that have a version.
-pub fn Changelog.releases(self) -> List<Heading> {
-  @released
+pub fn Changelog.releases(self) -> List<Heading> { releases_in(@released) }
+
+fn releases_in(blocks: [Block]) -> List<Heading> {
+  blocks
     .filter_map(block => if block.kind is :heading(found) { found } else { none })
     .filter(found => found.number is not none and found.meaning() is :release | :unreleased)
 }
@@ -52,6 +54,21 @@ fn find_unreleased(blocks: [Block]) -> Size? {
   }
 
   none
+}
+
+// A heading such as "1.5.0-dev" opens the unreleased section, unless there's another, or it's below
+// anything that may be a release.
+fn mark_development_heading(edit blocks: List<Block>, lines: [Str]) {
+  first_release = blocks.find_where(block => block.meaning() is some(:release))
+  top = blocks.first_items((first_release else blocks.size) + 1)
+  if top.any(block => block.meaning() is some(:unreleased)) { return }
+  at = top.find_where(block => block.kind is :heading(found) and found.is_development()) else return
+  known = releases_in(blocks)
+  is_below_release = top[..at].any(
+    block => as_heading(block, lines[block.start]) is some(found) and found.may_be_release(known)
+  )
+  if is_below_release or find_unreleased(top[..at]) is not none { return }
+  if edit blocks[at].kind is :heading(found) { found.is_pending = true }
 }
 
 fn ends_section(block: Block, opening: Block) -> Bool {
@@ -114,12 +131,10 @@ fn Changelog.hides_release(self, block: Block) -> Bool {
 }
 
 // A block's heading, or else a paragraph's first line as if it were one.
-fn Changelog.as_heading(self, block: Block) -> Heading? {
+fn as_heading(block: Block, first_line: Str) -> Heading? {
   match block.kind {
     :heading(found) => found
-    :paragraph => Heading(@lines[block.start], heading.bare_level) catch heading.TooLarge(_) {
-      none
-    }
+    :paragraph => Heading(first_line, heading.bare_level) catch heading.TooLarge(_) { none }
     :bullet(_) | :code | :comment | :link | :rule => none
   }
 }
@@ -129,7 +144,7 @@ fn Changelog.doubtful_release(self, blocks: [Block]) -> Block? {
   known = @releases()
   start = blocks.find_where(block => block.meaning() is some(:unreleased)) else 0
   for block in blocks[start..] {
-    found = @as_heading(block) else continue
+    found = as_heading(block, @lines[block.start]) else continue
     if known.first() == found { break }
     if found.may_be_release(known) { return block }
   }
@@ -203,7 +218,8 @@ fn read_parts(name: Str, text: Str) -> Changelog {
     lines.push(line.trim_end())
   }
 
-  blocks = outline.blocks_of(lines)
+  var blocks = outline.blocks_of(lines)
+  mark_development_heading(edit blocks, lines)
   bounds = bounds_of(blocks, lines)
   starts = [bounds.unreleased, bounds.between, bounds.released, bounds.links].map(
     at => if blocks.get(at) is some(block) { offsets[block.start] } else { text.size }

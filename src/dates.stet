@@ -57,6 +57,12 @@ pub fn is_month(words: [Text]) -> Bool {
   words.size == 2 and as_month_name(words[0]) is not none and is_year(words[1])
 }
 
+// Whether the words may have a date that isn't found here, as "15 mars 2024" and "3/15/24" do.
+pub fn may_hold_date(words: [Text]) -> Bool {
+  words.any(word => is_year(word) and word.starts_with("20"))
+    or words.count(word => word.parse_digits(10) is not none) >= 3
+}
+
 fn as_day(word: Str) -> Field? {
   if is_up_to(word, 31) {
     return :day(if word.starts_with("0") { 2 } else { 1 })

@@ -18,6 +18,7 @@ pub data Heading {
   level: Int,
   number: Numbered?,
   date: dates.Found?,
+  is_pending: Bool = false,  // Its place in the file makes it the unreleased section's.
 }
 
 // A version in a heading is too large to count on from.
@@ -162,7 +163,7 @@ fn Heading.is_release(self) -> Bool {
 }
 
 pub fn Heading.meaning(self) -> Meaning {
-  if @is_unreleased() { return :unreleased }
+  if @is_pending or @is_unreleased() { return :unreleased }
   if @is_release() { return :release }
   if category.named(@line) is some(named) { :category(named) } else { :unknown }
 }
@@ -179,6 +180,20 @@ fn Heading.is_only_a_number(self) -> Bool {
   }
 }
 
+fn Heading.is_file_title(self) -> Bool { @level == 1 and @own_words().has("changelog") }
+
+const development_endings: List<Text> = ["-dev", "-wip", "-SNAPSHOT", ".dev0"]
+
+// Whether it has a version such as 1.5.0-dev, and no sign that this was ever published.
+pub fn Heading.is_development(self) -> Bool {
+  number = @version_text() else return false
+  development_endings.any(ending => number.ends_with(ending))
+    and @date is none
+    and not dates.may_hold_date(@own_words())
+    and not category.plain_words(@line).has("yanked")
+    and not @is_file_title()
+}
+
 // A line with more words of its own than this is a sentence.
 const max_title_words = 6
 
@@ -186,10 +201,8 @@ const max_title_words = 6
 // Beside "## 1.2.0", "### 1.3.0 Otter" and "## My Lib 1.3.0" could, and "### Node 18.0.0" couldn't.
 pub fn Heading.may_be_release(self, known: [Heading]) -> Bool {
   number = @number else return @level < bare_level and @is_only_a_number()
-  words = @own_words()
-  is_file_title = @level == 1 and words.has("changelog")
-  if @meaning() is not :unknown or is_file_title { return false }
-  if @level == bare_level and (words.size > max_title_words or @line.ends_with(".")) {
+  if @meaning() is not :unknown or @is_file_title() { return false }
+  if @level == bare_level and (@own_words().size > max_title_words or @line.ends_with(".")) {
     return false
   }
 
