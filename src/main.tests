@@ -271,3 +271,12 @@ test "the entries under a development version are released" with scenarios {
 
     """
 }
+
+test "a version that wraps onto its own line isn't taken for a release" with scenarios {
+  top =
+    "## Unreleased\n\n### Changed\n\n- Update libfoo to\n7.2.1\n\n### Removed\n\n- Old API (#5)\n\n"
+  expect dry_run(top) == refusal(
+    1,
+    "CHANGELOG.md:6: this version may be part of the entry above, so indent it if it is, or else put a blank line above it",
+  )
+}
