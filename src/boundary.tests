@@ -132,3 +132,38 @@ test "a development version isn't pending below what may be a release" {
   line = each("### 2.0.0 Otter", "## My Lib 2.0.0")
   check_is_released("", "{line}\n- A\n## {development_version()}\n- B\n## 1.4.0\n")
 }
+
+test "wherever an entry wraps, its versions aren't counted on from" (breaks: [Bool; 6]) {
+  var entry = "Update"
+  for at, word in ["libfoo", "7.2.1", "to", each("v7.3", "7.3.0-rc.1"), "and", "version 8.0.0"] {
+    entry.add("{if breaks[at] { "\n" } else { " " }}{word}")
+  }
+
+  top = "{each("", "## Unreleased\n")}### Changed\n- Z\n\n{each("- ", "- Y\n  - ", "")}"
+  rest = "\n### Removed\n- A\n\n{each("## 1.4.0", "1.4.0\n-----")}\n- B\n"
+  done = cut_with_fix(top + entry + rest) catch Mistake(mistake) {
+    line = mistake.origin.trim_prefix("log:").to_int() else panic("it names a line")
+    expect mistake.message.starts_with("this version may be part of")
+      or mistake.message.starts_with("this may be a release")
+    expect entry.lines()[1..].has((top + entry).lines()[line - 1])
+    return
+  }
+
+  expect version_of(done) == "2.0.0"
+}
+
+test "a bare version is a release if it's set apart, dated, or above another bare one" {
+  released = each(
+    "\n7.2.1\n- B\n## 1.4.0\n",
+    "7.2.1 (2024-03-15)\n- B\n## 1.4.0\n",
+    "7.2.1\n- B\n",
+    "7.2.1\n- B\n1.4.0\n- C\n",
+    "7.2.1\n- B\n\n1.4.0\n- C\n## 1.3.0\n",
+  )
+  expect version_of(cut_with_fix("## Unreleased\n- Fix A\n{released}")) == "7.2.2"
+  expect version_of(cut_with_fix("{each("", "## Unreleased\n")}7.2.1\n- B\n## 1.4.0\n")) == "7.2.2"
+}
+
+test "an indented version is part of its entry" {
+  expect version_of(cut_with_fix("## Unreleased\n- Update to\n  7.2.1\n## 1.4.0\n")) == "1.5.0"
+}
