@@ -16,8 +16,6 @@
   delete its note.
 - **Can a revert be breaking by itself?** A revert of pending changes only is dropped, even if it has
   a BREAKING mark of its own.
-- **Is a version alone on a line a release's heading?** It is unless it's indented, even right below
-  "- Update libfoo to". The next version then counts on from it, and the entries below it stay.
 - **Should a nested list be split into entries?** Under "- Added:", it's kept as one entry, so its items
   aren't joined by ticket, and reverting one by its ticket is refused.
 - **Should a comment inside an entry be ignored?** It's kept, so a template's
@@ -99,6 +97,9 @@ The changelog:
 - A development version counts as dated if its heading has a year, three numbers besides the version,
   or the word "yanked". One in the file's title, as in "# Changelog of 1.5.0-dev", is passed over.
   Entries under a category heading above it are an Unreleased section, and make it a release.
+- A wrapped version is refused below any list, prose or code in the Unreleased section, and also if it's
+  written as "v7.2.1" or "version 7.2.1". In looking for the next release's heading, other versions with
+  no blank line above them are passed over, since they may have wrapped too.
 - A line above the releases that has a new version, but doesn't read as a release's heading, is refused
   if it starts like the newest release's or is at its level, or if no release was found. Above
   "## 1.2.0", "### 1.3.0 Otter" is and "### Node 18.0.0" isn't. A date and `#` marks make it a release.

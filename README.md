@@ -103,6 +103,9 @@ the Unreleased section. Its version is dropped, and the heading becomes "Unrelea
 - With a date, or below an Unreleased section or a release, it's a release, and its entries stay.
 - So if you published a 1.5.0-dev, give its heading a date, or its entries will be released again.
 
+A version alone on an unindented line, directly below an unreleased entry, is refused if the next
+release's heading has `#` marks or an underline. Indent it, or put a blank line above it if it's a release.
+
 ## How sure it is
 
 Proved of every release that's cut, with where each proof stops:

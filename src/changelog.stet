@@ -152,6 +152,30 @@ fn Changelog.doubtful_release(self, blocks: [Block]) -> Block? {
   none
 }
 
+fn may_continue(block: Block, above: Block) -> Bool {
+  block.start == above.end and block.kind is :heading(found) and found.is_lone_version()
+}
+
+// The newest release's heading, if it's more likely the end of "- Update libfoo to". Later entries
+// may have wrapped too, so such lines don't show how the releases are headed.
+fn Changelog.wrapped_version(self) -> Block? {
+  (entry, first) = (try @unreleased.last(), try @released.first())
+  if entry.kind is not :bullet(_) | :paragraph | :code or not may_continue(first, entry) {
+    return none
+  }
+
+  for at in 1..@released.size {
+    :heading(found) = @released[at].kind else continue
+    if found.meaning() is not :release or may_continue(@released[at], @released[at - 1]) {
+      continue
+    }
+
+    return if found.level < heading.bare_level { first } else { none }
+  }
+
+  none
+}
+
 // Refuses a file in which the pending entries can't be told from the released ones.
 fn Changelog.check(self, blocks: [Block], preamble_size: Size) {
   // Such a line can hide a release's heading. Below the first one, it does no harm.
@@ -160,6 +184,13 @@ fn Changelog.check(self, blocks: [Block], preamble_size: Size) {
     fail Mistake {
       origin: "{@name}:{at + 1}",
       message: "a line ends in CR alone, so save the file with LF or CR LF endings",
+    }
+  }
+
+  if @wrapped_version() is some(block) {
+    fail Mistake {
+      origin: @origin(block),
+      message: "this version may be part of the entry above, so indent it if it is, or else put a blank line above it",
     }
   }
 

@@ -180,6 +180,11 @@ fn Heading.is_only_a_number(self) -> Bool {
   }
 }
 
+// Whether it's only a version, with no # marks or underline, as the end of a sentence could be.
+pub fn Heading.is_lone_version(self) -> Bool {
+  @level == bare_level and @number is not none and @date is none and @own_words().is_empty()
+}
+
 fn Heading.is_file_title(self) -> Bool { @level == 1 and @own_words().has("changelog") }
 
 const development_endings: List<Text> = ["-dev", "-wip", "-SNAPSHOT", ".dev0"]

@@ -39,6 +39,7 @@ table Refusal    | words: Str                    | culprit: Culprit     | causes
   second_section | "only one unreleased section" | :named_line          | "Unreleased"
   hidden_release | "runs over a release's"       | :named_line          | "```|<!--"
   maybe_release  | "this may be a release"       | :named_line          | "1|2024"
+  wrapped        | "part of the entry above"     | :named_line          | "1|2024"
   no_version     | "no release has a version"    | :named_line          | "2024"
   second_change  | "more than one change"        | :later_lines_of_note | ":"
   unclear_quote  | "the revert's words fit"      | :anything_pending    | "Revert "
@@ -156,6 +157,7 @@ test "each kind of refusal is lifted by taking out its cause" {
     ("", "## Unreleased", ""),
     ("```", "```", ""),
     ("### 1.2.0 Added", "", ""),
+    ("- A\n1.2.0", "", ""),
     ("## 2024-03-15\n<!--", "-->", ""),
     ("", "", "\nfix: B"),
     ("- A (#1)\n- A (#11)\n- Revert \"A\"", "", ""),
