@@ -280,3 +280,31 @@ test "a version that wraps onto its own line isn't taken for a release" with sce
     "CHANGELOG.md:6: this version may be part of the entry above, so indent it if it is, or else put a blank line above it",
   )
 }
+
+test "a template's comments in a note are left out" with scenarios {
+  crash = """
+    <!-- Start with fixed: or added: -->
+    fix: Stop a crash on start
+    <!-- Give the ticket, like (#5). Say BREAKING if it is. -->
+
+    """
+  named = [("crash.md", crash), ("tags.md", "fix: Keep `<!-- more -->` in posts (#8)\n")]
+  expect dry_run(pending_sync, named).stdout == """
+    included CHANGELOG.md:5: Live sync (#5)
+    included changelog.d/crash.md: Stop a crash on start
+    included changelog.d/tags.md: Keep `<!-- more -->` in posts (#8)
+    version 1.5.0 (minor)
+
+    ## 1.5.0 - 2027-01-07
+
+    ### Added
+
+    - Live sync (#5)
+
+    ### Fixed
+
+    - Stop a crash on start
+    - Keep `<!-- more -->` in posts (#8)
+
+    """
+}
