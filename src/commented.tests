@@ -1,0 +1,95 @@
+// Whatever a comment says, and wherever it is, the release is the one that there'd be without it.
+import time { Date }
+import ./changelog
+import ./mistake { Mistake }
+import ./notes { Note }
+import ./release { Cut }
+import ./report
+
+// Each would change the release, if it weren't in a comment.
+table Remark | text: Str {
+  label      | "removed: B"
+  mark       | "Say BREAKING if it is"
+  ticket     | "like (#5)"
+  revert     | "Revert #5"
+  partial    | "partly"
+  quotes     | "a \" and a `"
+  list       | "\n- feat!: B (#5)\n  - Revert #6\n"
+  section    | "Or:\n\n### Removed\n\n- B\n\n```\n"
+}
+
+// A comment may go at each @, and on a line of its own at each %.
+table Sample | text: Str {
+  plain      | "@fix: @Crash @on start@%"
+  joined     | "@fix(ui): @Contrast @(#5)@.@%"
+  repeated   | "@feat: @Sync@ (#5)@"
+  detailed   | "fix: Crash%\nin é (#7)%\n\nMore@%\n- @Nested@%\n\n```\ncode\n```%"
+  revert     | "@revert: @#6@, it was slow@%"
+  quotation  | "@Revert @\"@Commas@\"@"
+  rollback   | "@Reverted retries @(#1)@"
+}
+
+// Fills the places in turn, and leaves the rest empty.
+fn with_comments(sample: Str, remarks: [Remark?]) -> Text {
+  var text = "", place = 0
+  for char in sample.chars {
+    if char is not '@' | '%' {
+      text.push_char(char)
+      continue
+    }
+
+    if remarks.get(place) is some(some(remark)) {
+      (before, after) = match (char, text.bytes.last()) {
+        ('%', _) => ("\n", "")
+        (_, none | ' ') => ("", " ")
+        else => ("", "")
+      }
+
+      text.add("{before}<!-- {remark.text} -->{after}")
+    }
+
+    place += 1
+  }
+
+  text
+}
+
+const pending = "## Unreleased\n- feat: Sync (#5)\n- fix: Commas (#6)\n"
+const released = "## 1.0.0\n### Fixed\n- Retry (#1)\n"
+
+fn cut_with(text: Str, texts: [Str] = []) -> Cut {
+  named = texts.map(each => Note { name: "note", origin: "note", text: each })
+  release.cut(changelog.read("log", text), named, Date { year: 2027, month: 1, day: 6 })
+}
+
+// The report and the new changelog.
+fn after_note(note: Str) -> Text {
+  done = cut_with(pending + released, [note]) catch Mistake(mistake) { return mistake.message }
+  report.text(done) + (done.release?.parts.joined() else "")
+}
+
+test "a note's comments leave no trace" (sample: Sample, remarks: [Remark?; 8], top: Remark) {
+  above = each("", "<!-- {top.text} -->{each("\n", "\n\n", " <!---->\r\n")}")
+  below = each("", "\n\n<!-- {top.text} -->\n")
+  expect after_note(above + with_comments(sample.text, remarks) + below)
+    == after_note(with_comments(sample.text, []))
+}
+
+test "a note with nothing but comments is empty" {
+  comment = "<!-- {each(Remark.all).text} -->"
+  expect after_note("{each("", "- ")}{comment}{each("", "\n\n{comment}\n")}") == "the note is empty"
+}
+
+test "code that looks like a comment is kept, and counts" {
+  code = each(
+    " `<!-- BREAKING -->`",
+    " `` ` <!-- BREAKING -->``",
+    " `a\nb <!-- BREAKING -->`",
+    " `<!--` BREAKING `-->`",
+    " <!-- BREAKING",
+    "\n\n{each("```html\n<!-- BREAKING -->\n```", "~~~\n\n<!-- BREAKING -->\n~~~")}",
+    "\n\n    <!-- BREAKING -->",
+  )
+  after = after_note("fix: Keep{code}").cut_text("version 2.0.0").1 else panic("it's breaking")
+  expect code.lines().all(line => after.contains(line))
+}
