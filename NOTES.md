@@ -62,6 +62,12 @@ Typed entries:
 - The words "breaking change" mark an entry as breaking, unless "no", "non", "not" or "not a" is
   just before them. So does a line that opens like `refactor!:`, whatever its type.
 
+Comments:
+
+- A `<!--` that's never closed is plain text. So is one in the middle of a line, if a later line has
+  another before the `-->`.
+- A code block is fenced, or else indented by four more columns than its list, below a blank line.
+
 Tickets and reverts:
 
 - An entry is about the ticket in its note's name, those in its last parentheses, and any just before

@@ -1,6 +1,7 @@
 // The files in the folder of pending notes. Each holds one change.
 import ./category { Category }
 import ./change { Change, Context }
+import ./comments
 import ./mistake { Mistake }
 import ./tickets
 
@@ -39,7 +40,9 @@ fn starts_second_change(line: Str, is_list: Bool) -> Bool {
 }
 
 pub fn read(note: Note) -> Change {
-  written = note.text.trim_prefix("\u{feff}").trim().lines().map(line => line.trim_end())
+  whole = note.text.trim_prefix("\u{feff}").trim().lines().map(line => line.trim_end()).join("\n")
+  shown = comments.without(whole)
+  written = shown.trim().lines()
   first = written.first() else fail Mistake { origin: note.origin, message: "the note is empty" }
   is_list = after_bullet(first) is not none
   var lines: List<Text> = [(after_bullet(first) else first).trim_start()], is_in_code = false

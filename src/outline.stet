@@ -77,6 +77,13 @@ fn heading_at(lines: [Str], at: Size) -> (Heading, Int)? {
   if is_bare_heading(bare) { (bare, 1) } else { none }
 }
 
+// The marks that open a block of code, if the text starts with them.
+pub fn fence_of(text: Str) -> Str? {
+  if not text.starts_with("```") and not text.starts_with("~~~") { return none }
+  fence = text[..text.bytes.find_where(byte => byte != text[0]) else text.size]
+  if text[fence.size..].contains(text[..1]) { none } else { fence }
+}
+
 fn end_after(lines: [Str], from: Size, closes: fn(Str) -> Bool) -> Size? {
   from + (try lines[from..].find_where(line => closes(line))) + 1
 }
@@ -97,9 +104,7 @@ fn opening_at(lines: [Str], at: Size) -> Block? {
   }
 
   if text.starts_with("```") or text.starts_with("~~~") {
-    mark = text[..1]
-    fence = text[..text.bytes.find_where(byte => byte != text[0]) else text.size]
-    if text[fence.size..].contains(mark) { return none }
+    fence = try fence_of(text)
     end = try end_after(lines, at + 1, each => each.trim_start().starts_with(fence))
     return Block { kind: :code, start: at, end }
   }

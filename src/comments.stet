@@ -1,0 +1,154 @@
+// Finds the comments in a text, such as "<!-- Give the ticket -->". Its lines have to end in LF,
+// with no spaces before that.
+import ./outline
+
+const opener = "<!--"
+const closer = "-->"
+const blanks = ascii_set(" \t")
+
+// `text[start..end]` is a comment, or several with only spaces between them.
+pub data Span { start: Size, end: Size }
+
+fn line_from(text: Str, start: Size) -> Str { text[start..].cut('\n').0 }
+
+// Returns where the line starts, if it has only indentation and a bullet before this position.
+fn bare_line_start(text: Str, at: Size) -> Size? {
+  var before = text[..at].trim_end_chars(blanks)
+  if before.bytes.last() is '-' | '*' | '+' {
+    before = before[..before.size - 1].trim_end_chars(blanks)
+  }
+
+  if before.is_empty() or before.ends_with("\n") { before.size } else { none }
+}
+
+// If a fence opens on the line that starts here and is closed, returns the end of its last line.
+fn fence_end(text: Str, start: Size) -> Size? {
+  line = line_from(text, start)
+  fence = try outline.fence_of(line[outline.bullet_prefix(line)?.size else 0..].trim_start())
+  var end = start + line.size
+  while end < text.size {
+    next = line_from(text, end + 1)
+    end += 1 + next.size
+    if next.trim_start().starts_with(fence) { return end }
+  }
+
+  none
+}
+
+fn ends_paragraph(line: Str) -> Bool {
+  line.is_empty()
+    or outline.bullet_prefix(line) is not none
+    or ["```", "~~~", "# ", "##", opener].any(mark => line.trim_start().starts_with(mark))
+}
+
+// Passes over the backticks here, and the code that they open if their paragraph closes it.
+fn after_backticks(text: Str, start: Size) -> Size {
+  opened = text.bytes.skip(start, "`")
+  var at = opened
+  while text.bytes[at..].find_in(ascii_set("`\n")) is some(offset) {
+    at += offset
+    if text[at] == '\n' {
+      at += 1
+      if ends_paragraph(line_from(text, at)) { break }
+    } else {
+      run = text.bytes.skip(at, "`") - at
+      at += run
+      if run == opened - start { return at }
+    }
+  }
+
+  opened
+}
+
+// An opener in the middle of a line is only a word, if a later line has another before it's closed.
+fn is_stray(text: Str, comment: Span) -> Bool {
+  bare_line_start(text, comment.start) is none
+    and text[comment.start..comment.end].cut('\n').1 is some(later)
+    and later.contains(opener)
+}
+
+// What's in backticks or a code block is no comment, and nor is one that's never closed.
+pub fn spans(text: Str) -> List<Span> {
+  var found = List<Span>(), at: Size = 0, close: Size = 0
+  if not text.contains(opener) { return found }
+
+  // `margin` is where the text of the latest bullet starts. Indented code is further in than that.
+  var margin = 0, may_start_code = false
+  while at < text.size {
+    if text.get(at - 1) is none | '\n' {
+      line = line_from(text, at)
+      indent = outline.indent_of(line)
+      may_start_code = line.is_empty() or (may_start_code and indent >= margin + 4)
+      if may_start_code {
+        at += line.size + 1
+        continue
+      }
+
+      margin = outline.bullet_prefix(line)?.size else if indent == 0 { 0 } else { margin }
+      if fence_end(text, at) is some(end) {
+        at = end
+        continue
+      }
+    }
+
+    if text[at] == '`' {
+      at = after_backticks(text, at)
+      continue
+    }
+
+    if text.bytes[at..].starts_with(opener) {
+      if close <= at {
+        close = at + closer.size + (text.bytes[at..].find_bytes(closer) else break)
+      }
+
+      if not is_stray(text, Span { start: at, end: close }) {
+        if found.last() is some(last) and text.bytes.skip(last.end, blanks) == at {
+          found[found.size - 1].end = close
+        } else {
+          found.push(Span { start: at, end: close })
+        }
+
+        at = close
+        continue
+      }
+    }
+
+    at += 1
+  }
+
+  found
+}
+
+// Adds the spaces that a comment would leave over, or its whole line if it has one to itself.
+// `is_first` says that there are only comments before it.
+fn with_spacing(text: Str, comment: Span, is_first: Bool) -> Span {
+  after = text.bytes.skip(comment.end, blanks)
+  ends_line = text.get(after) is none | '\n'
+  line_start = bare_line_start(text, comment.start) else {
+    if after == comment.end and not ends_line { return comment }
+    return Span { ..comment, start: text[..comment.start].trim_end_chars(blanks).size }
+  }
+
+  if not ends_line { return Span { ..comment, end: after } }
+  if is_first {
+    return Span { start: 0, end: text.size - text[after..].trim_start().size }
+  }
+
+  Span { start: line_start - 1, end: after }
+}
+
+// The text as it would be if it had no comments.
+pub fn without(text: Str) -> Text {
+  var shown = "", copied: Size = 0
+  for span in spans(text) {
+    is_first = shown.is_empty() and (bare_line_start(text, span.start) else text.size) <= copied
+    var removed = with_spacing(text, span, is_first)
+    shown.add(text[copied..max(removed.start, copied)])
+
+    // Of the blank lines around a comment, one is enough.
+    if shown.ends_with("\n") and text[removed.end..].starts_with("\n\n") { removed.end += 1 }
+    copied = removed.end
+  }
+
+  shown + text[copied..]
+}
