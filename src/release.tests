@@ -164,3 +164,15 @@ test "a revert of a shipped ticket doesn't cancel a pending entry that's only wo
   expect after(log, [`Revert "Update the docs (#2)"`]).starts_with("note: the revert's words fit")
   expect after(log, ["Revert #2"]).contains("- Update the docs\n\n### Reverted\n- Revert #2\n")
 }
+
+test "a comment in a typed entry is kept, and is no mark or ticket" {
+  fixes = "- Fix A <!-- Say BREAKING if it is -->\n- Fix B <!-- like (#5) -->\n"
+  expect after("## Unreleased\n{fixes}- Add C (#5)\n## 1.0.0\n", ["Revert #5"])
+    == "## Unreleased\n\n## 1.0.1 - 2027-01-06\n\n### Fixed\n\n{fixes}\n## 1.0.0\n"
+}
+
+test "a comment that was released with its entry is still no mark or ticket" {
+  released = "## 1.0.0\n- Fix A (#1) <!-- Say BREAKING if it is, like (#5) -->\n"
+  expect after(released, ["Revert #1"]).starts_with("## 1.0.1 ")
+  expect after(released, ["feat: B (#5)", "Revert #5"]) == "nothing to release"
+}
