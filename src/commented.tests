@@ -26,7 +26,7 @@ table Sample | text: Str {
   detailed   | "fix: Crash%\nin é (#7)%\n\nMore@%\n- @Nested@%\n\n```\ncode\n```%"
   revert     | "@revert: @#6@, it was slow@%"
   quotation  | "@Revert @\"@Commas@\"@"
-  rollback   | "@Reverted retries @(#1)@"
+  rollback   | "@Reverted: @retries @(#1)@"
 }
 
 // Fills the places in turn, and leaves the rest empty.
@@ -92,4 +92,44 @@ test "code that looks like a comment is kept, and counts" {
   )
   after = after_note("fix: Keep{code}").cut_text("version 2.0.0").1 else panic("it's breaking")
   expect code.lines().all(line => after.contains(line))
+}
+
+fn bullet(text: Str) -> Text { "- {text.replace("\n", "\n  ")}\n" }
+
+// What's canceled, what's joined and the step.
+fn outcome(done: Cut) -> Text {
+  fates = done.plan.fates.map(fate => if fate is :included { "." } else { "x" }).join("")
+  "{fates} {done.plan.entries} {done.plan.bump?.name else "none"}"
+}
+
+test "a typed entry's comments change nothing, and are all kept" (
+  sample: Sample,
+  remarks: [Remark?; 8],
+) {
+  (entry, plain) = (with_comments(sample.text, remarks), with_comments(sample.text, []))
+  top = pending + each("", "### Fixed\n")
+  done = cut_with(top + bullet(entry) + released)
+  expect outcome(done) == outcome(cut_with(top + bullet(plain) + released))
+
+  section = done.release?.section else panic("sync survives")
+  if done.plan.fates[2] is not :included { return }
+  for remark in Remark.all {
+    comment = squeezed("<!-- {remark.text} -->")
+    expect squeezed(section).count(comment) == squeezed(entry).count(comment)
+  }
+}
+
+fn squeezed(text: Str) -> Text { text.words().list().join(" ") }
+
+test "a released entry's comments change nothing for a revert" (remarks: [Remark?; 8]) {
+  entry = "@Retry @uploads@ (#1)@%"
+  revert = each("Revert #1", "Revert #5", `Revert "Retry uploads"`)
+  top = "{pending}- {revert}\n## 1.0.0\n### Fixed\n"
+  expect outcome(cut_with(top + bullet(with_comments(entry, remarks))))
+    == outcome(cut_with(top + bullet(with_comments(entry, []))))
+}
+
+test "a comment doesn't make an entry of a placeholder" (remarks: [Remark?; 3]) {
+  typed = bullet(with_comments(each("@", "@None@.%"), remarks))
+  expect cut_with("## Unreleased\n### Removed\n{typed}{released}").changes.is_empty()
 }
