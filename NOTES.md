@@ -18,8 +18,9 @@
   a BREAKING mark of its own.
 - **Should a nested list be split into entries?** Under "- Added:", it's kept as one entry, so its items
   aren't joined by ticket, and reverting one by its ticket is refused.
-- **Should a comment inside an entry be ignored?** It's kept, so a template's
-  `<!-- Say BREAKING if it is -->` forces a major version.
+- **Does a comment count once it's released?** The ticket names only notes and unreleased entries. But a
+  typed entry takes its comments along, and they must never change the version. So they don't count there
+  either, and a ticket that's only in a released comment isn't known to have shipped.
 
 ## Rules that must always hold
 
@@ -33,6 +34,7 @@
 6. The new version is higher than every version in my changelog.
 7. A dry run or a refused release leaves my changelog and notes as they were.
 8. Nothing is canceled, or announced though reverted, on the word of an unclear revert.
+9. What a comment says never changes my version, or what's joined or canceled.
 
 ## Other rules
 
@@ -67,6 +69,9 @@ Comments:
 - A `<!--` that's never closed is plain text. So is one in the middle of a line, if a later line has
   another before the `-->`.
 - A code block is fenced, or else indented by four more columns than its list, below a blank line.
+- A comment in or before a label that's dropped goes at the start of its entry. When entries are joined,
+  one that was in or after the tickets, or in repeated wording, goes at the end.
+- A placeholder that has a comment is no entry, and stays under Unreleased.
 
 Tickets and reverts:
 
@@ -90,8 +95,8 @@ Tickets and reverts:
 - A quotation that fits no entry falls back on its ticket. One that fits pending entries about
   different tickets is refused, and so is one that cites a shipped ticket but fits a pending entry
   without it. So are reverts that undo each other in a circle.
-- Any mention of a ticket in a released section counts as shipped. A revert whose seriousness can't
-  be told is minor.
+- Any mention of a ticket in a released section, outside a comment, counts as shipped. A revert whose
+  seriousness can't be told is minor.
 
 The changelog:
 

@@ -67,7 +67,7 @@ in `41.fixed.md` or `csv.fixed.md`. A typed entry takes the heading above it. Co
 | patch | fixed, security, performance, documentation, other |
 
 Nothing in a `<!-- comment -->` counts. A note's comments are left out of the report and the changelog,
-and a note with nothing else is empty. Text in backticks or a code block isn't a comment.
+and a note with nothing else is empty. A typed entry keeps its comments. Text in backticks or a code block isn't a comment.
 
 A ticket looks like `(#41)` or `(APP-41)`.
 

@@ -1,6 +1,7 @@
 // One change, read from what its author wrote in a note or in the changelog.
 import unicode
 import ./category { Category }
+import ./comments { Comment }
 import ./outline
 import ./tickets { Ticket }
 import ./version { Bump }
@@ -22,15 +23,27 @@ pub data Change {
   origin: Text,
   category: Category,
   heading: Text? = none,
-  bump: Bump,                // A breaking change is one whose bump is major.
-  text: Text,                // the first paragraph, with its line breaks
-  details: List<Text> = [],  // the lines after that, such as a nested list
+  bump: Bump,                    // A breaking change is one whose bump is major.
+  text: Text,                    // the first paragraph, with its line breaks
+  details: List<Text> = [],      // the lines after that, such as a nested list
+  comments: List<Comment> = [],  // They're taken out of those two, so no rule reads them.
   tickets: List<Ticket> = [],
   reverts: Target? = none,
   is_unclear: Bool = false,  // It's a revert that may name more than its target, or something else.
   is_partial: Bool = false,  // It's a revert that says it takes back only some of its target.
   may_revert: Target? = none,  // what it undoes if it's a revert, when its words leave that open
 } where may_revert is none or reverts is none or reverts == may_revert
+
+// The text and the details as one, which is what the comments have their places in.
+pub fn Change.whole(self) -> Text { @text + @details.map(line => "\n{line}").join("") }
+
+// Returns the text and the details, with their comments put back.
+pub fn Change.written(self) -> (Text, List<Text>) {
+  whole = comments.restored(@whole(), @comments)
+  text_size =
+    @text.size + @comments.filter(each => each.at <= @text.size).sum(each => each.text.size)
+  (whole[..text_size], whole[text_size..].split('\n').map(line => copy line)[1..])
+}
 
 // The start of "fix(parser)!: text", or of "**Fixed:** text".
 pub data Label { category: Category, is_breaking: Bool, rest: Text }
@@ -284,7 +297,7 @@ pub fn prose_lines(lines: [Text]) -> List<Line> {
   found
 }
 
-// Reads an entry's lines, which come without their bullet and indentation.
+// Reads an entry's lines, which come without their bullet, indentation and comments.
 pub fn read(lines: [Text], context: Context) -> Change {
   require not lines.is_empty()
 

@@ -1,4 +1,5 @@
 // Finds the parts of a changelog, whose newest release comes first.
+import ./comments
 import ./heading { Heading }
 import ./mistake { Mistake }
 import ./outline { Block }
@@ -38,6 +39,11 @@ fn releases_in(blocks: [Block]) -> List<Heading> {
 
 pub fn Changelog.versions(self) -> List<Version> {
   @releases().filter_map(release => release.number?.version)
+}
+
+// All that the released sections say outside their comments.
+pub fn Changelog.released_text(self) -> Text {
+  @released.map(block => comments.without(@lines[block.start..block.end].join("\n"))).join("\n")
 }
 
 // Where the parts after the preamble start, as positions among the blocks.

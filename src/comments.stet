@@ -137,18 +137,46 @@ fn with_spacing(text: Str, comment: Span, is_first: Bool) -> Span {
   Span { start: line_start - 1, end: after }
 }
 
-// The text as it would be if it had no comments.
-pub fn without(text: Str) -> Text {
-  var shown = "", copied: Size = 0
+// A comment with its spacing, and where it goes in the text that it was taken out of.
+pub data Comment { at: Size, text: Text }
+
+// Returns the text as it would be if it had no comments, and the comments.
+pub fn split(text: Str) -> (Text, List<Comment>) {
+  var shown = "", found = List<Comment>(), copied: Size = 0
   for span in spans(text) {
     is_first = shown.is_empty() and (bare_line_start(text, span.start) else text.size) <= copied
     var removed = with_spacing(text, span, is_first)
-    shown.add(text[copied..max(removed.start, copied)])
+    removed.start = max(removed.start, copied)
+    shown.add(text[copied..removed.start])
 
     // Of the blank lines around a comment, one is enough.
     if shown.ends_with("\n") and text[removed.end..].starts_with("\n\n") { removed.end += 1 }
+    found.push(Comment { at: shown.size, text: text[removed.start..removed.end] })
     copied = removed.end
   }
 
-  shown + text[copied..]
+  (shown + text[copied..], found)
+}
+
+pub fn without(text: Str) -> Text { split(text).0 }
+
+// The opposite of `split`.
+pub fn restored(shown: Str, found: [Comment]) -> Text {
+  var text = "", copied: Size = 0
+  for comment in found {
+    text.add(shown[copied..comment.at] + comment.text)
+    copied = comment.at
+  }
+
+  text + shown[copied..]
+}
+
+// Where a comment goes once the start of its text has been reworded. If it was in that part, it
+// goes first.
+pub fn Comment.moved(self, before: Str, after: Str) -> Comment {
+  if after.strip_suffix(before[@at..]) is some(start) {
+    Comment { ..self, at: start.size }
+  } else {
+    Comment { at: 0, text: "{@text.trim()} " }
+  }
 }

@@ -20,3 +20,12 @@ test "a comment that's indented to match its list isn't code" {
 test "an opener that's only mentioned doesn't swallow the text up to the next comment" {
   expect without("Allow <!-- in titles\n<!-- x -->") == "Allow <!-- in titles"
 }
+
+const pieces: List<Text> = ["<!--", "-->", "<!-- é -->", "\n", "\n\n", " ", "- ", "`", "```", "é"]
+
+test "the comments that are taken out can be put back" (choices: List<u8>) {
+  scrambled = choices.map(choice => pieces[Int(choice) % pieces.size]).join("")
+  text = scrambled.split('\n').map(line => line.trim_end()).join("\n")
+  (shown, found) = split(text)
+  expect restored(shown, found) == text
+}

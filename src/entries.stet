@@ -2,6 +2,7 @@
 import ./category { Category }
 import ./change { Change, Context }
 import ./changelog { Changelog }
+import ./comments { Comment }
 import ./heading { Heading }
 import ./outline { Block }
 
@@ -68,8 +69,9 @@ fn text_lines(log: Changelog, block: Block) -> List<Text> {
 const emphasis = ascii_set(" *_.()")
 
 // "- None" under Removed mustn't force a major version.
-fn is_placeholder(lines: [Text]) -> Bool {
-  [line] = lines else return false
+fn is_placeholder(shown: Str) -> Bool {
+  line = shown.trim_end()
+  if line.has('\n') { return false }
   text = line.trim_chars(emphasis).lower_ascii()
   words = text.trim_suffix(" yet").trim_suffix(" in this release")
   words is "" | "n/a" | "none" | "nothing" | "tbd"
@@ -84,11 +86,14 @@ fn is_prose_entry(lines: [Text], context: Context) -> Bool {
     or category.says_breaking(lines.join("\n"))
 }
 
-fn read_entry(lines: [Text], context: Context) -> Change {
-  found = change.read(lines, context)
+fn read_entry(lines: [Text], asides: [Comment], context: Context) -> Change {
+  var found = change.read(lines, context)
 
   // A bullet that's only a label, above a nested list, has to keep its label.
-  if found.text.is_blank() { Change { ..found, text: lines[0] } } else { found }
+  if found.text.is_blank() { found.text = lines[0] }
+  (before, after) = (lines.join("\n"), found.whole())
+  found.comments = asides.map(comment => comment.moved(before, after))
+  found
 }
 
 pub fn read(log: Changelog, blocks: [Block]) -> Entries {
@@ -113,17 +118,17 @@ pub fn read(log: Changelog, blocks: [Block]) -> Entries {
         last_entry = at
       }
       :bullet(_) | :paragraph => {
-        lines = text_lines(log, block)
+        (shown, asides) = comments.split(text_lines(log, block).join("\n"))
+        lines = shown.split('\n').map(line => copy line)
         context = context_under(open, origin)
-        is_comment = lines.size == 1 and lines[0].starts_with("<!--") and lines[0].ends_with("-->")
-        if is_comment or (block.kind is :paragraph and not is_prose_entry(lines, context)) {
+        if block.kind is :paragraph and not is_prose_entry(lines, context) { continue }
+        if is_placeholder(shown) {
+          if asides.is_empty() { taken.add(at) }
           continue
         }
 
         taken.add(at)
-        if is_placeholder(lines) { continue }
-
-        entry = read_entry(lines, context)
+        entry = read_entry(lines, asides, context)
         if entry.category is :other and entry.bump is :patch and entry.heading is some(title) {
           found.warnings.push("{origin}: \"{title}\" isn't a category, so this counts as a patch")
         }

@@ -264,11 +264,12 @@ pub fn cut(log: Changelog, pending_notes: [Note], date: Date) -> Cut {
 
   claim if succeeds { is_joined_by_ticket(result.plan.entries, result.changes) }
 
-  // Reverts are judged by the released part's entries, and by every ticket that it mentions.
+  // Reverts are judged by the released part's entries, and by every ticket that it mentions
+  // outside a comment.
   claim if succeeds {
     result.history.shipped == entries.read(log, log.released).changes and every ticket: Ticket {
       result.history.mentioned.has(ticket)
-        == tickets.mentions(log.parts.released).any(mention => mention.ticket == ticket)
+        == tickets.mentions(log.released_text()).any(mention => mention.ticket == ticket)
     }
   }
 
@@ -353,7 +354,7 @@ pub fn cut(log: Changelog, pending_notes: [Note], date: Date) -> Cut {
     )
   }
 
-  history = History(entries.read(log, log.released).changes, log.parts.released)
+  history = History(entries.read(log, log.released).changes, log.released_text())
   decided = decide(changes, history, edit warnings)
   doubts.check_wording(changes, decided.fates)
   doubts.check_bystanders(changes, decided.fates, history.mentioned)

@@ -176,3 +176,15 @@ test "a comment that was released with its entry is still no mark or ticket" {
   expect after(released, ["Revert #1"]).starts_with("## 1.0.1 ")
   expect after(released, ["feat: B (#5)", "Revert #5"]) == "nothing to release"
 }
+
+test "a comment stays where it was typed, unless that place is gone" {
+  (typed, released) = each(
+    ("- <!-- c --> fix: A (#1)", "- <!-- c --> A (#1)"),
+    ("- fix: <!-- c --> A (#1)", "- <!-- c --> A (#1)"),
+    ("- fix: A\n  <!-- c -->\n\n  <!-- d -->\n  B", "- A\n  <!-- c -->\n\n  <!-- d -->\n  B"),
+    ("- fix: A <!-- c --> (#1)\n- fix: B (#1)", "- A <!-- c -->; B (#1)"),
+    ("- fix: A (#1) <!-- c -->\n- fix: B (#1)", "- A; B (#1) <!-- c -->"),
+    ("- fix: A (#1)\n- fix: <!-- c --> A (#1)", "- A (#1) <!-- c -->"),
+  )
+  expect after("## Unreleased\n{typed}\n").ends_with("### Fixed\n\n{released}\n")
+}

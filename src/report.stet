@@ -5,7 +5,7 @@ import ./plan { Fate }
 import ./release { Cut, Release }
 
 fn line_for(each: Change, fate: Fate, changes: [Change]) -> Text {
-  text = each.text.replace("\n", " ")
+  text = each.written().0.replace("\n", " ")
   printf.replace_control_chars(match fate {
     :included => "included {each.origin}: {text}"
     :reverted(by) => "canceled {each.origin}: {text} [reverted by {changes[by].origin}]"

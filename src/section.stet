@@ -2,6 +2,7 @@
 import time { Date }
 import ./category { Category }
 import ./change { Change }
+import ./comments
 import ./style { Style }
 import ./tickets
 import ./version { Version }
@@ -19,19 +20,31 @@ fn is_covered(reference: Str, references: [Str]) -> Bool {
   )
 }
 
-// Makes one change of several about the same ticket: "Add themes; Fix their contrast (#12)".
+// Makes one change of several about the same ticket: "Add themes; Fix their contrast (#12)". Its
+// comments are back in its text, and any that lose their place go at the end.
 fn joined(members: [Change]) -> Change {
   require not members.is_empty()
 
-  if members.size == 1 { return members[0] }
+  if members is [only] {
+    (text, details) = only.written()
+    return Change { ..only, text, details, comments: [] }
+  }
+
   ordered = members.sorted_by(each => rank(each))
-  var sentences = List<Str>(), references = List<Str>(), details = List<Text>()
+  var sentences = List<Text>(), references = List<Str>(), details = List<Text>(), asides = ""
   var seen_wordings = Set<Text>(), seen_details = Set<Text>()
   for each in ordered {
     (sentence, reference) = tickets.split_reference(each.text)
-    if seen_wordings.add(change.wording(each.text)) { sentences.push(sentence) }
+    is_new = seen_wordings.add(change.wording(each.text))
+    inner = each.comments.filter(comment => is_new and comment.at <= sentence.size)
+    if is_new { sentences.push(comments.restored(sentence, inner)) }
+    for comment in each.comments[inner.size..].filter(comment => comment.at <= each.text.size) {
+      asides.add(if comment.text[0] == '\n' { comment.text } else { " {comment.text.trim()}" })
+    }
+
     if not reference.is_empty() { references.push_unique(reference) }
-    if seen_details.add(each.details.join("\n")) { details.extend(each.details) }
+    own_details = each.written().1
+    if seen_details.add(own_details.join("\n")) { details.extend(own_details) }
   }
 
   var text = sentences.join("; ")
@@ -40,7 +53,7 @@ fn joined(members: [Change]) -> Change {
   }
 
   if ordered[0].text.ends_with(".") and not text.ends_with(".") { text.add(".") }
-  Change { ..ordered[0], text, details }
+  Change { ..ordered[0], text: text + asides, details, comments: [] }
 }
 
 // The entries that go under one heading.
