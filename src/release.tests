@@ -188,3 +188,12 @@ test "a comment stays where it was typed, unless that place is gone" {
   )
   expect after("## Unreleased\n{typed}\n").ends_with("### Fixed\n\n{released}\n")
 }
+
+test "a comment in a heading, or one that runs on below an entry, doesn't change the version" {
+  top = each(
+    "## Unreleased\n### Fixed <!-- not removed -->\n- A",
+    "## Unreleased <!-- 2.0.0, due 2027-06-01 -->\n- Fix A",
+    "## Unreleased\n- Fix A <!-- or:\n- Remove B\n-->",
+  )
+  expect after("{top}\n## 1.0.0\n").contains("## 1.0.1 - ")
+}
