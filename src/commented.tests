@@ -133,3 +133,44 @@ test "a comment doesn't make an entry of a placeholder" (remarks: [Remark?; 3]) 
   typed = bullet(with_comments(each("@", "@None@.%"), remarks))
   expect cut_with("## Unreleased\n### Removed\n{typed}{released}").changes.is_empty()
 }
+
+test "a comment at the end of any line changes nothing, and no release is rewritten" {
+  lines = """
+    # Log
+    ## Unreleased
+    ### Fixed
+    - Commas (#6)
+    and quotes
+
+    Sync slowly (#5)
+
+    Security:
+    - Revert #1
+    ## 1.1.0
+    ### Fixed
+    - Retry (#1)
+    ## 1.0.0 - 2024-03-15
+    """.lines()
+  remark = each(each(Remark.all).text, "unreleased", "9.0.0", "2027-06-01", "\n## Unreleased\n")
+  at = each(0..lines.size)
+  if lines[at].is_empty() { return }
+  text = "{lines[..=at].join("\n")} <!-- {remark} -->\n{lines[at + 1..].join("\n")}"
+  done = cut_with(text)
+  expect outcome(done) == outcome(cut_with(lines.join("\n")))
+  made = done.release else panic("the fixes survive")
+  expect "{made.version}" == "1.1.1"
+  expect made.parts.joined().ends_with(text.cut_text("## 1.1.0").1 else panic("it's there"))
+}
+
+test "a comment that runs over a release's heading is refused, unless it's been released" {
+  start = each("- Fix A <!--", "- Fix A\n  <!--", "### Fixed <!--")
+  hiding = "{start}\n## 9.0.0\n-->\n"
+  expect cut_with("## Unreleased\n{hiding}{released}") fails Mistake { .. }
+  expect cut_with("## 1.1.0\n{hiding}", ["fix: B"]).release?.version.major == 9
+}
+
+test "an opener that's only mentioned hides no other entry" {
+  later = each("", " <!-- c -->", " --> C", " `-->`")
+  done = cut_with("## Unreleased\n- Fix <!-- in titles\n- Remove B{later}\n## 1.0.0\n- Z{later}\n")
+  expect outcome(done) == ".. [[0], [1]] major"
+}
