@@ -68,6 +68,9 @@ Comments:
 
 - A `<!--` that's never closed is plain text. So is one in the middle of a line, if a later line has
   another before the `-->`.
+- A comment that opens in the middle of a line goes on past its entry or heading only if its `-->` starts
+  or ends a line. It never hides a release's heading.
+- A comment in a heading doesn't count, and isn't copied to the new section.
 - A code block is fenced, or else indented by four more columns than its list, below a blank line.
 - A comment in or before a label that's dropped goes at the start of its entry. When entries are joined,
   one that was in or after the tickets, or in repeated wording, goes at the end.

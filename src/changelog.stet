@@ -136,6 +136,15 @@ fn Changelog.hides_release(self, block: Block) -> Bool {
   outline.has_release_heading(@lines[block.start + 1..block.end].map(line => line[..]))
 }
 
+// The line of a comment that opens in an entry or a heading, and closes among the releases.
+fn Changelog.comment_over_release(self) -> Size? {
+  (first, boundary) = (try @unreleased.first()?.start, try @released.first()?.start)
+  text = @lines[first..].join("\n")
+  offset = @lines[first..boundary].sum(line => line.size + 1)
+  comment = try comments.spans_in_file(text).first_where(span => span.start < offset < span.end)
+  first + text[..comment.start].count("\n")
+}
+
 // A block's heading, or else a paragraph's first line as if it were one.
 fn as_heading(block: Block, first_line: Str) -> Heading? {
   match block.kind {
@@ -210,9 +219,10 @@ fn Changelog.check(self, blocks: [Block], preamble_size: Size) {
   below_preamble = blocks[preamble_size..]
   first_release = below_preamble.find_where(block => block.meaning() is some(:release))
   above_releases = below_preamble[..first_release else below_preamble.size]
-  if above_releases.first_where(block => @hides_release(block)) is some(block) {
+  hiding = above_releases.first_where(block => @hides_release(block))?.start
+  if (hiding else @comment_over_release()) is some(at) {
     fail Mistake {
-      origin: @origin(block),
+      origin: "{@name}:{at + 1}",
       message: "this code or comment runs over a release's heading, so close it sooner",
     }
   }

@@ -119,6 +119,17 @@ pub fn spans(text: Str) -> List<Span> {
   found
 }
 
+// The comments in a whole changelog. One entry may mention an opener and a later one have an arrow,
+// so a comment of several lines has to open at the start of a line, or close at either end of one.
+pub fn spans_in_file(text: Str) -> List<Span> {
+  spans(text).filter(
+    span => not text[span.start..span.end].has('\n')
+      or bare_line_start(text, span.start) is not none
+      or bare_line_start(text, span.end - closer.size) is not none
+      or text.get(span.end) is none | '\n'
+  )
+}
+
 // Adds the spaces that a comment would leave over, or its whole line if it has one to itself.
 // `is_first` says that there are only comments before it.
 fn with_spacing(text: Str, comment: Span, is_first: Bool) -> Span {

@@ -1,5 +1,6 @@
 // A heading of the changelog, and what it says.
 import ./category { Category }
+import ./comments
 import ./dates
 import ./version { Version }
 
@@ -12,7 +13,7 @@ pub data Numbered { start: Size, end: Size, version: Version }
 pub type Meaning = unreleased | release | category(Category) | unknown
 
 pub data Heading {
-  line: Text,      // without the address of its link
+  line: Text,      // without its comments, or the address of its link
   address: Text?,  // as in "## [1.2.0](address)"
   underline: u8?,
   level: Int,
@@ -25,8 +26,9 @@ pub data Heading {
 pub data TooLarge {}
 
 pub fn Heading.new(written: Str, level: Int, underline: u8? = none) -> Heading {
-  var line = copy written, address: Text? = none
-  if written.cut_text("](") is (before, some(rest)) and rest.cut(')') is (inside, some(after)) {
+  shown = comments.without(written)
+  var line = copy shown, address: Text? = none
+  if shown.cut_text("](") is (before, some(rest)) and rest.cut(')') is (inside, some(after)) {
     (line, address) = ("{before}]{after}", inside)
   }
 

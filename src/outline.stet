@@ -1,6 +1,7 @@
 // Divides Markdown into the blocks that matter in a changelog. Every line that isn't blank is in
 // exactly one of them.
 import ./category
+import ./comments
 import ./heading { Heading, bare_level }
 
 pub type Kind =
@@ -146,8 +147,36 @@ fn end_of_text(lines: [Str], start: Size, indent: Int?) -> Size {
   end
 }
 
+// Empties the comments, so that what they say makes no block, and joins the lines that each runs
+// over. One that would hide a release stays. Also returns the old position of each line, and of the
+// end.
+fn with_empty_comments(lines: [Str]) -> (Text, List<Size>) {
+  text = lines.map(line => "{line}\n").join("")
+  var emptied = "", copied: Size = 0, positions: List<Size> = [0], line: Size = 0
+  for span in comments.spans_in_file(text) {
+    inside = text[span.start..span.end].lines()[1..]
+    if has_release_heading(inside) { continue }
+    for _ in 0..text[copied..span.start].count("\n") {
+      line += 1
+      positions.push(line)
+    }
+
+    emptied.add("{text[copied..span.start]}<!---->")
+    (copied, line) = (span.end, line + inside.size)
+  }
+
+  for later in line + 1..=lines.size { positions.push(later) }
+  (emptied + text[copied..], positions)
+}
+
 // `lines` have no spaces at their ends.
 pub fn blocks_of(lines: [Str]) -> List<Block> {
+  (text, positions) = with_empty_comments(lines)
+  divide(text.lines())
+    .map(block => Block { ..block, start: positions[block.start], end: positions[block.end] })
+}
+
+fn divide(lines: [Str]) -> List<Block> {
   var blocks = List<Block>(), at = 0
   while at < lines.size {
     if lines[at].is_empty() {
