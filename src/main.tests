@@ -308,3 +308,68 @@ test "a template's comments in a note are left out" with scenarios {
 
     """
 }
+
+test "reStructuredText's underlines are read, and copied" with scenarios {
+  log = """
+    Changes
+    =======
+
+    Unreleased
+    ----------
+
+    Removed
+    ~~~~~~~
+
+    - Old API (#5)
+
+    Bugfixes
+    ~~~~~~~~
+
+    - Fix a crash (#6)
+
+    1.4.0 (2026-03-03)
+    ------------------
+
+    Bugfixes
+    ~~~~~~~~
+
+    - First (#1)
+
+    """
+  expected = """
+    included CHANGES.rst:10: Old API (#5)
+    included CHANGES.rst:15: Fix a crash (#6)
+    included changelog.d/7.added.rst: Export to CSV (#7)
+    version 2.0.0 (major)
+
+    2.0.0 (2027-01-07)
+    ------------------
+
+    Added
+    ~~~~~
+
+    - Export to CSV (#7)
+
+    Removed
+    ~~~~~~~
+
+    - Old API (#5)
+
+    Bugfixes
+    ~~~~~~~~
+
+    - Fix a crash (#6)
+
+    """
+  mark = each("~", "^")
+  scenarios.run(
+    main,
+    autostart: false,
+    files: [("changelog.d/7.added.rst", "Export to CSV\n")],
+    () => {
+      write_file("CHANGES.rst", log.replace("~", mark))
+      expect run_command("--date 2027-01-07 --dry-run --changelog CHANGES.rst")
+        == CommandResult { stdout: expected.replace("~", mark) }
+    },
+  )
+}
