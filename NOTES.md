@@ -123,5 +123,8 @@ The changelog:
   By itself, that's refused in the newest release's heading, and so is a lone number such as v2.
 - The new heading always has a date, which is today's in the local time zone unless it's given. If the
   old dates don't show whether the day or the month comes first, it's written as 2027-01-06.
+- In a `.rst` file that uses `~` or `^`, each new underline below the first section's heading is a level
+  deeper. Four or more of those marks under no text are a rule. With no heading to follow, categories
+  get `^` below a release's `~`, and `~` below its `^`.
 - The link definitions at the foot of the file belong to no section. The new version's is added, and
   Unreleased's is moved on to the new tag. One that's commented out is left alone.

@@ -109,6 +109,15 @@ the Unreleased section. Its version is dropped, and the heading becomes "Unrelea
 A version alone on an unindented line, directly below an unreleased entry, is refused if the next
 release's heading has `#` marks or an underline. Indent it, or put a blank line above it if it's a release.
 
+In a changelog whose name ends in `.rst`, a line of `~` or `^` directly below a heading's text is its
+underline, like one of `-` or `=`. New headings get the same underline, as long as their text. The limits:
+
+- It goes by the name alone. In any other file, `~~~` opens a block of code.
+- An underline has at least three marks, and other marks, such as `*` or `"`, aren't underlines.
+- An overline stays with its heading, but isn't copied to new ones.
+- A file with only `-` underlines, and no category heading to follow, gets one like `### Fixed`.
+- The rest is read as Markdown, so `..` doesn't start a comment.
+
 ## How sure it is
 
 Proved of every release that's cut, with where each proof stops:

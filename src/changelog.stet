@@ -2,7 +2,7 @@
 import ./comments
 import ./heading { Heading }
 import ./mistake { Mistake }
-import ./outline { Block }
+import ./outline { Block, Markup }
 import ./version { Version }
 
 // The file is these five texts, one after the other. Any of them may be empty.
@@ -133,7 +133,8 @@ fn Changelog.second_unreleased(self) -> Block? {
 // If a fence or a comment was left open, it's closed by one in a released section.
 fn Changelog.hides_release(self, block: Block) -> Bool {
   if block.kind is not :code | :comment { return false }
-  outline.has_release_heading(@lines[block.start + 1..block.end].map(line => line[..]))
+  inside = @lines[block.start + 1..block.end].map(line => line[..])
+  outline.has_release_heading(inside, Markup.of_file(@name))
 }
 
 // The line of a comment that opens in an entry or a heading, and closes among the releases.
@@ -141,7 +142,8 @@ fn Changelog.comment_over_release(self) -> Size? {
   (first, boundary) = (try @unreleased.first()?.start, try @released.first()?.start)
   text = @lines[first..].join("\n")
   offset = @lines[first..boundary].sum(line => line.size + 1)
-  comment = try comments.spans_in_file(text).first_where(span => span.start < offset < span.end)
+  comment = try comments.spans_in_file(text, Markup.of_file(@name))
+    .first_where(span => span.start < offset < span.end)
   first + text[..comment.start].count("\n")
 }
 
@@ -265,7 +267,7 @@ fn read_parts(name: Str, text: Str) -> Changelog {
     lines.push(line.trim_end())
   }
 
-  var blocks = outline.blocks_of(lines)
+  var blocks = outline.blocks_of(lines, Markup.of_file(name))
   mark_development_heading(edit blocks, lines)
   bounds = bounds_of(blocks, lines)
   starts = [bounds.unreleased, bounds.between, bounds.released, bounds.links].map(

@@ -1,6 +1,6 @@
 // Finds the comments in a text, such as "<!-- Give the ticket -->". Its lines have to end in LF,
 // with no spaces before that.
-import ./outline
+import ./outline { Markup }
 
 const opener = "<!--"
 const closer = "-->"
@@ -68,7 +68,7 @@ fn is_stray(text: Str, comment: Span) -> Bool {
 }
 
 // What's in backticks or a code block is no comment, and nor is one that's never closed.
-pub fn spans(text: Str) -> List<Span> {
+fn spans(text: Str, markup: Markup = :markdown) -> List<Span> {
   var found = List<Span>(), at: Size = 0, close: Size = 0
   if not text.contains(opener) { return found }
 
@@ -85,7 +85,7 @@ pub fn spans(text: Str) -> List<Span> {
       }
 
       margin = outline.bullet_prefix(line)?.size else if indent == 0 { 0 } else { margin }
-      if fence_end(text, at) is some(end) {
+      if not markup.is_underline(line) and fence_end(text, at) is some(end) {
         at = end
         continue
       }
@@ -121,8 +121,8 @@ pub fn spans(text: Str) -> List<Span> {
 
 // The comments in a whole changelog. One entry may mention an opener and a later one have an arrow,
 // so a comment of several lines has to open at the start of a line, or close at either end of one.
-pub fn spans_in_file(text: Str) -> List<Span> {
-  spans(text).filter(
+pub fn spans_in_file(text: Str, markup: Markup) -> List<Span> {
+  spans(text, markup).filter(
     span => not text[span.start..span.end].has('\n')
       or bare_line_start(text, span.start) is not none
       or bare_line_start(text, span.end - closer.size) is not none

@@ -187,6 +187,9 @@ pub fn Heading.is_lone_version(self) -> Bool {
   @level == bare_level and @number is not none and @date is none and @own_words().is_empty()
 }
 
+// Whether it's underlined in a way that Markdown doesn't have.
+pub fn Heading.has_rst_underline(self) -> Bool { @underline is some('~' | '^') }
+
 fn Heading.is_file_title(self) -> Bool { @level == 1 and @own_words().has("changelog") }
 
 const development_endings: List<Text> = ["-dev", "-wip", "-SNAPSHOT", ".dev0"]

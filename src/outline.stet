@@ -1,4 +1,4 @@
-// Divides Markdown into the blocks that matter in a changelog. Every line that isn't blank is in
+// Divides a text into the blocks that matter in a changelog. Every line that isn't blank is in
 // exactly one of them.
 import ./category
 import ./comments
@@ -15,6 +15,20 @@ pub type Kind =
 
 // It covers `lines[start..end]`.
 pub data Block { kind: Kind, start: Size, end: Size }
+
+// In reStructuredText, more marks can underline a heading.
+pub table Markup | underlines: Str {
+  markdown       | "=-"
+  rst            | "=-~^"
+}
+
+pub fn Markup.of_file(name: Str) -> Markup {
+  if name.ends_with(".rst") { :rst } else { :markdown }
+}
+
+pub fn Markup.is_underline(self, line: Str) -> Bool {
+  line.size >= 3 and @underlines.has(line[0]) and line.bytes.all(byte => byte == line[0])
+}
 
 const blanks = ascii_set(" \t")
 const digits = ascii_set("0123456789")
@@ -55,8 +69,12 @@ fn is_bare_heading(bare: Heading) -> Bool {
   is_bold or bare.line.ends_with(":") or not (bare.line[0] is 'a'..='z' or bare.line.ends_with("."))
 }
 
+fn underlined_heading(line: Str, mark: u8) -> Heading {
+  Heading(line, if mark == '=' { 1 } else { 2 }, mark)
+}
+
 // Returns the heading that starts on this line, and how many lines it has.
-fn heading_at(lines: [Str], at: Size) -> (Heading, Int)? {
+fn heading_at(lines: [Str], at: Size, markup: Markup) -> (Heading, Int)? {
   line = lines[at]
   text = line.trim_start()
   hashes = text.bytes.skip(0, "#")
@@ -69,9 +87,7 @@ fn heading_at(lines: [Str], at: Size) -> (Heading, Int)? {
 
   if indent_of(line) > 0 or text.starts_with("```") or text.starts_with("~~~") { return none }
   below = lines.get(at + 1) else ""
-  if below.size >= 3 and below[0] is '=' | '-' and below.bytes.all(byte => byte == below[0]) {
-    return (Heading(line, if below[0] == '=' { 1 } else { 2 }, below[0]), 2)
-  }
+  if markup.is_underline(below) { return (underlined_heading(line, below[0]), 2) }
 
   // A number that's too large for a version only makes this a line of prose.
   bare = Heading(line, bare_level) catch heading.TooLarge(_) { return none }
@@ -91,9 +107,22 @@ fn end_after(lines: [Str], from: Size, closes: fn(Str) -> Bool) -> Size? {
 
 // Returns the block that starts on this line, but with only the first line of a bullet, and none
 // for a line of prose. A comment or a fence that's never closed is prose.
-fn opening_at(lines: [Str], at: Size) -> Block? {
+fn opening_at(lines: [Str], at: Size, markup: Markup) -> Block? {
   line = lines[at]
   text = line.trim_start()
+  if markup is :rst and markup.is_underline(line) {
+    // An overline is part of its heading, so a new section mustn't come between them.
+    if lines.get(at + 2) == line and 0 < lines[at + 1].char_count() <= line.size {
+      title = underlined_heading(lines[at + 1].trim_start(), line[0])
+      return Block { kind: :heading(title), start: at, end: at + 3 }
+    }
+
+    // As a fence, a transition would be closed by the next underline.
+    if line.size > 3 and line[0] is '~' | '^' {
+      return Block { kind: :rule, start: at, end: at + 1 }
+    }
+  }
+
   if is_rule(line) { return Block { kind: :rule, start: at, end: at + 1 } }
   if bullet_prefix(line) is some(prefix) {
     return Block { kind: :bullet(prefix), start: at, end: at + 1 }
@@ -115,7 +144,7 @@ fn opening_at(lines: [Str], at: Size) -> Block? {
   }
 
   if definition_of(text) is not none { return Block { kind: :link, start: at, end: at + 1 } }
-  (found, size) = try heading_at(lines, at)
+  (found, size) = try heading_at(lines, at, markup)
   Block { kind: :heading(found), start: at, end: at + size }
 }
 
@@ -129,15 +158,15 @@ pub fn definition_of(line: Str) -> (Str, Str)? {
 
 // A bullet goes on over what's indented below it, and like a paragraph, over prose that follows
 // with no blank line between. `indent` is none for a paragraph.
-fn end_of_text(lines: [Str], start: Size, indent: Int?) -> Size {
+fn end_of_text(lines: [Str], start: Size, indent: Int?, markup: Markup) -> Size {
   var end = start + 1
   for at in start + 1..lines.size {
     line = lines[at]
     if line.is_empty() { continue }
     is_inside = if indent is some(own) and indent_of(line) >= own + 2 {
-      heading_at(lines, at) is none
+      heading_at(lines, at, markup) is none
     } else {
-      at == end and opening_at(lines, at) is none
+      at == end and opening_at(lines, at, markup) is none
     }
 
     if not is_inside { break }
@@ -150,12 +179,12 @@ fn end_of_text(lines: [Str], start: Size, indent: Int?) -> Size {
 // Empties the comments, so that what they say makes no block, and joins the lines that each runs
 // over. One that would hide a release stays. Also returns the old position of each line, and of the
 // end.
-fn with_empty_comments(lines: [Str]) -> (Text, List<Size>) {
+fn with_empty_comments(lines: [Str], markup: Markup) -> (Text, List<Size>) {
   text = lines.map(line => "{line}\n").join("")
   var emptied = "", copied: Size = 0, positions: List<Size> = [0], line: Size = 0
-  for span in comments.spans_in_file(text) {
+  for span in comments.spans_in_file(text, markup) {
     inside = text[span.start..span.end].lines()[1..]
-    if has_release_heading(inside) { continue }
+    if has_release_heading(inside, markup) { continue }
     for _ in 0..text[copied..span.start].count("\n") {
       line += 1
       positions.push(line)
@@ -169,14 +198,32 @@ fn with_empty_comments(lines: [Str]) -> (Text, List<Size>) {
   (emptied + text[copied..], positions)
 }
 
-// `lines` have no spaces at their ends.
-pub fn blocks_of(lines: [Str]) -> List<Block> {
-  (text, positions) = with_empty_comments(lines)
-  divide(text.lines())
-    .map(block => Block { ..block, start: positions[block.start], end: positions[block.end] })
+// In reStructuredText, a mark's level comes from where it's first used. So each new one below the
+// first section's heading is a level deeper.
+fn rank_underlines(edit blocks: List<Block>) {
+  var levels = Map<u8, Int>(), deepest: Int? = none
+  for edit block in blocks {
+    if edit block.kind is :heading(found) and found.underline is some(mark) {
+      if not levels.has(mark) { deepest = deepest.map(level => level + 1) }
+      found.level = levels.get_or_insert(mark, deepest else found.level)
+      if deepest is none and found.meaning() is :release | :unreleased { deepest = found.level }
+    }
+  }
 }
 
-fn divide(lines: [Str]) -> List<Block> {
+// `lines` have no spaces at their ends.
+pub fn blocks_of(lines: [Str], markup: Markup = :markdown) -> List<Block> {
+  (text, positions) = with_empty_comments(lines, markup)
+  var blocks = divide(text.lines(), markup)
+    .map(block => Block { ..block, start: positions[block.start], end: positions[block.end] })
+  if blocks.any(block => block.kind is :heading(found) and found.has_rst_underline()) {
+    rank_underlines(edit blocks)
+  }
+
+  blocks
+}
+
+fn divide(lines: [Str], markup: Markup) -> List<Block> {
   var blocks = List<Block>(), at = 0
   while at < lines.size {
     if lines[at].is_empty() {
@@ -184,9 +231,12 @@ fn divide(lines: [Str]) -> List<Block> {
       continue
     }
 
-    var block = opening_at(lines, at)
-      else Block { kind: :paragraph, start: at, end: end_of_text(lines, at, none) }
-    if block.kind is :bullet(_) { block.end = end_of_text(lines, at, indent_of(lines[at])) }
+    var block = opening_at(lines, at, markup)
+      else Block { kind: :paragraph, start: at, end: end_of_text(lines, at, none, markup) }
+    if block.kind is :bullet(_) {
+      block.end = end_of_text(lines, at, indent_of(lines[at]), markup)
+    }
+
     at = block.end
     blocks.push(block)
   }
@@ -199,10 +249,12 @@ pub fn Block.meaning(self) -> heading.Meaning? {
 }
 
 // Whether any line looks like a release's heading, even in code or a comment.
-pub fn has_release_heading(lines: [Str]) -> Bool {
+pub fn has_release_heading(lines: [Str], markup: Markup) -> Bool {
   for at, line in lines {
     if line.is_empty() { continue }
-    if opening_at(lines, at) is some(block) and block.meaning() is some(:release) { return true }
+    if opening_at(lines, at, markup) is some(block) and block.meaning() is some(:release) {
+      return true
+    }
   }
 
   false

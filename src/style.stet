@@ -23,6 +23,7 @@ pub type Style {
   release: Heading,
   date_format: dates.Format,
   categories: List<Heading>,
+  underline: u8?,  // for a category's heading, if there's none to follow
   bullet: Text,
   pub readonly spacing: Spacing,
   pub readonly rule: Text?,  // the line that's drawn between releases
@@ -88,14 +89,31 @@ fn made_up(line: Str, level: Int, underline: u8?) -> Heading {
   Heading(line, level, underline) catch heading.TooLarge(_) { panic("0.0.0 isn't too large") }
 }
 
+// The underline for the level below a release's, which a heading of the author's own may show.
+fn underline_below(release: Heading, headings: [Heading]) -> u8? {
+  if headings.first_where(each => each.level > release.level) is some(own)
+      and own.underline is some(mark)
+      and (own.has_rst_underline() or release.has_rst_underline()) {
+    return mark
+  }
+
+  match release.underline {
+    some('=') => '-'
+    some('~') => '^'
+    some('^') => '~'
+    else => none
+  }
+}
+
 pub fn of(log: Changelog) -> Style {
   kinds = (log.released + log.unreleased).map(block => block.kind)
+  headings = kinds.filter_map(kind => if kind is :heading(found) { found } else { none })
+  model = model_release(log)
   Style {
-    release: model_release(log),
+    underline: underline_below(model, headings),
+    release: model,
     date_format: dates.usual_format(log.releases().filter_map(release => release.date)),
-    categories: kinds
-      .filter_map(kind => if kind is :heading(found) { found } else { none })
-      .filter(found => found.meaning() is :category(_)),
+    categories: headings.filter(found => found.meaning() is :category(_)),
     bullet: kinds
         .filter_map(kind => if kind is :bullet(prefix) { prefix } else { none })
         .first_where(prefix => prefix.ends_with(" ") or prefix.ends_with("\t"))
@@ -185,7 +203,7 @@ pub fn Style.category_heading(self, title: Str) -> List<Text> {
   }
 
   if @release.level >= 6 { return ["{title}:"] }
-  if @release.underline == '=' { return underlined(title, '-') }
+  if @underline is not none { return underlined(title, @underline) }
   ["{"#".repeat(@release.level + 1)} {title}"]
 }
 
