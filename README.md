@@ -134,8 +134,11 @@ Proved of every release that's cut, with where each proof stops:
 - A change is canceled just when a revert that still stands names it, by a ticket or by its words, or
   when it's a revert of pending changes only. A revert that cites a shipped ticket never cancels a
   change that's about none of its tickets. Whether a quotation's words fit an entry is only tested.
-- A revert gets a bullet to itself if it names a ticket that a released section mentions, or quotes a
-  released entry, unless it's reverted in its turn. One that quotes only a pending entry just cancels
+- An entry that was read as an unclear revert cancels nothing, and as a revert it would match no other
+  entry, pending or shipped. A revert that was read as partial cancels nothing. Telling which entries are
+  unclear or partial is only tested.
+- A revert gets a bullet to itself if it names a ticket that a released section mentions outside a comment,
+  or quotes a released entry, unless it's reverted in its turn. One that quotes only a pending entry just cancels
   it, even if other work on its ticket has shipped. Finding the released entries and tickets is only tested.
 - There's a release just when something survives. Its step is that of the most serious survivor,
   counting what a revert takes back, and its version is the lowest of that step above all that were
@@ -159,6 +162,10 @@ Only tested:
   the first one wrote.
 - That a heading, a breaking mark or a revert is read rightly or refused, in thousands of wordings.
   Other wordings can still be misread, so look over a dry run's report.
+- That what a comment says changes nothing, in a note, an entry or a heading, and that a typed entry keeps
+  its comments. Drawn releases with comments are compared with the same ones without.
+- That a development version gives the release that "Unreleased" would, that reStructuredText gives the one
+  that Markdown would, and that a wrapped version is refused.
 - That scrambled Markdown is refused only if it has something that could cause that refusal, and that
   the oldest release stays as it is while the links below it move on.
 - That each note is included once despite a kill, a power cut, a failing disk or a second run at the

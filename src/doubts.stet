@@ -84,6 +84,15 @@ pub fn check_bystanders(changes: [Change], fates: [Fate], shipped: Set<Ticket>) 
 
 // A change is canceled whole, so what a partial revert leaves of it would ship unannounced.
 pub fn check_partial(changes: [Change], pending: [Pending], fates: [Fate]) {
+  require fates.size == changes.size
+  claim if succeeds {
+    every each in pending {
+      every by, revert in changes {
+        if revert.is_partial and each.reverted_by.has(by) { fates[by] is :reverted(_) }
+      }
+    }
+  }
+
   for at, each in pending {
     for by in each.reverted_by {
       if changes[by].is_partial and fates[by] is not :reverted(_) {

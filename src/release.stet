@@ -116,6 +116,15 @@ fn decide(changes: [Change], history: History, edit warnings: List<Text>) -> Pla
     }
   }
 
+  claim if succeeds { reverts.is_free_of_doubt(changes, history) }
+  claim if succeeds {
+    every fate in result.fates {
+      if fate is :reverted(by) {
+        changes[by].may_revert is none and not changes[by].is_partial
+      }
+    }
+  }
+
   matches = reverts.match_up(changes, history)
   warnings.extend(matches.warnings)
   decided = plan.make(matches.pending) catch plan.Circular(circle) {
@@ -301,6 +310,18 @@ pub fn cut(log: Changelog, pending_notes: [Note], date: Date) -> Cut {
           and result.changes[by].reverts is some(target)
           and target.tickets.any(ticket => result.history.mentioned.has(ticket)) {
         target.tickets.any(ticket => each.tickets.has(ticket))
+      }
+    }
+  }
+
+  // An entry that may or may not be a revert would name nothing else if it were one.
+  claim if succeeds { reverts.is_free_of_doubt(result.changes, result.history) }
+
+  // Nothing is canceled on the word of such an entry, or by a revert that says it's partial.
+  claim if succeeds {
+    every fate in result.plan.fates {
+      if fate is :reverted(by) {
+        result.changes[by].may_revert is none and not result.changes[by].is_partial
       }
     }
   }

@@ -59,7 +59,9 @@ fn Index.new(take words: List<Words>, about: [List<Ticket>]) -> Index {
   }
 }
 
-fn words_of(changes: [Change]) -> List<Words> { changes.map(each => quotation.words_of(each.text)) }
+fn words_of(changes: [Change]) -> List<Words> {
+  List.filled_by(changes.size, at => quotation.words_of(changes[at].text))
+}
 
 spec fn Index.has_words_of(self, changes: [Change]) -> Bool {
   @words.size == changes.size
@@ -256,6 +258,7 @@ spec fn target_calls_for(target: Target, step: Bump, changes: [Change], history:
 
 fn find_tickets(named: [Ticket], changes: [Change], pending: Index, history: History) -> Findings {
   proved require pending.is_of(changes)
+  claim every at in result.pending { at < changes.size }
   claim every at, each in changes {
     result.pending.has(at) == any ticket in named { each.tickets.has(ticket) }
   }
@@ -271,6 +274,7 @@ fn find_tickets(named: [Ticket], changes: [Change], pending: Index, history: His
 
   var found = Findings {}
   for next, ticket in named {
+    invariant every at in found.pending { at < changes.size }
     invariant every at, each in changes {
       found.pending.has(at) == any done in named[..next] { each.tickets.has(done) }
     }
@@ -304,6 +308,7 @@ fn find_tickets(named: [Ticket], changes: [Change], pending: Index, history: His
 
 fn find(target: Target, changes: [Change], pending: Index, history: History) -> Findings {
   proved require pending.is_of(changes)
+  claim every at in result.pending { at < changes.size }
   claim every at, each in changes {
     result.pending.has(at) == names(target, each, changes, history)
   }
@@ -335,23 +340,54 @@ fn is_ambiguous(each: Change, changes: [Change], index: Index) -> Bool {
 }
 
 // Whether a revert of this target names a shipped entry, or a pending change other than this one.
-pub spec fn names_another(target: Target, own: Size, changes: [Change], history: History) -> Bool {
+spec fn names_another(target: Target, own: Size, changes: [Change], history: History) -> Bool {
   (any at, each in changes { at != own and names(target, each, changes, history) })
     or (target.wording is some(quoted) and was_shipped(quoted, history))
     or any ticket in target.tickets { history.mentioned.has(ticket) }
 }
 
-// Whether a change may be a revert, and another entry would be affected if it were.
-fn may_undo_another(own: Size, changes: [Change], index: Index, history: History) -> Bool {
-  proved require index.is_of(changes) and own < changes.size
-  claim result
-    == (changes[own].may_revert is some(target) and names_another(target, own, changes, history))
+// Whether it makes no difference to any other entry how the unclear reverts are read.
+pub spec fn is_free_of_doubt(changes: [Change], history: History) -> Bool {
+  opaque
+  every at, each in changes {
+    if each.may_revert is some(target) { not names_another(target, at, changes, history) }
+  }
+}
 
-  target = changes[own].may_revert else return false
+// Whether a revert of this target would match anything but the change at this position.
+fn matches_another(
+  target: Target,
+  own: Size,
+  changes: [Change],
+  index: Index,
+  history: History,
+) -> Bool {
+  proved require index.is_of(changes)
+  claim result == names_another(target, own, changes, history)
+
   named = find(target, changes, index, history).pending
-  (named.any(at => at != own))
-    or (target.wording is some(quoted) and not history.quoted(quoted).is_empty())
+  if named.first_where(at => at != own) is some(other) {
+    prove named.has(other) and names(target, changes[other], changes, history)
+    return true
+  }
+
+  prove every at in 0..changes.size { at == own or not named.has(at) }
+  (target.wording is some(quoted) and not history.quoted(quoted).is_empty())
     or target.tickets.any(ticket => history.mentioned.has(ticket))
+}
+
+fn check_unclear(changes: [Change], index: Index, history: History) {
+  proved require index.is_of(changes)
+  claim succeeds == is_free_of_doubt(changes, history)
+
+  for at, each in changes {
+    if each.may_revert is some(target) and matches_another(target, at, changes, index, history) {
+      fail Mistake {
+        origin: each.origin,
+        message: "it isn't clear whether this is a revert, so start it with \"revert:\" if it is, or else with another word",
+      }
+    }
+  }
 }
 
 fn add_to_each(edit lists: List<List<Size>>, positions: [Size], added: Size) {
@@ -427,6 +463,7 @@ fn pending_of(each: Change, rollback: Bump?, take reverted_by: List<Size>) -> Pe
 
 pub fn match_up(changes: [Change], history: History) -> Matches {
   claim if succeeds { result.pending.size == changes.size }
+  claim if succeeds { is_free_of_doubt(changes, history) }
   claim if succeeds {
     every at, each in changes {
       (result.pending[at].role is :ordinary(_)) == (each.reverts is none)
@@ -452,15 +489,7 @@ pub fn match_up(changes: [Change], history: History) -> Matches {
   }
 
   index = Index.new(words_of(changes), changes.map(each => each.tickets))
-  for at, each in changes {
-    if may_undo_another(at, changes, index, history) {
-      fail Mistake {
-        origin: each.origin,
-        message: "it isn't clear whether this is a revert, so start it with \"revert:\" if it is, or else with another word",
-      }
-    }
-  }
-
+  check_unclear(changes, index, history)
   if changes.first_where(each => is_ambiguous(each, changes, index)) is some(revert) {
     fail Mistake {
       origin: revert.origin,
@@ -486,11 +515,10 @@ pub fn match_up(changes: [Change], history: History) -> Matches {
     }
   }
 
-  Matches {
-    pending: List.filled_by(
-      changes.size,
-      at => pending_of(changes[at], findings[at].rollback, reverted_by[at]),
-    ),
-    warnings,
-  }
+  pending = List.filled_by(
+    changes.size,
+    at => pending_of(changes[at], findings[at].rollback, reverted_by[at]),
+  )
+  prove every at in 0..changes.size { pending[at].reverted_by == reverted_by[at] }
+  Matches { pending, warnings }
 }
