@@ -66,6 +66,7 @@ fn is_bystander(entry: Change, revert: Change, shipped: Set<Ticket>) -> Bool {
 
 // A pending "Update the docs" may have nothing to do with a quoted "Update the docs (#2)".
 pub fn check_bystanders(changes: [Change], fates: [Fate], shipped: Set<Ticket>) {
+  require fates.size == changes.size
   claim if succeeds {
     every at, each in changes {
       if fates[at] is :reverted(by) { not is_bystander(each, changes[by], shipped) }
