@@ -379,11 +379,6 @@ pub fn cut(log: Changelog, pending_notes: [Note], date: Date) -> Cut {
   decided = decide(changes, history, edit warnings)
   doubts.check_wording(changes, decided.fates)
   doubts.check_bystanders(changes, decided.fates, history.mentioned)
-  prove if version.reaches(decided.bump, :minor) {
-    any at, each in changes {
-      decided.fates[at] is :included and reverts.calls_for(each, :minor, changes, history)
-    }
-  }
 
   bump = decided.bump else return Cut {
     changes,

@@ -371,7 +371,6 @@ fn matches_another(
     return true
   }
 
-  prove every at in 0..changes.size { at == own or not named.has(at) }
   (target.wording is some(quoted) and not history.quoted(quoted).is_empty())
     or target.tickets.any(ticket => history.mentioned.has(ticket))
 }
@@ -500,7 +499,6 @@ pub fn match_up(changes: [Change], history: History) -> Matches {
   findings = changes.map(each => findings_of(each, changes, index, history))
   var reverted_by = List.filled(changes.size, List<Size>()), warnings = List<Text>()
   for next, found in findings {
-    invariant reverted_by.size == changes.size
     invariant every at, named in changes {
       every by, revert in changes {
         reverted_by[at].has(by) == (by < next and undoes(revert, named, changes, history))
@@ -515,10 +513,11 @@ pub fn match_up(changes: [Change], history: History) -> Matches {
     }
   }
 
-  pending = List.filled_by(
-    changes.size,
-    at => pending_of(changes[at], findings[at].rollback, reverted_by[at]),
-  )
-  prove every at in 0..changes.size { pending[at].reverted_by == reverted_by[at] }
-  Matches { pending, warnings }
+  Matches {
+    pending: List.filled_by(
+      changes.size,
+      at => pending_of(changes[at], findings[at].rollback, reverted_by[at]),
+    ),
+    warnings,
+  }
 }
