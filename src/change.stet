@@ -304,7 +304,8 @@ pub fn read(lines: [Text], context: Context) -> Change {
   paragraph_size = 1 + (lines[1..].find_where(line => starts_details(line)) else lines.size - 1)
   written = lines[..paragraph_size].join("\n")
   var text = copy written, stated = context.category, bump = Bump.patch
-  if label_of(written) is some(label) {
+  opening_label = label_of(written)
+  if opening_label is some(label) {
     // Under a Reverted heading, the label is that of the entry that's taken back.
     is_marked = label.is_breaking and stated is not some(:reverted)
     bump = label.bump()
@@ -334,7 +335,7 @@ pub fn read(lines: [Text], context: Context) -> Change {
 
   is_partial = reverts is not none and says_partial(text)
   var may_revert: Target? = none
-  given = [context.category, label_of(written)?.category]
+  given = [context.category, opening_label?.category]
   if not given.has(:reverted)
       and after_unclear_verb(text, given.has(:added) or given.has(:fixed)) is some(words) {
     may_revert = reverts else read_revert(words, from_name).0

@@ -43,6 +43,7 @@ pub fn Changelog.versions(self) -> List<Version> {
 
 // All that the released sections say outside their comments.
 pub fn Changelog.released_text(self) -> Text {
+  if not comments.may_be_in(@parts.released) { return @parts.released }
   @released.map(block => comments.without(@lines[block.start..block.end].join("\n"))).join("\n")
 }
 
@@ -139,6 +140,7 @@ fn Changelog.hides_release(self, block: Block) -> Bool {
 
 // The line of a comment that opens in an entry or a heading, and closes among the releases.
 fn Changelog.comment_over_release(self) -> Size? {
+  if not comments.may_be_in(@parts.unreleased + @parts.between) { return none }
   (first, boundary) = (try @unreleased.first()?.start, try @released.first()?.start)
   text = @lines[first..].join("\n")
   offset = @lines[first..boundary].sum(line => line.size + 1)

@@ -9,6 +9,9 @@ const blanks = ascii_set(" \t")
 // `text[start..end]` is a comment, or several with only spaces between them.
 pub data Span { start: Size, end: Size }
 
+// A quick test, which spares most texts the search.
+pub fn may_be_in(text: Str) -> Bool { text.contains(opener) }
+
 fn line_from(text: Str, start: Size) -> Str { text[start..].cut('\n').0 }
 
 // Returns where the line starts, if it has only indentation and a bullet before this position.
@@ -24,12 +27,17 @@ fn bare_line_start(text: Str, at: Size) -> Size? {
 // If a fence opens on the line that starts here and is closed, returns the end of its last line.
 fn fence_end(text: Str, start: Size) -> Size? {
   line = line_from(text, start)
-  fence = try outline.fence_of(line[outline.bullet_prefix(line)?.size else 0..].trim_start())
+  bullet = outline.bullet_prefix(line)
+  fence = try outline.fence_of(line[bullet?.size else 0..].trim_start())
   var end = start + line.size
   while end < text.size {
     next = line_from(text, end + 1)
     end += 1 + next.size
     if next.trim_start().starts_with(fence) { return end }
+
+    // A fence that opens a list's item can't go on past that item.
+    is_outside = not next.is_empty() and outline.indent_of(next) <= outline.indent_of(line)
+    if bullet is not none and is_outside { break }
   }
 
   none
@@ -70,7 +78,7 @@ fn is_stray(text: Str, comment: Span) -> Bool {
 // What's in backticks or a code block is no comment, and nor is one that's never closed.
 fn spans(text: Str, markup: Markup = :markdown) -> List<Span> {
   var found = List<Span>(), at: Size = 0, close: Size = 0
-  if not text.contains(opener) { return found }
+  if not may_be_in(text) { return found }
 
   // `margin` is where the text of the latest bullet starts. Indented code is further in than that.
   var margin = 0, may_start_code = false

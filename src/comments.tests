@@ -11,6 +11,7 @@ test "backticks and fences that aren't closed hide no comment" {
   expect without("a ` b\n<!-- `x` -->") == "a ` b"
   expect without("a ` b\n\nc <!-- `x` -->") == "a ` b\n\nc"
   expect without("```\na <!-- x -->") == "```\na"
+  expect without("- ```\n- a <!-- x -->\n```") == "- ```\n- a\n```"
 }
 
 test "a comment that's indented to match its list isn't code" {

@@ -91,6 +91,7 @@ fn read_entry(lines: [Text], asides: [Comment], context: Context) -> Change {
 
   // A bullet that's only a label, above a nested list, has to keep its label.
   if found.text.is_blank() { found.text = lines[0] }
+  if asides.is_empty() { return found }
   (before, after) = (lines.join("\n"), found.whole())
   found.comments = asides.map(comment => comment.moved(before, after))
   found

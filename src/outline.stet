@@ -213,9 +213,14 @@ fn rank_underlines(edit blocks: List<Block>) {
 
 // `lines` have no spaces at their ends.
 pub fn blocks_of(lines: [Str], markup: Markup = :markdown) -> List<Block> {
-  (text, positions) = with_empty_comments(lines, markup)
-  var blocks = divide(text.lines(), markup)
-    .map(block => Block { ..block, start: positions[block.start], end: positions[block.end] })
+  var blocks = if lines.any(line => comments.may_be_in(line)) {
+    (text, positions) = with_empty_comments(lines, markup)
+    divide(text.lines(), markup)
+      .map(block => Block { ..block, start: positions[block.start], end: positions[block.end] })
+  } else {
+    divide(lines, markup)
+  }
+
   if blocks.any(block => block.kind is :heading(found) and found.has_rst_underline()) {
     rank_underlines(edit blocks)
   }
