@@ -2,31 +2,21 @@
 
 ## Open questions
 
-- **Is a removal a breaking change?** SPEC.md doesn't say. Too low a version hurts more than too
-  high a one, so an entry under Removed forces a major version, and so does reverting a shipped
-  feature.
-- **Does a breaking change take 0.4.2 to 1.0.0?** SPEC.md says "any", so it does.
-- **What if a revert of something shipped is itself reverted before release?** SPEC.md says both
-  that it "always gets its own entry" and that reverted changes are canceled. The two are canceled,
-  since an entry would announce a revert that users never get.
-- **What if a reverted ticket has both shipped and pending entries?** The pending ones are canceled,
-  and the revert gets its own entry too.
-- **How does a change land again after its revert?** Notes have no order that survives a checkout,
-  so a revert of a ticket cancels all its pending entries, even later ones. Revert the revert, or
-  delete its note.
-- **Can a revert be breaking by itself?** A revert of pending changes only is dropped, even if it has
-  a BREAKING mark of its own.
-- **Should a nested list be split into entries?** Under "- Added:", it's kept as one entry, so its items
-  aren't joined by ticket, and reverting one by its ticket is refused.
 - **Does a comment count once it's released?** The ticket names only notes and unreleased entries. But a
   typed entry takes its comments along, and they must never change the version. So they don't count there
   either, and a ticket that's only in a released comment isn't known to have shipped.
+- **Is "fix!: revert sync (#5)" under Fixed?** It's listed as breaking, but its label calls it a fix, so
+  it's taken to be unclear.
+- **Should a wrapped version be refused outside Unreleased?** Below an item of a roadmap, it's still
+  taken for a release.
+- **What should a `.rst` file with only `-` underlines get for its first category?** It shows no
+  underline to copy, so it still gets `### Fixed`.
 
 ## Rules that must always hold
 
 1. A section that I've already released never changes, by a single byte.
 2. If a breaking change survives, I get a new major version.
-3. Reverting something that I've shipped always gets its own entry.
+3. Reverting something that I've shipped always gets its own entry, unless that revert is reverted too.
 4. Each of my pending notes and entries is included once, or reported as canceled, even if the
    command is interrupted and I run it again.
 5. Nothing is canceled unless it was reverted, or is the revert that did it. Nothing that stays
@@ -37,6 +27,11 @@
 9. What a comment says never changes my version, or what's joined or canceled.
 
 ## Other rules
+
+Versions:
+
+- A removal is a breaking change, and so is reverting a shipped feature.
+- A breaking change takes 0.4.2 to 1.0.0.
 
 Notes:
 
@@ -58,9 +53,9 @@ Typed entries:
   "Changed" above another category doesn't count.
 - Comments, link definitions and prose under no category stay under Unreleased. Empty category
   headings and placeholders such as "- None" or "No breaking changes" are dropped.
-- A nested list is part of its entry, and its labels count toward the version. The release is refused
-  if a later line of an entry is a revert, or if a revert would treat an entry and an item with another
-  ticket differently.
+- A nested list is part of its entry, even under "- Added:", so its items aren't joined by ticket. Its
+  labels count toward the version. The release is refused if a later line of an entry is a revert, or if
+  a revert would treat an entry and an item with another ticket differently.
 - The words "breaking change" mark an entry as breaking, unless "no", "non", "not" or "not a" is
   just before them. So does a line that opens like `refactor!:`, whatever its type.
 
@@ -87,6 +82,12 @@ Tickets and reverts:
   name, or else the entry with its words. A further ticket in parentheses is the revert's own.
 - A revert is refused if it goes on to another ticket or quotation, as in `Revert "A" and "B"`, unless
   they're a plain list of tickets after its verb. So is "Revert A (#5), which broke B (#7)".
+- If a revert of something shipped is itself reverted before release, the two are canceled.
+- If a reverted ticket has both shipped and pending entries, the pending ones are canceled, and the
+  revert gets its own entry too.
+- Notes have no order, so a revert of a ticket cancels all its pending entries, even later ones. To land
+  the change again, revert the revert, or delete its note.
+- A revert of pending changes only is dropped, even if it has a BREAKING mark of its own.
 - A partial revert is accepted if it cancels nothing: all that it names has shipped, or it's reverted
   in its turn.
 - A quotation may leave out an entry's tickets or give more, but not give others. It can name any part

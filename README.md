@@ -138,8 +138,9 @@ Proved of every release that's cut, with where each proof stops:
   entry, pending or shipped. A revert that was read as partial cancels nothing. Telling which entries are
   unclear or partial is only tested.
 - A revert gets a bullet to itself if it names a ticket that a released section mentions outside a comment,
-  or quotes a released entry, unless it's reverted in its turn. One that quotes only a pending entry just cancels
-  it, even if other work on its ticket has shipped. Finding the released entries and tickets is only tested.
+  or quotes a released entry, unless it's reverted in its turn. One that quotes only a pending entry just
+  cancels it, even if other work on its ticket has shipped. Finding the released entries and tickets is only
+  tested.
 - There's a release just when something survives. Its step is that of the most serious survivor,
   counting what a revert takes back, and its version is the lowest of that step above all that were
   found in the file. So a surviving change that was read as breaking forces a new major version.
