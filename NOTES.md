@@ -2,36 +2,59 @@
 
 ## Open questions
 
-- **Does a comment count once it's released?** The ticket names only notes and unreleased entries. But a
-  typed entry takes its comments along, and they must never change the version. So they don't count there
-  either, and a ticket that's only in a released comment isn't known to have shipped.
-- **Is "fix!: revert sync (#5)" under Fixed?** It's listed as breaking, but its label calls it a fix, so
-  it's taken to be unclear.
-- **Should a wrapped version be refused outside Unreleased?** Below an item of a roadmap, it's still
-  taken for a release.
-- **What should a `.rst` file with only `-` underlines get for its first category?** It shows no
-  underline to copy, so it still gets `### Fixed`.
+- **Is pulling a change under "Removed" a patch?** The ticket makes it one unless it has a breaking mark.
+  But a removal is a breaking change, and rule 2 outranks the ticket, so it's major.
+- **How serious is a revert of a ticket that both a candidate and a stable release shipped?** Each entry
+  counts by itself, and a candidate's is a patch. So it's as serious as undoing the stable one.
+- **Should a promotion's link compare it with the last stable release?** Like any other, it compares with
+  the release below it, which is the last candidate.
+- **Should a wrapped version in a stable release's entry be part of that entry?** It's still taken for a
+  release.
 
 ## Rules that must always hold
 
-1. A section that I've already released never changes, by a single byte.
+1. A section that I've already released, a candidate's too, never changes by a single byte.
 2. If a breaking change survives, I get a new major version.
 3. Reverting something that I've shipped always gets its own entry, unless that revert is reverted too.
+   A promotion doesn't repeat a candidate's revert of what only candidates shipped.
 4. Each of my pending notes and entries is included once, or reported as canceled, even if the
    command is interrupted and I run it again.
 5. Nothing is canceled unless it was reverted, or is the revert that did it. Nothing that stays
-   reverted is announced, or raises the version.
-6. The new version is higher than every version in my changelog.
+   reverted is announced, or raises the version, unless a promotion has to carry it as it stands.
+6. The new version is higher than every version in my changelog, candidates included.
 7. A dry run or a refused release leaves my changelog and notes as they were.
-8. Nothing is canceled, or announced though reverted, on the word of an unclear revert.
+8. Nothing is canceled, or announced though reverted, on the word of an unclear revert. One in a
+   candidate can't be mended, so a promotion lists both it and what it may revert.
 9. What a comment says never changes my version, or what's joined or canceled.
+10. A promotion announces each entry of my open candidates exactly once, unless a revert cancels it and
+    the report says so.
 
 ## Other rules
 
 Versions:
 
-- A removal is a breaking change, and so is reverting a shipped feature.
+- A removal is a breaking change, and so is reverting a feature, unless only open candidates shipped it.
 - A breaking change takes 0.4.2 to 1.0.0.
+
+Candidates:
+
+- Any pre-release can be an open candidate, whatever its label, and even if it's yanked. With no stable
+  version, they all are.
+- A label counts only as `-alpha.N`, `-beta.N` or `-rc.N`, in lower case, with no zero before N. A `+build`
+  after it is ignored. Anything else is another form.
+- A candidate's section ends at the next release, or at a heading such as "License" at its own level or
+  above. Where categories are at that level too, only a heading that may be a release's ends it.
+- A version that has wrapped onto its own line in a pre-release's entry is part of that entry, unless that
+  section's heading or the next has no `#` marks or underline.
+- A breaking mark that's only in a revert's quotation isn't its own. Filing it under Breaking or Removed is.
+- Something is older than the candidates if any other released section has it, even a backport above them.
+- What isn't an entry, such as a candidate's introduction, isn't carried, and gets a warning.
+- An entry that's carried as it stands gets a warning, and isn't joined. A clear revert can still leave
+  it out, unless that would take a nested item about another ticket with it. Then both are listed.
+- A candidate's revert that's carried is as serious as a pending one. One that may not be a revert counts
+  by its heading, if it could be about another entry.
+- In a promotion, a pending revert is refused if its quotation fits entries about different tickets, or
+  cites a shipped ticket but fits an entry without it, even if those entries are a candidate's.
 
 Notes:
 
@@ -65,7 +88,7 @@ Comments:
   another before the `-->`.
 - A comment that opens in the middle of a line goes on past its entry or heading only if its `-->` starts
   or ends a line. It never hides a release's heading.
-- A comment in a heading doesn't count, and isn't copied to the new section.
+- A comment in a heading doesn't count, and isn't copied to the new section. Nor does a released one count.
 - A code block is fenced, or else indented by four more columns than its list, below a blank line.
 - A comment in or before a label that's dropped goes at the start of its entry. When entries are joined,
   one that was in or after the tickets, or in repeated wording, goes at the end.
@@ -93,6 +116,7 @@ Tickets and reverts:
 - A quotation may leave out an entry's tickets or give more, but not give others. It can name any part
   of a released entry that was joined. A revert never names itself, or another that says the same.
 - A released entry that was joined is about the tickets of all its parts.
+- A `fix!:` label calls its entry a fix, so "fix!: revert sync (#5)" is unclear.
 - An unclear revert that matches nothing is an ordinary entry if its verb is in emphasis, follows a
   scope, or is "Revert" or "Reverts" under Added or Fixed. Otherwise it's a revert, with a warning.
   "Reverting" can make an entry unclear, but never makes it a revert.
@@ -112,9 +136,10 @@ The changelog:
 - A development version counts as dated if its heading has a year, three numbers besides the version,
   or the word "yanked". One in the file's title, as in "# Changelog of 1.5.0-dev", is passed over.
   Entries under a category heading above it are an Unreleased section, and make it a release.
-- A wrapped version is refused below any list, prose or code in the Unreleased section, and also if it's
-  written as "v7.2.1" or "version 7.2.1". In looking for the next release's heading, other versions with
-  no blank line above them are passed over, since they may have wrapped too.
+- A wrapped version is refused below any list, prose or code above the releases, apart from the prose
+  and code of the file's introduction, and also if it's written as "v7.2.1" or "version 7.2.1". In looking
+  for the next release's heading, other versions with no blank line above them are passed over, since they
+  may have wrapped too. In a roadmap below a release, it's refused if it's higher than that release.
 - A line above the releases that has a new version, but doesn't read as a release's heading, is refused
   if it starts like the newest release's or is at its level, or if no release was found. Above
   "## 1.2.0", "### 1.3.0 Otter" is and "### Node 18.0.0" isn't. A date and `#` marks make it a release.
@@ -126,6 +151,6 @@ The changelog:
   old dates don't show whether the day or the month comes first, it's written as 2027-01-06.
 - In a `.rst` file that uses `~` or `^`, each new underline below the first section's heading is a level
   deeper. Four or more of those marks under no text are a rule. With no heading to follow, categories
-  get `^` below a release's `~`, and `~` below its `^`.
+  get `^` below a release's `~`, and `~` below its `^` or `-`.
 - The link definitions at the foot of the file belong to no section. The new version's is added, and
   Unreleased's is moved on to the new tag. One that's commented out is left alone.
