@@ -115,7 +115,7 @@ underline, like one of `-` or `=`. New headings get the same underline, as long 
 - It goes by the name alone. In any other file, `~~~` opens a block of code.
 - An underline has at least three marks, and other marks, such as `*` or `"`, aren't underlines.
 - An overline stays with its heading, but isn't copied to new ones.
-- A file with only `-` underlines, and no category heading to follow, gets one like `### Fixed`.
+- With no category heading to follow, one below a release's `-` is underlined with `~`.
 - The rest is read as Markdown, so `..` doesn't start a comment.
 
 ## How sure it is

@@ -7,7 +7,7 @@ import ./changelog { Changelog }
 import ./dates
 import ./heading { Heading }
 import ./links
-import ./outline { Block }
+import ./outline { Block, Markup }
 import ./version { Version }
 
 // How many blank lines there are in each place.
@@ -90,7 +90,7 @@ fn made_up(line: Str, level: Int, underline: u8?) -> Heading {
 }
 
 // The underline for the level below a release's, which a heading of the author's own may show.
-fn underline_below(release: Heading, headings: [Heading]) -> u8? {
+fn underline_below(release: Heading, headings: [Heading], markup: Markup) -> u8? {
   if headings.first_where(each => each.level > release.level) is some(own)
       and own.underline is some(mark)
       and (own.has_rst_underline() or release.has_rst_underline()) {
@@ -99,6 +99,7 @@ fn underline_below(release: Heading, headings: [Heading]) -> u8? {
 
   match release.underline {
     some('=') => '-'
+    some('-') if markup is :rst => '~'
     some('~') => '^'
     some('^') => '~'
     else => none
@@ -110,7 +111,7 @@ pub fn of(log: Changelog) -> Style {
   headings = kinds.filter_map(kind => if kind is :heading(found) { found } else { none })
   model = model_release(log)
   Style {
-    underline: underline_below(model, headings),
+    underline: underline_below(model, headings, Markup.of_file(log.name)),
     release: model,
     date_format: dates.usual_format(log.releases().filter_map(release => release.date)),
     categories: headings.filter(found => found.meaning() is :category(_)),

@@ -42,6 +42,12 @@ test "the first category heading is underlined too" {
   expect after("a.rst", "{old}\n- Z\n").contains("\n\nAdded\n{mark.repeat(5)}\n")
 }
 
+test "below a release's dashes, the first category gets ~ in reStructuredText alone" {
+  old = each("1.4.0\n-----\n\n- Z\n", "Log\n===\n\n1.4.0\n-----\n", "Unreleased\n----------\n")
+  expect after("a.rst", old).contains("---\n\nAdded\n~~~~~\n\n- New (#7)\n")
+  expect after("a.md", old).contains("---\n\n### Added\n\n- New (#7)\n")
+}
+
 test "an overline stays with its release, and a transition hides nothing" {
   line = each("~", "^", "=", "-").repeat(5)
   released = "{line}\n1.4.0\n{line}\n\n- Z\n"
