@@ -106,8 +106,9 @@ the Unreleased section. Its version is dropped, and the heading becomes "Unrelea
 - With a date, or below an Unreleased section or a release, it's a release, and its entries stay.
 - So if you published a 1.5.0-dev, give its heading a date, or its entries will be released again.
 
-A version alone on an unindented line, directly below an unreleased entry, is refused if the next
-release's heading has `#` marks or an underline. Indent it, or put a blank line above it if it's a release.
+A version alone on an unindented line, directly below an unreleased entry or a roadmap's item, is refused
+if the next release's heading has `#` marks or an underline. Indent it, or put a blank line above it if it's
+a release.
 
 In a changelog whose name ends in `.rst`, a line of `~` or `^` directly below a heading's text is its
 underline, like one of `-` or `=`. New headings get the same underline, as long as their text. The limits:

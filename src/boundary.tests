@@ -167,3 +167,27 @@ test "a bare version is a release if it's set apart, dated, or above another bar
 test "an indented version is part of its entry" {
   expect version_of(cut_with_fix("## Unreleased\n- Update to\n  7.2.1\n## 1.4.0\n")) == "1.5.0"
 }
+
+test "a version that wraps in a roadmap is refused, wherever the roadmap is" {
+  roadmap = "## Roadmap\n\n{each("- ", "- Y\n  - ", "")}Update libfoo to\n"
+  (unreleased, released) = (each("", "## Unreleased\n- Fix A\n"), "## 1.4.0\n- B\n")
+  (above, below) = each(
+    (unreleased + roadmap, copy released),
+    (copy roadmap, unreleased + released),
+    (unreleased + released + roadmap, each("", "## 1.3.0\n")),
+  )
+  version = each("7.2.1", "v7.2.1")
+  expect version_of(cut_with_fix("{above}  {version}\n{below}")) == "1.4.1"
+  _ = cut_with_fix("{above}{version}\n{below}") catch Mistake(mistake) {
+    expect mistake.origin == "log:{above.count("\n") + 1}"
+    expect mistake.message.starts_with("this version may be part of")
+    return
+  }
+
+  panic("the version was taken for a release")
+}
+
+test "a bare version is a release below the introduction, or among older ones" {
+  expect version_of(cut_with_fix("# Log\nAll the news\n7.2.1\n- B\n## 1.4.0\n")) == "7.2.2"
+  expect version_of(cut_with_fix("## 1.4.0\n## Long ago\n- A\n0.9.0\n- B\n")) == "1.4.1"
+}

@@ -3,6 +3,7 @@ import ./comments
 import ./heading { Heading }
 import ./mistake { Mistake }
 import ./outline { Block, Markup }
+import ./sections
 import ./version { Version }
 
 // The file is these five texts, one after the other. Any of them may be empty.
@@ -177,11 +178,14 @@ fn may_continue(block: Block, above: Block) -> Bool {
 
 // The newest release's heading, if it's more likely the end of "- Update libfoo to". Later entries
 // may have wrapped too, so such lines don't show how the releases are headed.
-fn Changelog.wrapped_version(self) -> Block? {
-  (entry, first) = (try @unreleased.last(), try @released.first())
-  if entry.kind is not :bullet(_) | :paragraph | :code or not may_continue(first, entry) {
-    return none
-  }
+fn Changelog.wrapped_version(self, blocks: [Block]) -> Block? {
+  first = try @released.first()
+  top_size = try blocks.find_where(block => block.start == first.start)
+  if not sections.may_be_wrapped(blocks, top_size) { return none }
+  is_introduction = @unreleased.is_empty()
+    and blocks[top_size - 1].kind is not :bullet(_)
+    and not blocks[..top_size].any(block => block.kind is :heading(found) and found.level > 1)
+  if is_introduction { return none }
 
   for at in 1..@released.size {
     :heading(found) = @released[at].kind else continue
@@ -190,6 +194,25 @@ fn Changelog.wrapped_version(self) -> Block? {
     }
 
     return if found.level < heading.bare_level { first } else { none }
+  }
+
+  none
+}
+
+// The same in a roadmap below a release. A lower version there may head an older release.
+fn Changelog.wrapped_version_below(self) -> Block? {
+  if not (any at in 0..@released.size { sections.may_be_wrapped(@released, at) }) { return none }
+  var last: Version? = none
+  owners = sections.releases_of(@released)
+  for at, block in @released {
+    version = block.heading()?.number?.version else continue
+    if owners[at] != at { continue }
+    is_higher = last is some(above) and above.is_before(version)
+    if is_higher and sections.may_be_wrapped(@released, at) and owners[at - 1] is none {
+      return block
+    }
+
+    last = version
   }
 
   none
@@ -206,7 +229,7 @@ fn Changelog.check(self, blocks: [Block], preamble_size: Size) {
     }
   }
 
-  if @wrapped_version() is some(block) {
+  if (@wrapped_version(blocks) else @wrapped_version_below()) is some(block) {
     fail Mistake {
       origin: @origin(block),
       message: "this version may be part of the entry above, so indent it if it is, or else put a blank line above it",

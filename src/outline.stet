@@ -249,6 +249,10 @@ fn divide(lines: [Str], markup: Markup) -> List<Block> {
   blocks
 }
 
+pub fn Block.heading(self) -> Heading? {
+  if @kind is :heading(found) { found } else { none }
+}
+
 pub fn Block.meaning(self) -> heading.Meaning? {
   if @kind is :heading(found) { found.meaning() } else { none }
 }

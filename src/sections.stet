@@ -1,0 +1,52 @@
+// Tells which release each block belongs to.
+import ./heading { Heading }
+import ./outline { Block }
+
+// Whether the block may be the end of a sentence above it, such as "- Update libfoo to".
+pub fn may_be_wrapped(blocks: [Block], at: Size) -> Bool {
+  blocks[at].kind is :heading(found)
+    and blocks.get(at - 1) is some(above)
+    and above.end == blocks[at].start
+    and above.kind is :bullet(_) | :paragraph | :code
+    and found.is_lone_version()
+}
+
+fn opens_release(found: Heading) -> Bool {
+  found.meaning() is :release or (found.number is not none and found.meaning() is :unreleased)
+}
+
+// "## License" is no part of the release above it, unless the categories are at that level too.
+fn ends_release(found: Heading, release: Heading, category_level: Int?) -> Bool {
+  is_like_category =
+    found.level == heading.bare_level or (category_level is some(level) and level <= found.level)
+  found.level <= release.level
+    and found.meaning() is :unknown
+    and (not is_like_category or found.may_be_release([copy release]))
+}
+
+// For each block, the position of its release's heading, or none if it's in some other section.
+pub fn releases_of(blocks: [Block]) -> List<Size?> {
+  claim result.size == blocks.size
+
+  category_level = blocks
+    .filter_map(block => block.heading())
+    .filter(found => found.meaning() is :category(_))
+    .map(found => found.level)
+    .min()
+  var positions = List<Size?>(), current: Size? = none
+  for at, block in blocks {
+    if block.kind is :heading(found) {
+      if opens_release(found) {
+        current = at
+      } else if current is some(start)
+          and blocks[start].kind is :heading(release)
+          and ends_release(found, release, category_level) {
+        current = none
+      }
+    }
+
+    positions.push(current)
+  }
+
+  positions
+}
