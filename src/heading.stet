@@ -71,15 +71,18 @@ pub fn find_version(line: Str, date: dates.Found? = none) -> Numbered? {
     label = line[
       core_end..line.bytes[..max(limit, core_end)].skip(core_end, label_bytes)
     ].trim_end_chars(label_punctuation)
-    is_prerelease = not label.is_empty() and not label.starts_with("+")
-    version = Version {
+
+    // A fourth number is part of a pre-release's label, which is then in a form of its own.
+    is_stable = version.label_of(label) is none
+    label_start = if is_stable { core_end } else { start + parts.first_items(3).join(".").size }
+    read = Version {
       major: numbers[0],
       minor: numbers[1],
       patch: numbers.get(2) else 0,
-      is_prerelease,
+      label: version.label_of(line[label_start..core_end + label.size]),
     }
 
-    return Numbered { start, end: core_end + label.size, version }
+    return Numbered { start, end: core_end + label.size, version: read }
   }
 
   none

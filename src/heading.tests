@@ -35,7 +35,15 @@ test "a version that looks like a date is told from the heading's date" {
 }
 
 test "a pre-release is told apart" {
-  expect heading_of(each("## 2.0.0-rc.1", "## 2.0.0b1")).number?.version.is_prerelease == true
+  expect heading_of(each("## 2.0.0-rc.1", "## 2.0.0b1")).number?.version.is_prerelease() == true
+}
+
+test "a candidate's label is read in just one form" {
+  label = each("-rc.12", "-rc.12+build.5", "-rc.12-2024-03-15", "-rc.12 March 15, 2024")
+  expect heading_of("## {each("2.0.0", "v2.0")}{label}").number?.version.label == :numbered(:rc, 12)
+  other =
+    each("rc1", "-rc1", "-rc", "-RC.1", "-rc.01", "-rc.1.2", ".1-rc.1", "-rc.{"9".repeat(20)}")
+  expect heading_of("## 2.0.0{other}").number?.version.label == :other(other)
 }
 
 test "not every heading with a number is a release" {

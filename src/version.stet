@@ -20,22 +20,72 @@ pub spec fn reaches(bump: Bump?, step: Bump) -> Bool {
 
 pub type Number = Int where 0 <= it
 
-// A pre-release, such as 2.0.0-rc.1, comes before the version with the same three numbers.
-pub data Version { major: Number, minor: Number, patch: Number, is_prerelease: Bool = false }
+// The labels that a candidate can be cut with, from earliest to latest.
+pub type Stage = alpha | beta | rc
+
+// What follows a pre-release's three numbers.
+pub type Label =
+  | numbered(Stage, Number)  // as in 2.0.0-rc.1
+  | other(Text)              // as in 2.0.0rc1
+
+// A pre-release comes before the version with the same three numbers.
+pub data Version { major: Number, minor: Number, patch: Number, label: Label? = none }
 
 pub Version is Shown {
-  fn text(self) -> Text { "{@major}.{@minor}.{@patch}" }
+  fn text(self) -> Text {
+    numbers = "{@major}.{@minor}.{@patch}"
+    match @label {
+      none => numbers
+      some(:numbered(stage, count)) => "{numbers}-{stage.name}.{count}"
+      some(:other(ending)) => numbers + ending
+    }
+  }
 }
 
+// Reads what follows a version's numbers, such as "-rc.1+build.5". A stable version has no label.
+pub fn label_of(ending: Str) -> Label? {
+  written = ending.cut('+').0
+  if written.is_empty() { return none }
+  (name, digits) = written.cut('.')
+  if Stage.from_name(name.trim_prefix("-")) is some(stage)
+      and digits?.to_int() is some(count)
+      and 0 <= count < Int.max_value()
+      and written == "-{stage.name}.{count}" {
+    return :numbered(stage, count)
+  }
+
+  :other(written)
+}
+
+pub fn Version.is_prerelease(self) -> Bool { @label is not none }
+
+fn Version.has_numbers_of(self, other: Version) -> Bool {
+  (@major, @minor, @patch) == (other.major, other.minor, other.patch)
+}
+
+// A label in another form is neither before nor after any other.
 pub fn Version.is_before(self, other: Version) -> Bool {
   claim result
-    == ((@major, @minor, @patch, not @is_prerelease)
-      < (other.major, other.minor, other.patch, not other.is_prerelease))
+    == ((@major, @minor, @patch, @label is none)
+        < (other.major, other.minor, other.patch, other.label is none)
+      or (@has_numbers_of(other)
+        and @label is some(:numbered(stage, count))
+        and other.label is some(:numbered(other_stage, other_count))
+        and (Int(stage), count) < (Int(other_stage), other_count)))
 
   if @major != other.major { return @major < other.major }
   if @minor != other.minor { return @minor < other.minor }
   if @patch != other.patch { return @patch < other.patch }
-  @is_prerelease and not other.is_prerelease
+  match (@label, other.label) {
+    (some(_), none) => true
+    (some(:numbered(stage, count)), some(:numbered(other_stage, other_count))) => if stage
+        == other_stage {
+      count < other_count
+    } else {
+      Int(stage) < Int(other_stage)
+    }
+    else => false
+  }
 }
 
 fn Version.bumped(self, bump: Bump) -> Version {
@@ -55,23 +105,19 @@ fn Version.successor(self, bump: Bump) -> Version {
     :patch => true
   }
 
-  if @is_prerelease and is_large_enough {
-    Version { ..self, is_prerelease: false }
-  } else {
-    @bumped(bump)
-  }
+  if @is_prerelease() and is_large_enough { Version { ..self, label: none } } else { @bumped(bump) }
 }
 
 pub spec fn is_new_major(chosen: Version, released: [Version]) -> Bool {
   chosen.major > 0
     and chosen.minor == 0
     and chosen.patch == 0
-    and every earlier in released { earlier.is_prerelease or earlier.major < chosen.major }
+    and every earlier in released { earlier.is_prerelease() or earlier.major < chosen.major }
 }
 
 // Whether a version is above 0.0.0 and all the released ones, and has the zeros of such a step.
 pub spec fn may_follow(candidate: Version, released: [Version], bump: Bump) -> Bool {
-  not candidate.is_prerelease
+  not candidate.is_prerelease()
     and candidate.major + candidate.minor + candidate.patch > 0
     and (bump is :patch or candidate.patch == 0)
     and (bump is not :major or candidate.minor == 0)
@@ -87,7 +133,7 @@ pub spec fn is_next(chosen: Version, released: [Version], bump: Bump) -> Bool {
 
 // Chooses the version that follows all the released ones, in whatever order they're listed.
 pub fn next(released: [Version], bump: Bump) -> Version {
-  claim not result.is_prerelease
+  claim not result.is_prerelease()
   claim every earlier in released { earlier.is_before(result) }
   claim if bump is :major { is_new_major(result, released) }
 

@@ -3,7 +3,7 @@ fn stable(major: Number, minor: Number, patch: Number) -> Version {
 }
 
 fn candidate(major: Number, minor: Number, patch: Number) -> Version {
-  Version { major, minor, patch, is_prerelease: true }
+  Version { major, minor, patch, label: :numbered(:rc, 1) }
 }
 
 test "a bump raises one number and resets those after it" {
@@ -29,4 +29,13 @@ test "a pre-release is finished, unless the changes call for more" {
   expect "{next([candidate(1, 5, 0), stable(1, 4, 0)], :major)}" == "2.0.0"
   expect "{next([candidate(1, 4, 1), stable(1, 4, 0)], :minor)}" == "1.5.0"
   expect "{next([stable(2, 0, 0), candidate(2, 0, 0)], :major)}" == "3.0.0"
+}
+
+fn labeled(ending: Str) -> Version { Version { ..stable(1, 5, 0), label: label_of(ending) } }
+
+test "candidates are ordered by their label, and then by their number" {
+  endings = ["-alpha.2", "-alpha.10", "-beta.1", "-rc.0", "-rc.9", "-rc.10", ""]
+  (first, second) = (each(0..endings.size), each(0..endings.size))
+  expect labeled(endings[first]).is_before(labeled(endings[second])) == (first < second)
+  expect "{labeled(endings[first])}" == "1.5.0{endings[first]}"
 }
