@@ -9,9 +9,10 @@ import ./changelog
 import ./folder
 import ./mistake { Mistake }
 import ./notes { Note }
-import ./release { Cut }
+import ./release { Cut, Kind }
 import ./report
 import ./saving { Places }
+import ./version { Stage }
 
 // Only the saving module changes files.
 claim never uses files except [
@@ -27,6 +28,7 @@ data Options {
   changelog: cli.File?,  // the changelog (default: CHANGELOG.md)
   notes: cli.File?,      // the folder of pending notes (default: changelog.d)
   date: Date?,           // the date of the release (default: today)
+  pre: Stage?,           // cut a candidate, such as 2.0.0-rc.1
   dry_run: Bool,         // show the new section, and change nothing
 }
 
@@ -34,7 +36,12 @@ Options is cli.Cli {
   changelog as "--changelog FILE",
   notes as "--notes FOLDER",
   date as "--date YYYY-MM-DD",
+  pre as "--pre LABEL",
   dry_run as "-n --dry-run"
+}
+
+fn Options.kind(self) -> Kind {
+  if @pre is some(stage) { :candidate(stage) } else { :stable }
 }
 
 const exit_mistake: u8 = 1
@@ -47,7 +54,7 @@ fn say(message: Str) {
 
 fn today() -> Date { zone.local(system.time_zone()).to_local(Clock.now()).date }
 
-fn work_out(path: Path, contents: [u8], pending: [Note], date: Date) -> Cut {
+fn work_out(path: Path, contents: [u8], pending: [Note], date: Date, kind: Kind) -> Cut {
   claim if succeeds and result.release is some(made) {
     contents.utf8() is some(text)
       and made.parts.released.ends_with(changelog.read(path.display(), text).parts.released)
@@ -55,7 +62,7 @@ fn work_out(path: Path, contents: [u8], pending: [Note], date: Date) -> Cut {
 
   text = contents.utf8()
     else fail Mistake { origin: path.display(), message: "the changelog isn't UTF-8 text" }
-  done = release.cut(changelog.read(path.display(), text), pending, date)
+  done = release.cut(changelog.read(path.display(), text), pending, date, kind)
   for warning in done.warnings { say("warning: {warning}") }
   done
 }
@@ -66,7 +73,7 @@ fn warn_of_edits(names: [Text]) {
   }
 }
 
-fn cut_release(places: Places, has_notes: Bool, date: Date, is_dry_run: Bool) -> u8 {
+fn cut_release(places: Places, has_notes: Bool, date: Date, kind: Kind, is_dry_run: Bool) -> u8 {
   claim if is_dry_run {
     saving.save never called and saving.finish never called and saving.remove_journal never called
   }
@@ -76,7 +83,7 @@ fn cut_release(places: Places, has_notes: Bool, date: Date, is_dry_run: Bool) ->
 
   // What's saved is the release that was cut from this file, and from the notes that are removed.
   claim before saving.save(_, snapshot, made, used, _) {
-    any work_out(_, read, pending, _) returned done {
+    any work_out(_, read, pending, _, _) returned done {
       snapshot.bytes is some(bytes) and bytes == read and pending == used and done.release == made
     }
   }
@@ -95,7 +102,7 @@ fn cut_release(places: Places, has_notes: Bool, date: Date, is_dry_run: Bool) ->
   if has_notes and not is_dry_run { saving.remove_journal(places) }
 
   pending = if has_notes { folder.read_notes(places.notes) } else { [] }
-  done = work_out(places.changelog, contents, pending, date)
+  done = work_out(places.changelog, contents, pending, date, kind)
   summary = report.text(done)
   io.write_stdout(summary)
   made = done.release else {
@@ -127,11 +134,17 @@ fn run(options: Options) -> u8 {
     notes: options.notes?.path() else "changelog.d",
   }
 
-  date = options.date else today()
+  (date, kind) = (options.date else today(), options.kind())
 
   // git keeps no empty folder, so the usual one may be missing. One that was named may not.
   if options.notes is none and not io.exists(places.notes) {
-    return cut_release(places, has_notes: false, date: date, is_dry_run: options.dry_run)
+    return cut_release(
+      places,
+      has_notes: false,
+      date: date,
+      kind: kind,
+      is_dry_run: options.dry_run,
+    )
   }
 
   _lock = io.lock("{places.notes}/", shared: options.dry_run)
@@ -139,7 +152,7 @@ fn run(options: Options) -> u8 {
     return cli.report(cli.invalid("cut-release", "the changelog can't be in the notes' folder"))
   }
 
-  cut_release(places, has_notes: true, date: date, is_dry_run: options.dry_run)
+  cut_release(places, has_notes: true, date: date, kind: kind, is_dry_run: options.dry_run)
 }
 
 fn main() -> u8 {

@@ -206,13 +206,7 @@ const pending_sync = "## Unreleased\n\n### Added\n\n- Live sync (#5)\n\n"
 
 // A dry run on these notes, and a changelog that has `top` above its one release.
 fn dry_run(top: Str, named_notes: [(Str, Str)] = []) -> CommandResult {
-  var result = CommandResult {}
-  scenarios.run(main, autostart: false, files: [("CHANGELOG.md", top + shipped_log)], () => {
-    for (name, text) in named_notes { write_file("changelog.d/{name}", text) }
-    result = run_command("--date 2027-01-07 --dry-run")
-  })
-
-  result
+  run_on(top, "--dry-run", named_notes)
 }
 
 const unclear_revert = `it isn't clear whether this is a revert, so start it with "revert:" if it is, or else with another word`
@@ -372,4 +366,59 @@ test "reStructuredText's underlines are read, and copied" with scenarios {
         == CommandResult { stdout: expected.replace("~", mark) }
     },
   )
+}
+
+// Runs a command on these notes, and a changelog that has `top` above its one release.
+fn run_on(top: Str, options: Str, named_notes: [(Str, Str)] = []) -> CommandResult {
+  var result = CommandResult {}
+  scenarios.run(main, autostart: false, files: [("CHANGELOG.md", top + shipped_log)], () => {
+    for (name, text) in named_notes { write_file("changelog.d/{name}", text) }
+    result = run_command("--date 2027-01-07 {options}")
+    if result.exit_code != 0 or options.contains("--dry-run") {
+      expect read_file("CHANGELOG.md") == top + shipped_log
+      for (name, text) in named_notes { expect read_file("changelog.d/{name}") == text }
+    }
+  })
+
+  result
+}
+
+const first_candidate =
+  "## 1.5.0-rc.1 - 2026-12-01\n\n### Added\n\n- Live sync (#5)\n- Export to CSV (#41)\n\n"
+
+test "a candidate has its label in the report, the heading and the link" with scenarios {
+  log = "{pending_sync}## [1.4.0](https://example.org/compare/v1.3.0...v1.4.0) - 2026-11-02\n\n### Added\n\n- Dark theme (#21)\n"
+  files = [("CHANGELOG.md", log[..]), ("changelog.d/api.md", "removed: Old API (#8)\n")]
+  scenarios.run(main, autostart: false, files: files.map(x => (x.0, x.1.bytes)), () => {
+    expect run_command("--date 2027-01-07 --dry-run --pre rc").stdout == """
+      included CHANGELOG.md:5: Live sync (#5)
+      included changelog.d/api.md: Old API (#8)
+      version 2.0.0-rc.1 (major)
+
+      ## [2.0.0-rc.1](https://example.org/compare/v1.4.0...v2.0.0-rc.1) - 2027-01-07
+
+      ### Added
+
+      - Live sync (#5)
+
+      ### Removed
+
+      - Old API (#8)
+
+      """
+  })
+}
+
+test "a beta can't follow an rc" with scenarios {
+  expect run_on(first_candidate, "--pre beta", [("crash.md", "fixed: Stop a crash (#6)\n")])
+    == refusal(
+      1,
+      "CHANGELOG.md: 1.5.0-beta.1 wouldn't come after 1.5.0-rc.1, so give a later label or cut the stable release",
+    )
+}
+
+test "a candidate needs a known label, and something to release" with scenarios {
+  label = each("", "gamma", "RC", "r", "rc.1")
+  expect run_on(pending_sync, "--pre {label}").exit_code == 2
+  expect run_on(first_candidate, "--pre {each("beta", "rc")}").exit_code == 3
 }

@@ -14,7 +14,9 @@ import ./reverts { History }
 import ./section
 import ./style { Style }
 import ./tickets { Ticket }
-import ./version { Bump, Version }
+import ./version { Bump, Stage, Version }
+
+pub type Kind = stable | candidate(Stage)
 
 pub data Release {
   version: Version,
@@ -243,7 +245,40 @@ fn gather(typed: [Change], pending_notes: [Note]) -> List<Change> {
   changes
 }
 
-pub fn cut(log: Changelog, pending_notes: [Note], date: Date) -> Cut {
+// Whether the version is the next of this step, or for a candidate, the next that leads up to that.
+spec fn is_right_version(chosen: Version, released: [Version], step: Bump, kind: Kind) -> Bool {
+  version.is_next(Version { ..chosen, label: none }, released, step) and match kind {
+    :candidate(stage) => version.is_next_candidate(chosen, released, stage)
+    else => chosen.label is none
+  }
+}
+
+fn refusal_of(candidate: Version, log: Changelog) -> Mistake {
+  in_the_way = log.releases()
+    .filter(found => found.number is some(number) and not number.version.is_before(candidate))
+    .filter_map(found => found.version_text().map(text => copy text))
+  Mistake {
+    origin: log.name,
+    message: "{candidate} wouldn't come after {in_the_way.join(" or ")}, so give a later label or cut the stable release",
+  }
+}
+
+fn choose_version(log: Changelog, step: Bump, kind: Kind) -> Version {
+  claim if succeeds { is_right_version(result, log.versions(), step, kind) }
+  claim if succeeds and step is :major { version.is_new_major(result, log.versions()) }
+  claim if succeeds {
+    every earlier in log.versions() { earlier.is_before(result) }
+  }
+
+  released = log.versions()
+  stable = version.next(released, step)
+  :candidate(stage) = kind else return stable
+  candidate = version.candidate_for(stable, released, stage)
+  if not released.all(earlier => earlier.is_before(candidate)) { fail refusal_of(candidate, log) }
+  candidate
+}
+
+pub fn cut(log: Changelog, pending_notes: [Note], date: Date, kind: Kind = :stable) -> Cut {
   // What was released stays as it is, byte for byte, and so does the top of the file.
   claim if succeeds and result.release is some(made) {
     made.parts.released.ends_with(log.parts.released) and made.parts.preamble == log.parts.preamble
@@ -341,7 +376,7 @@ pub fn cut(log: Changelog, pending_notes: [Note], date: Date) -> Cut {
   claim if succeeds {
     match result.plan.bump {
       some(step) =>
-        result.release is some(made) and version.is_next(made.version, log.versions(), step)
+        result.release is some(made) and is_right_version(made.version, log.versions(), step, kind)
       none => result.release is none
     }
   }
@@ -389,7 +424,7 @@ pub fn cut(log: Changelog, pending_notes: [Note], date: Date) -> Cut {
   }
 
   bullets = decided.entries.map(members => members.map(at => changes[at]))
-  made = write(log, typed.kept, version.next(log.versions(), bump), date, bullets)
+  made = write(log, typed.kept, choose_version(log, bump, kind), date, bullets)
   check_reads_back(log, made)
   Cut { changes, history: proof_only(history), plan: decided, release: made, warnings }
 }

@@ -59,7 +59,7 @@ pub fn label_of(ending: Str) -> Label? {
 
 pub fn Version.is_prerelease(self) -> Bool { @label is not none }
 
-fn Version.has_numbers_of(self, other: Version) -> Bool {
+pub fn Version.has_numbers_of(self, other: Version) -> Bool {
   (@major, @minor, @patch) == (other.major, other.minor, other.patch)
 }
 
@@ -149,4 +149,49 @@ pub fn next(released: [Version], bump: Bump) -> Version {
   }
 
   chosen
+}
+
+// The number of a candidate that has this stage and the three numbers of `stable`.
+fn Version.count_toward(self, stable: Version, stage: Stage) -> Number? {
+  if @has_numbers_of(stable) and @label is some(:numbered(own, count)) and own == stage {
+    count
+  } else {
+    none
+  }
+}
+
+// Whether the candidate is numbered one above the highest of its stage and three numbers, or
+// else 1.
+pub spec fn is_next_candidate(chosen: Version, released: [Version], stage: Stage) -> Bool {
+  chosen.label is some(:numbered(own, count))
+    and own == stage
+    and (every earlier in released {
+      if earlier.count_toward(chosen, stage) is some(lower) { lower < count }
+    })
+    and (count == 1 or any earlier in released {
+      earlier.count_toward(chosen, stage) is some(lower) and lower + 1 == count
+    })
+}
+
+// Chooses the next candidate for a stable version.
+pub fn candidate_for(stable: Version, released: [Version], stage: Stage) -> Version {
+  claim result.has_numbers_of(stable) and is_next_candidate(result, released, stage)
+
+  // Only a later stage, or a label in another form, can be in its way.
+  claim every earlier in released {
+    if earlier.is_before(stable) and not earlier.is_before(result) {
+      earlier.has_numbers_of(stable) and match earlier.label {
+        some(:numbered(own, _)) => Int(own) > Int(stage)
+        some(:other(_)) => true
+        none => false
+      }
+    }
+  }
+
+  var highest: Number = 0
+  for earlier in released {
+    if earlier.count_toward(stable, stage) is some(count) { highest = max(highest, count) }
+  }
+
+  Version { ..stable, label: :numbered(stage, highest + 1) }
 }
