@@ -52,3 +52,56 @@ test "the links at the foot move on from one candidate to the next" {
 
     """)
 }
+
+const candidate = """
+  ## 1.4.1-rc.1
+  This one has #9 too.
+  ### Added
+  - Sync (#5)
+  - Export; quote commas (#6)
+  - Resume uploads (#2)
+  ### Removed
+  - Flag (breaking) (#7)
+
+  """
+
+const stable = "## 1.4.0\n### Added\n- Themes (#1)\n### Fixed\n- Uploads (#2)\n"
+
+fn after_typing(typed: Str, released: Str = candidate + stable) -> Text {
+  outcome("## Unreleased\n{typed}\n{released}", [], each(Kind.stable, :candidate(:rc)))
+    .replace("-rc.2", "")
+    .replace("-rc.1", "")
+}
+
+test "pulling what only a candidate shipped is a patch, however it's worded" {
+  typed = each(
+    "- Revert {each("#5", "#7", "#9", "#5 and #6", `"Sync"`, `"quote commas"`, `"Gone (#5)"`)}",
+    `- Revert "Flag (breaking)"`,
+    "### Changed\n- Reverted sync (#5)",
+    "### Reverted\n- {each("feat: Sync", "removed: Flag (#7)")}",
+    "- Add fonts (#8)\n### Changed\n- Revert #5 and #8",
+  )
+  expect after_typing(typed) == "1.4.1 (patch)"
+}
+
+test "a revert with a breaking mark of its own, or filed as a removal, is still major" {
+  typed = each(
+    "{each("", "### Reverted\n")}- {each("revert!: #5", "Revert!: #5", "Revert #5 (breaking)")}",
+    "- Revert \"Sync\"\n\n  BREAKING CHANGE: its files are gone",
+    "### {each("Breaking", "Removed")}\n- Revert #5",
+  )
+  expect after_typing(typed) == "2.0.0 (major)"
+}
+
+test "a revert that goes past the open candidates is as serious as what else it undoes" {
+  expect after_typing("- Revert #5 and #1") == "2.0.0 (major)"
+  expect after_typing("- Revert #5 and #99") == "1.5.0 (minor)"
+  expect after_typing("- Revert #2") == "1.4.1 (patch)"
+}
+
+test "a candidate isn't open once a stable version is as high, wherever that is in the file" {
+  later = "## {each("1.4.1", "1.5.0")}\n"
+  released = each(later + candidate + stable, candidate + stable + later)
+  expect after_typing("- Revert #5", released) == "2.0.0 (major)"
+  expect after_typing("- Revert #5", "## 1.3.9\n{candidate}{each("", stable)}") == "1.4.1 (patch)"
+}

@@ -32,6 +32,8 @@ pub data Change {
   is_unclear: Bool = false,  // It's a revert that may name more than its target, or something else.
   is_partial: Bool = false,  // It's a revert that says it takes back only some of its target.
   may_revert: Target? = none,  // what it undoes if it's a revert, when its words leave that open
+  is_marked: Bool = false,  // It's a revert that's called breaking, not just in what it quotes.
+  candidate: Size? = none,  // the line of the heading of the open candidate that it's in
 } where may_revert is none or reverts is none or reverts == may_revert
 
 // The text and the details as one, which is what the comments have their places in.
@@ -297,6 +299,24 @@ pub fn prose_lines(lines: [Text]) -> List<Line> {
   found
 }
 
+// That of an entry's category, or of a more serious label in its nested list.
+fn bump_of(lines: [Text], chosen: Category) -> Bump {
+  var bump = chosen.bump
+  for line in prose_lines(lines[1..]) {
+    if line.is_item and label_of(line.text) is some(label) { bump = bump.max(label.bump()) }
+  }
+
+  bump
+}
+
+// The mark in `Revert "Drop the flag (breaking)"` is that of the entry that's taken back.
+fn has_own_mark(lines: [Text], chosen: Category) -> Bool {
+  own_words = without_quotations(lines.join("\n"))
+  bump_of(lines, chosen) is :major
+    or category.says_breaking(own_words)
+    or (label_of(own_words) is some(label) and (label.is_breaking or label.category is :breaking))
+}
+
 // Reads an entry's lines, which come without their bullet, indentation and comments.
 pub fn read(lines: [Text], context: Context) -> Change {
   require not lines.is_empty()
@@ -342,10 +362,8 @@ pub fn read(lines: [Text], context: Context) -> Change {
   }
 
   chosen = stated else if reverts is none { guess_category(text) } else { :reverted }
-  bump = if category.says_breaking(lines.join("\n")) { :major } else { bump.max(chosen.bump) }
-  for line in prose_lines(lines[1..]) {
-    if line.is_item and label_of(line.text) is some(label) { bump = bump.max(label.bump()) }
-  }
+  bump = bump.max(bump_of(lines, chosen))
+  if category.says_breaking(lines.join("\n")) { bump = :major }
 
   if context.ticket is some(ticket) and not tickets.mentions(text).any(m => m.ticket == ticket) {
     text.add(" ({ticket})")
@@ -363,6 +381,7 @@ pub fn read(lines: [Text], context: Context) -> Change {
     is_unclear: is_unclear_revert,
     is_partial,
     may_revert,
+    is_marked: reverts is not none and has_own_mark(lines, chosen),
   }
 }
 

@@ -4,6 +4,7 @@ import ./heading { Heading }
 import ./mistake { Mistake }
 import ./outline { Block, Markup }
 import ./sections
+import ./tickets { Ticket }
 import ./version { Version }
 
 // The file is these five texts, one after the other. Any of them may be empty.
@@ -45,7 +46,25 @@ pub fn Changelog.versions(self) -> List<Version> {
 // All that the released sections say outside their comments.
 pub fn Changelog.released_text(self) -> Text {
   if not comments.may_be_in(@parts.released) { return @parts.released }
-  @released.map(block => comments.without(@lines[block.start..block.end].join("\n"))).join("\n")
+  @text_of(@released)
+}
+
+fn Changelog.text_of(self, blocks: [Block]) -> Text {
+  blocks.map(block => comments.without(@lines[block.start..block.end].join("\n"))).join("\n")
+}
+
+// The blocks of the open candidates, from the one that's lowest in the file.
+pub fn Changelog.candidates(self) -> List<Block> {
+  @released
+    .filter(block => block.candidate is not none)
+    .sorted_by(block => -(block.candidate else 0))
+}
+
+// The tickets that the open candidates mention, and no other released section does.
+pub fn Changelog.candidates_tickets(self) -> Set<Ticket> {
+  own = tickets.mentioned_in(@text_of(@candidates()))
+  if own.is_empty() { return own }
+  own.difference(tickets.mentioned_in(@text_of(@released.filter(block => block.candidate is none))))
 }
 
 // Where the parts after the preamble start, as positions among the blocks.
@@ -295,6 +314,7 @@ fn read_parts(name: Str, text: Str) -> Changelog {
   var blocks = outline.blocks_of(lines, Markup.of_file(name))
   mark_development_heading(edit blocks, lines)
   bounds = bounds_of(blocks, lines)
+  sections.mark_candidates(edit blocks[bounds.released..bounds.links])
   starts = [bounds.unreleased, bounds.between, bounds.released, bounds.links].map(
     at => if blocks.get(at) is some(block) { offsets[block.start] } else { text.size }
   )

@@ -129,7 +129,8 @@ pub fn read(log: Changelog, blocks: [Block]) -> Entries {
         }
 
         taken.add(at)
-        entry = read_entry(lines, asides, context)
+        var entry = read_entry(lines, asides, context)
+        entry.candidate = block.candidate
         if entry.category is :other and entry.bump is :patch and entry.heading is some(title) {
           found.warnings.push("{origin}: \"{title}\" isn't a category, so this counts as a patch")
         }

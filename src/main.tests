@@ -422,3 +422,18 @@ test "a candidate needs a known label, and something to release" with scenarios 
   expect run_on(pending_sync, "--pre {label}").exit_code == 2
   expect run_on(first_candidate, "--pre {each("beta", "rc")}").exit_code == 3
 }
+
+test "pulling a feature from a candidate is a patch" with scenarios {
+  top = first_candidate.replace("rc.1", "rc.9")
+  expect run_on(top, "--dry-run --pre rc", [("sync.md", "revert: #5\n")]).stdout == """
+    included changelog.d/sync.md: Revert #5
+    version 1.5.0-rc.10 (patch)
+
+    ## 1.5.0-rc.10 - 2027-01-07
+
+    ### Reverted
+
+    - Revert #5
+
+    """
+}

@@ -14,7 +14,12 @@ pub type Kind =
   | rule
 
 // It covers `lines[start..end]`.
-pub data Block { kind: Kind, start: Size, end: Size }
+pub data Block {
+  kind: Kind,
+  start: Size,
+  end: Size,
+  candidate: Size? = none,  // the line of its release's heading, if that's an open candidate
+}
 
 // In reStructuredText, more marks can underline a heading.
 pub table Markup | underlines: Str {

@@ -106,7 +106,9 @@ fn decide(changes: [Change], history: History, edit warnings: List<Text>) -> Pla
   claim if succeeds { has_right_bump(result, changes, history) }
   claim if succeeds {
     every at, each in changes {
-      if result.fates[at] is :included and each.bump is :major { result.bump is some(:major) }
+      if result.fates[at] is :included and reverts.is_breaking(each, changes, history) {
+        result.bump is some(:major)
+      }
     }
   }
 
@@ -391,7 +393,8 @@ pub fn cut(log: Changelog, pending_notes: [Note], date: Date, kind: Kind = :stab
   // A surviving breaking change forces a major version that no stable release has had.
   claim if succeeds {
     every at, each in result.changes {
-      if result.plan.fates[at] is :included and each.bump is :major {
+      if result.plan.fates[at] is :included
+          and reverts.is_breaking(each, result.changes, result.history) {
         result.release is some(made) and version.is_new_major(made.version, log.versions())
       }
     }
@@ -410,7 +413,8 @@ pub fn cut(log: Changelog, pending_notes: [Note], date: Date, kind: Kind = :stab
     )
   }
 
-  history = History(entries.read(log, log.released).changes, log.released_text())
+  shipped = entries.read(log, log.released).changes
+  history = History(shipped, log.released_text(), log.candidates_tickets())
   decided = decide(changes, history, edit warnings)
   doubts.check_wording(changes, decided.fates)
   doubts.check_bystanders(changes, decided.fates, history.mentioned)

@@ -1,7 +1,7 @@
 // Matches each revert with the pending and the shipped changes that it names.
 import ./change { Change, Target }
 import ./mistake { Mistake }
-import ./plan { Pending }
+import ./plan { Pending, Role }
 import ./quotation { Words }
 import ./tickets { Ticket }
 import ./version { Bump, reaches }
@@ -9,12 +9,16 @@ import ./version { Bump, reaches }
 // With nothing to say how serious a revert is, it counts as a change in behavior.
 const unknown_bump = Bump.minor
 
-// A revert is as serious as what it undoes, except that taking a feature away is a removal.
+// A revert is as serious as what it undoes, except that taking a feature away is a removal, and
+// pulling anything from an open candidate is a patch.
 fn bump_to_undo(shipped: Change) -> Bump {
-  claim (result is :major) == (shipped.bump is :major or shipped.category is :added)
+  claim (result is :major)
+    == (shipped.candidate is none and (shipped.bump is :major or shipped.category is :added))
   claim (result is :patch)
-    == (shipped.bump is :patch and shipped.category is not :added | :reverted)
+    == (shipped.candidate is not none
+      or (shipped.bump is :patch and shipped.category is not :added | :reverted))
 
+  if shipped.candidate is not none { return :patch }
   match shipped.category {
     :added => :major
     :reverted => shipped.bump.max(unknown_bump)
@@ -113,7 +117,8 @@ spec fn was_about(entry: Change, ticket: Ticket) -> Bool {
 pub type History {
   pub readonly shipped: List<Change>,
   index: Index,
-  pub readonly mentioned: Set<Ticket>,  // anywhere, even in passing or outside an entry
+  pub readonly mentioned: Set<Ticket>,           // anywhere, even in passing or outside an entry
+  pub readonly only_in_candidates: Set<Ticket>,  // those that only open candidates mention
 }
   claim @index.has_words_of(@shipped)
   claim every ticket, found in @index.by_ticket {
@@ -127,8 +132,12 @@ pub type History {
     }
   }
 
-pub fn History.new(take shipped: List<Change>, released_text: Str) -> History {
-  claim result.shipped == old shipped
+pub fn History.new(
+  take shipped: List<Change>,
+  released_text: Str,
+  take only_in_candidates: Set<Ticket> = Set(),
+) -> History {
+  claim result.shipped == old shipped and result.only_in_candidates == old only_in_candidates
   claim every ticket: Ticket {
     result.mentioned.has(ticket) == tickets.mentions(released_text).any(m => m.ticket == ticket)
   }
@@ -143,7 +152,8 @@ pub fn History.new(take shipped: List<Change>, released_text: Str) -> History {
   History {
     index: Index.new(words, about),
     shipped,
-    mentioned: Set.of(tickets.mentions(released_text).map(mention => mention.ticket)),
+    mentioned: tickets.mentioned_in(released_text),
+    only_in_candidates,
   }
 }
 
@@ -184,7 +194,8 @@ fn History.bump_to_undo(self, positions: [Size]) -> Bump {
 // What one revert turned out to name.
 data Findings {
   pending: List<Size> = [],
-  rollback: Bump? = none,  // how serious it is, if it goes beyond pending changes
+  rollback: Bump? = none,              // how serious it is, if it goes beyond pending changes
+  goes_past_candidates: Bool = false,  // It names something older than them, or unknown.
   unmatched: List<Text> = [],
 }
 
@@ -228,7 +239,9 @@ spec fn names_only_pending(target: Target, changes: [Change], history: History) 
 // Whether taking back what was shipped about this ticket calls for at least this step.
 spec fn ticket_calls_for(ticket: Ticket, step: Bump, history: History) -> Bool {
   opaque
-  if any entry in history.shipped { was_about(entry, ticket) } {
+  if history.only_in_candidates.has(ticket) {
+    step is :patch
+  } else if any entry in history.shipped { was_about(entry, ticket) } {
     any entry in history.shipped {
       was_about(entry, ticket) and reaches(bump_to_undo(entry), step)
     }
@@ -256,6 +269,26 @@ spec fn target_calls_for(target: Target, step: Bump, changes: [Change], history:
   }
 }
 
+// Whether a revert of this target names something that's neither just pending nor just a
+// candidate's.
+spec fn goes_past_candidates(target: Target, changes: [Change], history: History) -> Bool {
+  opaque
+  if target.wording is some(quoted) {
+    if was_shipped(quoted, history) {
+      return any entry in history.shipped {
+        quotes_shipped(quoted, entry) and entry.candidate is none
+      }
+    }
+
+    if is_pending(quoted, changes) { return false }
+    if target.tickets.is_empty() { return true }
+  }
+
+  any ticket in target.tickets {
+    not is_only_pending(ticket, changes, history) and not history.only_in_candidates.has(ticket)
+  }
+}
+
 fn find_tickets(named: [Ticket], changes: [Change], pending: Index, history: History) -> Findings {
   proved require pending.is_of(changes)
   claim every at in result.pending { at < changes.size }
@@ -270,6 +303,10 @@ fn find_tickets(named: [Ticket], changes: [Change], pending: Index, history: His
     reaches(result.rollback, step) == any ticket in named {
       not is_only_pending(ticket, changes, history) and ticket_calls_for(ticket, step, history)
     }
+  }
+
+  claim result.goes_past_candidates == any ticket in named {
+    not is_only_pending(ticket, changes, history) and not history.only_in_candidates.has(ticket)
   }
 
   var found = Findings {}
@@ -288,6 +325,10 @@ fn find_tickets(named: [Ticket], changes: [Change], pending: Index, history: His
       }
     }
 
+    invariant found.goes_past_candidates == any done in named[..next] {
+      not is_only_pending(done, changes, history) and not history.only_in_candidates.has(done)
+    }
+
     positions = pending.about(ticket, changes)
     found.pending.extend(positions)
     is_shipped = history.mentioned.has(ticket)
@@ -295,7 +336,9 @@ fn find_tickets(named: [Ticket], changes: [Change], pending: Index, history: His
 
     // What can't be found may have shipped under other words, so that revert is kept too.
     if not is_shipped { found.unmatched.push(ticket) }
-    bump = history.bump_to_undo(history.about(ticket))
+    is_pulled = history.only_in_candidates.has(ticket)
+    if not is_pulled { found.goes_past_candidates = true }
+    bump = if is_pulled { Bump.patch } else { history.bump_to_undo(history.about(ticket)) }
     prove every step: Bump {
       reaches(bump, step) == ticket_calls_for(ticket, step, history)
     }
@@ -314,6 +357,7 @@ fn find(target: Target, changes: [Change], pending: Index, history: History) -> 
   }
 
   claim (result.rollback is none) == names_only_pending(target, changes, history)
+  claim result.goes_past_candidates == goes_past_candidates(target, changes, history)
   claim every step: Bump {
     reaches(result.rollback, step) == target_calls_for(target, step, changes, history)
   }
@@ -321,13 +365,17 @@ fn find(target: Target, changes: [Change], pending: Index, history: History) -> 
   quoted = target.wording else return find_tickets(target.tickets, changes, pending, history)
   (in_pending, in_history) = (pending.quoted(quoted, changes), history.quoted(quoted))
   if not in_history.is_empty() {
-    Findings { pending: in_pending, rollback: history.bump_to_undo(in_history) }
+    Findings {
+      pending: in_pending,
+      rollback: history.bump_to_undo(in_history),
+      goes_past_candidates: in_history.any(at => history.shipped[at].candidate is none),
+    }
   } else if not in_pending.is_empty() {
     Findings { pending: in_pending }
   } else if not target.tickets.is_empty() {
     find_tickets(target.tickets, changes, pending, history)
   } else {
-    Findings { rollback: unknown_bump, unmatched: ["\"{quoted}\""] }
+    Findings { rollback: unknown_bump, goes_past_candidates: true, unmatched: ["\"{quoted}\""] }
   }
 }
 
@@ -424,11 +472,35 @@ pub spec fn only_cancels(each: Change, changes: [Change], history: History) -> B
   each.reverts is some(target) and names_only_pending(target, changes, history)
 }
 
+// Whether the change is a revert of something that only open candidates shipped.
+pub spec fn pulls(each: Change, changes: [Change], history: History) -> Bool {
+  each.reverts is some(target)
+    and not names_only_pending(target, changes, history)
+    and not goes_past_candidates(target, changes, history)
+}
+
+// Whether the change is breaking in itself. One that pulls another needs a mark of its own for
+// that.
+pub spec fn is_breaking(each: Change, changes: [Change], history: History) -> Bool {
+  each.bump is :major and (each.is_marked or not pulls(each, changes, history))
+}
+
 // Whether the change calls for at least this step, by its own category or by what it takes back.
 pub spec fn calls_for(each: Change, step: Bump, changes: [Change], history: History) -> Bool {
   opaque
+  if pulls(each, changes, history) { return step is :patch or is_breaking(each, changes, history) }
   reaches(each.bump, step)
     or (each.reverts is some(target) and target_calls_for(target, step, changes, history))
+}
+
+// How serious it is to pull a change from an open candidate with this revert.
+fn bump_to_pull(revert: Change) -> Bump {
+  if revert.is_marked and revert.bump is :major { :major } else { :patch }
+}
+
+fn Findings.bump_for(self, each: Change) -> Bump {
+  rollback = @rollback else return each.bump
+  if @goes_past_candidates { each.bump.max(rollback) } else { bump_to_pull(each) }
 }
 
 fn findings_of(each: Change, changes: [Change], index: Index, history: History) -> Findings {
@@ -441,23 +513,23 @@ fn findings_of(each: Change, changes: [Change], index: Index, history: History) 
     == only_cancels(each, changes, history)
   claim if each.reverts is none { result.rollback is none }
   claim every step: Bump {
-    (reaches(each.bump, step) or reaches(result.rollback, step))
-      == calls_for(each, step, changes, history)
+    reaches(result.bump_for(each), step) == calls_for(each, step, changes, history)
   }
 
   target = each.reverts else return Findings {}
   find(target, changes, index, history)
 }
 
-fn pending_of(each: Change, rollback: Bump?, take reverted_by: List<Size>) -> Pending {
-  if each.reverts is none {
-    return Pending { role: :ordinary(each.tickets.first()), bump: each.bump, reverted_by }
+fn pending_of(each: Change, found: Findings, take reverted_by: List<Size>) -> Pending {
+  role: Role = if each.reverts is none {
+    :ordinary(each.tickets.first())
+  } else if found.rollback is none {
+    :cancellation
+  } else {
+    :rollback
   }
 
-  match rollback {
-    some(bump) => Pending { role: :rollback, bump: each.bump.max(bump), reverted_by }
-    none => Pending { role: :cancellation, bump: each.bump, reverted_by }
-  }
+  Pending { role, bump: found.bump_for(each), reverted_by }
 }
 
 pub fn match_up(changes: [Change], history: History) -> Matches {
@@ -516,7 +588,7 @@ pub fn match_up(changes: [Change], history: History) -> Matches {
   Matches {
     pending: List.filled_by(
       changes.size,
-      at => pending_of(changes[at], findings[at].rollback, reverted_by[at]),
+      at => pending_of(changes[at], findings[at], reverted_by[at]),
     ),
     warnings,
   }

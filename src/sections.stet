@@ -1,6 +1,7 @@
 // Tells which release each block belongs to.
 import ./heading { Heading }
 import ./outline { Block }
+import ./version { Version }
 
 // Whether the block may be the end of a sentence above it, such as "- Update libfoo to".
 pub fn may_be_wrapped(blocks: [Block], at: Size) -> Bool {
@@ -49,4 +50,31 @@ pub fn releases_of(blocks: [Block]) -> List<Size?> {
   }
 
   positions
+}
+
+fn version_of(block: Block) -> Version? {
+  if block.kind is :heading(found) { found.number?.version } else { none }
+}
+
+fn has_prerelease(blocks: [Block]) -> Bool {
+  blocks.any(block => version_of(block)?.is_prerelease() == true)
+}
+
+// An open candidate is a pre-release that's higher than every stable version.
+pub fn mark_candidates(edit blocks: [Block]) {
+  if not has_prerelease(blocks) { return }
+  owners = releases_of(blocks)
+  var highest: Version? = none
+  for at, block in blocks {
+    if owners[at] == at and version_of(block) is some(own) and not own.is_prerelease() {
+      if highest?.is_before(own) != false { highest = own }
+    }
+  }
+
+  for at, owner in owners {
+    start = owner else continue
+    own = version_of(blocks[start]) else continue
+    is_open = own.is_prerelease() and highest?.is_before(own) != false
+    if is_open { blocks[at].candidate = blocks[start].start }
+  }
 }

@@ -56,6 +56,10 @@ pub fn mentions(text: Str) -> List<Mention> {
   found
 }
 
+pub fn mentioned_in(text: Str) -> Set<Ticket> {
+  Set.of(mentions(text).map(mention => mention.ticket))
+}
+
 // Whether this text is all that stands between two tickets of one list, as in "#1, #2 and #3" or
 // "[#1](url), [#2](url)".
 fn is_separator(between: Str) -> Bool {
