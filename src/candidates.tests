@@ -39,6 +39,11 @@ test "a later label or another form is named, if it has the same three numbers" 
   expect outcome("## {other}\n## 1.4.0\n", ["fix: A"], :stable) == "1.5.0 (patch)"
 }
 
+test "without a promotion, nothing is carried" {
+  expect cut_with(candidate + stable, ["fix: A"], each(Kind.stable, :candidate(:rc))).changes.size
+    == 1
+}
+
 test "the links at the foot move on from one candidate to the next" {
   var text = "## [Unreleased]\n\n## [1.4.0]\n\n[Unreleased]: x/compare/v1.4.0...HEAD\n"
   for _ in 0..2 {

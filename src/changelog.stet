@@ -60,6 +60,21 @@ pub fn Changelog.candidates(self) -> List<Block> {
     .sorted_by(block => -(block.candidate else 0))
 }
 
+// The headings that cut an open candidate's section short, and aren't a release's.
+pub fn Changelog.after_candidates(self) -> List<Block> {
+  var found = List<Block>()
+  for at in 1..@released.size {
+    (above, block) = (@released[at - 1], @released[at])
+    if above.candidate is not none
+        and block.candidate is none
+        and block.meaning() is some(:unknown) {
+      found.push(block)
+    }
+  }
+
+  found
+}
+
 // The tickets that the open candidates mention, and no other released section does.
 pub fn Changelog.candidates_tickets(self) -> Set<Ticket> {
   own = tickets.mentioned_in(@text_of(@candidates()))

@@ -147,7 +147,8 @@ pub fn read(log: Changelog, blocks: [Block]) -> Entries {
     if taken.has(at) { continue }
     found.kept.push(block)
     if block.kind is :paragraph | :code | :heading(_) {
-      found.warnings.push("{log.origin(block)}: this isn't an entry, so it stays unreleased")
+      fate = if block.candidate is none { "stays unreleased" } else { "isn't carried" }
+      found.warnings.push("{log.origin(block)}: this isn't an entry, so it {fate}")
     }
   }
 

@@ -29,8 +29,9 @@ data Options {
   notes: cli.File?,      // the folder of pending notes (default: changelog.d)
   date: Date?,           // the date of the release (default: today)
   pre: Stage?,           // cut a candidate, such as 2.0.0-rc.1
+  promote: Bool,         // cut the stable release, with the open candidates' entries
   dry_run: Bool,         // show the new section, and change nothing
-}
+} where pre is none or not promote, "--pre and --promote can't be used together"
 
 Options is cli.Cli {
   changelog as "--changelog FILE",
@@ -41,7 +42,7 @@ Options is cli.Cli {
 }
 
 fn Options.kind(self) -> Kind {
-  if @pre is some(stage) { :candidate(stage) } else { :stable }
+  if @pre is some(stage) { :candidate(stage) } else if @promote { :promotion } else { :stable }
 }
 
 const exit_mistake: u8 = 1

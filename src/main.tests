@@ -437,3 +437,58 @@ test "pulling a feature from a candidate is a patch" with scenarios {
 
     """
 }
+
+test "a removal starts the candidates of a major version, and they're promoted together"
+    with scenarios {
+  files = [
+    ("CHANGELOG.md", first_candidate + shipped_log),
+    ("changelog.d/api.md", "removed: Old API (#8)\n"),
+    ("changelog.d/csv.md", "fixed: quote commas (#41)\n"),
+  ]
+  section = """
+    ## 2.0.0 - 2027-01-07
+
+    ### Added
+
+    - Live sync (#5)
+    - Export to CSV; quote commas (#41)
+
+    ### Removed
+
+    - Old API (#8)
+
+    """
+  report = """
+    carried CHANGELOG.md:15: Live sync (#5)
+    carried CHANGELOG.md:16: Export to CSV (#41)
+    carried CHANGELOG.md:5: Old API (#8)
+    carried CHANGELOG.md:9: quote commas (#41)
+    version 2.0.0 (major)
+
+    """
+  scenarios.run(main, autostart: false, files: files.map(x => (x.0, x.1.bytes)), () => {
+    expect run_command("--date 2027-01-07 --pre beta").stdout == """
+      included changelog.d/api.md: Old API (#8)
+      included changelog.d/csv.md: quote commas (#41)
+      version 2.0.0-beta.1 (major)
+
+      """
+    before = read_file("CHANGELOG.md") else panic("it was saved")
+    expect run_command("--date 2027-01-07 --dry-run --promote")
+      == CommandResult { stdout: "{report}\n{section}" }
+    expect read_file("CHANGELOG.md") == before
+    expect run_command("--date 2027-01-07 --promote") == CommandResult { stdout: report }
+    expect read_file("CHANGELOG.md") == "{section}\n{before}"
+  })
+}
+
+test "a promotion needs an open candidate, and takes no label" with scenarios {
+  closed = "## 1.5.0 - 2026-12-08\n\n### Fixed\n\n- Stop a crash (#6)\n\n{first_candidate}"
+  expect run_on(each("", closed), "--promote", [("csv.md", "fixed: quote commas (#41)\n")])
+    == refusal(
+      1,
+      "CHANGELOG.md: there's no candidate to promote, since no pre-release is above every stable version",
+    )
+  expect run_on(first_candidate, "--promote --pre rc").exit_code == 2
+  expect run_on("## 1.5.0-rc.1\n", "--promote") == refusal(3, "there's nothing to release")
+}

@@ -108,7 +108,7 @@ pub spec fn is_fully_joined(pending: [Pending], entries: [List<Size>]) -> Bool {
   }
 }
 
-fn join(pending: [Pending], fates: [Fate]) -> List<List<Size>> {
+pub fn join(pending: [Pending], fates: [Fate]) -> List<List<Size>> {
   require fates.size == pending.size
   claim every at, fate in fates {
     times_listed(result, at) == if fate is :included { 1 } else { 0 }
@@ -147,7 +147,7 @@ fn join(pending: [Pending], fates: [Fate]) -> List<List<Size>> {
   entries
 }
 
-fn most_serious(pending: [Pending], fates: [Fate]) -> Bump? {
+pub fn most_serious(pending: [Pending], fates: [Fate]) -> Bump? {
   require fates.size == pending.size
   claim every at, fate in fates {
     if fate is :included { result is some(bump) and not pending[at].bump.is_above(bump) }

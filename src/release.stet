@@ -9,6 +9,7 @@ import ./mistake { Mistake }
 import ./notes { Note }
 import ./outline { Block }
 import ./plan { Plan }
+import ./promotion { Outcome }
 import ./quotation
 import ./reverts { History }
 import ./section
@@ -16,7 +17,7 @@ import ./style { Style }
 import ./tickets { Ticket }
 import ./version { Bump, Stage, Version }
 
-pub type Kind = stable | candidate(Stage)
+pub type Kind = stable | candidate(Stage) | promotion
 
 pub data Release {
   version: Version,
@@ -25,7 +26,8 @@ pub data Release {
 }
 
 pub data Cut {
-  changes: List<Change>,  // the typed entries, and then the notes
+  changes: List<Change>,        // any that are carried, then the typed entries, and then the notes
+  pending: ProofOnly<Outcome>,  // the release that the last two would make by themselves
   history: ProofOnly<History>,
   plan: Plan,
   release: Release?,  // none if nothing survives
@@ -280,6 +282,27 @@ fn choose_version(log: Changelog, step: Bump, kind: Kind) -> Version {
   candidate
 }
 
+// The open candidates' entries, from the oldest candidate.
+fn read_candidates(log: Changelog, edit warnings: List<Text>) -> List<Change> {
+  claim if succeeds { result == entries.read(log, log.candidates()).changes }
+
+  blocks = log.candidates()
+  if blocks.is_empty() {
+    fail Mistake {
+      origin: log.name,
+      message: "there's no candidate to promote, since no pre-release is above every stable version",
+    }
+  }
+
+  found = entries.read(log, blocks)
+  warnings.extend(found.warnings)
+  for block in log.after_candidates() {
+    warnings.push("{log.origin(block)}: this ends a candidate's section, so it isn't carried")
+  }
+
+  found.changes
+}
+
 pub fn cut(log: Changelog, pending_notes: [Note], date: Date, kind: Kind = :stable) -> Cut {
   // What was released stays as it is, byte for byte, and so does the top of the file.
   claim if succeeds and result.release is some(made) {
@@ -291,13 +314,13 @@ pub fn cut(log: Changelog, pending_notes: [Note], date: Date, kind: Kind = :stab
     made.parts.between.starts_with(log.parts.between)
   }
 
-  // The changes are the typed entries and then the notes, each once, and nothing else.
+  // The pending changes are the typed entries and then the notes, each once, and nothing else.
   claim if succeeds {
     entered = entries.read(log, log.unreleased).changes
-    result.changes.size == entered.size + pending_notes.size
-      and (every at, entry in entered { result.changes[at] == entry })
+    result.pending.changes.size == entered.size + pending_notes.size
+      and (every at, entry in entered { result.pending.changes[at] == entry })
       and every at, note in pending_notes {
-        (notes.read(note) == result.changes[entered.size + at]) catch _ { false }
+        (notes.read(note) == result.pending.changes[entered.size + at]) catch _ { false }
       }
   }
 
@@ -319,18 +342,18 @@ pub fn cut(log: Changelog, pending_notes: [Note], date: Date, kind: Kind = :stab
     }
   }
 
-  // A change is canceled just when it's reverted.
+  // A pending change is canceled just when it's reverted.
   claim if succeeds {
-    every at in 0..result.changes.size {
-      has_right_fate(result.plan, at, result.changes, result.history)
+    every at in 0..result.pending.changes.size {
+      has_right_fate(result.pending.plan, at, result.pending.changes, result.history)
     }
   }
 
   // A fix or a feature never vanishes unless a revert has one of its tickets or quotes it.
   claim if succeeds {
-    every at, each in result.changes {
-      if each.reverts is none and result.plan.fates[at] is not :included {
-        any other in result.changes {
+    every at, each in result.pending.changes {
+      if each.reverts is none and result.pending.plan.fates[at] is not :included {
+        any other in result.pending.changes {
           other.reverts is some(target)
             and (target.tickets.any(ticket => each.tickets.has(ticket))
               or (target.wording is some(quoted)
@@ -342,9 +365,9 @@ pub fn cut(log: Changelog, pending_notes: [Note], date: Date, kind: Kind = :stab
 
   // A revert that cites a shipped ticket never cancels a change that's about none of its tickets.
   claim if succeeds {
-    every at, each in result.changes {
-      if result.plan.fates[at] is :reverted(by)
-          and result.changes[by].reverts is some(target)
+    every at, each in result.pending.changes {
+      if result.pending.plan.fates[at] is :reverted(by)
+          and result.pending.changes[by].reverts is some(target)
           and target.tickets.any(ticket => result.history.mentioned.has(ticket)) {
         target.tickets.any(ticket => each.tickets.has(ticket))
       }
@@ -352,13 +375,15 @@ pub fn cut(log: Changelog, pending_notes: [Note], date: Date, kind: Kind = :stab
   }
 
   // An entry that may or may not be a revert would name nothing else if it were one.
-  claim if succeeds { reverts.is_free_of_doubt(result.changes, result.history) }
+  claim if succeeds {
+    reverts.is_free_of_doubt(result.pending.changes, result.history)
+  }
 
   // Nothing is canceled on the word of such an entry, or by a revert that says it's partial.
   claim if succeeds {
-    every fate in result.plan.fates {
+    every fate in result.pending.plan.fates {
       if fate is :reverted(by) {
-        result.changes[by].may_revert is none and not result.changes[by].is_partial
+        result.pending.changes[by].may_revert is none and not result.pending.changes[by].is_partial
       }
     }
   }
@@ -374,7 +399,10 @@ pub fn cut(log: Changelog, pending_notes: [Note], date: Date, kind: Kind = :stab
   }
 
   // The version takes one step, which is that of the most serious survivor.
-  claim if succeeds { has_right_bump(result.plan, result.changes, result.history) }
+  claim if succeeds {
+    has_right_bump(result.pending.plan, result.pending.changes, result.history)
+  }
+
   claim if succeeds {
     match result.plan.bump {
       some(step) =>
@@ -384,9 +412,10 @@ pub fn cut(log: Changelog, pending_notes: [Note], date: Date, kind: Kind = :stab
   }
 
   // Fixes alone never call for more than a patch, whatever was canceled beside them.
-  claim if succeeds and version.reaches(result.plan.bump, :minor) {
-    any at, each in result.changes {
-      result.plan.fates[at] is :included and (each.bump is not :patch or each.reverts is not none)
+  claim if succeeds and version.reaches(result.pending.plan.bump, :minor) {
+    any at, each in result.pending.changes {
+      result.pending.plan.fates[at] is :included
+        and (each.bump is not :patch or each.reverts is not none)
     }
   }
 
@@ -419,16 +448,28 @@ pub fn cut(log: Changelog, pending_notes: [Note], date: Date, kind: Kind = :stab
   doubts.check_wording(changes, decided.fates)
   doubts.check_bystanders(changes, decided.fates, history.mentioned)
 
-  bump = decided.bump else return Cut {
-    changes,
-    history: proof_only(history),
-    plan: decided,
-    release: none,
-    warnings,
+  pending = Outcome { changes, plan: decided }
+  spec unpromoted = pending
+  whole = if kind is :promotion {
+    promotion.carry(read_candidates(log, edit warnings), pending)
+  } else {
+    pending
   }
 
-  bullets = decided.entries.map(members => members.map(at => changes[at]))
-  made = write(log, typed.kept, choose_version(log, bump, kind), date, bullets)
-  check_reads_back(log, made)
-  Cut { changes, history: proof_only(history), plan: decided, release: made, warnings }
+  var made: Release? = none
+  if whole.plan.bump is some(bump) {
+    bullets = whole.plan.entries.map(members => members.map(at => whole.changes[at]))
+    written = write(log, typed.kept, choose_version(log, bump, kind), date, bullets)
+    check_reads_back(log, written)
+    made = written
+  }
+
+  Cut {
+    changes: whole.changes,
+    pending: proof_only(unpromoted),
+    history: proof_only(history),
+    plan: whole.plan,
+    release: made,
+    warnings,
+  }
 }

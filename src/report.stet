@@ -1,4 +1,4 @@
-// Tells the maintainer what became of each pending change.
+// Tells the maintainer what became of each change.
 import printf
 import ./change { Change }
 import ./plan { Fate }
@@ -7,6 +7,7 @@ import ./release { Cut, Release }
 fn line_for(each: Change, fate: Fate, changes: [Change]) -> Text {
   text = each.written().0.replace("\n", " ")
   printf.replace_control_chars(match fate {
+    :included if each.candidate is not none => "carried {each.origin}: {text}"
     :included => "included {each.origin}: {text}"
     :reverted(by) => "canceled {each.origin}: {text} [reverted by {changes[by].origin}]"
     :spent => "canceled {each.origin}: {text} [what it reverts wasn't released]"
