@@ -492,3 +492,69 @@ test "a promotion needs an open candidate, and takes no label" with scenarios {
   expect run_on(first_candidate, "--promote --pre rc").exit_code == 2
   expect run_on("## 1.5.0-rc.1\n", "--promote") == refusal(3, "there's nothing to release")
 }
+
+test "a candidate's revert is left out with what it reverts, unless that's older" with scenarios {
+  later = """
+    ## 1.5.0-rc.3 - 2026-12-20
+
+    ### Added
+
+    - Live sync, rebuilt (#5)
+
+    ## 1.5.0-rc.2 - 2026-12-10
+
+    ### Reverted
+
+    - Revert #5
+    - Revert #30
+
+
+    """
+  named = [("csv.md", "fixed: quote commas (#41)\n")]
+  expect run_on(later + first_candidate, "--dry-run --promote", named).stdout == """
+    canceled CHANGELOG.md:18: Live sync (#5) [reverted by CHANGELOG.md:11]
+    carried CHANGELOG.md:19: Export to CSV (#41)
+    canceled CHANGELOG.md:11: Revert #5 [what it reverts was only in a candidate]
+    carried CHANGELOG.md:12: Revert #30
+    carried CHANGELOG.md:5: Live sync, rebuilt (#5)
+    included changelog.d/csv.md: quote commas (#41)
+    version 1.5.0 (minor)
+
+    ## 1.5.0 - 2027-01-07
+
+    ### Added
+
+    - Export to CSV; quote commas (#41)
+    - Live sync, rebuilt (#5)
+
+    ### Reverted
+
+    - Revert #30
+
+    """
+}
+
+test "a pending revert leaves a candidate's entry out, unless it quotes just a part"
+    with scenarios {
+  top = "## 2.0.0-rc.1 - 2026-12-01\n\n### Added\n\n- Export to CSV; quote commas (#41)\n\n### Removed\n\n- Old API (#8)\n\n"
+  named = [("api.md", "revert: #8\n"), ("commas.md", "Revert \"quote commas\"\n")]
+  expect run_on(top, "--dry-run --promote", named).stdout == """
+    carried CHANGELOG.md:5: Export to CSV; quote commas (#41)
+    canceled CHANGELOG.md:9: Old API (#8) [reverted by changelog.d/api.md]
+    included changelog.d/api.md: Revert #8
+    included changelog.d/commas.md: Revert "quote commas"
+    version 2.0.0 (minor)
+
+    ## 2.0.0 - 2027-01-07
+
+    ### Added
+
+    - Export to CSV; quote commas (#41)
+
+    ### Reverted
+
+    - Revert #8
+    - Revert "quote commas"
+
+    """
+}

@@ -48,3 +48,66 @@ test "a heading at a candidate's own level is part of it, if the categories are 
   text = "### 1.0.0-rc.1\n### Fixed\n- A\n### Build\n- B\n### 0.9.0 Otter\n- C\n"
   expect section_of(promote(text)) == "1.0.0\n### Fixed\n- A\n### Build\n- B"
 }
+
+// The candidates of 1.4.1 that have these entries, from the oldest.
+fn candidates(bodies: [Str]) -> Text {
+  List.filled_by(bodies.size, at => "## 1.4.1-rc.{at + 1}\n{bodies[at]}\n").reversed().join("")
+    + stable
+}
+
+// An x for each change that's reverted and an o for each revert that's spent, and then the step.
+fn outcome(bodies: [Str], texts: [Str] = []) -> Text {
+  done = promote(candidates(bodies), texts)
+  marks = done.plan.fates.map(fate => match fate {
+    :included => "."
+    :reverted(_) => "x"
+    :spent => "o"
+  })
+
+  "{marks.join("")} {done.plan.bump?.name else "none"}"
+}
+
+const sync = "- Add sync (#5)"
+
+test "a candidate's revert reaches only earlier candidates" {
+  revert = each("- Revert #5", `- Revert "Add sync"`, "### Reverted\n- Add sync")
+  expect outcome([sync, revert]) == "xo none"
+  expect outcome([sync, revert, sync, revert]) == "xoxo none"
+  expect outcome([sync, revert, sync], ["fix: B (#5)"]) == "xo.. minor"
+  expect outcome([revert, sync]) == ".. minor"
+  expect outcome(["{sync}\n{revert}"]) == ".. minor"
+}
+
+test "a candidate's revert that names something older too, or nothing, is carried" {
+  expect outcome([sync, "- Revert #5 and #2"]) == "x. patch"
+  expect outcome([sync, "- Revert #5 and #1"]) == "x. major"
+  expect outcome([sync, "- Revert #5 and #99"]) == "x. minor"
+  expect outcome(["- Add more uploads (#2)", "- Revert #2"]) == "x. patch"
+  expect outcome(["- Themes", `- Revert "Themes"`]) == "x. major"
+  expect promote(candidates(["- Revert #99"])).warnings
+    == ["log:2: nothing matches #99, so its revert gets its own entry"]
+}
+
+test "a revert of a revert brings the change back" {
+  again = each(`Revert "Revert #5"`, "Revert #6")
+  expect outcome([sync, "- Revert #5 (#6)", "- {again}"]) == ".xo minor"
+  expect outcome([sync, "- Revert #5 (#6)"], [again]) == ".x. minor"
+  expect outcome([sync], ["Revert #5 (#6)", again]) == ".xo minor"
+  expect outcome(["- Revert #1", `- Revert "Revert #1"`]) == "xo none"
+}
+
+test "a pending revert leaves out what it names, and is a patch" {
+  expect outcome([sync], [each("Revert #5", `Revert "Add sync"`, `Revert "Gone (#5)"`)])
+    == "x. patch"
+  expect outcome([sync], ["fix: B (#5)", "Revert #5"]) == "xx. patch"
+  expect outcome([sync], ["fix: B (#5)", `Revert "B (#5)"`]) == ".xo minor"
+  expect outcome(["- Add A (#6); B (#5)"], ["Revert #6"]) == "x. patch"
+}
+
+test "a partial revert, or a quotation of one part, leaves nothing out" {
+  joined = "- Add sync; Fix its speed (#5)"
+  revert = each("Revert part of sync (#5)", `Revert "Add sync"`, `Revert "Fix its speed (#5)"`)
+  expect outcome([joined], [revert]) == ".. minor"
+  expect outcome([joined, "- {revert}"]) == ".. minor"
+  expect outcome([joined, `- Revert "Add sync; Fix its speed"`]) == "xo none"
+}

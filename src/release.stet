@@ -451,7 +451,8 @@ pub fn cut(log: Changelog, pending_notes: [Note], date: Date, kind: Kind = :stab
   pending = Outcome { changes, plan: decided }
   spec unpromoted = pending
   whole = if kind is :promotion {
-    promotion.carry(read_candidates(log, edit warnings), pending)
+    carried = read_candidates(log, edit warnings)
+    promotion.carry(carried, pending, history, edit warnings)
   } else {
     pending
   }

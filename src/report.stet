@@ -10,6 +10,8 @@ fn line_for(each: Change, fate: Fate, changes: [Change]) -> Text {
     :included if each.candidate is not none => "carried {each.origin}: {text}"
     :included => "included {each.origin}: {text}"
     :reverted(by) => "canceled {each.origin}: {text} [reverted by {changes[by].origin}]"
+    :spent if each.candidate is not none =>
+      "canceled {each.origin}: {text} [what it reverts was only in a candidate]"
     :spent => "canceled {each.origin}: {text} [what it reverts wasn't released]"
   })
 }

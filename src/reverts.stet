@@ -7,7 +7,7 @@ import ./tickets { Ticket }
 import ./version { Bump, reaches }
 
 // With nothing to say how serious a revert is, it counts as a change in behavior.
-const unknown_bump = Bump.minor
+pub const unknown_bump = Bump.minor
 
 // A revert is as serious as what it undoes, except that taking a feature away is a removal, and
 // pulling anything from an open candidate is a patch.
@@ -87,9 +87,13 @@ fn Index.about(self, ticket: Ticket, changes: [Change]) -> List<Size> {
 }
 
 // Under a Reverted heading, "Add themes" is just the words of the entry that it undoes.
-fn only_repeats_target(each: Change) -> Bool {
+pub fn only_repeats_target(each: Change) -> Bool {
   each.reverts?.wording is some(quoted)
     and quotation.words_of(quoted).clauses == quotation.words_of(each.text).clauses
+}
+
+pub fn is_whole_quotation(quoted: Str, each: Change) -> Bool {
+  quotation.words_of(quoted).is_of(quotation.words_of(each.text))
 }
 
 spec fn quotes(quoted: Str, each: Change) -> Bool {
@@ -162,7 +166,7 @@ spec fn quotes_shipped(quoted: Str, entry: Change) -> Bool {
 }
 
 // The shipped entries that a quotation is of, in whole or in part.
-fn History.quoted(self, quoted: Str) -> List<Size> {
+pub fn History.quoted(self, quoted: Str) -> List<Size> {
   claim every at in result { at < @shipped.size }
   claim every at, entry in @shipped { result.has(at) == quotes_shipped(quoted, entry) }
 
@@ -172,14 +176,19 @@ fn History.quoted(self, quoted: Str) -> List<Size> {
 }
 
 // The shipped entries that are about a ticket.
-fn History.about(self, ticket: Ticket) -> List<Size> {
+pub fn History.about(self, ticket: Ticket) -> List<Size> {
   claim every at in result { at < @shipped.size }
   claim every at, entry in @shipped { result.has(at) == was_about(entry, ticket) }
 
   @index.by_ticket.get(ticket) else []
 }
 
-fn History.bump_to_undo(self, positions: [Size]) -> Bump {
+// Whether a released section that isn't an open candidate's mentions the ticket.
+pub fn History.has_older(self, ticket: Ticket) -> Bool {
+  @mentioned.has(ticket) and not @only_in_candidates.has(ticket)
+}
+
+pub fn History.bump_to_undo(self, positions: [Size]) -> Bump {
   proved require every at in positions { at < @shipped.size }
   claim if positions.is_empty() {
     result == unknown_bump
@@ -494,7 +503,7 @@ pub spec fn calls_for(each: Change, step: Bump, changes: [Change], history: Hist
 }
 
 // How serious it is to pull a change from an open candidate with this revert.
-fn bump_to_pull(revert: Change) -> Bump {
+pub fn bump_to_pull(revert: Change) -> Bump {
   if revert.is_marked and revert.bump is :major { :major } else { :patch }
 }
 
@@ -530,6 +539,10 @@ fn pending_of(each: Change, found: Findings, take reverted_by: List<Size>) -> Pe
   }
 
   Pending { role, bump: found.bump_for(each), reverted_by }
+}
+
+pub fn warning_of(revert: Change, unmatched: Str) -> Text {
+  "{revert.origin}: nothing matches {unmatched}, so its revert gets its own entry"
 }
 
 pub fn match_up(changes: [Change], history: History) -> Matches {
@@ -578,11 +591,7 @@ pub fn match_up(changes: [Change], history: History) -> Matches {
     }
 
     add_to_each(edit reverted_by, found.pending, next)
-    for name in found.unmatched {
-      warnings.push(
-        "{changes[next].origin}: nothing matches {name}, so its revert gets its own entry"
-      )
-    }
+    for name in found.unmatched { warnings.push(warning_of(changes[next], name)) }
   }
 
   Matches {
