@@ -27,6 +27,23 @@ fn needs_own_fate(line: Line, entry: Change, fate: Fate, reverted: Set<Ticket>) 
   entry.reverts is not none or about.any(ticket => reverted.has(ticket)) == (fate is :included)
 }
 
+fn later_lines(each: Change) -> List<Line> {
+  lines = each.text.lines().map(line => copy line) + each.details
+  change.prose_lines(lines[min(1, lines.size)..])
+}
+
+// Whether a nested item is about another ticket, which calls for another fate than its entry's.
+pub fn has_split_fate(each: Change, fate: Fate, reverted: Set<Ticket>) -> Bool {
+  later_lines(each).any(line => needs_own_fate(line, each, fate, reverted))
+}
+
+// Whether `check_wording` would refuse the change, even if nothing were reverted.
+pub fn has_doubtful_wording(each: Change) -> Bool {
+  each.is_unclear
+    or later_lines(each).any(line => is_further_revert(line, each))
+    or has_split_fate(each, :included, Set())
+}
+
 pub fn check_wording(changes: [Change], fates: [Fate]) {
   require fates.size == changes.size
 
@@ -45,8 +62,7 @@ pub fn check_wording(changes: [Change], fates: [Fate]) {
       }
     }
 
-    lines = each.text.lines().map(line => copy line) + each.details
-    for line in change.prose_lines(lines[min(1, lines.size)..]) {
+    for line in later_lines(each) {
       if is_further_revert(line, each) or needs_own_fate(line, each, fates[at], reverted) {
         fail Mistake {
           origin: each.origin,
@@ -58,10 +74,17 @@ pub fn check_wording(changes: [Change], fates: [Fate]) {
 }
 
 // Whether the revert cites a shipped ticket, and the entry is about none of those that it cites.
-fn is_bystander(entry: Change, revert: Change, shipped: Set<Ticket>) -> Bool {
+pub fn is_bystander(entry: Change, revert: Change, shipped: Set<Ticket>) -> Bool {
   revert.reverts is some(target)
     and target.tickets.any(ticket => shipped.has(ticket))
     and not target.tickets.any(ticket => entry.tickets.has(ticket))
+}
+
+pub fn bystander_mistake(entry: Change, revert: Change) -> Mistake {
+  Mistake {
+    origin: revert.origin,
+    message: "the revert's words fit {entry.origin}, but its ticket has shipped, so give just one of them",
+  }
 }
 
 // A pending "Update the docs" may have nothing to do with a quoted "Update the docs (#2)".
@@ -75,10 +98,7 @@ pub fn check_bystanders(changes: [Change], fates: [Fate], shipped: Set<Ticket>) 
 
   for at, each in changes {
     if fates[at] is :reverted(by) and is_bystander(each, changes[by], shipped) {
-      fail Mistake {
-        origin: changes[by].origin,
-        message: "the revert's words fit {each.origin}, but its ticket has shipped, so give just one of them",
-      }
+      fail bystander_mistake(each, changes[by])
     }
   }
 }

@@ -1,13 +1,20 @@
 // Carries the open candidates' entries into a stable release. A change is known here by its
 // position: those entries come first, from the oldest candidate, and then the pending changes.
 import ./change { Change, Target }
+import ./doubts
+import ./mistake { Mistake }
 import ./plan { Fate, Pending, Plan }
 import ./reverts { History }
 import ./tickets { Ticket }
 import ./version { Bump }
 
 // What a release holds.
-pub data Outcome { changes: List<Change>, plan: Plan }
+pub data Outcome {
+  changes: List<Change>,
+  plan: Plan,
+  // the candidates' entries that would be refused if they were pending
+  doubtful: Set<Size> = Set(),
+}
 
 // The fate of a pending change, once this many entries have been put before it.
 pub fn shifted(fate: Fate, count: Size) -> Fate {
@@ -21,9 +28,10 @@ fn reaches(changes: [Change], by: Size, at: Size) -> Bool {
 
 // What one revert turned out to name.
 data Findings {
-  named: List<Size> = [],    // the changes that it names whole
-  names_part: Bool = false,  // It quotes just one part of a candidate's joined entry.
-  rollback: Bump? = none,    // how serious it is, if it names something older, or nothing
+  named: List<Size> = [],     // the changes that it names whole
+  is_by_words: Bool = false,  // It names them by its quotation.
+  names_part: Bool = false,   // It quotes just one part of a candidate's joined entry.
+  rollback: Bump? = none,     // how serious it is, if it names something older, or nothing
   unmatched: List<Text> = [],
 }
 
@@ -60,7 +68,7 @@ fn find(
   is_in_reach: fn(Size) -> Bool,
 ) -> Findings {
   quoted = target.wording else return find_tickets(target.tickets, index, history, is_in_reach)
-  var found = Findings {}
+  var found = Findings { is_by_words: true }
   for at in index.quoted(quoted) {
     each = index.shipped[at]
     if not is_in_reach(at) or reverts.only_repeats_target(each) { continue }
@@ -88,14 +96,65 @@ fn findings_of(by: Size, index: History, history: History) -> Findings {
   find(target, index, history, at => reaches(index.shipped, by, at))
 }
 
+// Whether the entry may or may not be a revert, and as one would match any other.
+fn is_in_doubt(at: Size, index: History, history: History) -> Bool {
+  target = index.shipped[at].may_revert else return false
+  found = find(target, index, history, other => other != at)
+  found.is_by_words
+    or not found.named.is_empty()
+    or target.tickets.any(ticket => history.has_older(ticket))
+}
+
+// The refusal of a quotation that fits more than it may have been meant to.
+fn misquotation(revert: Change, found: Findings, changes: [Change], history: History) -> Mistake? {
+  if not found.is_by_words or revert.is_partial { return none }
+  if reverts.are_about_several(found.named, changes) { return reverts.ambiguity_mistake(revert) }
+
+  // A candidate's revert mentions its own tickets, so those alone don't show that they've shipped.
+  shipped = Set.of((revert.reverts?.tickets else []).filter(ticket => if revert.candidate is none {
+    history.mentioned.has(ticket)
+  } else {
+    history.has_older(ticket)
+  }))
+
+  at = try found.named.first_where(at => doubts.is_bystander(changes[at], revert, shipped))
+  doubts.bystander_mistake(changes[at], revert)
+}
+
+// A pending revert can be reworded, so it's refused as in any other release.
+fn check_quotations(pending: Outcome, findings: [Findings], changes: [Change], history: History) {
+  for at, each in pending.changes {
+    if pending.plan.fates[at] is not :reverted(_)
+        and misquotation(each, findings[at], changes, history) is some(mistake) {
+      fail mistake
+    }
+  }
+}
+
+// The candidates' entries that would be refused if they were pending, whatever is reverted.
+fn find_doubtful(count: Size, findings: [Findings], index: History, history: History) -> Set<Size> {
+  var doubtful = Set<Size>()
+  for at, each in index.shipped[..count] {
+    if doubts.has_doubtful_wording(each)
+        or is_in_doubt(at, index, history)
+        or misquotation(each, findings[at], index.shipped, history) is not none {
+      doubtful.add(at)
+    }
+  }
+
+  doubtful
+}
+
 // Whether the change may leave a candidate's entry out.
-fn may_cancel(each: Change) -> Bool { each.reverts is not none and not each.is_partial }
+fn may_cancel(each: Change, is_doubtful: Bool) -> Bool {
+  each.reverts is not none and each.may_revert is none and not each.is_partial and not is_doubtful
+}
 
 // For each of the first `count` changes, the reverts that would leave it out.
-fn reverts_of(changes: [Change], count: Size, findings: [Findings]) -> List<List<Size>> {
+fn reverts_of(count: Size, findings: [Findings], cancels: [Bool]) -> List<List<Size>> {
   var reverted_by = List.filled(count, List<Size>())
   for by, found in findings {
-    if not may_cancel(changes[by]) { continue }
+    if not cancels[by] { continue }
     for at in found.named {
       if at < count { reverted_by[at].push(by) }
     }
@@ -105,25 +164,51 @@ fn reverts_of(changes: [Change], count: Size, findings: [Findings]) -> List<List
 }
 
 // A revert is later than what it reaches, so going back from the newest entry settles every fate.
-fn settle(reverted_by: [List<Size>], edit fates: List<Fate>) {
+// Returns the entries that have to stay because a nested item would have another fate.
+fn settle(
+  changes: [Change],
+  reverted_by: [List<Size>],
+  cancels: [Bool],
+  edit fates: List<Fate>,
+) -> List<Size> {
+  var split = List<Size>(), reverted = Set<Ticket>(), section_end = changes.size
   for at, named_by in reverse reverted_by {
-    if named_by.first_where(by => fates[by] is not :reverted(_)) is some(by) {
-      fates[at] = :reverted(by)
+    each = changes[at]
+    if changes.get(at + 1)?.candidate != each.candidate {
+      for by in at + 1..section_end {
+        if cancels[by] and fates[by] is not :reverted(_) {
+          reverted.extend(changes[by].reverts?.tickets else [])
+        }
+      }
+
+      section_end = at + 1
+    }
+
+    standing = named_by.first_where(by => fates[by] is not :reverted(_))
+    fate: Fate = if standing is some(by) { :reverted(by) } else { :included }
+    if each.reverts is none and doubts.has_split_fate(each, fate, reverted) {
+      split.push(at)
+    } else {
+      fates[at] = fate
     }
   }
+
+  split
 }
 
 // Whether a candidate's revert has left out all that it names, so that users needn't hear of it.
-fn is_spent(revert: Change, found: Findings, fates: [Fate]) -> Bool {
-  may_cancel(revert)
-    and found.rollback is none
+fn is_spent(found: Findings, fates: [Fate]) -> Bool {
+  found.rollback is none
     and not found.names_part
     and found.named.all(at => fates[at] is :reverted(_))
 }
 
-fn weigh(each: Change, found: Findings) -> Pending {
-  if each.reverts is none {
-    return Pending { role: :ordinary(each.tickets.first()), bump: each.bump }
+// A doubtful entry stays as it stands, so it isn't joined, or taken for a revert that it may not
+// be.
+fn weigh(each: Change, found: Findings, is_doubtful: Bool) -> Pending {
+  if each.reverts is none or (is_doubtful and each.may_revert is not none) {
+    ticket = if is_doubtful { none } else { each.tickets.first() }
+    return Pending { role: :ordinary(ticket), bump: each.bump }
   }
 
   bump = if found.rollback is some(bump) { each.bump.max(bump) } else { reverts.bump_to_pull(each) }
@@ -145,16 +230,24 @@ pub fn carry(
   changes = carried + pending.changes
   index = History(changes, "")
   findings = List.filled_by(changes.size, by => findings_of(by, index, history))
+  check_quotations(pending, findings[count..], changes, history)
+  var doubtful = find_doubtful(count, findings, index, history)
+  cancels = List.filled_by(changes.size, by => may_cancel(changes[by], doubtful.has(by)))
   var fates =
     List.filled(count, Fate.included) + pending.plan.fates.map(fate => shifted(fate, count))
-  settle(reverts_of(changes, count, findings), edit fates)
+  doubtful.extend(settle(changes, reverts_of(count, findings, cancels), cancels, edit fates))
   for at, each in carried {
     if fates[at] is not :included { continue }
-    if is_spent(each, findings[at], fates) { fates[at] = :spent }
-    warnings.extend(findings[at].unmatched.map(name => reverts.warning_of(each, name)))
+    if doubtful.has(at) {
+      warnings.push("{each.origin}: this would be refused if pending, so it's carried as it stands")
+    } else if cancels[at] and is_spent(findings[at], fates) {
+      fates[at] = :spent
+    } else {
+      warnings.extend(findings[at].unmatched.map(name => reverts.warning_of(each, name)))
+    }
   }
 
-  weighed = List.filled_by(changes.size, at => weigh(changes[at], findings[at]))
+  weighed = List.filled_by(changes.size, at => weigh(changes[at], findings[at], doubtful.has(at)))
   bump = higher(plan.most_serious(weighed[..count], fates[..count]), pending.plan.bump)
-  Outcome { plan: Plan { entries: plan.join(weighed, fates), bump, fates }, changes }
+  Outcome { plan: Plan { entries: plan.join(weighed, fates), bump, fates }, changes, doubtful }
 }

@@ -111,3 +111,66 @@ test "a partial revert, or a quotation of one part, leaves nothing out" {
   expect outcome([joined, "- {revert}"]) == ".. minor"
   expect outcome([joined, `- Revert "Add sync; Fix its speed"`]) == "xo none"
 }
+
+test "an entry that would be refused is carried as it stands, and cancels nothing" {
+  earlier = "### Added\n- Sync (#5)\n- Sync (#6)\n- Fonts\n"
+  entry = each(
+    "### Fixed\n- {each("revert sync", "Reverted files keep their mode")} ({each("#5", "#1")})",
+    "### Fixed\n- Export (#5)\n  - Revert #6",
+    "### Reverted\n- {each("Revert sync (#5), which broke login (#6)", `Revert "Fonts" and "Sync"`)}",
+    "### Reverted\n- {each(`Revert "Sync"`, `Revert "Fonts (#2)"`, "Revert #5\n  - Old (#6)")}",
+  )
+  expect release.cut(changelog.read("log", "## Unreleased\n{earlier}{entry}\n{stable}"), [], Date {
+    year: 2027,
+    month: 1,
+    day: 6,
+  }) fails Mistake { .. }
+
+  done = promote(candidates([earlier, entry]))
+  expect section_of(done) == "1.5.0\n{earlier}{entry}"
+  expect done.warnings == ["log:3: this would be refused if pending, so it's carried as it stands"]
+}
+
+test "an unclear revert isn't joined with what it may revert, in any candidate or pending" {
+  unclear = "### Fixed\n- revert sync (#5)"
+  done = each(
+    promote(candidates(["{sync}\n{unclear}"])),
+    promote(candidates([unclear, sync])),
+    promote(candidates([unclear]), ["feat: Add sync (#5)"]),
+  )
+  expect section_of(done) == "1.5.0\n### Added\n{sync}\n{unclear}"
+}
+
+test "an unclear revert that matches nothing counts as it would if pending" {
+  expect outcome(["### Fixed\n- Revert button is red (#9)"]) == ". patch"
+  expect outcome(["### Fixed\n- Reverted files keep their mode (#9)"]) == ". minor"
+}
+
+test "a clear revert can leave out an entry that would be refused" {
+  expect outcome([sync, "### Fixed\n- revert sync (#5)"], ["Revert #5"]) == "xx. patch"
+}
+
+test "reverts in one candidate can't undo each other in a circle" {
+  expect outcome(["- Revert #7 (#8)\n- Revert #8 (#7)"]) == ".. minor"
+}
+
+test "a nested item about another ticket isn't lost with its entry" {
+  nested = "{sync}\n  - Drop the flag (#6)"
+  expect outcome([nested], ["Revert #5"]) == ".. minor"
+  expect outcome([nested, "- Revert #5"]) == ".. minor"
+  expect outcome(["- Revert #6", "{nested}\n- Revert #6", "- Revert #5"]) == ".... minor"
+  expect outcome([nested], ["Revert #6"]) == ".. minor"
+  expect outcome([nested, "- Revert #5"], ["Revert #6"]) == "xo. patch"
+}
+
+test "a pending revert that could be read in two ways is still refused" {
+  text = candidates(["- Fix a typo (#5)\n- Fix the docs", "- Fix a typo (#6)"])
+  revert = each(
+    `Revert "Fix a typo"`,
+    "Revert \"Fix the docs ({each("#2", "#5")})\"",
+    "fix: revert typo (#5)",
+    "Revert typo (#5), which broke login (#6)",
+  )
+  expect promote(text, [revert]) fails Mistake { origin: "note", .. }
+  expect promote(text, ["fix: B (#5)", "Revert part of it (#5)"]) fails Mistake { .. }
+}

@@ -393,7 +393,19 @@ fn is_ambiguous(each: Change, changes: [Change], index: Index) -> Bool {
   proved require index.is_of(changes)
 
   quoted = each.reverts?.wording else return false
-  Set.of(index.quoted(quoted, changes).filter_map(at => changes[at].tickets.first())).size > 1
+  are_about_several(index.quoted(quoted, changes), changes)
+}
+
+// Whether the changes at these positions are filed under different tickets.
+pub fn are_about_several(positions: [Size], changes: [Change]) -> Bool {
+  Set.of(positions.filter_map(at => changes[at].tickets.first())).size > 1
+}
+
+pub fn ambiguity_mistake(revert: Change) -> Mistake {
+  Mistake {
+    origin: revert.origin,
+    message: "the revert's words fit entries about different tickets, so name the ticket",
+  }
 }
 
 // Whether a revert of this target names a shipped entry, or a pending change other than this one.
@@ -575,10 +587,7 @@ pub fn match_up(changes: [Change], history: History) -> Matches {
   index = Index.new(words_of(changes), changes.map(each => each.tickets))
   check_unclear(changes, index, history)
   if changes.first_where(each => is_ambiguous(each, changes, index)) is some(revert) {
-    fail Mistake {
-      origin: revert.origin,
-      message: "the revert's words fit entries about different tickets, so name the ticket",
-    }
+    fail ambiguity_mistake(revert)
   }
 
   findings = changes.map(each => findings_of(each, changes, index, history))
