@@ -316,6 +316,20 @@ fn split(text: Str, starts: [Int]) -> Parts {
   }
 }
 
+fn read_blocks(lines: [Str], markup: Markup) -> List<Block> {
+  var blocks = outline.blocks_of(lines, markup)
+  mark_development_heading(edit blocks, lines)
+  wrapped = sections.wrapped_in_prereleases(blocks)
+  if wrapped.is_empty() { return blocks }
+
+  // With a word before it, a version is prose, and its entry goes on below it.
+  var reworded = lines.map(line => copy line)
+  for at in wrapped { reworded[at] = "to {lines[at]}" }
+  blocks = outline.blocks_of(reworded.map(line => line[..]), markup)
+  mark_development_heading(edit blocks, lines)
+  blocks
+}
+
 fn read_parts(name: Str, text: Str) -> Changelog {
   claim if succeeds { result.parts.joined() == text }
 
@@ -326,8 +340,7 @@ fn read_parts(name: Str, text: Str) -> Changelog {
     lines.push(line.trim_end())
   }
 
-  var blocks = outline.blocks_of(lines, Markup.of_file(name))
-  mark_development_heading(edit blocks, lines)
+  var blocks = read_blocks(lines, Markup.of_file(name))
   bounds = bounds_of(blocks, lines)
   sections.mark_candidates(edit blocks[bounds.released..bounds.links])
   starts = [bounds.unreleased, bounds.between, bounds.released, bounds.links].map(

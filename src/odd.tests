@@ -173,3 +173,25 @@ test "each kind of refusal is lifted by taking out its cause" {
   expect odd.cut() fails Mistake { .. }
   check_released_stays(odd)
 }
+
+// Whatever the rest of the file allows to be released can be promoted too.
+fn check_is_promoted(newer: Str, older: Str) {
+  released = "## 9.0.0-rc.2\n{newer}\n\n## 9.0.0-rc.1\n{older}{old_heading}"
+  pending = [Note { name: "note", origin: "note", text: "fix: Z" }]
+  date = Date { year: 2027, month: 1, day: 6 }
+  log = changelog.read("log", released) catch Mistake(_) { return }
+  _ = release.cut(log, pending, date) catch Mistake(_) { return }
+
+  // The scrambled text may have a stable release of its own that's higher.
+  if log.versions().any(each => each.major >= 9 and not each.is_prerelease()) { return }
+  done = release.cut(log, pending, date, :promotion)
+  expect done.release is some(made) and made.parts.joined().ends_with(released)
+}
+
+test "however odd the candidates are, they're promoted and stay as they are" (
+  newer: List<u8>,
+  older: List<u8>,
+) {
+  opening = each("", "### Fixed\n- A")
+  check_is_promoted(opening + scramble(newer), opening + scramble(older))
+}

@@ -174,3 +174,15 @@ test "a pending revert that could be read in two ways is still refused" {
   expect promote(text, [revert]) fails Mistake { origin: "note", .. }
   expect promote(text, ["fix: B (#5)", "Revert part of it (#5)"]) fails Mistake { .. }
 }
+
+test "a version that wraps in a candidate's entry is carried with it" {
+  version = each("7.2.1", "v0.9", "7.3.0-rc.1")
+  body = "### Fixed\n- Update libfoo to\n{version}\nor\n8.0.0\n- B\n"
+  done = promote("## 1.4.1-rc.1\n{body}{each("", stable)}")
+  expect section_of(done) == "1.4.1\n### Fixed\n- Update libfoo to\n  {version}\n  or\n  8.0.0\n- B"
+}
+
+test "a bare version below a candidate is a release, if it's set apart or the next is bare too" {
+  older = each("\n1.4.0\n- B\n", "1.4.0\n- B\n\n1.3.0\n")
+  expect section_of(promote("## 1.4.1-rc.1\n- Fix A\n{older}")) == "1.4.1\n### Fixed\n- Fix A"
+}

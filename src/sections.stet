@@ -60,6 +60,26 @@ fn has_prerelease(blocks: [Block]) -> Bool {
   blocks.any(block => version_of(block)?.is_prerelease() == true)
 }
 
+// The lines on which a version only ends a pre-release's entry. They'd be refused if they were
+// pending, but a released section can't be mended, and a promotion has to carry all of it.
+pub fn wrapped_in_prereleases(blocks: [Block]) -> List<Size> {
+  var lines = List<Size>(), in_doubt = List<Size>(), is_in_prerelease = false
+  if not has_prerelease(blocks) { return lines }
+  for at, block in blocks {
+    :heading(found) = block.kind else continue
+    if may_be_wrapped(blocks, at) {
+      if is_in_prerelease { in_doubt.push(block.start) }
+    } else if opens_release(found) {
+      has_marks = found.level < heading.bare_level
+      if has_marks { lines.extend(in_doubt) }
+      in_doubt.clear()
+      is_in_prerelease = has_marks and version_of(block)?.is_prerelease() == true
+    }
+  }
+
+  lines + in_doubt
+}
+
 // An open candidate is a pre-release that's higher than every stable version.
 pub fn mark_candidates(edit blocks: [Block]) {
   if not has_prerelease(blocks) { return }
