@@ -8,6 +8,9 @@
   counts by itself, and a candidate's is a patch. So it's as serious as undoing the stable one.
 - **Should a promotion's link compare it with the last stable release?** Like any other, it compares with
   the release below it, which is the last candidate.
+- **May a promotion be refused to protect a released section?** A candidate's wording should never stop it.
+  But a fence or a comment that a candidate left open can, rarely, close one that's carried above it, and
+  hide the candidate's heading. Rules 1 and 6 come first, so that's refused.
 - **Should a wrapped version in a stable release's entry be part of that entry?** It's still taken for a
   release.
 
@@ -51,6 +54,8 @@ Candidates:
 - What isn't an entry, such as a candidate's introduction, isn't carried, and gets a warning.
 - An entry that's carried as it stands gets a warning, and isn't joined. A clear revert can still leave
   it out, unless that would take a nested item about another ticket with it. Then both are listed.
+- A carried entry's further lines are indented more if one could pass for a release's heading. A heading of
+  the author's own that could, or that opens code or a comment, gives way to its category's.
 - A candidate's revert that's carried is as serious as a pending one. One that may not be a revert counts
   by its heading, if it could be about another entry.
 - In a promotion, a pending revert is refused if its quotation fits entries about different tickets, or

@@ -184,7 +184,15 @@ fn check_is_promoted(newer: Str, older: Str) {
 
   // The scrambled text may have a stable release of its own that's higher.
   if log.versions().any(each => each.major >= 9 and not each.is_prerelease()) { return }
-  done = release.cut(log, pending, date, :promotion)
+  done = release.cut(log, pending, date, :promotion) catch Mistake(mistake) {
+    // A fence or a comment that a candidate left open may close one that's carried above it.
+    expect mistake.message.contains("wouldn't read back")
+    expect released.contains("```") or released.contains("<!--")
+    (mended_newer, mended_older) =
+      (Refusal.odd_title.mended(newer, 0), Refusal.odd_title.mended(older, 0))
+    return check_is_promoted(mended_newer, mended_older)
+  }
+
   expect done.release is some(made) and made.parts.joined().ends_with(released)
 }
 

@@ -186,3 +186,15 @@ test "a bare version below a candidate is a release, if it's set apart or the ne
   older = each("\n1.4.0\n- B\n", "1.4.0\n- B\n\n1.3.0\n")
   expect section_of(promote("## 1.4.1-rc.1\n- Fix A\n{older}")) == "1.4.1\n### Fixed\n- Fix A"
 }
+
+test "a release's heading in a candidate's code isn't taken for one when it's carried" {
+  text = "## 1.4.1-rc.1\n### Fixed\n- Read\n```\n## 7.0.0 - 2024-03-15\n```\n{stable}"
+  expect section_of(promote(text))
+    == "1.4.1\n### Fixed\n- Read\n    ```\n    ## 7.0.0 - 2024-03-15\n    ```"
+}
+
+test "a candidate's own heading gives way, if it would be misread in its new place" {
+  title = each("2.0 migration", "<!-- Tools")
+  text = "# 1.4.1-rc.1\n### {title}\n- A\n# 1.4.0\n## Fixed\n- B\n"
+  expect section_of(promote(text)) == "1.4.1\n## Other\n- A"
+}

@@ -3,6 +3,8 @@ import time { Date }
 import ./category { Category }
 import ./change { Change }
 import ./comments
+import ./heading
+import ./outline
 import ./style { Style }
 import ./tickets
 import ./version { Version }
@@ -56,13 +58,39 @@ fn joined(members: [Change]) -> Change {
   Change { ..ordered[0], text: text + asides, details, comments: [] }
 }
 
+// reStructuredText has all of Markdown's underlines, so this goes for either.
+fn may_pass_for_release(lines: [Text]) -> Bool {
+  shown = lines.map(line => line[..])
+  outline.has_release_heading(shown, :rst) catch heading.TooLarge(_) { true }
+}
+
+fn paragraph_of(entry: Change) -> List<Text> { entry.text.lines().map(line => copy line) }
+
+// A candidate can't be reworded, so what would be misread in its new place is made harmless: lines
+// are indented further, and a heading of the author's own gives way to its category's.
+fn made_harmless(take entry: Change, look: Style) -> Change {
+  if entry.heading is some(title)
+      and (may_pass_for_release(look.category_heading(title))
+        or ["```", "~~~", "<!--"].any(opener => title.contains(opener))) {
+    entry.heading = none
+  }
+
+  if may_pass_for_release(look.bulleted(paragraph_of(entry) + entry.details, 1)[1..]) {
+    entry.text = entry.text.replace("\n", "\n  ")
+    entry.details = entry.details.map(line => if line.is_empty() { "" } else { "  {line}" })
+  }
+
+  entry
+}
+
 // The entries that go under one heading.
 data Group { category: Category, title: Text, is_own: Bool, entries: List<Change> = [] }
 
 fn groups_of(entries: [List<Change>], look: Style) -> List<Group> {
   var groups = Map<(Category, Text?), Group>()
   for members in entries {
-    entry = joined(members)
+    var entry = joined(members)
+    if members.any(each => each.candidate is not none) { entry = made_harmless(entry, look) }
     edit group = groups.get_or_insert_by((entry.category, entry.heading), () => Group {
       category: entry.category,
       title: entry.heading else look.title(entry.category),
@@ -84,8 +112,7 @@ pub fn lines(version: Version, date: Date, entries: [List<Change>], look: Style)
     written.append(look.category_heading(group.title))
     for index, entry in group.entries {
       written.grow_by(if index == 0 { spacing.below_category } else { spacing.between_bullets }, "")
-      paragraph = entry.text.lines().map(line => copy line)
-      written.append(look.bulleted(paragraph + entry.details, index + 1))
+      written.append(look.bulleted(paragraph_of(entry) + entry.details, index + 1))
     }
   }
 
