@@ -1,11 +1,11 @@
 // Writes changelogs in several styles, for the drawn tests. It calls none of the code.
 
 // `release` is an old release's heading, and `dated` is how one of 2027-01-06 should look.
-pub table Marks | unreleased: Str        | release: Str                     | dated: Str                    | category: Str                         | bullet: Str {
-  keep          | "## [Unreleased]"      | "## [VERSION] - 2024-03-15"      | "## [VERSION] - 2027-01-06"   | "### NAME"                            | "- "
-  setext        | "Unreleased\n========" | "vVERSION (15 March 2024)\n====" | "vVERSION (6 January 2027)\n=======================" | "NAME\nDASHES" | "  * "
-  plain         | "Unreleased"           | "Version VERSION, 2024/03/15"    | "Version VERSION, 2027/01/06" | "NAME:"                               | "+   "
-  bold          | "# Next"               | "# VERSION"                      | "# VERSION - 2027-01-06"      | "**NAME**"                            | "NUMBER. "
+pub table Marks | unreleased: Str        | release: Str                     | dated: Str                          | category: Str  | bullet: Str {
+  keep          | "## [Unreleased]"      | "## [VERSION] - 2024-03-15"      | "## [VERSION] - 2027-01-06"         | "### NAME"     | "- "
+  setext        | "Unreleased\n========" | "vVERSION (15 March 2024)\n====" | "vVERSION (6 January 2027)\nEQUALS" | "NAME\nDASHES" | "  * "
+  plain         | "Unreleased"           | "Version VERSION, 2024/03/15"    | "Version VERSION, 2027/01/06"       | "NAME:"        | "+   "
+  bold          | "# Next"               | "# VERSION"                      | "# VERSION - 2027-01-06"            | "**NAME**"     | "NUMBER. "
 }
 
 // An airy changelog has a blank line above each bullet.
@@ -29,7 +29,8 @@ pub fn Look.bullet(self, text: Str, number: Int) -> Text {
 }
 
 pub fn Look.section(self, heading: Str, version: Str, groups: [Group]) -> Text {
-  var text = heading.replace("VERSION", version) + "\n"
+  line = heading.replace("VERSION", version)
+  var text = line.replace("EQUALS", "=".repeat(line.cut('\n').0.size)) + "\n"
   for group in groups {
     text.add("\n{@heading(group.title)}")
     for at, bullet in group.bullets {

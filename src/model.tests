@@ -11,12 +11,33 @@ import ./report
 // A released bullet. `level` is that of reverting it.
 data Shipped { sentences: List<Text>, about: List<Text>, level: Int }
 
-// What has been released.
-data Past { text: Text, version: (Int, Int, Int), bullets: List<Shipped> }
+// An open candidate's bullets in the order written, and the step from the stable version to it.
+data Candidate { bullets: List<List<Entry>>, step: Int }
+
+// What has been released. `version` is the last stable one, and `stable_text` ends at it.
+data Past {
+  text: Text,
+  stable_text: Text,
+  version: (Int, Int, Int),
+  bullets: List<Shipped>,
+  candidates: List<Candidate> = [],
+}
+
+fn Past.version_after(self, step: Int) -> (Int, Int, Int) {
+  (major, minor, patch) = @version
+  [(major, minor, patch + 1), (major, minor + 1, 0), (major + 1, 0, 0)][step]
+}
+
+fn Past.is_only_in_candidates(self, ticket: Str) -> Bool {
+  @text.contains(ticket) and not @stable_text.contains(ticket)
+}
+
+const step_names: List<Text> = ["patch", "minor", "major"]
 
 fn old_past(look: Look) -> Past {
   Past {
     text: look.old_releases(),
+    stable_text: look.old_releases(),
     version: (1, 4, 2),
     bullets: [
       Shipped { sentences: ["Old"], about: ["#1"], level: 0 },
@@ -64,15 +85,40 @@ fn Model.rollback_level(self, revert: Entry) -> Int? {
     )
     .map(
       ticket => @past.bullets.filter(old => old.about.has(ticket)).map(old => old.level).max()
-        else 1
+        else if @past.is_only_in_candidates(ticket) { 0 } else { 1 }
     )
     .max()
+}
+
+// Whether all that the revert takes back from users was only in the open candidates. Where there
+// are any, the stable releases have nothing that's quoted.
+fn Model.pulls(self, revert: Entry) -> Bool {
+  if revert.kind is not none or @past.candidates.is_empty() { return false }
+  if not @shipped_quoted(revert).is_empty() { return true }
+  not revert.reverts.is_empty()
+    and revert.reverts.all(
+      ticket => @past.is_only_in_candidates(ticket)
+        or (not @past.text.contains(ticket) and @pending.any(each => each.about.has(ticket)))
+    )
+}
+
+// Pulling a change is a patch, unless the revert has a mark outside its quotation.
+fn level_to_pull(revert: Entry) -> Int {
+  quoted = if revert.sentence.has('"') { revert.quotes } else { none }
+  sentence = if quoted is some(words) {
+    revert.sentence.replace(words, "")
+  } else {
+    revert.sentence
+  }
+
+  if (Entry { ..revert, sentence }).is_marked() { 2 } else { 0 }
 }
 
 // Returns none if the entry is canceled.
 fn Model.level(self, entry: Entry) -> Int? {
   if @is_reverted(entry) { return none }
   level = entry.kind?.level else try @rollback_level(entry)
+  if @pulls(entry) { return level_to_pull(entry) }
   if entry.is_marked() { 2 } else { level }
 }
 
@@ -160,11 +206,10 @@ fn Model.is_right_line(self, line: Str, at: Size, origins: [Text]) -> Bool {
   }
 }
 
-// Releases the entries, and expects the model's report and changelog, byte for byte.
-fn check_release(look: Look, past: Past, entries: [Entry]) -> Past {
-  model = Model { past, pending: entries.sorted_by(each => each.place is not :typed) }
+// Writes the pending entries and cuts the release. Also returns where each was written.
+fn Model.cut(self, look: Look, kind: release.Kind) -> (release.Cut, List<Text>) {
   var top = look.top(), pending = List<Note>(), origins = List<Text>()
-  for at, entry in model.pending {
+  for at, entry in @pending {
     if entry.place is :typed {
       top.add(look.heading(entry.heading()))
       origins.push("log:{top.count("\n") + 1}")
@@ -176,8 +221,14 @@ fn check_release(look: Look, past: Past, entries: [Entry]) -> Past {
     }
   }
 
-  log = changelog.read("log", look.with_endings(top + past.text))
-  done = release.cut(log, pending, Date { year: 2027, month: 1, day: 6 })
+  log = changelog.read("log", look.with_endings(top + @past.text))
+  (release.cut(log, pending, Date { year: 2027, month: 1, day: 6 }, kind), origins)
+}
+
+// Releases the entries, and expects the model's report and changelog, byte for byte.
+fn check_release(look: Look, past: Past, entries: [Entry], is_candidate: Bool = false) -> Past {
+  model = Model { past, pending: entries.sorted_by(each => each.place is not :typed) }
+  (done, origins) = model.cut(look, if is_candidate { :candidate(:rc) } else { :stable })
   reported = report.text(done).lines().map(line => copy line)
   for at in 0..entries.size { expect model.is_right_line(reported[at], at, origins) }
   level = model.pending.filter_map(entry => model.level(entry)).max() else {
@@ -185,17 +236,26 @@ fn check_release(look: Look, past: Past, entries: [Entry]) -> Past {
     return past
   }
 
-  (major, minor, patch) = past.version
-  next = [(major, minor, patch + 1), (major, minor + 1, 0), (major + 1, 0, 0)][level]
-  version = "{next.0}.{next.1}.{next.2}"
-  expect reported[entries.size..] == ["version {version} ({["patch", "minor", "major"][level]})"]
+  step = max(level, past.candidates.last()?.step else 0)
+  next = past.version_after(step)
+  label = "-rc.{past.candidates.count(each => each.step == step) + 1}"
+  version = "{next.0}.{next.1}.{next.2}{if is_candidate { label } else { "" }}"
+  expect reported[entries.size..] == ["version {version} ({step_names[level]})"]
 
   text = "{look.section(look.marks.dated, version, model.groups())}\n{past.text}"
   expect done.release?.parts.joined() == look.with_endings(look.top() + text)
+  bullets = model.bullets().map(members => shipped(members))
+  if not is_candidate {
+    return Past { text, stable_text: text, version: next, bullets: past.bullets + bullets }
+  }
+
+  written =
+    model.bullets().sorted_by(members => members[0].kind.map(kind => Int(kind)) else Kind.all.size)
   Past {
+    ..past,
     text,
-    version: next,
-    bullets: past.bullets + model.bullets().map(members => shipped(members)),
+    bullets: past.bullets + bullets.map(each => Shipped { ..each, level: 0 }),
+    candidates: past.candidates + [Candidate { bullets: written, step }],
   }
 }
 
@@ -229,4 +289,128 @@ test "any part of a joined entry can be reverted in the next release" (
   entries = drawn.entries_of(joined + [revert, bystander])
   past = check_release(look, old_past(look), entries[..3])
   _ = check_release(look, past, entries[3..])
+}
+
+// A bullet of the candidate with this number, or else a pending entry.
+data Row { members: List<Entry>, candidate: Int? }
+
+// `rows` has the oldest candidate's first, and the pending entries last.
+data Promotion { model: Model, rows: List<Row> }
+
+fn Row.reaches(self, other: Row) -> Bool {
+  own = @candidate else return true
+  other.candidate is some(earlier) and earlier < own
+}
+
+fn Row.is_about(self, ticket: Str) -> Bool { @members.any(each => each.about.has(ticket)) }
+
+// The rows that the revert quotes, in whole or in part.
+fn Promotion.quoted(self, revert: Row) -> List<Row> {
+  @rows.filter(
+    row => revert.reaches(row) and row.members.any(each => is_quoted(revert.members[0], each))
+  )
+}
+
+fn Promotion.names(self, revert: Row, row: Row) -> Bool {
+  if not revert.reaches(row) { return false }
+  if @quoted(revert).is_empty() {
+    return revert.members[0].reverts.any(ticket => row.is_about(ticket))
+  }
+
+  row.members is [only] and is_quoted(revert.members[0], only)
+}
+
+fn Promotion.is_reverted(self, row: Row) -> Bool {
+  if row.candidate is none { return @model.is_reverted(row.members[0]) }
+  @rows.any(revert => @names(revert, row) and not @is_reverted(revert))
+}
+
+// Returns none if the row is canceled.
+fn Promotion.level(self, row: Row) -> Int? {
+  entry = row.members[0]
+  if row.candidate is none { return @model.level(entry) }
+  if @is_reverted(row) { return none }
+  if entry.kind is some(kind) {
+    return if entry.is_marked() { 2 } else { kind.level }
+  }
+
+  quoted = @quoted(row)
+  if not quoted.is_empty() {
+    return if quoted.all(each => each.members.size == 1) { none } else { level_to_pull(entry) }
+  }
+
+  // #1 was a stable release's fix, and #2 its feature.
+  levels = entry.reverts.filter_map(ticket => match ticket {
+    "#1" => 0
+    "#2" => 2
+    _ if @rows.any(each => row.reaches(each) and each.is_about(ticket)) => none
+    else => 1
+  })
+
+  level = if entry.reverts.is_empty() { 1 } else { try levels.max() }
+  if entry.is_marked() { 2 } else { level }
+}
+
+fn check_promotion(look: Look, past: Past, entries: [Entry]) {
+  model = Model { past, pending: entries.sorted_by(each => each.place is not :typed) }
+  var rows = List<Row>()
+  for number, each in past.candidates {
+    rows.extend(each.bullets.map(members => Row { members, candidate: number }))
+  }
+
+  count = rows.size
+  rows.extend(model.pending.map(entry => Row { members: [entry], candidate: none }))
+  promotion = Promotion { model, rows }
+  (done, origins) = model.cut(look, :promotion)
+  reported = report.text(done).lines().map(line => copy line)
+  for at, row in rows[..count] {
+    text = bullet_text(row.members.map(each => Entry { ..each, details: "" })).replace("\n", " ")
+    (opening, ending) = if promotion.level(row) is not none {
+      ("carried", "")
+    } else if promotion.is_reverted(row) {
+      ("canceled", " [reverted by ")
+    } else {
+      ("canceled", " [what it reverts was only in a candidate]")
+    }
+
+    expect reported[at].starts_with("{opening} log:") and reported[at].contains(": {text}{ending}")
+  }
+
+  for at in 0..entries.size {
+    expect model.is_right_line(reported[count + at], at, origins)
+  }
+
+  level = rows.filter_map(row => promotion.level(row)).max() else {
+    expect done.release is none
+    return
+  }
+
+  next = past.version_after(max(level, past.candidates.last()?.step else 0))
+  expect reported[rows.size..] == ["version {next.0}.{next.1}.{next.2} ({step_names[level]})"]
+  made = done.release else panic("it has a version")
+  expect made.parts.joined().ends_with(look.with_endings(past.text))
+
+  // Each entry has a word of its own, and is announced just as often as its survivors say it.
+  said = rows
+    .filter(row => promotion.level(row) is not none)
+    .flat_map(row => row.members.map(each => each.sentence + each.details))
+    .join(" ")
+  for number in 0..done.changes.size + rows.sum(row => row.members.size) {
+    expect made.section.count("item{number}x") == said.count("item{number}x")
+  }
+}
+
+test "several candidates and their promotion match the model" (
+  rounds: [List<Item>; 4],
+  look: Look,
+) {
+  opening = Item { content: :ordinary(:fix, none, none), shape: :plain, place: :labeled }
+  entries = drawn.entries_of([opening] + rounds[0] + rounds[1] + rounds[2] + rounds[3])
+  var past = check_release(look, old_past(look), entries[..1], is_candidate: true), start = 1
+  for round in rounds[..3] {
+    past = check_release(look, past, entries[start..start + round.size], is_candidate: true)
+    start += round.size
+  }
+
+  check_promotion(look, past, entries[start..])
 }
