@@ -3,18 +3,11 @@
 import ./change { Change, Target }
 import ./doubts
 import ./mistake { Mistake }
+import ./outcome { Outcome, has_own_entry, is_joined_by_ticket }
 import ./plan { Fate, Pending, Plan }
 import ./reverts { History }
 import ./tickets { Ticket }
 import ./version { Bump }
-
-// What a release holds.
-pub data Outcome {
-  changes: List<Change>,
-  plan: Plan,
-  // the candidates' entries that would be refused if they were pending
-  doubtful: Set<Size> = Set(),
-}
 
 // The fate of a pending change, once this many entries have been put before it.
 pub fn shifted(fate: Fate, count: Size) -> Fate {
@@ -24,6 +17,22 @@ pub fn shifted(fate: Fate, count: Size) -> Fate {
 // A revert in a candidate reaches only earlier candidates, and a pending one reaches every change.
 fn reaches(changes: [Change], by: Size, at: Size) -> Bool {
   changes[by].candidate is none or (at < by and changes[at].candidate != changes[by].candidate)
+}
+
+// Whether the target has one of the entry's tickets, or quotes all of its words.
+spec fn fits(target: Target, each: Change) -> Bool {
+  opaque
+  (any ticket in target.tickets { reverts.was_about(each, ticket) })
+    or (target.wording is some(quoted) and reverts.is_whole_quotation(quoted, each))
+}
+
+// Whether one change is a revert that fits the other, and reaches it.
+spec fn undoes(changes: [Change], by: Size, at: Size) -> Bool {
+  by < changes.size
+    and at < changes.size
+    and reaches(changes, by, at)
+    and changes[by].reverts is some(target)
+    and fits(target, changes[at])
 }
 
 // What one revert turned out to name.
@@ -45,6 +54,17 @@ fn find_tickets(
   history: History,
   is_in_reach: fn(Size) -> Bool,
 ) -> Findings {
+  claim every at in result.named {
+    at < index.shipped.size
+      and is_in_reach(at)
+      and any ticket in cited { reverts.was_about(index.shipped[at], ticket) }
+  }
+
+  claim if result.rollback is none {
+    (cited.is_empty() or not result.named.is_empty())
+      and every ticket in cited { not history.has_older(ticket) }
+  }
+
   var found = Findings {}
   for ticket in cited {
     positions = index.about(ticket).filter(at => is_in_reach(at))
@@ -67,6 +87,15 @@ fn find(
   history: History,
   is_in_reach: fn(Size) -> Bool,
 ) -> Findings {
+  claim every at in result.named {
+    at < index.shipped.size and is_in_reach(at) and fits(target, index.shipped[at])
+  }
+
+  claim if result.rollback is none { result.names_part or not result.named.is_empty() }
+  claim if result.rollback is none and target.wording is none {
+    every ticket in target.tickets { not history.has_older(ticket) }
+  }
+
   quoted = target.wording else return find_tickets(target.tickets, index, history, is_in_reach)
   var found = Findings { is_by_words: true }
   for at in index.quoted(quoted) {
@@ -91,7 +120,24 @@ fn find(
   }
 }
 
+// Whether the change cites no ticket that's older than the candidates, unless it goes by its words.
+spec fn spares_older(each: Change, history: History) -> Bool {
+  opaque
+  if each.reverts is some(target) and target.wording is none {
+    every ticket in target.tickets { not history.has_older(ticket) }
+  }
+}
+
+spec fn Findings.is_of(self, by: Size, changes: [Change], history: History) -> Bool {
+  (every at in @named { undoes(changes, by, at) })
+    and if changes[by].reverts is not none and @rollback is none {
+      (@names_part or not @named.is_empty()) and spares_older(changes[by], history)
+    }
+}
+
 fn findings_of(by: Size, index: History, history: History) -> Findings {
+  claim result.is_of(by, index.shipped, history)
+
   target = index.shipped[by].reverts else return Findings {}
   find(target, index, history, at => reaches(index.shipped, by, at))
 }
@@ -133,6 +179,8 @@ fn check_quotations(pending: Outcome, findings: [Findings], changes: [Change], h
 
 // The candidates' entries that would be refused if they were pending, whatever is reverted.
 fn find_doubtful(count: Size, findings: [Findings], index: History, history: History) -> Set<Size> {
+  claim every at in result { at < count }
+
   var doubtful = Set<Size>()
   for at, each in index.shipped[..count] {
     if doubts.has_doubtful_wording(each)
@@ -152,11 +200,18 @@ fn may_cancel(each: Change, is_doubtful: Bool) -> Bool {
 
 // For each of the first `count` changes, the reverts that would leave it out.
 fn reverts_of(count: Size, findings: [Findings], cancels: [Bool]) -> List<List<Size>> {
+  claim result.size == count
+  claim every at, named_by in result {
+    every by in named_by {
+      at < by and by < findings.size and cancels[by] and findings[by].named.has(at)
+    }
+  }
+
   var reverted_by = List.filled(count, List<Size>())
   for by, found in findings {
     if not cancels[by] { continue }
     for at in found.named {
-      if at < count { reverted_by[at].push(by) }
+      if at < count and at < by { reverted_by[at].push(by) }
     }
   }
 
@@ -171,6 +226,19 @@ fn settle(
   cancels: [Bool],
   edit fates: List<Fate>,
 ) -> List<Size> {
+  proved require reverted_by.size <= fates.size
+  proved require every at, named_by in reverted_by {
+    every by in named_by { at < by and by < fates.size }
+  }
+
+  claim every at in result { at < reverted_by.size }
+  claim fates.size == old fates.size
+  claim every at in reverted_by.size..fates.size { fates[at] == (old fates)[at] }
+  claim every at, named_by in reverted_by {
+    fates[at] is not :spent
+      and if fates[at] is :reverted(by) { named_by.has(by) and fates[by] is not :reverted(_) }
+  }
+
   var split = List<Size>(), reverted = Set<Ticket>(), section_end = changes.size
   for at, named_by in reverse reverted_by {
     each = changes[at]
@@ -188,6 +256,7 @@ fn settle(
     fate: Fate = if standing is some(by) { :reverted(by) } else { :included }
     if each.reverts is none and doubts.has_split_fate(each, fate, reverted) {
       split.push(at)
+      fates[at] = :included
     } else {
       fates[at] = fate
     }
@@ -201,6 +270,27 @@ fn is_spent(found: Findings, fates: [Fate]) -> Bool {
   found.rollback is none
     and not found.names_part
     and found.named.all(at => fates[at] is :reverted(_))
+}
+
+// `findings` are those of the candidates' entries.
+fn with_spent(fates: [Fate], findings: [Findings], cancels: [Bool]) -> List<Fate> {
+  claim result.size == fates.size
+  claim every at, fate in fates {
+    result[at] == fate
+      or (result[at] is :spent
+        and fate is :included
+        and at < findings.size
+        and cancels[at]
+        and is_spent(findings[at], fates))
+  }
+
+  List.filled_by(fates.size, at => {
+    is_done = fates[at] is :included
+      and cancels[at]
+      and findings.get(at) is some(found)
+      and is_spent(found, fates)
+    if is_done { Fate.spent } else { fates[at] }
+  })
 }
 
 // A doubtful entry stays as it stands, so it isn't joined, or taken for a revert that it may not
@@ -219,6 +309,56 @@ fn higher(first: Bump?, second: Bump?) -> Bump? {
   if first is some(bump) { bump.max(second else :patch) } else { second }
 }
 
+pub spec fn keeps_fates(fates: [Fate], pending: [Fate], count: Int) -> Bool {
+  0 <= count and fates.size == count + pending.size and every at, fate in pending {
+    if fate is :reverted(by) {
+      fates[count + at] is :reverted(later) and later == count + by
+    } else {
+      fates[count + at] == fate
+    }
+  }
+}
+
+// A candidate's entry is left out only by a clear revert of all of it, which stands. Or else it's a
+// revert, and something that it names is left out too.
+pub spec fn has_fair_fate(at: Size, changes: [Change], fates: [Fate], history: History) -> Bool {
+  opaque
+  match fates[at] {
+    :included => true
+    :reverted(by) => at < by
+      and undoes(changes, by, at)
+      and fates[by] is not :reverted(_)
+      and changes[by].may_revert is none
+      and not changes[by].is_partial
+    :spent => spares_older(changes[at], history) and any other in 0..changes.size {
+      undoes(changes, at, other) and fates[other] is :reverted(_)
+    }
+  }
+}
+
+// Whether a carried entry calls for at least this step by itself, whatever it may revert.
+pub spec fn calls_for(each: Change, step: Bump) -> Bool {
+  step is :patch
+    or (each.reverts is none and version.reaches(each.bump, step))
+    or (each.is_marked and each.bump is :major)
+}
+
+// The step is that of the pending changes, unless a carried entry raises it.
+pub spec fn adds_to_step(decided: Plan, pending: Bump?, changes: [Change], count: Int) -> Bool {
+  every step: Bump {
+    if version.reaches(decided.bump, step) {
+      version.reaches(pending, step) or any at in 0..count {
+        decided.fates[at] is :included
+          and (calls_for(changes[at], step) or changes[at].reverts is not none)
+      }
+    } else {
+      not version.reaches(pending, step) and every at in 0..count {
+        not (decided.fates[at] is :included and calls_for(changes[at], step))
+      }
+    }
+  }
+}
+
 // The pending changes keep the fates and the step that they'd have in any other release.
 pub fn carry(
   carried: [Change],
@@ -226,6 +366,44 @@ pub fn carry(
   history: History,
   edit warnings: List<Text>,
 ) -> Outcome {
+  proved require pending.plan.fates.size == pending.changes.size
+  claim if succeeds { result.changes == carried + pending.changes }
+  claim if succeeds {
+    keeps_fates(result.plan.fates, pending.plan.fates, carried.size)
+  }
+
+  claim if succeeds {
+    every at in 0..carried.size {
+      has_fair_fate(at, result.changes, result.plan.fates, history)
+    }
+  }
+
+  claim if succeeds {
+    every at, fate in result.plan.fates {
+      plan.times_listed(result.plan.entries, at) == if fate is :included { 1 } else { 0 }
+    }
+  }
+
+  claim if succeeds {
+    is_joined_by_ticket(result.plan.entries, result.changes, result.doubtful)
+  }
+
+  claim if succeeds {
+    every at in result.doubtful { at < carried.size }
+  }
+
+  claim if succeeds {
+    every at, each in result.changes {
+      if each.reverts is not none and result.plan.fates[at] is :included {
+        has_own_entry(result.plan, at)
+      }
+    }
+  }
+
+  claim if succeeds {
+    adds_to_step(result.plan, pending.plan.bump, result.changes, carried.size)
+  }
+
   count = carried.size
   changes = carried + pending.changes
   index = History(changes, "")
@@ -236,12 +414,12 @@ pub fn carry(
   var fates =
     List.filled(count, Fate.included) + pending.plan.fates.map(fate => shifted(fate, count))
   doubtful.extend(settle(changes, reverts_of(count, findings, cancels), cancels, edit fates))
+  fates = with_spent(fates, findings[..count], cancels)
+  prove every at in 0..count { has_fair_fate(at, changes, fates, history) }
   for at, each in carried {
     if fates[at] is not :included { continue }
     if doubtful.has(at) {
       warnings.push("{each.origin}: this would be refused if pending, so it's carried as it stands")
-    } else if cancels[at] and is_spent(findings[at], fates) {
-      fates[at] = :spent
     } else {
       warnings.extend(findings[at].unmatched.map(name => reverts.warning_of(each, name)))
     }

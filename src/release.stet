@@ -7,9 +7,10 @@ import ./entries
 import ./links
 import ./mistake { Mistake }
 import ./notes { Note }
+import ./outcome { Outcome, has_own_entry, is_joined_by_ticket }
 import ./outline { Block }
 import ./plan { Plan }
-import ./promotion { Outcome }
+import ./promotion
 import ./quotation
 import ./reverts { History }
 import ./section
@@ -28,11 +29,14 @@ pub data Release {
 pub data Cut {
   changes: List<Change>,        // any that are carried, then the typed entries, and then the notes
   pending: ProofOnly<Outcome>,  // the release that the last two would make by themselves
+  doubtful: ProofOnly<Set<Size>>,
   history: ProofOnly<History>,
   plan: Plan,
   release: Release?,  // none if nothing survives
   warnings: List<Text>,
 }
+
+spec fn Cut.carried_count(self) -> Int { @changes.size - @pending.changes.size }
 
 // Whether the change at this position was reverted, by a revert that took effect.
 spec fn is_reverted(decided: Plan, at: Int) -> Bool { decided.fates[at] is :reverted(_) }
@@ -64,34 +68,6 @@ spec fn has_right_bump(decided: Plan, changes: [Change], history: History) -> Bo
   }
 }
 
-// A change that isn't a revert is filed under the first of its tickets.
-spec fn are_filed_together(first: Change, second: Change) -> Bool {
-  first.reverts is none
-    and second.reverts is none
-    and not first.tickets.is_empty()
-    and first.tickets.first() == second.tickets.first()
-}
-
-// The changes in a bullet are filed under one ticket, and no other bullet is about that one.
-spec fn is_joined_by_ticket(bullets: [List<Size>], changes: [Change]) -> Bool {
-  opaque
-  (every bullet in bullets {
-    bullet.size > 0 and every member in bullet {
-      member < changes.size
-        and (bullet.size == 1 or are_filed_together(changes[bullet[0]], changes[member]))
-    }
-  })
-    and every at, bullet in bullets {
-      every later in at + 1..bullets.size {
-        not are_filed_together(changes[bullet[0]], changes[bullets[later][0]])
-      }
-    }
-}
-
-spec fn has_own_entry(decided: Plan, at: Int) -> Bool {
-  any entry in decided.entries { entry.size == 1 and entry[0] == at }
-}
-
 fn decide(changes: [Change], history: History, edit warnings: List<Text>) -> Plan {
   claim if succeeds { result.fates.size == changes.size }
   claim if succeeds {
@@ -104,7 +80,7 @@ fn decide(changes: [Change], history: History, edit warnings: List<Text>) -> Pla
     every at in 0..changes.size { has_right_fate(result, at, changes, history) }
   }
 
-  claim if succeeds { is_joined_by_ticket(result.entries, changes) }
+  claim if succeeds { is_joined_by_ticket(result.entries, changes, Set()) }
   claim if succeeds { has_right_bump(result, changes, history) }
   claim if succeeds {
     every at, each in changes {
@@ -117,7 +93,7 @@ fn decide(changes: [Change], history: History, edit warnings: List<Text>) -> Pla
   claim if succeeds {
     every at, each in changes {
       if reverts.reverts_shipped(each, changes, history) and not is_reverted(result, at) {
-        has_own_entry(result, at)
+        result.fates[at] is :included and has_own_entry(result, at)
       }
     }
   }
@@ -331,7 +307,36 @@ pub fn cut(log: Changelog, pending_notes: [Note], date: Date, kind: Kind = :stab
     }
   }
 
-  claim if succeeds { is_joined_by_ticket(result.plan.entries, result.changes) }
+  claim if succeeds {
+    is_joined_by_ticket(result.plan.entries, result.changes, result.doubtful)
+  }
+
+  // A promotion starts with the open candidates' entries, each once. Nothing else carries any.
+  claim if succeeds {
+    if kind is :promotion {
+      result.changes == entries.read(log, log.candidates()).changes + result.pending.changes
+    } else {
+      result.changes == result.pending.changes and result.plan == result.pending.plan
+    }
+  }
+
+  // Only those are ever kept from being joined, and they don't change what becomes of the rest.
+  claim if succeeds {
+    (every at in result.doubtful { at < result.carried_count() })
+      and promotion.keeps_fates(
+        result.plan.fates,
+        result.pending.plan.fates,
+        result.carried_count(),
+      )
+  }
+
+  // One is left out only by a later revert of it that stands, or as a revert that has done its
+  // work.
+  claim if succeeds {
+    every at in 0..result.carried_count() {
+      promotion.has_fair_fate(at, result.changes, result.plan.fates, result.history)
+    }
+  }
 
   // Reverts are judged by the released part's entries, and by every ticket that it mentions
   // outside a comment.
@@ -390,10 +395,10 @@ pub fn cut(log: Changelog, pending_notes: [Note], date: Date, kind: Kind = :stab
 
   // A revert of something shipped gets a bullet to itself, unless it's reverted in its turn.
   claim if succeeds {
-    every at, each in result.changes {
-      if reverts.reverts_shipped(each, result.changes, result.history)
-          and not is_reverted(result.plan, at) {
-        result.release is not none and has_own_entry(result.plan, at)
+    every at, each in result.pending.changes {
+      if reverts.reverts_shipped(each, result.pending.changes, result.history)
+          and not is_reverted(result.pending.plan, at) {
+        result.release is not none and has_own_entry(result.plan, result.carried_count() + at)
       }
     }
   }
@@ -401,6 +406,12 @@ pub fn cut(log: Changelog, pending_notes: [Note], date: Date, kind: Kind = :stab
   // The version takes one step, which is that of the most serious survivor.
   claim if succeeds {
     has_right_bump(result.pending.plan, result.pending.changes, result.history)
+      and promotion.adds_to_step(
+        result.plan,
+        result.pending.plan.bump,
+        result.changes,
+        result.carried_count(),
+      )
   }
 
   claim if succeeds {
@@ -421,9 +432,17 @@ pub fn cut(log: Changelog, pending_notes: [Note], date: Date, kind: Kind = :stab
 
   // A surviving breaking change forces a major version that no stable release has had.
   claim if succeeds {
-    every at, each in result.changes {
-      if result.plan.fates[at] is :included
-          and reverts.is_breaking(each, result.changes, result.history) {
+    every at, each in result.pending.changes {
+      if result.pending.plan.fates[at] is :included
+          and reverts.is_breaking(each, result.pending.changes, result.history) {
+        result.release is some(made) and version.is_new_major(made.version, log.versions())
+      }
+    }
+  }
+
+  claim if succeeds {
+    every at in 0..result.carried_count() {
+      if result.plan.fates[at] is :included and promotion.calls_for(result.changes[at], :major) {
         result.release is some(made) and version.is_new_major(made.version, log.versions())
       }
     }
@@ -468,6 +487,7 @@ pub fn cut(log: Changelog, pending_notes: [Note], date: Date, kind: Kind = :stab
   Cut {
     changes: whole.changes,
     pending: proof_only(unpromoted),
+    doubtful: proof_only(whole.doubtful),
     history: proof_only(history),
     plan: whole.plan,
     release: made,

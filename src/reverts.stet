@@ -112,7 +112,7 @@ fn Index.quoted(self, quoted: Str, changes: [Change]) -> List<Size> {
 }
 
 // A join or a note's name leaves tickets in earlier parentheses too. A revert's may be its targets.
-spec fn was_about(entry: Change, ticket: Ticket) -> Bool {
+pub spec fn was_about(entry: Change, ticket: Ticket) -> Bool {
   entry.tickets.has(ticket)
     or (entry.reverts is none and quotation.words_of(entry.text).tickets.has(ticket))
 }
