@@ -558,3 +558,23 @@ test "a pending revert leaves a candidate's entry out, unless it quotes just a p
 
     """
 }
+
+test "whatever fails, running a candidate or a promotion again cuts it once" with scenarios {
+  (option, section) = each(
+    ("--pre rc", "## 1.5.0-rc.2 - 2027-01-07\n\n### Fixed\n\n- quote commas (#41)\n"),
+    (
+      "--promote",
+      "## 1.5.0 - 2027-01-07\n\n### Added\n\n- Live sync (#5)\n- Export to CSV; quote commas (#41)\n",
+    ),
+  )
+  (command, before) = ("--date 2027-01-07 {option}", first_candidate + shipped_log)
+  files = [("CHANGELOG.md", before[..]), ("changelog.d/csv.md", "fixed: quote commas (#41)\n")]
+  scenarios.run(main, autostart: false, files: files.map(x => (x.0, x.1.bytes)), () => {
+    simulate(() => { _ = run_command(command) })
+    is_done = read_file("changelog.d/csv.md") is none and not has_journal()
+    expected_code = if not is_done { 0 } else if option == "--promote" { 1 } else { 3 }
+    expect run_command(command).exit_code == expected_code
+    expect read_file("CHANGELOG.md") == "{section}\n{before}"
+    expect read_file("changelog.d/csv.md") is none and not has_journal()
+  })
+}

@@ -10,7 +10,7 @@ import ./tickets { Ticket }
 import ./version { Bump }
 
 // The fate of a pending change, once this many entries have been put before it.
-pub fn shifted(fate: Fate, count: Size) -> Fate {
+fn shifted(fate: Fate, count: Size) -> Fate {
   if fate is :reverted(by) { :reverted(by + count) } else { fate }
 }
 
