@@ -54,6 +54,63 @@ too. If it's interrupted, run it again. `--changelog FILE` and `--notes FOLDER` 
 It exits with 0 for a release, 1 for a mistake in a note or the changelog, 2 for a bad option or a
 file that it can't use, and 3 if nothing survives. After 1 or 3, the changelog and notes are as they were.
 
+## Candidates
+
+`--pre alpha`, `--pre beta` or `--pre rc` cuts the usual release as a numbered candidate, and `--promote` cuts
+the stable one. In an empty folder:
+
+```sh
+mkdir changelog.d
+printf '## 1.4.0 - 2026-11-02\n\n### Fixed\n\n- Retry failed uploads (#30)\n' > CHANGELOG.md
+echo 'added: Export to CSV (#41)' > changelog.d/csv.md
+echo 'added: Live sync (#44)' > changelog.d/sync.md
+cut-release --date 2027-01-07 --pre rc    # version 1.5.0-rc.1 (minor)
+
+echo 'fixed: quote commas (#41)' > changelog.d/csv.md
+echo 'revert: #44' > changelog.d/sync.md
+cut-release --date 2027-01-14 --pre rc    # version 1.5.0-rc.2 (patch)
+
+echo 'fixed: Stop a crash on start (#47)' > changelog.d/crash.md
+cut-release --date 2027-01-21 --promote --dry-run
+```
+
+The second candidate lists only the fix and the revert. The promotion has all that's new since 1.4.0:
+
+```text
+carried CHANGELOG.md:15: Export to CSV (#41)
+canceled CHANGELOG.md:16: Live sync (#44) [reverted by CHANGELOG.md:9]
+carried CHANGELOG.md:5: quote commas (#41)
+canceled CHANGELOG.md:9: Revert #44 [what it reverts was only in a candidate]
+included changelog.d/crash.md: Stop a crash on start (#47)
+version 1.5.0 (minor)
+
+## 1.5.0 - 2027-01-21
+
+### Added
+
+- Export to CSV; quote commas (#41)
+
+### Fixed
+
+- Stop a crash on start (#47)
+```
+
+A candidate is *open* while it's higher than every stable version. Its entries count as shipped, so a pending
+revert of one gets its own entry. That's a patch, unless it has a breaking mark of its own or is filed as a
+removal. `--pre` exits with 1 if the same three numbers already have a later label, or a pre-release in another
+form, such as 1.5.0rc1. `--promote` exits with 1 if no candidate is open. Without it, nothing is carried.
+
+A promotion copies the open candidates' entries, and leaves their sections as they are. The entries are joined
+and count toward the version as if they were pending, but the version never goes back. Reverts differ:
+
+- One in a candidate reaches only the candidates below it in the file. It's left out with their entries if
+  that's all it names, and otherwise it's carried.
+- A pending one leaves a candidate's entry out, and still gets its own.
+- One that's partial, or quotes just one part of a joined entry, leaves nothing out. Both are listed.
+- An entry that would be refused if it were pending is carried as it stands, with a warning, and cancels nothing.
+
+There's one limit. A code fence or a comment that a candidate never closed can, rarely, stop its promotion.
+
 ## Writing changes
 
 A note is a file with one change. Its category is a label, as in `fixed: …`, or part of its name, as
@@ -78,7 +135,7 @@ A ticket looks like `(#41)` or `(APP-41)`.
 | `Revert "Revert #44"` | that revert, which brings the change back |
 
 A revert of something shipped gets its own entry. It's as serious as what it undoes, except that
-taking back a shipped feature is a removal. A revert that matches nothing is kept too, with a warning.
+taking back a stable release's feature is a removal. A revert that matches nothing is kept too, with a warning.
 One that could be read in two ways stops the release, and so does a heading that may be a release's.
 
 "fix: revert sync (#5)" reads just like "fix: Revert button is red (#5)". Such an entry is *unclear*:
@@ -126,26 +183,34 @@ Proved of every release that's cut, with where each proof stops:
 - The part of the file that was found to be released is carried over byte for byte, and so are the
   title and any other section above it, apart from Unreleased. Finding those parts, and updating the
   link definitions below them, are only tested.
-- Each note and each typed entry that was found becomes one change, and there are no others. Listing
-  the notes, finding the entries, and reading a change's category, marks, tickets and revert are only
-  tested.
+- Each note and each typed entry that was found becomes one change. So does each entry that was found in
+  the open candidates, in a promotion alone, and there are no others. Listing the notes, finding the open
+  candidates and the entries, and reading a change's category, marks, tickets and revert are only tested.
 - Each change is put in exactly one bullet, or else canceled and put in none. Changes share a bullet
-  just when they have the same first ticket and aren't reverts. Writing the bullets and the report is
-  only tested.
-- A change is canceled just when a revert that still stands names it, by a ticket or by its words, or
-  when it's a revert of pending changes only. A revert that cites a shipped ticket never cancels a
-  change that's about none of its tickets. Whether a quotation's words fit an entry is only tested.
-- An entry that was read as an unclear revert cancels nothing, and as a revert it would match no other
-  entry, pending or shipped. A revert that was read as partial cancels nothing. Telling which entries are
-  unclear or partial is only tested.
-- A revert gets a bullet to itself if it names a ticket that a released section mentions outside a comment,
+  just when they have the same first ticket and aren't reverts, apart from a candidate's entries that are
+  carried as they stand. Telling which those are, and writing the bullets and the report, are only tested.
+- A pending change is canceled just when a pending revert that still stands names it, by a ticket or by its
+  words, or when it's a revert of pending changes only. A revert that cites a shipped ticket never cancels a
+  pending change that's about none of its tickets. Whether a quotation's words fit an entry is only tested.
+- A candidate's entry is canceled only if a revert that still stands, and is pending or in a later
+  candidate, has one of its tickets or quotes all of it. Or else it's a revert itself, and an entry that it
+  names is canceled too. That all that's reverted is left out, and that a revert is carried when it should
+  be, are only tested, and so is putting the candidates in order.
+- An entry that was read as an unclear revert cancels nothing. If it's pending, then as a revert it would
+  match no other entry, pending or shipped. A revert that was read as partial cancels nothing. Telling which
+  entries are unclear or partial is only tested.
+- A pending revert gets a bullet to itself if it names a ticket that a released section mentions outside a comment,
   or quotes a released entry, unless it's reverted in its turn. One that quotes only a pending entry just
   cancels it, even if other work on its ticket has shipped. Finding the released entries and tickets is only
   tested.
 - There's a release just when something survives. Its step is that of the most serious survivor,
-  counting what a revert takes back, and its version is the lowest of that step above all that were
-  found in the file. So a surviving change that was read as breaking forces a new major version.
-  Reading the headings' versions is only tested.
+  counting what a pending revert takes back, and its three numbers are the lowest of that step above all the
+  versions that were found in the file. So a surviving change that was read as breaking forces a new major
+  version, unless it only pulls something from a candidate and has no mark of its own. Then it's a patch.
+  Reading the headings' versions, and the step of a revert that's carried, are only tested.
+- The new version is higher than all those, candidates included. A candidate's number is one more than the
+  highest with its label and three numbers, or else 1. That no later label or other form is in its way is
+  checked on every run.
 
 Proved of the command:
 
@@ -161,7 +226,9 @@ Only tested:
 
 - That good input is accepted, and the new section follows the file's style. Drawn releases in four
   styles are compared with a plain model, byte for byte, and so is a second release that reverts what
-  the first one wrote.
+  the first one wrote, and a run of candidates. Their promotion is compared by its report, its version and
+  the entries that it announces.
+- That a candidate's wording doesn't stop its promotion, with scrambled Markdown and each kind of refusal.
 - That a heading, a breaking mark or a revert is read rightly or refused, in thousands of wordings.
   Other wordings can still be misread, so look over a dry run's report.
 - That what a comment says changes nothing, in a note, an entry or a heading, and that a typed entry keeps
@@ -173,4 +240,4 @@ Only tested:
 - That each note is included once despite a kill, a power cut, a failing disk or a second run at the
   same time.
 
-10,000 notes on a changelog of 100,000 entries take about a second.
+10,000 notes on a changelog of 100,000 entries take about a second, and so does promoting that many.
