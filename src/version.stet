@@ -78,11 +78,8 @@ pub fn Version.is_before(self, other: Version) -> Bool {
   if @patch != other.patch { return @patch < other.patch }
   match (@label, other.label) {
     (some(_), none) => true
-    (some(:numbered(stage, count)), some(:numbered(other_stage, other_count))) => if stage
-        == other_stage {
-      count < other_count
-    } else {
-      Int(stage) < Int(other_stage)
+    (some(:numbered(stage, count)), some(:numbered(other_stage, other_count))) => {
+      if stage == other_stage { count < other_count } else { Int(stage) < Int(other_stage) }
     }
     else => false
   }
