@@ -38,16 +38,16 @@ type Culprit = named_line | later_lines_of_note | anything_pending | released_te
 table Refusal    | words: Str                    | culprit: Culprit     | causes: Str {
   second_section | "only one unreleased section" | :named_line          | "Unreleased"
   hidden_release | "runs over a release's"       | :named_line          | "```|<!--"
-  maybe_release  | "this may be a release"       | :named_line          | "1|2024"
-  wrapped        | "part of the entry above"     | :named_line          | "1|2024"
-  no_version     | "no release has a version"    | :named_line          | "2024"
+  maybe_release  | "this may be a release"       | :named_line          | "2024-03-15|1|2024"
+  wrapped        | "part of the entry above"     | :named_line          | "2024-03-15|1|2024"
+  no_version     | "no release has a version"    | :named_line          | "2024-03-15|2024"
   second_change  | "more than one change"        | :later_lines_of_note | ":"
   unclear_quote  | "the revert's words fit"      | :anything_pending    | "Revert "
   unclear_revert | "isn't clear what this"       | :anything_pending    | "Revert "
   maybe_revert   | "isn't clear whether this"    | :anything_pending    | "Revert "
   nested_revert  | "an entry of its own"         | :anything_pending    | "Revert "
   circle         | "in a circle"                 | :anything_pending    | "Revert "
-  odd_entry      | "wouldn't read back"          | :anything_pending    | "1.2.0|2024|```|<!--"
+  odd_entry      | "wouldn't read back"          | :anything_pending    | "1.2.0|2024-03-15|2024|```|<!--"
   odd_title      | "wouldn't read back"          | :released_text       | "```|<!--"
 }
 
@@ -59,6 +59,17 @@ fn Refusal.mended(self, text: Str, first: Int, last: Int = Int.max_value()) -> T
   }
 
   lines.join("\n")
+}
+
+// A line goes on to where a comment that opens on it is closed.
+fn end_of_line(text: Str, first: Int) -> Int {
+  lines = text.split('\n').list()
+  var last = first
+  while lines.get(last)?.cut_last_text("<!--").1 is some(comment) and not comment.contains("-->") {
+    last += 1 + (lines[last + 1..].find_where(line => line.contains("-->")) else break)
+  }
+
+  last
 }
 
 // What the maintainer would do about a refusal. Returns none if there was no cause for it.
@@ -76,8 +87,8 @@ fn Odd.without_causes(self, refusal: Refusal, origin: Str) -> Odd {
       in_released = in_typed - (@typed + old_heading).count("\n")
       Odd {
         ..self,
-        typed: refusal.mended(@typed, in_typed, in_typed),
-        released: refusal.mended(@released, in_released, in_released),
+        typed: refusal.mended(@typed, in_typed, end_of_line(@typed, in_typed)),
+        released: refusal.mended(@released, in_released, end_of_line(@released, in_released)),
       }
     }
     :released_text => Odd { ..self, released: refusal.mended(@released, 0) }
@@ -157,6 +168,9 @@ test "each kind of refusal is lifted by taking out its cause" {
     ("", "## Unreleased", ""),
     ("```", "```", ""),
     ("### 1.2.0 Added", "", ""),
+    ("## 1. 2024-03-15", "", ""),
+    ("## 2024-03-152024-03-151.2.0", "", ""),
+    ("## <!--\n-->fix: 1. 1.2.0", "", ""),
     ("- A\n1.2.0", "", ""),
     ("## 2024-03-15\n<!--", "-->", ""),
     ("", "", "\nfix: B"),
