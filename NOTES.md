@@ -2,17 +2,11 @@
 
 ## Open questions
 
-- **Is pulling a change under "Removed" a patch?** The ticket makes it one unless it has a breaking mark.
-  But a removal is a breaking change, and rule 2 outranks the ticket, so it's major.
-- **How serious is a revert of a ticket that both a candidate and a stable release shipped?** Each entry
-  counts by itself, and a candidate's is a patch. So it's as serious as undoing the stable one.
-- **Should a promotion's link compare it with the last stable release?** Like any other, it compares with
-  the release below it, which is the last candidate.
-- **May a promotion be refused to protect a released section?** A candidate's wording should never stop it.
-  But a fence or a comment that a candidate left open can, rarely, close one that's carried above it, and
-  hide the candidate's heading. Rules 1 and 6 come first, so that's refused.
-- **Should a wrapped version in a stable release's entry be part of that entry?** It's still taken for a
-  release.
+- **May `--as` ship a breaking change without a new major version?** The ticket gives the named numbers
+  "whether they're higher or lower", but doesn't lift rule 2, which outranks it. So after 1.4.0, with a
+  breaking change, `--as 1.5.0` exits with 1 and names that change. So does `--as 0.10.0` after 0.9.3.
+- **Is 2.1.0 a new major version after 1.4.0?** It's taken for one if it's named, since no stable release
+  has had its first number. A version that's picked for a breaking change always ends in .0.0.
 
 ## Rules that must always hold
 
@@ -31,6 +25,8 @@
 9. What a comment says never changes my version, or what's joined or canceled.
 10. A promotion announces each entry of my open candidates exactly once, unless a revert cancels it and
     the report says so.
+11. A release that's cut with `--as` has exactly the three numbers that I named.
+12. Naming a version never changes which entries are included, carried, joined or canceled.
 
 ## Other rules
 
@@ -38,6 +34,7 @@ Versions:
 
 - A removal is a breaking change, and so is reverting a feature, unless only open candidates shipped it.
 - A breaking change takes 0.4.2 to 1.0.0.
+- A number in `--as` has to be below 2^63 - 1, like one in a heading. The `v` is in lower case.
 
 Candidates:
 
@@ -47,9 +44,9 @@ Candidates:
   after it is ignored. Anything else is another form.
 - A candidate's section ends at the next release, or at a heading such as "License" at its own level or
   above. Where categories are at that level too, only a heading that may be a release's ends it.
-- A version that has wrapped onto its own line in a pre-release's entry is part of that entry, unless that
-  section's heading or the next has no `#` marks or underline.
 - A breaking mark that's only in a revert's quotation isn't its own. Filing it under Breaking or Removed is.
+- Each entry that a revert undoes counts by itself. So if both a candidate and a stable release shipped its
+  ticket, it's as serious as undoing the stable one.
 - Something is older than the candidates if any other released section has it, even a backport above them.
 - What isn't an entry, such as a candidate's introduction, isn't carried, and gets a warning.
 - An entry that's carried as it stands gets a warning, and isn't joined. A clear revert can still leave
@@ -60,6 +57,9 @@ Candidates:
   by its heading, if it could be about another entry.
 - In a promotion, a pending revert is refused if its quotation fits entries about different tickets, or
   cites a shipped ticket but fits an entry without it, even if those entries are a candidate's.
+- A promotion is refused if a fence or a comment that a candidate left open would hide a released heading.
+- A promotion's link compares it with the highest stable release, if there is one. That release's tag is the
+  one in its own link, or else is written like the new tag. A link that's no comparison doesn't become one.
 
 Notes:
 
@@ -67,8 +67,8 @@ Notes:
 - A subfolder, a link, or a note that's empty, has no category or holds two changes stops the release.
 - The usual folder may be missing. One that's named may not, and the changelog can't be inside it.
 - A note that's edited during a release, or after an interrupted one, stays pending.
-- A run that finishes an interrupted release does only that. If the changelog has been edited and
-  doesn't have that release's section word for word, it refuses, and says what to do.
+- A run that finishes an interrupted release does only that, whatever version it names. If the changelog has
+  been edited and doesn't have that release's section word for word, it refuses, and says what to do.
 
 Typed entries:
 
@@ -145,6 +145,8 @@ The changelog:
   and code of the file's introduction, and also if it's written as "v7.2.1" or "version 7.2.1". In looking
   for the next release's heading, other versions with no blank line above them are passed over, since they
   may have wrapped too. In a roadmap below a release, it's refused if it's higher than that release.
+- A version that has wrapped onto its own line in a released entry, stable or not, is part of that entry,
+  unless that section's heading or the next has no `#` marks or underline.
 - A line above the releases that has a new version, but doesn't read as a release's heading, is refused
   if it starts like the newest release's or is at its level, or if no release was found. Above
   "## 1.2.0", "### 1.3.0 Otter" is and "### Node 18.0.0" isn't. A date and `#` marks make it a release.
