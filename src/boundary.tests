@@ -191,3 +191,45 @@ test "a bare version is a release below the introduction, or among older ones" {
   expect version_of(cut_with_fix("# Log\nAll the news\n7.2.1\n- B\n## 1.4.0\n")) == "7.2.2"
   expect version_of(cut_with_fix("## 1.4.0\n## Long ago\n- A\n0.9.0\n- B\n")) == "1.4.1"
 }
+
+test "a version that wraps in any released entry is read as if it were indented" {
+  marks = each("## TITLE", "TITLE\n-----")
+  title = each("1.3.0", "1.3.0 - 2024-03-15", "1.3.0-rc.1", "1.3.0 (unreleased)", "2024-03-15")
+  entry = "### Fixed\n- Update libfoo to\nINDENT{each("7.2.1", "v0.9", "7.3.0-rc.1")}\n- B\n"
+  text = ["1.4.0", title, each("1.2.0", "License")]
+    .map(each => "{marks.replace("TITLE", each)}\n{if each == "License" { "" } else { entry }}\n")
+    .join("")
+  done = cut_with_fix(text.replace("INDENT", ""))
+  expect version_of(done) == "1.4.1"
+  expect done.release?.section == cut_with_fix(text.replace("INDENT", "  ")).release?.section
+  expect done.release is some(made) and made.parts.joined().ends_with(text.replace("INDENT", ""))
+}
+
+test "a released entry goes on past its wrapped versions, and so does its section" {
+  body = "- Update libfoo to\n7.2.1\nor\n8.0.0\n### Build\n- Use cc\n9.1.0\n"
+  expect version_of(cut_with_fix("## 1.4.0\n{body}{each("", "## 1.3.0\n")}")) == "1.4.1"
+}
+
+test "a bare version below a stable release is one too, if it's set apart or a neighbor is bare" {
+  text = each(
+    "## 1.4.0\n- A\n\n7.2.1\n- B\n",
+    "## 1.4.0\n- A\n7.2.1\n- B\n\n1.3.0\n",
+    "1.4.0\n- A\n7.2.1\n- B\n## 1.3.0\n",
+  )
+  expect version_of(cut_with_fix(text)) == "7.2.2"
+}
+
+test "a wrapped version is still refused where it can be mended, beside a released one" {
+  wrapped = "- Update libfoo to\n7.2.1\n"
+  (text, line) = each(
+    ("## {each("Unreleased", "1.5.0 (Unreleased)")}\n{wrapped}## 1.4.0\n{wrapped}", 3),
+    ("## 1.4.0\n{wrapped}## Roadmap\n{wrapped}", 6),
+  )
+  _ = cut_with_fix(text) catch Mistake(mistake) {
+    expect mistake.origin == "log:{line}"
+    expect mistake.message.starts_with("this version may be part of")
+    return
+  }
+
+  panic("the version wasn't refused")
+}

@@ -319,7 +319,7 @@ fn split(text: Str, starts: [Int]) -> Parts {
 fn read_blocks(lines: [Str], markup: Markup) -> List<Block> {
   var blocks = outline.blocks_of(lines, markup)
   mark_development_heading(edit blocks, lines)
-  wrapped = sections.wrapped_in_prereleases(blocks)
+  wrapped = sections.wrapped_in_releases(blocks)
   if wrapped.is_empty() { return blocks }
 
   // With a word before it, a version is prose, and its entry goes on below it.

@@ -578,3 +578,31 @@ test "whatever fails, running a candidate or a promotion again cuts it once" wit
     expect read_file("changelog.d/csv.md") is none and not has_journal()
   })
 }
+
+test "a version that wraps in a stable release's entry isn't counted on from" with scenarios {
+  log = """
+    ## 1.4.0 - 2026-11-02
+
+    ### Changed
+
+    - Update libfoo to
+    7.2.1
+    - Use a sharper icon (#50)
+
+    ## 1.3.0 - 2026-06-15
+
+    ### Fixed
+
+    - Retry failed uploads (#30)
+
+    """
+  scenarios.run(main, autostart: false, files: [("CHANGELOG.md", log)], () => {
+    write_file("changelog.d/title.md", "fixed: Trim long titles (#52)\n")
+    expect run_command("--date 2027-01-07") == CommandResult {
+      stdout: "included changelog.d/title.md: Trim long titles (#52)\nversion 1.4.1 (patch)\n",
+    }
+
+    expect read_file("CHANGELOG.md")
+      == "## 1.4.1 - 2027-01-07\n\n### Fixed\n\n- Trim long titles (#52)\n\n{log}"
+  })
+}

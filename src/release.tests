@@ -197,3 +197,10 @@ test "a comment in a heading, or one that runs on below an entry, doesn't change
   )
   expect after("{top}\n## 1.0.0\n").contains("## 1.0.1 - ")
 }
+
+test "a wrapped version doesn't hide a released entry's words, or the next one's category" {
+  log = "## 1.4.0\n### Fixed\n- Update libfoo to\n7.2.1\n- Uploads (#2)\n"
+  done = cut_with(log, [each(`Revert "Update libfoo to 7.2.1"`, "Revert #2")])
+  expect done.warnings.is_empty()
+    and done.release?.version == Version { major: 1, minor: 4, patch: 1 }
+}

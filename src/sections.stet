@@ -25,15 +25,19 @@ fn ends_release(found: Heading, release: Heading, category_level: Int?) -> Bool 
     and (not is_like_category or found.may_be_release([copy release]))
 }
 
-// For each block, the position of its release's heading, or none if it's in some other section.
-pub fn releases_of(blocks: [Block]) -> List<Size?> {
-  claim result.size == blocks.size
-
-  category_level = blocks
+fn category_level_of(blocks: [Block]) -> Int? {
+  blocks
     .filter_map(block => block.heading())
     .filter(found => found.meaning() is :category(_))
     .map(found => found.level)
     .min()
+}
+
+// For each block, the position of its release's heading, or none if it's in some other section.
+pub fn releases_of(blocks: [Block]) -> List<Size?> {
+  claim result.size == blocks.size
+
+  category_level = category_level_of(blocks)
   var positions = List<Size?>(), current: Size? = none
   for at, block in blocks {
     if block.kind is :heading(found) {
@@ -56,24 +60,39 @@ fn version_of(block: Block) -> Version? {
   if block.kind is :heading(found) { found.number?.version } else { none }
 }
 
+fn is_prerelease(found: Heading) -> Bool { found.number?.version.is_prerelease() == true }
+
 fn has_prerelease(blocks: [Block]) -> Bool {
-  blocks.any(block => version_of(block)?.is_prerelease() == true)
+  blocks.any(block => block.kind is :heading(found) and is_prerelease(found))
 }
 
-// The lines on which a version only ends a pre-release's entry. They'd be refused if they were
-// pending, but a released section can't be mended, and a promotion has to carry all of it.
-pub fn wrapped_in_prereleases(blocks: [Block]) -> List<Size> {
-  var lines = List<Size>(), in_doubt = List<Size>(), is_in_prerelease = false
-  if not has_prerelease(blocks) { return lines }
+// The lines on which a version only ends a released entry. They'd be refused if they were pending,
+// but a released section can't be mended, and a promotion has to carry all of a candidate's.
+pub fn wrapped_in_releases(blocks: [Block]) -> List<Size> {
+  var lines = List<Size>(), in_doubt = List<Size>(), release: Heading? = none
+  if not (any at in 0..blocks.size { may_be_wrapped(blocks, at) }) { return lines }
+  first_release = blocks.find_where(block => block.meaning() is some(:release)) else blocks.size
+  category_level = category_level_of(blocks[first_release..])
   for at, block in blocks {
     :heading(found) = block.kind else continue
     if may_be_wrapped(blocks, at) {
-      if is_in_prerelease { in_doubt.push(block.start) }
+      if release is not none { in_doubt.push(block.start) }
     } else if opens_release(found) {
       has_marks = found.level < heading.bare_level
       if has_marks { lines.extend(in_doubt) }
       in_doubt.clear()
-      is_in_prerelease = has_marks and version_of(block)?.is_prerelease() == true
+
+      // Above the first release, "1.5.0 (Unreleased)" is still pending.
+      release = if has_marks and (at >= first_release or is_prerelease(found)) {
+        found
+      } else {
+        none
+      }
+    } else if release is some(open)
+        and not is_prerelease(open)
+        and ends_release(found, open, category_level) {
+      // A roadmap can be mended, and below "Long ago" a version may head an older release.
+      release = none
     }
   }
 
