@@ -43,6 +43,21 @@ pub fn Changelog.versions(self) -> List<Version> {
   @releases().filter_map(release => release.number?.version)
 }
 
+// Of several that are as high, it's the first in the file.
+pub fn highest_of(releases: [Heading]) -> Heading? {
+  var highest: Heading? = none
+  for found in releases {
+    own = found.number?.version else continue
+    if highest?.number?.version.is_before(own) != false { highest = found }
+  }
+
+  highest
+}
+
+pub fn Changelog.highest_stable(self) -> Heading? {
+  highest_of(@releases().filter(found => not found.is_prerelease()))
+}
+
 // All that the released sections say outside their comments.
 pub fn Changelog.released_text(self) -> Text {
   if not comments.may_be_in(@parts.released) { return @parts.released }

@@ -224,6 +224,8 @@ pub fn Heading.may_be_release(self, known: [Heading]) -> Bool {
   is_alike and not known.any(release => release.number?.version == number.version)
 }
 
+pub fn Heading.is_prerelease(self) -> Bool { @number?.version.is_prerelease() == true }
+
 // The version as it's written.
 pub fn Heading.version_text(self) -> Str? {
   number = try @number

@@ -14,6 +14,39 @@ pub fn following(address: Str, last: Str, next: Version) -> Text? {
   "{before}{next}{after}"
 }
 
+// The stable release that a promotion is compared with. Its own link may show its tag.
+pub type Base { version_text: Text, tag: Text? }
+
+pub fn base_of(stable: Heading, definitions: Str) -> Base? {
+  address = stable.address else defined_address(stable, definitions)
+  Base {
+    version_text: try stable.version_text(),
+    tag: if address is some(own) { tag_in(own, try stable.number?.version) } else { none },
+  }
+}
+
+fn defined_address(release: Heading, definitions: Str) -> Text? {
+  lines = definitions.split_inclusive('\n').map(line => copy line)
+  (try find_definition(lines, try label_in(release.line))).1
+}
+
+// The "v1.2.0" of ".../compare/v1.1.0...v1.2.0" or ".../tag/v1.2.0", if it's that version's.
+fn tag_in(address: Str, version: Version) -> Text? {
+  tag = try (address.cut_last_text("..").1 else address.cut_last_text("/tag/").1)
+  number = try (heading.find_version(tag) catch heading.TooLarge(_) { none })
+  if number.version == version { tag[..number.end] } else { none }
+}
+
+// If the address of `next` is a comparison, and there's a base, it starts from that.
+pub fn compared_with(base: Base?, address: Str, next: Version) -> Text {
+  stable = base else return address
+  (site, some(range)) = address.cut_last_text("/compare/") else return address
+  (_, some(tag)) = range.cut_last_text("..") else return address
+  (prefix, some(_)) = tag.cut_last_text("{next}") else return address
+  dots = if range.contains("...") { "..." } else { ".." }
+  "{site}/compare/{stable.tag else "{prefix}{stable.version_text}"}{dots}{tag}"
+}
+
 // The "1.2.0" of "## [1.2.0] - 2024-03-15".
 fn label_in(line: Str) -> Str? {
   (label, some(_)) = (try line.cut('[').1).cut(']') else return none
@@ -44,7 +77,7 @@ fn split_comparison(address: Str, next: Version) -> (Text, Text)? {
   ("{before}...{tag}", "{site}/compare/{tag}...{branch}")
 }
 
-pub data Release { heading: Text, version: Version, last: Heading? }
+pub data Release { heading: Text, version: Version, last: Heading?, base: Base? = none }
 
 // Adds the new heading's definition to those at the foot of the file, and moves Unreleased's on to
 // the new tag. No other definition is touched.
@@ -53,7 +86,7 @@ pub fn updated(definitions: Str, release: Release, newline: Str) -> Text {
   if new_definition(edit lines, release, newline) is some((at, address))
       and label_in(release.heading) is some(label)
       and find_definition(lines, label) is none {
-    lines.insert(at, "[{label}]: {address}{newline}")
+    lines.insert(at, "[{label}]: {compared_with(release.base, address, release.version)}{newline}")
   }
 
   lines.join("")

@@ -35,3 +35,10 @@ test "nothing is added for a heading that has no link, or has one already" {
   expect after_release("[1.3.0]: y\n[1.2.0]: x/1.2.0\n") == "[1.3.0]: y\n[1.2.0]: x/1.2.0\n"
   expect after_release("") == ""
 }
+
+test "only a comparison that ends at the new version gets another start" {
+  base = base_of(Heading("## 1.1.0", 2), "")
+  expect compared_with(base, "x/compare/v1.2.0..v1.3.0", next) == "x/compare/v1.1.0..v1.3.0"
+  address = each("x/tag/v1.3.0", "x/compare/v1.3.0", "x/compare/v1.3.0..v1.2.0")
+  expect compared_with(base, address, next) == address
+}

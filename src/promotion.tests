@@ -198,3 +198,58 @@ test "a candidate's own heading gives way, if it would be misread in its new pla
   text = "# 1.4.1-rc.1\n### {title}\n- A\n# 1.4.0\n## Fixed\n- B\n"
   expect section_of(promote(text)) == "1.4.1\n## Other\n- A"
 }
+
+// Two candidates above these releases, whose headings have their links in them or at the foot.
+fn linked_log(older: [(Str, Str)], are_inline: Bool, has_unreleased: Bool = false) -> Text {
+  newer = [
+    ("1.5.0-rc.2", "x/compare/v1.5.0-rc.1...v1.5.0-rc.2"),
+    ("1.5.0-rc.1", "x/compare/v1.3.9...v1.5.0-rc.1"),
+  ]
+  var text = ""
+  var foot = if has_unreleased { "[Unreleased]: x/compare/v1.5.0-rc.2...HEAD\n" } else { "" }
+  for (version, address) in newer + older {
+    text.add("## [{version}]{if are_inline { "({address})" } else { "" }}\n- Fix {version}\n\n")
+    if not are_inline { foot.add("[{version}]: {address}\n") }
+  }
+
+  text + foot
+}
+
+// The new release's address, in each place that a file can keep its links.
+fn promoted_address(older: [(Str, Str)]) -> Text {
+  (are_inline, has_unreleased) = each((true, false), (false, false), (false, true))
+  made = promote(linked_log(older, are_inline, has_unreleased)).release else panic("fixes survive")
+  (opener, closer) = if are_inline { ("## [1.5.0](", ")") } else { ("\n[1.5.0]: ", "\n") }
+  (made.parts.joined().cut_text(opener).1 else panic("it has a link")).cut_text(closer).0
+}
+
+test "a promotion is compared with the highest stable release, wherever that is in the file" {
+  var older: List<(Str, Str)> = [("1.3.9", "x/tag/v1.3.9"), ("1.4.0-rc.1", "x/tag/v1.4.0-rc.1")]
+  older.insert(each(0..=2), ("1.4.0", each("x/compare/v1.3.0...v1.4.0", "x/tag/v1.4.0", "x/news")))
+  expect promoted_address(older) == "x/compare/v1.4.0...v1.5.0"
+}
+
+test "the stable release's tag is the one in its own link, if that has its version" {
+  tag = each("1.4.0", "lib/v1.4.0", "release-1.4")
+  address = each("x/compare/1.3.0...", "x/compare/1.3.0..", "x/tag/") + tag + each("", "?w=1")
+  expect promoted_address([(each("1.4.0", "1.4"), address)]) == "x/compare/{tag}...v1.5.0"
+}
+
+test "a stable release's link that ends at another version isn't trusted" {
+  address = each("x/compare/v1.3.0...HEAD", "x/compare/v1.2.0...v1.3.0")
+  expect promoted_address([("1.4.0", address)]) == "x/compare/v1.4.0...v1.5.0"
+}
+
+test "with no stable release, a promotion is compared with the last candidate" {
+  expect promoted_address([]) == "x/compare/v1.5.0-rc.2...v1.5.0"
+}
+
+test "only the promotion's own link starts at the stable release" {
+  text = linked_log([("1.4.0", "x/tag/v1.4.0")], are_inline: false, has_unreleased: true)
+  fix = Note { name: "note", origin: "note", text: "fix: A" }
+  (kind, base) = each((release.Kind.promotion, "1.4.0"), (release.Kind.stable, "1.5.0-rc.2"))
+  log = changelog.read("log", text)
+  expect release.cut(log, [fix], Date { year: 2027, month: 1, day: 6 }, kind).release?.parts.links
+    == "[Unreleased]: x/compare/v1.5.0...HEAD\n[1.5.0]: x/compare/v{base}...v1.5.0\n"
+      + (log.parts.links.cut('\n').1 else "")
+}

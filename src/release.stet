@@ -161,12 +161,19 @@ fn divider(parts: Parts, look: Style) -> List<Text> {
   if look.rule is some(rule) { ["", rule, ""] } else { List.filled(look.spacing.above_release, "") }
 }
 
+// A promotion lists all that came after the highest stable release, so its link starts there.
+fn base_for(kind: Kind, log: Changelog) -> links.Base? {
+  if kind is not :promotion { return none }
+  links.base_of(try log.highest_stable(), log.parts.links)
+}
+
 fn write(
   log: Changelog,
   kept: [Block],
   next: Version,
   date: Date,
   bullets: [List<Change>],
+  kind: Kind,
 ) -> Release {
   claim result.version == next
   claim result.parts.preamble == log.parts.preamble
@@ -175,11 +182,12 @@ fn write(
   claim result.parts.released.ends_with(log.parts.released)
 
   look = style.of(log)
-  lines = section.lines(next, date, bullets, look)
+  base = base_for(kind, log)
+  lines = section.lines(next, date, bullets, look, base)
   written = text_of(lines, log.newline)
   unreleased = emptied(log, kept)
   above = log.parts.preamble + unreleased + log.parts.between
-  linked = links.Release { heading: lines[0], version: next, last: log.releases().first() }
+  linked = links.Release { heading: lines[0], version: next, last: log.releases().first(), base }
   parts = Parts {
     preamble: log.parts.preamble,
     unreleased,
@@ -479,7 +487,7 @@ pub fn cut(log: Changelog, pending_notes: [Note], date: Date, kind: Kind = :stab
   var made: Release? = none
   if whole.plan.bump is some(bump) {
     bullets = whole.plan.entries.map(members => members.map(at => whole.changes[at]))
-    written = write(log, typed.kept, choose_version(log, bump, kind), date, bullets)
+    written = write(log, typed.kept, choose_version(log, bump, kind), date, bullets, kind)
     check_reads_back(log, written)
     made = written
   }

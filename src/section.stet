@@ -4,6 +4,7 @@ import ./category { Category }
 import ./change { Change }
 import ./comments
 import ./heading
+import ./links { Base }
 import ./outline
 import ./style { Style }
 import ./tickets
@@ -104,8 +105,14 @@ fn groups_of(entries: [List<Change>], look: Style) -> List<Group> {
 }
 
 // Each of `entries` becomes one bullet.
-pub fn lines(version: Version, date: Date, entries: [List<Change>], look: Style) -> List<Text> {
-  var written = look.release_heading(version, date)
+pub fn lines(
+  version: Version,
+  date: Date,
+  entries: [List<Change>],
+  look: Style,
+  base: Base? = none,
+) -> List<Text> {
+  var written = look.release_heading(version, date, base)
   spacing = look.spacing
   for at, group in groups_of(entries, look) {
     written.grow_by(if at == 0 { spacing.below_release } else { spacing.above_category }, "")

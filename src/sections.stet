@@ -60,10 +60,8 @@ fn version_of(block: Block) -> Version? {
   if block.kind is :heading(found) { found.number?.version } else { none }
 }
 
-fn is_prerelease(found: Heading) -> Bool { found.number?.version.is_prerelease() == true }
-
 fn has_prerelease(blocks: [Block]) -> Bool {
-  blocks.any(block => block.kind is :heading(found) and is_prerelease(found))
+  blocks.any(block => block.kind is :heading(found) and found.is_prerelease())
 }
 
 // The lines on which a version only ends a released entry. They'd be refused if they were pending,
@@ -83,13 +81,13 @@ pub fn wrapped_in_releases(blocks: [Block]) -> List<Size> {
       in_doubt.clear()
 
       // Above the first release, "1.5.0 (Unreleased)" is still pending.
-      release = if has_marks and (at >= first_release or is_prerelease(found)) {
+      release = if has_marks and (at >= first_release or found.is_prerelease()) {
         found
       } else {
         none
       }
     } else if release is some(open)
-        and not is_prerelease(open)
+        and not open.is_prerelease()
         and ends_release(found, open, category_level) {
       // A roadmap can be mended, and below "Long ago" a version may head an older release.
       release = none

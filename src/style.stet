@@ -6,7 +6,7 @@ import ./category { Category }
 import ./changelog { Changelog }
 import ./dates
 import ./heading { Heading }
-import ./links
+import ./links { Base }
 import ./outline { Block, Markup }
 import ./version { Version }
 
@@ -175,12 +175,12 @@ fn Style.release_line(self, version: Version, date: Date) -> Text {
   "{start}{closers(start)} - {day}"
 }
 
-pub fn Style.release_heading(self, version: Version, date: Date) -> List<Text> {
+pub fn Style.release_heading(self, version: Version, date: Date, base: Base? = none) -> List<Text> {
   var line = @release_line(version, date)
   if @release.address is some(last)
       and @release.version_text() is some(number)
       and links.following(last, number, version) is some(address) {
-    line = line.replace_first("]", "]({address})")
+    line = line.replace_first("]", "]({links.compared_with(base, address, version)})")
   }
 
   underlined(line, @release.underline)
