@@ -4,7 +4,7 @@
 
 - **May `--as` ship a breaking change without a new major version?** The ticket gives the named numbers
   "whether they're higher or lower", but doesn't lift rule 2, which outranks it. So after 1.4.0, with a
-  breaking change, `--as 1.5.0` exits with 1 and names that change. So does `--as 0.10.0` after 0.9.3.
+  breaking change, `--as 1.5.0` exits with 1. So does `--as 0.10.0` after 0.9.3.
 - **Is 2.1.0 a new major version after 1.4.0?** It's taken for one if it's named, since no stable release
   has had its first number. A version that's picked for a breaking change always ends in .0.0.
 

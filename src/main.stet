@@ -12,7 +12,7 @@ import ./notes { Note }
 import ./release { Cut, Kind }
 import ./report
 import ./saving { Places }
-import ./version { Stage }
+import ./version { Named, Stage }
 
 // Only the saving module changes files.
 claim never uses files except [
@@ -28,6 +28,7 @@ data Options {
   changelog: cli.File?,  // the changelog (default: CHANGELOG.md)
   notes: cli.File?,      // the folder of pending notes (default: changelog.d)
   date: Date?,           // the date of the release (default: today)
+  named: Named?,         // the version's three numbers (default: picked from the changes)
   pre: Stage?,           // cut a candidate, such as 2.0.0-rc.1
   promote: Bool,         // cut the stable release, with the open candidates' entries
   dry_run: Bool,         // show the new section, and change nothing
@@ -37,6 +38,7 @@ Options is cli.Cli {
   changelog as "--changelog FILE",
   notes as "--notes FOLDER",
   date as "--date YYYY-MM-DD",
+  named as "--as VERSION",
   pre as "--pre LABEL",
   dry_run as "-n --dry-run"
 }
@@ -55,7 +57,14 @@ fn say(message: Str) {
 
 fn today() -> Date { zone.local(system.time_zone()).to_local(Clock.now()).date }
 
-fn work_out(path: Path, contents: [u8], pending: [Note], date: Date, kind: Kind) -> Cut {
+fn work_out(
+  path: Path,
+  contents: [u8],
+  pending: [Note],
+  date: Date,
+  kind: Kind,
+  named: Named?,
+) -> Cut {
   claim if succeeds and result.release is some(made) {
     contents.utf8() is some(text)
       and made.parts.released.ends_with(changelog.read(path.display(), text).parts.released)
@@ -63,7 +72,7 @@ fn work_out(path: Path, contents: [u8], pending: [Note], date: Date, kind: Kind)
 
   text = contents.utf8()
     else fail Mistake { origin: path.display(), message: "the changelog isn't UTF-8 text" }
-  done = release.cut(changelog.read(path.display(), text), pending, date, kind)
+  done = release.cut(changelog.read(path.display(), text), pending, date, kind, named)
   for warning in done.warnings { say("warning: {warning}") }
   done
 }
@@ -74,7 +83,14 @@ fn warn_of_edits(names: [Text]) {
   }
 }
 
-fn cut_release(places: Places, has_notes: Bool, date: Date, kind: Kind, is_dry_run: Bool) -> u8 {
+fn cut_release(
+  places: Places,
+  has_notes: Bool,
+  date: Date,
+  kind: Kind,
+  named: Named?,
+  is_dry_run: Bool,
+) -> u8 {
   claim if is_dry_run {
     saving.save never called and saving.finish never called and saving.remove_journal never called
   }
@@ -84,7 +100,7 @@ fn cut_release(places: Places, has_notes: Bool, date: Date, kind: Kind, is_dry_r
 
   // What's saved is the release that was cut from this file, and from the notes that are removed.
   claim before saving.save(_, snapshot, made, used, _) {
-    any work_out(_, read, pending, _, _) returned done {
+    any work_out(_, read, pending, _, _, _) returned done {
       snapshot.bytes is some(bytes) and bytes == read and pending == used and done.release == made
     }
   }
@@ -103,7 +119,7 @@ fn cut_release(places: Places, has_notes: Bool, date: Date, kind: Kind, is_dry_r
   if has_notes and not is_dry_run { saving.remove_journal(places) }
 
   pending = if has_notes { folder.read_notes(places.notes) } else { [] }
-  done = work_out(places.changelog, contents, pending, date, kind)
+  done = work_out(places.changelog, contents, pending, date, kind, named)
   summary = report.text(done)
   io.write_stdout(summary)
   made = done.release else {
@@ -144,6 +160,7 @@ fn run(options: Options) -> u8 {
       has_notes: false,
       date: date,
       kind: kind,
+      named: options.named,
       is_dry_run: options.dry_run,
     )
   }
@@ -153,7 +170,14 @@ fn run(options: Options) -> u8 {
     return cli.report(cli.invalid("cut-release", "the changelog can't be in the notes' folder"))
   }
 
-  cut_release(places, has_notes: true, date: date, kind: kind, is_dry_run: options.dry_run)
+  cut_release(
+    places,
+    has_notes: true,
+    date: date,
+    kind: kind,
+    named: options.named,
+    is_dry_run: options.dry_run,
+  )
 }
 
 fn main() -> u8 {

@@ -4,6 +4,7 @@ import ./change { Change }
 import ./changelog { Changelog, Parts }
 import ./doubts
 import ./entries
+import ./heading { Heading }
 import ./links
 import ./mistake { Mistake }
 import ./notes { Note }
@@ -16,7 +17,7 @@ import ./reverts { History }
 import ./section
 import ./style { Style }
 import ./tickets { Ticket }
-import ./version { Bump, Stage, Version }
+import ./version { Bump, Named, Stage, Version }
 
 pub type Kind = stable | candidate(Stage) | promotion
 
@@ -33,6 +34,7 @@ pub data Cut {
   history: ProofOnly<History>,
   plan: Plan,
   release: Release?,  // none if nothing survives
+  is_named: Bool,     // The maintainer chose its three numbers.
   warnings: List<Text>,
 }
 
@@ -241,10 +243,14 @@ spec fn is_right_version(chosen: Version, released: [Version], step: Bump, kind:
   }
 }
 
+fn in_the_way_of(chosen: Version, log: Changelog) -> List<Heading> {
+  log.releases()
+    .filter(found => found.number is some(number) and not number.version.is_before(chosen))
+}
+
 fn refusal_of(candidate: Version, log: Changelog) -> Mistake {
-  in_the_way = log.releases()
-    .filter(found => found.number is some(number) and not number.version.is_before(candidate))
-    .filter_map(found => found.version_text().map(text => copy text))
+  in_the_way =
+    in_the_way_of(candidate, log).filter_map(found => found.version_text().map(text => copy text))
   Mistake {
     origin: log.name,
     message: "{candidate} wouldn't come after {in_the_way.join(" or ")}, so give a later label or cut the stable release",
@@ -264,6 +270,35 @@ fn choose_version(log: Changelog, step: Bump, kind: Kind) -> Version {
   candidate = version.candidate_for(stable, released, stage)
   if not released.all(earlier => earlier.is_before(candidate)) { fail refusal_of(candidate, log) }
   candidate
+}
+
+fn refusal_below(chosen: Version, log: Changelog) -> Mistake {
+  highest =
+    changelog.highest_of(in_the_way_of(chosen, log))?.version_text() else panic("one is in the way")
+  Mistake {
+    origin: log.name,
+    message: "{chosen} wouldn't come after {highest}, the highest version here, so name a higher one",
+  }
+}
+
+// A name stands in for the step, except that users are still warned of a breaking change.
+fn name_version(log: Changelog, named: Named, step: Bump, kind: Kind) -> Version {
+  released = log.versions()
+  chosen = if kind is :candidate(stage) {
+    version.candidate_for(named.version(), released, stage)
+  } else {
+    named.version()
+  }
+
+  if not released.all(earlier => earlier.is_before(chosen)) { fail refusal_below(chosen, log) }
+  if step is :major and not chosen.opens_major(released) {
+    fail Mistake {
+      origin: log.name,
+      message: "a breaking change survives, so name a new major version such as {version.next(released, step)}, and not {named}",
+    }
+  }
+
+  chosen
 }
 
 // The open candidates' entries, from the oldest candidate.
@@ -287,7 +322,13 @@ fn read_candidates(log: Changelog, edit warnings: List<Text>) -> List<Change> {
   found.changes
 }
 
-pub fn cut(log: Changelog, pending_notes: [Note], date: Date, kind: Kind = :stable) -> Cut {
+pub fn cut(
+  log: Changelog,
+  pending_notes: [Note],
+  date: Date,
+  kind: Kind = :stable,
+  named: Named? = none,
+) -> Cut {
   // What was released stays as it is, byte for byte, and so does the top of the file.
   claim if succeeds and result.release is some(made) {
     made.parts.released.ends_with(log.parts.released) and made.parts.preamble == log.parts.preamble
@@ -487,7 +528,12 @@ pub fn cut(log: Changelog, pending_notes: [Note], date: Date, kind: Kind = :stab
   var made: Release? = none
   if whole.plan.bump is some(bump) {
     bullets = whole.plan.entries.map(members => members.map(at => whole.changes[at]))
-    written = write(log, typed.kept, choose_version(log, bump, kind), date, bullets, kind)
+    next = match named {
+      some(numbers) => name_version(log, numbers, bump, kind)
+      none => choose_version(log, bump, kind)
+    }
+
+    written = write(log, typed.kept, next, date, bullets, kind)
     check_reads_back(log, written)
     made = written
   }
@@ -499,6 +545,7 @@ pub fn cut(log: Changelog, pending_notes: [Note], date: Date, kind: Kind = :stab
     history: proof_only(history),
     plan: whole.plan,
     release: made,
+    is_named: named is not none,
     warnings,
   }
 }

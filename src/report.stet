@@ -24,7 +24,7 @@ pub fn text(done: Cut) -> Text {
   }
 
   if (done.release, done.plan.bump) is (some(made), some(bump)) {
-    written.add("version {made.version} ({bump.name})\n")
+    written.add("version {made.version} ({if done.is_named { "named" } else { bump.name }})\n")
   }
 
   written

@@ -42,6 +42,30 @@ pub Version is Shown {
   }
 }
 
+// The three numbers that a maintainer has chosen for a release.
+pub data Named { major: Number, minor: Number, patch: Number }
+
+pub fn Named.version(self) -> Version { Version { major: @major, minor: @minor, patch: @patch } }
+
+pub Named is Shown {
+  fn text(self) -> Text { "{@version()}" }
+}
+
+pub Named is FromText {
+  misfit = "must be three whole numbers with no leading zeros, such as 1.0.0 or v1.0.0"
+
+  fn read(text: Str) -> Named? {
+    [major, minor, patch] = text.trim_prefix("v").split('.').list() else return none
+    Named { major: try number_of(major), minor: try number_of(minor), patch: try number_of(patch) }
+  }
+}
+
+// A number has no sign or leading zero, and leaves room to count on from it.
+fn number_of(digits: Str) -> Number? {
+  number = try digits.to_int()
+  if 0 <= number < Int.max_value() and digits == "{number}" { number } else { none }
+}
+
 // Reads what follows a version's numbers, such as "-rc.1+build.5". A stable version has no label.
 pub fn label_of(ending: Str) -> Label? {
   written = ending.cut('+').0
@@ -103,6 +127,11 @@ fn Version.successor(self, bump: Bump) -> Version {
   }
 
   if @is_prerelease() and is_large_enough { Version { ..self, label: none } } else { @bumped(bump) }
+}
+
+// Whether its first number is above 0, and above that of every stable release.
+pub fn Version.opens_major(self, released: [Version]) -> Bool {
+  @major > 0 and released.all(earlier => earlier.is_prerelease() or earlier.major < @major)
 }
 
 pub spec fn is_new_major(chosen: Version, released: [Version]) -> Bool {

@@ -39,3 +39,14 @@ test "candidates are ordered by their label, and then by their number" {
   expect labeled(endings[first]).is_before(labeled(endings[second])) == (first < second)
   expect "{labeled(endings[first])}" == "1.5.0{endings[first]}"
 }
+
+test "a name is three plain numbers, with or without a v" (major: u8, minor: u8, patch: u32) {
+  expect Named.read("{each("", "v")}{major}.{minor}.{patch}") == Named { major, minor, patch }
+}
+
+test "nothing else is a name" {
+  part = each("", "00", "01", "+1", "-1", "-0", " 1", "1 ", "1_0", "x", "١", "9223372036854775807")
+  expect Named.read(each("{part}.2.3", "v{part}.2.3", "1.{part}.3", "1.2.{part}")) is none
+  expect Named.read(each("", "v", "2", "2.0", "2.0.0.0", "2.0.0.", "vv2.0.0", "V2.0.0")) is none
+  expect Named.read("2.0.0{each("-rc.1", "rc1", "+5", "\n", "9".repeat(20))}") is none
+}
