@@ -70,6 +70,10 @@ fn work_out(
       and made.parts.released.ends_with(changelog.read(path.display(), text).parts.released)
   }
 
+  claim if succeeds and result.release is some(made) and named is some(numbers) {
+    numbers.is_of(made.version)
+  }
+
   text = contents.utf8()
     else fail Mistake { origin: path.display(), message: "the changelog isn't UTF-8 text" }
   done = release.cut(changelog.read(path.display(), text), pending, date, kind, named)
@@ -139,6 +143,11 @@ fn cut_release(
 fn run(options: Options) -> u8 {
   claim if options.dry_run {
     saving.save never called and saving.finish never called and saving.remove_journal never called
+  }
+
+  // A release that's saved with --as has just the three numbers that were named.
+  claim before saving.save(_, _, made, _, _) {
+    if options.named is some(numbers) { numbers.is_of(made.version) }
   }
 
   // A refused release leaves the changelog and the notes as they were.

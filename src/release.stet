@@ -235,12 +235,23 @@ fn gather(typed: [Change], pending_notes: [Note]) -> List<Change> {
   changes
 }
 
-// Whether the version is the next of this step, or for a candidate, the next that leads up to that.
-spec fn is_right_version(chosen: Version, released: [Version], step: Bump, kind: Kind) -> Bool {
-  version.is_next(Version { ..chosen, label: none }, released, step) and match kind {
+spec fn has_right_label(chosen: Version, released: [Version], kind: Kind) -> Bool {
+  match kind {
     :candidate(stage) => version.is_next_candidate(chosen, released, stage)
     else => chosen.label is none
   }
+}
+
+// Whether the version is the next of this step, or for a candidate, the next that leads up to that.
+spec fn is_right_version(chosen: Version, released: [Version], step: Bump, kind: Kind) -> Bool {
+  version.is_next(Version { ..chosen, label: none }, released, step)
+    and has_right_label(chosen, released, kind)
+}
+
+// Only a name can take a breaking change to a version such as 2.1.0.
+spec fn suits_breaking(chosen: Version, released: [Version], named: Named?) -> Bool {
+  version.has_new_first_number(chosen, released)
+    and (named is not none or version.is_new_major(chosen, released))
 }
 
 fn in_the_way_of(chosen: Version, log: Changelog) -> List<Heading> {
@@ -283,6 +294,21 @@ fn refusal_below(chosen: Version, log: Changelog) -> Mistake {
 
 // A name stands in for the step, except that users are still warned of a breaking change.
 fn name_version(log: Changelog, named: Named, step: Bump, kind: Kind) -> Version {
+  claim if succeeds {
+    named.is_of(result) and has_right_label(result, log.versions(), kind)
+  }
+
+  claim if succeeds and step is :major { version.has_new_first_number(result, log.versions()) }
+  claim if succeeds {
+    every earlier in log.versions() { earlier.is_before(result) }
+  }
+
+  // Nothing else stands in a stable name's way.
+  claim if fails Mistake { .. } and kind is not :candidate(_) {
+    (any earlier in log.versions() { not earlier.is_before(named.version()) })
+      or (step is :major and not version.has_new_first_number(named.version(), log.versions()))
+  }
+
   released = log.versions()
   chosen = if kind is :candidate(stage) {
     version.candidate_for(named.version(), released, stage)
@@ -322,6 +348,49 @@ fn read_candidates(log: Changelog, edit warnings: List<Text>) -> List<Change> {
   found.changes
 }
 
+// What a release holds, whatever its version is.
+data Contents {
+  whole: Outcome,
+  pending: ProofOnly<Outcome>,
+  history: ProofOnly<History>,
+  kept: List<Block>,
+  warnings: List<Text>,
+}
+
+fn contents_of(log: Changelog, pending_notes: [Note], kind: Kind) -> Contents {
+  typed = entries.read(log, log.unreleased)
+  changes = gather(typed.changes, pending_notes)
+  var warnings = copy typed.warnings
+  if log.stray_bullet is some(block) {
+    warnings.push(
+      "{log.origin(block)}: this list isn't in an unreleased section, so it's left alone"
+    )
+  }
+
+  shipped = entries.read(log, log.released).changes
+  history = History(shipped, log.released_text(), log.candidates_tickets())
+  decided = decide(changes, history, edit warnings)
+  doubts.check_wording(changes, decided.fates)
+  doubts.check_bystanders(changes, decided.fates, history.mentioned)
+
+  pending = Outcome { changes, plan: decided }
+  spec unpromoted = pending
+  whole = if kind is :promotion {
+    carried = read_candidates(log, edit warnings)
+    promotion.carry(carried, pending, history, edit warnings)
+  } else {
+    pending
+  }
+
+  Contents {
+    whole,
+    pending: proof_only(unpromoted),
+    history: proof_only(history),
+    kept: typed.kept,
+    warnings,
+  }
+}
+
 pub fn cut(
   log: Changelog,
   pending_notes: [Note],
@@ -347,6 +416,16 @@ pub fn cut(
       and every at, note in pending_notes {
         (notes.read(note) == result.pending.changes[entered.size + at]) catch _ { false }
       }
+  }
+
+  // The changes, their fates and their bullets are settled with no regard to a name.
+  claim if succeeds {
+    {
+      unnamed = contents_of(log, pending_notes, kind).whole
+      result.changes == unnamed.changes and result.plan == unnamed.plan
+    } catch _ {
+      false
+    }
   }
 
   // Each change is listed once, or else canceled and not listed.
@@ -452,7 +531,7 @@ pub fn cut(
     }
   }
 
-  // The version takes one step, which is that of the most serious survivor.
+  // Unless it's named, the version takes one step, which is that of the most serious survivor.
   claim if succeeds {
     has_right_bump(result.pending.plan, result.pending.changes, result.history)
       and promotion.adds_to_step(
@@ -465,10 +544,15 @@ pub fn cut(
 
   claim if succeeds {
     match result.plan.bump {
-      some(step) =>
-        result.release is some(made) and is_right_version(made.version, log.versions(), step, kind)
+      some(step) => result.release is some(made)
+        and (named is not none or is_right_version(made.version, log.versions(), step, kind))
       none => result.release is none
     }
+  }
+
+  // A named release has just those numbers, and a candidate's label follows as usual.
+  claim if succeeds and result.release is some(made) and named is some(numbers) {
+    numbers.is_of(made.version) and has_right_label(made.version, log.versions(), kind)
   }
 
   // Fixes alone never call for more than a patch, whatever was canceled beside them.
@@ -484,7 +568,7 @@ pub fn cut(
     every at, each in result.pending.changes {
       if result.pending.plan.fates[at] is :included
           and reverts.is_breaking(each, result.pending.changes, result.history) {
-        result.release is some(made) and version.is_new_major(made.version, log.versions())
+        result.release is some(made) and suits_breaking(made.version, log.versions(), named)
       }
     }
   }
@@ -492,7 +576,7 @@ pub fn cut(
   claim if succeeds {
     every at in 0..result.carried_count() {
       if result.plan.fates[at] is :included and promotion.calls_for(result.changes[at], :major) {
-        result.release is some(made) and version.is_new_major(made.version, log.versions())
+        result.release is some(made) and suits_breaking(made.version, log.versions(), named)
       }
     }
   }
@@ -501,30 +585,8 @@ pub fn cut(
     every earlier in log.versions() { earlier.is_before(made.version) }
   }
 
-  typed = entries.read(log, log.unreleased)
-  changes = gather(typed.changes, pending_notes)
-  var warnings = copy typed.warnings
-  if log.stray_bullet is some(block) {
-    warnings.push(
-      "{log.origin(block)}: this list isn't in an unreleased section, so it's left alone"
-    )
-  }
-
-  shipped = entries.read(log, log.released).changes
-  history = History(shipped, log.released_text(), log.candidates_tickets())
-  decided = decide(changes, history, edit warnings)
-  doubts.check_wording(changes, decided.fates)
-  doubts.check_bystanders(changes, decided.fates, history.mentioned)
-
-  pending = Outcome { changes, plan: decided }
-  spec unpromoted = pending
-  whole = if kind is :promotion {
-    carried = read_candidates(log, edit warnings)
-    promotion.carry(carried, pending, history, edit warnings)
-  } else {
-    pending
-  }
-
+  contents = contents_of(log, pending_notes, kind)
+  whole = contents.whole
   var made: Release? = none
   if whole.plan.bump is some(bump) {
     bullets = whole.plan.entries.map(members => members.map(at => whole.changes[at]))
@@ -533,19 +595,19 @@ pub fn cut(
       none => choose_version(log, bump, kind)
     }
 
-    written = write(log, typed.kept, next, date, bullets, kind)
+    written = write(log, contents.kept, next, date, bullets, kind)
     check_reads_back(log, written)
     made = written
   }
 
   Cut {
     changes: whole.changes,
-    pending: proof_only(unpromoted),
+    pending: contents.pending,
     doubtful: proof_only(whole.doubtful),
-    history: proof_only(history),
+    history: contents.history,
     plan: whole.plan,
     release: made,
     is_named: named is not none,
-    warnings,
+    warnings: contents.warnings,
   }
 }

@@ -47,6 +47,10 @@ pub data Named { major: Number, minor: Number, patch: Number }
 
 pub fn Named.version(self) -> Version { Version { major: @major, minor: @minor, patch: @patch } }
 
+pub spec fn Named.is_of(self, chosen: Version) -> Bool {
+  (chosen.major, chosen.minor, chosen.patch) == (@major, @minor, @patch)
+}
+
 pub Named is Shown {
   fn text(self) -> Text { "{@version()}" }
 }
@@ -134,11 +138,13 @@ pub fn Version.opens_major(self, released: [Version]) -> Bool {
   @major > 0 and released.all(earlier => earlier.is_prerelease() or earlier.major < @major)
 }
 
-pub spec fn is_new_major(chosen: Version, released: [Version]) -> Bool {
+pub spec fn has_new_first_number(chosen: Version, released: [Version]) -> Bool {
   chosen.major > 0
-    and chosen.minor == 0
-    and chosen.patch == 0
     and every earlier in released { earlier.is_prerelease() or earlier.major < chosen.major }
+}
+
+pub spec fn is_new_major(chosen: Version, released: [Version]) -> Bool {
+  has_new_first_number(chosen, released) and chosen.minor == 0 and chosen.patch == 0
 }
 
 // Whether a version is above 0.0.0 and all the released ones, and has the zeros of such a step.
