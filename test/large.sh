@@ -1,11 +1,13 @@
 #!/bin/sh
-# Releases 10,000 notes on top of 5,000 releases that have 100,000 entries.
+# Releases 10,000 notes on top of 5,000 releases that have 100,000 entries. A few of those end in a
+# version that has wrapped.
 set -eu
 
 awk 'BEGIN {
   for (release = 5000; release > 0; release--) {
     printf "## 1.%d.0 - 2024-03-15\n\n### Fixed\n\n", release
     for (entry = 0; entry < 20; entry++) printf "- Mend an old thing (#%d)\n", release * 20 + entry
+    if (release % 100 == 0) print "with libfoo\n7.2.1"
     print ""
   }
 }' > released
@@ -24,7 +26,11 @@ BEGIN {
   }
 }'
 
+"$PROGRAM" --as 3.0.0 --dry-run > named
 "$PROGRAM" > report
+grep -qx 'version 3.0.0 (named)' named
+head -n 10000 report > fates
+head -n 10000 named | cmp - fates
 test "$(tail -n 1 report)" = 'version 1.5001.0 (minor)'
 test "$(grep -c '^included ' report)" = 6000
 test "$(grep -c '^canceled ' report)" = 4000

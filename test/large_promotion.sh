@@ -24,7 +24,11 @@ BEGIN {
 }'
 
 "$PROGRAM" --pre rc --dry-run | grep -x 'version 1.5.0-rc.5001 (patch)' > /dev/null
+"$PROGRAM" --promote --as 2.0.0 --dry-run > named
 "$PROGRAM" --promote > report
+grep -qx 'version 2.0.0 (named)' named
+head -n 110000 report > fates
+head -n 110000 named | cmp - fates
 test "$(tail -n 1 report)" = 'version 1.5.0 (patch)'
 test "$(grep -c '^carried ' report)" = 85002
 test "$(grep -c '^included ' report)" = 10000
