@@ -6,7 +6,8 @@
   "whether they're higher or lower", but doesn't lift rule 2, which outranks it. So after 1.4.0, with a
   breaking change, `--as 1.5.0` exits with 1. So does `--as 0.10.0` after 0.9.3.
 - **Is 2.1.0 a new major version after 1.4.0?** It's taken for one if it's named, since no stable release
-  has had its first number. A version that's picked for a breaking change always ends in .0.0.
+  has had its first number. A version that's picked for a breaking change always ends in .0.0. So if
+  2.1.0-rc.1 has one, its promotion is 3.0.0 unless it's named too.
 
 ## Rules that must always hold
 
@@ -144,9 +145,10 @@ The changelog:
 - A wrapped version is refused below any list, prose or code above the releases, apart from the prose
   and code of the file's introduction, and also if it's written as "v7.2.1" or "version 7.2.1". In looking
   for the next release's heading, other versions with no blank line above them are passed over, since they
-  may have wrapped too. In a roadmap below a release, it's refused if it's higher than that release.
+  may have wrapped too. In a roadmap below a stable release, it's refused if it's higher than that release.
 - A version that has wrapped onto its own line in a released entry, stable or not, is part of that entry,
-  unless that section's heading or the next has no `#` marks or underline.
+  unless that section's heading or the next has no `#` marks or underline. It's also part of its entry under
+  a development version, or in a roadmap directly below a pre-release.
 - A line above the releases that has a new version, but doesn't read as a release's heading, is refused
   if it starts like the newest release's or is at its level, or if no release was found. Above
   "## 1.2.0", "### 1.3.0 Otter" is and "### Node 18.0.0" isn't. A date and `#` marks make it a release.

@@ -51,8 +51,9 @@ version 1.5.0 (minor)
 Without `--dry-run`, it prints the report, saves the section and **removes the notes**, canceled ones
 too. If it's interrupted, run it again. `--changelog FILE` and `--notes FOLDER` name other places.
 
-It exits with 0 for a release, 1 for a mistake in a note or the changelog, 2 for a bad option or a
-file that it can't use, and 3 if nothing survives. After 1 or 3, the changelog and notes are as they were.
+It exits with 0 for a release, 1 for a mistake in a note or the changelog or a version that's refused, 2 for
+a bad option or a file that it can't use, and 3 if nothing survives. After 1 or 3, the changelog and notes are
+as they were.
 
 ## Candidates
 
@@ -100,8 +101,9 @@ revert of one gets its own entry. That's a patch, unless it has a breaking mark 
 removal. `--pre` exits with 1 if the same three numbers already have a later label, or a pre-release in another
 form, such as 1.5.0rc1. `--promote` exits with 1 if no candidate is open. Without it, nothing is carried.
 
-A promotion copies the open candidates' entries, and leaves their sections as they are. The entries are joined
-and count toward the version as if they were pending, but the version never goes back. Reverts differ:
+A promotion copies the open candidates' entries, and leaves their sections as they are. If its link is a
+comparison, that starts at the highest stable release, if there is one. The entries are joined and count toward
+the version as if they were pending, but the version never goes back. Reverts differ:
 
 - One in a candidate reaches only the candidates below it in the file. It's left out with their entries if
   that's all it names, and otherwise it's carried.
@@ -110,6 +112,42 @@ and count toward the version as if they were pending, but the version never goes
 - An entry that would be refused if it were pending is carried as it stands, with a warning, and cancels nothing.
 
 There's one limit. A code fence or a comment that a candidate never closed can, rarely, stop its promotion.
+
+## Naming the version
+
+`--as VERSION` gives the release your three numbers, whether they're higher or lower than the ones that would
+be picked. In an empty folder:
+
+```sh
+mkdir changelog.d
+printf '## v0.9.3 - 2026-11-02\n\n### Fixed\n\n- Retry failed uploads (#30)\n' > CHANGELOG.md
+echo 'added: Export to CSV (#41)' > changelog.d/csv.md
+cut-release --date 2027-01-07 --as 1.0.0 --dry-run
+```
+
+```text
+included changelog.d/csv.md: Export to CSV (#41)
+version 1.0.0 (named)
+
+## v1.0.0 - 2027-01-07
+
+### Added
+
+- Export to CSV (#41)
+```
+
+A name is three whole numbers with no leading zeros, with or without a `v`. Anything else, such as `2.0` or
+`2.0.0-rc.1`, exits with 2. The heading and links have a `v` if the file's do. `--as 2.0.0 --pre rc` cuts
+2.0.0-rc.1 the first time, and `--as 2.0.0 --promote` carries the open candidates as usual.
+
+If nothing survives, it exits with 3, whatever the name. Otherwise it exits with 1 in two more cases:
+
+- The result isn't higher than every version in the changelog. The message names the highest.
+- **A breaking change survives, and the name isn't a new major version.** Its first number has to be above 0,
+  and above every stable release's. After 1.4.0, both 2.0.0 and 3.1.0 will do, and 1.5.0 won't.
+
+The name isn't remembered. So if you cut a tweak under Changed as 1.4.1-rc.1, give `--as 1.4.1` again when you
+promote it, or you'll get 1.5.0.
 
 ## Writing changes
 
@@ -165,7 +203,8 @@ the Unreleased section. Its version is dropped, and the heading becomes "Unrelea
 
 A version alone on an unindented line, directly below an unreleased entry or a roadmap's item, is refused
 if the next release's heading has `#` marks or an underline. Indent it, or put a blank line above it if it's
-a release.
+a release. In a released entry, stable or not, it's part of that entry, unless that section's heading or the
+next has no such marks.
 
 In a changelog whose name ends in `.rst`, a line of `~` or `^` directly below a heading's text is its
 underline, like one of `-` or `=`. New headings get the same underline, as long as their text. The limits:
@@ -203,14 +242,17 @@ Proved of every release that's cut, with where each proof stops:
   or quotes a released entry, unless it's reverted in its turn. One that quotes only a pending entry just
   cancels it, even if other work on its ticket has shipped. Finding the released entries and tickets is only
   tested.
-- There's a release just when something survives. Its step is that of the most serious survivor,
-  counting what a pending revert takes back, and its three numbers are the lowest of that step above all the
-  versions that were found in the file. So a surviving change that was read as breaking forces a new major
-  version, unless it only pulls something from a candidate and has no mark of its own. Then it's a patch.
+- There's a release just when something survives. Its step is that of the most serious survivor, counting
+  what a pending revert takes back. Unless they're named, its three numbers are the lowest of that step above
+  all the versions that were found in the file. So a surviving change that was read as breaking forces a new
+  major version, unless it only pulls something from a candidate and has no mark of its own. Then it's a patch.
   Reading the headings' versions, and the step of a revert that's carried, are only tested.
 - The new version is higher than all those, candidates included. A candidate's number is one more than the
   highest with its label and three numbers, or else 1. That no later label or other form is in its way is
-  checked on every run.
+  checked on every run. So is that a named version is higher, and a new major one after a breaking change.
+- A named release has exactly the three numbers that were read from `--as`. Its changes, what becomes of each
+  and which share a bullet are the same as without a name. Reading the option, writing the numbers into the
+  links, and which version a refusal names are only tested.
 
 Proved of the command:
 
@@ -219,8 +261,8 @@ Proved of the command:
 - A dry run never saves or removes anything. A release that's refused for a mistake, or because
   nothing survives, saves nothing and removes no note.
 
-Checked on every run, before saving: the new file reads back with exactly one more release, and no
-pending entries.
+Checked on every run, before saving: the new file reads back with exactly one more release, which has the
+new version, and no pending entries.
 
 Only tested:
 
@@ -228,13 +270,15 @@ Only tested:
   styles are compared with a plain model, byte for byte, and so is a second release that reverts what
   the first one wrote, and a run of candidates. Their promotion is compared by its report, its version and
   the entries that it announces.
+- That a good name is accepted. Drawn releases, candidates and promotions with a name are compared with the
+  same ones without, byte for byte. A promotion's link is tested by examples.
 - That a candidate's wording doesn't stop its promotion, with scrambled Markdown and each kind of refusal.
 - That a heading, a breaking mark or a revert is read rightly or refused, in thousands of wordings.
   Other wordings can still be misread, so look over a dry run's report.
 - That what a comment says changes nothing, in a note, an entry or a heading, and that a typed entry keeps
   its comments. Drawn releases with comments are compared with the same ones without.
 - That a development version gives the release that "Unreleased" would, that reStructuredText gives the one
-  that Markdown would, and that a wrapped version is refused.
+  that Markdown would, and that a wrapped version is refused, or is part of its entry if that's released.
 - That scrambled Markdown is refused only if it has something that could cause that refusal, and that
   the oldest release stays as it is while the links below it move on.
 - That each note is included once despite a kill, a power cut, a failing disk or a second run at the
