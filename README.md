@@ -217,52 +217,51 @@ underline, like one of `-` or `=`. New headings get the same underline, as long 
 
 ## How sure it is
 
-Proved of every release that's cut, with where each proof stops:
+The proofs start from what the program has read, and stop at what it decides. **Reading and writing text are only
+tested:** finding the notes, sections, candidates and entries; reading the options, the versions and each entry's
+category, marks, tickets and revert; telling whether a quotation fits; and writing the section, links and report.
+So a misread line can still give a wrong release. Look over a dry run, and see REVIEWS.md for the known cases.
 
-- The part of the file that was found to be released is carried over byte for byte, and so are the
-  title and any other section above it, apart from Unreleased. Finding those parts, and updating the
-  link definitions below them, are only tested.
-- Each note and each typed entry that was found becomes one change. So does each entry that was found in
-  the open candidates, in a promotion alone, and there are no others. Listing the notes, finding the open
-  candidates and the entries, and reading a change's category, marks, tickets and revert are only tested.
-- Each change is put in exactly one bullet, or else canceled and put in none. Changes share a bullet
-  just when they have the same first ticket and aren't reverts, apart from a candidate's entries that are
-  carried as they stand. Telling which those are, and writing the bullets and the report, are only tested.
-- A pending change is canceled just when a pending revert that still stands names it, by a ticket or by its
-  words, or when it's a revert of pending changes only. A revert that cites a shipped ticket never cancels a
-  pending change that's about none of its tickets. Whether a quotation's words fit an entry is only tested.
-- A candidate's entry is canceled only if a revert that still stands, and is pending or in a later
-  candidate, has one of its tickets or quotes all of it. Or else it's a revert itself, and an entry that it
-  names is canceled too. That all that's reverted is left out, and that a revert is carried when it should
-  be, are only tested, and so is putting the candidates in order.
-- An entry that was read as an unclear revert cancels nothing. If it's pending, then as a revert it would
-  match no other entry, pending or shipped. A revert that was read as partial cancels nothing. Telling which
-  entries are unclear or partial is only tested.
-- A pending revert gets a bullet to itself if it names a ticket that a released section mentions outside a comment,
-  or quotes a released entry, unless it's reverted in its turn. One that quotes only a pending entry just
-  cancels it, even if other work on its ticket has shipped. Finding the released entries and tickets is only
-  tested.
-- There's a release just when something survives. Its step is that of the most serious survivor, counting
-  what a pending revert takes back. Unless they're named, its three numbers are the lowest of that step above
-  all the versions that were found in the file. So a surviving change that was read as breaking forces a new
-  major version, unless it only pulls something from a candidate and has no mark of its own. Then it's a patch.
-  Reading the headings' versions, and the step of a revert that's carried, are only tested.
-- The new version is higher than all those, candidates included. A candidate's number is one more than the
-  highest with its label and three numbers, or else 1. That no later label or other form is in its way is
-  checked on every run. So is that a named version is higher, and a new major one after a breaking change.
-- A named release has exactly the three numbers that were read from `--as`. Its changes, what becomes of each
-  and which share a bullet are the same as without a name. Reading the option, writing the numbers into the
-  links, and which version a refusal names are only tested.
+Proved of every release that's cut:
+
+- The released sections are kept byte for byte. So is whatever is above them, apart from Unreleased.
+- Each note and typed entry is in exactly one bullet, or else canceled and in none. In a promotion, so is each
+  entry of the open candidates. Nothing else gets a bullet.
+- Entries share a bullet just when they have the same first ticket. A revert never shares one, and nor does a
+  candidate's entry that's carried as it stands. Telling which entries those are is only tested.
+- A pending entry is canceled just when a pending revert names it, by a ticket or its words, and isn't reverted
+  itself. A revert of pending entries alone is canceled with them.
+- A pending revert of something shipped gets its own bullet, unless it's reverted itself. One that quotes only
+  a pending entry just cancels it, even if other work on its ticket has shipped.
+- A candidate's entry is left out only if a later revert, which isn't unclear, partial or reverted itself, has one
+  of its tickets or quotes all of it. A joined entry counts as one, so **reverting one part's ticket leaves out
+  every part**. A candidate's revert is left out in the same way, or along with an entry that it names. That a
+  promotion leaves out all that's reverted, and carries each revert that it should, is only tested.
+- There's a release just when something survives. It's major, minor or patch by the most serious survivor,
+  counting what a pending revert takes back. Weighing a carried revert is only tested.
+- Unless you name it, the version is the lowest one of that kind above all those in the file. So a breaking
+  change forces a new major version. One in a candidate counts only in a promotion, and a revert of what only
+  candidates shipped is a patch unless it's marked as breaking itself.
+- A candidate's number is one more than the highest with its label and three numbers, or else 1.
+- With `--as`, the release has exactly those three numbers. The same entries are included, carried, joined and
+  canceled as without it.
 
 Proved of the command:
 
-- The changelog that's saved is the release that was cut from the file and the notes that were read.
-  No note is removed before it's saved. Which notes are removed is only tested.
+- The changelog that's saved is the release that was worked out, and no note is removed until it's saved. That
+  the notes and the options other than `--as` reach that release, and which notes are removed, are only tested.
+  So is a rerun's decision that an interrupted release was saved, and has only its notes left to remove.
 - A dry run never saves or removes anything. A release that's refused for a mistake, or because
   nothing survives, saves nothing and removes no note.
 
-Checked on every run, before saving: the new file reads back with exactly one more release, which has the
-new version, and no pending entries.
+Checked on every run, and the release is refused otherwise:
+
+- A candidate or a named version is higher than every version in the file. After a breaking change, a named
+  version is a new major one.
+- A pending entry that's an unclear revert would match no other entry, pending or shipped.
+- A partial revert cancels no pending entry.
+- A revert that cites a shipped ticket cancels no pending entry that's about none of its tickets.
+- The new file reads back with exactly one more release, which has the new version, and no pending entries.
 
 Only tested:
 
@@ -274,7 +273,6 @@ Only tested:
   same ones without, byte for byte. A promotion's link is tested by examples.
 - That a candidate's wording doesn't stop its promotion, with scrambled Markdown and each kind of refusal.
 - That a heading, a breaking mark or a revert is read rightly or refused, in thousands of wordings.
-  Other wordings can still be misread, so look over a dry run's report.
 - That what a comment says changes nothing, in a note, an entry or a heading, and that a typed entry keeps
   its comments. Drawn releases with comments are compared with the same ones without.
 - That a development version gives the release that "Unreleased" would, that reStructuredText gives the one
