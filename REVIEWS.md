@@ -123,3 +123,120 @@ README.md or NOTES.md allows each of these. I tried them, and each could hurt.
   carried. Each gets one warning.
 - **An undated, published 1.5.0-dev** has its entries released again.
 - **Only a link at the foot moves on.** `## [Unreleased](…/compare/v1.4.0...HEAD)` stays at v1.4.0.
+
+## 2027-01-07, at 6f8cd36
+
+A second look at the same code, where the review above didn't go: scopes, notes' names, repeated wording, other
+ways to head a category, roadmaps and titles, and other forms of tag. Its bugs still stand, so the numbers go on.
+
+Nothing went wrong in 40 runs that were sent a real kill and then run again twice at once. Three of the kills left a
+journal. 20,000 runs with scrambled notes, through two candidates and a promotion, gave no panic and changed no
+released byte. 5,000 notes on one ticket, 5,000 candidates, 20,000 releases and an entry with 20,000 tickets each
+took about a second or less. Empty paths and an impossible date are refused, and the changelog keeps its mode.
+
+### Bugs, worst first
+
+As above, there's also the note `fixed: Trim titles (#52)`, the run exits with 0 and no warning, and the changelog
+ends in 1.4.0 with "Retry uploads (#30)" under Fixed, unless a case says otherwise.
+
+**9. A revert of something shipped vanishes, and takes the feature that replaced it along.**
+
+- Input: the notes `60.reverted.md`, "Revert the change from #30", and `60.added.md`, "Resume uploads by hand". So
+  too if the first says just "Retry uploads", and with `revert: the retries from #30 (#60)` beside
+  `added: Resume uploads by hand (#60)`.
+- Right: 1.5.0 with both, as when the first says "Revert #30", or a refusal. #30 has shipped, and nobody reverted
+  the feature. NOTES.md's way of finding a target allows this reading, but SPEC.md and rules 3 and 5 rule it out.
+- Seen: both are canceled, with "what it reverts wasn't released", and removed. 1.4.1 lists only Trim titles.
+
+**10. A scope that's also a category's name cancels changes, or forces a major version.**
+
+- Input: the notes `feat(revert): Add a --force flag (#5)` and `docs: Explain --force (#5)`, for a tool with a
+  `revert` command. Or else `fix(remove): Handle missing files (#5)`, with `--pre rc` and then `--promote`.
+- Right: 1.5.0 with both notes, or a refusal as for an unclear revert. The fix is promoted to 1.4.1.
+- Seen: both notes are canceled and removed, even with `fix(revert)!:`. The fix is cut as 1.4.1-rc.1 and promoted to
+  2.0.0, and `--as 1.4.1` is refused. `fix(add):` is promoted to 1.5.0, and `feat(new):` loses its scope.
+
+**11. A breaking change ships without a major version.** Each should give 2.0.0 by rule 2, or be refused.
+
+| Input | Seen |
+|-|-|
+| Unreleased has `Fixed:⏎⏎- Mend links⏎⏎Removed APIs:⏎⏎- The v1 client` | 1.4.1, with "Removed APIs:" and the client as bullets under Fixed |
+| the same with `Backwards incompatible changes:` or `**Removed from the public API**` | the same |
+| Unreleased has `fixed: Mend links⏎removed: The v1 client`, with no bullets | 1.4.1, as one fix |
+| a note, `fixed: Mend links⏎⏎### Removed⏎⏎- The v1 client` | 1.4.1, with the removal inside the fix |
+| Unreleased has `### Major Changes⏎⏎- Drop Node 16`, as Changesets heads it | 1.5.0 |
+
+**12. A note that's reported as included is in no bullet.**
+
+- Input: the notes ``added: The `-v` flag (#5)`` and ``added: The `-V` flag (#5)``. Or else
+  ``added: The `sync` command (#5)`` and ``deprecated: The `sync` command (#5)``.
+- Right: both flags are announced, and so is the deprecation, by rule 4. They aren't one change said twice.
+- Seen: both are "included" and removed, but the section has only `-v`, or only the addition. With no tickets,
+  ``Revert "The `-V` flag"`` cancels `-v` too.
+
+**13. A release that isn't recognized is rewritten, and released again.**
+
+- Input: in a changelog with no `#` marks, Unreleased has `Fixed:⏎⏎- Mend links`. Below it is
+  `Version 1.4.0 - The one where we finally mended all the uploads⏎⏎Removed:⏎⏎- The v1 client`, and then
+  `Version 1.3.0`. Or else the releases are a list: `## Unreleased⏎⏎* **1.4.0** (2026-11-02)⏎  - Retry uploads`.
+- Right: 1.4.1 with 1.4.0 left alone, by rules 1 and 6, or the refusal that a shorter title gets.
+- Seen: 1.4.0's heading becomes a bullet under Fixed, and its removal is released again in 2.0.0. The list gives
+  0.1.0, with "**1.4.0** (2026-11-02)" as one of its changes.
+
+**14. A roadmap, a title or a pending section is taken for something else.** Each is at the top of the file, with no
+other Unreleased heading.
+
+| Input | Right | Seen |
+|-|-|-|
+| `## Roadmap⏎⏎### Removals⏎⏎- The v1 API, in 2028` | 1.4.1, and the roadmap stays | 2.0.0 announces the removal, which is gone from the roadmap |
+| `## Security⏎⏎- Report holes to security@x.org` | it stays | it's moved into 1.4.1 as a security fix |
+| `## Roadmap⏎⏎### 2.0.0⏎⏎- Plugins` | 1.4.1 | `### 2.0.1`, inside the roadmap |
+| `# Vue 3.0.0 bindings⏎⏎## Unreleased⏎⏎### Removed⏎⏎- The v1 client` | 2.0.0, with the removal | `# Vue 3.0.1` above the title, without it |
+| `## 1.5.0 (not released yet)⏎⏎### Removed⏎⏎- Old API` | 2.0.0, as with "(not yet released)" | 1.5.1, without the removal |
+
+The last goes for "(not released)", "(to be released)", "(under development)", "(in progress)" and "- WIP" too, though
+NOTES.md has a heading unreleased "if it says so". The third goes for a roadmap at the foot of the file.
+
+**15. An entry's ticket is misread, so a reverted feature is announced.**
+
+- Input: `- APP-44 Add live sync` under Added in Unreleased, and a note `revert: APP-44`. Or else
+  `- Live sync (#44), see [setup](#2-setup)`, and `revert: #44`.
+- Right: it's canceled, and the version is 1.4.1. NOTES.md gives an entry the ticket "that it opens with", and a
+  link's anchor is no ticket.
+- Seen: 1.5.0 lists the feature and its revert, with a warning that nothing matches. Two entries about #41 and #44
+  that both have that link are joined, with no warning.
+
+**16. A new heading or link is broken.** These are other forms than those of bugs 7 and 8.
+
+| The file has | Seen | Right |
+|-|-|-|
+| in a `.rst` file, the label `.. _v1.4.0:` above 1.4.0's underlined heading | `.. _v1.4.1 - 2027-01-07` as the heading | an underlined heading |
+| `### :bug: Bug Fixes`, and there's a note `added: Export` | `### :Added` | `### Added` |
+| `[Unreleased]: …/compare/foo%401.4.0...HEAD`, for the tag foo@1.4.0 | `foo%1.4.1` in both links | `foo%401.4.1` |
+| `[Unreleased]: …/compare/v1.4.0-cli...HEAD` | `v1.4.1` in both links | `v1.4.1-cli` |
+| `[1.4.0]: …/download/v1.4.0/foo-1.4.0.tar.gz` | `…/v1.4.0/foo-1.4.1.tar.gz` | `…/v1.4.1/…` |
+| `[1.4.0]: …/compare/v1.4.0%0Dv1.3.0`, or Azure's `baseVersion=GTv1.3.0` | 1.4.1 is compared with 1.3.0 | with 1.4.0 |
+| a backport, `## [1.3.1](…/compare/v1.3.0...v1.3.1)`, above 1.4.0 | `…/compare/v1.3.1...v1.4.1` | `v1.4.0...v1.4.1` |
+
+### For the owner to decide
+
+README.md or NOTES.md allows each of these, or is silent. I tried them, and each could hurt.
+
+- **A revert's own breaking change is dropped with it.** If #44 is pending, `revert: #44` with "BREAKING CHANGE: the
+  old --watch flag is gone too" below it gives 1.4.1. The report shows only "Revert #44", and the note is removed.
+- **A change that's landed again is canceled.** git's `Reapply "Sync (#44)"` goes with `Revert #44`, even when it's
+  typed below it.
+- **One of two tickets cancels the whole entry.** `revert: #44` drops "CSV export (#41) and live sync (#44)".
+- **Joining can say the opposite.** ``added: `--color` (#5)`` and ``removed: `--colour` (#5)`` give
+  "`--colour`; `--color`" under Removed. A security fix that's joined with a feature is listed only under Added.
+- **Reverting a shipped feature is minor** if it was a nested item, as in `- CLI:⏎  - Live sync (#30)` under Added.
+- **More things force 2.0.0.** Under Removed, "Nothing here yet", "None so far", "(empty)" and "TODO" do. So does a
+  note with "Breaking changes: none", an unticked "- [ ] Breaking change", or BREAKING in a block of code. But
+  "(backwards incompatible)" doesn't.
+- **Forgetting `--promote` can't be made up for.** A plain run after 1.5.0-rc.1 cuts 1.5.0 without the candidate's
+  entries, with no warning, and then nothing is open. And while 1.5.0-rc.1 is open, a 1.4.1 can't be cut.
+- **`--changelog pkg/CHANGELOG.md` takes the current folder's notes**, and removes them, though pkg/ has its own.
+- **Stray text is released.** A `TEMPLATE.md` or Emacs's `#note.md#` with a label is a note. Under a category, a merge's
+  `<<<<<<< HEAD`, a `<details>` tag and a footnote's definition each become a bullet.
+- **A changelog with its oldest release first** gets the new one on top, with no warning.
+- **The same words twice, with no ticket,** give two bullets.
