@@ -733,3 +733,15 @@ test "a name in another form is a bad option" with scenarios {
   result = run_with(retry_log, "--as {each("2.0", "2.0.0-rc.1", "2.00.0", "")}", [title_note])
   expect result.exit_code == 2 and result.stdout == "" and result.stderr.contains("--as")
 }
+
+test "a revert that mentions a shipped ticket isn't dropped as unreleased" with scenarios {
+  named = [
+    ("60.reverted.md", "Revert the change from #30\n"),
+    ("60.added.md", "Resume uploads by hand\n"),
+    title_note,
+  ]
+  expect run_with(retry_log, "", named) == refusal(
+    1,
+    "changelog.d/60.reverted.md: this revert would be dropped as unreleased, but #30 has shipped, so put that right after its verb if it's reverted, or else take it off the first line",
+  )
+}
