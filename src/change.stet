@@ -39,6 +39,15 @@ pub data Change {
 // The text and the details as one, which is what the comments have their places in.
 pub fn Change.whole(self) -> Text { @text + @details.map(line => "\n{line}").join("") }
 
+pub fn Change.mentions(self, ticket: Ticket) -> Bool {
+  tickets.mentions(@whole()).any(mention => mention.ticket == ticket)
+}
+
+// All that its first line mentions, whether or not it's about them.
+pub fn Change.opening_tickets(self) -> List<Ticket> {
+  tickets.mentions(@text.cut('\n').0).map(mention => copy mention.ticket)
+}
+
 // Returns the text and the details, with their comments put back.
 pub fn Change.written(self) -> (Text, List<Text>) {
   whole = comments.restored(@whole(), @comments)

@@ -151,3 +151,40 @@ test "those words don't make a revert partial in a quotation, on a later line or
   )
   expect outcome(cut_with("- Revert {rest}")) == "x..x minor"
 }
+
+// The ways for a revert of #5 to mention another ticket on its first line, without naming it.
+fn mentioning(ticket: Str) -> Text {
+  each(
+    "Revert the change from {ticket} (#5)",
+    "revert: #5{each(";", " +", ". Revert", ", which broke")} {ticket}",
+    "Revert {each("#5", `"Sync (#5)"`)} ({ticket})",
+    "Revert \"Sync\", {each("as in [{ticket}](x/pull)", "and so `{ticket}` too")}",
+    "Revert \"What {ticket} did (#5)\"",
+  )
+}
+
+test "a revert isn't dropped while its first line has a shipped ticket that nothing canceled has" {
+  bystander = each("", "- Fix themes again (#1)", "- Fix B, see #1 (#8)\n- Revert #8")
+  revert = mentioning("#1")
+  done = cut_with("- {revert}\n{bystander}") catch Mistake(mistake) {
+    expect mistake.origin == "log:5"
+    return
+  }
+
+  expect done.plan.fates[3] is :included
+}
+
+test "it's dropped if that ticket hasn't shipped, is on a later line, or is in what it cancels" {
+  revert = each("Revert #5, which broke", "Revert #5\n {each("", "\n ")} It broke")
+  ticket = if revert.has('\n') { "#1" } else { each("#7", "#99", "<!-- #1 -->") }
+  expect outcome(cut_with("- {revert} {ticket}")) == "x..x minor"
+
+  // Each of two reverts cancels the entry, though the report blames only one.
+  entry = each("Fix A from #1 (#5)", "Fix A (#5, #1)", "Fix A (#5)\n\n  See #1")
+  expect outcome(cut_with("- {entry}\n- Revert #5\n- Revert the fix for #1 (#5)")) == "x..xxx minor"
+}
+
+test "it's accepted if it gets its own entry, or is reverted itself" {
+  expect outcome(cut_with("- Revert #5 and #99, which broke #1")) == "x... minor"
+  expect outcome(cut_with("- Revert #5, which broke #1 (#9)\n- Revert #9")) == "...xx major"
+}

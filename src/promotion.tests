@@ -253,3 +253,12 @@ test "only the promotion's own link starts at the stable release" {
     == "[Unreleased]: x/compare/v1.5.0...HEAD\n[1.5.0]: x/compare/v{base}...v1.5.0\n"
       + (log.parts.links.cut('\n').1 else "")
 }
+
+test "a candidate's revert isn't dropped while it has an older ticket that nothing canceled has" {
+  revert = each("Revert the change from #2 (#5)", "Revert #5; #2", `Revert "Add sync", as in #2`)
+  done = promote(candidates([sync, "### Reverted\n- {revert}"]))
+  expect section_of(done) == "1.5.0\n### Added\n{sync}\n### Reverted\n- {revert}"
+  expect done.warnings == ["log:3: this would be refused if pending, so it's carried as it stands"]
+  expect outcome(["{sync}\n  - It replaces #2", "- {revert}"]) == "xo none"
+  expect outcome([sync, "- Revert #5 and #99, which broke #2"]) == "x. minor"
+}

@@ -70,6 +70,21 @@ spec fn has_right_bump(decided: Plan, changes: [Change], history: History) -> Bo
   }
 }
 
+// Whatever a revert was taken to name, it isn't dropped while its first line has a shipped ticket
+// that nothing it cancels has.
+spec fn hides_nothing_shipped(decided: Plan, changes: [Change], history: History) -> Bool {
+  opaque
+  every at, revert in changes {
+    every ticket in revert.opening_tickets() {
+      if decided.fates[at] is :spent and history.mentioned.has(ticket) {
+        any each in changes {
+          reverts.undoes(revert, each, changes, history) and each.mentions(ticket)
+        }
+      }
+    }
+  }
+}
+
 fn decide(changes: [Change], history: History, edit warnings: List<Text>) -> Plan {
   claim if succeeds { result.fates.size == changes.size }
   claim if succeeds {
@@ -505,6 +520,10 @@ pub fn cut(
         target.tickets.any(ticket => each.tickets.has(ticket))
       }
     }
+  }
+
+  claim if succeeds {
+    hides_nothing_shipped(result.pending.plan, result.pending.changes, result.history)
   }
 
   // An entry that may or may not be a revert would name nothing else if it were one.
