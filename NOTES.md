@@ -28,6 +28,8 @@
     the report says so.
 11. A release that's cut with `--as` has exactly the three numbers that I named.
 12. Naming a version never changes which entries are included, carried, joined or canceled.
+13. No revert is dropped as unreleased while its first line mentions a shipped ticket that what it cancels
+    doesn't.
 
 ## Other rules
 
@@ -117,6 +119,8 @@ Tickets and reverts:
 - Notes have no order, so a revert of a ticket cancels all its pending entries, even later ones. To land
   the change again, revert the revert, or delete its note.
 - A revert of pending changes only is dropped, even if it has a BREAKING mark of its own.
+- For rule 13, a canceled entry may mention the ticket on any line. The ticket in a note's name counts as the
+  end of its first paragraph. For a candidate's revert, only a ticket that's older than the candidates has shipped.
 - A partial revert is accepted if it cancels nothing: all that it names has shipped, or it's reverted
   in its turn.
 - A quotation may leave out an entry's tickets or give more, but not give others. It can name any part

@@ -103,6 +103,37 @@ pub fn check_bystanders(changes: [Change], fates: [Fate], shipped: Set<Ticket>) 
   }
 }
 
+// The tickets on a revert's first line that none of the changes it names mentions. It may be taking
+// those back too, as "Revert the change from #30 (#60)" is.
+pub fn loose_tickets(revert: Change, named: [Size], changes: [Change]) -> List<Ticket> {
+  revert.opening_tickets().filter(ticket => not named.any(at => changes[at].mentions(ticket)))
+}
+
+// `named` has the changes that each one reverts.
+pub fn check_dropped(changes: [Change], named: [List<Size>], fates: [Fate], shipped: Set<Ticket>) {
+  require fates.size == changes.size
+  claim if succeeds {
+    every by, revert in changes {
+      every ticket in revert.opening_tickets() {
+        if fates[by] is :spent and shipped.has(ticket) {
+          any at in named[by] { changes[at].mentions(ticket) }
+        }
+      }
+    }
+  }
+
+  for by, revert in changes {
+    if fates[by] is not :spent { continue }
+    loose = loose_tickets(revert, named[by], changes)
+    if loose.first_where(each => shipped.has(each)) is some(ticket) {
+      fail Mistake {
+        origin: revert.origin,
+        message: "this revert would be dropped as unreleased, but {ticket} has shipped, so put that right after its verb if it's reverted, or else take it off the first line",
+      }
+    }
+  }
+}
+
 // A change is canceled whole, so what a partial revert leaves of it would ship unannounced.
 pub fn check_partial(changes: [Change], pending: [Pending], fates: [Fate]) {
   require fates.size == changes.size

@@ -165,13 +165,7 @@ fn mentioning(ticket: Str) -> Text {
 
 test "a revert isn't dropped while its first line has a shipped ticket that nothing canceled has" {
   bystander = each("", "- Fix themes again (#1)", "- Fix B, see #1 (#8)\n- Revert #8")
-  revert = mentioning("#1")
-  done = cut_with("- {revert}\n{bystander}") catch Mistake(mistake) {
-    expect mistake.origin == "log:5"
-    return
-  }
-
-  expect done.plan.fates[3] is :included
+  expect cut_with("- {mentioning("#1")}\n{bystander}") fails Mistake { origin: "log:5", .. }
 }
 
 test "it's dropped if that ticket hasn't shipped, is on a later line, or is in what it cancels" {

@@ -177,6 +177,14 @@ fn check_quotations(pending: Outcome, findings: [Findings], changes: [Change], h
   }
 }
 
+// Whether the revert would be left out with what it names, though it may be about something older.
+fn may_hide_older(revert: Change, found: Findings, changes: [Change], history: History) -> Bool {
+  found.rollback is none
+    and not found.names_part
+    and may_cancel(revert, is_doubtful: false)
+    and doubts.loose_tickets(revert, found.named, changes).any(ticket => history.has_older(ticket))
+}
+
 // The candidates' entries that would be refused if they were pending, whatever is reverted.
 fn find_doubtful(count: Size, findings: [Findings], index: History, history: History) -> Set<Size> {
   claim every at in result { at < count }
@@ -185,6 +193,7 @@ fn find_doubtful(count: Size, findings: [Findings], index: History, history: His
   for at, each in index.shipped[..count] {
     if doubts.has_doubtful_wording(each)
         or is_in_doubt(at, index, history)
+        or may_hide_older(each, findings[at], index.shipped, history)
         or misquotation(each, findings[at], index.shipped, history) is not none {
       doubtful.add(at)
     }

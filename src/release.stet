@@ -124,6 +124,15 @@ fn decide(changes: [Change], history: History, edit warnings: List<Text>) -> Pla
     }
   }
 
+  claim if succeeds { hides_nothing_shipped(result, changes, history) }
+  claim if succeeds {
+    every at, each in changes {
+      if result.fates[at] is :reverted(by) {
+        not doubts.is_bystander(each, changes[by], history.mentioned)
+      }
+    }
+  }
+
   matches = reverts.match_up(changes, history)
   warnings.extend(matches.warnings)
   decided = plan.make(matches.pending) catch plan.Circular(circle) {
@@ -134,6 +143,9 @@ fn decide(changes: [Change], history: History, edit warnings: List<Text>) -> Pla
   }
 
   doubts.check_partial(changes, matches.pending, decided.fates)
+  doubts.check_wording(changes, decided.fates)
+  doubts.check_bystanders(changes, decided.fates, history.mentioned)
+  doubts.check_dropped(changes, matches.named, decided.fates, history.mentioned)
   decided
 }
 
@@ -385,9 +397,6 @@ fn contents_of(log: Changelog, pending_notes: [Note], kind: Kind) -> Contents {
   shipped = entries.read(log, log.released).changes
   history = History(shipped, log.released_text(), log.candidates_tickets())
   decided = decide(changes, history, edit warnings)
-  doubts.check_wording(changes, decided.fates)
-  doubts.check_bystanders(changes, decided.fates, history.mentioned)
-
   pending = Outcome { changes, plan: decided }
   spec unpromoted = pending
   whole = if kind is :promotion {

@@ -469,7 +469,11 @@ fn add_to_each(edit lists: List<List<Size>>, positions: [Size], added: Size) {
   for at in positions { lists[at].push(added) }
 }
 
-pub data Matches { pending: List<Pending>, warnings: List<Text> }
+pub data Matches {
+  pending: List<Pending>,
+  named: List<List<Size>>,  // for each change, the pending ones that it reverts
+  warnings: List<Text>,
+}
 
 // Whether the change reverts a shipped entry by its words, or a ticket that a released section
 // mentions. A quotation of a pending change is only about that one, whatever its ticket.
@@ -526,6 +530,7 @@ fn Findings.bump_for(self, each: Change) -> Bump {
 
 fn findings_of(each: Change, changes: [Change], index: Index, history: History) -> Findings {
   proved require index.is_of(changes)
+  claim every at in result.pending { at < changes.size }
   claim every at, other in changes {
     result.pending.has(at) == undoes(each, other, changes, history)
   }
@@ -584,6 +589,14 @@ pub fn match_up(changes: [Change], history: History) -> Matches {
     }
   }
 
+  claim if succeeds {
+    result.named.size == changes.size and every by, revert in changes {
+      every at in result.named[by] {
+        at < changes.size and undoes(revert, changes[at], changes, history)
+      }
+    }
+  }
+
   index = Index.new(words_of(changes), changes.map(each => each.tickets))
   check_unclear(changes, index, history)
   if changes.first_where(each => is_ambiguous(each, changes, index)) is some(revert) {
@@ -608,6 +621,7 @@ pub fn match_up(changes: [Change], history: History) -> Matches {
       changes.size,
       at => pending_of(changes[at], findings[at], reverted_by[at]),
     ),
+    named: findings.map(found => found.pending),
     warnings,
   }
 }
