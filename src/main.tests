@@ -745,3 +745,18 @@ test "a revert that mentions a shipped ticket isn't dropped as unreleased" with 
     "changelog.d/60.reverted.md: this revert would be dropped as unreleased, but #30 has shipped, so put that right after its verb if it's reverted, or else take it off the first line",
   )
 }
+
+test "a release with a long heading and no marks isn't released again" with scenarios {
+  title = "Version 1.4.0 - The one where we finally mended all the uploads"
+  log = "Unreleased\n\nFixed:\n\n- Mend links\n\n{title}\n\nRemoved:\n\n- The v1 client\n\n"
+    + "Version 1.3.0\n\n- Retry failed uploads (#30)\n"
+  expect run_with(log, "") == refusal(1, "CHANGELOG.md:7: {maybe_release}")
+}
+
+test "a release that's written as a bullet isn't released again" with scenarios {
+  log = "## Unreleased\n\n* **1.4.0** (2026-11-02)\n  - Retry failed uploads (#30)\n"
+  expect run_with(log, "") == refusal(1, "CHANGELOG.md:3: {maybe_release}")
+}
+
+const maybe_release =
+  `this may be a release, so write it like "## 1.2.0 - 2024-03-15" if it is, or else reword it`
