@@ -233,3 +233,53 @@ test "a wrapped version is still refused where it can be mended, beside a releas
 
   panic("the version wasn't refused")
 }
+
+test "with no marks, a release is never rewritten, however long its title is" (words: List<Bool>) {
+  title = " - The" + words.map(is_long => if is_long { " mended" } else { " A" }).join("")
+  heading = each("N", "vN", "[N](x/tag)", "Version N", "version vN", "**Version N**")
+    + each(copy title, "{title}.", " (2024-03-15){title}", "{title}\nof them all")
+  newest = heading.replace("N", each("2.0.0", "2.0"))
+  top = each("", "Unreleased\n\n", "## Unreleased\n\n### Fixed\n\n")
+  older = each("", "Version 1.0.0\n\n- B\n")
+
+  // With no Unreleased heading, it takes a category's to make anything pending.
+  category = if top.is_empty() { "Removed:\n\n" } else { each("", "Removed:\n\n") }
+  check_is_released(top, "{newest}\n\n{category}- A\n\n{older}")
+}
+
+test "a release in a list is never rewritten, however the others are headed" {
+  number = each("2.0.0", "**v2.0**", "[2.0.0](x/tag)", "Version 2.0.0-rc.1")
+  line = each(
+    "{number} {each("(2024-03-15)", "- March 15, 2024:", "(March 2024)", "2024-03-15 <!-- c -->")}",
+    "15.03.2024: {number}",
+  )
+  older = each("", "## 1.0.0\n", "1.0.0\n-----\n", "\nVersion 1.0.0\n")
+  check_is_released("## Unreleased\n", "{each("*", "1.")} {line}\n{each("", "  - A\n")}{older}")
+}
+
+const version_sentence = "Version 1.0.0 of the old protocol is now read as well as the new one"
+
+test "a paragraph that opens with a version is an entry, if the next release's heading has marks" {
+  released = "{each("## 1.0.0", "1.0.0\n-----")}\n\nVersion 0.9.0\n"
+  done = cut_with_fix("## Unreleased\n### Fixed\n{version_sentence}\n\n{released}")
+  expect done.changes.size == 2 and version_of(done) == "1.0.1"
+}
+
+test "an entry that only has a version in it, or has more than a date beside it, is accepted" {
+  entry = each(
+    "The 1.0.0 protocol is now read as well as the new one",
+    "- {each(copy version_sentence, "7.2.1", "2024-03-15", "libfoo 7.2.1 (2024-03-15)")}",
+    "- Update libfoo:\n  - 7.2.1 (2024-03-15)",
+  )
+  done = cut_with_fix("Unreleased\n\nFixed:\n\n{entry}\n\nVersion 1.0.0\n")
+  expect done.changes.size == 2 and version_of(done) == "1.0.1"
+}
+
+test "an introduction, a roadmap or a released paragraph may open with a version" {
+  text = each(
+    "LINE\n\n{each("", "Unreleased\n\n- Fix A\n\n")}Version 1.0.0\n\n- B\n",
+    "## Unreleased\n## Roadmap\nLINE\n- B\n\nVersion 1.0.0\n",
+    "Version 1.0.0\n\nLINE\n\n- 0.9.0 (2024-03-15)\n",
+  )
+  expect version_of(cut_with_fix(text.replace("LINE", version_sentence))) == "1.0.1"
+}
