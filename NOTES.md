@@ -156,6 +156,10 @@ The changelog:
 - A line above the releases that has a new version, but doesn't read as a release's heading, is refused
   if it starts like the newest release's or is at its level, or if no release was found. Above
   "## 1.2.0", "### 1.3.0 Otter" is and "### Node 18.0.0" isn't. A date and `#` marks make it a release.
+- With no Unreleased heading, entries under a category's heading are pending. A paragraph above them that opens
+  with a version is then refused like a pending one.
+- A bullet is just a version and a date if its first line would be a dated release's heading without the bullet,
+  as "1.4.0, released on 2026-11-02" and "1.4.0 (November 2026)" would.
 - The version counts on from the highest in the file, or from 0.0.0. A pre-release such as 2.0.0-rc.1
   is followed by 2.0.0, unless the changes call for more. A version in the Unreleased heading is dropped.
 - In a heading that has another date and no other version, 1.2.2024 or 2024.3.15 is the version.

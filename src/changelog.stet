@@ -221,6 +221,30 @@ fn Changelog.doubtful_release(self, blocks: [Block]) -> Block? {
   none
 }
 
+// The same for a paragraph or a bullet that would be released again, with the entries below it.
+fn Changelog.release_among_entries(self, blocks: [Block]) -> Block? {
+  (first, last) = (try @unreleased.first(), try @unreleased.last())
+  next = @released.first_where(block => block.meaning() is some(:release))?.heading()
+  has_marks = next is some(found) and found.level < heading.bare_level
+
+  // Entries that have only a category's heading may belong to a paragraph above it.
+  start = if first.meaning() is some(:unreleased) { first.start } else { 0 }
+  for block in blocks {
+    if not (start <= block.start <= last.start) { continue }
+    line = comments.without(@lines[block.start..block.end].join("\n")).cut('\n').0
+    may_be_release = match block.kind {
+      :paragraph => not has_marks and heading.opens_with_version(line)
+      :bullet(prefix) =>
+        block.start >= first.start and heading.is_version_and_date(line.trim_prefix(prefix))
+      else => false
+    }
+
+    if may_be_release { return block }
+  }
+
+  none
+}
+
 fn may_continue(block: Block, above: Block) -> Bool {
   block.start == above.end and block.kind is :heading(found) and found.is_lone_version()
 }
@@ -303,7 +327,7 @@ fn Changelog.check(self, blocks: [Block], preamble_size: Size) {
     }
   }
 
-  if @doubtful_release(blocks) is some(block) {
+  if (@doubtful_release(blocks) else @release_among_entries(blocks)) is some(block) {
     fail Mistake {
       origin: @origin(block),
       message: "this may be a release, so write it like \"## 1.2.0 - 2024-03-15\" if it is, or else reword it",

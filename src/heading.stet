@@ -88,6 +88,18 @@ pub fn find_version(line: Str, date: dates.Found? = none) -> Numbered? {
   none
 }
 
+// Whether a line starts like "1.4.0" or "**Version 1.4.0", whatever follows that.
+pub fn opens_with_version(line: Str) -> Bool {
+  number = (find_version(line) catch TooLarge(_) { none }) else return false
+  category.plain_words(line[..number.start]).join(" ") is "" | "v" | "version" | "version v"
+}
+
+// Whether a line says just what "1.4.0 (2026-11-02)" does.
+pub fn is_version_and_date(line: Str) -> Bool {
+  found = Heading(line, bare_level) catch TooLarge(_) { return false }
+  found.meaning() is :release and not found.is_lone_version()
+}
+
 fn parse_number(digits: Str) -> version.Number {
   number = digits.to_int() else fail TooLarge {}
   if number == Int.max_value() { fail TooLarge {} }
