@@ -760,3 +760,26 @@ test "a release that's written as a bullet isn't released again" with scenarios 
 
 const maybe_release =
   `this may be a release, so write it like "## 1.2.0 - 2024-03-15" if it is, or else reword it`
+
+test "reverting one part of a joined entry doesn't drop the rest from a promotion" with scenarios {
+  log = "## 1.5.0-rc.2 - 2026-12-09\n\n### Reverted\n\n- Revert #50\n\n"
+    + "## 1.5.0-rc.1 - 2026-12-02\n\n### Added\n\n- Export to CSV (#48); Quote commas (#50) (#41)\n\n"
+  expect run_with(log + retry_log, "--promote --dry-run") == CommandResult {
+    stdout: """
+      carried CHANGELOG.md:11: Export to CSV (#48); Quote commas (#50) (#41)
+      carried CHANGELOG.md:5: Revert #50
+      version 1.5.0 (minor)
+
+      ## 1.5.0 - 2027-01-07
+
+      ### Added
+
+      - Export to CSV (#48); Quote commas (#50) (#41)
+
+      ### Reverted
+
+      - Revert #50
+
+      """,
+  }
+}
