@@ -5,6 +5,7 @@ import ./doubts
 import ./mistake { Mistake }
 import ./outcome { Outcome, has_own_entry, is_joined_by_ticket }
 import ./plan { Fate, Pending, Plan }
+import ./quotation
 import ./reverts { History }
 import ./tickets { Ticket }
 import ./version { Bump }
@@ -19,10 +20,16 @@ fn reaches(changes: [Change], by: Size, at: Size) -> Bool {
   changes[by].candidate is none or (at < by and changes[at].candidate != changes[by].candidate)
 }
 
-// Whether the target has one of the entry's tickets, or quotes all of its words.
+// A joined entry has several clauses, and what its parts share is the first of its tickets.
+spec fn is_all_about(each: Change, ticket: Ticket) -> Bool {
+  has_parts = each.reverts is none and quotation.words_of(each.text).clauses.size > 1
+  reverts.was_about(each, ticket) and (not has_parts or each.tickets.first() == ticket)
+}
+
+// Whether the target has a ticket that all of the entry is about, or quotes all of its words.
 spec fn fits(target: Target, each: Change) -> Bool {
   opaque
-  (any ticket in target.tickets { reverts.was_about(each, ticket) })
+  (any ticket in target.tickets { is_all_about(each, ticket) })
     or (target.wording is some(quoted) and reverts.is_whole_quotation(quoted, each))
 }
 

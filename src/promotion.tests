@@ -262,3 +262,54 @@ test "a candidate's revert isn't dropped while it has an older ticket that nothi
   expect outcome(["{sync}\n  - It replaces #2", "- {revert}"]) == "xo none"
   expect outcome([sync, "- Revert #5 and #99, which broke #2"]) == "x. minor"
 }
+
+// The ways for a note to be joined by #41, and to have a ticket of its own too.
+table Filing   | file: Str     | text: Str {
+  in_name      | "41.added.md" | "WORDS (OWN)"
+  listed       | "added.md"    | "feat: WORDS (#41, OWN)"
+  last         | "added.md"    | "feat: WORDS (OWN) (#41)"
+  name_first   | "41.added.md" | "WORDS (#41) (OWN)"
+  name_second  | "41.added.md" | "WORDS (OWN, #41)"
+  name_in_text | "41.added.md" | "WORDS, as #41 asks (OWN)"
+  without_own  | "41.added.md" | "WORDS"
+}
+
+fn Filing.note(self, words: Str, own: Str) -> Note {
+  Note { name: @file, origin: "note", text: @text.replace("WORDS", words).replace("OWN", own) }
+}
+
+fn with_candidate(text: Str, pending: [Note]) -> Text {
+  date = Date { year: 2027, month: 1, day: 6 }
+  release.cut(changelog.read("log", text), pending, date, :candidate(:rc)).release?.parts.joined()
+    else panic("something survives")
+}
+
+test "however parts were joined, only the ticket that joined them leaves them out" {
+  parts = [
+    each(Filing.all).note("Export", "#48"),
+    each(Filing.all).note(each("Quote", "Export"), "#50"),
+  ]
+  text = with_candidate(stable, parts)
+  ticket = each("#48", "#50", "#41", "#50 and #41")
+  revert = each("Revert {ticket}", "Revert \"Gone ({ticket})\"")
+  done = each(
+    promote(text, [revert]),
+    promote(with_candidate(text, [Note { name: "note", origin: "note", text: revert }])),
+  )
+
+  if ticket.ends_with("#41") {
+    expect done.plan.fates[0] is :reverted(_)
+  } else {
+    expect done.plan.fates == [Fate.included, :included] and done.plan.bump == :minor
+  }
+}
+
+test "an entry with one part is left out by any of its tickets" {
+  entry = "- Add sync {each("(#5, #6)", "(#6) (#5)")}"
+  expect outcome([entry, "- Revert {each("#5", "#6")}"]) == "xo none"
+}
+
+test "an unclear revert isn't joined with anything if it may be about one part" {
+  done = promote(candidates(["- Add A (#6); B (#5)", "### Fixed\n- revert A (#6)"]))
+  expect done.warnings == ["log:3: this would be refused if pending, so it's carried as it stands"]
+}
