@@ -30,6 +30,7 @@
 12. Naming a version never changes which entries are included, carried, joined or canceled.
 13. No revert is dropped as unreleased while its first line mentions a shipped ticket that what it cancels
     doesn't.
+14. Reverting one part's own ticket never takes the other parts out of a promotion.
 
 ## Other rules
 
@@ -51,6 +52,9 @@ Candidates:
 - Each entry that a revert undoes counts by itself. So if both a candidate and a stable release shipped its
   ticket, it's as serious as undoing the stable one.
 - Something is older than the candidates if any other released section has it, even a backport above them.
+- A candidate's entry counts as joined if it has a semicolon and a space, or repeats its ticket as in
+  "(#41, #48) (#41, #50)". What joined it is the first ticket in its last parentheses. Where that would be
+  misread, a candidate's joined entry is written with its ticket again at the end: "A; B (#50, #41) (#41)".
 - What isn't an entry, such as a candidate's introduction, isn't carried, and gets a warning.
 - An entry that's carried as it stands gets a warning, and isn't joined. A clear revert can still leave
   it out, unless that would take a nested item about another ticket with it. Then both are listed.

@@ -311,10 +311,18 @@ fn Promotion.quoted(self, revert: Row) -> List<Row> {
   )
 }
 
+// Of a bullet with several parts, only the ticket that joined them names it all. A semicolon in one
+// change can't be told from a join.
+fn Row.is_all_about(self, ticket: Str) -> Bool {
+  first = @members[0]
+  has_parts = first.kind is not none and (@members.size > 1 or first.sentence.has(';'))
+  if has_parts { first.about.first() == ticket } else { @is_about(ticket) }
+}
+
 fn Promotion.names(self, revert: Row, row: Row) -> Bool {
   if not revert.reaches(row) { return false }
   if @quoted(revert).is_empty() {
-    return revert.members[0].reverts.any(ticket => row.is_about(ticket))
+    return revert.members[0].reverts.any(ticket => row.is_all_about(ticket))
   }
 
   row.members is [only] and is_quoted(revert.members[0], only)
@@ -347,6 +355,12 @@ fn Promotion.level(self, row: Row) -> Int? {
     else => 1
   })
 
+  names_part = @rows.any(
+    each => row.reaches(each)
+      and entry.reverts.any(ticket => each.is_about(ticket))
+      and not @names(row, each)
+  )
+  if names_part and levels.is_empty() { return level_to_pull(entry) }
   level = if entry.reverts.is_empty() { 1 } else { try levels.max() }
   if entry.is_marked() { 2 } else { level }
 }

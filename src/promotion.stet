@@ -46,7 +46,7 @@ spec fn undoes(changes: [Change], by: Size, at: Size) -> Bool {
 data Findings {
   named: List<Size> = [],     // the changes that it names whole
   is_by_words: Bool = false,  // It names them by its quotation.
-  names_part: Bool = false,   // It quotes just one part of a candidate's joined entry.
+  names_part: Bool = false,   // It names just one part of a candidate's joined entry.
   rollback: Bump? = none,     // how serious it is, if it names something older, or nothing
   unmatched: List<Text> = [],
 }
@@ -64,18 +64,21 @@ fn find_tickets(
   claim every at in result.named {
     at < index.shipped.size
       and is_in_reach(at)
-      and any ticket in cited { reverts.was_about(index.shipped[at], ticket) }
+      and any ticket in cited { is_all_about(index.shipped[at], ticket) }
   }
 
   claim if result.rollback is none {
-    (cited.is_empty() or not result.named.is_empty())
+    (cited.is_empty() or result.names_part or not result.named.is_empty())
       and every ticket in cited { not history.has_older(ticket) }
   }
 
   var found = Findings {}
   for ticket in cited {
     positions = index.about(ticket).filter(at => is_in_reach(at))
-    found.named.extend(positions)
+    for at in positions {
+      if index.has_other_parts(at, cited) { found.names_part = true } else { found.named.push(at) }
+    }
+
     is_older = history.has_older(ticket)
     if not is_older and not positions.is_empty() { continue }
     if not is_older { found.unmatched.push(ticket) }
@@ -154,6 +157,7 @@ fn is_in_doubt(at: Size, index: History, history: History) -> Bool {
   target = index.shipped[at].may_revert else return false
   found = find(target, index, history, other => other != at)
   found.is_by_words
+    or found.names_part
     or not found.named.is_empty()
     or target.tickets.any(ticket => history.has_older(ticket))
 }

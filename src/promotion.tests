@@ -101,7 +101,8 @@ test "a pending revert leaves out what it names, and is a patch" {
     == "x. patch"
   expect outcome([sync], ["fix: B (#5)", "Revert #5"]) == "xx. patch"
   expect outcome([sync], ["fix: B (#5)", `Revert "B (#5)"`]) == ".xo minor"
-  expect outcome(["- Add A (#6); B (#5)"], ["Revert #6"]) == "x. patch"
+  expect outcome(["- Add A (#6); B (#5)"], ["Revert #5"]) == "x. patch"
+  expect outcome(["- Add A (#6); B (#5)"], ["Revert #6"]) == ".. minor"
 }
 
 test "a partial revert, or a quotation of one part, leaves nothing out" {

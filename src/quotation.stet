@@ -27,6 +27,11 @@ pub fn words_of(text: Str) -> Words {
   Words { clauses, tickets: found }
 }
 
+// A joined entry has several clauses. If its parts had the same words, it repeats their ticket.
+pub fn Words.may_be_joined(self) -> Bool {
+  @clauses.size > 1 or (@tickets.first() is some(first) and @tickets[1..].has(first))
+}
+
 // Either may leave tickets out, so "Fix a typo (#1)" is of a plain "Fix a typo" too. It isn't of
 // "Fix a typo (#2)".
 pub fn Words.is_of(self, entry: Words) -> Bool {

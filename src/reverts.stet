@@ -183,6 +183,14 @@ pub fn History.about(self, ticket: Ticket) -> List<Size> {
   @index.by_ticket.get(ticket) else []
 }
 
+// Whether this shipped entry has parts, and none of these tickets is the one that joined them.
+pub fn History.has_other_parts(self, at: Size, cited: [Ticket]) -> Bool {
+  entry = @shipped[at]
+  entry.reverts is none
+    and @index.words[at].may_be_joined()
+    and not cited.any(ticket => entry.tickets.first() == ticket)
+}
+
 // Whether a released section that isn't an open candidate's mentions the ticket.
 pub fn History.has_older(self, ticket: Ticket) -> Bool {
   @mentioned.has(ticket) and not @only_in_candidates.has(ticket)

@@ -6,8 +6,9 @@ import ./comments
 import ./heading
 import ./links { Base }
 import ./outline
+import ./quotation
 import ./style { Style }
-import ./tickets
+import ./tickets { Ticket }
 import ./version { Version }
 
 // The most serious change leads its entry. A security fix isn't hidden among the ordinary ones.
@@ -23,9 +24,18 @@ fn is_covered(reference: Str, references: [Str]) -> Bool {
   )
 }
 
+// Whether a promotion would take another ticket for one that all the parts share. It would in
+// "A; B (#50, #41)", if it was a note's name that put #41 first.
+fn hides_joining_ticket(text: Str, ticket: Ticket) -> Bool {
+  shown = comments.without(text)
+  about = tickets.subjects(shown)
+  about.any(other => other != ticket)
+    and (about[0] != ticket or not quotation.words_of(shown).may_be_joined())
+}
+
 // Makes one change of several about the same ticket: "Add themes; Fix their contrast (#12)". Its
 // comments are back in its text, and any that lose their place go at the end.
-fn joined(members: [Change]) -> Change {
+fn joined(members: [Change], is_candidate: Bool) -> Change {
   require not members.is_empty()
 
   if members is [only] {
@@ -53,6 +63,12 @@ fn joined(members: [Change]) -> Change {
   var text = sentences.join("; ")
   for reference in references {
     if not is_covered(reference, references) { text.add(" {reference}") }
+  }
+
+  // It takes two if the parts have the same words, and none has the ticket in its parentheses.
+  ticket = ordered[0].tickets.first() else panic("a ticket joined them")
+  for _ in 0..2 {
+    if is_candidate and hides_joining_ticket(text, ticket) { text.add(" ({ticket})") }
   }
 
   if ordered[0].text.ends_with(".") and not text.ends_with(".") { text.add(".") }
@@ -87,10 +103,10 @@ fn made_harmless(take entry: Change, look: Style) -> Change {
 // The entries that go under one heading.
 data Group { category: Category, title: Text, is_own: Bool, entries: List<Change> = [] }
 
-fn groups_of(entries: [List<Change>], look: Style) -> List<Group> {
+fn groups_of(entries: [List<Change>], look: Style, is_candidate: Bool) -> List<Group> {
   var groups = Map<(Category, Text?), Group>()
   for members in entries {
-    var entry = joined(members)
+    var entry = joined(members, is_candidate)
     if members.any(each => each.candidate is not none) { entry = made_harmless(entry, look) }
     edit group = groups.get_or_insert_by((entry.category, entry.heading), () => Group {
       category: entry.category,
@@ -114,7 +130,7 @@ pub fn lines(
 ) -> List<Text> {
   var written = look.release_heading(version, date, base)
   spacing = look.spacing
-  for at, group in groups_of(entries, look) {
+  for at, group in groups_of(entries, look, version.is_prerelease()) {
     written.grow_by(if at == 0 { spacing.below_release } else { spacing.above_category }, "")
     written.append(look.category_heading(group.title))
     for index, entry in group.entries {

@@ -5,7 +5,7 @@ fn changes_of(texts: [Str]) -> List<Change> {
 }
 
 fn summary(texts: [Str]) -> Text {
-  entry = joined(changes_of(texts))
+  entry = joined(changes_of(texts), is_candidate: false)
   "{entry.category.name}: {([copy entry.text] + entry.details).join("\n")}"
 }
 
@@ -27,4 +27,13 @@ test "categories come in a fixed order, and their entries in the order given" {
   version = Version { major: 1, minor: 1, patch: 0 }
   expect lines(version, Date { year: 2027, month: 1, day: 6 }, entries, look).join("\n")
     == "# v1.1.0 (2027-01-06)\n## Added\n* C\n  and D\n\n## Bug fixes\n* B\n* A"
+}
+
+test "only a candidate says the joining ticket again, and only where it would be misread" {
+  parts =
+    changes_of(["feat: A (#1)", "fix: B (#2, #1)"]).map(each => Change { ..each, tickets: ["#1"] })
+  expect joined(parts, is_candidate: false).text == "A; B (#2, #1)"
+  expect joined(parts, is_candidate: true).text == "A; B (#2, #1) (#1)"
+  expect joined(changes_of(["feat: A (#1)", "fix: B (#1, #2)"]), is_candidate: true).text
+    == "A; B (#1, #2)"
 }
