@@ -783,3 +783,15 @@ test "reverting one part of a joined entry doesn't drop the rest from a promotio
       """,
   }
 }
+
+const not_a_heading = "looks like a heading for breaking changes, but isn't read as one, so file its list under Removed or Breaking, or else reword it"
+
+test "a removal below a line that only looks like a heading isn't a patch" with scenarios {
+  typed = "## Unreleased\n\nFixed:\n\n- Mend links\n\nRemoved APIs:\n\n- The v1 client\n\n"
+  expect run_with(typed + retry_log, "")
+    == refusal(1, "CHANGELOG.md:7: \"Removed APIs:\" {not_a_heading}")
+
+  note = ("links.md", "fixed: Mend links\n\n### Removed\n\n- The v1 client\n")
+  expect run_with(retry_log, "", [note])
+    == refusal(1, "changelog.d/links.md: \"### Removed\" {not_a_heading}")
+}
