@@ -314,3 +314,11 @@ test "an unclear revert isn't joined with anything if it may be about one part" 
   done = promote(candidates(["- Add A (#6); B (#5)", "### Fixed\n- revert A (#6)"]))
   expect done.warnings == ["log:3: this would be refused if pending, so it's carried as it stands"]
 }
+
+test "a candidate's line that only looks like a breaking heading gets a warning" {
+  done =
+    promote(candidates(["### Fixed\n- A\n\nRemoved APIs:\n\n- B", "Removed APIs:\n- Remove C"]))
+  expect done.warnings.filter(each => each.contains("looks like a heading")) == [
+    "log:8: \"Removed APIs:\" looks like a heading, but isn't read as one, so its list isn't breaking",
+  ]
+}
