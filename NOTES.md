@@ -91,6 +91,9 @@ Typed entries:
 - A nested list is part of its entry, even under "- Added:", so its items aren't joined by ticket. Its
   labels count toward the version. The release is refused if a later line of an entry is a revert, or if
   a revert would treat an entry and an item with another ticket differently.
+- The list below a line that only looks like a heading is the first one before the next heading, even past prose.
+  For a line that's indented in an entry, it's a nested list, or else a bullet directly below. It's breaking
+  already if each of its entries is, apart from placeholders.
 - The words "breaking change" mark an entry as breaking, unless "no", "non", "not" or "not a" is
   just before them. So does a line that opens like `refactor!:`, whatever its type.
 

@@ -16,7 +16,7 @@ pub data Entries {
 data Open { at: Size, heading: Heading }
 
 // The most serious category that any word of a heading names, as in "Removed APIs".
-fn category_in(title: Str) -> Category? {
+pub fn category_in(title: Str) -> Category? {
   if category.named(title) is some(named) { return named }
   words = category.plain_words(title)
   if words.first() == "reverted" { return :reverted }
@@ -30,15 +30,19 @@ fn category_in(title: Str) -> Category? {
     .max_by(each => Int(each.bump))
 }
 
+// The one that counts, of the categories that nested headings give.
+pub fn chosen_of(categories: [Category]) -> Category {
+  // "Changes" above other categories only stands for all of them.
+  is_wrapped = categories.size > 1 and categories[0] is :changed
+  category.leading(categories[if is_wrapped { 1 } else { 0 }..]) else :other
+}
+
 // Headings of the author's own are kept, and nested ones become one, as in "Added: Compiler".
 fn context_under(open: [Open], origin: Str) -> Context {
   if open.is_empty() { return Context { origin } }
   titles = open.map(each => each.heading.title())
   categories = titles.filter_map(title => category_in(title))
-
-  // "Changes" above other categories only stands for all of them.
-  is_wrapped = categories.size > 1 and categories[0] is :changed
-  chosen = category.leading(categories[if is_wrapped { 1 } else { 0 }..]) else :other
+  chosen = chosen_of(categories)
   is_standard = titles.all(title => category.named(title) is not none)
     and categories.last() == chosen
     and (titles.size == 1 or chosen is not :breaking)
@@ -69,7 +73,7 @@ fn text_lines(log: Changelog, block: Block) -> List<Text> {
 const emphasis = ascii_set(" *_.()")
 
 // "- None" under Removed mustn't force a major version.
-fn is_placeholder(shown: Str) -> Bool {
+pub fn is_placeholder(shown: Str) -> Bool {
   line = shown.trim_end()
   if line.has('\n') { return false }
   text = line.trim_chars(emphasis).lower_ascii()

@@ -25,18 +25,18 @@ fn breaking_line() -> Text {
   dressed(each("Removed", "Removed from the public API", "Backwards incompatible changes"))
 }
 
-fn list_below() -> Text {
+fn some_list() -> Text {
   each("\n- B", "\n\n1. B", "\n\nThese are gone.\n\n- None\n- B")
 }
 
 test "wherever such a line is typed, its list is breaking or the line is refused" {
   above = each("", "Fixed:\n\n- A\n\n", "### Fixed\n- A\n", "- Fix A <!-- c\nd -->\n<!-- e -->\n")
-  found = outcome(above + breaking_line() + list_below())
+  found = outcome(above + breaking_line() + some_list())
   expect found == "major" or found == "log:{2 + above.count("\n")}"
 }
 
 test "so too if it's indented in an entry" {
-  list = each(list_below().replace("\n", "\n  "), "\n\n- B")
+  list = each(some_list().replace("\n", "\n  "), "\n\n- B")
   found = outcome("### Fixed\n- A\n\n  {breaking_line()}{list}")
   expect found is "major" | "log:5"
 }
@@ -44,7 +44,7 @@ test "so too if it's indented in an entry" {
 test "so too in a note" {
   expect outcome("", "A\n\n### Removed\n#### CLI\n- B") == "note"
   above = each("", "fixed: A\n", "A\n\n", "A\n\n- Z\n\n", "A\n```\nx\n```\n")
-  expect outcome("", above + breaking_line() + list_below()) is "major" | "note"
+  expect outcome("", above + breaking_line() + some_list()) is "major" | "note"
 }
 
 // The lines are in a fix, which is either typed or in a note.

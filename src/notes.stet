@@ -2,6 +2,7 @@
 import ./category { Category }
 import ./change { Change, Context }
 import ./comments
+import ./lookalikes
 import ./mistake { Mistake }
 import ./tickets
 
@@ -74,5 +75,6 @@ pub fn read(note: Note) -> Change {
     fail Mistake { origin: note.origin, message: "the note has no text after its label" }
   }
 
+  lookalikes.check_note(whole, found)
   found
 }

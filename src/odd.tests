@@ -47,6 +47,7 @@ table Refusal    | words: Str                    | culprit: Culprit     | causes
   maybe_revert   | "isn't clear whether this"    | :anything_pending    | "Revert "
   nested_revert  | "an entry of its own"         | :anything_pending    | "Revert "
   circle         | "in a circle"                 | :anything_pending    | "Revert "
+  lookalike      | "looks like a heading"        | :anything_pending    | "breaking"
   odd_entry      | "wouldn't read back"          | :anything_pending    | "1.2.0|2024-03-15|2024|```|<!--"
   odd_title      | "wouldn't read back"          | :released_text       | "```|<!--"
 }
@@ -180,6 +181,10 @@ test "each kind of refusal is lifted by taking out its cause" {
     ("- A\n  - Revert #1", "", ""),
     ("- Revert #1 (#11)\n- Revert #11 (#1)", "", ""),
     ("", "", "\n## 1.2.0 2024-03-15"),
+    ("1.2.0 é é é é é é é\n\n1.2.0", "", ""),
+    ("- 1.2.0 2024-03-15", "", ""),
+    ("fix: A breaking:\n- A", "", ""),
+    ("", "", " breaking:\n- A"),
     ("<!--", "", "\n-->"),
     ("", "Revert\n```\n:```fix:", ""),
   )

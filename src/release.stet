@@ -6,6 +6,7 @@ import ./doubts
 import ./entries
 import ./heading { Heading }
 import ./links
+import ./lookalikes
 import ./mistake { Mistake }
 import ./notes { Note }
 import ./outcome { Outcome, has_own_entry, is_joined_by_ticket }
@@ -368,6 +369,7 @@ fn read_candidates(log: Changelog, edit warnings: List<Text>) -> List<Change> {
 
   found = entries.read(log, blocks)
   warnings.extend(found.warnings)
+  warnings.append(lookalikes.warnings_of(log, blocks, found.changes))
   for block in log.after_candidates() {
     warnings.push("{log.origin(block)}: this ends a candidate's section, so it isn't carried")
   }
@@ -386,6 +388,7 @@ data Contents {
 
 fn contents_of(log: Changelog, pending_notes: [Note], kind: Kind) -> Contents {
   typed = entries.read(log, log.unreleased)
+  lookalikes.check_unreleased(log, typed.changes)
   changes = gather(typed.changes, pending_notes)
   var warnings = copy typed.warnings
   if log.stray_bullet is some(block) {
