@@ -795,3 +795,34 @@ test "a removal below a line that only looks like a heading isn't a patch" with 
   expect run_with(retry_log, "", [note])
     == refusal(1, "changelog.d/links.md: \"### Removed\" {not_a_heading}")
 }
+
+test "a scope that's a category's name doesn't make a fix's promotion major" with scenarios {
+  scenarios.run(main, autostart: false, files: [("CHANGELOG.md", retry_log)], () => {
+    write_file("changelog.d/missing.md", "fix(remove): Handle missing files (#5)\n")
+    expect run_command("--date 2027-01-07 --pre rc") == CommandResult {
+      stdout: "included changelog.d/missing.md: `remove`: Handle missing files (#5)\nversion 1.4.1-rc.1 (patch)\n",
+    }
+
+    expect run_command("--date 2027-01-07 --promote --dry-run").stdout == """
+      carried CHANGELOG.md:5: `remove`: Handle missing files (#5)
+      version 1.4.1 (patch)
+
+      ## 1.4.1 - 2027-01-07
+
+      ### Fixed
+
+      - `remove`: Handle missing files (#5)
+
+      """
+  })
+}
+
+test "the scope revert doesn't cancel the other notes on its ticket" with scenarios {
+  flag = ("flag.md", "feat(revert): Add a --force flag (#5)\n")
+  result = run_with(retry_log, "", [flag, ("docs.md", "docs: Explain --force (#5)\n")])
+  expect result.exit_code == 1 and result.stdout == ""
+  expect result.stderr.contains("changelog.d/flag.md: it isn't clear whether this is a revert")
+  expect run_with(retry_log, "", [flag]) == CommandResult {
+    stdout: "included changelog.d/flag.md: `revert`: Add a --force flag (#5)\nversion 1.5.0 (minor)\n",
+  }
+}
