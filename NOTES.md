@@ -8,6 +8,9 @@
 - **Is 2.1.0 a new major version after 1.4.0?** It's taken for one if it's named, since no stable release
   has had its first number. A version that's picked for a breaking change always ends in .0.0. So if
   2.1.0-rc.1 has one, its promotion is 3.0.0 unless it's named too.
+- **Does `fix(breaking change):` count?** The ticket lets off only `(breaking)`, but rule 2 outranks it. So a scope
+  that's a breaking mark by the usual rules, such as this or `(ui, breaking)`, still gives a major version.
+  `(incompatible changes)` is no mark, so it gets backticks and doesn't count.
 
 ## Rules that must always hold
 
@@ -31,6 +34,7 @@
 13. No revert is dropped as unreleased while its first line mentions a shipped ticket that what it cancels
     doesn't.
 14. Reverting one part's own ticket never takes the other parts out of a promotion.
+15. A scope other than `breaking` never changes my version, in a candidate or its promotion.
 
 ## Other rules
 
@@ -133,6 +137,8 @@ Tickets and reverts:
 - A quotation may leave out an entry's tickets or give more, but not give others. It can name any part
   of a released entry that was joined. A revert never names itself, or another that says the same.
 - A released entry that was joined is about the tickets of all its parts.
+- A scope also gets backticks if it would otherwise be read as a verb or a mark, as `(revert button)` and `(api!)`
+  would. One that opens with "revert", "reverts" or "reverted" makes its entry unclear, but not once it's in backticks.
 - A `fix!:` label calls its entry a fix, so "fix!: revert sync (#5)" is unclear.
 - An unclear revert that matches nothing is an ordinary entry if its verb is in emphasis, follows a
   scope, or is "Revert" or "Reverts" under Added or Fixed. Otherwise it's a revert, with a warning.

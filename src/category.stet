@@ -110,10 +110,9 @@ fn has_marked_type(text: Str) -> Bool {
     opening = line.trim_start_chars(list_marks)
     if opening.starts_with("```") { is_in_code = not is_in_code }
     (head, some(_)) = opening.cut_text("!: ") else continue
-    name = head.cut('(').0
-    if not is_in_code and not name.is_empty() and name.bytes.all(byte => byte is 'a'..='z') {
-      return true
-    }
+    (name, scope) = head.cut('(')
+    if is_in_code or scope?.contains("): ") == true { continue }
+    if not name.is_empty() and name.bytes.all(byte => byte is 'a'..='z') { return true }
   }
 
   false

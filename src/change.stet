@@ -57,7 +57,12 @@ pub fn Change.written(self) -> (Text, List<Text>) {
 }
 
 // The start of "fix(parser)!: text", or of "**Fixed:** text".
-pub data Label { category: Category, is_breaking: Bool, rest: Text }
+pub data Label {
+  category: Category,
+  is_breaking: Bool,
+  rest: Text,     // the text without the label, but with its scope
+  undone: Text?,  // what follows the verb, if the scope is one, as in "feat(revert): text"
+}
 
 fn Label.bump(self) -> Bump {
   if @is_breaking { :major } else { @category.bump }
@@ -72,17 +77,45 @@ pub fn label_of(text: Str) -> Label? {
   marked = head.trim_chars("*")
   (name, scope) = marked.trim_suffix("!").cut('(')
   if not name.bytes.all(byte => byte.is_letter() or byte == ' ') { return none }
-  subject = if scope is some(inside) { "{try inside.strip_suffix(")")}: " } else { "" }
-  Label {
+  label = Label {
     category: try category.named(name),
     is_breaking: marked.ends_with("!"),
-    rest: "{subject}{rest.trim_start()}",
+    rest: rest.trim_start(),
+    undone: none,
   }
+
+  inside = try (scope else return label).strip_suffix(")")
+  Label {
+    ..label,
+    rest: "{written_scope(inside)}: {label.rest}",
+    undone: after_plain_verb("{inside}: {label.rest}", none),
+  }
+}
+
+// A scope opens its entry once the label is gone. Backticks keep it from being read there as a
+// label, a verb or a mark, unless it was a breaking mark already.
+fn written_scope(scope: Str) -> Text {
+  opening = "{scope}: "
+  would_count = category.named(scope.cut('(').0) is not none
+    or after_plain_verb(opening, none) is not none
+    or category.says_breaking(opening)
+  if not would_count or category.says_breaking("({scope})") { return scope }
+  "`{scope.trim_chars("`")}`"
+}
+
+// Leaves out the scope of "fix(remove): text" or "`remove`: text".
+pub fn without_scope(text: Str) -> Text {
+  (head, some(tail)) = text.cut(':') else return text
+  if tail.is_blank() { return text }
+  if head.starts_with("`") and head.ends_with("`") { return tail.trim_start() }
+  (name, some(_)) = head.cut('(') else return text
+  if name.ends_with(" ") { text } else { "{name}:{tail}" }
 }
 
 // For an entry with no label and no heading.
 fn guess_category(text: Str) -> Category {
   first_word = text.words().first() else return :changed
+  if first_word.ends_with("`:") { return :changed }  // It's a scope.
   match category.named(first_word) {
     some(:added) => :added
     some(:deprecated) => :deprecated
@@ -365,8 +398,9 @@ pub fn read(lines: [Text], context: Context) -> Change {
   is_partial = reverts is not none and says_partial(text)
   var may_revert: Target? = none
   given = [context.category, opening_label?.category]
-  if not given.has(:reverted)
-      and after_unclear_verb(text, given.has(:added) or given.has(:fixed)) is some(words) {
+  unclear_words =
+    after_unclear_verb(text, given.has(:added) or given.has(:fixed)) else opening_label?.undone
+  if not given.has(:reverted) and unclear_words is some(words) {
     may_revert = reverts else read_revert(words, from_name).0
   }
 

@@ -100,3 +100,7 @@ test "an entry with such a scope can be reverted, by its ticket or its words" {
   )
   expect cut_with(stable, ["fix(remove): A (#5)", revert]).release is none
 }
+
+test "a scope doesn't turn a later ! into a label's" {
+  expect cut_with(stable, ["fix{each("", "(login)")}: Yahoo!: it works again"]).plan.bump == :patch
+}
