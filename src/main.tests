@@ -826,3 +826,12 @@ test "the scope revert doesn't cancel the other notes on its ticket" with scenar
     stdout: "included changelog.d/flag.md: `revert`: Add a --force flag (#5)\nversion 1.5.0 (minor)\n",
   }
 }
+
+const libfoo_note: (Str, Str) =
+  ("libfoo.md", "fixed: Upgrade libfoo without breaking changes (#52)\n")
+
+test "a fix without breaking changes is a patch" with scenarios {
+  expect run_with(retry_log, "", [libfoo_note]) == CommandResult {
+    stdout: "included changelog.d/libfoo.md: Upgrade libfoo without breaking changes (#52)\nversion 1.4.1 (patch)\n",
+  }
+}
