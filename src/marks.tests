@@ -76,3 +76,17 @@ test "a label in a nested list counts" {
   expect bump_of_fix("Mend A\n{each("- ", "- B\n  * ", "\n1. ")}{kind.label}: C")
     == Bump.all[kind.level]
 }
+
+test "a denial doesn't count, however it's wrapped, and it hides no other mark" {
+  denial = each("no", "not a", "without", "Without", "without any")
+  words = "Upgrade A {denial} {each("breaking change", "BREAKING CHANGES")}".split(' ').list()
+
+  // A capital at the start of a line doesn't go on from the line above.
+  at = each(1..words.size)
+  gap = if words[at] == "BREAKING" { " " } else { each(" ", "\n") }
+  text = words[..at].join(" ") + gap + words[at..].join(" ")
+  expect bump_of_fix(text) == :patch
+  expect bump_of_fix("{text}. Dropping B is a breaking change") == :major
+}
+
+expect bump_of_fix("Mend A, {each("with", "with any")} breaking change") == :major
