@@ -98,8 +98,8 @@ Typed entries:
 - The list below a line that only looks like a heading is the first one before the next heading, even past prose.
   For a line that's indented in an entry, it's a nested list, or else a bullet directly below. It's breaking
   already if each of its entries is, apart from placeholders.
-- The words "breaking change" mark an entry as breaking, unless "no", "non", "not" or "not a" is
-  just before them. So does a line that opens like `refactor!:`, whatever its type.
+- The words "breaking change" mark an entry as breaking, unless "no", "non", "not", "not a", "without" or
+  "without any" is just before them. So does a line that opens like `refactor!:`, whatever its type.
 
 Comments:
 

@@ -86,7 +86,9 @@ pub fn says_breaking(text: Str) -> Bool {
   has_marked_type(text)
 }
 
-const negations: List<Text> = ["non-", "non‐", "non‑", "non ", "non", "not ", "not a ", "no "]
+const negations: List<Text> = [
+  "non-", "non‐", "non‑", "non ", "non", "not ", "not a ", "no ", "without ", "without any ",
+]
 
 // Whether a word between these texts is a label or an aside, and no part of a sentence.
 fn is_set_apart(before: Str, after: Str) -> Bool {
