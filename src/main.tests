@@ -835,3 +835,18 @@ test "a fix without breaking changes is a patch" with scenarios {
     stdout: "included changelog.d/libfoo.md: Upgrade libfoo without breaking changes (#52)\nversion 1.4.1 (patch)\n",
   }
 }
+
+test "a comparison with two dots starts at the last release" with scenarios {
+  log = retry_log.replace("1.4.0", "[1.4.0](https://example.org/compare/v1.3.0..v1.4.0)")
+  expect run_with(log, "--dry-run", [libfoo_note]).stdout == """
+    included changelog.d/libfoo.md: Upgrade libfoo without breaking changes (#52)
+    version 1.4.1 (patch)
+
+    ## [1.4.1](https://example.org/compare/v1.4.0..v1.4.1) - 2027-01-07
+
+    ### Fixed
+
+    - Upgrade libfoo without breaking changes (#52)
+
+    """
+}
