@@ -1,3 +1,8 @@
+import time
+import ./changelog
+import ./notes
+import ./release
+
 const next = Version { major: 1, minor: 3, patch: 0 }
 
 fn after_release(definitions: Str, line: Str = "## [1.3.0] - 2027-01-06") -> Text {
@@ -41,4 +46,30 @@ test "only a comparison that ends at the new version gets another start" {
   expect compared_with(base, "x/compare/v1.2.0..v1.3.0", next) == "x/compare/v1.1.0..v1.3.0"
   address = each("x/tag/v1.3.0", "x/compare/v1.3.0", "x/compare/v1.3.0..v1.2.0")
   expect compared_with(base, address, next) == address
+}
+
+// The changelog after a release, whose comparisons have these dots.
+fn released_with(dots: Str, text: Str, kind: release.Kind) -> Text {
+  fix = notes.Note { name: "note", origin: "note", text: "fix: A" }
+  log = changelog.read("log", text.replace("DOTS", dots))
+  done = release.cut(log, [fix], time.Date { year: 2027, month: 1, day: 6 }, kind)
+  done.release?.parts.joined() else panic("A survives")
+}
+
+test "two dots give the links that three would, and stay two" {
+  site = each("https://x.org", "../..")
+  path = "{site}/{each("compare", "diff")}"
+  (newer, older) = ("{path}/v1.2.0DOTSv1.3.0-rc.1", "{path}/v1.1.0DOTSv1.2.0")
+  unreleased = each("", "[Unreleased]: {path}/v1.3.0-rc.1DOTS{each("HEAD", "dev/next")}\n")
+  text = each(
+    "## [1.3.0-rc.1]({newer})\n## [1.2.0]({older})\n\n{unreleased}",
+    "## [1.3.0-rc.1]\n## [1.2.0]\n\n{unreleased}[1.3.0-rc.1]: {newer}\n[1.2.0]: {older}\n",
+  )
+  kind = each(release.Kind.stable, :candidate(:rc), :promotion)
+  expect released_with("..", text, kind) == released_with("...", text, kind).replace("...", "..")
+}
+
+test "the dots of a relative address aren't a comparison's" {
+  expect following("../../tag/v1.2.0", "1.2.0", next) == "../../tag/v1.3.0"
+  expect following("../compare/v1.1.0...v1.2.0", "1.2.0", next) == "../compare/v1.2.0...v1.3.0"
 }
