@@ -3,11 +3,24 @@ import ./heading { Heading }
 import ./outline
 import ./version { Version }
 
+// Splits a comparison into what's before its two or three dots, the dots, and what's after them.
+fn cut_at_dots(address: Str) -> (Str, Str, Str)? {
+  for start in 0..address.size {
+    // The dots of "../" only lead up a folder.
+    if address.bytes[start..].starts_with("..") and address.get(start + 2) != '/' {
+      end = address.bytes.skip(start, ".")
+      return (address[..start], address[start..end], address[end..])
+    }
+  }
+
+  none
+}
+
 // Makes the address for a new release from the address of the last one, whose version is `last`.
 pub fn following(address: Str, last: Str, next: Version) -> Text? {
-  if address.cut_text("...") is (before, some(last_tag)) and last_tag.contains(last) {
+  if cut_at_dots(address) is some((before, dots, last_tag)) and last_tag.contains(last) {
     (site, some(_)) = before.cut_last_text("/compare/") else return none
-    return "{site}/compare/{last_tag}...{last_tag.replace(last, "{next}")}"
+    return "{site}/compare/{last_tag}{dots}{last_tag.replace(last, "{next}")}"
   }
 
   (before, some(after)) = address.cut_last_text(last) else return none
@@ -32,7 +45,7 @@ fn defined_address(release: Heading, definitions: Str) -> Text? {
 
 // The "v1.2.0" of ".../compare/v1.1.0...v1.2.0" or ".../tag/v1.2.0", if it's that version's.
 fn tag_in(address: Str, version: Version) -> Text? {
-  tag = try (address.cut_last_text("..").1 else address.cut_last_text("/tag/").1)
+  tag = try (cut_at_dots(address)?.2 else address.cut_last_text("/tag/").1)
   number = try (heading.find_version(tag) catch heading.TooLarge(_) { none })
   if number.version == version { tag[..number.end] } else { none }
 }
@@ -41,9 +54,8 @@ fn tag_in(address: Str, version: Version) -> Text? {
 pub fn compared_with(base: Base?, address: Str, next: Version) -> Text {
   stable = base else return address
   (site, some(range)) = address.cut_last_text("/compare/") else return address
-  (_, some(tag)) = range.cut_last_text("..") else return address
+  (_, dots, tag) = cut_at_dots(range) else return address
   (prefix, some(_)) = tag.cut_last_text("{next}") else return address
-  dots = if range.contains("...") { "..." } else { ".." }
   "{site}/compare/{stable.tag else "{prefix}{stable.version_text}"}{dots}{tag}"
 }
 
@@ -70,11 +82,11 @@ fn find_definition(lines: [Text], label: Str) -> (Size, Text)? {
 
 // Returns the addresses that follow ".../compare/v1.2.0...HEAD": the release's, and Unreleased's.
 fn split_comparison(address: Str, next: Version) -> (Text, Text)? {
-  (before, some(branch)) = address.cut_text("...") else return none
+  (before, dots, branch) = try cut_at_dots(address)
   (site, some(last_tag)) = before.cut_last_text("/compare/") else return none
   number = try (heading.find_version(last_tag) catch heading.TooLarge(_) { none })
   tag = "{last_tag[..number.start]}{next}"
-  ("{before}...{tag}", "{site}/compare/{tag}...{branch}")
+  ("{before}{dots}{tag}", "{site}/compare/{tag}{dots}{branch}")
 }
 
 pub data Release { heading: Text, version: Version, last: Heading?, base: Base? = none }
