@@ -850,3 +850,9 @@ test "a comparison with two dots starts at the last release" with scenarios {
 
     """
 }
+
+test "a release such as 2.0.0.post1 isn't followed by 2.0.0" with scenarios {
+  log = retry_log.replace("1.4.0", "2.0.0.post1")
+  expect run_with(log, "--dry-run", [("api.md", "removed: Old API\n")]).stdout
+    .contains("\nversion 3.0.0 (major)\n\n## 3.0.0 - 2027-01-07\n")
+}
