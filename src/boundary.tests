@@ -283,3 +283,41 @@ test "an introduction, a roadmap or a released paragraph may open with a version
   )
   expect version_of(cut_with_fix(text.replace("LINE", version_sentence))) == "1.0.1"
 }
+
+fn stable_ending() -> Text {
+  each(".post0", ".post12", ".Final", ".RELEASE") + each("", "+build.5")
+}
+
+test "a release with a stable ending is followed just as one without it is" {
+  marks = each("## N", "## [vN] - 2024-03-15", "N (March 15, 2024)\n-----", "**Version N**")
+  text = ["2.0.0ENDING", each("2.0.0-rc.1", "1.4.0")]
+    .map(each => "{marks.replace("N", each)}\n- Add A (#1)\n\n")
+    .join("")
+  top = "## Unreleased\n- {each("Fix B", "Add B", "Remove B", "Revert #1")}\n\n"
+  done = cut_with_fix(top + text.replace("ENDING", stable_ending()))
+  expect done.release?.section == cut_with_fix(top + text.replace("ENDING", "")).release?.section
+}
+
+test "any other ending, or one after two or four numbers, is a pre-release's" {
+  number = each(
+    "2.0.0{each(".post", ".post1a", ".post1.dev2", ".final", "-Final", "rc1.post1", ".RC1")}",
+    "{each("2.0", "2.0.0.1")}.post1",
+  )
+  expect version_of(cut_with_fix("## {number}\n")) == "2.0.0"
+}
+
+test "a release with a stable ending isn't taken for a mention of the one without" {
+  check_is_released("## Unreleased\n", "### 2.0.0{stable_ending()} Otter\n- A\n## 2.0.0\n")
+}
+
+test "a stable ending stays in its own tag, and isn't copied to the new one" {
+  last = "2.0.0{each(".post1", ".Final")}"
+  address = "x/compare/v1.0.0...v{last}"
+  (text, link) = each(
+    ("## [{last}]({address})\n", "## [2.0.1](RANGE)"),
+    ("## [{last}]\n\n[{last}]: {address}\n", "\n[2.0.1]: RANGE\n"),
+    ("## [{last}]\n\n[Unreleased]: x/compare/v{last}...HEAD\n", "v2.0.1...HEAD\n[2.0.1]: RANGE\n"),
+  )
+  after = cut_with_fix(text).release?.parts.joined() else panic("the fix survives")
+  expect after.contains(link.replace("RANGE", "x/compare/v{last}...v2.0.1"))
+}
