@@ -42,6 +42,8 @@ Versions:
 
 - A removal is a breaking change, and so is reverting a feature, unless only open candidates shipped it.
 - A breaking change takes 0.4.2 to 1.0.0.
+- A `+build` after `.postN`, `.Final` or `.RELEASE` is ignored. Of two releases with the same numbers, such as
+  2.0.0.post1 and 2.0.0, a promotion's link starts at the first in the file.
 - A number in `--as` has to be below 2^63 - 1, like one in a heading. The `v` is in lower case.
 
 Candidates:

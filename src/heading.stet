@@ -8,7 +8,12 @@ import ./version { Version }
 pub const bare_level = 7
 
 // `line[start..end]` is the version, without any v before it.
-pub data Numbered { start: Size, end: Size, version: Version }
+pub data Numbered {
+  start: Size,
+  end: Size,
+  version: Version,
+  stable_ending: Text?,  // as in 2.0.0.post1, which counts as 2.0.0 but is another release
+}
 
 pub type Meaning = unreleased | release | category(Category) | unknown
 
@@ -57,6 +62,15 @@ const version_bytes = ascii_set("0123456789.")
 const label_punctuation = ascii_set(".-")
 const label_bytes = ascii_set_where(c => c is 'a'..='z' | 'A'..='Z' | '0'..='9' | '.' | '-' | '+')
 
+// Python and Java mark a stable release in these ways.
+fn stable_ending_of(label: Str) -> Text? {
+  ending = label.cut('+').0
+  is_post = ending.strip_prefix(".post") is some(count)
+    and not count.is_empty()
+    and count.bytes.all(byte => byte.is_digit())
+  if is_post or ending is ".Final" | ".RELEASE" { ending } else { none }
+}
+
 // Finds the first version, such as 1.2, 1.2.3 or 1.2.3-rc.1, that's no part of the date.
 pub fn find_version(line: Str, date: dates.Found? = none) -> Numbered? {
   for start, byte in line.bytes {
@@ -71,18 +85,19 @@ pub fn find_version(line: Str, date: dates.Found? = none) -> Numbered? {
     label = line[
       core_end..line.bytes[..max(limit, core_end)].skip(core_end, label_bytes)
     ].trim_end_chars(label_punctuation)
+    stable_ending = if parts.size == 3 { stable_ending_of(label) } else { none }
+    is_stable = stable_ending is not none or version.label_of(label) is none
 
     // A fourth number is part of a pre-release's label, which is then in a form of its own.
-    is_stable = version.label_of(label) is none
-    label_start = if is_stable { core_end } else { start + parts.first_items(3).join(".").size }
+    (label_start, end) = (start + parts.first_items(3).join(".").size, core_end + label.size)
     read = Version {
       major: numbers[0],
       minor: numbers[1],
       patch: numbers.get(2) else 0,
-      label: version.label_of(line[label_start..core_end + label.size]),
+      label: if is_stable { none } else { version.label_of(line[label_start..end]) },
     }
 
-    return Numbered { start, end: core_end + label.size, version: read }
+    return Numbered { start, end, version: read, stable_ending }
   }
 
   none
@@ -233,7 +248,11 @@ pub fn Heading.may_be_release(self, known: [Heading]) -> Bool {
 
   newest = known.first() else return true
   is_alike = @name() == newest.name() or (@level == newest.level and @level < bare_level)
-  is_alike and not known.any(release => release.number?.version == number.version)
+  is_alike
+    and not known.any(
+      release => release.number is some(other)
+        and (other.version, other.stable_ending) == (number.version, number.stable_ending)
+    )
 }
 
 pub fn Heading.is_prerelease(self) -> Bool { @number?.version.is_prerelease() == true }
