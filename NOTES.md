@@ -2,12 +2,6 @@
 
 ## Open questions
 
-- **May `--as` ship a breaking change without a new major version?** The ticket gives the named numbers
-  "whether they're higher or lower", but doesn't lift rule 2, which outranks it. So after 1.4.0, with a
-  breaking change, `--as 1.5.0` exits with 1. So does `--as 0.10.0` after 0.9.3.
-- **Is 2.1.0 a new major version after 1.4.0?** It's taken for one if it's named, since no stable release
-  has had its first number. A version that's picked for a breaking change always ends in .0.0. So if
-  2.1.0-rc.1 has one, its promotion is 3.0.0 unless it's named too.
 - **Does `fix(breaking change):` count?** The ticket lets off only `(breaking)`, but rule 2 outranks it. So a scope
   that's a breaking mark by the usual rules, such as this or `(ui, breaking)`, still gives a major version.
   `(incompatible changes)` is no mark, so it gets backticks and doesn't count.
@@ -15,7 +9,8 @@
 ## Rules that must always hold
 
 1. A section that I've already released, a candidate's too, never changes by a single byte.
-2. If a breaking change survives, I get a new major version.
+2. If a breaking change survives, I get a new major version, even if I name it. That's any whose first number
+   is above 0 and above every stable release's, so 2.1.0 is one after 1.4.0.
 3. Reverting something that I've shipped always gets its own entry, unless that revert is reverted too.
    A promotion doesn't repeat a candidate's revert of what only candidates shipped.
 4. Each of my pending notes and entries is included once, or reported as canceled, even if the
@@ -175,8 +170,7 @@ The changelog:
   with a version is then refused like a pending one.
 - A bullet is just a version and a date if its first line would be a dated release's heading without the bullet,
   as "1.4.0, released on 2026-11-02" and "1.4.0 (November 2026)" would.
-- The version counts on from the highest in the file, or from 0.0.0. A pre-release such as 2.0.0-rc.1
-  is followed by 2.0.0, unless the changes call for more. A version in the Unreleased heading is dropped.
+- The version counts on from the highest in the file, or from 0.0.0. A version in the Unreleased heading is dropped.
 - In a heading that has another date and no other version, 1.2.2024 or 2024.3.15 is the version.
   By itself, that's refused in the newest release's heading, and so is a lone number such as v2.
 - The new heading always has a date, which is today's in the local time zone unless it's given. If the

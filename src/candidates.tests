@@ -25,6 +25,7 @@ fn next_after(versions: Str, note: Str, stage: Stage) -> Text {
 test "a candidate is numbered on from the highest with its label and three numbers" {
   expect next_after("1.5.0-rc.9 1.4.0", "fix: A", :rc) == "1.5.0-rc.10 (patch)"
   expect next_after("1.5.0-rc.9 1.4.0", "removed: A", :rc) == "2.0.0-rc.1 (major)"
+  expect next_after("2.1.0-rc.9 1.4.0", "removed: A", :rc) == "2.1.0-rc.10 (major)"
   expect next_after("1.5.0-rc.9 1.5.0-rc.10 1.5.0-beta.12", "feat: A", :rc) == "1.5.0-rc.11 (minor)"
   expect next_after("1.5.0-alpha.3 1.4.1-beta.7", "fix: A", :beta) == "1.5.0-beta.1 (patch)"
   expect next_after("1.5.0 1.5.0-rc.2", "fix: A", :alpha) == "1.5.1-alpha.1 (patch)"

@@ -856,3 +856,19 @@ test "a release such as 2.0.0.post1 isn't followed by 2.0.0" with scenarios {
   expect run_with(log, "--dry-run", [("api.md", "removed: Old API\n")]).stdout
     .contains("\nversion 3.0.0 (major)\n\n## 3.0.0 - 2027-01-07\n")
 }
+
+test "a candidate that's already a new major version keeps its numbers" with scenarios {
+  log = "## 2.1.0-rc.1 - 2026-12-02\n\n### Removed\n\n- The v1 client (#8)\n\n"
+    + retry_log.replace("1.4.0", "1.4.0.post1")
+  expect run_with(log, "--promote --dry-run").stdout == """
+    carried CHANGELOG.md:5: The v1 client (#8)
+    version 2.1.0 (major)
+
+    ## 2.1.0 - 2027-01-07
+
+    ### Removed
+
+    - The v1 client (#8)
+
+    """
+}

@@ -276,12 +276,6 @@ spec fn is_right_version(chosen: Version, released: [Version], step: Bump, kind:
     and has_right_label(chosen, released, kind)
 }
 
-// Only a name can take a breaking change to a version such as 2.1.0.
-spec fn suits_breaking(chosen: Version, released: [Version], named: Named?) -> Bool {
-  version.has_new_first_number(chosen, released)
-    and (named is not none or version.is_new_major(chosen, released))
-}
-
 fn in_the_way_of(chosen: Version, log: Changelog) -> List<Heading> {
   log.releases()
     .filter(found => found.number is some(number) and not number.version.is_before(chosen))
@@ -326,7 +320,7 @@ fn name_version(log: Changelog, named: Named, step: Bump, kind: Kind) -> Version
     named.is_of(result) and has_right_label(result, log.versions(), kind)
   }
 
-  claim if succeeds and step is :major { version.has_new_first_number(result, log.versions()) }
+  claim if succeeds and step is :major { version.is_new_major(result, log.versions()) }
   claim if succeeds {
     every earlier in log.versions() { earlier.is_before(result) }
   }
@@ -334,7 +328,7 @@ fn name_version(log: Changelog, named: Named, step: Bump, kind: Kind) -> Version
   // Nothing else stands in a stable name's way.
   claim if fails Mistake { .. } and kind is not :candidate(_) {
     (any earlier in log.versions() { not earlier.is_before(named.version()) })
-      or (step is :major and not version.has_new_first_number(named.version(), log.versions()))
+      or (step is :major and not version.is_new_major(named.version(), log.versions()))
   }
 
   released = log.versions()
@@ -599,7 +593,7 @@ pub fn cut(
     every at, each in result.pending.changes {
       if result.pending.plan.fates[at] is :included
           and reverts.is_breaking(each, result.pending.changes, result.history) {
-        result.release is some(made) and suits_breaking(made.version, log.versions(), named)
+        result.release is some(made) and version.is_new_major(made.version, log.versions())
       }
     }
   }
@@ -607,7 +601,7 @@ pub fn cut(
   claim if succeeds {
     every at in 0..result.carried_count() {
       if result.plan.fates[at] is :included and promotion.calls_for(result.changes[at], :major) {
-        result.release is some(made) and suits_breaking(made.version, log.versions(), named)
+        result.release is some(made) and version.is_new_major(made.version, log.versions())
       }
     }
   }

@@ -122,15 +122,9 @@ fn Version.bumped(self, bump: Bump) -> Version {
 }
 
 // The lowest version that may follow this one. A pre-release is followed by the version that it
-// led up to, if that's a large enough step.
+// led up to. Whether that's a large enough step is for the stable releases to say.
 fn Version.successor(self, bump: Bump) -> Version {
-  is_large_enough = match bump {
-    :major => @minor == 0 and @patch == 0 and @major > 0
-    :minor => @patch == 0
-    :patch => true
-  }
-
-  if @is_prerelease() and is_large_enough { Version { ..self, label: none } } else { @bumped(bump) }
+  if @is_prerelease() { Version { ..self, label: none } } else { @bumped(bump) }
 }
 
 // Whether its first number is above 0, and above that of every stable release.
@@ -138,22 +132,29 @@ pub fn Version.opens_major(self, released: [Version]) -> Bool {
   @major > 0 and released.all(earlier => earlier.is_prerelease() or earlier.major < @major)
 }
 
-pub spec fn has_new_first_number(chosen: Version, released: [Version]) -> Bool {
+pub spec fn is_new_major(chosen: Version, released: [Version]) -> Bool {
   chosen.major > 0
     and every earlier in released { earlier.is_prerelease() or earlier.major < chosen.major }
 }
 
-pub spec fn is_new_major(chosen: Version, released: [Version]) -> Bool {
-  has_new_first_number(chosen, released) and chosen.minor == 0 and chosen.patch == 0
+// Whether it's at least this large a step from one version to the other.
+spec fn is_step(from: Version, to: Version, bump: Bump) -> Bool {
+  match bump {
+    :major => from.major < to.major
+    :minor => (from.major, from.minor) < (to.major, to.minor)
+    :patch => (from.major, from.minor, from.patch) < (to.major, to.minor, to.patch)
+  }
 }
 
-// Whether a version is above 0.0.0 and all the released ones, and has the zeros of such a step.
+// Whether a version is above all the released ones, and is such a step from 0.0.0 and from each
+// stable one.
 pub spec fn may_follow(candidate: Version, released: [Version], bump: Bump) -> Bool {
   not candidate.is_prerelease()
-    and candidate.major + candidate.minor + candidate.patch > 0
-    and (bump is :patch or candidate.patch == 0)
-    and (bump is not :major or candidate.minor == 0)
-    and every earlier in released { earlier.is_before(candidate) }
+    and is_step(Version { major: 0, minor: 0, patch: 0 }, candidate, bump)
+    and every earlier in released {
+      earlier.is_before(candidate)
+        and (earlier.is_prerelease() or is_step(earlier, candidate, bump))
+    }
 }
 
 // The next version is the lowest that may follow, so a fix never gets a minor one.

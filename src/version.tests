@@ -31,6 +31,15 @@ test "a pre-release is finished, unless the changes call for more" {
   expect "{next([stable(2, 0, 0), candidate(2, 0, 0)], :major)}" == "3.0.0"
 }
 
+test "a candidate's numbers stand if they're a large enough step from the highest stable version" {
+  expect "{next([candidate(2, 1, 3), stable(1, 4, 0)], each(Bump.all))}" == "2.1.3"
+  expect "{next([candidate(1, 5, 1), stable(1, 4, 0)], :minor)}" == "1.5.1"
+  expect "{next([candidate(1, 5, 1), stable(1, 4, 0), stable(1, 5, 0)], :minor)}" == "1.6.0"
+  expect "{next([candidate(2, 1, 0), stable(1, 4, 0), stable(2, 0, 0)], :major)}" == "3.0.0"
+  expect "{next([candidate(1, 1, 0)], :major)}" == "1.1.0"
+  expect "{next([candidate(0, 9, 0)], :major)}" == "1.0.0"
+}
+
 fn labeled(ending: Str) -> Version { Version { ..stable(1, 5, 0), label: label_of(ending) } }
 
 test "candidates are ordered by their label, and then by their number" {
