@@ -111,7 +111,11 @@ pub fn loose_tickets(revert: Change, named: [Size], changes: [Change]) -> List<T
 
 // `named` has the changes that each one reverts.
 pub fn check_dropped(changes: [Change], named: [List<Size>], fates: [Fate], shipped: Set<Ticket>) {
-  require fates.size == changes.size
+  require fates.size == changes.size and named.size == changes.size
+  proved require every positions in named {
+    every at in positions { at < changes.size }
+  }
+
   claim if succeeds {
     every by, revert in changes {
       every ticket in revert.opening_tickets() {

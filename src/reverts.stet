@@ -538,7 +538,10 @@ fn Findings.bump_for(self, each: Change) -> Bump {
 
 fn findings_of(each: Change, changes: [Change], index: Index, history: History) -> Findings {
   proved require index.is_of(changes)
-  claim every at in result.pending { at < changes.size }
+  claim every at in result.pending {
+    at < changes.size and undoes(each, changes[at], changes, history)
+  }
+
   claim every at, other in changes {
     result.pending.has(at) == undoes(each, other, changes, history)
   }
@@ -597,10 +600,11 @@ pub fn match_up(changes: [Change], history: History) -> Matches {
     }
   }
 
+  claim if succeeds { result.named.size == changes.size }
   claim if succeeds {
-    result.named.size == changes.size and every by, revert in changes {
-      every at in result.named[by] {
-        at < changes.size and undoes(revert, changes[at], changes, history)
+    every by, positions in result.named {
+      every at in positions {
+        at < changes.size and undoes(changes[by], changes[at], changes, history)
       }
     }
   }
