@@ -103,10 +103,16 @@ pub fn check_bystanders(changes: [Change], fates: [Fate], shipped: Set<Ticket>) 
   }
 }
 
-// The tickets on a revert's first line that none of the changes it names mentions. It may be taking
-// those back too, as "Revert the change from #30 (#60)" is.
-pub fn loose_tickets(revert: Change, named: [Size], changes: [Change]) -> List<Ticket> {
-  revert.opening_tickets().filter(ticket => not named.any(at => changes[at].mentions(ticket)))
+// A shipped ticket on a revert's first line that none of the changes it names mentions. It may be
+// taking that back too, as "Revert the change from #30 (#60)" is.
+pub fn loose_ticket(
+  revert: Change,
+  named: [Size],
+  changes: [Change],
+  is_shipped: fn(Ticket) -> Bool,
+) -> Ticket? {
+  revert.opening_tickets()
+    .first_where(ticket => is_shipped(ticket) and not named.any(at => changes[at].mentions(ticket)))
 }
 
 // `named` has the changes that each one reverts.
@@ -128,8 +134,7 @@ pub fn check_dropped(changes: [Change], named: [List<Size>], fates: [Fate], ship
 
   for by, revert in changes {
     if fates[by] is not :spent { continue }
-    loose = loose_tickets(revert, named[by], changes)
-    if loose.first_where(each => shipped.has(each)) is some(ticket) {
+    if loose_ticket(revert, named[by], changes, each => shipped.has(each)) is some(ticket) {
       fail Mistake {
         origin: revert.origin,
         message: "this revert would be dropped as unreleased, but {ticket} has shipped, so put that right after its verb if it's reverted, or else take it off the first line",

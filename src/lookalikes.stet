@@ -103,10 +103,13 @@ fn find_typed(log: Changelog, blocks: [Block], changes: [Change]) -> List<Row> {
   var found = List<Row>(), rows = List<Row>(), open = List<Heading>()
   for block in blocks {
     if block.kind is :heading(next) {
-      found.append(find(replace(edit rows, []), open))
+      found.append(find(rows, open))
+      rows.clear()
       open.retain(outer => outer.level < next.level)
       if next.meaning() is :release | :unreleased { open.clear() } else { open.push(next) }
     } else if block.kind is :bullet(_) | :paragraph | :code {
+      // Most sections have only one-line bullets, and nothing that could head them.
+      if rows.is_empty() and block.kind is :bullet(_) and block.end == block.start + 1 { continue }
       written = log.lines[block.start..block.end].join("\n")
       rows.append(rows_of(written, block.start, breaking.has(log.origin(block))))
     }

@@ -193,7 +193,8 @@ fn may_hide_older(revert: Change, found: Findings, changes: [Change], history: H
   found.rollback is none
     and not found.names_part
     and may_cancel(revert, is_doubtful: false)
-    and doubts.loose_tickets(revert, found.named, changes).any(ticket => history.has_older(ticket))
+    and doubts.loose_ticket(revert, found.named, changes, each => history.has_older(each))
+      is not none
 }
 
 // The candidates' entries that would be refused if they were pending, whatever is reverted.
