@@ -5,6 +5,8 @@
 - **Does `fix(breaking change):` count?** The ticket lets off only `(breaking)`, but rule 2 outranks it. So a scope
   that's a breaking mark by the usual rules, such as this or `(ui, breaking)`, still gives a major version.
   `(incompatible changes)` is no mark, so it gets backticks and doesn't count.
+- **May a promotion drop a candidate's "Revert #44, which broke #30"?** The ticket has a pending one refused, and a
+  candidate's can't be reworded. To keep rule 13, it's carried as it stands, with a warning, and #44 is listed too.
 
 ## Rules that must always hold
 
@@ -53,9 +55,8 @@ Candidates:
 - Each entry that a revert undoes counts by itself. So if both a candidate and a stable release shipped its
   ticket, it's as serious as undoing the stable one.
 - Something is older than the candidates if any other released section has it, even a backport above them.
-- A candidate's entry counts as joined if it has a semicolon and a space, or repeats its ticket as in
-  "(#41, #48) (#41, #50)". What joined it is the first ticket in its last parentheses. Where that would be
-  misread, a candidate's joined entry is written with its ticket again at the end: "A; B (#50, #41) (#41)".
+- A candidate's entry also counts as joined if it repeats its ticket, as in "A (#41, #48) (#41, #50)". Where the
+  ticket that joined it would be misread, a candidate says that again at the end: "A; B (#50, #41) (#41)".
 - What isn't an entry, such as a candidate's introduction, isn't carried, and gets a warning.
 - An entry that's carried as it stands gets a warning, and isn't joined. A clear revert can still leave
   it out, unless that would take a nested item about another ticket with it. Then both are listed.
@@ -95,8 +96,7 @@ Typed entries:
 - The list below a line that only looks like a heading is the first one before the next heading, even past prose.
   For a line that's indented in an entry, it's a nested list, or else a bullet directly below. It's breaking
   already if each of its entries is, apart from placeholders.
-- The words "breaking change" mark an entry as breaking, unless "no", "non", "not", "not a", "without" or
-  "without any" is just before them. So does a line that opens like `refactor!:`, whatever its type.
+- A line that opens like `refactor!:` marks its entry as breaking, whatever its type.
 
 Comments:
 
@@ -133,7 +133,7 @@ Tickets and reverts:
   in its turn.
 - A quotation may leave out an entry's tickets or give more, but not give others. It can name any part
   of a released entry that was joined. A revert never names itself, or another that says the same.
-- A released entry that was joined is about the tickets of all its parts.
+- A released entry that was joined is about the tickets of all its parts, except when a promotion leaves it out.
 - A scope also gets backticks if it would otherwise be read as a verb or a mark, as `(revert button)` and `(api!)`
   would. One that opens with "revert", "reverts" or "reverted" makes its entry unclear, but not once it's in backticks.
 - A `fix!:` label calls its entry a fix, so "fix!: revert sync (#5)" is unclear.

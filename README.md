@@ -101,6 +101,9 @@ revert of one gets its own entry. That's a patch, unless it has a breaking mark 
 removal. `--pre` exits with 1 if the same three numbers already have a later label, or a pre-release in another
 form, such as 1.5.0rc1. `--promote` exits with 1 if no candidate is open. Without it, nothing is carried.
 
+An open candidate's numbers stand if they're already a large enough step from the highest stable version. After
+1.4.0, a removal keeps 2.1.0-rc.1 at 2.1.0, and takes 1.5.0-rc.1 to 2.0.0. A feature keeps 1.5.1-rc.1 at 1.5.1.
+
 A promotion copies the open candidates' entries, and leaves their sections as they are. If its link is a
 comparison, that starts at the highest stable release, if there is one. The entries are joined and count toward
 the version as if they were pending, but the version never goes back. Reverts differ:
@@ -109,9 +112,18 @@ the version as if they were pending, but the version never goes back. Reverts di
   that's all it names, and otherwise it's carried.
 - A pending one leaves a candidate's entry out, and still gets its own.
 - One that's partial, or quotes just one part of a joined entry, leaves nothing out. Both are listed.
-- An entry that would be refused if it were pending is carried as it stands, with a warning, and cancels nothing.
+- One that names tickets leaves out a joined entry only if it has the ticket that joined it. For
+  "Export (#48); Quote commas (#50) (#41)", that's #41. A revert of #48 or #50 is listed beside the entry.
+- An entry that would be refused over a revert if it were pending is carried as it stands, with a warning, and
+  cancels nothing.
 
-There's one limit. A code fence or a comment that a candidate never closed can, rarely, stop its promotion.
+The limits:
+
+- Any entry with a semicolon and a space is taken for a joined one, and the first ticket in its last parentheses
+  for the one that joined it. So if you write "Export (#48); Quote commas (#50)" by hand, reverting #50 leaves
+  out both. An older version of this command could write "A; B (#50, #41)" for parts that #41 had joined.
+- A joined entry stays even if each part's own ticket is reverted, and all of it counts toward the version.
+- A code fence or a comment that a candidate never closed can, rarely, stop its promotion.
 
 ## Naming the version
 
@@ -161,6 +173,26 @@ in `41.fixed.md` or `csv.fixed.md`. A typed entry takes the heading above it. Co
 | minor | added, changed, deprecated |
 | patch | fixed, security, performance, documentation, other |
 
+The words "breaking change" are a mark too, but not right after "no", "non", "not", "not a", "without" or
+"without any". Other denials, such as "without a breaking change" and "Breaking changes: none", still give a major
+version. In a heading, only "non" is a denial.
+
+A line with no bullet is refused if it isn't read as a heading, but has `#` marks, is all bold or ends in a colon,
+and as a heading would make the list below it breaking. That goes for "Removed APIs:" below "Fixed:", and for
+"### Removed" in a fix's note. It's accepted if that whole list is breaking already. The limits:
+
+- It goes by single words, so "Handle removed files in these cases:" above a list is refused too. Reword it.
+- A line with a bullet, as in "- Removed APIs:", or with none of those marks, isn't refused, and doesn't make its
+  list breaking. Nor does "### Major Changes".
+- In a candidate, such a line only gets a warning when it's promoted, and doesn't raise the version.
+
+A scope is kept, and never counts: `fix(ui): …` is written as "ui: …". One that's a category's name gets backticks,
+as in `` `remove`: … ``. There are two exceptions. `(breaking)` is a breaking mark, and `(revert)` makes its entry
+an unclear revert, as described below. The limits:
+
+- A label that differs from the heading above it, or from its note's name, stays as it was written.
+- A bare "remove: …" is a label. So it still counts in a candidate that was cut before scopes got backticks.
+
 Nothing in a `<!-- comment -->` counts. A note's comments are left out of the report and the changelog,
 and a note with nothing else is empty. A typed entry keeps its comments. Text in backticks or a code block isn't a comment.
 
@@ -176,9 +208,19 @@ A revert of something shipped gets its own entry. It's as serious as what it und
 taking back a stable release's feature is a removal. A revert that matches nothing is kept too, with a warning.
 One that could be read in two ways stops the release, and so does a heading that may be a release's.
 
+A revert that would be dropped as unreleased is refused if its first line mentions a shipped ticket that none of
+the entries it cancels mentions. So "Revert the change from #30" in `60.reverted.md` doesn't just cancel #60. Put
+#30 right after the verb if it's reverted. The limits:
+
+- A harmless mention is refused too, as in "Revert #44, which broke #30". Move it to a later line.
+- A ticket on a later line isn't looked at, and nor are words. If that note says only "Retry failed uploads", it
+  cancels #60 and is dropped.
+- A revert that also names something shipped or unknown gets its own entry, so it isn't checked.
+
 "fix: revert sync (#5)" reads just like "fix: Revert button is red (#5)". Such an entry is *unclear*:
 no label, name or heading calls it a revert, it opens with a form of "revert" and then plain words, and
-it's under Added or Fixed, has a scope such as `ui:`, or goes on with "to". It's refused if, as a revert,
+it's under Added or Fixed, has a scope such as `ui:`, or goes on with "to". An entry whose scope is
+`(revert)` is unclear too, whatever its words. It's refused if, as a revert,
 it would match another entry, pending or shipped. Start it with `revert:`, or with another word. The limits:
 
 - Anywhere else, as under Changed, "Reverted files keep their mode (#5)" is a revert, and cancels #5.
@@ -206,6 +248,21 @@ if the next release's heading has `#` marks or an underline. Indent it, or put a
 a release. In a released entry, stable or not, it's part of that entry, unless that section's heading or the
 next has no such marks.
 
+Unless the next release's heading has `#` marks or an underline, a pending paragraph is refused if it opens with a
+version, or with "Version" and one, since it may be a release's long title. A pending bullet is always refused if
+its line is just a version and a date, like `* **1.4.0** (2026-11-02)`. The limits:
+
+- A long title is still released again as an entry if the next heading has marks, if it opens with another word
+  such as "Release", or if it's indented in an entry or has no blank line between it and one.
+- So is a nested bullet, or one that has a title as well, or no date.
+
+Three numbers followed by `.postN`, `.Final` or `.RELEASE` are a stable release with those numbers, and the new
+heading doesn't copy the ending. Only those three count, in just that letter case. `2.0.post1`, `2.0.0-Final` and
+`2.0.0.GA` are pre-releases of 2.0.0.
+
+A link such as `compare/v1.3.0...v1.4.0` moves on to the new version, and keeps its three dots or its two. So does
+Unreleased's, but only at the foot of the file. A comparison with no `/compare/` in its address gets no new link.
+
 In a changelog whose name ends in `.rst`, a line of `~` or `^` directly below a heading's text is its
 underline, like one of `-` or `=`. New headings get the same underline, as long as their text. The limits:
 
@@ -215,12 +272,29 @@ underline, like one of `-` or `=`. New headings get the same underline, as long 
 - With no category heading to follow, one below a release's `-` is underlined with `~`.
 - The rest is read as Markdown, so `..` doesn't start a comment.
 
+## Known misreadings
+
+Most of these give no warning, so look over a dry run. REVIEWS.md has examples, and some rarer cases.
+
+- **A wrong version.** Another project's version in a released section, such as a quoted heading or a subheading
+  `#### 3.12`, can be counted on from. So can one in a roadmap or in the file's title. "### Major Changes" is minor.
+  "Nothing here yet" under Removed is major. Two labeled lines with no bullets are one entry, of the first's kind.
+- **The wrong section.** A roadmap's "### Removals", or a "## Security" policy, can be released if there's no
+  Unreleased heading. "## 1.5.0 (not released yet)" is taken for a release. A `date:` in front matter is too.
+- **Lost words.** A wrapped line that's just a category's name, such as "Documentation", becomes a heading. Notes on
+  one ticket that differ only in letter case or label are said once.
+- **The wrong ticket.** "APP-44 Add sync" has none, and a link to "#2-setup" is about #2. A mention in passing can be
+  an entry's ticket. `revert: #44-#46` and `revert: #44; #46` cancel only #44.
+- **A broken heading or link.** HTML, a leading `[YANKED]`, strikethrough, a `:bug:` emoji or a reST label can be
+  copied wrongly. So can an address in angle brackets, a tag such as `foo%401.4.0` or `v1.4.0-cli`, or a
+  backport's link.
+
 ## How sure it is
 
 The proofs start from what the program has read, and stop at what it decides. **Reading and writing text are only
 tested:** finding the notes, sections, candidates and entries; reading the options, the versions and each entry's
 category, marks, tickets and revert; telling whether a quotation fits; and writing the section, links and report.
-So a misread line can still give a wrong release. Look over a dry run, and see REVIEWS.md for the known cases.
+So a misread line can still give a wrong release.
 
 Proved of every release that's cut:
 
@@ -234,14 +308,15 @@ Proved of every release that's cut:
 - A pending revert of something shipped gets its own bullet, unless it's reverted itself. One that quotes only
   a pending entry just cancels it, even if other work on its ticket has shipped.
 - A candidate's entry is left out only if a later revert, which isn't unclear, partial or reverted itself, has one
-  of its tickets or quotes all of it. A joined entry counts as one, so **reverting one part's ticket leaves out
-  every part**. A candidate's revert is left out in the same way, or along with an entry that it names. That a
-  promotion leaves out all that's reverted, and carries each revert that it should, is only tested.
+  of its tickets or quotes all of it. For a joined entry with semicolons between its parts, only its first ticket
+  will do. That this is the ticket that joined them is only tested. A candidate's revert is left out by any of its
+  own tickets or a quotation, or along with an entry that it names. That a promotion leaves out all that's
+  reverted, and carries each revert that it should, is only tested.
 - There's a release just when something survives. It's major, minor or patch by the most serious survivor,
   counting what a pending revert takes back. Weighing a carried revert is only tested.
-- Unless you name it, the version is the lowest one of that kind above all those in the file. So a breaking
-  change forces a new major version. One in a candidate counts only in a promotion, and a revert of what only
-  candidates shipped is a patch unless it's marked as breaking itself.
+- Unless you name it, the version is the lowest that's above all those in the file, and is at least that large a
+  step from every stable one. So a breaking change forces a new major version. One in a candidate counts only
+  in a promotion, and a revert of what only candidates shipped is a patch unless it's marked as breaking itself.
 - A candidate's number is one more than the highest with its label and three numbers, or else 1.
 - With `--as`, the release has exactly those three numbers. The same entries are included, carried, joined and
   canceled as without it.
@@ -261,6 +336,7 @@ Checked on every run, and the release is refused otherwise:
 - A pending entry that's an unclear revert would match no other entry, pending or shipped.
 - A partial revert cancels no pending entry.
 - A revert that cites a shipped ticket cancels no pending entry that's about none of its tickets.
+- A pending revert isn't dropped while its first line mentions a shipped ticket that nothing it cancels mentions.
 - The new file reads back with exactly one more release, which has the new version, and no pending entries.
 
 Only tested:
@@ -273,6 +349,10 @@ Only tested:
   same ones without, byte for byte. A promotion's link is tested by examples.
 - That a candidate's wording doesn't stop its promotion, with scrambled Markdown and each kind of refusal.
 - That a heading, a breaking mark or a revert is read rightly or refused, in thousands of wordings.
+- That a release's long title, or a line that looks like a breaking heading, is read rightly or refused, and that a
+  promotion doesn't drop a revert that mentions an older ticket.
+- That a scope changes no version, in a candidate, its promotion or a later revert.
+- That two dots give the links that three would, and that 2.0.0.post1 is followed as 2.0.0 would be.
 - That what a comment says changes nothing, in a note, an entry or a heading, and that a typed entry keeps
   its comments. Drawn releases with comments are compared with the same ones without.
 - That a development version gives the release that "Unreleased" would, that reStructuredText gives the one

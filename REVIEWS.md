@@ -240,3 +240,13 @@ README.md or NOTES.md allows each of these, or is silent. I tried them, and each
   `<<<<<<< HEAD`, a `<details>` tag and a footnote's definition each become a bullet.
 - **A changelog with its oldest release first** gets the new one on top, with no warning.
 - **The same words twice, with no ticket,** give two bullets.
+
+## Since those reviews
+
+Bugs 1, 3, 10 and 13 are fixed, within the limits that README.md gives. These are fixed in part:
+
+- 2 and 9, where the revert's first line has the shipped ticket.
+- 8, for two dots.
+- 11, where a line looks like a heading.
+
+The owner has also settled "without breaking changes", and that 2.1.0-rc.1 is promoted to 2.1.0. The rest stand.
