@@ -71,6 +71,21 @@ spec fn has_right_bump(decided: Plan, changes: [Change], history: History) -> Bo
   }
 }
 
+// A fix or a feature never vanishes unless a revert has one of its tickets or quotes it.
+spec fn loses_nothing_unnamed(decided: Plan, changes: [Change]) -> Bool {
+  opaque
+  every at, each in changes {
+    if each.reverts is none and decided.fates[at] is not :included {
+      any other in changes {
+        other.reverts is some(target)
+          and (target.tickets.any(ticket => each.tickets.has(ticket))
+            or (target.wording is some(quoted)
+              and quotation.words_of(quoted).clauses == quotation.words_of(each.text).clauses))
+      }
+    }
+  }
+}
+
 // Whatever a revert was taken to name, it isn't dropped while its first line has a shipped ticket
 // that nothing it cancels has.
 spec fn hides_nothing_shipped(decided: Plan, changes: [Change], history: History) -> Bool {
@@ -125,6 +140,7 @@ fn decide(changes: [Change], history: History, edit warnings: List<Text>) -> Pla
     }
   }
 
+  claim if succeeds { loses_nothing_unnamed(result, changes) }
   claim if succeeds { hides_nothing_shipped(result, changes, history) }
   claim if succeeds {
     every at, each in changes {
@@ -503,18 +519,8 @@ pub fn cut(
     }
   }
 
-  // A fix or a feature never vanishes unless a revert has one of its tickets or quotes it.
   claim if succeeds {
-    every at, each in result.pending.changes {
-      if each.reverts is none and result.pending.plan.fates[at] is not :included {
-        any other in result.pending.changes {
-          other.reverts is some(target)
-            and (target.tickets.any(ticket => each.tickets.has(ticket))
-              or (target.wording is some(quoted)
-                and quotation.words_of(quoted).clauses == quotation.words_of(each.text).clauses))
-        }
-      }
-    }
+    loses_nothing_unnamed(result.pending.plan, result.pending.changes)
   }
 
   // A revert that cites a shipped ticket never cancels a change that's about none of its tickets.
