@@ -872,3 +872,157 @@ test "a candidate that's already a new major version keeps its numbers" with sce
 
     """
 }
+
+const sync_log = "## Unreleased\n\n### Added\n\n- Live sync (#44)\n\n{shipped_log}"
+
+test "a release whose only change is reverted leaves the changelog and the note" with scenarios {
+  expect run_with(sync_log, "", [("sync.md", "revert: #44\n")]) == CommandResult {
+    ..refusal(3, "there's nothing to release"),
+    stdout: """
+      canceled CHANGELOG.md:5: Live sync (#44) [reverted by changelog.d/sync.md]
+      canceled changelog.d/sync.md: Revert #44 [what it reverts wasn't released]
+
+      """,
+  }
+}
+
+test "reverting a revert brings the change back" with scenarios {
+  named = [("a.md", "revert: #44\n"), ("b.md", "Revert \"Revert #44\"\n")]
+  expect run_with(sync_log, "--dry-run", named) == CommandResult {
+    stdout: """
+      included CHANGELOG.md:5: Live sync (#44)
+      canceled changelog.d/a.md: Revert #44 [reverted by changelog.d/b.md]
+      canceled changelog.d/b.md: Revert "Revert #44" [what it reverts wasn't released]
+      version 1.5.0 (minor)
+
+      ## 1.5.0 - 2027-01-07
+
+      ### Added
+
+      - Live sync (#44)
+
+      """,
+  }
+}
+
+test "a revert of a shipped feature is major, and one of nothing gets a warning" with scenarios {
+  named = [("theme.md", "Revert \"Dark theme\"\n"), ("zip.md", "revert: #99\n")]
+  expect run_with(shipped_log, "--dry-run", named) == CommandResult {
+    stdout: """
+      included changelog.d/theme.md: Revert "Dark theme"
+      included changelog.d/zip.md: Revert #99
+      version 2.0.0 (major)
+
+      ## 2.0.0 - 2027-01-07
+
+      ### Reverted
+
+      - Revert "Dark theme"
+      - Revert #99
+
+      """,
+    stderr: "cut-release: warning: changelog.d/zip.md: nothing matches #99, so its revert gets its own entry\n",
+  }
+}
+
+test "the files can be elsewhere, and the notes are in their numbers' order" with scenarios {
+  log = "Version 0.4.2 (November 2, 2026)\n{"=".repeat(32)}\n\nBug fixes\n---------\n\n* Retry uploads (#30)\n"
+  scenarios.run(main, autostart: false, files: [("docs/NEWS.md", log)], () => {
+    write_file("docs/news/9.fixed.md", "Trim titles\n")
+    write_file("docs/news/10.fixed.md", "Quote commas\n")
+    write_file("docs/news/README.md", "One note for each change.\n")
+    expect run_command("--date 2027-01-07 --changelog docs/NEWS.md --notes docs/news -n")
+      == CommandResult {
+        stdout: """
+          included docs/news/9.fixed.md: Trim titles (#9)
+          included docs/news/10.fixed.md: Quote commas (#10)
+          version 0.4.3 (patch)
+
+          Version 0.4.3 (January 7, 2027)
+          ===============================
+
+          Bug fixes
+          ---------
+
+          * Trim titles (#9)
+          * Quote commas (#10)
+
+          """,
+      }
+  })
+}
+
+test "a note with no category stops the release" with scenarios {
+  expect run_with(sync_log, "", [("title.md", "Trim long titles (#52)\n")]) == refusal(
+    1,
+    `changelog.d/title.md: the note has no category, so start it with a label such as "fixed:" or "added:"`,
+  )
+}
+
+test "nothing between a note's fences of backticks is a change, a mark or a comment"
+    with scenarios {
+  code = "```\nremoved: true\nrefactor!: example\n- removed: example\n<!-- kept -->\n```\n"
+  note = "fixed: Read this setting (#5)\n\n{code}"
+  expect run_with(shipped_log, "--dry-run", [("config.md", note)]) == CommandResult {
+    stdout: """
+      included changelog.d/config.md: Read this setting (#5)
+      version 1.4.1 (patch)
+
+      ## 1.4.1 - 2027-01-07
+
+      ### Fixed
+
+      - Read this setting (#5)
+
+        ```
+        removed: true
+        refactor!: example
+        - removed: example
+        <!-- kept -->
+        ```
+
+      """,
+  }
+}
+
+test "a scope that's a breaking mark gives a major version" with scenarios {
+  note = ("flag.md", "fix(breaking change): Reject empty titles (#5)\n")
+  expect run_with(shipped_log, "--dry-run", [note]) == CommandResult {
+    stdout: """
+      included changelog.d/flag.md: breaking change: Reject empty titles (#5)
+      version 2.0.0 (major)
+
+      ## 2.0.0 - 2027-01-07
+
+      ### Fixed
+
+      - breaking change: Reject empty titles (#5)
+
+      """,
+  }
+}
+
+test "a candidate's revert that mentions an older ticket is carried with its target"
+    with scenarios {
+  top = "## 1.5.0-rc.2 - 2026-12-09\n\n### Reverted\n\n- Revert #44, which broke #30\n\n"
+    + "## 1.5.0-rc.1 - 2026-12-02\n\n### Added\n\n- Live sync (#44)\n\n"
+  expect run_on(top, "--promote --dry-run") == CommandResult {
+    stdout: """
+      carried CHANGELOG.md:11: Live sync (#44)
+      carried CHANGELOG.md:5: Revert #44, which broke #30
+      version 1.5.0 (minor)
+
+      ## 1.5.0 - 2027-01-07
+
+      ### Added
+
+      - Live sync (#44)
+
+      ### Reverted
+
+      - Revert #44, which broke #30
+
+      """,
+    stderr: "cut-release: warning: CHANGELOG.md:5: this would be refused if pending, so it's carried as it stands\n",
+  }
+}
