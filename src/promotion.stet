@@ -2,11 +2,13 @@
 // position: those entries come first, from the oldest candidate, and then the pending changes.
 import ./change { Change, Target }
 import ./doubts
+import ./history { History, unknown_bump }
+import ./lookup { Catalog }
 import ./mistake { Mistake }
 import ./outcome { Outcome, has_own_entry, is_joined_by_ticket }
 import ./plan { Fate, Pending, Plan }
 import ./quotation
-import ./reverts { History }
+import ./reverts
 import ./tickets { Ticket }
 import ./version { Bump }
 
@@ -23,14 +25,14 @@ fn reaches(changes: [Change], by: Size, at: Size) -> Bool {
 // A joined entry has several clauses, and what its parts share is the first of its tickets.
 spec fn is_all_about(each: Change, ticket: Ticket) -> Bool {
   has_parts = each.reverts is none and quotation.words_of(each.text).clauses.size > 1
-  reverts.was_about(each, ticket) and (not has_parts or each.tickets.first() == ticket)
+  lookup.was_about(each, ticket) and (not has_parts or each.tickets.first() == ticket)
 }
 
 // Whether the target has a ticket that all of the entry is about, or quotes all of its words.
 spec fn fits(target: Target, each: Change) -> Bool {
   opaque
   (any ticket in target.tickets { is_all_about(each, ticket) })
-    or (target.wording is some(quoted) and reverts.is_whole_quotation(quoted, each))
+    or (target.wording is some(quoted) and quotation.is_whole_quotation(quoted, each))
 }
 
 // Whether one change is a revert that fits the other, and reaches it.
@@ -52,19 +54,19 @@ data Findings {
 }
 
 fn older(positions: [Size], history: History) -> List<Size> {
-  positions.filter(at => history.shipped[at].candidate is none)
+  positions.filter(at => history.shipped.entries[at].candidate is none)
 }
 
 fn find_tickets(
   cited: [Ticket],
-  index: History,
+  listed: Catalog,
   history: History,
   is_in_reach: fn(Size) -> Bool,
 ) -> Findings {
   claim every at in result.named {
-    at < index.shipped.size
+    at < listed.entries.size
       and is_in_reach(at)
-      and any ticket in cited { is_all_about(index.shipped[at], ticket) }
+      and any ticket in cited { is_all_about(listed.entries[at], ticket) }
   }
 
   claim if result.rollback is none {
@@ -74,31 +76,31 @@ fn find_tickets(
 
   var found = Findings {}
   for ticket in cited {
-    positions = index.about(ticket).filter(at => is_in_reach(at))
+    positions = listed.about(ticket).filter(at => is_in_reach(at))
     for at in positions {
-      if index.has_other_parts(at, cited) { found.names_part = true } else { found.named.push(at) }
+      if listed.has_other_parts(at, cited) { found.names_part = true } else { found.named.push(at) }
     }
 
     is_older = history.has_older(ticket)
     if not is_older and not positions.is_empty() { continue }
     if not is_older { found.unmatched.push(ticket) }
-    bump = history.bump_to_undo(older(history.about(ticket), history))
+    bump = history.bump_to_undo_all(older(history.shipped.about(ticket), history))
     found.rollback = bump.max(found.rollback else :patch)
   }
 
   found
 }
 
-// `index` holds the release's changes. Like a pending revert, it goes by its quotation if that fits
-// any entry, and otherwise by its tickets.
+// `listed` has the promotion's changes. Like a pending revert, it goes by its quotation if that
+// fits any entry, and otherwise by its tickets.
 fn find(
   target: Target,
-  index: History,
+  listed: Catalog,
   history: History,
   is_in_reach: fn(Size) -> Bool,
 ) -> Findings {
   claim every at in result.named {
-    at < index.shipped.size and is_in_reach(at) and fits(target, index.shipped[at])
+    at < listed.entries.size and is_in_reach(at) and fits(target, listed.entries[at])
   }
 
   claim if result.rollback is none { result.names_part or not result.named.is_empty() }
@@ -106,27 +108,27 @@ fn find(
     every ticket in target.tickets { not history.has_older(ticket) }
   }
 
-  quoted = target.wording else return find_tickets(target.tickets, index, history, is_in_reach)
+  quoted = target.wording else return find_tickets(target.tickets, listed, history, is_in_reach)
   var found = Findings { is_by_words: true }
-  for at in index.quoted(quoted) {
-    each = index.shipped[at]
-    if not is_in_reach(at) or reverts.only_repeats_target(each) { continue }
-    if reverts.is_whole_quotation(quoted, each) {
+  for at in listed.quoted(quoted) {
+    each = listed.entries[at]
+    if not is_in_reach(at) or quotation.only_repeats_target(each) { continue }
+    if quotation.is_whole_quotation(quoted, each) {
       found.named.push(at)
     } else if each.candidate is not none {
       found.names_part = true
     }
   }
 
-  in_older = older(history.quoted(quoted), history)
+  in_older = older(history.shipped.quoted(quoted), history)
   if not in_older.is_empty() {
-    Findings { ..found, rollback: history.bump_to_undo(in_older) }
+    Findings { ..found, rollback: history.bump_to_undo_all(in_older) }
   } else if found.names_part or not found.named.is_empty() {
     found
   } else if not target.tickets.is_empty() {
-    find_tickets(target.tickets, index, history, is_in_reach)
+    find_tickets(target.tickets, listed, history, is_in_reach)
   } else {
-    Findings { rollback: reverts.unknown_bump, unmatched: ["\"{quoted}\""] }
+    Findings { rollback: unknown_bump, unmatched: ["\"{quoted}\""] }
   }
 }
 
@@ -145,17 +147,17 @@ spec fn Findings.is_of(self, by: Size, changes: [Change], history: History) -> B
     }
 }
 
-fn findings_of(by: Size, index: History, history: History) -> Findings {
-  claim result.is_of(by, index.shipped, history)
+fn findings_of(by: Size, listed: Catalog, history: History) -> Findings {
+  claim result.is_of(by, listed.entries, history)
 
-  target = index.shipped[by].reverts else return Findings {}
-  find(target, index, history, at => reaches(index.shipped, by, at))
+  target = listed.entries[by].reverts else return Findings {}
+  find(target, listed, history, at => reaches(listed.entries, by, at))
 }
 
 // Whether the entry may or may not be a revert, and as one would match any other.
-fn is_in_doubt(at: Size, index: History, history: History) -> Bool {
-  target = index.shipped[at].may_revert else return false
-  found = find(target, index, history, other => other != at)
+fn is_in_doubt(at: Size, listed: Catalog, history: History) -> Bool {
+  target = listed.entries[at].may_revert else return false
+  found = find(target, listed, history, other => other != at)
   found.is_by_words
     or found.names_part
     or not found.named.is_empty()
@@ -198,15 +200,20 @@ fn may_hide_older(revert: Change, found: Findings, changes: [Change], history: H
 }
 
 // The candidates' entries that would be refused if they were pending, whatever is reverted.
-fn find_doubtful(count: Size, findings: [Findings], index: History, history: History) -> Set<Size> {
+fn find_doubtful(
+  count: Size,
+  findings: [Findings],
+  listed: Catalog,
+  history: History,
+) -> Set<Size> {
   claim every at in result { at < count }
 
   var doubtful = Set<Size>()
-  for at, each in index.shipped[..count] {
+  for at, each in listed.entries[..count] {
     if doubts.has_doubtful_wording(each)
-        or is_in_doubt(at, index, history)
-        or may_hide_older(each, findings[at], index.shipped, history)
-        or misquotation(each, findings[at], index.shipped, history) is not none {
+        or is_in_doubt(at, listed, history)
+        or may_hide_older(each, findings[at], listed.entries, history)
+        or misquotation(each, findings[at], listed.entries, history) is not none {
       doubtful.add(at)
     }
   }
@@ -427,10 +434,10 @@ pub fn carry(
 
   count = carried.size
   changes = carried + pending.changes
-  index = History(changes, "")
-  findings = List.filled_by(changes.size, by => findings_of(by, index, history))
+  listed = Catalog(changes)
+  findings = List.filled_by(changes.size, by => findings_of(by, listed, history))
   check_quotations(pending, findings[count..], changes, history)
-  var doubtful = find_doubtful(count, findings, index, history)
+  var doubtful = find_doubtful(count, findings, listed, history)
   cancels = List.filled_by(changes.size, by => may_cancel(changes[by], doubtful.has(by)))
   var fates =
     List.filled(count, Fate.included) + pending.plan.fates.map(fate => shifted(fate, count))

@@ -1,5 +1,5 @@
 // Tells whether a revert's quotation is of an entry.
-import ./change
+import ./change { Change }
 import ./tickets { Ticket }
 
 // A text as it's compared: the wording between its semicolons, and the tickets in the parentheses
@@ -47,4 +47,23 @@ pub fn Words.is_of_part(self, entry: Words) -> Bool {
   may_be_about_same and any start in 0..=entry.clauses.size - @clauses.size {
     entry.clauses[start..start + @clauses.size] == @clauses
   }
+}
+
+// Under a Reverted heading, "Add themes" is just the words of the entry that it undoes.
+pub fn only_repeats_target(each: Change) -> Bool {
+  each.reverts?.wording is some(quoted) and words_of(quoted).clauses == words_of(each.text).clauses
+}
+
+pub fn is_whole_quotation(quoted: Str, each: Change) -> Bool {
+  words_of(quoted).is_of(words_of(each.text))
+}
+
+// Whether a quotation names this pending change.
+pub spec fn quotes(quoted: Str, each: Change) -> Bool {
+  words_of(quoted).is_of(words_of(each.text)) and not only_repeats_target(each)
+}
+
+// The same for an entry that may have been joined, of which one part will do.
+pub spec fn quotes_part(quoted: Str, entry: Change) -> Bool {
+  words_of(quoted).is_of_part(words_of(entry.text))
 }

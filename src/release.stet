@@ -5,6 +5,7 @@ import ./changelog { Changelog, Parts }
 import ./doubts
 import ./entries
 import ./heading { Heading }
+import ./history { History }
 import ./links
 import ./lookalikes
 import ./mistake { Mistake }
@@ -14,7 +15,7 @@ import ./outline { Block }
 import ./plan { Plan }
 import ./promotion
 import ./quotation
-import ./reverts { History }
+import ./reverts
 import ./section
 import ./style { Style }
 import ./tickets { Ticket }
@@ -506,10 +507,11 @@ pub fn cut(
   // Reverts are judged by the released part's entries, and by every ticket that it mentions
   // outside a comment.
   claim if succeeds {
-    result.history.shipped == entries.read(log, log.released).changes and every ticket: Ticket {
-      result.history.mentioned.has(ticket)
-        == tickets.mentions(log.released_text()).any(mention => mention.ticket == ticket)
-    }
+    result.history.shipped.entries == entries.read(log, log.released).changes
+      and every ticket: Ticket {
+        result.history.mentioned.has(ticket)
+          == tickets.mentions(log.released_text()).any(mention => mention.ticket == ticket)
+      }
   }
 
   // A pending change is canceled just when it's reverted.

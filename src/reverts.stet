@@ -1,212 +1,12 @@
-// Matches each revert with the pending and the shipped changes that it names.
+// Matches each pending revert with the pending and the shipped changes that it names.
 import ./change { Change, Target }
+import ./history { History, bump_to_undo, unknown_bump }
+import ./lookup { Index, was_about }
 import ./mistake { Mistake }
 import ./plan { Pending, Role }
-import ./quotation { Words }
+import ./quotation { quotes, quotes_part }
 import ./tickets { Ticket }
 import ./version { Bump, reaches }
-
-// With nothing to say how serious a revert is, it counts as a change in behavior.
-pub const unknown_bump = Bump.minor
-
-// A revert is as serious as what it undoes, except that taking a feature away is a removal, and
-// pulling anything from an open candidate is a patch.
-fn bump_to_undo(shipped: Change) -> Bump {
-  claim (result is :major)
-    == (shipped.candidate is none and (shipped.bump is :major or shipped.category is :added))
-  claim (result is :patch)
-    == (shipped.candidate is not none
-      or (shipped.bump is :patch and shipped.category is not :added | :reverted))
-
-  if shipped.candidate is not none { return :patch }
-  match shipped.category {
-    :added => :major
-    :reverted => shipped.bump.max(unknown_bump)
-    else => shipped.bump
-  }
-}
-
-// Whether `positions` has, for each key, just the positions of the lists that have it.
-spec fn indexes(positions: Map<Text, List<Size>>, lists: [List<Text>]) -> Bool {
-  (every key, found in positions {
-    every at in found { at < lists.size and lists[at].has(key) }
-  })
-    and every at, keys in lists {
-      every key in keys { positions.get(key) is some(found) and found.has(at) }
-    }
-}
-
-fn positions_by_key(lists: [List<Text>]) -> Map<Text, List<Size>> {
-  claim indexes(result, lists)
-
-  var positions = Map<Text, List<Size>>()
-  for at, keys in lists {
-    for key in keys { positions.get_or_insert(key, []).push(at) }
-  }
-
-  positions
-}
-
-// The positions of some changes, by what a revert could call them.
-type Index {
-  words: List<Words>,
-  by_ticket: Map<Ticket, List<Size>>,
-  by_clause: Map<Text, List<Size>>,
-}
-
-// `about` has each change's tickets.
-fn Index.new(take words: List<Words>, about: [List<Ticket>]) -> Index {
-  Index {
-    by_ticket: positions_by_key(about),
-    by_clause: positions_by_key(words.map(each => each.clauses)),
-    words,
-  }
-}
-
-fn words_of(changes: [Change]) -> List<Words> {
-  List.filled_by(changes.size, at => quotation.words_of(changes[at].text))
-}
-
-spec fn Index.has_words_of(self, changes: [Change]) -> Bool {
-  @words.size == changes.size
-    and (every at, each in changes { @words[at] == quotation.words_of(each.text) })
-    and indexes(@by_clause, @words.map(each => each.clauses))
-}
-
-spec fn Index.is_of(self, changes: [Change]) -> Bool {
-  @has_words_of(changes) and indexes(@by_ticket, changes.map(each => each.tickets))
-}
-
-// The pending changes that are about a ticket.
-fn Index.about(self, ticket: Ticket, changes: [Change]) -> List<Size> {
-  proved require @is_of(changes)
-  claim every at in result { at < changes.size }
-  claim every at, each in changes { result.has(at) == each.tickets.has(ticket) }
-
-  @by_ticket.get(ticket) else []
-}
-
-// Under a Reverted heading, "Add themes" is just the words of the entry that it undoes.
-pub fn only_repeats_target(each: Change) -> Bool {
-  each.reverts?.wording is some(quoted)
-    and quotation.words_of(quoted).clauses == quotation.words_of(each.text).clauses
-}
-
-pub fn is_whole_quotation(quoted: Str, each: Change) -> Bool {
-  quotation.words_of(quoted).is_of(quotation.words_of(each.text))
-}
-
-spec fn quotes(quoted: Str, each: Change) -> Bool {
-  quotation.words_of(quoted).is_of(quotation.words_of(each.text)) and not only_repeats_target(each)
-}
-
-// The pending changes that a quotation is of.
-fn Index.quoted(self, quoted: Str, changes: [Change]) -> List<Size> {
-  proved require @is_of(changes)
-  claim every at in result { at < changes.size }
-  claim every at, each in changes { result.has(at) == quotes(quoted, each) }
-
-  wanted = quotation.words_of(quoted)
-  candidates = @by_clause.get(wanted.clauses[0]) else return []
-  candidates.filter(at => wanted.is_of(@words[at]) and not only_repeats_target(changes[at]))
-}
-
-// A join or a note's name leaves tickets in earlier parentheses too. A revert's may be its targets.
-pub spec fn was_about(entry: Change, ticket: Ticket) -> Bool {
-  entry.tickets.has(ticket)
-    or (entry.reverts is none and quotation.words_of(entry.text).tickets.has(ticket))
-}
-
-// What the released sections hold.
-pub type History {
-  pub readonly shipped: List<Change>,
-  index: Index,
-  pub readonly mentioned: Set<Ticket>,           // anywhere, even in passing or outside an entry
-  pub readonly only_in_candidates: Set<Ticket>,  // those that only open candidates mention
-}
-  claim @index.has_words_of(@shipped)
-  claim every ticket, found in @index.by_ticket {
-    every at in found { at < @shipped.size and was_about(@shipped[at], ticket) }
-  }
-  claim every at, entry in @shipped {
-    every ticket: Ticket {
-      if was_about(entry, ticket) {
-        @index.by_ticket.get(ticket) is some(found) and found.has(at)
-      }
-    }
-  }
-
-pub fn History.new(
-  take shipped: List<Change>,
-  released_text: Str,
-  take only_in_candidates: Set<Ticket> = Set(),
-) -> History {
-  claim result.shipped == old shipped and result.only_in_candidates == old only_in_candidates
-  claim every ticket: Ticket {
-    result.mentioned.has(ticket) == tickets.mentions(released_text).any(m => m.ticket == ticket)
-  }
-
-  words = words_of(shipped)
-  about = List.filled_by(shipped.size, at => if shipped[at].reverts is none {
-    shipped[at].tickets + words[at].tickets
-  } else {
-    shipped[at].tickets
-  })
-
-  History {
-    index: Index.new(words, about),
-    shipped,
-    mentioned: tickets.mentioned_in(released_text),
-    only_in_candidates,
-  }
-}
-
-spec fn quotes_shipped(quoted: Str, entry: Change) -> Bool {
-  quotation.words_of(quoted).is_of_part(quotation.words_of(entry.text))
-}
-
-// The shipped entries that a quotation is of, in whole or in part.
-pub fn History.quoted(self, quoted: Str) -> List<Size> {
-  claim every at in result { at < @shipped.size }
-  claim every at, entry in @shipped { result.has(at) == quotes_shipped(quoted, entry) }
-
-  wanted = quotation.words_of(quoted)
-  candidates = @index.by_clause.get(wanted.clauses[0]) else return []
-  candidates.filter(at => wanted.is_of_part(@index.words[at]))
-}
-
-// The shipped entries that are about a ticket.
-pub fn History.about(self, ticket: Ticket) -> List<Size> {
-  claim every at in result { at < @shipped.size }
-  claim every at, entry in @shipped { result.has(at) == was_about(entry, ticket) }
-
-  @index.by_ticket.get(ticket) else []
-}
-
-// Whether this shipped entry has parts, and none of these tickets is the one that joined them.
-pub fn History.has_other_parts(self, at: Size, cited: [Ticket]) -> Bool {
-  entry = @shipped[at]
-  entry.reverts is none
-    and @index.words[at].may_be_joined()
-    and not cited.any(ticket => entry.tickets.first() == ticket)
-}
-
-// Whether a released section that isn't an open candidate's mentions the ticket.
-pub fn History.has_older(self, ticket: Ticket) -> Bool {
-  @mentioned.has(ticket) and not @only_in_candidates.has(ticket)
-}
-
-pub fn History.bump_to_undo(self, positions: [Size]) -> Bump {
-  proved require every at in positions { at < @shipped.size }
-  claim if positions.is_empty() {
-    result == unknown_bump
-  } else {
-    (any at in positions { result == bump_to_undo(@shipped[at]) })
-      and every at in positions { reaches(result, bump_to_undo(@shipped[at])) }
-  }
-
-  positions.map(at => bump_to_undo(@shipped[at])).max_by(bump => Int(bump)) else unknown_bump
-}
 
 // What one revert turned out to name.
 data Findings {
@@ -217,7 +17,7 @@ data Findings {
 }
 
 spec fn was_shipped(quoted: Str, history: History) -> Bool {
-  any entry in history.shipped { quotes_shipped(quoted, entry) }
+  any entry in history.shipped.entries { quotes_part(quoted, entry) }
 }
 
 spec fn is_pending(quoted: Str, changes: [Change]) -> Bool {
@@ -258,8 +58,8 @@ spec fn ticket_calls_for(ticket: Ticket, step: Bump, history: History) -> Bool {
   opaque
   if history.only_in_candidates.has(ticket) {
     step is :patch
-  } else if any entry in history.shipped { was_about(entry, ticket) } {
-    any entry in history.shipped {
+  } else if any entry in history.shipped.entries { was_about(entry, ticket) } {
+    any entry in history.shipped.entries {
       was_about(entry, ticket) and reaches(bump_to_undo(entry), step)
     }
   } else {
@@ -272,8 +72,8 @@ spec fn target_calls_for(target: Target, step: Bump, changes: [Change], history:
   opaque
   if target.wording is some(quoted) {
     if was_shipped(quoted, history) {
-      return any entry in history.shipped {
-        quotes_shipped(quoted, entry) and reaches(bump_to_undo(entry), step)
+      return any entry in history.shipped.entries {
+        quotes_part(quoted, entry) and reaches(bump_to_undo(entry), step)
       }
     }
 
@@ -292,8 +92,8 @@ spec fn goes_past_candidates(target: Target, changes: [Change], history: History
   opaque
   if target.wording is some(quoted) {
     if was_shipped(quoted, history) {
-      return any entry in history.shipped {
-        quotes_shipped(quoted, entry) and entry.candidate is none
+      return any entry in history.shipped.entries {
+        quotes_part(quoted, entry) and entry.candidate is none
       }
     }
 
@@ -355,7 +155,12 @@ fn find_tickets(named: [Ticket], changes: [Change], pending: Index, history: His
     if not is_shipped { found.unmatched.push(ticket) }
     is_pulled = history.only_in_candidates.has(ticket)
     if not is_pulled { found.goes_past_candidates = true }
-    bump = if is_pulled { Bump.patch } else { history.bump_to_undo(history.about(ticket)) }
+    bump = if is_pulled {
+      Bump.patch
+    } else {
+      history.bump_to_undo_all(history.shipped.about(ticket))
+    }
+
     prove every step: Bump {
       reaches(bump, step) == ticket_calls_for(ticket, step, history)
     }
@@ -380,12 +185,12 @@ fn find(target: Target, changes: [Change], pending: Index, history: History) -> 
   }
 
   quoted = target.wording else return find_tickets(target.tickets, changes, pending, history)
-  (in_pending, in_history) = (pending.quoted(quoted, changes), history.quoted(quoted))
+  (in_pending, in_history) = (pending.quoted(quoted, changes), history.shipped.quoted(quoted))
   if not in_history.is_empty() {
     Findings {
       pending: in_pending,
-      rollback: history.bump_to_undo(in_history),
-      goes_past_candidates: in_history.any(at => history.shipped[at].candidate is none),
+      rollback: history.bump_to_undo_all(in_history),
+      goes_past_candidates: in_history.any(at => history.shipped.entries[at].candidate is none),
     }
   } else if not in_pending.is_empty() {
     Findings { pending: in_pending }
@@ -448,7 +253,7 @@ fn matches_another(
     return true
   }
 
-  (target.wording is some(quoted) and not history.quoted(quoted).is_empty())
+  (target.wording is some(quoted) and not history.shipped.quoted(quoted).is_empty())
     or target.tickets.any(ticket => history.mentioned.has(ticket))
 }
 
@@ -609,7 +414,7 @@ pub fn match_up(changes: [Change], history: History) -> Matches {
     }
   }
 
-  index = Index.new(words_of(changes), changes.map(each => each.tickets))
+  index = lookup.index_of(changes)
   check_unclear(changes, index, history)
   if changes.first_where(each => is_ambiguous(each, changes, index)) is some(revert) {
     fail ambiguity_mistake(revert)
