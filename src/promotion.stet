@@ -18,7 +18,7 @@ fn shifted(fate: Fate, count: Size) -> Fate {
 }
 
 // A revert in a candidate reaches only earlier candidates, and a pending one reaches every change.
-fn reaches(changes: [Change], by: Size, at: Size) -> Bool {
+fn can_reach(changes: [Change], by: Size, at: Size) -> Bool {
   changes[by].candidate is none or (at < by and changes[at].candidate != changes[by].candidate)
 }
 
@@ -36,99 +36,106 @@ spec fn fits(target: Target, each: Change) -> Bool {
 }
 
 // Whether one change is a revert that fits the other, and reaches it.
-spec fn undoes(changes: [Change], by: Size, at: Size) -> Bool {
+spec fn covers(changes: [Change], by: Size, at: Size) -> Bool {
   by < changes.size
     and at < changes.size
-    and reaches(changes, by, at)
+    and can_reach(changes, by, at)
     and changes[by].reverts is some(target)
     and fits(target, changes[at])
 }
 
-// What one revert turned out to name.
-data Findings {
-  named: List<Size> = [],     // the changes that it names whole
+// How much of the promotion's changes a revert covers, whether it's a candidate's or pending.
+// Unlike reverts.Effect, it doesn't count the candidates as shipped. So it has to tell a whole
+// entry from one part of a joined one, and leave out what the revert can't reach.
+data Coverage {
+  whole: List<Size> = [],     // the changes that it names whole
   is_by_words: Bool = false,  // It names them by its quotation.
   names_part: Bool = false,   // It names just one part of a candidate's joined entry.
   rollback: Bump? = none,     // how serious it is, if it names something older, or nothing
   unmatched: List<Text> = [],
 }
 
-fn older(positions: [Size], history: History) -> List<Size> {
+fn before_candidates(positions: [Size], history: History) -> List<Size> {
   positions.filter(at => history.shipped.entries[at].candidate is none)
 }
 
-fn find_tickets(
+fn coverage_of_tickets(
   cited: [Ticket],
   listed: Catalog,
   history: History,
   is_in_reach: fn(Size) -> Bool,
-) -> Findings {
-  claim every at in result.named {
+) -> Coverage {
+  claim every at in result.whole {
     at < listed.entries.size
       and is_in_reach(at)
       and any ticket in cited { is_all_about(listed.entries[at], ticket) }
   }
 
   claim if result.rollback is none {
-    (cited.is_empty() or result.names_part or not result.named.is_empty())
+    (cited.is_empty() or result.names_part or not result.whole.is_empty())
       and every ticket in cited { not history.has_older(ticket) }
   }
 
-  var found = Findings {}
+  var coverage = Coverage {}
   for ticket in cited {
     positions = listed.about(ticket).filter(at => is_in_reach(at))
     for at in positions {
-      if listed.has_other_parts(at, cited) { found.names_part = true } else { found.named.push(at) }
+      if listed.has_other_parts(at, cited) {
+        coverage.names_part = true
+      } else {
+        coverage.whole.push(at)
+      }
     }
 
     is_older = history.has_older(ticket)
     if not is_older and not positions.is_empty() { continue }
-    if not is_older { found.unmatched.push(ticket) }
-    bump = history.bump_to_undo_all(older(history.shipped.about(ticket), history))
-    found.rollback = bump.max(found.rollback else :patch)
+    if not is_older { coverage.unmatched.push(ticket) }
+    bump = history.bump_to_undo_all(before_candidates(history.shipped.about(ticket), history))
+    coverage.rollback = bump.max(coverage.rollback else :patch)
   }
 
-  found
+  coverage
 }
 
 // `listed` has the promotion's changes. Like a pending revert, it goes by its quotation if that
 // fits any entry, and otherwise by its tickets.
-fn find(
+fn coverage_of_target(
   target: Target,
   listed: Catalog,
   history: History,
   is_in_reach: fn(Size) -> Bool,
-) -> Findings {
-  claim every at in result.named {
+) -> Coverage {
+  claim every at in result.whole {
     at < listed.entries.size and is_in_reach(at) and fits(target, listed.entries[at])
   }
 
-  claim if result.rollback is none { result.names_part or not result.named.is_empty() }
+  claim if result.rollback is none { result.names_part or not result.whole.is_empty() }
   claim if result.rollback is none and target.wording is none {
     every ticket in target.tickets { not history.has_older(ticket) }
   }
 
-  quoted = target.wording else return find_tickets(target.tickets, listed, history, is_in_reach)
-  var found = Findings { is_by_words: true }
+  quoted =
+    target.wording else return coverage_of_tickets(target.tickets, listed, history, is_in_reach)
+  var coverage = Coverage { is_by_words: true }
   for at in listed.quoted(quoted) {
     each = listed.entries[at]
     if not is_in_reach(at) or quotation.only_repeats_target(each) { continue }
     if quotation.is_whole_quotation(quoted, each) {
-      found.named.push(at)
+      coverage.whole.push(at)
     } else if each.candidate is not none {
-      found.names_part = true
+      coverage.names_part = true
     }
   }
 
-  in_older = older(history.shipped.quoted(quoted), history)
+  in_older = before_candidates(history.shipped.quoted(quoted), history)
   if not in_older.is_empty() {
-    Findings { ..found, rollback: history.bump_to_undo_all(in_older) }
-  } else if found.names_part or not found.named.is_empty() {
-    found
+    Coverage { ..coverage, rollback: history.bump_to_undo_all(in_older) }
+  } else if coverage.names_part or not coverage.whole.is_empty() {
+    coverage
   } else if not target.tickets.is_empty() {
-    find_tickets(target.tickets, listed, history, is_in_reach)
+    coverage_of_tickets(target.tickets, listed, history, is_in_reach)
   } else {
-    Findings { rollback: unknown_bump, unmatched: ["\"{quoted}\""] }
+    Coverage { rollback: unknown_bump, unmatched: ["\"{quoted}\""] }
   }
 }
 
@@ -140,34 +147,39 @@ spec fn spares_older(each: Change, history: History) -> Bool {
   }
 }
 
-spec fn Findings.is_of(self, by: Size, changes: [Change], history: History) -> Bool {
-  (every at in @named { undoes(changes, by, at) })
+spec fn Coverage.is_of(self, by: Size, changes: [Change], history: History) -> Bool {
+  (every at in @whole { covers(changes, by, at) })
     and if changes[by].reverts is not none and @rollback is none {
-      (@names_part or not @named.is_empty()) and spares_older(changes[by], history)
+      (@names_part or not @whole.is_empty()) and spares_older(changes[by], history)
     }
 }
 
-fn findings_of(by: Size, listed: Catalog, history: History) -> Findings {
+fn coverage_of(by: Size, listed: Catalog, history: History) -> Coverage {
   claim result.is_of(by, listed.entries, history)
 
-  target = listed.entries[by].reverts else return Findings {}
-  find(target, listed, history, at => reaches(listed.entries, by, at))
+  target = listed.entries[by].reverts else return Coverage {}
+  coverage_of_target(target, listed, history, at => can_reach(listed.entries, by, at))
 }
 
 // Whether the entry may or may not be a revert, and as one would match any other.
 fn is_in_doubt(at: Size, listed: Catalog, history: History) -> Bool {
   target = listed.entries[at].may_revert else return false
-  found = find(target, listed, history, other => other != at)
-  found.is_by_words
-    or found.names_part
-    or not found.named.is_empty()
+  coverage = coverage_of_target(target, listed, history, other => other != at)
+  coverage.is_by_words
+    or coverage.names_part
+    or not coverage.whole.is_empty()
     or target.tickets.any(ticket => history.has_older(ticket))
 }
 
 // The refusal of a quotation that fits more than it may have been meant to.
-fn misquotation(revert: Change, found: Findings, changes: [Change], history: History) -> Mistake? {
-  if not found.is_by_words or revert.is_partial { return none }
-  if reverts.are_about_several(found.named, changes) { return reverts.ambiguity_mistake(revert) }
+fn misquotation(
+  revert: Change,
+  coverage: Coverage,
+  changes: [Change],
+  history: History,
+) -> Mistake? {
+  if not coverage.is_by_words or revert.is_partial { return none }
+  if reverts.are_about_several(coverage.whole, changes) { return reverts.ambiguity_mistake(revert) }
 
   // A candidate's revert mentions its own tickets, so those alone don't show that they've shipped.
   shipped = Set.of((revert.reverts?.tickets else []).filter(ticket => if revert.candidate is none {
@@ -176,33 +188,33 @@ fn misquotation(revert: Change, found: Findings, changes: [Change], history: His
     history.has_older(ticket)
   }))
 
-  at = try found.named.first_where(at => doubts.is_bystander(changes[at], revert, shipped))
+  at = try coverage.whole.first_where(at => doubts.is_bystander(changes[at], revert, shipped))
   doubts.bystander_mistake(changes[at], revert)
 }
 
 // A pending revert can be reworded, so it's refused as in any other release.
-fn check_quotations(pending: Outcome, findings: [Findings], changes: [Change], history: History) {
+fn check_quotations(pending: Outcome, coverages: [Coverage], changes: [Change], history: History) {
   for at, each in pending.changes {
     if pending.plan.fates[at] is not :reverted(_)
-        and misquotation(each, findings[at], changes, history) is some(mistake) {
+        and misquotation(each, coverages[at], changes, history) is some(mistake) {
       fail mistake
     }
   }
 }
 
 // Whether the revert would be left out with what it names, though it may be about something older.
-fn may_hide_older(revert: Change, found: Findings, changes: [Change], history: History) -> Bool {
-  found.rollback is none
-    and not found.names_part
+fn may_hide_older(revert: Change, coverage: Coverage, changes: [Change], history: History) -> Bool {
+  coverage.rollback is none
+    and not coverage.names_part
     and may_cancel(revert, is_doubtful: false)
-    and doubts.loose_ticket(revert, found.named, changes, each => history.has_older(each))
+    and doubts.loose_ticket(revert, coverage.whole, changes, each => history.has_older(each))
       is not none
 }
 
 // The candidates' entries that would be refused if they were pending, whatever is reverted.
 fn find_doubtful(
   count: Size,
-  findings: [Findings],
+  coverages: [Coverage],
   listed: Catalog,
   history: History,
 ) -> Set<Size> {
@@ -212,8 +224,8 @@ fn find_doubtful(
   for at, each in listed.entries[..count] {
     if doubts.has_doubtful_wording(each)
         or is_in_doubt(at, listed, history)
-        or may_hide_older(each, findings[at], listed.entries, history)
-        or misquotation(each, findings[at], listed.entries, history) is not none {
+        or may_hide_older(each, coverages[at], listed.entries, history)
+        or misquotation(each, coverages[at], listed.entries, history) is not none {
       doubtful.add(at)
     }
   }
@@ -227,18 +239,18 @@ fn may_cancel(each: Change, is_doubtful: Bool) -> Bool {
 }
 
 // For each of the first `count` changes, the reverts that would leave it out.
-fn reverts_of(count: Size, findings: [Findings], cancels: [Bool]) -> List<List<Size>> {
+fn reverts_of(count: Size, coverages: [Coverage], cancels: [Bool]) -> List<List<Size>> {
   claim result.size == count
   claim every at, named_by in result {
     every by in named_by {
-      at < by and by < findings.size and cancels[by] and findings[by].named.has(at)
+      at < by and by < coverages.size and cancels[by] and coverages[by].whole.has(at)
     }
   }
 
   var reverted_by = List.filled(count, List<Size>())
-  for by, found in findings {
+  for by, coverage in coverages {
     if not cancels[by] { continue }
-    for at in found.named {
+    for at in coverage.whole {
       if at < count and at < by { reverted_by[at].push(by) }
     }
   }
@@ -294,42 +306,47 @@ fn settle(
 }
 
 // Whether a candidate's revert has left out all that it names, so that users needn't hear of it.
-fn is_spent(found: Findings, fates: [Fate]) -> Bool {
-  found.rollback is none
-    and not found.names_part
-    and found.named.all(at => fates[at] is :reverted(_))
+fn is_spent(coverage: Coverage, fates: [Fate]) -> Bool {
+  coverage.rollback is none
+    and not coverage.names_part
+    and coverage.whole.all(at => fates[at] is :reverted(_))
 }
 
-// `findings` are those of the candidates' entries.
-fn with_spent(fates: [Fate], findings: [Findings], cancels: [Bool]) -> List<Fate> {
+// `coverages` are those of the candidates' entries.
+fn with_spent(fates: [Fate], coverages: [Coverage], cancels: [Bool]) -> List<Fate> {
   claim result.size == fates.size
   claim every at, fate in fates {
     result[at] == fate
       or (result[at] is :spent
         and fate is :included
-        and at < findings.size
+        and at < coverages.size
         and cancels[at]
-        and is_spent(findings[at], fates))
+        and is_spent(coverages[at], fates))
   }
 
   List.filled_by(fates.size, at => {
     is_done = fates[at] is :included
       and cancels[at]
-      and findings.get(at) is some(found)
-      and is_spent(found, fates)
+      and coverages.get(at) is some(coverage)
+      and is_spent(coverage, fates)
     if is_done { Fate.spent } else { fates[at] }
   })
 }
 
 // A doubtful entry stays as it stands, so it isn't joined, or taken for a revert that it may not
 // be.
-fn weigh(each: Change, found: Findings, is_doubtful: Bool) -> Pending {
+fn weigh(each: Change, coverage: Coverage, is_doubtful: Bool) -> Pending {
   if each.reverts is none or (is_doubtful and each.may_revert is not none) {
     ticket = if is_doubtful { none } else { each.tickets.first() }
     return Pending { role: :ordinary(ticket), bump: each.bump }
   }
 
-  bump = if found.rollback is some(bump) { each.bump.max(bump) } else { reverts.bump_to_pull(each) }
+  bump = if coverage.rollback is some(bump) {
+    each.bump.max(bump)
+  } else {
+    reverts.bump_to_pull(each)
+  }
+
   Pending { role: :rollback, bump }
 }
 
@@ -354,12 +371,12 @@ pub spec fn has_fair_fate(at: Size, changes: [Change], fates: [Fate], history: H
   match fates[at] {
     :included => true
     :reverted(by) => at < by
-      and undoes(changes, by, at)
+      and covers(changes, by, at)
       and fates[by] is not :reverted(_)
       and changes[by].may_revert is none
       and not changes[by].is_partial
     :spent => spares_older(changes[at], history) and any other in 0..changes.size {
-      undoes(changes, at, other) and fates[other] is :reverted(_)
+      covers(changes, at, other) and fates[other] is :reverted(_)
     }
   }
 }
@@ -435,25 +452,25 @@ pub fn carry(
   count = carried.size
   changes = carried + pending.changes
   listed = Catalog(changes)
-  findings = List.filled_by(changes.size, by => findings_of(by, listed, history))
-  check_quotations(pending, findings[count..], changes, history)
-  var doubtful = find_doubtful(count, findings, listed, history)
+  coverages = List.filled_by(changes.size, by => coverage_of(by, listed, history))
+  check_quotations(pending, coverages[count..], changes, history)
+  var doubtful = find_doubtful(count, coverages, listed, history)
   cancels = List.filled_by(changes.size, by => may_cancel(changes[by], doubtful.has(by)))
   var fates =
     List.filled(count, Fate.included) + pending.plan.fates.map(fate => shifted(fate, count))
-  doubtful.extend(settle(changes, reverts_of(count, findings, cancels), cancels, edit fates))
-  fates = with_spent(fates, findings[..count], cancels)
+  doubtful.extend(settle(changes, reverts_of(count, coverages, cancels), cancels, edit fates))
+  fates = with_spent(fates, coverages[..count], cancels)
   prove every at in 0..count { has_fair_fate(at, changes, fates, history) }
   for at, each in carried {
     if fates[at] is not :included { continue }
     if doubtful.has(at) {
       warnings.push("{each.origin}: this would be refused if pending, so it's carried as it stands")
     } else {
-      warnings.extend(findings[at].unmatched.map(name => reverts.warning_of(each, name)))
+      warnings.extend(coverages[at].unmatched.map(name => reverts.warning_of(each, name)))
     }
   }
 
-  weighed = List.filled_by(changes.size, at => weigh(changes[at], findings[at], doubtful.has(at)))
+  weighed = List.filled_by(changes.size, at => weigh(changes[at], coverages[at], doubtful.has(at)))
   bump = higher(plan.most_serious(weighed[..count], fates[..count]), pending.plan.bump)
   Outcome { plan: Plan { entries: plan.join(weighed, fates), bump, fates }, changes, doubtful }
 }

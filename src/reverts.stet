@@ -8,9 +8,9 @@ import ./quotation { quotes, quotes_part }
 import ./tickets { Ticket }
 import ./version { Bump, reaches }
 
-// What one revert turned out to name.
-data Findings {
-  pending: List<Size> = [],
+// What a pending revert does. To it, the open candidates have shipped like any other release.
+data Effect {
+  pending: List<Size> = [],            // the pending changes that it names
   rollback: Bump? = none,              // how serious it is, if it goes beyond pending changes
   goes_past_candidates: Bool = false,  // It names something older than them, or unknown.
   unmatched: List<Text> = [],
@@ -106,8 +106,8 @@ spec fn goes_past_candidates(target: Target, changes: [Change], history: History
   }
 }
 
-fn find_tickets(named: [Ticket], changes: [Change], pending: Index, history: History) -> Findings {
-  proved require pending.is_of(changes)
+fn effect_of_tickets(named: [Ticket], changes: [Change], index: Index, history: History) -> Effect {
+  proved require index.is_of(changes)
   claim every at in result.pending { at < changes.size }
   claim every at, each in changes {
     result.pending.has(at) == any ticket in named { each.tickets.has(ticket) }
@@ -126,35 +126,35 @@ fn find_tickets(named: [Ticket], changes: [Change], pending: Index, history: His
     not is_only_pending(ticket, changes, history) and not history.only_in_candidates.has(ticket)
   }
 
-  var found = Findings {}
+  var effect = Effect {}
   for next, ticket in named {
-    invariant every at in found.pending { at < changes.size }
+    invariant every at in effect.pending { at < changes.size }
     invariant every at, each in changes {
-      found.pending.has(at) == any done in named[..next] { each.tickets.has(done) }
+      effect.pending.has(at) == any done in named[..next] { each.tickets.has(done) }
     }
 
-    invariant (found.rollback is none)
+    invariant (effect.rollback is none)
       == every done in named[..next] { is_only_pending(done, changes, history) }
 
     invariant every step: Bump {
-      reaches(found.rollback, step) == any done in named[..next] {
+      reaches(effect.rollback, step) == any done in named[..next] {
         not is_only_pending(done, changes, history) and ticket_calls_for(done, step, history)
       }
     }
 
-    invariant found.goes_past_candidates == any done in named[..next] {
+    invariant effect.goes_past_candidates == any done in named[..next] {
       not is_only_pending(done, changes, history) and not history.only_in_candidates.has(done)
     }
 
-    positions = pending.about(ticket, changes)
-    found.pending.extend(positions)
+    positions = index.about(ticket, changes)
+    effect.pending.extend(positions)
     is_shipped = history.mentioned.has(ticket)
     if not is_shipped and not positions.is_empty() { continue }
 
     // What can't be found may have shipped under other words, so that revert is kept too.
-    if not is_shipped { found.unmatched.push(ticket) }
+    if not is_shipped { effect.unmatched.push(ticket) }
     is_pulled = history.only_in_candidates.has(ticket)
-    if not is_pulled { found.goes_past_candidates = true }
+    if not is_pulled { effect.goes_past_candidates = true }
     bump = if is_pulled {
       Bump.patch
     } else {
@@ -165,14 +165,14 @@ fn find_tickets(named: [Ticket], changes: [Change], pending: Index, history: His
       reaches(bump, step) == ticket_calls_for(ticket, step, history)
     }
 
-    found.rollback = bump.max(found.rollback else :patch)
+    effect.rollback = bump.max(effect.rollback else :patch)
   }
 
-  found
+  effect
 }
 
-fn find(target: Target, changes: [Change], pending: Index, history: History) -> Findings {
-  proved require pending.is_of(changes)
+fn effect_of_target(target: Target, changes: [Change], index: Index, history: History) -> Effect {
+  proved require index.is_of(changes)
   claim every at in result.pending { at < changes.size }
   claim every at, each in changes {
     result.pending.has(at) == names(target, each, changes, history)
@@ -184,20 +184,20 @@ fn find(target: Target, changes: [Change], pending: Index, history: History) -> 
     reaches(result.rollback, step) == target_calls_for(target, step, changes, history)
   }
 
-  quoted = target.wording else return find_tickets(target.tickets, changes, pending, history)
-  (in_pending, in_history) = (pending.quoted(quoted, changes), history.shipped.quoted(quoted))
+  quoted = target.wording else return effect_of_tickets(target.tickets, changes, index, history)
+  (in_pending, in_history) = (index.quoted(quoted, changes), history.shipped.quoted(quoted))
   if not in_history.is_empty() {
-    Findings {
+    Effect {
       pending: in_pending,
       rollback: history.bump_to_undo_all(in_history),
       goes_past_candidates: in_history.any(at => history.shipped.entries[at].candidate is none),
     }
   } else if not in_pending.is_empty() {
-    Findings { pending: in_pending }
+    Effect { pending: in_pending }
   } else if not target.tickets.is_empty() {
-    find_tickets(target.tickets, changes, pending, history)
+    effect_of_tickets(target.tickets, changes, index, history)
   } else {
-    Findings { rollback: unknown_bump, goes_past_candidates: true, unmatched: ["\"{quoted}\""] }
+    Effect { rollback: unknown_bump, goes_past_candidates: true, unmatched: ["\"{quoted}\""] }
   }
 }
 
@@ -247,7 +247,7 @@ fn matches_another(
   proved require index.is_of(changes)
   claim result == names_another(target, own, changes, history)
 
-  named = find(target, changes, index, history).pending
+  named = effect_of_target(target, changes, index, history).pending
   if named.first_where(at => at != own) is some(other) {
     prove named.has(other) and names(target, changes[other], changes, history)
     return true
@@ -336,12 +336,12 @@ pub fn bump_to_pull(revert: Change) -> Bump {
   if revert.is_marked and revert.bump is :major { :major } else { :patch }
 }
 
-fn Findings.bump_for(self, each: Change) -> Bump {
+fn Effect.bump_for(self, each: Change) -> Bump {
   rollback = @rollback else return each.bump
   if @goes_past_candidates { each.bump.max(rollback) } else { bump_to_pull(each) }
 }
 
-fn findings_of(each: Change, changes: [Change], index: Index, history: History) -> Findings {
+fn effect_of(each: Change, changes: [Change], index: Index, history: History) -> Effect {
   proved require index.is_of(changes)
   claim every at in result.pending {
     at < changes.size and undoes(each, changes[at], changes, history)
@@ -358,20 +358,20 @@ fn findings_of(each: Change, changes: [Change], index: Index, history: History) 
     reaches(result.bump_for(each), step) == calls_for(each, step, changes, history)
   }
 
-  target = each.reverts else return Findings {}
-  find(target, changes, index, history)
+  target = each.reverts else return Effect {}
+  effect_of_target(target, changes, index, history)
 }
 
-fn pending_of(each: Change, found: Findings, take reverted_by: List<Size>) -> Pending {
+fn pending_of(each: Change, effect: Effect, take reverted_by: List<Size>) -> Pending {
   role: Role = if each.reverts is none {
     :ordinary(each.tickets.first())
-  } else if found.rollback is none {
+  } else if effect.rollback is none {
     :cancellation
   } else {
     :rollback
   }
 
-  Pending { role, bump: found.bump_for(each), reverted_by }
+  Pending { role, bump: effect.bump_for(each), reverted_by }
 }
 
 pub fn warning_of(revert: Change, unmatched: Str) -> Text {
@@ -420,25 +420,25 @@ pub fn match_up(changes: [Change], history: History) -> Matches {
     fail ambiguity_mistake(revert)
   }
 
-  findings = changes.map(each => findings_of(each, changes, index, history))
+  effects = changes.map(each => effect_of(each, changes, index, history))
   var reverted_by = List.filled(changes.size, List<Size>()), warnings = List<Text>()
-  for next, found in findings {
+  for next, effect in effects {
     invariant every at, named in changes {
       every by, revert in changes {
         reverted_by[at].has(by) == (by < next and undoes(revert, named, changes, history))
       }
     }
 
-    add_to_each(edit reverted_by, found.pending, next)
-    for name in found.unmatched { warnings.push(warning_of(changes[next], name)) }
+    add_to_each(edit reverted_by, effect.pending, next)
+    for name in effect.unmatched { warnings.push(warning_of(changes[next], name)) }
   }
 
   Matches {
     pending: List.filled_by(
       changes.size,
-      at => pending_of(changes[at], findings[at], reverted_by[at]),
+      at => pending_of(changes[at], effects[at], reverted_by[at]),
     ),
-    named: findings.map(found => found.pending),
+    named: effects.map(effect => effect.pending),
     warnings,
   }
 }
