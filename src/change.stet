@@ -29,12 +29,12 @@ pub data Change {
   comments: List<Comment> = [],  // They're taken out of those two, so no rule reads them.
   tickets: List<Ticket> = [],
   reverts: Target? = none,
-  is_unclear: Bool = false,  // It's a revert that may name more than its target, or something else.
+  has_vague_target: Bool = false,  // It's a revert that may name more than that, or something else.
   is_partial: Bool = false,  // It's a revert that says it takes back only some of its target.
-  may_revert: Target? = none,  // what it undoes if it's a revert, when its words leave that open
+  unclear_revert: Target? = none,  // what it would undo, if it may or may not be a revert at all
   is_marked: Bool = false,  // It's a revert that's called breaking, not just in what it quotes.
   candidate: Size? = none,  // the line of the heading of the open candidate that it's in
-} where may_revert is none or reverts is none or reverts == may_revert
+} where unclear_revert is none or reverts is none or reverts == unclear_revert
 
 // The text and the details as one, which is what the comments have their places in.
 pub fn Change.whole(self) -> Text { @text + @details.map(line => "\n{line}").join("") }
@@ -253,7 +253,7 @@ fn named_in(text: Str) -> List<Ticket> {
 
 // `text` follows a revert's verb. In "sync (#5), which broke login (#7)" either could be the
 // target, and `"Sync" and "Themes"` has more targets than were read.
-fn is_unclear(text: Str) -> Bool {
+fn is_vague(text: Str) -> Bool {
   if split_quote(text) is some((_, after)) { return goes_on_to_target(after) }
   last = named_in(text).last() else return false
   if tickets.leading(text).is_empty() and tickets.groups(text)[1..].any(each => not each.adjoins) {
@@ -388,20 +388,20 @@ pub fn read(lines: [Text], context: Context) -> Change {
   }
 
   var about = from_name + from_text.filter(ticket => not from_name.has(ticket))
-  var reverts: Target? = none, is_unclear_revert = false
+  var reverts: Target? = none, has_vague_target = false
   undone = after_revert_verb(text, stated)
   if undone is not none or stated is some(:reverted) {
     (target, own) = read_revert(undone else text, from_name)
-    (reverts, about, is_unclear_revert) = (target, own, is_unclear(undone else text))
+    (reverts, about, has_vague_target) = (target, own, is_vague(undone else text))
   }
 
   is_partial = reverts is not none and says_partial(text)
-  var may_revert: Target? = none
+  var unclear_revert: Target? = none
   given = [context.category, opening_label?.category]
   unclear_words =
     after_unclear_verb(text, given.has(:added) or given.has(:fixed)) else opening_label?.undone
   if not given.has(:reverted) and unclear_words is some(words) {
-    may_revert = reverts else read_revert(words, from_name).0
+    unclear_revert = reverts else read_revert(words, from_name).0
   }
 
   chosen = stated else if reverts is none { guess_category(text) } else { :reverted }
@@ -421,9 +421,9 @@ pub fn read(lines: [Text], context: Context) -> Change {
     details: lines[paragraph_size..],
     tickets: about,
     reverts,
-    is_unclear: is_unclear_revert,
+    has_vague_target,
     is_partial,
-    may_revert,
+    unclear_revert,
     is_marked: reverts is not none and has_own_mark(lines, chosen),
   }
 }

@@ -209,7 +209,7 @@ fn as_heading(block: Block, first_line: Str) -> Heading? {
 }
 
 // A release that was missed would be folded into the new one, or get a higher version than it.
-fn Changelog.doubtful_release(self, blocks: [Block]) -> Block? {
+fn Changelog.missed_release(self, blocks: [Block]) -> Block? {
   known = @releases()
   start = blocks.find_where(block => block.meaning() is some(:unreleased)) else 0
   for block in blocks[start..] {
@@ -327,7 +327,7 @@ fn Changelog.check(self, blocks: [Block], preamble_size: Size) {
     }
   }
 
-  if (@doubtful_release(blocks) else @release_among_entries(blocks)) is some(block) {
+  if (@missed_release(blocks) else @release_among_entries(blocks)) is some(block) {
     fail Mistake {
       origin: @origin(block),
       message: "this may be a release, so write it like \"## 1.2.0 - 2024-03-15\" if it is, or else reword it",

@@ -5,7 +5,7 @@ import ./plan { Plan }
 pub data Outcome {
   changes: List<Change>,
   plan: Plan,
-  doubtful: Set<Size> = Set(),  // the candidates' entries that would be refused if pending
+  verbatim: Set<Size> = Set(),  // the candidates' entries that are carried as they stand
 }
 
 // A change that isn't a revert is filed under the first of its tickets.

@@ -1,7 +1,7 @@
 // Carries the open candidates' entries into a stable release. A change is known here by its
 // position: those entries come first, from the oldest candidate, and then the pending changes.
 import ./change { Change, Target }
-import ./doubts
+import ./revert_checks
 import ./history { History, unknown_bump }
 import ./lookup { Catalog }
 import ./mistake { Mistake }
@@ -162,8 +162,8 @@ fn coverage_of(by: Size, listed: Catalog, history: History) -> Coverage {
 }
 
 // Whether the entry may or may not be a revert, and as one would match any other.
-fn is_in_doubt(at: Size, listed: Catalog, history: History) -> Bool {
-  target = listed.entries[at].may_revert else return false
+fn is_unclear_match(at: Size, listed: Catalog, history: History) -> Bool {
+  target = listed.entries[at].unclear_revert else return false
   coverage = coverage_of_target(target, listed, history, other => other != at)
   coverage.is_by_words
     or coverage.names_part
@@ -188,8 +188,10 @@ fn misquotation(
     history.has_older(ticket)
   }))
 
-  at = try coverage.whole.first_where(at => doubts.is_bystander(changes[at], revert, shipped))
-  doubts.bystander_mistake(changes[at], revert)
+  at = try coverage.whole.first_where(
+    at => revert_checks.is_bystander(changes[at], revert, shipped)
+  )
+  revert_checks.bystander_mistake(changes[at], revert)
 }
 
 // A pending revert can be reworded, so it's refused as in any other release.
@@ -206,13 +208,14 @@ fn check_quotations(pending: Outcome, coverages: [Coverage], changes: [Change], 
 fn may_hide_older(revert: Change, coverage: Coverage, changes: [Change], history: History) -> Bool {
   coverage.rollback is none
     and not coverage.names_part
-    and may_cancel(revert, is_doubtful: false)
-    and doubts.loose_ticket(revert, coverage.whole, changes, each => history.has_older(each))
+    and may_cancel(revert, is_verbatim: false)
+    and revert_checks.loose_ticket(revert, coverage.whole, changes, each => history.has_older(each))
       is not none
 }
 
-// The candidates' entries that would be refused if they were pending, whatever is reverted.
-fn find_doubtful(
+// The candidates' entries that are carried as they stand, since they'd be refused if they were
+// pending, whatever is reverted.
+fn find_verbatim(
   count: Size,
   coverages: [Coverage],
   listed: Catalog,
@@ -220,22 +223,25 @@ fn find_doubtful(
 ) -> Set<Size> {
   claim every at in result { at < count }
 
-  var doubtful = Set<Size>()
+  var verbatim = Set<Size>()
   for at, each in listed.entries[..count] {
-    if doubts.has_doubtful_wording(each)
-        or is_in_doubt(at, listed, history)
+    if revert_checks.has_refused_wording(each)
+        or is_unclear_match(at, listed, history)
         or may_hide_older(each, coverages[at], listed.entries, history)
         or misquotation(each, coverages[at], listed.entries, history) is not none {
-      doubtful.add(at)
+      verbatim.add(at)
     }
   }
 
-  doubtful
+  verbatim
 }
 
 // Whether the change may leave a candidate's entry out.
-fn may_cancel(each: Change, is_doubtful: Bool) -> Bool {
-  each.reverts is not none and each.may_revert is none and not each.is_partial and not is_doubtful
+fn may_cancel(each: Change, is_verbatim: Bool) -> Bool {
+  each.reverts is not none
+    and each.unclear_revert is none
+    and not each.is_partial
+    and not is_verbatim
 }
 
 // For each of the first `count` changes, the reverts that would leave it out.
@@ -294,7 +300,7 @@ fn settle(
 
     standing = named_by.first_where(by => fates[by] is not :reverted(_))
     fate: Fate = if standing is some(by) { :reverted(by) } else { :included }
-    if each.reverts is none and doubts.has_split_fate(each, fate, reverted) {
+    if each.reverts is none and revert_checks.has_split_fate(each, fate, reverted) {
       split.push(at)
       fates[at] = :included
     } else {
@@ -333,11 +339,11 @@ fn with_spent(fates: [Fate], coverages: [Coverage], cancels: [Bool]) -> List<Fat
   })
 }
 
-// A doubtful entry stays as it stands, so it isn't joined, or taken for a revert that it may not
+// A verbatim entry stays as it stands, so it isn't joined, or taken for a revert that it may not
 // be.
-fn weigh(each: Change, coverage: Coverage, is_doubtful: Bool) -> Pending {
-  if each.reverts is none or (is_doubtful and each.may_revert is not none) {
-    ticket = if is_doubtful { none } else { each.tickets.first() }
+fn weigh(each: Change, coverage: Coverage, is_verbatim: Bool) -> Pending {
+  if each.reverts is none or (is_verbatim and each.unclear_revert is not none) {
+    ticket = if is_verbatim { none } else { each.tickets.first() }
     return Pending { role: :ordinary(ticket), bump: each.bump }
   }
 
@@ -373,7 +379,7 @@ pub spec fn has_fair_fate(at: Size, changes: [Change], fates: [Fate], history: H
     :reverted(by) => at < by
       and covers(changes, by, at)
       and fates[by] is not :reverted(_)
-      and changes[by].may_revert is none
+      and changes[by].unclear_revert is none
       and not changes[by].is_partial
     :spent => spares_older(changes[at], history) and any other in 0..changes.size {
       covers(changes, at, other) and fates[other] is :reverted(_)
@@ -430,11 +436,11 @@ pub fn carry(
   }
 
   claim if succeeds {
-    is_joined_by_ticket(result.plan.entries, result.changes, result.doubtful)
+    is_joined_by_ticket(result.plan.entries, result.changes, result.verbatim)
   }
 
   claim if succeeds {
-    every at in result.doubtful { at < carried.size }
+    every at in result.verbatim { at < carried.size }
   }
 
   claim if succeeds {
@@ -454,23 +460,23 @@ pub fn carry(
   listed = Catalog(changes)
   coverages = List.filled_by(changes.size, by => coverage_of(by, listed, history))
   check_quotations(pending, coverages[count..], changes, history)
-  var doubtful = find_doubtful(count, coverages, listed, history)
-  cancels = List.filled_by(changes.size, by => may_cancel(changes[by], doubtful.has(by)))
+  var verbatim = find_verbatim(count, coverages, listed, history)
+  cancels = List.filled_by(changes.size, by => may_cancel(changes[by], verbatim.has(by)))
   var fates =
     List.filled(count, Fate.included) + pending.plan.fates.map(fate => shifted(fate, count))
-  doubtful.extend(settle(changes, reverts_of(count, coverages, cancels), cancels, edit fates))
+  verbatim.extend(settle(changes, reverts_of(count, coverages, cancels), cancels, edit fates))
   fates = with_spent(fates, coverages[..count], cancels)
   prove every at in 0..count { has_fair_fate(at, changes, fates, history) }
   for at, each in carried {
     if fates[at] is not :included { continue }
-    if doubtful.has(at) {
+    if verbatim.has(at) {
       warnings.push("{each.origin}: this would be refused if pending, so it's carried as it stands")
     } else {
       warnings.extend(coverages[at].unmatched.map(name => reverts.warning_of(each, name)))
     }
   }
 
-  weighed = List.filled_by(changes.size, at => weigh(changes[at], coverages[at], doubtful.has(at)))
+  weighed = List.filled_by(changes.size, at => weigh(changes[at], coverages[at], verbatim.has(at)))
   bump = higher(plan.most_serious(weighed[..count], fates[..count]), pending.plan.bump)
-  Outcome { plan: Plan { entries: plan.join(weighed, fates), bump, fates }, changes, doubtful }
+  Outcome { plan: Plan { entries: plan.join(weighed, fates), bump, fates }, changes, verbatim }
 }

@@ -2,7 +2,7 @@
 import time { Date }
 import ./change { Change }
 import ./changelog { Changelog, Parts }
-import ./doubts
+import ./revert_checks
 import ./entries
 import ./heading { Heading }
 import ./history { History }
@@ -32,7 +32,7 @@ pub data Release {
 pub data Cut {
   changes: List<Change>,        // any that are carried, then the typed entries, and then the notes
   pending: ProofOnly<Outcome>,  // the release that the last two would make by themselves
-  doubtful: ProofOnly<Set<Size>>,
+  verbatim: ProofOnly<Set<Size>>,
   history: ProofOnly<History>,
   plan: Plan,
   release: Release?,  // none if nothing survives
@@ -132,11 +132,11 @@ fn decide(changes: [Change], history: History, edit warnings: List<Text>) -> Pla
     }
   }
 
-  claim if succeeds { reverts.is_free_of_doubt(changes, history) }
+  claim if succeeds { reverts.has_no_unclear_match(changes, history) }
   claim if succeeds {
     every fate in result.fates {
       if fate is :reverted(by) {
-        changes[by].may_revert is none and not changes[by].is_partial
+        changes[by].unclear_revert is none and not changes[by].is_partial
       }
     }
   }
@@ -146,7 +146,7 @@ fn decide(changes: [Change], history: History, edit warnings: List<Text>) -> Pla
   claim if succeeds {
     every at, each in changes {
       if result.fates[at] is :reverted(by) {
-        not doubts.is_bystander(each, changes[by], history.mentioned)
+        not revert_checks.is_bystander(each, changes[by], history.mentioned)
       }
     }
   }
@@ -160,10 +160,10 @@ fn decide(changes: [Change], history: History, edit warnings: List<Text>) -> Pla
     }
   }
 
-  doubts.check_partial(changes, matches.pending, decided.fates)
-  doubts.check_wording(changes, decided.fates)
-  doubts.check_bystanders(changes, decided.fates, history.mentioned)
-  doubts.check_dropped(changes, matches.named, decided.fates, history.mentioned)
+  revert_checks.check_partial(changes, matches.pending, decided.fates)
+  revert_checks.check_wording(changes, decided.fates)
+  revert_checks.check_bystanders(changes, decided.fates, history.mentioned)
+  revert_checks.check_dropped(changes, matches.named, decided.fates, history.mentioned)
   decided
 }
 
@@ -474,7 +474,7 @@ pub fn cut(
   }
 
   claim if succeeds {
-    is_joined_by_ticket(result.plan.entries, result.changes, result.doubtful)
+    is_joined_by_ticket(result.plan.entries, result.changes, result.verbatim)
   }
 
   // A promotion starts with the open candidates' entries, each once. Nothing else carries any.
@@ -488,7 +488,7 @@ pub fn cut(
 
   // Only those are ever kept from being joined, and they don't change what becomes of the rest.
   claim if succeeds {
-    (every at in result.doubtful { at < result.carried_count() })
+    (every at in result.verbatim { at < result.carried_count() })
       and promotion.keeps_fates(
         result.plan.fates,
         result.pending.plan.fates,
@@ -542,14 +542,15 @@ pub fn cut(
 
   // An entry that may or may not be a revert would name nothing else if it were one.
   claim if succeeds {
-    reverts.is_free_of_doubt(result.pending.changes, result.history)
+    reverts.has_no_unclear_match(result.pending.changes, result.history)
   }
 
   // Nothing is canceled on the word of such an entry, or by a revert that says it's partial.
   claim if succeeds {
     every fate in result.pending.plan.fates {
       if fate is :reverted(by) {
-        result.pending.changes[by].may_revert is none and not result.pending.changes[by].is_partial
+        result.pending.changes[by].unclear_revert is none
+          and not result.pending.changes[by].is_partial
       }
     }
   }
@@ -636,7 +637,7 @@ pub fn cut(
   Cut {
     changes: whole.changes,
     pending: contents.pending,
-    doubtful: proof_only(whole.doubtful),
+    verbatim: proof_only(whole.verbatim),
     history: contents.history,
     plan: whole.plan,
     release: made,

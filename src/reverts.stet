@@ -229,10 +229,10 @@ spec fn names_another(target: Target, own: Size, changes: [Change], history: His
 }
 
 // Whether it makes no difference to any other entry how the unclear reverts are read.
-pub spec fn is_free_of_doubt(changes: [Change], history: History) -> Bool {
+pub spec fn has_no_unclear_match(changes: [Change], history: History) -> Bool {
   opaque
   every at, each in changes {
-    if each.may_revert is some(target) { not names_another(target, at, changes, history) }
+    if each.unclear_revert is some(target) { not names_another(target, at, changes, history) }
   }
 }
 
@@ -259,10 +259,11 @@ fn matches_another(
 
 fn check_unclear(changes: [Change], index: Index, history: History) {
   proved require index.is_of(changes)
-  claim succeeds == is_free_of_doubt(changes, history)
+  claim succeeds == has_no_unclear_match(changes, history)
 
   for at, each in changes {
-    if each.may_revert is some(target) and matches_another(target, at, changes, index, history) {
+    if each.unclear_revert is some(target)
+        and matches_another(target, at, changes, index, history) {
       fail Mistake {
         origin: each.origin,
         message: "it isn't clear whether this is a revert, so start it with \"revert:\" if it is, or else with another word",
@@ -380,7 +381,7 @@ pub fn warning_of(revert: Change, unmatched: Str) -> Text {
 
 pub fn match_up(changes: [Change], history: History) -> Matches {
   claim if succeeds { result.pending.size == changes.size }
-  claim if succeeds { is_free_of_doubt(changes, history) }
+  claim if succeeds { has_no_unclear_match(changes, history) }
   claim if succeeds {
     every at, each in changes {
       (result.pending[at].role is :ordinary(_)) == (each.reverts is none)

@@ -67,18 +67,18 @@ fn has_prerelease(blocks: [Block]) -> Bool {
 // The lines on which a version only ends a released entry. They'd be refused if they were pending,
 // but a released section can't be mended, and a promotion has to carry all of a candidate's.
 pub fn wrapped_in_releases(blocks: [Block]) -> List<Size> {
-  var lines = List<Size>(), in_doubt = List<Size>(), release: Heading? = none
+  var lines = List<Size>(), undecided = List<Size>(), release: Heading? = none
   if not (any at in 0..blocks.size { may_be_wrapped(blocks, at) }) { return lines }
   first_release = blocks.find_where(block => block.meaning() is some(:release)) else blocks.size
   category_level = category_level_of(blocks[first_release..])
   for at, block in blocks {
     :heading(found) = block.kind else continue
     if may_be_wrapped(blocks, at) {
-      if release is not none { in_doubt.push(block.start) }
+      if release is not none { undecided.push(block.start) }
     } else if opens_release(found) {
       has_marks = found.level < heading.bare_level
-      if has_marks { lines.extend(in_doubt) }
-      in_doubt.clear()
+      if has_marks { lines.extend(undecided) }
+      undecided.clear()
 
       // Above the first release, "1.5.0 (Unreleased)" is still pending.
       release = if has_marks and (at >= first_release or found.is_prerelease()) {
@@ -94,7 +94,7 @@ pub fn wrapped_in_releases(blocks: [Block]) -> List<Size> {
     }
   }
 
-  lines + in_doubt
+  lines + undecided
 }
 
 // An open candidate is a pre-release that's higher than every stable version.

@@ -38,8 +38,8 @@ pub fn has_split_fate(each: Change, fate: Fate, reverted: Set<Ticket>) -> Bool {
 }
 
 // Whether `check_wording` would refuse the change, even if nothing were reverted.
-pub fn has_doubtful_wording(each: Change) -> Bool {
-  each.is_unclear
+pub fn has_refused_wording(each: Change) -> Bool {
+  each.has_vague_target
     or later_lines(each).any(line => is_further_revert(line, each))
     or has_split_fate(each, :included, Set())
 }
@@ -55,7 +55,7 @@ pub fn check_wording(changes: [Change], fates: [Fate]) {
   }
 
   for at, each in changes {
-    if each.is_unclear {
+    if each.has_vague_target {
       fail Mistake {
         origin: each.origin,
         message: "it isn't clear what this reverts, so list just those tickets right after its verb, or write a revert for each",
