@@ -5,6 +5,7 @@ import ./changelog { Changelog }
 import ./comments { Comment }
 import ./heading { Heading }
 import ./outline { Block }
+import ./verbs
 
 pub data Entries {
   changes: List<Change> = [],
@@ -86,7 +87,7 @@ pub fn is_placeholder(shown: Str) -> Bool {
 fn is_prose_entry(lines: [Text], context: Context) -> Bool {
   context.category is not none
     or change.label_of(lines[0]) is not none
-    or change.after_revert_verb(lines[0], none) is not none
+    or verbs.after_revert_verb(lines[0], none) is not none
     or category.says_breaking(lines.join("\n"))
 }
 

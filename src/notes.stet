@@ -5,6 +5,7 @@ import ./comments
 import ./lookalikes
 import ./mistake { Mistake }
 import ./tickets
+import ./verbs
 
 // `origin` is the file's path, for messages.
 pub data Note { name: Text, origin: Text, text: Text }
@@ -63,7 +64,7 @@ pub fn read(note: Note) -> Change {
   label = change.label_of(lines[0])
   if context.category is none
       and label is none
-      and change.after_revert_verb(lines[0], none) is none {
+      and verbs.after_revert_verb(lines[0], none) is none {
     fail Mistake {
       origin: note.origin,
       message: "the note has no category, so start it with a label such as \"fixed:\" or \"added:\"",

@@ -1,14 +1,15 @@
 // Carries the open candidates' entries into a stable release. A change is known here by its
 // position: those entries come first, from the oldest candidate, and then the pending changes.
-import ./change { Change, Target }
-import ./revert_checks
+import ./change { Change }
 import ./history { History, unknown_bump }
 import ./lookup { Catalog }
 import ./mistake { Mistake }
 import ./outcome { Outcome, has_own_entry, is_joined_by_ticket }
 import ./plan { Fate, Pending, Plan }
 import ./quotation
+import ./revert_checks
 import ./reverts
+import ./targets { Target }
 import ./tickets { Ticket }
 import ./version { Bump }
 

@@ -1,10 +1,11 @@
 // Matches each pending revert with the pending and the shipped changes that it names.
-import ./change { Change, Target }
+import ./change { Change }
 import ./history { History, bump_to_undo, unknown_bump }
 import ./lookup { Index, was_about }
 import ./mistake { Mistake }
 import ./plan { Pending, Role }
 import ./quotation { quotes, quotes_part }
+import ./targets { Target }
 import ./tickets { Ticket }
 import ./version { Bump, reaches }
 
