@@ -1,8 +1,8 @@
 // One change, read from what its author wrote in a note or in the changelog.
-import unicode
 import ./category { Category }
 import ./comments { Comment }
-import ./outline
+import ./labels { Label }
+import ./nesting
 import ./quote_marks
 import ./targets { Target }
 import ./tickets { Ticket }
@@ -54,60 +54,23 @@ pub fn Change.written(self) -> (Text, List<Text>) {
   (whole[..text_size], whole[text_size..].split('\n').map(line => copy line)[1..])
 }
 
-// The start of "fix(parser)!: text", or of "**Fixed:** text".
-pub data Label {
-  category: Category,
-  is_breaking: Bool,
-  rest: Text,     // the text without the label, but with its scope
-  undone: Text?,  // what follows the verb, if the scope is one, as in "feat(revert): text"
-}
+// An entry's first paragraph as it's released, and the category that's stated for it, if any.
+data Filing { text: Text, stated: Category? }
 
-fn Label.bump(self) -> Bump {
-  if @is_breaking { :major } else { @category.bump }
-}
+// A label is dropped unless it differs from the category that the entry is already `under`.
+fn file(written: Str, opening_label: Label?, under: Category?) -> Filing {
+  label = opening_label else return Filing { text: written, stated: under }
 
-pub fn label_of(text: Str) -> Label? {
-  (head, some(tail)) = text.cut(':') else return none
-  is_bold_open = head.starts_with("**") and not head.ends_with("**")
-  rest = if is_bold_open { try tail.strip_prefix("**") } else { tail }
-  if rest.get(0) is not none | ' ' | '\n' { return none }
-
-  marked = head.trim_chars("*")
-  (name, scope) = marked.trim_suffix("!").cut('(')
-  if not name.bytes.all(byte => byte.is_letter() or byte == ' ') { return none }
-  label = Label {
-    category: try category.named(name),
-    is_breaking: marked.ends_with("!"),
-    rest: rest.trim_start(),
-    undone: none,
+  // Under a Reverted heading, the label is that of the entry that's taken back.
+  if label.is_breaking and under is not some(:reverted) {
+    Filing { text: label.unlabeled(), stated: :breaking }
+  } else if label.category is :reverted {
+    Filing { text: label.unlabeled(), stated: under }
+  } else if under is none or under == label.category {
+    Filing { text: label.unlabeled(), stated: label.category }
+  } else {
+    Filing { text: written, stated: under }
   }
-
-  inside = try (scope else return label).strip_suffix(")")
-  Label {
-    ..label,
-    rest: "{written_scope(inside)}: {label.rest}",
-    undone: verbs.after_plain_verb("{inside}: {label.rest}", none),
-  }
-}
-
-// A scope opens its entry once the label is gone. Backticks keep it from being read there as a
-// label, a verb or a mark, unless it was a breaking mark already.
-fn written_scope(scope: Str) -> Text {
-  opening = "{scope}: "
-  would_count = category.named(scope.cut('(').0) is not none
-    or verbs.after_plain_verb(opening, none) is not none
-    or category.says_breaking(opening)
-  if not would_count or category.says_breaking("({scope})") { return scope }
-  "`{scope.trim_chars("`")}`"
-}
-
-// Leaves out the scope of "fix(remove): text" or "`remove`: text".
-pub fn without_scope(text: Str) -> Text {
-  (head, some(tail)) = text.cut(':') else return text
-  if tail.is_blank() { return text }
-  if head.starts_with("`") and head.ends_with("`") { return tail.trim_start() }
-  (name, some(_)) = head.cut('(') else return text
-  if name.ends_with(" ") { text } else { "{name}:{tail}" }
 }
 
 // For an entry with no label and no heading.
@@ -123,131 +86,78 @@ fn guess_category(text: Str) -> Category {
   }
 }
 
-// Whether this line starts something other than more of the first paragraph.
-fn starts_details(line: Str) -> Bool {
-  text = line.trim_start()
-  text.is_empty()
-    or ["- ", "* ", "+ ", "1. ", "```", "~~~", ">", "|"].any(mark => text.starts_with(mark))
+// If the entry is a revert, the words that say what it undoes. One that's filed as a revert needs
+// no verb.
+fn Filing.undone(self) -> Str? {
+  verbs.after_revert_verb(@text, @stated)
+    else if @stated is some(:reverted) { @text[..] } else { none }
 }
 
-// A line of an entry, without its indentation, or its bullet if it's an item of a nested list.
-pub data Line { text: Text, is_item: Bool }
-
-// Leaves out code and blank lines.
-pub fn prose_lines(lines: [Text]) -> List<Line> {
-  var found = List<Line>(), is_in_code = false
-  for line in lines {
-    prefix = outline.bullet_prefix(line)
-    text = line[prefix?.size else 0..].trim_start()
-    if text.starts_with("```") or text.starts_with("~~~") {
-      is_in_code = not is_in_code
-    } else if not is_in_code and not text.is_empty() {
-      found.push(Line { text, is_item: prefix is not none })
-    }
+// The same if nothing settles whether it's a revert or only about reverting.
+fn unclear_words(text: Str, label: Label?, under: Category?) -> Text? {
+  given = [under, label?.category]
+  if given.has(:reverted) { return none }
+  if verbs.after_unclear_verb(text, given.has(:added) or given.has(:fixed)) is some(words) {
+    return words
   }
 
-  found
+  // The verb may be the scope, as in "feat(revert): text".
+  scoped = try label
+  try verbs.after_plain_verb("{try scoped.scope}: {scoped.words}", none)
 }
 
-// That of an entry's category, or of a more serious label in its nested list.
-fn bump_of(lines: [Text], chosen: Category) -> Bump {
-  var bump = chosen.bump
-  for line in prose_lines(lines[1..]) {
-    if line.is_item and label_of(line.text) is some(label) { bump = bump.max(label.bump()) }
-  }
+// The tickets of an entry that's no revert. One in its note's name comes first.
+fn tickets_of(text: Str, from_name: [Ticket]) -> List<Ticket> {
+  if from_name.is_empty() { return tickets.subjects(text) }
+  from_name + tickets.in_parentheses(text).filter(ticket => not from_name.has(ticket))
+}
 
-  bump
+// The ticket in a note's name is added to its text, unless that has it already.
+fn with_ticket(take text: Text, from_name: Ticket?) -> Text {
+  ticket = from_name else return text
+  if tickets.mentions(text).any(each => each.ticket == ticket) { text } else { "{text} ({ticket})" }
+}
+
+// The most serious of its category, its labels and any breaking mark.
+fn bump_of(lines: [Text], label: Label?, chosen: Category) -> Bump {
+  if category.says_breaking(lines.join("\n")) { return :major }
+  chosen.bump.max(label?.bump() else :patch).max(nesting.bump_of_items(lines))
 }
 
 // The mark in `Revert "Drop the flag (breaking)"` is that of the entry that's taken back.
 fn has_own_mark(lines: [Text], chosen: Category) -> Bool {
   own_words = quote_marks.without_quotations(lines.join("\n"))
-  bump_of(lines, chosen) is :major
+  chosen.bump.max(nesting.bump_of_items(lines)) is :major
     or category.says_breaking(own_words)
-    or (label_of(own_words) is some(label) and (label.is_breaking or label.category is :breaking))
+    or (labels.of(own_words) is some(label) and (label.is_breaking or label.category is :breaking))
 }
 
 // Reads an entry's lines, which come without their bullet, indentation and comments.
 pub fn read(lines: [Text], context: Context) -> Change {
   require not lines.is_empty()
 
-  paragraph_size = 1 + (lines[1..].find_where(line => starts_details(line)) else lines.size - 1)
-  written = lines[..paragraph_size].join("\n")
-  var text = copy written, stated = context.category, bump = Bump.patch
-  opening_label = label_of(written)
-  if opening_label is some(label) {
-    // Under a Reverted heading, the label is that of the entry that's taken back.
-    is_marked = label.is_breaking and stated is not some(:reverted)
-    bump = label.bump()
-    if label.category is :reverted {
-      text = verbs.as_revert(label.rest)
-    } else if stated is none or stated == label.category or is_marked {
-      (text, stated) = (label.rest, label.category)
-    }
-
-    if is_marked { stated = :breaking }
-  }
-
+  size = nesting.paragraph_size(lines)
+  written = lines[..size].join("\n")
+  label = labels.of(written)
+  filing = file(written, label, context.category)
   from_name: List<Ticket> = if context.ticket is some(ticket) { [ticket] } else { [] }
-  from_text = if from_name.is_empty() {
-    tickets.subjects(text)
-  } else {
-    tickets.in_parentheses(text)
-  }
-
-  var about = from_name + from_text.filter(ticket => not from_name.has(ticket))
-  var reverts: Target? = none, has_vague_target = false
-  undone = verbs.after_revert_verb(text, stated)
-  if undone is not none or stated is some(:reverted) {
-    (target, own) = targets.read_revert(undone else text, from_name)
-    (reverts, about, has_vague_target) = (target, own, targets.is_vague(undone else text))
-  }
-
-  is_partial = reverts is not none and targets.says_partial(text)
-  var unclear_revert: Target? = none
-  given = [context.category, opening_label?.category]
-  unclear_words = verbs.after_unclear_verb(text, given.has(:added) or given.has(:fixed))
-    else opening_label?.undone
-  if not given.has(:reverted) and unclear_words is some(words) {
-    unclear_revert = reverts else targets.read_revert(words, from_name).0
-  }
-
-  chosen = stated else if reverts is none { guess_category(text) } else { :reverted }
-  bump = bump.max(bump_of(lines, chosen))
-  if category.says_breaking(lines.join("\n")) { bump = :major }
-
-  if context.ticket is some(ticket) and not tickets.mentions(text).any(m => m.ticket == ticket) {
-    text.add(" ({ticket})")
-  }
-
+  undone = filing.undone()
+  revert = undone.map(words => targets.read_revert(words, from_name))
+  is_revert = revert is not none
+  chosen = filing.stated else if is_revert { :reverted } else { guess_category(filing.text) }
   Change {
     origin: context.origin,
     category: chosen,
-    heading: if stated == context.category { context.heading } else { none },
-    bump,
-    text,
-    details: lines[paragraph_size..],
-    tickets: about,
-    reverts,
-    has_vague_target,
-    is_partial,
-    unclear_revert,
-    is_marked: reverts is not none and has_own_mark(lines, chosen),
+    heading: if filing.stated == context.category { context.heading } else { none },
+    bump: bump_of(lines, label, chosen),
+    details: lines[size..],
+    tickets: revert?.own_tickets else tickets_of(filing.text, from_name),
+    reverts: revert?.target,
+    has_vague_target: undone is some(words) and targets.is_vague(words),
+    is_partial: is_revert and targets.says_partial(filing.text),
+    is_marked: is_revert and has_own_mark(lines, chosen),
+    unclear_revert: unclear_words(filing.text, label, context.category)
+      .map(words => revert?.target else targets.read_revert(words, from_name).target),
+    text: with_ticket(filing.text, context.ticket),
   }
-}
-
-// What's left of a text without its label, case, spacing, final period and final "(#12)". A revert
-// keeps its verb, or it would read just like what it undoes.
-pub fn wording(text: Str) -> Text {
-  unlabeled = match label_of(text) {
-    some(label) => if label.category is :reverted {
-      verbs.as_revert(label.rest)
-    } else {
-      label.rest
-    }
-    none => copy text
-  }
-
-  sentence = tickets.split_reference(unlabeled).0.words().list().join(" ")
-  quote_marks.with_straight_quotes(unicode.lower(sentence))
 }

@@ -65,8 +65,6 @@ test "a feature that's called revert isn't one" {
   expect target_of("Revertible edits (#12)") == "no revert"
 }
 
-expect wording("feat: Add  dark\nThemes (#12).") == "add dark themes"
-
 test "a breaking mark counts on a later line, or after a type that isn't a category" {
   text = each(
     "Reject tabs\n\nBreaking: names change",

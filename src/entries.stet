@@ -4,6 +4,7 @@ import ./change { Change, Context }
 import ./changelog { Changelog }
 import ./comments { Comment }
 import ./heading { Heading }
+import ./labels
 import ./outline { Block }
 import ./verbs
 
@@ -86,7 +87,7 @@ pub fn is_placeholder(shown: Str) -> Bool {
 // Prose under no category is usually an instruction to contributors, unless it says otherwise.
 fn is_prose_entry(lines: [Text], context: Context) -> Bool {
   context.category is not none
-    or change.label_of(lines[0]) is not none
+    or labels.of(lines[0]) is not none
     or verbs.after_revert_verb(lines[0], none) is not none
     or category.says_breaking(lines.join("\n"))
 }

@@ -5,6 +5,7 @@ import ./changelog { Changelog }
 import ./comments
 import ./entries
 import ./heading { Heading, bare_level }
+import ./labels
 import ./mistake { Mistake }
 import ./outline { Block }
 
@@ -63,7 +64,7 @@ fn Row.marked_level(self) -> Int? {
 fn Row.as_heading(self) -> Heading? {
   has_colon = @role is :prose and @text.trim_end_chars(ascii_set("*_")).ends_with(":")
   level = @marked_level() else if has_colon { bare_level } else { return none }
-  Heading(change.without_scope(@text), level) catch heading.TooLarge(_) { none }
+  Heading(labels.without_scope(@text), level) catch heading.TooLarge(_) { none }
 }
 
 // The first list that the row would head. In an entry, that's not the next entry, unless nothing

@@ -2,6 +2,7 @@
 import ./category { Category }
 import ./change { Change, Context }
 import ./comments
+import ./labels
 import ./lookalikes
 import ./mistake { Mistake }
 import ./tickets
@@ -38,7 +39,7 @@ fn after_bullet(line: Str) -> Str? { line.strip_prefix("- ") else line.strip_pre
 // "BREAKING CHANGE: …" at the foot of a note only describes the first.
 fn starts_second_change(line: Str, is_list: Bool) -> Bool {
   if is_list and after_bullet(line) is not none { return true }
-  change.label_of(line) is some(label) and label.category is not :breaking
+  labels.of(line) is some(label) and label.category is not :breaking
 }
 
 pub fn read(note: Note) -> Change {
@@ -61,7 +62,7 @@ pub fn read(note: Note) -> Change {
   }
 
   context = context_of(note)
-  label = change.label_of(lines[0])
+  label = labels.of(lines[0])
   if context.category is none
       and label is none
       and verbs.after_revert_verb(lines[0], none) is none {
@@ -72,7 +73,8 @@ pub fn read(note: Note) -> Change {
   }
 
   found = change.read(lines, context)
-  if found.text.is_blank() or (label is some(alone) and alone.rest.is_empty() and lines.size == 1) {
+  is_only_label = lines.size == 1 and label is some(own) and own.scope is none and own.words == ""
+  if found.text.is_blank() or is_only_label {
     fail Mistake { origin: note.origin, message: "the note has no text after its label" }
   }
 

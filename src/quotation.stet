@@ -1,5 +1,8 @@
 // Tells whether a revert's quotation is of an entry.
+import unicode
 import ./change { Change }
+import ./labels
+import ./quote_marks
 import ./tickets { Ticket }
 
 // A text as it's compared: the wording between its semicolons, and the tickets in the parentheses
@@ -18,10 +21,17 @@ fn without_references(text: Str, edit found: List<Ticket>) -> Str {
   }
 }
 
+// What's left of a text without its label, case, spacing, final period and final "(#12)".
+pub fn wording(text: Str) -> Text {
+  unlabeled = labels.of(text)?.unlabeled() else copy text
+  sentence = tickets.split_reference(unlabeled).0.words().list().join(" ")
+  quote_marks.with_straight_quotes(unicode.lower(sentence))
+}
+
 pub fn words_of(text: Str) -> Words {
   var clauses = List<Text>(), found = List<Ticket>()
   for clause in without_references(text, edit found).replace(";\n", "; ").split_text("; ") {
-    clauses.push(change.wording(without_references(clause.trim_start(), edit found)))
+    clauses.push(wording(without_references(clause.trim_start(), edit found)))
   }
 
   Words { clauses, tickets: found }

@@ -27,3 +27,5 @@ test is_of_part {
   "A; B", "A (#1)"                   => false
   "A (#2)", "A; B (#1)"              => false
 }
+
+expect wording("feat: Add  dark\nThemes (#12).") == "add dark themes"

@@ -1,7 +1,8 @@
 // Refuses a release in which a revert might take back too much or too little. A canceled change
 // leaves no trace in the changelog, so a wrong guess would go unnoticed.
-import ./change { Change, Context, Line }
+import ./change { Change, Context }
 import ./mistake { Mistake }
+import ./nesting { Line }
 import ./plan { Fate, Pending }
 import ./tickets { Ticket }
 
@@ -29,7 +30,7 @@ fn needs_own_fate(line: Line, entry: Change, fate: Fate, reverted: Set<Ticket>) 
 
 fn later_lines(each: Change) -> List<Line> {
   lines = each.text.lines().map(line => copy line) + each.details
-  change.prose_lines(lines[min(1, lines.size)..])
+  nesting.prose_lines(lines[min(1, lines.size)..])
 }
 
 // Whether a nested item is about another ticket, which calls for another fate than its entry's.

@@ -48,7 +48,7 @@ fn joined(members: [Change], is_candidate: Bool) -> Change {
   var seen_wordings = Set<Text>(), seen_details = Set<Text>()
   for each in ordered {
     (sentence, reference) = tickets.split_reference(each.text)
-    is_new = seen_wordings.add(change.wording(each.text))
+    is_new = seen_wordings.add(quotation.wording(each.text))
     inner = each.comments.filter(comment => is_new and comment.at <= sentence.size)
     if is_new { sentences.push(comments.restored(sentence, inner)) }
     for comment in each.comments[inner.size..].filter(comment => comment.at <= each.text.size) {

@@ -12,27 +12,41 @@ pub fn opens_with_target(text: Str) -> Bool {
   quote_marks.split_quote(text) is not none or not tickets.leading(text).is_empty()
 }
 
-// Returns what a revert undoes, and the tickets of the revert itself. A ticket in passing, as in
+// What a revert undoes, and the tickets of the revert itself. A ticket in passing, as in
 // "Reverted themes, which broke #7", is neither.
-pub fn read_revert(text: Str, from_name: List<Ticket>) -> (Target, List<Ticket>) {
-  if quote_marks.split_quote(text) is some((quoted, after)) {
-    // In git's `Revert "Add themes (#12)" (#20)`, the second ticket is the revert's own.
-    inner = tickets.subjects(quoted)
-    outer = from_name + tickets.in_parentheses(after)
-    if verbs.after_revert_verb(quoted, none) is some(undone) {
-      // The tickets in a quoted revert are mostly what that one undid, and are no target of this.
-      named = read_revert(undone, []).1
-      return (Target { wording: quoted, tickets: named }, outer.filter(each => not named.has(each)))
-    }
+pub data Revert { target: Target, own_tickets: List<Ticket> = [] }
 
-    if inner.is_empty() { return (Target { wording: quoted, tickets: outer }, []) }
-    return (Target { wording: quoted, tickets: inner }, outer.filter(each => not inner.has(each)))
+// Those of the revert's tickets that aren't its target's are its own.
+fn revert_of(take target: Target, given: [Ticket]) -> Revert {
+  Revert { own_tickets: given.filter(ticket => not target.tickets.has(ticket)), target }
+}
+
+// `from_name` has any ticket in its note's name.
+pub fn read_revert(text: Str, from_name: List<Ticket>) -> Revert {
+  if quote_marks.split_quote(text) is some((quoted, after)) {
+    return read_quotation(quoted, from_name + tickets.in_parentheses(after))
   }
 
   named = [named_in(text), from_name].first_where(list => not list.is_empty())
-    else return (Target { wording: text, tickets: [] }, [])
-  own = (from_name + tickets.in_parentheses(text)).filter(ticket => not named.has(ticket))
-  (Target { wording: none, tickets: named }, own)
+    else return Revert { target: Target { wording: text, tickets: [] } }
+  revert_of(Target { wording: none, tickets: named }, from_name + tickets.in_parentheses(text))
+}
+
+// In git's `Revert "Add themes (#12)" (#20)`, the `outer` ticket is the revert's own.
+fn read_quotation(quoted: Str, outer: List<Ticket>) -> Revert {
+  if verbs.after_revert_verb(quoted, none) is some(undone) {
+    // The tickets in a quoted revert are mostly what that one undid, and are no target of this.
+    return revert_of(
+      Target { wording: quoted, tickets: read_revert(undone, []).own_tickets },
+      outer,
+    )
+  }
+
+  inner = tickets.subjects(quoted)
+  revert_of(
+    Target { wording: quoted, tickets: if inner.is_empty() { outer } else { inner } },
+    outer,
+  )
 }
 
 // The tickets right after a revert's verb, or else those in its first parentheses.
