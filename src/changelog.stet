@@ -131,7 +131,7 @@ fn mark_development_heading(edit blocks: List<Block>, lines: [Str]) {
 fn ends_section(block: Block, opening: Block) -> Bool {
   (:heading(found), :heading(first)) = (block.kind, opening.kind) else return false
   first.meaning() is :unreleased
-    and first.level < heading.bare_level
+    and not first.is_bare()
     and found.level <= first.level
     and found.meaning() is :unknown
 }
@@ -203,7 +203,7 @@ fn Changelog.comment_over_release(self) -> Size? {
 fn as_heading(block: Block, first_line: Str) -> Heading? {
   match block.kind {
     :heading(found) => found
-    :paragraph => Heading(first_line, heading.bare_level) catch heading.TooLarge(_) { none }
+    :paragraph => heading.bare(first_line)
     :bullet(_) | :code | :comment | :link | :rule => none
   }
 }
@@ -225,7 +225,7 @@ fn Changelog.missed_release(self, blocks: [Block]) -> Block? {
 fn Changelog.release_among_entries(self, blocks: [Block]) -> Block? {
   (first, last) = (try @unreleased.first(), try @unreleased.last())
   next = @released.first_where(block => block.meaning() is some(:release))?.heading()
-  has_marks = next is some(found) and found.level < heading.bare_level
+  has_marks = next is some(found) and not found.is_bare()
 
   // Entries that have only a category's heading may belong to a paragraph above it.
   start = if first.meaning() is some(:unreleased) { first.start } else { 0 }
@@ -266,7 +266,7 @@ fn Changelog.wrapped_version(self, blocks: [Block]) -> Block? {
       continue
     }
 
-    return if found.level < heading.bare_level { first } else { none }
+    return if not found.is_bare() { first } else { none }
   }
 
   none

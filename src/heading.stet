@@ -41,6 +41,15 @@ pub fn Heading.new(written: Str, level: Int, underline: u8? = none) -> Heading {
   Heading { number: find_version(line, date), line, address, underline, level, date }
 }
 
+// Reads a line as if it were a bare heading. A number that's too large for a version only makes it
+// prose.
+pub fn bare(line: Str) -> Heading? {
+  Heading(line, bare_level) catch TooLarge(_) { none }
+}
+
+// Whether it has no # marks and no underline.
+pub fn Heading.is_bare(self) -> Bool { @level == bare_level }
+
 // 1.2.2024 could be a date, but it's the version if it's the only one before another date. A padded
 // 15.03.2024 is still the date, if what follows could be the version.
 fn find_date(line: Str) -> dates.Found? {
@@ -111,7 +120,7 @@ pub fn opens_with_version(line: Str) -> Bool {
 
 // Whether a line says just what "1.4.0 (2026-11-02)" does.
 pub fn is_version_and_date(line: Str) -> Bool {
-  found = Heading(line, bare_level) catch TooLarge(_) { return false }
+  found = bare(line) else return false
   found.meaning() is :release and not found.is_lone_version()
 }
 
@@ -141,7 +150,7 @@ const unreleased_titles: List<Text> = [
 fn Heading.is_unreleased(self) -> Bool {
   words = category.plain_words(@line)
   if unreleased_titles.has(words.join(" ")) { return true }
-  if @level == bare_level { return false }
+  if @is_bare() { return false }
   number = @number else return words.has("unreleased")
   if @date is not none { return @own_words().join(" ") == "unreleased" }
 
@@ -177,7 +186,7 @@ fn Heading.is_release(self) -> Bool {
   number = @number else return @date is not none and @level <= 2
   (before, after) = (other_words(@line[..number.start]), other_words(@line[number.end..]))
   if @date is some(date) {
-    if @level < bare_level {
+    if not @is_bare() {
       between = @line[number.end..max(date.start, number.end)]
       return @level <= 2 or before.is_empty() or not is_prose(between)
     }
@@ -214,7 +223,7 @@ fn Heading.is_only_a_number(self) -> Bool {
 
 // Whether it's only a version, with no # marks or underline, as the end of a sentence could be.
 pub fn Heading.is_lone_version(self) -> Bool {
-  @level == bare_level and @number is not none and @date is none and @own_words().is_empty()
+  @is_bare() and @number is not none and @date is none and @own_words().is_empty()
 }
 
 // Whether it's underlined in a way that Markdown doesn't have.
@@ -240,14 +249,12 @@ const max_title_words = 6
 // Whether this could be the heading of a newer release than these, though it doesn't read as one.
 // Beside "## 1.2.0", "### 1.3.0 Otter" and "## My Lib 1.3.0" could, and "### Node 18.0.0" couldn't.
 pub fn Heading.may_be_release(self, known: [Heading]) -> Bool {
-  number = @number else return @level < bare_level and @is_only_a_number()
+  number = @number else return not @is_bare() and @is_only_a_number()
   if @meaning() is not :unknown or @is_file_title() { return false }
-  if @level == bare_level and (@own_words().size > max_title_words or @line.ends_with(".")) {
-    return false
-  }
+  if @is_bare() and (@own_words().size > max_title_words or @line.ends_with(".")) { return false }
 
   newest = known.first() else return true
-  is_alike = @name() == newest.name() or (@level == newest.level and @level < bare_level)
+  is_alike = @name() == newest.name() or (@level == newest.level and not @is_bare())
   is_alike
     and not known.any(
       release => release.number is some(other)

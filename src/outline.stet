@@ -2,7 +2,7 @@
 // exactly one of them.
 import ./category
 import ./comments
-import ./heading { Heading, bare_level }
+import ./heading { Heading }
 
 pub type Kind =
   | heading(Heading)
@@ -94,8 +94,7 @@ fn heading_at(lines: [Str], at: Size, markup: Markup) -> (Heading, Int)? {
   below = lines.get(at + 1) else ""
   if markup.is_underline(below) { return (underlined_heading(line, below[0]), 2) }
 
-  // A number that's too large for a version only makes this a line of prose.
-  bare = Heading(line, bare_level) catch heading.TooLarge(_) { return none }
+  bare = try heading.bare(line)
   if is_bare_heading(bare) { (bare, 1) } else { none }
 }
 

@@ -18,8 +18,7 @@ fn opens_release(found: Heading) -> Bool {
 
 // "## License" is no part of the release above it, unless the categories are at that level too.
 fn ends_release(found: Heading, release: Heading, category_level: Int?) -> Bool {
-  is_like_category =
-    found.level == heading.bare_level or (category_level is some(level) and level <= found.level)
+  is_like_category = found.is_bare() or (category_level is some(level) and level <= found.level)
   found.level <= release.level
     and found.meaning() is :unknown
     and (not is_like_category or found.may_be_release([copy release]))
@@ -76,7 +75,7 @@ pub fn wrapped_in_releases(blocks: [Block]) -> List<Size> {
     if may_be_wrapped(blocks, at) {
       if release is not none { undecided.push(block.start) }
     } else if opens_release(found) {
-      has_marks = found.level < heading.bare_level
+      has_marks = not found.is_bare()
       if has_marks { lines.extend(undecided) }
       undecided.clear()
 
