@@ -3,7 +3,7 @@ import ./comments
 import ./heading { Heading }
 import ./mistake { Mistake }
 import ./outline { Block, Markup }
-import ./sections
+import ./release_blocks
 import ./tickets { Ticket }
 import ./version { Version }
 
@@ -254,7 +254,7 @@ fn may_continue(block: Block, above: Block) -> Bool {
 fn Changelog.wrapped_version(self, blocks: [Block]) -> Block? {
   first = try @released.first()
   top_size = try blocks.find_where(block => block.start == first.start)
-  if not sections.may_be_wrapped(blocks, top_size) { return none }
+  if not release_blocks.may_be_wrapped(blocks, top_size) { return none }
   is_introduction = @unreleased.is_empty()
     and blocks[top_size - 1].kind is not :bullet(_)
     and not blocks[..top_size].any(block => block.kind is :heading(found) and found.level > 1)
@@ -274,14 +274,17 @@ fn Changelog.wrapped_version(self, blocks: [Block]) -> Block? {
 
 // The same in a roadmap below a release. A lower version there may head an older release.
 fn Changelog.wrapped_version_below(self) -> Block? {
-  if not (any at in 0..@released.size { sections.may_be_wrapped(@released, at) }) { return none }
+  if not (any at in 0..@released.size { release_blocks.may_be_wrapped(@released, at) }) {
+    return none
+  }
+
   var last: Version? = none
-  owners = sections.releases_of(@released)
+  owners = release_blocks.releases_of(@released)
   for at, block in @released {
     version = block.heading()?.number?.version else continue
     if owners[at] != at { continue }
     is_higher = last is some(above) and above.is_before(version)
-    if is_higher and sections.may_be_wrapped(@released, at) and owners[at - 1] is none {
+    if is_higher and release_blocks.may_be_wrapped(@released, at) and owners[at - 1] is none {
       return block
     }
 
@@ -358,7 +361,7 @@ fn split(text: Str, starts: [Int]) -> Parts {
 fn read_blocks(lines: [Str], markup: Markup) -> List<Block> {
   var blocks = outline.blocks_of(lines, markup)
   mark_development_heading(edit blocks, lines)
-  wrapped = sections.wrapped_in_releases(blocks)
+  wrapped = release_blocks.wrapped_in_releases(blocks)
   if wrapped.is_empty() { return blocks }
 
   // With a word before it, a version is prose, and its entry goes on below it.
@@ -381,7 +384,7 @@ fn read_parts(name: Str, text: Str) -> Changelog {
 
   var blocks = read_blocks(lines, Markup.of_file(name))
   bounds = bounds_of(blocks, lines)
-  sections.mark_candidates(edit blocks[bounds.released..bounds.links])
+  release_blocks.mark_candidates(edit blocks[bounds.released..bounds.links])
   starts = [bounds.unreleased, bounds.between, bounds.released, bounds.links].map(
     at => if blocks.get(at) is some(block) { offsets[block.start] } else { text.size }
   )

@@ -16,7 +16,7 @@ import ./plan { Plan }
 import ./promotion
 import ./quotation
 import ./reverts
-import ./section
+import ./new_section
 import ./style { Style }
 import ./tickets { Ticket }
 import ./version { Bump, Named, Stage, Version }
@@ -230,7 +230,7 @@ fn write(
 
   look = style.of(log)
   base = base_for(kind, log)
-  lines = section.lines(next, date, bullets, look, base)
+  lines = new_section.lines(next, date, bullets, look, base)
   written = text_of(lines, log.newline)
   unreleased = emptied(log, kept)
   above = log.parts.preamble + unreleased + log.parts.between
