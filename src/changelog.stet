@@ -6,6 +6,7 @@ import ./outline { Block, Markup }
 import ./release_blocks
 import ./tickets { Ticket }
 import ./version { Version }
+import ./wrapped
 
 // The file is these five texts, one after the other. Any of them may be empty.
 pub data Parts {
@@ -245,55 +246,6 @@ fn Changelog.release_among_entries(self, blocks: [Block]) -> Block? {
   none
 }
 
-fn may_continue(block: Block, above: Block) -> Bool {
-  block.start == above.end and block.kind is :heading(found) and found.is_lone_version()
-}
-
-// The newest release's heading, if it's more likely the end of "- Update libfoo to". Later entries
-// may have wrapped too, so such lines don't show how the releases are headed.
-fn Changelog.wrapped_version(self, blocks: [Block]) -> Block? {
-  first = try @released.first()
-  top_size = try blocks.find_where(block => block.start == first.start)
-  if not release_blocks.may_be_wrapped(blocks, top_size) { return none }
-  is_introduction = @unreleased.is_empty()
-    and blocks[top_size - 1].kind is not :bullet(_)
-    and not blocks[..top_size].any(block => block.kind is :heading(found) and found.level > 1)
-  if is_introduction { return none }
-
-  for at in 1..@released.size {
-    :heading(found) = @released[at].kind else continue
-    if found.meaning() is not :release or may_continue(@released[at], @released[at - 1]) {
-      continue
-    }
-
-    return if not found.is_bare() { first } else { none }
-  }
-
-  none
-}
-
-// The same in a roadmap below a release. A lower version there may head an older release.
-fn Changelog.wrapped_version_below(self) -> Block? {
-  if not (any at in 0..@released.size { release_blocks.may_be_wrapped(@released, at) }) {
-    return none
-  }
-
-  var last: Version? = none
-  owners = release_blocks.releases_of(@released)
-  for at, block in @released {
-    version = block.heading()?.number?.version else continue
-    if owners[at] != at { continue }
-    is_higher = last is some(above) and above.is_before(version)
-    if is_higher and release_blocks.may_be_wrapped(@released, at) and owners[at - 1] is none {
-      return block
-    }
-
-    last = version
-  }
-
-  none
-}
-
 // Refuses a file in which the pending entries can't be told from the released ones.
 fn Changelog.check(self, blocks: [Block], preamble_size: Size) {
   // Such a line can hide a release's heading. Below the first one, it does no harm.
@@ -305,7 +257,7 @@ fn Changelog.check(self, blocks: [Block], preamble_size: Size) {
     }
   }
 
-  if (@wrapped_version(blocks) else @wrapped_version_below()) is some(block) {
+  if wrapped.find_refused(blocks, @released, not @unreleased.is_empty()) is some(block) {
     fail Mistake {
       origin: @origin(block),
       message: "this version may be part of the entry above, so indent it if it is, or else put a blank line above it",
@@ -361,12 +313,7 @@ fn split(text: Str, starts: [Int]) -> Parts {
 fn read_blocks(lines: [Str], markup: Markup) -> List<Block> {
   var blocks = outline.blocks_of(lines, markup)
   mark_development_heading(edit blocks, lines)
-  wrapped = release_blocks.wrapped_in_releases(blocks)
-  if wrapped.is_empty() { return blocks }
-
-  // With a word before it, a version is prose, and its entry goes on below it.
-  var reworded = lines.map(line => copy line)
-  for at in wrapped { reworded[at] = "to {lines[at]}" }
+  reworded = wrapped.lines_as_prose(lines, blocks) else return blocks
   blocks = outline.blocks_of(reworded.map(line => line[..]), markup)
   mark_development_heading(edit blocks, lines)
   blocks
