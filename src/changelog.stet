@@ -1,4 +1,5 @@
 // Finds the parts of a changelog, whose newest release comes first.
+import ./changelog_checks
 import ./comments
 import ./heading { Heading }
 import ./mistake { Mistake }
@@ -117,13 +118,13 @@ fn find_unreleased(blocks: [Block]) -> Size? {
 // A heading such as "1.5.0-dev" opens the unreleased section, unless there's another, or it's below
 // anything that may be a release.
 fn mark_development_heading(edit blocks: List<Block>, lines: [Str]) {
-  first_release = blocks.find_where(block => block.meaning() is some(:release))
+  first_release = blocks.find_where(block => block.is_release())
   top = blocks.first_items((first_release else blocks.size) + 1)
   if top.any(block => block.meaning() is some(:unreleased)) { return }
   at = top.find_where(block => block.kind is :heading(found) and found.is_development()) else return
   known = releases_in(blocks)
   is_below_release = top[..at].any(
-    block => as_heading(block, lines[block.start]) is some(found) and found.may_be_release(known)
+    block => block.as_heading(lines[block.start]) is some(found) and found.may_be_release(known)
   )
   if is_below_release or find_unreleased(top[..at]) is not none { return }
   if edit blocks[at].kind is :heading(found) { found.is_pending = true }
@@ -141,7 +142,7 @@ fn bounds_of(blocks: [Block], lines: [Str]) -> Bounds {
   links = (blocks.find_last_where(block => block.kind is not :link | :comment) else -1) + 1
   first_link =
     links + (blocks[links..].find_where(block => block.kind is :link) else blocks.size - links)
-  first_release = blocks.find_where(block => block.meaning() is some(:release))
+  first_release = blocks.find_where(block => block.is_release())
   var released = first_release else first_link
 
   // An anchor just above a release's heading belongs to that release.
@@ -163,135 +164,6 @@ fn bounds_of(blocks: [Block], lines: [Str]) -> Bounds {
     between,
     released: if first_release is none { between } else { released },
     links: first_link,
-  }
-}
-
-// Among the releases, "## 0.9.0 (unreleased)" is history, and "### Pending" is part of a section.
-fn Changelog.second_unreleased(self) -> Block? {
-  if @unreleased.filter(block => block.meaning() is some(:unreleased)).get(1) is some(block) {
-    return block
-  }
-
-  :heading(newest) =
-    (try @released.first_where(block => block.kind is :heading(_))).kind else return none
-  @released.first_where(
-    block => block.kind is :heading(found)
-      and found.meaning() is :unreleased
-      and found.number is none
-      and found.level <= newest.level
-  )
-}
-
-// If a fence or a comment was left open, it's closed by one in a released section.
-fn Changelog.hides_release(self, block: Block) -> Bool {
-  if block.kind is not :code | :comment { return false }
-  inside = @lines[block.start + 1..block.end].map(line => line[..])
-  outline.has_release_heading(inside, Markup.of_file(@name))
-}
-
-// The line of a comment that opens in an entry or a heading, and closes among the releases.
-fn Changelog.comment_over_release(self) -> Size? {
-  if not comments.may_be_in(@parts.unreleased + @parts.between) { return none }
-  (first, boundary) = (try @unreleased.first()?.start, try @released.first()?.start)
-  text = @lines[first..].join("\n")
-  offset = @lines[first..boundary].sum(line => line.size + 1)
-  comment = try comments.spans_in_file(text, Markup.of_file(@name))
-    .first_where(span => span.start < offset < span.end)
-  first + text[..comment.start].count("\n")
-}
-
-// A block's heading, or else a paragraph's first line as if it were one.
-fn as_heading(block: Block, first_line: Str) -> Heading? {
-  match block.kind {
-    :heading(found) => found
-    :paragraph => heading.bare(first_line)
-    :bullet(_) | :code | :comment | :link | :rule => none
-  }
-}
-
-// A release that was missed would be folded into the new one, or get a higher version than it.
-fn Changelog.missed_release(self, blocks: [Block]) -> Block? {
-  known = @releases()
-  start = blocks.find_where(block => block.meaning() is some(:unreleased)) else 0
-  for block in blocks[start..] {
-    found = as_heading(block, @lines[block.start]) else continue
-    if known.first() == found { break }
-    if found.may_be_release(known) { return block }
-  }
-
-  none
-}
-
-// The same for a paragraph or a bullet that would be released again, with the entries below it.
-fn Changelog.release_among_entries(self, blocks: [Block]) -> Block? {
-  (first, last) = (try @unreleased.first(), try @unreleased.last())
-  next = @released.first_where(block => block.meaning() is some(:release))?.heading()
-  has_marks = next is some(found) and not found.is_bare()
-
-  // Entries that have only a category's heading may belong to a paragraph above it.
-  start = if first.meaning() is some(:unreleased) { first.start } else { 0 }
-  for block in blocks {
-    if not (start <= block.start <= last.start) { continue }
-    line = comments.without(@lines[block.start..block.end].join("\n")).cut('\n').0
-    may_be_release = match block.kind {
-      :paragraph => not has_marks and heading.opens_with_version(line)
-      :bullet(prefix) =>
-        block.start >= first.start and heading.is_version_and_date(line.trim_prefix(prefix))
-      else => false
-    }
-
-    if may_be_release { return block }
-  }
-
-  none
-}
-
-// Refuses a file in which the pending entries can't be told from the released ones.
-fn Changelog.check(self, blocks: [Block], preamble_size: Size) {
-  // Such a line can hide a release's heading. Below the first one, it does no harm.
-  top_size = blocks.first_where(block => block.meaning() is some(:release))?.end else @lines.size
-  if @lines[..top_size].find_where(line => line.has('\r')) is some(at) {
-    fail Mistake {
-      origin: "{@name}:{at + 1}",
-      message: "a line ends in CR alone, so save the file with LF or CR LF endings",
-    }
-  }
-
-  if wrapped.find_refused(blocks, @released, not @unreleased.is_empty()) is some(block) {
-    fail Mistake {
-      origin: @origin(block),
-      message: "this version may be part of the entry above, so indent it if it is, or else put a blank line above it",
-    }
-  }
-
-  if @second_unreleased() is some(block) {
-    fail Mistake {
-      origin: @origin(block),
-      message: "there can be only one unreleased section, and it has to be above the releases",
-    }
-  }
-
-  below_preamble = blocks[preamble_size..]
-  first_release = below_preamble.find_where(block => block.meaning() is some(:release))
-  above_releases = below_preamble[..first_release else below_preamble.size]
-  hiding = above_releases.first_where(block => @hides_release(block))?.start
-  if (hiding else @comment_over_release()) is some(at) {
-    fail Mistake {
-      origin: "{@name}:{at + 1}",
-      message: "this code or comment runs over a release's heading, so close it sooner",
-    }
-  }
-
-  if (@missed_release(blocks) else @release_among_entries(blocks)) is some(block) {
-    fail Mistake {
-      origin: @origin(block),
-      message: "this may be a release, so write it like \"## 1.2.0 - 2024-03-15\" if it is, or else reword it",
-    }
-  }
-
-  dated = @released.first_where(block => block.meaning() is some(:release)) else return
-  if @releases().is_empty() {
-    fail Mistake { origin: @origin(dated), message: "no release has a version to count on from" }
   }
 }
 
@@ -346,7 +218,7 @@ fn read_parts(name: Str, text: Str) -> Changelog {
     stray_bullet: blocks[outside..bounds.released].first_where(block => block.kind is :bullet(_)),
   }
 
-  found.check(blocks, bounds.unreleased)
+  changelog_checks.check(found, blocks, bounds.unreleased)
   found
 }
 

@@ -261,13 +261,22 @@ pub fn Block.meaning(self) -> heading.Meaning? {
   if @kind is :heading(found) { found.meaning() } else { none }
 }
 
+pub fn Block.is_release(self) -> Bool { @meaning() is some(:release) }
+
+// Its heading, or else a paragraph's first line as if it were one.
+pub fn Block.as_heading(self, first_line: Str) -> Heading? {
+  match @kind {
+    :heading(found) => found
+    :paragraph => heading.bare(first_line)
+    :bullet(_) | :code | :comment | :link | :rule => none
+  }
+}
+
 // Whether any line looks like a release's heading, even in code or a comment.
 pub fn has_release_heading(lines: [Str], markup: Markup) -> Bool {
   for at, line in lines {
     if line.is_empty() { continue }
-    if opening_at(lines, at, markup) is some(block) and block.meaning() is some(:release) {
-      return true
-    }
+    if opening_at(lines, at, markup) is some(block) and block.is_release() { return true }
   }
 
   false

@@ -27,7 +27,7 @@ fn has_any(blocks: [Block]) -> Bool {
 fn lines_in_releases(blocks: [Block]) -> List<Size> {
   var lines = List<Size>(), undecided = List<Size>(), release: Heading? = none
   if not has_any(blocks) { return lines }
-  first_release = blocks.find_where(block => block.meaning() is some(:release)) else blocks.size
+  first_release = blocks.find_where(block => block.is_release()) else blocks.size
   category_level = release_blocks.category_level_of(blocks[first_release..])
   for at, block in blocks {
     :heading(found) = block.kind else continue
