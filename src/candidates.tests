@@ -3,9 +3,9 @@ import time { Date }
 import ./changelog
 import ./mistake { Mistake }
 import ./notes { Note }
-import ./release { Cut, Kind }
+import ./release { Cut }
 import ./report
-import ./version { Stage }
+import ./version { Kind, Stage }
 
 fn cut_with(text: Str, texts: [Str], kind: Kind) -> Cut {
   pending = texts.map(each => Note { name: "note", origin: "note", text: each })

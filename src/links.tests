@@ -49,7 +49,7 @@ test "only a comparison that ends at the new version gets another start" {
 }
 
 // The changelog after a release, whose comparisons have these dots.
-fn released_with(dots: Str, text: Str, kind: release.Kind) -> Text {
+fn released_with(dots: Str, text: Str, kind: version.Kind) -> Text {
   fix = notes.Note { name: "note", origin: "note", text: "fix: A" }
   log = changelog.read("log", text.replace("DOTS", dots))
   done = release.cut(log, [fix], time.Date { year: 2027, month: 1, day: 6 }, kind)
@@ -65,7 +65,7 @@ test "two dots give the links that three would, and stay two" {
     "## [1.3.0-rc.1]({newer})\n## [1.2.0]({older})\n\n{unreleased}",
     "## [1.3.0-rc.1]\n## [1.2.0]\n\n{unreleased}[1.3.0-rc.1]: {newer}\n[1.2.0]: {older}\n",
   )
-  kind = each(release.Kind.stable, :candidate(:rc), :promotion)
+  kind = each(version.Kind.stable, :candidate(:rc), :promotion)
   expect released_with("..", text, kind) == released_with("...", text, kind).replace("...", "..")
 }
 

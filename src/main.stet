@@ -9,10 +9,10 @@ import ./changelog
 import ./folder
 import ./mistake { Mistake }
 import ./notes { Note }
-import ./release { Cut, Kind }
+import ./release { Cut }
 import ./report
 import ./saving { Places }
-import ./version { Named, Stage }
+import ./version { Kind, Named, Stage }
 
 // Only the saving module changes files.
 claim never uses files except [

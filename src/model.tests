@@ -7,6 +7,7 @@ import ./looks { Group, Look }
 import ./notes { Note }
 import ./release
 import ./report
+import ./version
 
 // A released bullet. `level` is that of reverting it.
 data Shipped { sentences: List<Text>, about: List<Text>, level: Int }
@@ -207,7 +208,7 @@ fn Model.is_right_line(self, line: Str, at: Size, origins: [Text]) -> Bool {
 }
 
 // Writes the pending entries and cuts the release. Also returns where each was written.
-fn Model.cut(self, look: Look, kind: release.Kind) -> (release.Cut, List<Text>) {
+fn Model.cut(self, look: Look, kind: version.Kind) -> (release.Cut, List<Text>) {
   var top = look.top(), pending = List<Note>(), origins = List<Text>()
   for at, entry in @pending {
     if entry.place is :typed {

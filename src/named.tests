@@ -5,9 +5,9 @@ import ./drawn { Item }
 import ./looks { Look }
 import ./mistake { Mistake }
 import ./notes { Note }
-import ./release { Cut, Kind }
+import ./release { Cut }
 import ./report
-import ./version { Named }
+import ./version { Kind, Named }
 
 fn cut_as(name: Str?, text: Str, pending: [Note], kind: Kind) -> Cut {
   named = name.map(written => Named.read(written) else panic("it's well formed"))

@@ -2,9 +2,10 @@
 import time { Date }
 import ./changelog
 import ./foot { Foot }
+import ./layout { Release }
 import ./mistake { Mistake }
 import ./notes { Note }
-import ./release { Release }
+import ./release
 
 // Pieces of Markdown, with bars between them.
 const fragments =

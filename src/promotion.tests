@@ -248,7 +248,7 @@ test "with no stable release, a promotion is compared with the last candidate" {
 test "only the promotion's own link starts at the stable release" {
   text = linked_log([("1.4.0", "x/tag/v1.4.0")], are_inline: false, has_unreleased: true)
   fix = Note { name: "note", origin: "note", text: "fix: A" }
-  (kind, base) = each((release.Kind.promotion, "1.4.0"), (release.Kind.stable, "1.5.0-rc.2"))
+  (kind, base) = each((version.Kind.promotion, "1.4.0"), (version.Kind.stable, "1.5.0-rc.2"))
   log = changelog.read("log", text)
   expect release.cut(log, [fix], Date { year: 2027, month: 1, day: 6 }, kind).release?.parts.links
     == "[Unreleased]: x/compare/v1.5.0...HEAD\n[1.5.0]: x/compare/v{base}...v1.5.0\n"

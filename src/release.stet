@@ -1,33 +1,22 @@
 // Works out a release from a changelog and the pending notes. It uses no ports.
 import time { Date }
 import ./change { Change }
-import ./changelog { Changelog, Parts }
-import ./revert_checks
+import ./changelog { Changelog }
+import ./decision
 import ./entries
-import ./heading { Heading }
 import ./history { History }
-import ./links
+import ./layout { Release }
 import ./lookalikes
 import ./mistake { Mistake }
 import ./notes { Note }
+import ./numbering
 import ./outcome { Outcome, has_own_entry, is_joined_by_ticket }
 import ./outline { Block }
 import ./plan { Plan }
 import ./promotion
-import ./quotation
 import ./reverts
-import ./new_section
-import ./style { Style }
 import ./tickets { Ticket }
-import ./version { Bump, Named, Stage, Version }
-
-pub type Kind = stable | candidate(Stage) | promotion
-
-pub data Release {
-  version: Version,
-  section: Text,
-  parts: Parts,  // the whole new changelog
-}
+import ./version { Kind, Named }
 
 pub data Cut {
   changes: List<Change>,        // any that are carried, then the typed entries, and then the notes
@@ -41,228 +30,6 @@ pub data Cut {
 }
 
 spec fn Cut.carried_count(self) -> Int { @changes.size - @pending.changes.size }
-
-// Whether the change at this position was reverted, by a revert that took effect.
-spec fn is_reverted(decided: Plan, at: Int) -> Bool { decided.fates[at] is :reverted(_) }
-
-// A change is canceled just when a revert that stands names it, or when it's a revert of pending
-// changes only. The revert that the report blames is such a one.
-spec fn has_right_fate(decided: Plan, at: Size, changes: [Change], history: History) -> Bool {
-  opaque
-  fate = decided.fates[at]
-  if fate is :reverted(by) {
-    by < changes.size
-      and reverts.undoes(changes[by], changes[at], changes, history)
-      and not is_reverted(decided, by)
-  } else {
-    (fate is :spent) == reverts.only_cancels(changes[at], changes, history)
-      and every by, revert in changes {
-        if reverts.undoes(revert, changes[at], changes, history) { is_reverted(decided, by) }
-      }
-  }
-}
-
-// The bump is that of the most serious survivor, and there's none if nothing survives.
-spec fn has_right_bump(decided: Plan, changes: [Change], history: History) -> Bool {
-  opaque
-  every step: Bump {
-    version.reaches(decided.bump, step) == any at, each in changes {
-      decided.fates[at] is :included and reverts.calls_for(each, step, changes, history)
-    }
-  }
-}
-
-// A fix or a feature never vanishes unless a revert has one of its tickets or quotes it.
-spec fn loses_nothing_unnamed(decided: Plan, changes: [Change]) -> Bool {
-  opaque
-  every at, each in changes {
-    if each.reverts is none and decided.fates[at] is not :included {
-      any other in changes {
-        other.reverts is some(target)
-          and (target.tickets.any(ticket => each.tickets.has(ticket))
-            or (target.wording is some(quoted)
-              and quotation.words_of(quoted).clauses == quotation.words_of(each.text).clauses))
-      }
-    }
-  }
-}
-
-// Whatever a revert was taken to name, it isn't dropped while its first line has a shipped ticket
-// that nothing it cancels has.
-spec fn hides_nothing_shipped(decided: Plan, changes: [Change], history: History) -> Bool {
-  opaque
-  every at, revert in changes {
-    every ticket in revert.opening_tickets() {
-      if decided.fates[at] is :spent and history.mentioned.has(ticket) {
-        any each in changes {
-          reverts.undoes(revert, each, changes, history) and each.mentions(ticket)
-        }
-      }
-    }
-  }
-}
-
-fn decide(changes: [Change], history: History, edit warnings: List<Text>) -> Plan {
-  claim if succeeds { result.fates.size == changes.size }
-  claim if succeeds {
-    every at, fate in result.fates {
-      plan.times_listed(result.entries, at) == if fate is :included { 1 } else { 0 }
-    }
-  }
-
-  claim if succeeds {
-    every at in 0..changes.size { has_right_fate(result, at, changes, history) }
-  }
-
-  claim if succeeds { is_joined_by_ticket(result.entries, changes, Set()) }
-  claim if succeeds { has_right_bump(result, changes, history) }
-  claim if succeeds {
-    every at, each in changes {
-      if result.fates[at] is :included and reverts.is_breaking(each, changes, history) {
-        result.bump is some(:major)
-      }
-    }
-  }
-
-  claim if succeeds {
-    every at, each in changes {
-      if reverts.reverts_shipped(each, changes, history) and not is_reverted(result, at) {
-        result.fates[at] is :included and has_own_entry(result, at)
-      }
-    }
-  }
-
-  claim if succeeds { reverts.has_no_unclear_match(changes, history) }
-  claim if succeeds {
-    every fate in result.fates {
-      if fate is :reverted(by) {
-        changes[by].unclear_revert is none and not changes[by].is_partial
-      }
-    }
-  }
-
-  claim if succeeds { loses_nothing_unnamed(result, changes) }
-  claim if succeeds { hides_nothing_shipped(result, changes, history) }
-  claim if succeeds {
-    every at, each in changes {
-      if result.fates[at] is :reverted(by) {
-        not revert_checks.is_bystander(each, changes[by], history.mentioned)
-      }
-    }
-  }
-
-  matches = reverts.match_up(changes, history)
-  warnings.extend(matches.warnings)
-  decided = plan.make(matches.pending) catch plan.Circular(circle) {
-    fail Mistake {
-      origin: changes[circle.at].origin,
-      message: "the reverts of this change undo each other in a circle",
-    }
-  }
-
-  revert_checks.check_partial(changes, matches.pending, decided.fates)
-  revert_checks.check_wording(changes, decided.fates)
-  revert_checks.check_bystanders(changes, decided.fates, history.mentioned)
-  revert_checks.check_dropped(changes, matches.named, decided.fates, history.mentioned)
-  decided
-}
-
-fn text_of(lines: [Text], newline: Str) -> Text { lines.map(line => "{line}{newline}").join("") }
-
-// What's left of the unreleased section: its heading, and whatever wasn't an entry.
-fn emptied(log: Changelog, kept: [Block]) -> Text {
-  var lines = List<Text>()
-  if log.unreleased.first() is some(block)
-      and block.kind is :heading(found)
-      and found.meaning() is :unreleased {
-    // A version that was penciled in, as in "1.3.0 (Unreleased)", is out of date now.
-    lines = if found.number is none {
-      log.lines[block.start..block.end]
-    } else {
-      style.underlined("{found.marks().0}Unreleased{found.marks().1}", found.underline)
-    }
-
-    lines.push("")
-  }
-
-  for at, block in kept {
-    lines.extend(log.lines[block.start..block.end])
-    if kept.get(at + 1)?.start != block.end { lines.push("") }
-  }
-
-  text_of(lines, log.newline)
-}
-
-// What has to follow this text for a heading to start after a blank line.
-fn padding_after(text: Str, newline: Str) -> Text {
-  if text.trim_prefix("\u{feff}").is_empty() { return "" }
-  newline.repeat(max(2 - text[text.trim_end().size..].count("\n"), 0))
-}
-
-// The lines between the new section and what follows it.
-fn divider(parts: Parts, look: Style) -> List<Text> {
-  if parts.released.is_empty() {
-    return List.filled(if parts.links.is_empty() { 0 } else { 1 }, "")
-  }
-
-  if look.rule is some(rule) { ["", rule, ""] } else { List.filled(look.spacing.above_release, "") }
-}
-
-// A promotion lists all that came after the highest stable release, so its link starts there.
-fn base_for(kind: Kind, log: Changelog) -> links.Base? {
-  if kind is not :promotion { return none }
-  links.base_of(try log.highest_stable(), log.parts.links)
-}
-
-fn write(
-  log: Changelog,
-  kept: [Block],
-  next: Version,
-  date: Date,
-  bullets: [List<Change>],
-  kind: Kind,
-) -> Release {
-  claim result.version == next
-  claim result.parts.preamble == log.parts.preamble
-  claim result.parts.between.starts_with(log.parts.between)
-  claim result.parts.released.starts_with(result.section)
-  claim result.parts.released.ends_with(log.parts.released)
-
-  look = style.of(log)
-  base = base_for(kind, log)
-  lines = new_section.lines(next, date, bullets, look, base)
-  written = text_of(lines, log.newline)
-  unreleased = emptied(log, kept)
-  above = log.parts.preamble + unreleased + log.parts.between
-  linked = links.Release { heading: lines[0], version: next, last: log.releases().first(), base }
-  parts = Parts {
-    preamble: log.parts.preamble,
-    unreleased,
-    between: log.parts.between + padding_after(above, log.newline),
-    released: written + text_of(divider(log.parts, look), log.newline) + log.parts.released,
-    links: links.updated(log.parts.links, linked, log.newline),
-  }
-
-  Release { version: next, section: written, parts }
-}
-
-// A note is free text, and could pass for a release's heading or hide one. The next run has to find
-// just one more release, and nothing pending.
-fn reads_back(log: Changelog, release: Release) -> Bool {
-  // This mistake would name a line of a file that the maintainer never sees.
-  again = changelog.read(log.name, release.parts.joined()) catch Mistake(_) { return false }
-  again.versions() == [release.version] + log.versions()
-    and entries.read(again, again.unreleased).changes.is_empty()
-}
-
-fn check_reads_back(log: Changelog, release: Release) {
-  if not reads_back(log, release) {
-    fail Mistake {
-      origin: log.name,
-      message: "the new section wouldn't read back as one release, so look for a heading or an open comment in the entries",
-    }
-  }
-}
 
 // The typed entries, and then a change for each note.
 fn gather(typed: [Change], pending_notes: [Note]) -> List<Change> {
@@ -278,92 +45,6 @@ fn gather(typed: [Change], pending_notes: [Note]) -> List<Change> {
   for note in pending_notes { changes.push(notes.read(note)) }
 
   changes
-}
-
-spec fn has_right_label(chosen: Version, released: [Version], kind: Kind) -> Bool {
-  match kind {
-    :candidate(stage) => version.is_next_candidate(chosen, released, stage)
-    else => chosen.label is none
-  }
-}
-
-// Whether the version is the next of this step, or for a candidate, the next that leads up to that.
-spec fn is_right_version(chosen: Version, released: [Version], step: Bump, kind: Kind) -> Bool {
-  version.is_next(Version { ..chosen, label: none }, released, step)
-    and has_right_label(chosen, released, kind)
-}
-
-fn in_the_way_of(chosen: Version, log: Changelog) -> List<Heading> {
-  log.releases()
-    .filter(found => found.number is some(number) and not number.version.is_before(chosen))
-}
-
-fn refusal_of(candidate: Version, log: Changelog) -> Mistake {
-  in_the_way =
-    in_the_way_of(candidate, log).filter_map(found => found.version_text().map(text => copy text))
-  Mistake {
-    origin: log.name,
-    message: "{candidate} wouldn't come after {in_the_way.join(" or ")}, so give a later label or cut the stable release",
-  }
-}
-
-fn choose_version(log: Changelog, step: Bump, kind: Kind) -> Version {
-  claim if succeeds { is_right_version(result, log.versions(), step, kind) }
-  claim if succeeds and step is :major { version.is_new_major(result, log.versions()) }
-  claim if succeeds {
-    every earlier in log.versions() { earlier.is_before(result) }
-  }
-
-  released = log.versions()
-  stable = version.next(released, step)
-  :candidate(stage) = kind else return stable
-  candidate = version.candidate_for(stable, released, stage)
-  if not released.all(earlier => earlier.is_before(candidate)) { fail refusal_of(candidate, log) }
-  candidate
-}
-
-fn refusal_below(chosen: Version, log: Changelog) -> Mistake {
-  highest =
-    changelog.highest_of(in_the_way_of(chosen, log))?.version_text() else panic("one is in the way")
-  Mistake {
-    origin: log.name,
-    message: "{chosen} wouldn't come after {highest}, the highest version here, so name a higher one",
-  }
-}
-
-// A name stands in for the step, except that users are still warned of a breaking change.
-fn name_version(log: Changelog, named: Named, step: Bump, kind: Kind) -> Version {
-  claim if succeeds {
-    named.is_of(result) and has_right_label(result, log.versions(), kind)
-  }
-
-  claim if succeeds and step is :major { version.is_new_major(result, log.versions()) }
-  claim if succeeds {
-    every earlier in log.versions() { earlier.is_before(result) }
-  }
-
-  // Nothing else stands in a stable name's way.
-  claim if fails Mistake { .. } and kind is not :candidate(_) {
-    (any earlier in log.versions() { not earlier.is_before(named.version()) })
-      or (step is :major and not version.is_new_major(named.version(), log.versions()))
-  }
-
-  released = log.versions()
-  chosen = if kind is :candidate(stage) {
-    version.candidate_for(named.version(), released, stage)
-  } else {
-    named.version()
-  }
-
-  if not released.all(earlier => earlier.is_before(chosen)) { fail refusal_below(chosen, log) }
-  if step is :major and not chosen.opens_major(released) {
-    fail Mistake {
-      origin: log.name,
-      message: "a breaking change survives, so name a new major version such as {version.next(released, step)}, and not {named}",
-    }
-  }
-
-  chosen
 }
 
 // The open candidates' entries, from the oldest candidate.
@@ -410,7 +91,7 @@ fn contents_of(log: Changelog, pending_notes: [Note], kind: Kind) -> Contents {
 
   shipped = entries.read(log, log.released).changes
   history = History(shipped, log.released_text(), log.candidates_tickets())
-  decided = decide(changes, history, edit warnings)
+  decided = decision.decide(changes, history, edit warnings)
   pending = Outcome { changes, plan: decided }
   spec unpromoted = pending
   whole = if kind is :promotion {
@@ -517,12 +198,12 @@ pub fn cut(
   // A pending change is canceled just when it's reverted.
   claim if succeeds {
     every at in 0..result.pending.changes.size {
-      has_right_fate(result.pending.plan, at, result.pending.changes, result.history)
+      decision.has_right_fate(result.pending.plan, at, result.pending.changes, result.history)
     }
   }
 
   claim if succeeds {
-    loses_nothing_unnamed(result.pending.plan, result.pending.changes)
+    decision.loses_nothing_unnamed(result.pending.plan, result.pending.changes)
   }
 
   // A revert that cites a shipped ticket never cancels a change that's about none of its tickets.
@@ -537,7 +218,7 @@ pub fn cut(
   }
 
   claim if succeeds {
-    hides_nothing_shipped(result.pending.plan, result.pending.changes, result.history)
+    decision.hides_nothing_shipped(result.pending.plan, result.pending.changes, result.history)
   }
 
   // An entry that may or may not be a revert would name nothing else if it were one.
@@ -559,7 +240,7 @@ pub fn cut(
   claim if succeeds {
     every at, each in result.pending.changes {
       if reverts.reverts_shipped(each, result.pending.changes, result.history)
-          and not is_reverted(result.pending.plan, at) {
+          and not decision.is_reverted(result.pending.plan, at) {
         result.release is not none and has_own_entry(result.plan, result.carried_count() + at)
       }
     }
@@ -567,7 +248,7 @@ pub fn cut(
 
   // Unless it's named, the version takes one step, which is that of the most serious survivor.
   claim if succeeds {
-    has_right_bump(result.pending.plan, result.pending.changes, result.history)
+    decision.has_right_bump(result.pending.plan, result.pending.changes, result.history)
       and promotion.adds_to_step(
         result.plan,
         result.pending.plan.bump,
@@ -579,14 +260,15 @@ pub fn cut(
   claim if succeeds {
     match result.plan.bump {
       some(step) => result.release is some(made)
-        and (named is not none or is_right_version(made.version, log.versions(), step, kind))
+        and (named is not none
+          or numbering.is_right_version(made.version, log.versions(), step, kind))
       none => result.release is none
     }
   }
 
   // A named release has just those numbers, and a candidate's label follows as usual.
   claim if succeeds and result.release is some(made) and named is some(numbers) {
-    numbers.is_of(made.version) and has_right_label(made.version, log.versions(), kind)
+    numbers.is_of(made.version) and numbering.has_right_label(made.version, log.versions(), kind)
   }
 
   // Fixes alone never call for more than a patch, whatever was canceled beside them.
@@ -625,12 +307,12 @@ pub fn cut(
   if whole.plan.bump is some(bump) {
     bullets = whole.plan.entries.map(members => members.map(at => whole.changes[at]))
     next = match named {
-      some(numbers) => name_version(log, numbers, bump, kind)
-      none => choose_version(log, bump, kind)
+      some(numbers) => numbering.name_version(log, numbers, bump, kind)
+      none => numbering.choose_version(log, bump, kind)
     }
 
-    written = write(log, contents.kept, next, date, bullets, kind)
-    check_reads_back(log, written)
+    written = layout.write(log, contents.kept, next, date, bullets, kind)
+    layout.check_reads_back(log, written)
     made = written
   }
 

@@ -123,7 +123,7 @@ test "pending entries aren't taken for released ones" {
   )
   done = cut_with("{top}\n### Removed\n- A\n## 1.2.0\n", ["fix: B"])
   expect done.changes.size == 2
-    and done.release?.version == Version { major: 2, minor: 0, patch: 0 }
+    and done.release?.version == version.Version { major: 2, minor: 0, patch: 0 }
 }
 
 test "a changelog whose lines end in CR alone isn't wiped out" {
@@ -202,5 +202,5 @@ test "a wrapped version doesn't hide a released entry's words, or the next one's
   log = "## 1.4.0\n### Fixed\n- Update libfoo to\n7.2.1\n- Uploads (#2)\n"
   done = cut_with(log, [each(`Revert "Update libfoo to 7.2.1"`, "Revert #2")])
   expect done.warnings.is_empty()
-    and done.release?.version == Version { major: 1, minor: 4, patch: 1 }
+    and done.release?.version == version.Version { major: 1, minor: 4, patch: 1 }
 }

@@ -1,8 +1,9 @@
 // Tells the maintainer what became of each change.
 import printf
 import ./change { Change }
+import ./layout { Release }
 import ./plan { Fate }
-import ./release { Cut, Release }
+import ./release { Cut }
 
 fn line_for(each: Change, fate: Fate, changes: [Change]) -> Text {
   text = each.written().0.replace("\n", " ")

@@ -5,9 +5,9 @@ import file_changes { Snapshot }
 import io
 import json { Json }
 import sha256
+import ./layout { Release }
 import ./mistake { Mistake }
 import ./notes { Note }
-import ./release { Release }
 
 data UsedNote { name: Text, digest: Text }
 

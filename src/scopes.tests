@@ -6,10 +6,11 @@ import ./drawn { Kind }
 import ./mistake { Mistake }
 import ./notes { Note }
 import ./release { Cut }
+import ./version
 
 const stable = "## 1.4.0\n### Added\n- Themes (#1)\n"
 
-fn cut_with(text: Str, texts: [Str], kind: release.Kind = :stable) -> Cut {
+fn cut_with(text: Str, texts: [Str], kind: version.Kind = :stable) -> Cut {
   pending = texts.map(each => Note { name: "note", origin: "note", text: each })
   release.cut(changelog.read("log", text), pending, Date { year: 2027, month: 1, day: 6 }, kind)
 }

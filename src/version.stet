@@ -23,6 +23,9 @@ pub type Number = Int where 0 <= it
 // The labels that a candidate can be cut with, from earliest to latest.
 pub type Stage = alpha | beta | rc
 
+// What's being cut. A promotion is a stable release that carries the open candidates' entries.
+pub type Kind = stable | candidate(Stage) | promotion
+
 // What follows a pre-release's three numbers.
 pub type Label =
   | numbered(Stage, Number)  // as in 2.0.0-rc.1
