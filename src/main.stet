@@ -95,11 +95,12 @@ fn cut_release(
   named: Named?,
   is_dry_run: Bool,
 ) -> u8 {
+  // Rule 7 of NOTES.md: a dry run changes nothing.
   claim if is_dry_run {
     saving.save never called and saving.finish never called and saving.remove_journal never called
   }
 
-  // A canceled change leaves no other trace, so nothing is saved unless the report got out.
+  // Rule 4: a canceled change leaves no other trace, so nothing is saved unless the report got out.
   claim before saving.save(_, _, _, _, _) { io.write_stdout returned _ }
 
   // What's saved is the release that was cut from this file, and from the notes that are removed.
@@ -141,16 +142,17 @@ fn cut_release(
 }
 
 fn run(options: Options) -> u8 {
+  // Rule 7: a dry run changes nothing.
   claim if options.dry_run {
     saving.save never called and saving.finish never called and saving.remove_journal never called
   }
 
-  // A release that's saved with --as has just the three numbers that were named.
+  // Rule 11: a release that's saved with --as has just the three numbers that were named.
   claim before saving.save(_, _, made, _, _) {
     if options.named is some(numbers) { numbers.is_of(made.version) }
   }
 
-  // A refused release leaves the changelog and the notes as they were.
+  // Rule 7: a refused release leaves the changelog and the notes as they were.
   claim if fails Mistake { .. } or (succeeds and result != 0) {
     saving.save never called and saving.finish never called
   }

@@ -110,6 +110,9 @@ fn contents_of(log: Changelog, pending_notes: [Note], kind: Kind) -> Contents {
   }
 }
 
+// The claims are in the order of NOTES.md's rules, and each names those that it keeps. Rule 7 is
+// claimed in main.stet, and rule 4's saving in saving.stet. Rules 9 and 15 are about reading, so
+// they're only tested, in commented.tests and scopes.tests.
 pub fn cut(
   log: Changelog,
   pending_notes: [Note],
@@ -117,17 +120,8 @@ pub fn cut(
   kind: Kind = :stable,
   named: Named? = none,
 ) -> Cut {
-  // What was released stays as it is, byte for byte, and so does the top of the file.
-  claim if succeeds and result.release is some(made) {
-    made.parts.released.ends_with(log.parts.released) and made.parts.preamble == log.parts.preamble
-  }
-
-  // So does any other section above the releases, such as a roadmap.
-  claim if succeeds and result.release is some(made) {
-    made.parts.between.starts_with(log.parts.between)
-  }
-
-  // The pending changes are the typed entries and then the notes, each once, and nothing else.
+  // What the rules are about: the pending changes are the typed entries and then the notes, each
+  // once, and nothing else.
   claim if succeeds {
     entered = entries.read(log, log.unreleased).changes
     result.pending.changes.size == entered.size + pending_notes.size
@@ -137,56 +131,8 @@ pub fn cut(
       }
   }
 
-  // The changes, their fates and their bullets are settled with no regard to a name.
-  claim if succeeds {
-    {
-      unnamed = contents_of(log, pending_notes, kind).whole
-      result.changes == unnamed.changes and result.plan == unnamed.plan
-    } catch _ {
-      false
-    }
-  }
-
-  // Each change is listed once, or else canceled and not listed.
-  claim if succeeds {
-    result.plan.fates.size == result.changes.size and every at, fate in result.plan.fates {
-      plan.times_listed(result.plan.entries, at) == if fate is :included { 1 } else { 0 }
-    }
-  }
-
-  claim if succeeds {
-    is_joined_by_ticket(result.plan.entries, result.changes, result.verbatim)
-  }
-
-  // A promotion starts with the open candidates' entries, each once. Nothing else carries any.
-  claim if succeeds {
-    if kind is :promotion {
-      result.changes == entries.read(log, log.candidates()).changes + result.pending.changes
-    } else {
-      result.changes == result.pending.changes and result.plan == result.pending.plan
-    }
-  }
-
-  // Only those are ever kept from being joined, and they don't change what becomes of the rest.
-  claim if succeeds {
-    (every at in result.verbatim { at < result.carried_count() })
-      and promotion.keeps_fates(
-        result.plan.fates,
-        result.pending.plan.fates,
-        result.carried_count(),
-      )
-  }
-
-  // One is left out only by a later revert of it that stands, or as a revert that has done its
-  // work.
-  claim if succeeds {
-    every at in 0..result.carried_count() {
-      promotion.has_fair_fate(at, result.changes, result.plan.fates, result.history)
-    }
-  }
-
-  // Reverts are judged by the released part's entries, and by every ticket that it mentions
-  // outside a comment.
+  // Reverts are judged by the released part's entries, and by every ticket that it mentions outside
+  // a comment.
   claim if succeeds {
     result.history.shipped.entries == entries.read(log, log.released).changes
       and every ticket: Ticket {
@@ -195,18 +141,67 @@ pub fn cut(
       }
   }
 
-  // A pending change is canceled just when it's reverted.
+  // Rule 1: what was released stays as it is, byte for byte, and so does the top of the file.
+  claim if succeeds and result.release is some(made) {
+    made.parts.released.ends_with(log.parts.released) and made.parts.preamble == log.parts.preamble
+  }
+
+  // Rule 1: so does any other section above the releases, such as a roadmap.
+  claim if succeeds and result.release is some(made) {
+    made.parts.between.starts_with(log.parts.between)
+  }
+
+  // Rule 2: a surviving breaking change forces a major version that no stable release has had.
+  claim if succeeds {
+    every at, each in result.pending.changes {
+      if result.pending.plan.fates[at] is :included
+          and reverts.is_breaking(each, result.pending.changes, result.history) {
+        result.release is some(made) and version.is_new_major(made.version, log.versions())
+      }
+    }
+  }
+
+  // Rule 2: so does one that's carried.
+  claim if succeeds {
+    every at in 0..result.carried_count() {
+      if result.plan.fates[at] is :included and promotion.calls_for(result.changes[at], :major) {
+        result.release is some(made) and version.is_new_major(made.version, log.versions())
+      }
+    }
+  }
+
+  // Rule 3: a revert of something shipped gets a bullet to itself, unless it's reverted in its
+  // turn.
+  claim if succeeds {
+    every at, each in result.pending.changes {
+      if reverts.reverts_shipped(each, result.pending.changes, result.history)
+          and not decision.is_reverted(result.pending.plan, at) {
+        result.release is not none and has_own_entry(result.plan, result.carried_count() + at)
+      }
+    }
+  }
+
+  // Rules 4 and 10: each change is listed once, or else canceled and not listed.
+  claim if succeeds {
+    result.plan.fates.size == result.changes.size and every at, fate in result.plan.fates {
+      plan.times_listed(result.plan.entries, at) == if fate is :included { 1 } else { 0 }
+    }
+  }
+
+  // Rule 5: a pending change is canceled just when it's reverted.
   claim if succeeds {
     every at in 0..result.pending.changes.size {
       decision.has_right_fate(result.pending.plan, at, result.pending.changes, result.history)
     }
   }
 
+  // Rule 5: however reverts are matched, nothing vanishes unless one has its ticket or its words.
   claim if succeeds {
     decision.loses_nothing_unnamed(result.pending.plan, result.pending.changes)
   }
 
-  // A revert that cites a shipped ticket never cancels a change that's about none of its tickets.
+  // Rule 5: a revert that cites a shipped ticket never cancels a change that's about none of its
+  // tickets.
   claim if succeeds {
     every at, each in result.pending.changes {
       if result.pending.plan.fates[at] is :reverted(by)
@@ -217,16 +212,25 @@ pub fn cut(
     }
   }
 
-  claim if succeeds {
-    decision.hides_nothing_shipped(result.pending.plan, result.pending.changes, result.history)
+  // Rule 5: fixes alone never call for more than a patch, whatever was canceled beside them.
+  claim if succeeds and version.reaches(result.pending.plan.bump, :minor) {
+    any at, each in result.pending.changes {
+      result.pending.plan.fates[at] is :included
+        and (each.bump is not :patch or each.reverts is not none)
+    }
   }
 
-  // An entry that may or may not be a revert would name nothing else if it were one.
+  // Rule 6: the new version is above every other.
+  claim if succeeds and result.release is some(made) {
+    every earlier in log.versions() { earlier.is_before(made.version) }
+  }
+
+  // Rule 8: an unclear revert would name nothing else if it were a revert.
   claim if succeeds {
     reverts.has_no_unclear_match(result.pending.changes, result.history)
   }
 
-  // Nothing is canceled on the word of such an entry, or by a revert that says it's partial.
+  // Rule 8: nothing is canceled on the word of one, or by a revert that says it's partial.
   claim if succeeds {
     every fate in result.pending.plan.fates {
       if fate is :reverted(by) {
@@ -236,17 +240,62 @@ pub fn cut(
     }
   }
 
-  // A revert of something shipped gets a bullet to itself, unless it's reverted in its turn.
+  // Rule 10: a promotion starts with the open candidates' entries, each once. Nothing else carries
+  // any.
   claim if succeeds {
-    every at, each in result.pending.changes {
-      if reverts.reverts_shipped(each, result.pending.changes, result.history)
-          and not decision.is_reverted(result.pending.plan, at) {
-        result.release is not none and has_own_entry(result.plan, result.carried_count() + at)
-      }
+    if kind is :promotion {
+      result.changes == entries.read(log, log.candidates()).changes + result.pending.changes
+    } else {
+      result.changes == result.pending.changes and result.plan == result.pending.plan
     }
   }
 
-  // Unless it's named, the version takes one step, which is that of the most serious survivor.
+  // Rule 11: a named release has just those numbers, and a candidate's label follows as usual.
+  claim if succeeds and result.release is some(made) and named is some(numbers) {
+    numbers.is_of(made.version) and numbering.has_right_label(made.version, log.versions(), kind)
+  }
+
+  // Rule 12: the changes, their fates and their bullets are settled with no regard to a name.
+  claim if succeeds {
+    {
+      unnamed = contents_of(log, pending_notes, kind).whole
+      result.changes == unnamed.changes and result.plan == unnamed.plan
+    } catch _ {
+      false
+    }
+  }
+
+  // Rule 13: no pending revert is dropped while it mentions a shipped ticket that may be its
+  // target.
+  claim if succeeds {
+    decision.hides_nothing_shipped(result.pending.plan, result.pending.changes, result.history)
+  }
+
+  // Rules 5, 8, 10 and 14: a candidate's entry is left out only by a later, clear revert of all of
+  // it that stands, or as a revert that has done its work.
+  claim if succeeds {
+    every at in 0..result.carried_count() {
+      promotion.has_fair_fate(at, result.changes, result.plan.fates, result.history)
+    }
+  }
+
+  // The rest keep what SPEC.md and README.md promise. Entries about one ticket share a bullet.
+  claim if succeeds {
+    is_joined_by_ticket(result.plan.entries, result.changes, result.verbatim)
+  }
+
+  // Only carried entries are ever kept from being joined, and they don't change what becomes of the
+  // others.
+  claim if succeeds {
+    (every at in result.verbatim { at < result.carried_count() })
+      and promotion.keeps_fates(
+        result.plan.fates,
+        result.pending.plan.fates,
+        result.carried_count(),
+      )
+  }
+
+  // The step is that of the most serious survivor.
   claim if succeeds {
     decision.has_right_bump(result.pending.plan, result.pending.changes, result.history)
       and promotion.adds_to_step(
@@ -257,6 +306,7 @@ pub fn cut(
       )
   }
 
+  // There's a release just when something survives. Unless it's named, it takes that one step.
   claim if succeeds {
     match result.plan.bump {
       some(step) => result.release is some(made)
@@ -264,41 +314,6 @@ pub fn cut(
           or numbering.is_right_version(made.version, log.versions(), step, kind))
       none => result.release is none
     }
-  }
-
-  // A named release has just those numbers, and a candidate's label follows as usual.
-  claim if succeeds and result.release is some(made) and named is some(numbers) {
-    numbers.is_of(made.version) and numbering.has_right_label(made.version, log.versions(), kind)
-  }
-
-  // Fixes alone never call for more than a patch, whatever was canceled beside them.
-  claim if succeeds and version.reaches(result.pending.plan.bump, :minor) {
-    any at, each in result.pending.changes {
-      result.pending.plan.fates[at] is :included
-        and (each.bump is not :patch or each.reverts is not none)
-    }
-  }
-
-  // A surviving breaking change forces a major version that no stable release has had.
-  claim if succeeds {
-    every at, each in result.pending.changes {
-      if result.pending.plan.fates[at] is :included
-          and reverts.is_breaking(each, result.pending.changes, result.history) {
-        result.release is some(made) and version.is_new_major(made.version, log.versions())
-      }
-    }
-  }
-
-  claim if succeeds {
-    every at in 0..result.carried_count() {
-      if result.plan.fates[at] is :included and promotion.calls_for(result.changes[at], :major) {
-        result.release is some(made) and version.is_new_major(made.version, log.versions())
-      }
-    }
-  }
-
-  claim if succeeds and result.release is some(made) {
-    every earlier in log.versions() { earlier.is_before(made.version) }
   }
 
   contents = contents_of(log, pending_notes, kind)

@@ -72,7 +72,7 @@ pub fn save(
   used: [Note],
   report: Str,
 ) -> List<Text> {
-  // No note is removed until the changelog that includes it has been saved.
+  // Rule 4 of NOTES.md: no note is removed until the changelog that includes it has been saved.
   claim before remove_notes(_, _) { Snapshot.replace_if_unchanged returned _ }
   claim never uses io.remove except [
     remove_notes,
