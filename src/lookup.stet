@@ -32,7 +32,7 @@ pub type Index {
 }
 
 // `about` has each change's tickets.
-fn Index.new(take words: List<Words>, about: [List<Ticket>]) -> Index {
+pub fn Index.new(take words: List<Words>, about: [List<Ticket>]) -> Index {
   Index {
     by_ticket: positions_by_key(about),
     by_clause: positions_by_key(words.map(each => each.clauses)),
@@ -40,7 +40,7 @@ fn Index.new(take words: List<Words>, about: [List<Ticket>]) -> Index {
   }
 }
 
-fn words_of(changes: [Change]) -> List<Words> {
+pub fn words_of(changes: [Change]) -> List<Words> {
   List.filled_by(changes.size, at => quotation.words_of(changes[at].text))
 }
 
@@ -50,15 +50,10 @@ spec fn Index.has_words_of(self, changes: [Change]) -> Bool {
     and indexes(@by_clause, @words.map(each => each.clauses))
 }
 
+// Whether it's the index of these pending changes. Each is about just its own tickets, and is only
+// quoted whole.
 pub spec fn Index.is_of(self, changes: [Change]) -> Bool {
   @has_words_of(changes) and indexes(@by_ticket, changes.map(each => each.tickets))
-}
-
-// An index of pending changes. Each is about just its own tickets, and is only quoted whole.
-pub fn index_of(changes: [Change]) -> Index {
-  claim result.is_of(changes)
-
-  Index.new(words_of(changes), changes.map(each => each.tickets))
 }
 
 // The pending changes that are about a ticket.

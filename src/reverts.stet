@@ -284,6 +284,25 @@ fn add_to_each(edit lists: List<List<Size>>, positions: [Size], added: Size) {
   for at in positions { lists[at].push(added) }
 }
 
+// For each change, the reverts that name it.
+fn reverts_naming(effects: [Effect]) -> List<List<Size>> {
+  claim result.size == effects.size
+  claim every at, named_by in result {
+    every by, effect in effects { named_by.has(by) == effect.pending.has(at) }
+  }
+
+  var reverted_by = List.filled(effects.size, List<Size>())
+  for next, each in effects {
+    invariant every at, named_by in reverted_by {
+      every by, effect in effects { named_by.has(by) == (by < next and effect.pending.has(at)) }
+    }
+
+    add_to_each(edit reverted_by, each.pending, next)
+  }
+
+  reverted_by
+}
+
 pub data Matches {
   pending: List<Pending>,
   named: List<List<Size>>,  // for each change, the pending ones that it reverts
@@ -380,6 +399,15 @@ pub fn warning_of(revert: Change, unmatched: Str) -> Text {
   "{revert.origin}: nothing matches {unmatched}, so its revert gets its own entry"
 }
 
+fn warnings_of(changes: [Change], effects: [Effect]) -> List<Text> {
+  var warnings = List<Text>()
+  for by, effect in effects {
+    for name in effect.unmatched { warnings.push(warning_of(changes[by], name)) }
+  }
+
+  warnings
+}
+
 pub fn match_up(changes: [Change], history: History) -> Matches {
   claim if succeeds { result.pending.size == changes.size }
   claim if succeeds { has_no_unclear_match(changes, history) }
@@ -416,31 +444,20 @@ pub fn match_up(changes: [Change], history: History) -> Matches {
     }
   }
 
-  index = lookup.index_of(changes)
+  index = Index(lookup.words_of(changes), changes.map(each => each.tickets))
   check_unclear(changes, index, history)
   if changes.first_where(each => is_ambiguous(each, changes, index)) is some(revert) {
     fail ambiguity_mistake(revert)
   }
 
   effects = changes.map(each => effect_of(each, changes, index, history))
-  var reverted_by = List.filled(changes.size, List<Size>()), warnings = List<Text>()
-  for next, effect in effects {
-    invariant every at, named in changes {
-      every by, revert in changes {
-        reverted_by[at].has(by) == (by < next and undoes(revert, named, changes, history))
-      }
-    }
-
-    add_to_each(edit reverted_by, effect.pending, next)
-    for name in effect.unmatched { warnings.push(warning_of(changes[next], name)) }
-  }
-
+  reverted_by = reverts_naming(effects)
   Matches {
     pending: List.filled_by(
       changes.size,
       at => pending_of(changes[at], effects[at], reverted_by[at]),
     ),
-    named: effects.map(effect => effect.pending),
-    warnings,
+    named: List.filled_by(changes.size, by => effects[by].pending),
+    warnings: warnings_of(changes, effects),
   }
 }
