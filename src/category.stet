@@ -1,5 +1,6 @@
 // The kinds of change, and the words that people use for them.
 import unicode
+import ./code_blocks { Fences }
 import ./version { Bump }
 
 // A new section lists them in this order.
@@ -103,17 +104,14 @@ fn is_set_apart(before: Str, after: Str) -> Bool {
   }
 }
 
-const list_marks = ascii_set(" -*+>")
-
 // Whether a line outside code opens like "build(deps)!:", even if its type isn't a category.
 fn has_marked_type(text: Str) -> Bool {
-  var is_in_code = false
+  var fences = Fences(:marked_type)
   for line in text.lines() {
-    opening = line.trim_start_chars(list_marks)
-    if opening.starts_with("```") { is_in_code = not is_in_code }
-    (head, some(_)) = opening.cut_text("!: ") else continue
+    if fences.next_is_code(line) { continue }
+    (head, some(_)) = line.trim_start_chars(code_blocks.list_marks).cut_text("!: ") else continue
     (name, scope) = head.cut('(')
-    if is_in_code or scope?.contains("): ") == true { continue }
+    if scope?.contains("): ") == true { continue }
     if not name.is_empty() and name.bytes.all(byte => byte is 'a'..='z') { return true }
   }
 

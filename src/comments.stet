@@ -1,5 +1,6 @@
 // Finds the comments in a text, such as "<!-- Give the ticket -->". Its lines have to end in LF,
 // with no spaces before that.
+import ./code_blocks { Indentation }
 import ./outline { Markup }
 
 const opener = "<!--"
@@ -24,29 +25,11 @@ fn bare_line_start(text: Str, at: Size) -> Size? {
   if before.is_empty() or before.ends_with("\n") { before.size } else { none }
 }
 
-// If a fence opens on the line that starts here and is closed, returns the end of its last line.
-fn fence_end(text: Str, start: Size) -> Size? {
-  line = line_from(text, start)
-  bullet = outline.bullet_prefix(line)
-  fence = try outline.fence_of(line[bullet?.size else 0..].trim_start())
-  var end = start + line.size
-  while end < text.size {
-    next = line_from(text, end + 1)
-    end += 1 + next.size
-    if next.trim_start().starts_with(fence) { return end }
-
-    // A fence that opens a list's item can't go on past that item.
-    is_outside = not next.is_empty() and outline.indent_of(next) <= outline.indent_of(line)
-    if bullet is not none and is_outside { break }
-  }
-
-  none
-}
-
 fn ends_paragraph(line: Str) -> Bool {
   line.is_empty()
     or outline.bullet_prefix(line) is not none
-    or ["```", "~~~", "# ", "##", opener].any(mark => line.trim_start().starts_with(mark))
+    or code_blocks.starts_with_marks(line.trim_start())
+    or ["# ", "##", opener].any(mark => line.trim_start().starts_with(mark))
 }
 
 // Passes over the backticks here, and the code that they open if their paragraph closes it.
@@ -80,20 +63,17 @@ fn spans(text: Str, markup: Markup = :markdown) -> List<Span> {
   var found = List<Span>(), at: Size = 0, close: Size = 0
   if not may_be_in(text) { return found }
 
-  // `margin` is where the text of the latest bullet starts. Indented code is further in than that.
-  var margin = 0, may_start_code = false
+  var indentation = Indentation()
   while at < text.size {
     if text.get(at - 1) is none | '\n' {
       line = line_from(text, at)
-      indent = outline.indent_of(line)
-      may_start_code = line.is_empty() or (may_start_code and indent >= margin + 4)
-      if may_start_code {
+      if indentation.next_is_code(line, is_blank: line.is_empty()) {
         at += line.size + 1
         continue
       }
 
-      margin = outline.bullet_prefix(line)?.size else if indent == 0 { 0 } else { margin }
-      if not markup.is_underline(line) and fence_end(text, at) is some(end) {
+      indentation.follow_list(line)
+      if not markup.is_underline(line) and code_blocks.end_in_text(text, at) is some(end) {
         at = end
         continue
       }

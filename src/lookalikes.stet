@@ -2,6 +2,7 @@
 // read as text. The list below one would ship under whatever heading is above it.
 import ./change { Change }
 import ./changelog { Changelog }
+import ./code_blocks { Fences, Indentation }
 import ./comments
 import ./entries
 import ./heading { Heading, bare_level }
@@ -23,7 +24,7 @@ data Row {
 fn rows_of(written: Str, start: Size, is_breaking: Bool) -> List<Row> {
   (shown, asides) = comments.split(written)
   var rows = List<Row>(), at: Int = start, offset = 0, next_aside = 0
-  var is_fenced = false, may_be_indented_code = false, margin = 0
+  var fences = Fences(:lookalikes), indentation = Indentation()
   for line in shown.split('\n') {
     while asides.get(next_aside) is some(aside) and aside.at <= offset {
       (at, next_aside) = (at + aside.text.count("\n"), next_aside + 1)
@@ -31,16 +32,14 @@ fn rows_of(written: Str, start: Size, is_breaking: Bool) -> List<Row> {
 
     (prefix, indent) = (outline.bullet_prefix(line), outline.indent_of(line))
     text = line[prefix?.size else 0..].trim()
-    is_fence = outline.fence_of(text) is not none
-    may_be_indented_code = line.is_blank() or (may_be_indented_code and indent >= margin + 4)
-    is_code = is_fenced or may_be_indented_code or (is_fence and prefix is none)
+
+    // A fence that opens after a bullet is still one of its list's items.
+    may_be_fenced = fences.is_open or prefix is none
+    is_fenced = fences.next_is_code(line) and may_be_fenced
+    is_code = indentation.next_is_code(line, is_blank: line.is_blank()) or is_fenced
     role: Role = if is_code { :code } else if prefix is none { :prose } else { :item }
     if not line.is_blank() { rows.push(Row { text, role, indent, at, is_breaking }) }
-    if not is_code {
-      margin = prefix?.size else if indent == 0 { 0 } else { margin }
-    }
-
-    if is_fence { is_fenced = not is_fenced }
+    if not is_code { indentation.follow_list(line) }
     (at, offset) = (at + 1, offset + line.size + 1)
   }
 

@@ -1,4 +1,5 @@
 // The lines of an entry below its first, such as a nested list.
+import ./code_blocks { Fences }
 import ./labels
 import ./outline
 import ./version { Bump }
@@ -7,7 +8,8 @@ import ./version { Bump }
 fn starts_details(line: Str) -> Bool {
   text = line.trim_start()
   text.is_empty()
-    or ["- ", "* ", "+ ", "1. ", "```", "~~~", ">", "|"].any(mark => text.starts_with(mark))
+    or code_blocks.starts_with_marks(text)
+    or ["- ", "* ", "+ ", "1. ", ">", "|"].any(mark => text.starts_with(mark))
 }
 
 // How many of an entry's lines are its first paragraph.
@@ -22,15 +24,12 @@ pub data Line { text: Text, is_item: Bool }
 
 // Leaves out code and blank lines.
 pub fn prose_lines(lines: [Text]) -> List<Line> {
-  var found = List<Line>(), is_in_code = false
+  var found = List<Line>(), fences = Fences(:nesting)
   for line in lines {
+    if fences.next_is_code(line) { continue }
     prefix = outline.bullet_prefix(line)
     text = line[prefix?.size else 0..].trim_start()
-    if text.starts_with("```") or text.starts_with("~~~") {
-      is_in_code = not is_in_code
-    } else if not is_in_code and not text.is_empty() {
-      found.push(Line { text, is_item: prefix is not none })
-    }
+    if not text.is_empty() { found.push(Line { text, is_item: prefix is not none }) }
   }
 
   found

@@ -1,6 +1,7 @@
 // The files in the folder of pending notes. Each holds one change.
 import ./category { Category }
 import ./change { Change, Context }
+import ./code_blocks { Fences }
 import ./comments
 import ./labels
 import ./lookalikes
@@ -48,10 +49,10 @@ pub fn read(note: Note) -> Change {
   written = shown.trim().lines()
   first = written.first() else fail Mistake { origin: note.origin, message: "the note is empty" }
   is_list = after_bullet(first) is not none
-  var lines: List<Text> = [(after_bullet(first) else first).trim_start()], is_in_code = false
+  var lines: List<Text> = [(after_bullet(first) else first).trim_start()]
+  var fences = Fences(:second_change)
   for line in written[1..] {
-    if line.starts_with("```") { is_in_code = not is_in_code }
-    if not is_in_code and starts_second_change(line, is_list) {
+    if not fences.next_is_code(line) and starts_second_change(line, is_list) {
       fail Mistake {
         origin: note.origin,
         message: "the note holds more than one change, so give each its own file",

@@ -1,6 +1,7 @@
 // Divides a text into the blocks that matter in a changelog. Every line that isn't blank is in
 // exactly one of them.
 import ./category
+import ./code_blocks
 import ./comments
 import ./heading { Heading }
 
@@ -90,23 +91,12 @@ fn heading_at(lines: [Str], at: Size, markup: Markup) -> (Heading, Int)? {
     return if indent_of(line) <= if is_dated_release { 3 } else { 1 } { (found, 1) } else { none }
   }
 
-  if indent_of(line) > 0 or text.starts_with("```") or text.starts_with("~~~") { return none }
+  if indent_of(line) > 0 or code_blocks.starts_with_marks(text) { return none }
   below = lines.get(at + 1) else ""
   if markup.is_underline(below) { return (underlined_heading(line, below[0]), 2) }
 
   bare = try heading.bare(line)
   if is_bare_heading(bare) { (bare, 1) } else { none }
-}
-
-// The marks that open a block of code, if the text starts with them.
-pub fn fence_of(text: Str) -> Str? {
-  if not text.starts_with("```") and not text.starts_with("~~~") { return none }
-  fence = text[..text.bytes.find_where(byte => byte != text[0]) else text.size]
-  if text[fence.size..].contains(text[..1]) { none } else { fence }
-}
-
-fn end_after(lines: [Str], from: Size, closes: fn(Str) -> Bool) -> Size? {
-  from + (try lines[from..].find_where(line => closes(line))) + 1
 }
 
 // Returns the block that starts on this line, but with only the first line of a bullet, and none
@@ -133,14 +123,12 @@ fn opening_at(lines: [Str], at: Size, markup: Markup) -> Block? {
   }
 
   if text.starts_with("<!--") {
-    end = try end_after(lines, at, each => each.contains("-->"))
+    end = at + (try lines[at..].find_where(each => each.contains("-->"))) + 1
     return Block { kind: :comment, start: at, end }
   }
 
-  if text.starts_with("```") or text.starts_with("~~~") {
-    fence = try fence_of(text)
-    end = try end_after(lines, at + 1, each => each.trim_start().starts_with(fence))
-    return Block { kind: :code, start: at, end }
+  if code_blocks.starts_with_marks(text) {
+    return Block { kind: :code, start: at, end: try code_blocks.end_of_block(lines, at) }
   }
 
   if text.starts_with("<a ") and text.ends_with("></a>") {
