@@ -1,14 +1,9 @@
 // The edge between what's pending and what's released, however the headings there are worded.
-import time { Date }
-import ./changelog
+import ./helpers { cut_with, saved_text }
 import ./mistake { Mistake }
-import ./notes { Note }
 import ./release { Cut }
 
-fn cut_with_fix(text: Str) -> Cut {
-  fix = Note { name: "note", origin: "note", text: "fix: New" }
-  release.cut(changelog.read("log", text), [fix], Date { year: 2027, month: 1, day: 6 })
-}
+fn cut_with_fix(text: Str) -> Cut { cut_with(text, ["fix: New"]) }
 
 fn version_of(done: Cut) -> Text { "{done.release?.version else panic("the fix survives")}" }
 
@@ -318,6 +313,6 @@ test "a stable ending stays in its own tag, and isn't copied to the new one" {
     ("## [{last}]\n\n[{last}]: {address}\n", "\n[2.0.1]: RANGE\n"),
     ("## [{last}]\n\n[Unreleased]: x/compare/v{last}...HEAD\n", "v2.0.1...HEAD\n[2.0.1]: RANGE\n"),
   )
-  after = cut_with_fix(text).release?.parts.joined() else panic("the fix survives")
+  after = saved_text(cut_with_fix(text))
   expect after.contains(link.replace("RANGE", "x/compare/v{last}...v2.0.1"))
 }

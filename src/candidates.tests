@@ -1,16 +1,8 @@
 // Cuts candidates, and pulls changes from them.
-import time { Date }
-import ./changelog
+import ./helpers { cut_with, saved_text }
 import ./mistake { Mistake }
-import ./notes { Note }
-import ./release { Cut }
 import ./report
 import ./version { Kind, Stage }
-
-fn cut_with(text: Str, texts: [Str], kind: Kind) -> Cut {
-  pending = texts.map(each => Note { name: "note", origin: "note", text: each })
-  release.cut(changelog.read("log", text), pending, Date { year: 2027, month: 1, day: 6 }, kind)
-}
 
 // The report's last line, or else the refusal.
 fn outcome(text: Str, texts: [Str], kind: Kind) -> Text {
@@ -48,7 +40,7 @@ test "without a promotion, nothing is carried" {
 test "the links at the foot move on from one candidate to the next" {
   var text = "## [Unreleased]\n\n## [1.4.0]\n\n[Unreleased]: x/compare/v1.4.0...HEAD\n"
   for _ in 0..2 {
-    text = cut_with(text, ["feat: A"], :candidate(:rc)).release?.parts.joined() else ""
+    text = saved_text(cut_with(text, ["feat: A"], :candidate(:rc)))
   }
 
   expect text.ends_with("""

@@ -1,8 +1,6 @@
 // Whatever a comment says, and wherever it is, the release is the one that there'd be without it.
-import time { Date }
-import ./changelog
+import ./helpers { cut_with, fates_of, step_of }
 import ./mistake { Mistake }
-import ./notes { Note }
 import ./release { Cut }
 import ./report
 
@@ -57,11 +55,6 @@ fn with_comments(sample: Str, remarks: [Remark?]) -> Text {
 const pending = "## Unreleased\n- feat: Sync (#5)\n- fix: Commas (#6)\n"
 const released = "## 1.0.0\n### Fixed\n- Retry (#1)\n"
 
-fn cut_with(text: Str, texts: [Str] = []) -> Cut {
-  named = texts.map(each => Note { name: "note", origin: "note", text: each })
-  release.cut(changelog.read("log", text), named, Date { year: 2027, month: 1, day: 6 })
-}
-
 // The report and the new changelog.
 fn after_note(note: Str) -> Text {
   done = cut_with(pending + released, [note]) catch Mistake(mistake) { return mistake.message }
@@ -97,10 +90,7 @@ test "code that looks like a comment is kept, and counts" {
 fn bullet(text: Str) -> Text { "- {text.replace("\n", "\n  ")}\n" }
 
 // What's canceled, what's joined and the step.
-fn outcome(done: Cut) -> Text {
-  fates = done.plan.fates.map(fate => if fate is :included { "." } else { "x" }).join("")
-  "{fates} {done.plan.entries} {done.plan.bump?.name else "none"}"
-}
+fn outcome(done: Cut) -> Text { "{fates_of(done)} {done.plan.entries} {step_of(done)}" }
 
 test "a typed entry's comments change nothing, and are all kept" (
   sample: Sample,

@@ -1,9 +1,6 @@
 // The edge between the oldest release, which never changes, and the link definitions below it,
 // which do.
-import time { Date }
-import ./changelog
-import ./notes { Note }
-import ./release
+import ./helpers { cut_with }
 
 // How the oldest release ends. Each DECOY looks like a definition that would be rewritten.
 table Ending | text: Str {
@@ -47,12 +44,7 @@ test "the links move on, however the oldest release ends" (foot: List<Foot>) {
   released = "## [1.0.0] - 2024-03-15\n{each(Ending.all).text.replace("DECOY", decoy)}"
   newline = each("\n", "\r\n")
   before = "## [Unreleased]\n\n{released}{foot.map(each => each.text).join("")}"
-  done = release.cut(
-    changelog.read("log", before.replace("\n", newline)),
-    [Note { name: "note", origin: "note", text: "fix: A" }],
-    Date { year: 2027, month: 1, day: 6 },
-  )
-
+  done = cut_with(before.replace("\n", newline), ["fix: A"])
   made = done.release else panic("A survives")
   expect made.section.starts_with("## [1.0.1] - 2027-01-06")
   expect made.parts.joined()

@@ -1,7 +1,4 @@
-import time
-import ./changelog
-import ./notes
-import ./release
+import ./helpers { cut_with, saved_text }
 
 const next = Version { major: 1, minor: 3, patch: 0 }
 
@@ -50,10 +47,7 @@ test "only a comparison that ends at the new version gets another start" {
 
 // The changelog after a release, whose comparisons have these dots.
 fn released_with(dots: Str, text: Str, kind: version.Kind) -> Text {
-  fix = notes.Note { name: "note", origin: "note", text: "fix: A" }
-  log = changelog.read("log", text.replace("DOTS", dots))
-  done = release.cut(log, [fix], time.Date { year: 2027, month: 1, day: 6 }, kind)
-  done.release?.parts.joined() else panic("A survives")
+  saved_text(cut_with(text.replace("DOTS", dots), ["fix: A"], kind))
 }
 
 test "two dots give the links that three would, and stay two" {

@@ -1,19 +1,11 @@
 // A list that its author headed as breaking gets a major version, or else the release is refused.
-import time { Date }
-import ./changelog
+import ./helpers { cut_notes, note_of, step_of }
 import ./mistake { Mistake }
-import ./notes { Note }
-import ./release
 
 // The step, or else where the refusal points. What's typed starts on line 2.
 fn outcome(typed: Str, note: Str = "A") -> Text {
-  log = changelog.read("log", "## Unreleased\n{typed}\n## 1.0.0\n")
-  pending = [Note { name: "a.fixed.md", origin: "note", text: note }]
-  done = release.cut(log, pending, Date { year: 2027, month: 1, day: 6 }) catch Mistake(mistake) {
-    return mistake.origin
-  }
-
-  done.plan.bump?.name else "none"
+  text = "## Unreleased\n{typed}\n## 1.0.0\n"
+  step_of(cut_notes(text, [note_of(note, "a.fixed.md")]) catch Mistake(e) { return e.origin })
 }
 
 fn dressed(title: Str) -> Text {

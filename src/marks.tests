@@ -1,20 +1,17 @@
 // However and wherever a change is marked as breaking, it gets a major version.
-import time { Date }
-import ./changelog
 import ./drawn { Kind }
+import ./helpers { cut_notes, note_of }
 import ./notes { Note }
-import ./release
 import ./version { Bump }
 
 fn bump_of(typed: Str, pending: [Note] = []) -> Bump? {
-  log = changelog.read("log", "## Unreleased\n{typed}\n## 1.0.0\n")
-  release.cut(log, pending, Date { year: 2027, month: 1, day: 6 }).plan.bump
+  cut_notes("## Unreleased\n{typed}\n## 1.0.0\n", pending).plan.bump
 }
 
 // The text is a fix, which is either typed or in a note.
 fn bump_of_fix(text: Str) -> Bump? {
   if each(false, true) { return bump_of("### Fixed\n- {text.replace("\n", "\n  ")}") }
-  bump_of("", [Note { name: "a.fixed.md", origin: "note", text }])
+  bump_of("", [note_of(text, "a.fixed.md")])
 }
 
 test "a mark that opens a line counts, whatever is above it" {
@@ -64,7 +61,7 @@ test "of two categories around a change, the more serious counts" {
   (outer, inner) = (each(Kind.all), each(Kind.all))
   expected = Bump.all[max(outer.level, inner.level)]
   name = "5.{outer.label}.{inner.label}.md"
-  expect bump_of("", [Note { name, origin: name, text: "A" }]) == expected
+  expect bump_of("", [note_of("A", name)]) == expected
 
   // "Changed" above other categories only stands for all of them.
   expect bump_of("### {outer.heading}\n#### {inner.heading}\n- A")

@@ -1,8 +1,7 @@
 // Compares whole releases with a plain model that's written from the spec, and calls none of the
 // code.
-import time { Date }
-import ./changelog
 import ./drawn { Entry, Item, Kind, Place, Shape, Ticket }
+import ./helpers { cut_notes }
 import ./looks { Group, Look }
 import ./notes { Note }
 import ./release
@@ -222,8 +221,7 @@ fn Model.cut(self, look: Look, kind: version.Kind) -> (release.Cut, List<Text>) 
     }
   }
 
-  log = changelog.read("log", look.with_endings(top + @past.text))
-  (release.cut(log, pending, Date { year: 2027, month: 1, day: 6 }, kind), origins)
+  (cut_notes(look.with_endings(top + @past.text), pending, kind), origins)
 }
 
 // Releases the entries, and expects the model's report and changelog, byte for byte.

@@ -1,27 +1,15 @@
 // Cuts releases whose version is named.
-import time { Date }
-import ./changelog
 import ./drawn { Item }
+import ./helpers { cut_notes, cut_with, saved_text }
 import ./looks { Look }
 import ./mistake { Mistake }
 import ./notes { Note }
-import ./release { Cut }
 import ./report
-import ./version { Kind, Named }
-
-fn cut_as(name: Str?, text: Str, pending: [Note], kind: Kind) -> Cut {
-  named = name.map(written => Named.read(written) else panic("it's well formed"))
-  date = Date { year: 2027, month: 1, day: 6 }
-  release.cut(changelog.read("log", text), pending, date, kind, named)
-}
-
-fn notes_of(texts: [Str]) -> List<Note> {
-  texts.map(text => Note { name: "note", origin: "note", text })
-}
+import ./version { Kind }
 
 // The new version, or else the refusal.
 fn outcome(name: Str?, text: Str, texts: [Str], kind: Kind = :stable) -> Text {
-  done = cut_as(name, text, notes_of(texts), kind) catch Mistake(e) { return e.message }
+  done = cut_with(text, texts, kind, name) catch Mistake(e) { return e.message }
   done.release.map(made => "{made.version}") else "nothing to release"
 }
 
@@ -94,8 +82,7 @@ test "the links get the name, with a v if the file's tags have one" {
       "\n[Unreleased]: x/compare/{mark}3.0.0...HEAD\n[3.0.0]: {range}\n",
     ),
   )
-  made = cut_as(name, text, notes_of(["fix: A"]), :stable).release else panic("A survives")
-  expect made.parts.joined().contains(expected)
+  expect saved_text(cut_with(text, ["fix: A"], :stable, name)).contains(expected)
 }
 
 test "a name that looks like a date is still the version" (look: Look) {
@@ -119,23 +106,22 @@ test "a name changes only the version, or is refused if it's too low or hides a 
 ) {
   opening = Item { content: :ordinary(:fix, none, none), shape: :plain, place: :labeled }
   pending = written(drawn.entries_of([opening] + earlier + later))
-  first = cut_as("1.5.0", look.old_releases(), notes_of(["fix: A"]), :candidate(:beta)).release
-  second =
-    cut_as(none, first?.parts.joined() else "", pending[..earlier.size + 1], :candidate(:beta))
+  first = cut_with(look.old_releases(), ["fix: A"], :candidate(:beta), "1.5.0").release
+  second = cut_notes(first?.parts.joined() else "", pending[..earlier.size + 1], :candidate(:beta))
   open = (second.release else first) else panic("A survives")
   (text, rest) = (open.parts.joined(), pending[earlier.size + 1..])
 
   kind = each(Kind.stable, :candidate(:rc), :promotion)
   (major, minor, patch) = (Int(numbers[0] % 3) + 1, Int(numbers[1] % 8), Int(numbers[2] % 2))
-  (name, picked) = ("{major}.{minor}.{patch}", cut_as(none, text, rest, kind))
+  (name, picked) = ("{major}.{minor}.{patch}", cut_notes(text, rest, kind))
   usual = picked.release else {
-    expect report.text(cut_as(name, text, rest, kind)) == report.text(picked)
+    expect report.text(cut_notes(text, rest, kind, name)) == report.text(picked)
     return
   }
 
   is_too_low = (major, minor, patch) < (open.version.major, open.version.minor, open.version.patch)
   hides_breaking = major == 1 and report.text(picked).ends_with("(major)\n")
-  done = cut_as(name, text, rest, kind) catch Mistake(mistake) {
+  done = cut_notes(text, rest, kind, name) catch Mistake(mistake) {
     expect is_too_low or hides_breaking
     expect mistake.message.contains(if is_too_low { " {open.version}, " } else { breaking_refusal })
     return

@@ -1,4 +1,5 @@
 import ./changelog
+import ./helpers { release_day }
 
 fn changes_of(texts: [Str]) -> List<Change> {
   texts.map(text => change.read(text.lines().map(line => copy line), change.Context { origin: "" }))
@@ -25,7 +26,7 @@ test "categories come in a fixed order, and their entries in the order given" {
   look = style.of(changelog.read("log", "# v1.0.0 (2024-03-15)\n## Bug fixes\n* Old"))
   entries = changes_of(["fix: B", "feat: C\nand D", "fix: A"]).map(each => List.filled(1, each))
   version = Version { major: 1, minor: 1, patch: 0 }
-  expect lines(version, Date { year: 2027, month: 1, day: 6 }, entries, look).join("\n")
+  expect lines(version, release_day, entries, look).join("\n")
     == "# v1.1.0 (2027-01-06)\n## Added\n* C\n  and D\n\n## Bug fixes\n* B\n* A"
 }
 

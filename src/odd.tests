@@ -1,11 +1,9 @@
 // Cuts releases from scrambled Markdown, which no model could read.
-import time { Date }
 import ./changelog
 import ./foot { Foot }
+import ./helpers { cut_with }
 import ./layout { Release }
 import ./mistake { Mistake }
-import ./notes { Note }
-import ./release
 
 // Pieces of Markdown, with bars between them.
 const fragments =
@@ -26,9 +24,8 @@ data Odd { typed: Text, released: Text, note: Text }
 
 // The odd note may be reverted, but the other can't be, so there's always a release.
 fn Odd.cut(self) -> Release {
-  log = changelog.read("log", top + @typed + old_heading + @released)
-  pending = ["fix: A{@note}", "fix: Z"].map(text => Note { name: "note", origin: "note", text })
-  release.cut(log, pending, Date { year: 2027, month: 1, day: 6 }).release else panic("Z survives")
+  text = top + @typed + old_heading + @released
+  cut_with(text, ["fix: A{@note}", "fix: Z"]).release else panic("Z survives")
 }
 
 // `named_line` is the one whose number the refusal gives.
@@ -197,14 +194,12 @@ test "each kind of refusal is lifted by taking out its cause" {
 // Whatever the rest of the file allows to be released can be promoted too.
 fn check_is_promoted(newer: Str, older: Str) {
   released = "## 9.0.0-rc.2\n{newer}\n\n## 9.0.0-rc.1\n{older}{old_heading}"
-  pending = [Note { name: "note", origin: "note", text: "fix: Z" }]
-  date = Date { year: 2027, month: 1, day: 6 }
   log = changelog.read("log", released) catch Mistake(_) { return }
-  _ = release.cut(log, pending, date) catch Mistake(_) { return }
+  _ = cut_with(released, ["fix: Z"]) catch Mistake(_) { return }
 
   // The scrambled text may have a stable release of its own that's higher.
   if log.versions().any(each => each.major >= 9 and not each.is_prerelease()) { return }
-  done = release.cut(log, pending, date, :promotion) catch Mistake(mistake) {
+  done = cut_with(released, ["fix: Z"], :promotion) catch Mistake(mistake) {
     // A fence or a comment that a candidate left open may close one that's carried above it.
     expect mistake.message.contains("wouldn't read back")
     expect released.contains("```") or released.contains("<!--")

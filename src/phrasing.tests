@@ -1,22 +1,12 @@
 // However a revert is worded, it takes back what it names and nothing else, or it's refused.
-import time { Date }
-import ./changelog
+import ./helpers { cut_with, fates_and_step }
 import ./mistake { Mistake }
 import ./release { Cut }
 
 const pending = "- feat!: Sync (#5)\n- Add fonts (#6)\n- Fix login (#7)\n"
 const released = "## 1.0.0\n### Added\n- Themes (#1)\n"
 
-fn cut_with(typed: Str) -> Cut {
-  log = changelog.read("log", "## Unreleased\n{pending}{typed}\n{released}")
-  release.cut(log, [], Date { year: 2027, month: 1, day: 6 })
-}
-
-// An x for each change that's canceled, and then the step.
-fn outcome(done: Cut) -> Text {
-  marks = done.plan.fates.map(fate => if fate is :included { "." } else { "x" }).join("")
-  "{marks} {done.plan.bump?.name else "none"}"
-}
+fn cut_typed(typed: Str) -> Cut { cut_with("## Unreleased\n{pending}{typed}\n{released}") }
 
 test "a revert counts whatever comes before its verb, or is around it" {
   heading = each("", "### Fixed\n", "### Changed\n")
@@ -24,14 +14,14 @@ test "a revert counts whatever comes before its verb, or is around it" {
   verb =
     each("Revert", "reverted", "Reverts:", "**Reverted**", "**Revert:**", "[Revert]", "revert(ui):")
   opening = "{heading}- {scope}{verb}"
-  expect outcome(cut_with("{opening} {each("#5", `"Sync"`)}")) == "x..x minor"
-  expect outcome(cut_with("- Revert #5\n{opening} #1")) == "x..x. major"
+  expect fates_and_step(cut_typed("{opening} {each("#5", `"Sync"`)}")) == "x..o minor"
+  expect fates_and_step(cut_typed("- Revert #5\n{opening} #1")) == "x..o. major"
 }
 
 test "an entry that's copied under a heading for reverts is taken back, whatever its label" {
   heading = each("Reverted", "Reverted features", "Reverted\n#### Added", "Added\n#### Reverted")
   label = each("", "feat: ", "feat!: ", "fix(ui)!: ", "**Breaking:** ")
-  expect outcome(cut_with("### {heading}\n- {label}Sync (#5)")) == "x..x minor"
+  expect fates_and_step(cut_typed("### {heading}\n- {label}Sync (#5)")) == "x..o minor"
 }
 
 test "an entry about reverting isn't a revert" {
@@ -41,7 +31,7 @@ test "an entry about reverting isn't a revert" {
     "**Revert** button is red (#9)",
     "Don't revert #5 twice (#5)",
   )
-  expect outcome(cut_with("### Fixed\n- {text}")) == ".... major"
+  expect fates_and_step(cut_typed("### Fixed\n- {text}")) == ".... major"
 }
 
 // The ways to name a change that has these words and this ticket.
@@ -57,38 +47,38 @@ fn naming(words: Str, ticket: Str) -> Text {
 }
 
 fn check_is_right_or_refused(revert: Str, expected: Str) {
-  done = cut_with("- Revert {revert}") catch Mistake(mistake) {
+  done = cut_typed("- Revert {revert}") catch Mistake(mistake) {
     expect mistake.origin == "log:5" and mistake.message.starts_with("it isn't clear what")
     return
   }
 
-  expect outcome(done) == expected
+  expect fates_and_step(done) == expected
 }
 
 test "the second thing that a revert names is never overlooked" {
   first = naming("Sync", "#5") + each(" and ", ", and ", " & ", " / ", " as well as ")
-  check_is_right_or_refused(first + naming("Add fonts", "#6"), "xx.x patch")
+  check_is_right_or_refused(first + naming("Add fonts", "#6"), "xx.o patch")
   check_is_right_or_refused(first + naming("Themes", "#1"), "x... major")
 }
 
 test "a ticket in a revert's reason is never taken back" {
   reason = each(", which broke ", " since it broke ", ". It broke ") + naming("Fix login", "#7")
-  check_is_right_or_refused(naming("Sync", "#5") + reason, "x..x minor")
+  check_is_right_or_refused(naming("Sync", "#5") + reason, "x..o minor")
 }
 
 test "a revert of one thing is accepted, with a ticket of its own or a plain reason" {
   rest = each("", " (#9)", ", which broke #7", " and keep the old code")
-  expect outcome(cut_with("- Revert {naming("Sync", "#5")}{rest}")) == "x..x minor"
+  expect fates_and_step(cut_typed("- Revert {naming("Sync", "#5")}{rest}")) == "x..o minor"
 }
 
 test "an entry can be reverted by the ticket in any of its closing parentheses" {
-  expect outcome(cut_with("- Fix A (#2) (#3)\n- Revert {each("#2", "#3", "A (#2) (#3)")}"))
-    == "...xx major"
+  expect fates_and_step(cut_typed("- Fix A (#2) (#3)\n- Revert {each("#2", "#3", "A (#2) (#3)")}"))
+    == "...xo major"
 }
 
 // Whether users are told of the change with this word, or none if the release is refused.
 fn is_announced(word: Str, typed: Str) -> Bool? {
-  done = cut_with(typed) catch Mistake(mistake) {
+  done = cut_typed(typed) catch Mistake(mistake) {
     expect mistake.message.starts_with("the line") and mistake.origin == "log:5"
     return none
   }
@@ -117,7 +107,7 @@ test "a revert on a later line of an entry is never overlooked" {
 
 test "a revert may say again what it reverts" {
   revert = each("Revert #5", `Revert "Sync"`)
-  expect outcome(cut_with("- {revert}\n\n  Reverts #5\n  - It broke #7")) == "x..x minor"
+  expect fates_and_step(cut_typed("- {revert}\n\n  Reverts #5\n  - It broke #7")) == "x..o minor"
 }
 
 // The ways to say that only some of a change is taken back.
@@ -133,12 +123,13 @@ test "a revert that says it's partial never cancels anything" {
     "{verb} #1 and #5, {in_part()}",
     "{verb} the 5\" panel {in_part()} (#5)",
   )
-  expect cut_with("- {text}\n{each("", "- Revert #5")}") fails Mistake { origin: "log:5", .. }
+  expect cut_typed("- {text}\n{each("", "- Revert #5")}") fails Mistake { origin: "log:5", .. }
 }
 
 test "a partial revert that cancels nothing is accepted" {
-  expect outcome(cut_with("- Revert {in_part()} themes (#1)")) == ".... major"
-  expect outcome(cut_with("- Revert {in_part()} sync (#5) (#9)\n- Revert #9")) == "...xx major"
+  expect fates_and_step(cut_typed("- Revert {in_part()} themes (#1)")) == ".... major"
+  expect fates_and_step(cut_typed("- Revert {in_part()} sync (#5) (#9)\n- Revert #9"))
+    == "...xo major"
 }
 
 test "those words don't make a revert partial in a quotation, on a later line or in other words" {
@@ -149,7 +140,7 @@ test "those words don't make a revert partial in a quotation, on a later line or
     "#5\n{each("", "\n")}  It was {in_part()} broken",
     "#5, {each("in particular", "a counterpart of #7", "within parts", "impartially")}",
   )
-  expect outcome(cut_with("- Revert {rest}")) == "x..x minor"
+  expect fates_and_step(cut_typed("- Revert {rest}")) == "x..o minor"
 }
 
 // The ways for a revert of #5 to mention another ticket on its first line, without naming it.
@@ -165,20 +156,21 @@ fn mentioning(ticket: Str) -> Text {
 
 test "a revert isn't dropped while its first line has a shipped ticket that nothing canceled has" {
   bystander = each("", "- Fix themes again (#1)", "- Fix B, see #1 (#8)\n- Revert #8")
-  expect cut_with("- {mentioning("#1")}\n{bystander}") fails Mistake { origin: "log:5", .. }
+  expect cut_typed("- {mentioning("#1")}\n{bystander}") fails Mistake { origin: "log:5", .. }
 }
 
 test "it's dropped if that ticket hasn't shipped, is on a later line, or is in what it cancels" {
   revert = each("Revert #5, which broke", "Revert #5\n {each("", "\n ")} It broke")
   ticket = if revert.has('\n') { "#1" } else { each("#7", "#99", "<!-- #1 -->") }
-  expect outcome(cut_with("- {revert} {ticket}")) == "x..x minor"
+  expect fates_and_step(cut_typed("- {revert} {ticket}")) == "x..o minor"
 
   // Each of two reverts cancels the entry, though the report blames only one.
   entry = each("Fix A from #1 (#5)", "Fix A (#5, #1)", "Fix A (#5)\n\n  See #1")
-  expect outcome(cut_with("- {entry}\n- Revert #5\n- Revert the fix for #1 (#5)")) == "x..xxx minor"
+  expect fates_and_step(cut_typed("- {entry}\n- Revert #5\n- Revert the fix for #1 (#5)"))
+    == "x..xoo minor"
 }
 
 test "it's accepted if it gets its own entry, or is reverted itself" {
-  expect outcome(cut_with("- Revert #5 and #99, which broke #1")) == "x... minor"
-  expect outcome(cut_with("- Revert #5, which broke #1 (#9)\n- Revert #9")) == "...xx major"
+  expect fates_and_step(cut_typed("- Revert #5 and #99, which broke #1")) == "x... minor"
+  expect fates_and_step(cut_typed("- Revert #5, which broke #1 (#9)\n- Revert #9")) == "...xo major"
 }

@@ -1,15 +1,11 @@
-import time { Date }
 import ./changelog
+import ./helpers { cut_notes, cut_with, fates_and_step, note_of, saved_text }
 import ./notes { Note }
 import ./release { Cut }
 
 const stable = "## 1.4.0\n### Added\n- Themes (#1)\n### Fixed\n- Uploads (#2)\n"
 
-fn promote(text: Str, texts: [Str] = []) -> Cut {
-  pending = texts.map(each => Note { name: "note", origin: "note", text: each })
-  date = Date { year: 2027, month: 1, day: 6 }
-  release.cut(changelog.read("log", text), pending, date, :promotion)
-}
+fn promote(text: Str, texts: [Str] = []) -> Cut { cut_with(text, texts, :promotion) }
 
 // The new version, and its section without the heading and the blank lines.
 fn section_of(done: Cut) -> Text {
@@ -55,16 +51,8 @@ fn candidates(bodies: [Str]) -> Text {
     + stable
 }
 
-// An x for each change that's reverted and an o for each revert that's spent, and then the step.
 fn outcome(bodies: [Str], texts: [Str] = []) -> Text {
-  done = promote(candidates(bodies), texts)
-  marks = done.plan.fates.map(fate => match fate {
-    :included => "."
-    :reverted(_) => "x"
-    :spent => "o"
-  })
-
-  "{marks.join("")} {done.plan.bump?.name else "none"}"
+  fates_and_step(promote(candidates(bodies), texts))
 }
 
 const sync = "- Add sync (#5)"
@@ -121,11 +109,7 @@ test "an entry that would be refused is carried as it stands, and cancels nothin
     "### Reverted\n- {each("Revert sync (#5), which broke login (#6)", `Revert "Fonts" and "Sync"`)}",
     "### Reverted\n- {each(`Revert "Sync"`, `Revert "Fonts (#2)"`, "Revert #5\n  - Old (#6)")}",
   )
-  expect release.cut(changelog.read("log", "## Unreleased\n{earlier}{entry}\n{stable}"), [], Date {
-    year: 2027,
-    month: 1,
-    day: 6,
-  }) fails Mistake { .. }
+  expect cut_with("## Unreleased\n{earlier}{entry}\n{stable}") fails Mistake { .. }
 
   done = promote(candidates([earlier, entry]))
   expect section_of(done) == "1.5.0\n{earlier}{entry}"
@@ -247,10 +231,9 @@ test "with no stable release, a promotion is compared with the last candidate" {
 
 test "only the promotion's own link starts at the stable release" {
   text = linked_log([("1.4.0", "x/tag/v1.4.0")], are_inline: false, has_unreleased: true)
-  fix = Note { name: "note", origin: "note", text: "fix: A" }
   (kind, base) = each((version.Kind.promotion, "1.4.0"), (version.Kind.stable, "1.5.0-rc.2"))
   log = changelog.read("log", text)
-  expect release.cut(log, [fix], Date { year: 2027, month: 1, day: 6 }, kind).release?.parts.links
+  expect cut_with(text, ["fix: A"], kind).release?.parts.links
     == "[Unreleased]: x/compare/v1.5.0...HEAD\n[1.5.0]: x/compare/v{base}...v1.5.0\n"
       + (log.parts.links.cut('\n').1 else "")
 }
@@ -276,13 +259,11 @@ table Filing   | file: Str     | text: Str {
 }
 
 fn Filing.note(self, words: Str, own: Str) -> Note {
-  Note { name: @file, origin: "note", text: @text.replace("WORDS", words).replace("OWN", own) }
+  note_of(@text.replace("WORDS", words).replace("OWN", own), @file)
 }
 
 fn with_candidate(text: Str, pending: [Note]) -> Text {
-  date = Date { year: 2027, month: 1, day: 6 }
-  release.cut(changelog.read("log", text), pending, date, :candidate(:rc)).release?.parts.joined()
-    else panic("something survives")
+  saved_text(cut_notes(text, pending, :candidate(:rc)))
 }
 
 test "however parts were joined, only the ticket that joined them leaves them out" {
@@ -293,10 +274,7 @@ test "however parts were joined, only the ticket that joined them leaves them ou
   text = with_candidate(stable, parts)
   ticket = each("#48", "#50", "#41", "#50 and #41")
   revert = each("Revert {ticket}", "Revert \"Gone ({ticket})\"")
-  done = each(
-    promote(text, [revert]),
-    promote(with_candidate(text, [Note { name: "note", origin: "note", text: revert }])),
-  )
+  done = each(promote(text, [revert]), promote(with_candidate(text, [note_of(revert)])))
 
   if ticket.ends_with("#41") {
     expect done.plan.fates[0] is :reverted(_)

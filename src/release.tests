@@ -1,9 +1,4 @@
-const today = Date { year: 2027, month: 1, day: 6 }
-
-fn cut_with(text: Str, texts: [Str]) -> Cut {
-  pending = texts.map(each => Note { name: "note", origin: "note", text: each })
-  cut(changelog.read("log", text), pending, today)
-}
+import ./helpers { cut_with }
 
 fn after(text: Str, texts: [Str] = []) -> Text {
   done = cut_with(text, texts) catch Mistake(e) { return "{e.origin}: {e.message}" }

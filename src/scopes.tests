@@ -1,19 +1,10 @@
 // A scope says where a change is. Unless it's a breaking mark, it never says how serious that is.
-import time { Date }
 import ./category { Category }
-import ./changelog
 import ./drawn { Kind }
+import ./helpers { cut_with }
 import ./mistake { Mistake }
-import ./notes { Note }
-import ./release { Cut }
-import ./version
 
 const stable = "## 1.4.0\n### Added\n- Themes (#1)\n"
-
-fn cut_with(text: Str, texts: [Str], kind: version.Kind = :stable) -> Cut {
-  pending = texts.map(each => Note { name: "note", origin: "note", text: each })
-  release.cut(changelog.read("log", text), pending, Date { year: 2027, month: 1, day: 6 }, kind)
-}
 
 // The versions of a candidate that has just this change, of its promotion, and of a later revert.
 fn versions_of(entry: Str, is_typed: Bool) -> Text {

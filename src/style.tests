@@ -1,8 +1,9 @@
+import ./helpers { release_day }
+
 fn style_of(text: Str) -> Style { of(changelog.read("log", text)) }
 
 fn next_heading(text: Str) -> Text {
-  date = Date { year: 2027, month: 1, day: 6 }
-  style_of(text).release_heading(Version { major: 1, minor: 10, patch: 0 }, date).join("\n")
+  style_of(text).release_heading(Version { major: 1, minor: 10, patch: 0 }, release_day).join("\n")
 }
 
 fn heading_for(wanted: Category, text: Str) -> Text {

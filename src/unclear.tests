@@ -1,26 +1,23 @@
 // Words that may be a revert, or only about reverting, never decide what becomes of another entry.
-import time { Date }
-import ./changelog
+import ./helpers { cut_notes, fates_of, note_of }
 import ./mistake { Mistake }
 import ./notes { Note }
-import ./release
 
 const pending = "## Unreleased\n- feat: Sync (#5)\n- fix: Commas (#6)\n"
 const released = "## 1.0.0\n### Added\n- Themes (#1)\n"
 
-// An x for each change that's canceled, or else the refusal. `place` is either what's typed above
-// the entry, or the name of its note.
+// The fates, or else the refusal. `place` is either what's typed above the entry,
+// or the name of its note.
 fn outcome(place: Str, entry: Str) -> Text {
   is_note = place.ends_with(".md")
   typed = if is_note { "" } else { "{place}- {entry.replace("\n", "\n  ")}\n" }
-  named: List<Note> = if is_note { [Note { name: place, origin: "note", text: entry }] } else { [] }
-  log = changelog.read("log", pending + typed + released)
-  done = release.cut(log, named, Date { year: 2027, month: 1, day: 6 }) catch Mistake(mistake) {
+  named: List<Note> = if is_note { [note_of(entry, place)] } else { [] }
+  done = cut_notes(pending + typed + released, named) catch Mistake(mistake) {
     expect mistake.origin == if is_note { "note" } else { "log:{4 + place.count("\n")}" }
     return mistake.message
   }
 
-  done.plan.fates.map(fate => if fate is :included { "." } else { "x" }).join("")
+  fates_of(done)
 }
 
 // A place, and an entry's start, that leave a verb and plain words open to both readings.
@@ -61,5 +58,5 @@ test "a label, a name, a heading, a ticket or a quotation makes a revert clear" 
     ("### Fixed\n", "{each("", "ui: ")}Reverted {each("#5", `"Sync"`)}"),
     (each("", "### Changed\n", "a.md"), "{each("Revert", "Reverted")} today's sync (#5)"),
   )
-  expect outcome(place, entry) == "x.x"
+  expect outcome(place, entry) == "x.o"
 }

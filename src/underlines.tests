@@ -1,14 +1,9 @@
 // A changelog in reStructuredText gives the release that it would in Markdown, whichever marks it
 // underlines its levels with.
-import time { Date }
-import ./changelog
-import ./notes { Note }
-import ./release
+import ./helpers { cut_notes, note_of, saved_text }
 
 fn after(name: Str, text: Str) -> Text {
-  note = Note { name: "note", origin: "note", text: "feat: New (#7)" }
-  done = release.cut(changelog.read(name, text), [note], Date { year: 2027, month: 1, day: 6 })
-  done.release?.parts.joined() else panic("the feature survives")
+  saved_text(cut_notes(text, [note_of("feat: New (#7)")], file: name))
 }
 
 // `marks` has the underline of each level.
