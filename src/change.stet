@@ -57,8 +57,9 @@ pub fn Change.written(self) -> (Text, List<Text>) {
 // An entry's first paragraph as it's released, and the category that's stated for it, if any.
 data Filing { text: Text, stated: Category? }
 
-// A label is dropped unless it differs from the category that the entry is already `under`.
-fn file(written: Str, opening_label: Label?, under: Category?) -> Filing {
+// `under` is the category of its heading or its note's name. An ordinary label that differs from
+// that stays in the text, and any other is taken out.
+fn filing_of(written: Str, opening_label: Label?, under: Category?) -> Filing {
   label = opening_label else return Filing { text: written, stated: under }
 
   // Under a Reverted heading, the label is that of the entry that's taken back.
@@ -139,7 +140,7 @@ pub fn read(lines: [Text], context: Context) -> Change {
   size = nesting.paragraph_size(lines)
   written = lines[..size].join("\n")
   label = labels.of(written)
-  filing = file(written, label, context.category)
+  filing = filing_of(written, label, context.category)
   from_name: List<Ticket> = if context.ticket is some(ticket) { [ticket] } else { [] }
   undone = filing.undone()
   revert = undone.map(words => targets.read_revert(words, from_name))

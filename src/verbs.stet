@@ -21,7 +21,6 @@ pub fn after_plain_verb(text: Str, stated: Category?) -> Str? {
 }
 
 const spaces = ascii_set(" \n")
-
 const around_verb = ascii_set("*_[]:!")
 
 // Returns the first word, and what follows it.
